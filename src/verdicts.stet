@@ -1,0 +1,116 @@
+// The rule that decides what has become of one number, given all that's known about it.
+
+// A volume's place in the order of delivery. A later volume has a higher one.
+pub type Volume = Size
+
+// What we have of a page. A doubtful file may well be the page, but somebody has to look at it.
+pub type Holding = image | doubtful_file | useless_file | no_file
+
+pub table Condition | holding: Holding | message: Str {
+  sound             | :image           | "delivered"
+  unindexed         | :doubtful_file   | "on disk, but in no page index"
+  misnamed          | :doubtful_file   | "listed with a file that's named for another page"
+  shares_file       | :doubtful_file   | "listed with the same file as another page"
+  unreadable        | :doubtful_file   | "listed with a file that couldn't be read"
+  empty             | :useless_file    | "listed with an empty file"
+  not_an_image      | :useless_file    | "listed with a file that isn't a page image"
+  cut_short         | :useless_file    | "listed with an image that's cut short"
+  absent            | :no_file         | "listed, but its file isn't there"
+  outside           | :no_file         | "listed with a path that leads outside the delivery"
+  behind_link       | :no_file         | "listed with a path through a symbolic link"
+}
+
+// One trace of a page: a row of a page index, or an unindexed image that's named for it.
+pub data Sighting { volume: Volume, condition: Condition }
+
+pub type Verdict = present(Volume) | withheld | missing(Gap) | disputed(Dispute)
+
+pub type Gap = nowhere | unusable(Sighting) | awaited_from(Volume)
+
+pub type Dispute =
+  | doubtful(Sighting)
+  | overlap(List<Sighting>)
+  | not_replaced(Volume)
+  | withheld_but_on_disk(Volume)
+  | withheld_and_replaced(Volume)
+
+pub type Status = present | withheld | missing | disputed
+
+pub fn Verdict.status(self) -> Status {
+  match self {
+    :present(_) => :present
+    :withheld => :withheld
+    :missing(_) => :missing
+    :disputed(_) => :disputed
+  }
+}
+
+fn Sighting.is_on_disk(self) -> Bool { @condition.holding != :no_file }
+fn Sighting.may_be_the_page(self) -> Bool { @condition.holding is :image | :doubtful_file }
+
+// `replaced_by` is the latest volume that's declared to replace the page.
+pub fn judge(sightings: [Sighting], is_withheld: Bool, replaced_by: Volume?) -> Verdict {
+  // A page is present exactly when one sighting stands, it's sound, and no declaration is against
+  // it.
+  spec left = sightings.filter(seen => not is_superseded(seen, replaced_by))
+  claim (result is :present(_))
+    == (not is_withheld
+      and left.size == 1
+      and left[0].condition == :sound
+      and (replaced_by is none or replaced_by == left[0].volume))
+
+  // A present page is on disk, and it displaces another volume's only as its declared replacement.
+  claim if result is :present(volume) { sightings.has(Sighting { volume, condition: :sound }) }
+  claim if result is :present(volume) {
+    every seen in sightings {
+      seen.volume == volume or (seen.volume < volume and replaced_by == volume)
+    }
+  }
+
+  // We never ask for a page that we may hold, or overlook a file that was meant to be withheld.
+  claim if result is :missing(_) {
+    not is_withheld
+      and every seen in sightings { seen.condition.holding is :useless_file | :no_file }
+  }
+
+  claim (result is :withheld)
+    == (is_withheld
+      and replaced_by is none
+      and sightings.all(seen => seen.condition.holding == :no_file))
+
+  // A number that nothing accounts for is always asked for.
+  claim if sightings.is_empty() and not is_withheld { result is :missing(_) }
+
+  if is_withheld { return judge_withheld(sightings, replaced_by) }
+
+  standing = sightings.filter(seen => seen.volume >= (replaced_by else 0))
+  if standing.size > 1 { return :disputed(:overlap(standing)) }
+
+  if replaced_by is some(volume) {
+    has_arrived = standing.any(seen => seen.volume == volume and seen.may_be_the_page())
+    if not has_arrived and sightings.any(seen => seen.may_be_the_page()) {
+      return :disputed(:not_replaced(volume))
+    }
+
+    if standing.is_empty() { return :missing(:awaited_from(volume)) }
+  }
+
+  only = standing.first() else return :missing(:nowhere)
+  match only.condition.holding {
+    :image => :present(only.volume)
+    :doubtful_file => :disputed(:doubtful(only))
+    :useless_file | :no_file => :missing(:unusable(only))
+  }
+}
+
+spec fn is_superseded(seen: Sighting, replaced_by: Volume?) -> Bool {
+  replaced_by is some(later) and seen.volume < later
+}
+
+fn judge_withheld(sightings: [Sighting], replaced_by: Volume?) -> Verdict {
+  if sightings.first_where(seen => seen.is_on_disk()) is some(file) {
+    return :disputed(:withheld_but_on_disk(file.volume))
+  }
+
+  if replaced_by is some(volume) { :disputed(:withheld_and_replaced(volume)) } else { :withheld }
+}
