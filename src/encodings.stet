@@ -1,0 +1,25 @@
+// Review tools and spreadsheets write their files in several encodings.
+
+// Reads UTF-16 if there's a byte-order mark for it, or else UTF-8, or failing that Latin-1.
+pub fn decode(bytes: [u8]) -> Text {
+  match bytes {
+    [0xff, 0xfe, ..] => decode_utf16(bytes[2..], pair => pair.le16(0))
+    [0xfe, 0xff, ..] => decode_utf16(bytes[2..], pair => pair.be16(0))
+    [0xef, 0xbb, 0xbf, ..] => bytes[3..].utf8_lossy()
+    else => if bytes.utf8() is some(text) { text } else { Text.from_latin1(bytes) }
+  }
+}
+
+const replacement_character: u16 = 0xfffd
+
+fn decode_utf16(bytes: [u8], read_unit: fn([u8]) -> u16?) -> Text {
+  var units = List<u16>()
+  for pair in bytes.chunks(2) { units.push(read_unit(pair) else replacement_character) }
+  Text.from_utf16(units)
+}
+
+expect decode("þA") == "þA"
+expect decode("\u{feff}þA") == "þA"
+expect decode([0xfe, 'A']) == "þA"
+expect decode([0xff, 0xfe, 0xfe, 0, 'A', 0]) == "þA"
+expect decode([0xfe, 0xff, 0, 0xfe, 0]) == "þ\u{fffd}"
