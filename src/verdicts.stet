@@ -12,6 +12,7 @@ pub table Condition | holding: Holding | message: Str {
   misnamed          | :doubtful_file   | "listed with a file that's named for another page"
   shares_file       | :doubtful_file   | "listed with the same file as another page"
   unreadable        | :doubtful_file   | "listed with a file that couldn't be read"
+  several_pages     | :doubtful_file   | "listed with a PDF, or a TIFF of several pages"
   empty             | :useless_file    | "listed with an empty file"
   not_an_image      | :useless_file    | "listed with a file that isn't a page image"
   cut_short         | :useless_file    | "listed with an image that's cut short"

@@ -1,0 +1,46 @@
+import ./samples { tiff }
+
+fn condition_of(file: [u8]) -> Condition {
+  inspect(file.size, (at, count) => copy try file.slice(at, at + count))
+}
+
+// Its first segment holds the end marker of a thumbnail.
+const jpeg: List<u8> = [
+  0xff, 0xd8, 0xff, 0xe1, 0, 4, 0xff, 0xd9, 0xff, 0xda, 0, 2, 7, 7, 0xff, 0xd9,
+]
+
+const png: List<u8> = concat([[0x89], "PNG\r\n\u{1a}\npixelsIEND", [0xae, 0x42, 0x60, 0x82]])
+
+fn whole_images() -> List<List<u8>> { [tiff(), tiff(is_big_endian: true), jpeg, png] }
+
+test "a whole image is sound, even with padding" {
+  for image in whole_images() {
+    expect condition_of(image) == :sound
+    expect condition_of(image + List.filled(512, u8(0))) == :sound
+  }
+}
+
+test "an image that's cut anywhere is cut short" {
+  for image in whole_images() {
+    for size in 8..image.size { expect condition_of(image[..size]) == :cut_short }
+  }
+}
+
+test "other files aren't page images" {
+  expect condition_of([]) == :empty
+  expect condition_of(each("II", "<html>404 Not Found</html>")) == :not_an_image
+  expect condition_of(List.filled(100, u8(0))) == :not_an_image
+}
+
+test "a file that may hold more than one page is left for a person to look at" {
+  expect condition_of(tiff(next_directory: 8)) == :several_pages
+  expect condition_of("%PDF-1.7\n%%EOF") == :several_pages
+}
+
+test "no damage makes the inspection panic" (damage: List<(u8, u8)>) {
+  for image in whole_images() {
+    var damaged = copy image
+    for (position, byte) in damage { damaged[Int(position) % damaged.size] = byte }
+    _ = condition_of(damaged)
+  }
+}
