@@ -1,0 +1,31 @@
+// What a survey found on disk. Everything after the survey works from this, and opens nothing.
+import system { FsError }
+import ./verdicts { Condition }
+
+// Identifies a file, whichever of its hard links it was found by.
+pub data FileId { device: Int, inode: Int }
+
+pub type Content =
+  | folder
+  | image(Condition, FileId)
+  | page_index(List<u8>)
+  | document_index(List<u8>)
+  | other_file
+  | link
+  | special  // a pipe, a socket or a device
+  | unreadable(FsError)
+
+// `path` is relative to the delivery, as in VOL001/IMAGES/ACME000001.tif.
+pub data Entry { path: Text, content: Content }
+
+// Returns "" for a path at the top of the delivery.
+pub fn parent(path: Str) -> Str { path[..path.find_last('/') else 0] }
+
+pub fn file_name(path: Str) -> Str { path.cut_last('/').1 else path }
+
+// Native files and extracted text are named for their pages too, but aren't pages or indexes.
+pub fn is_companion(path: Str) -> Bool {
+  parent(path).split('/').any(folder => {
+    ["native", "natives", "text"].any(name => folder.equals_no_case_ascii(name))
+  })
+}

@@ -1,0 +1,83 @@
+// Takes stock of a delivery. It opens only what it finds by listing the delivery's folders, and
+// has finished before any index is parsed, so an index can't steer it.
+import cores
+import file_trees
+import io
+import system { FileKind }
+import ./images
+import ./inventory { Content, Entry, FileId }
+
+// Enough work to be worth handing to another core.
+const files_per_batch = 64
+
+data Listed { path: Text, kind: FileKind }
+
+// Returns the entries in order of path. Fails only if the delivery itself can't be listed.
+pub fn take_stock(delivery_path: Path) -> List<Entry> {
+  // Each file is reached through the delivery's handle, which follows no link and can't be left.
+  claim io.Folder.open_to_read.calls.size <= 1
+  claim never uses files except [
+    io.Folder.open_to_read,
+    file_trees.walk_in,
+    io.Folder.open,
+    io.Folder.read,
+    io.File.stat,
+    io.File.read_exact,
+  ]
+
+  delivery = io.Folder.open_to_read(delivery_path)
+  var listed = List<Listed>(), entries = List<Entry>()
+  file_trees.walk_in(delivery, found => {
+    path = system.decode_file_name(found.relative_path)
+    match found.event {
+      :found(kind) => listed.push(Listed { path, kind })
+      :failed(reason) => entries.push(Entry { path, content: :unreadable(reason) })
+      :leaving(..) => {}
+    }
+
+    :enter
+  })
+
+  batches = cores.map(listed.chunks(files_per_batch).list(), batch => batch.map(item => {
+    content = examine(delivery, item) catch e { Content.unreadable(e.reason) }
+    Entry { path: item.path, content }
+  }))
+
+  for batch in take batches { entries.append(batch) }
+
+  // A folder may be found and then fail. Its failure was added first, so that's what is kept.
+  entries.sort_by(entry => entry.path[..])
+  entries.dedup_by(entry => entry.path[..])
+  entries
+}
+
+fn examine(delivery: io.Folder, item: Listed) -> Content {
+  match item.kind {
+    :folder => :folder
+    :link => :link
+    :pipe | :socket | :char_device | :block_device => :special
+    :file | :unknown => examine_file(delivery, item.path)
+  }
+}
+
+fn examine_file(delivery: io.Folder, path: Str) -> Content {
+  name = inventory.file_name(path).lower_ascii()
+  (_, some(extension)) = name.cut_last('.') else return :other_file
+
+  // A Mac leaves one of these beside each file that it copies to a foreign disk.
+  if name.starts_with("._") { return :other_file }
+
+  if images.extensions.has(extension) { return examine_image(delivery.open(path)) }
+  if inventory.is_companion(path) { return :other_file }
+  match extension {
+    "opt" => :page_index(delivery.read(path))
+    "dat" => :document_index(delivery.read(path))
+    else => :other_file
+  }
+}
+
+fn examine_image(file: io.File) -> Content {
+  stat = file.stat()
+  condition = images.inspect(stat.size, (at, count) => file.read_exact(at, count))
+  :image(condition, FileId { device: stat.device, inode: stat.inode })
+}

@@ -1,0 +1,53 @@
+import file_details
+import system { FakeDisk }
+import ./samples { tiff }
+
+with Fs, Disk, FileInfo, FileControl = FakeDisk.new()
+
+fn surveyed() -> Map<Text, Content> {
+  Map.of(take_stock("box"), entry => (entry.path, entry.content))
+}
+
+test "images are inspected and indexes are read" {
+  Fs.files["box/V1/IMAGES/A1.TIF"] = tiff()
+  Fs.files["box/V1/IMAGES/A2.jpg"] = []
+  Fs.files["box/V1/V1.OPT"] = concat(["pages"])
+  Fs.files["box/V1/V1.dat"] = concat(["documents"])
+
+  found = surveyed()
+  expect found.keys()
+    == ["V1", "V1/IMAGES", "V1/IMAGES/A1.TIF", "V1/IMAGES/A2.jpg", "V1/V1.OPT", "V1/V1.dat"]
+  expect found.get("V1/IMAGES/A1.TIF") is some(:image(:sound, _))
+  expect found.get("V1/IMAGES/A2.jpg") is some(:image(:empty, _))
+  expect found.get("V1/V1.OPT") == Content.page_index(concat(["pages"]))
+  expect found.get("V1/V1.dat") == Content.document_index(concat(["documents"]))
+}
+
+test "other files are left alone" {
+  path = each("V1/NATIVES/A1.dat", "V1/._A1.tif", "V1/letter.docx", "V1/tif")
+  Fs.files["box/{path}"] = tiff()
+  expect surveyed().get(path) is some(:other_file)
+}
+
+test "no link is followed" {
+  Fs.files["secret/A1.tif"] = tiff()
+  io.make_folders("box/V1")
+  file_details.make_symlink("../secret", "box/V2")
+  file_details.make_symlink("../../secret/A1.tif", "box/V1/A1.tif")
+  expect surveyed().values() == [:folder, :link, :link]
+}
+
+test "what can't be read is recorded, and the survey goes on" {
+  for path in ["V1/A1.tif", "V2/A2.tif", "V3/A3.tif"] { Fs.files["box/{path}"] = tiff() }
+  file_details.chmod("box/V1", 0)
+  file_details.chmod("box/V2/A2.tif", 0)
+
+  entries = take_stock("box")
+  denied = entries.filter(entry => entry.content is :unreadable(:denied))
+  expect denied.map(entry => entry.path) == ["V1", "V2/A2.tif"]
+  expect entries.map(entry => entry.path) == ["V1", "V2", "V2/A2.tif", "V3", "V3/A3.tif"]
+}
+
+test "a delivery that isn't there is a failure" {
+  expect take_stock("box") fails io.Error { reason: :missing, .. }
+}
