@@ -29,3 +29,6 @@ pub fn is_companion(path: Str) -> Bool {
     ["native", "natives", "text"].any(name => folder.equals_no_case_ascii(name))
   })
 }
+
+// Returns the folder directly in the delivery that holds the path, or "" if there's none.
+pub fn top_folder(path: Str) -> Str { path[..path.find('/') else 0] }
