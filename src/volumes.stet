@@ -1,0 +1,78 @@
+// Each folder directly in the delivery is a volume. This puts them in order, earliest first.
+import ./declarations { Declarations }
+import ./findings { Findings }
+import ./inventory { Entry }
+import ./verdicts { Volume }
+
+pub type Volumes {
+  folders: List<Text>,  // those that are on disk
+  names: List<Text>,
+  places: Map<Text, Volume>,
+}
+
+// Loose files at the top come first, as a volume with no name, so they never replace anything.
+// Then come the declared volumes, and then the others by name.
+pub fn Volumes.new(entries: [Entry], declared: Declarations) -> Volumes {
+  folders: List<Text> =
+    entries.filter_map(entry => if is_volume(entry) { entry.path } else { none })
+  listed = declared.volumes.map(name => spelled_as_on_disk(folders, name))
+  replacing = declared.replaced.map(replaced => spelled_as_on_disk(folders, replaced.volume))
+
+  var in_order = Set<Text>()
+  in_order.add("")
+  in_order.extend(listed)
+  in_order.extend((folders + replacing).sorted_by(name => natural_key(name)))
+
+  var places = Map<Text, Volume>()
+  for place, name in in_order.keys() { places[name] = place }
+  Volumes { folders, names: in_order.keys(), places }
+}
+
+fn is_volume(entry: Entry) -> Bool {
+  entry.content is :folder | :unreadable(_) and not entry.path.has('/')
+}
+
+fn spelled_as_on_disk(folders: [Text], name: Text) -> Text {
+  if folders.has(name) { return name }
+  folders.first_where(folder => folder.equals_no_case_ascii(name)) else name
+}
+
+// Sorts VOL2 before VOL10, by comparing a run of digits by its length first.
+fn natural_key(name: Str) -> List<(Int, List<u8>)> {
+  name.bytes.chunks_by(byte => byte.is_digit()).map(run => {
+    if not run[0].is_digit() { return (0, run.upper_ascii()) }
+    digits = run[run.skip(0, "0")..]
+    (digits.size, copy digits)
+  })
+}
+
+// The path has to be one of the surveyed files.
+pub fn Volumes.holding(self, path: Str) -> Volume {
+  @places.get(inventory.top_folder(path)) else panic("each folder at the top is a volume")
+}
+
+// The name has to be from the declarations.
+pub fn Volumes.named(self, name: Text) -> Volume {
+  @places.get(spelled_as_on_disk(@folders, name)) else panic("each declared volume has a place")
+}
+
+pub fn Volumes.name(self, volume: Volume) -> Str {
+  if volume == 0 { "the top folder" } else { @names[volume] }
+}
+
+pub fn Volumes.check(self, declared: Declarations, edit findings: Findings) {
+  mentioned = declared.volumes + declared.replaced.map(replaced => replaced.volume)
+  expected = Set.of(mentioned.map(name => spelled_as_on_disk(@folders, name)))
+  for name in expected {
+    if not @folders.has(name) {
+      findings.note(:delivery, "{name}: declared as a volume, but there's no such folder")
+    }
+  }
+
+  if declared.volumes.is_empty() { return }
+  for folder in @folders {
+    if not expected.has(folder) {
+      findings.note(:delivery, "{folder}: not among the declared volumes")
+    }
+  }
+}
