@@ -1,0 +1,23 @@
+fn row(stamp: Str, path: Str, starts_document: Bool = false, page_count: Size? = none) -> Row {
+  Row { stamp: stamps.parse_or_fail(stamp), path, starts_document, page_count }
+}
+
+test "rows are read, with or without their last cells" {
+  index = parse("A1,V1,I\\A1.tif,Y,,,3\r\nA2,V1,I\\A2.tif,,,,\r\n\r\n\"A3\",V1,\"I\\A3.tif\"")
+  expect index == PageIndex {
+    rows: [row("A1", `I\A1.tif`, true, 3), row("A2", `I\A2.tif`), row("A3", `I\A3.tif`)],
+  }
+}
+
+test "a path may have commas" {
+  expect parse("A1,V1,Smith, J/A1.tif,Y,,,1").rows == [row("A1", "Smith, J/A1.tif", true, 1)]
+}
+
+test "a bad line is reported, and the others are kept" {
+  bad = each("A2,V1", "cover,V1,c.tif,,,,", "A2,V1,A2.tif,maybe,,,", "A2,V1,A2.tif,Y,,,-1")
+  index = parse("A1,V1,A1.tif\n{bad}\nA3,V1,A3.tif")
+  expect index.rows == [row("A1", "A1.tif"), row("A3", "A3.tif")]
+  expect index.bad_lines.map(fault => fault.line) == [2]
+}
+
+test "any bytes can be read" (bytes: List<u8>) { _ = parse(bytes) }
