@@ -33,6 +33,12 @@ fn is_absolute(written: Str) -> Bool {
   written.starts_with("/") or written.starts_with(`\\`) or first_name.has(':')
 }
 
+// Returns the folder of a path as an index wrote it, with its last separator.
+pub fn written_folder(written: Str) -> Str {
+  end = written.bytes.find_last_where(byte => separators.has(byte)) else return written
+  written[..=end]
+}
+
 pub type Target =
   | found(entry: Size)
   | blocked(by_entry: Size)  // A link or an unreadable folder is on the way.
@@ -69,7 +75,7 @@ pub fn Locator.locate(self, index_path: Str, written: Str) -> Target {
 }
 
 fn Locator.look_up(self, path: Str) -> Target? {
-  if @find(path) is some(at) { return :found(at) }
+  if @find(path) is some(at) and @entries[at].content is not :folder { return :found(at) }
 
   var above = inventory.parent(path)
   while not above.is_empty() {

@@ -1,0 +1,162 @@
+// Matches the rows of the page indexes with the files that are really on disk.
+import ./findings { Findings, Section }
+import ./index_paths { Locator, Target }
+import ./inventory { Entry, FileId }
+import ./page_index { Row }
+import ./stamps { Stamp }
+import ./verdicts { Condition, Sighting }
+import ./volumes { Volumes }
+
+// A row of a page index, and what its path leads to. `index` is the position of that index's entry.
+pub data Listing { row: Row, index: Size, target: Target }
+
+pub data Trace { stamp: Stamp, sighting: Sighting }
+
+pub fn read_listings(entries: [Entry], edit findings: Findings) -> List<Listing> {
+  locator = Locator.new(entries)
+  var listings = List<Listing>()
+  for index, entry in entries {
+    :page_index(bytes) = entry.content else continue
+    parsed = page_index.parse(bytes)
+    for bad in parsed.bad_lines {
+      findings.note(:indexes, "{entry.path}, line {bad.line}: {bad.reason}")
+    }
+
+    for row in take parsed.rows {
+      target = locator.locate(entry.path, row.path)
+      if target is :outside {
+        place = index_paths.written_folder(row.path)
+        findings.add_page(
+          :indexes,
+          row.stamp,
+          "{entry.path} points to {place}, outside the delivery (not opened)",
+        )
+      }
+
+      listings.push(Listing { row, index, target })
+    }
+  }
+
+  listings
+}
+
+// Returns a trace for each listing, and for each unlisted image that's named for a page.
+// `prefixes` are those of the declared spans.
+pub fn trace_pages(
+  entries: [Entry],
+  listings: [Listing],
+  volumes: Volumes,
+  prefixes: Set<Text>,
+  edit findings: Findings,
+) -> List<Trace> {
+  shared = shared_files(entries, listings, prefixes)
+  var traces = List<Trace>(), is_listed = List.filled(entries.size, false)
+  var pairings = Set<(Text, Int, Size)>()
+  for listing in listings {
+    stamp = listing.row.stamp
+    var volume = volumes.holding(entries[listing.index].path)
+    if listing.target is :found(at) {
+      pairing = (copy stamp.series.prefix, Int(stamp.number), at)
+      if pairings.has(pairing) {
+        findings.add_page(:overlaps, stamp, "listed more than once, with the same file")
+        continue
+      }
+
+      pairings.add(pairing)
+      if not is_misnamed(entries[at].path, stamp, prefixes) { is_listed[at] = true }
+
+      // A page belongs to the volume that has its file, so pointing back at the old file replaces
+      // nothing.
+      volume = volumes.holding(entries[at].path)
+    }
+
+    condition = condition_of(listing, entries, shared, prefixes)
+    traces.push(Trace { stamp, sighting: Sighting { volume, condition } })
+  }
+
+  for at, entry in entries {
+    if is_listed[at] or entry.content is not :image(..) or inventory.is_companion(entry.path) {
+      continue
+    }
+
+    report_file(entry.path, :strays, "an unindexed image", edit findings)
+    if stamp_in_name(entry.path) is some(stamp) {
+      sighting = Sighting { volume: volumes.holding(entry.path), condition: :unindexed }
+      traces.push(Trace { stamp, sighting })
+    }
+  }
+
+  traces
+}
+
+fn condition_of(
+  listing: Listing,
+  entries: [Entry],
+  shared: Set<FileId>,
+  prefixes: Set<Text>,
+) -> Condition {
+  // A row is sound only if the survey found a whole image there, which no other page uses.
+  claim if result == :sound {
+    listing.target is :found(at)
+      and entries[at].content is :image(:sound, id)
+      and not shared.has(id)
+  }
+
+  entry = match listing.target {
+    :absent => return :absent
+    :outside => return :outside
+    :blocked(at) => return if entries[at].content is :link { :behind_link } else { :unreadable }
+    :found(at) => entries[at]
+  }
+
+  match entry.content {
+    :image(:sound, _) if is_misnamed(entry.path, listing.row.stamp, prefixes) => :misnamed
+    :image(:sound, id) if shared.has(id) => :shares_file
+    :image(condition, _) => condition
+    :link => :behind_link
+    :unreadable(_) => :unreadable
+    :folder | :page_index(_) | :document_index(_) | :other_file | :special => :not_an_image
+  }
+}
+
+// Returns the files that are listed for more than one page, even by way of hard links. A row
+// whose file is named for another page is the one at fault, so it doesn't count against that page.
+fn shared_files(entries: [Entry], listings: [Listing], prefixes: Set<Text>) -> Set<FileId> {
+  var first_listing = Map<FileId, Size>(), shared = Set<FileId>()
+  for position, listing in listings {
+    :found(at) = listing.target else continue
+    :image(_, id) = entries[at].content else continue
+    if is_misnamed(entries[at].path, listing.row.stamp, prefixes) { continue }
+
+    first = first_listing.get_or_insert(id, position)
+    if not listings[first].row.stamp.is_same_page(listing.row.stamp) { shared.add(id) }
+  }
+
+  shared
+}
+
+// A file may have any name, such as 0001.tif, unless that's another stamp of a declared series.
+fn is_misnamed(path: Str, stamp: Stamp, prefixes: Set<Text>) -> Bool {
+  stamp_in_name(path) is some(named)
+    and not named.is_same_page(stamp)
+    and prefixes.has(named.series.prefix)
+}
+
+fn stamp_in_name(path: Str) -> Stamp? {
+  (stem, some(_)) = inventory.file_name(path).cut_last('.') else return none
+  stamps.parse(stem)
+}
+
+// Files that are named for pages are reported by their stamps, so that they gather into ranges.
+pub fn report_file(path: Str, section: Section, what: Str, edit findings: Findings) {
+  folder = inventory.parent(path)
+  if stamp_in_name(path) is some(stamp) {
+    findings.add_page(
+      section,
+      stamp,
+      "{what} in {if folder.is_empty() { "the top folder" } else { folder }}",
+    )
+  } else {
+    findings.note(section, "{if path.is_empty() { "." } else { path }}: {what}")
+  }
+}
