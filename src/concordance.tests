@@ -1,0 +1,31 @@
+fn rows_of(text: Str) -> List<Text> {
+  var rows = List<Text>()
+  each_row(text.replace("|", "\u{14}"), (line, cells) => rows.push("{line}: {cells.join("/")}"))
+  rows
+}
+
+test "cells may be quoted, bare or empty" {
+  expect rows_of("þaþ|þþ|b|\r\n\r\nþcþ") == ["1: a//b/", "3: c"]
+}
+
+test "a quoted cell may hold a line break or a thorn" {
+  expect rows_of("þa\nbþ|þHafþórþ\nþcþ\n") == ["1: a\nb/Hafþór", "3: c"]
+}
+
+test "plain CSV is read too" { expect rows_of("a,b\n\"c,d\",e") == ["1: a/b", "2: c,d/e"] }
+
+test "a file that ends inside a quote is broken" {
+  expect rows_of(each("þaþ\nþb", "a,b\n\"c")) fails Broken { line: 2, .. }
+}
+
+table Piece | text: Str {
+  thorn     | "þ"
+  bar       | "|"
+  cr        | "\r"
+  lf        | "\n"
+  letter    | "é"
+}
+
+test "any mix of delimiters is read or refused" (pieces: List<Piece>) {
+  _ = rows_of(pieces.map(piece => piece.text).join("")) catch Broken(_) { return }
+}
