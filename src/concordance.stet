@@ -10,7 +10,7 @@ const quote = "þ"
 const cell_ends = ascii_set("\u{14}\r\n")
 
 // Passes on each row that isn't blank, with the number of the line on which it starts.
-pub fn each_row<E>(text: Str, handle: fn(Int, [Str]) fails E) {
+pub fn each_row(text: Str, handle: fn(Int, [Str]) fails Broken) {
   if text.starts_with(quote) or text.cut('\n').0.has(separator) {
     each_concordance_row(text, handle)
     return
@@ -22,7 +22,7 @@ pub fn each_row<E>(text: Str, handle: fn(Int, [Str]) fails E) {
   }
 }
 
-fn each_concordance_row<E>(text: Str, handle: fn(Int, [Str]) fails E) {
+fn each_concordance_row(text: Str, handle: fn(Int, [Str]) fails Broken) {
   var at = 0, line = 1
   while at < text.size {
     row_start = at

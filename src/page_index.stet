@@ -10,7 +10,7 @@ pub data BadLine { line: Int, reason: Text }
 
 pub data PageIndex { rows: List<Row> = [], bad_lines: List<BadLine> = [] }
 
-pub data BadRow { reason: Text }
+data BadRow { reason: Text }
 
 // The cells after the path. A row may leave them off.
 const trailing_cells = 4
@@ -62,7 +62,7 @@ fn parse_break(cell: Str) -> Bool {
 }
 
 // Returns none for a blank cell.
-pub fn parse_count(cell: Str) -> Size? {
+fn parse_count(cell: Str) -> Size? {
   if cell.is_empty() { return none }
   if cell.parse_digits(10) is some(number) and Size.of(number) is some(count) { return count }
   fail BadRow { reason: "\"{cell}\" isn't a page count" }

@@ -1,0 +1,139 @@
+// Reads a document index (.dat), which says where each document begins and ends, and which
+// documents are attached to which.
+import ./concordance { Broken }
+import ./encodings
+import ./numbers { Number, Range }
+import ./page_index { BadLine }
+import ./stamps { StampRange }
+
+// What a record says of its family. It's all blank for a document that stands alone.
+pub data Ties { family: Range? = none, parent: Number? = none, attachments: List<Number> = [] }
+
+pub data Record {
+  pages: StampRange,
+  ties: Ties?,  // none if the index has no columns for them
+  faults: List<Fault> = [],
+}
+
+// A record with one of these is still used, without the cell that's at fault.
+pub table Fault | message: Str {
+  page_count    | "the page count isn't the size of the range"
+  family        | "the family isn't a range of this series"
+  relative      | "the parent or an attachment isn't a stamp of this series"
+}
+
+pub data DocumentIndex { records: List<Record> = [], bad_lines: List<BadLine> = [] }
+
+// The usual headings of each column, best first, in capitals and with only their letters.
+table Column   | headings: Str {
+  first        | "BEGBATES BEGINBATES BATESBEG BATESBEGIN PRODBEG PRODBEGBATES BEGDOC BEGNO"
+  last         | "ENDBATES BATESEND PRODEND PRODENDBATES ENDDOC ENDNO"
+  family_first | "BEGATTACH BEGINATTACH ATTACHBEG ATTACHBEGIN PRODBEGATTACH BEGFAMILY"
+  family_last  | "ENDATTACH ATTACHEND PRODENDATTACH ENDFAMILY"
+  parent       | "PARENTBATES PARENTID"
+  attachments  | "ATTACHBATES CHILDBATES ATTACHIDS ATTACHMENTIDS"
+  page_count   | "PGCOUNT PAGECOUNT PAGES"
+}
+
+data Header { positions: Map<Column, Size>, width: Size }
+
+pub fn parse(bytes: [u8]) -> DocumentIndex {
+  var index = DocumentIndex {}, header: Header? = none
+  concordance.each_row(encodings.decode(bytes), (line, cells) => {
+    if header is some(columns) {
+      index.add_row(columns, line, cells)
+    } else {
+      header = parse_header(line, cells)
+    }
+  }) catch broken {
+    index.bad_lines.push(BadLine {
+      line: broken.line,
+      reason: "{broken.reason}, so the rest wasn't read",
+    })
+  }
+
+  index
+}
+
+fn parse_header(line: Int, cells: [Str]) -> Header {
+  headings = cells.map(cell => cell.upper_ascii().bytes.filter(byte => byte.is_letter()))
+  var positions = Map<Column, Size>()
+  for column in Column.all {
+    found = column.headings.words()
+      .filter_map(name => headings.find_where(heading => heading == name.bytes))
+    if found.first() is some(position) { positions[column] = position }
+  }
+
+  if not positions.has(:first) or not positions.has(:last) {
+    fail Broken { line, reason: "the header needs columns such as BEGBATES and ENDBATES" }
+  }
+
+  Header { positions, width: cells.size }
+}
+
+fn DocumentIndex.add_row(edit self, header: Header, line: Int, cells: [Str]) {
+  if cells.size != header.width {
+    @bad_lines.push(BadLine {
+      line,
+      reason: "expected {header.width} cells, but found {cells.size}",
+    })
+
+    return
+  }
+
+  @records.push(parse_record(header, cells)) catch e {
+    @bad_lines.push(BadLine { line, reason: e.message() })
+  }
+}
+
+// A column that the index doesn't have is blank.
+fn cell(cells: [Str], header: Header, column: Column) -> Str {
+  if header.positions.get(column) is some(at) { cells[at].trim() } else { "" }
+}
+
+fn parse_record(header: Header, cells: [Str]) -> Record {
+  pages = stamps.parse_range(cell(cells, header, :first), cell(cells, header, :last))
+  var faults = List<Fault>()
+
+  count = cell(cells, header, :page_count)
+  if not count.is_empty() and count.to_int() != pages.range.size() { faults.push(:page_count) }
+
+  has_ties = header.positions.any(
+    (column, _) => column is :family_first | :family_last | :parent | :attachments
+  )
+  if not has_ties { return Record { pages, ties: none, faults } }
+
+  family = parse_family(
+    cell(cells, header, :family_first),
+    cell(cells, header, :family_last),
+    pages,
+    edit faults,
+  )
+  parent = parse_relative(cell(cells, header, :parent), pages, edit faults)
+  attachments = cell(cells, header, :attachments)
+    .split_in(list_separators)
+    .filter_map(text => parse_relative(text, pages, edit faults))
+  Record { pages, ties: Ties { family, parent, attachments }, faults }
+}
+
+const list_separators = ascii_set(";,")
+
+fn parse_family(first: Str, last: Str, own: StampRange, edit faults: List<Fault>) -> Range? {
+  if first.is_empty() and last.is_empty() { return none }
+  family: StampRange? = stamps.parse_range(first, last) catch _ { none }
+  if family is some(stated) and stated.series.prefix == own.series.prefix { return stated.range }
+
+  faults.push(:family)
+  none
+}
+
+// Some tools name a document as its own parent, to say that it has none.
+fn parse_relative(text: Str, own: StampRange, edit faults: List<Fault>) -> Number? {
+  if text.is_blank() { return none }
+  if stamps.parse(text) is some(stamp) and stamp.series.prefix == own.series.prefix {
+    return if stamp.number == own.range.first { none } else { stamp.number }
+  }
+
+  faults.push_unique(:relative)
+  none
+}

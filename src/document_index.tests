@@ -1,0 +1,44 @@
+fn index_of(text: Str) -> DocumentIndex { parse(text.replace("|", "\u{14}")) }
+
+test "a record has its range and its ties" {
+  index = index_of("""
+    þSubjectþ|þBeg Batesþ|þend_batesþ|þBegAttachþ|þEndAttachþ|þParentIDþ|þAttachIDsþ|þPgCountþ
+    þHi, allþ|þA1þ|þA2þ|þA1þ|þA4þ|þA1þ|þA3; A4þ|þ2þ
+    þþ|þA3þ|þA3þ|þþ|þþ|þA1þ|þþ|þþ
+    """)
+  expect index == DocumentIndex {
+    records: [
+      Record {
+        pages: stamps.parse_range("A1", "A2"),
+        ties: Ties { family: Range { first: 1, last: 4 }, attachments: [3, 4] },
+      },
+      Record { pages: stamps.parse_range("A3", "A3"), ties: Ties { parent: 1 } },
+    ],
+  }
+}
+
+test "stamps are preferred to a sender's own control numbers" {
+  expect index_of("BEGDOC|ENDDOC|BEGBATES|ENDBATES\nC7|C8|A1|A2").records
+    == [Record { pages: stamps.parse_range("A1", "A2"), ties: none }]
+}
+
+test "a bad cell is a fault, and its record is kept" {
+  index = index_of("BEGBATES|ENDBATES|BEGATTACH|ENDATTACH|PARENTID|PAGES\nA1|A2|A1||B1|3")
+  expect index.records.map(record => record.faults) == [[:page_count, :family, :relative]]
+}
+
+test "a bad row is reported, and the others are kept" {
+  index = index_of("BEGBATES|ENDBATES\nA1|A1\n{each("A3|A2", "A2", "A2|A2|x", "A2|")}\nA4|A4")
+  expect index.records.size == 2
+  expect index.bad_lines.map(bad => bad.line) == [3]
+}
+
+test "a file without the main columns isn't read" {
+  index = index_of("FROM|TO\nA1|A2")
+  expect index.records.is_empty() and index.bad_lines.map(bad => bad.line) == [1]
+}
+
+test "any bytes can be read" (bytes: List<u8>) {
+  _ = parse(bytes)
+  _ = parse(concat(["BEGBATES\u{14}ENDBATES\n", bytes]))
+}
