@@ -61,6 +61,7 @@ test "gaps, overlaps and strays are listed as ranges" with scenarios {
       "A4 - A6 (3 pages): not delivered, and not declared withheld",
       "Overlaps",
       "A1 - A2 (2 pages): delivered (V1); also delivered (V2)",
+      "A1 - A2 (2 pages): in two document records (V1 and V2)",
       "Other disputed pages",
       "A7: declared withheld, but V1 has a file for it",
       "A8: declared replaced by V2, which has no usable image of it",
@@ -68,6 +69,24 @@ test "gaps, overlaps and strays are listed as ranges" with scenarios {
       "A10: in a page index, but outside the declared span",
       "Faults in the delivery",
       "B1 - B2 (2 pages): declared withheld, but outside the declared span",
+    ]
+  })
+}
+
+test "the document index is checked against the pages" with scenarios {
+  with_tool(() => {
+    write_volume("V1", [1, 2, 3])
+    write_file(
+      "box/V1/DATA/V1.dat",
+      "BEGBATES,ENDBATES,PARENTID,PAGES\nA1,A1,,2\nA2,oops,,\nA8,A9,,\n",
+    )
+    expect findings_of(run_with("span,A1,A3,")) == [
+      "Stray pages",
+      "A2 - A3 (2 pages): in a page index, but in no document record",
+      "A8 - A9 (2 pages): in a document record, but outside the declared span",
+      "Faults in the indexes",
+      "A1: the page count isn't the size of the range (V1)",
+      "V1/DATA/V1.dat, line 3: \"oops\" isn't a stamped number",
     ]
   })
 }

@@ -2,7 +2,7 @@
 import ./findings { Findings, Section }
 import ./index_paths { Locator, Target }
 import ./inventory { Entry, FileId }
-import ./page_index { Row }
+import ./page_index { BadLine, Row }
 import ./stamps { Stamp }
 import ./verdicts { Condition, Sighting }
 import ./volumes { Volumes }
@@ -18,9 +18,7 @@ pub fn read_listings(entries: [Entry], edit findings: Findings) -> List<Listing>
   for index, entry in entries {
     :page_index(bytes) = entry.content else continue
     parsed = page_index.parse(bytes)
-    for bad in parsed.bad_lines {
-      findings.note(:indexes, "{entry.path}, line {bad.line}: {bad.reason}")
-    }
+    report_bad_lines(entry.path, parsed.bad_lines, edit findings)
 
     for row in take parsed.rows {
       target = locator.locate(entry.path, row.path)
@@ -158,5 +156,11 @@ pub fn report_file(path: Str, section: Section, what: Str, edit findings: Findin
     )
   } else {
     findings.note(section, "{if path.is_empty() { "." } else { path }}: {what}")
+  }
+}
+
+pub fn report_bad_lines(path: Str, bad_lines: [BadLine], edit findings: Findings) {
+  for bad in bad_lines {
+    findings.note(:indexes, "{path}, line {bad.line}: {bad.reason}")
   }
 }

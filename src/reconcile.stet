@@ -1,7 +1,9 @@
 // Sets what was found on disk against the indexes and the declarations.
 import ./declarations { Declarations }
+import ./document_index
+import ./documents { Document, PageMark }
 import ./evidence { Evidence, Replacement }
-import ./findings { Findings }
+import ./findings { Findings, Section }
 import ./inventory { Entry }
 import ./ledger { Ledger }
 import ./matching
@@ -27,7 +29,8 @@ data Dossier {
   withheld: List<Range> = [],
   replaced: Map<Volume, List<Range>> = Map(),
   sightings: Map<Number, List<Sighting>> = Map(),
-  listed: List<Range> = [],
+  marks: List<PageMark> = [],
+  records: List<Document> = [],
 }
 
 type Dossiers { by_prefix: Map<Text, Dossier> = Map() }
@@ -44,16 +47,8 @@ pub fn reconcile(entries: [Entry], declared: Declarations) -> Outcome uses nothi
 
   var dossiers = declared_dossiers(declared, volumes)
   prefixes = Set.of(declared.spans.map(span => copy span.series.prefix))
-  listings = matching.read_listings(entries, edit findings)
-  for trace in matching.trace_pages(entries, listings, volumes, prefixes, edit findings) {
-    dossiers.of(trace.stamp.series).sightings
-      .get_or_insert(trace.stamp.number, [])
-      .push(trace.sighting)
-  }
-
-  for listing in listings {
-    dossiers.of(listing.row.stamp.series).listed.push(Range.single(listing.row.stamp.number))
-  }
+  dossiers.add_pages(entries, volumes, prefixes, edit findings)
+  dossiers.add_documents(entries, volumes, edit findings)
 
   var accounts = List<Account>()
   for _, dossier in dossiers.by_prefix {
@@ -75,6 +70,49 @@ fn declared_dossiers(declared: Declarations, volumes: Volumes) -> Dossiers {
   }
 
   dossiers
+}
+
+fn Dossiers.add_pages(
+  edit self,
+  entries: [Entry],
+  volumes: Volumes,
+  prefixes: Set<Text>,
+  edit findings: Findings,
+) {
+  listings = matching.read_listings(entries, edit findings)
+  for trace in matching.trace_pages(entries, listings, volumes, prefixes, edit findings) {
+    @of(trace.stamp.series).sightings.get_or_insert(trace.stamp.number, []).push(trace.sighting)
+  }
+
+  for listing in listings {
+    row = listing.row
+    @of(row.stamp.series).marks.push(PageMark {
+      number: row.stamp.number,
+      volume: volumes.holding(entries[listing.index].path),
+      starts_document: row.starts_document,
+      page_count: row.page_count,
+    })
+  }
+}
+
+fn Dossiers.add_documents(edit self, entries: [Entry], volumes: Volumes, edit findings: Findings) {
+  for entry in entries {
+    :document_index(bytes) = entry.content else continue
+    index = document_index.parse(bytes)
+    matching.report_bad_lines(entry.path, index.bad_lines, edit findings)
+
+    volume = volumes.holding(entry.path)
+    for record in take index.records {
+      document = Document {
+        pages: record.pages.range,
+        volume,
+        ties: record.ties,
+        faults: record.faults,
+      }
+
+      @of(record.pages.series).records.push(document)
+    }
+  }
 }
 
 fn report_unopened(entries: [Entry], edit findings: Findings) {
@@ -103,27 +141,53 @@ fn Dossier.settle(self, volumes: Volumes, edit findings: Findings) -> Ledger {
     }
   }
 
-  listed = NumberSet.of(@listed)
-  findings.add(
-    :strays,
-    @series,
-    listed.difference(span).ranges,
-    "in a page index, but outside the declared span",
-  )
-  findings.add(
-    :delivery,
-    @series,
-    known.withheld.difference(span).ranges,
-    "declared withheld, but outside the declared span",
-  )
+  @report_outside(span, known.withheld, :delivery, "declared withheld", edit findings)
   for replacement in known.replacements {
-    findings.add(
-      :delivery,
-      @series,
-      replacement.pages.difference(span).ranges,
-      "declared replaced, but outside the declared span",
-    )
+    @report_outside(span, replacement.pages, :delivery, "declared replaced", edit findings)
   }
 
+  @check_indexes(account, known, volumes, edit findings)
   account
+}
+
+fn Dossier.check_indexes(
+  self,
+  account: Ledger,
+  known: Evidence,
+  volumes: Volumes,
+  edit findings: Findings,
+) {
+  standing = documents.standing(@records, known.replacements)
+  documents.check_records(standing, @series, volumes, edit findings)
+  documents.check_breaks(standing, @marks, @series, volumes, edit findings)
+
+  listed = NumberSet.of(@marks.map(mark => Range.single(mark.number)))
+  recorded = NumberSet.of(standing.map(document => document.pages))
+  @report_outside(account.span, listed, :strays, "in a page index", edit findings)
+  @report_outside(
+    account.span,
+    recorded.difference(listed),
+    :strays,
+    "in a document record",
+    edit findings,
+  )
+
+  unrecorded = listed.difference(recorded).difference(known.withheld)
+  findings.add(:strays, @series, unrecorded.ranges, "in a page index, but in no document record")
+}
+
+fn Dossier.report_outside(
+  self,
+  span: NumberSet,
+  pages: NumberSet,
+  section: Section,
+  what: Str,
+  edit findings: Findings,
+) {
+  findings.add(
+    section,
+    @series,
+    pages.difference(span).ranges,
+    "{what}, but outside the declared span",
+  )
 }

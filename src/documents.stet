@@ -1,0 +1,127 @@
+// Checks the document records of one series against each other, and against the page indexes.
+import ./document_index { Fault, Ties }
+import ./evidence { Replacement }
+import ./findings { Findings }
+import ./numbers { Number, NumberSet, Range }
+import ./stamps { Series }
+import ./verdicts { Volume }
+import ./volumes { Volumes }
+
+// `volume` is the one whose index has the record.
+pub data Document { pages: Range, volume: Volume, ties: Ties?, faults: List<Fault> = [] }
+
+// What a row of a page index says about its document.
+pub data PageMark { number: Number, volume: Volume, starts_document: Bool, page_count: Size? }
+
+fn pages_of(documents: [Document], keep: fn(Document) -> Bool) -> NumberSet {
+  NumberSet.of(documents.filter_map(document => if keep(document) { document.pages } else { none }))
+}
+
+fn is_within(range: Range, set: NumberSet) -> Bool { range.parts_outside(set).is_empty() }
+
+// Returns the records that stand after the declared replacements, in order of their first pages.
+pub fn standing(take documents: List<Document>, replacements: [Replacement]) -> List<Document> {
+  for replacement in replacements.sorted_by(declared => declared.volume) {
+    supersede(edit documents, replacement)
+    drop_records_of_loose_pages(edit documents, replacement)
+  }
+
+  documents.sort_by(document => (document.pages.first, document.volume))
+  documents
+}
+
+// A volume that replaces any page of a document may record the whole document anew.
+fn supersede(edit documents: List<Document>, replacement: Replacement) {
+  recorded_anew = pages_of(documents, document => document.volume == replacement.volume)
+  var old_ties = Map<Number, Ties>()
+  documents.retain(document => {
+    is_superseded = document.volume < replacement.volume
+      and is_within(document.pages, recorded_anew)
+      and not document.pages.parts_in(replacement.pages).is_empty()
+    if is_superseded and document.ties is some(ties) { old_ties[document.pages.first] = ties }
+    not is_superseded
+  })
+
+  // An index with no family columns leaves the families as they were.
+  for edit document in documents {
+    if document.ties is none { document.ties = old_ties.get(document.pages.first) }
+  }
+}
+
+// A record of just the replacement pages leaves them in the document that they came from.
+fn drop_records_of_loose_pages(edit documents: List<Document>, replacement: Replacement) {
+  recorded = pages_of(documents, document => document.volume < replacement.volume)
+  loose = replacement.pages.intersection(recorded)
+  documents.retain(
+    document => document.volume != replacement.volume or not is_within(document.pages, loose)
+  )
+}
+
+// The documents have to be in order of their first pages.
+pub fn check_records(
+  documents: [Document],
+  series: Series,
+  volumes: Volumes,
+  edit findings: Findings,
+) {
+  var furthest = 0  // the position of the earlier document that ends last
+  for at, document in documents {
+    volume = volumes.name(document.volume)
+    for fault in document.faults {
+      findings.add(:indexes, series, [document.pages], "{fault.message} ({volume})")
+    }
+
+    earlier = documents[furthest]
+    if at > 0 and document.pages.first <= earlier.pages.last {
+      shared = Range {
+        first: document.pages.first,
+        last: min(document.pages.last, earlier.pages.last),
+      }
+
+      findings.add(
+        :overlaps,
+        series,
+        [shared],
+        "in two document records ({volumes.name(earlier.volume)} and {volume})",
+      )
+    }
+
+    if document.pages.last > earlier.pages.last { furthest = at }
+  }
+}
+
+// A volume's two indexes should agree on where its documents begin, and how long they are.
+pub fn check_breaks(
+  documents: [Document],
+  marks: [PageMark],
+  series: Series,
+  volumes: Volumes,
+  edit findings: Findings,
+) {
+  sizes =
+    Map.of(documents, document => ((document.volume, document.pages.first), document.pages.size()))
+  var ranges = Map<Volume, List<Range>>()
+  for document in documents {
+    ranges.get_or_insert(document.volume, []).push(document.pages)
+  }
+
+  recorded = Map.of_pairs(ranges.map((volume, pages) => (volume, NumberSet.of(pages))))
+
+  for mark in marks {
+    if recorded.get(mark.volume)?.has(mark.number) != true { continue }
+    if disagreement(mark, sizes.get((mark.volume, mark.number))) is some(subject) {
+      text = "the two indexes of {volumes.name(mark.volume)} disagree on {subject}"
+      findings.add(:indexes, series, [Range.single(mark.number)], text)
+    }
+  }
+}
+
+// `size` is that of the document that's recorded as beginning at this page, if there is one.
+fn disagreement(mark: PageMark, size: Int?) -> Text? {
+  if mark.starts_document != (size is not none) { return "whether a document begins here" }
+  if mark.starts_document and mark.page_count is some(count) and count != size {
+    return "the page count"
+  }
+
+  none
+}

@@ -1,0 +1,63 @@
+import ./declarations { Declarations }
+
+fn record(volume: Volume, first: Number, last: Number, ties: Ties? = Ties {}) -> Document {
+  Document { pages: Range { first, last }, volume, ties }
+}
+
+fn replaces(volume: Volume, first: Number, last: Number) -> Replacement {
+  Replacement { volume, pages: NumberSet.of([Range { first, last }]) }
+}
+
+fn faults_of(documents: [Document], marks: [PageMark] = []) -> List<Text> {
+  series = Series { prefix: "A", width: 1 }
+  named = Volumes.new([], Declarations { volumes: ["V1", "V2"] })
+  var findings = Findings.new([])
+  check_records(documents, series, named, edit findings)
+  check_breaks(documents, marks, series, named, edit findings)
+  findings.lines(:overlaps) + findings.lines(:indexes)
+}
+
+test "a later record supersedes an earlier one only with a declared replacement" {
+  (original, later) = (record(1, 1, 3), record(2, 1, 3))
+  expect standing([later, original], [replaces(2, 2, 2)]) == [later]
+  expect standing([later, original], [replaces(2, 4, 4)]) == [original, later]
+  expect standing([later, original], [replaces(1, 1, 3)]) == [original, later]
+}
+
+test "a replacement may split a document" {
+  expect standing([record(1, 1, 3), record(2, 1, 1), record(2, 2, 3)], [replaces(2, 1, 3)])
+    == [record(2, 1, 1), record(2, 2, 3)]
+}
+
+test "a replacement page stays in its document" {
+  expect standing([record(1, 1, 3), record(2, 2, 2)], [replaces(2, 2, 2)]) == [record(1, 1, 3)]
+}
+
+test "a replacement keeps its family, unless its index says otherwise" {
+  attached = Ties { parent: 1 }
+  original = record(1, 2, 2, attached)
+  expect standing([original, record(2, 2, 2, none)], [replaces(2, 2, 2)])
+    == [record(2, 2, 2, attached)]
+  expect standing([original, record(2, 2, 2)], [replaces(2, 2, 2)]) == [record(2, 2, 2)]
+}
+
+test "the pages that records share are reported" {
+  expect faults_of([record(1, 1, 9), record(1, 2, 3), record(2, 9, 10), record(2, 11, 11)]) == [
+    "A2 - A3 (2 pages): in two document records (V1 and V1)",
+    "A9: in two document records (V1 and V2)",
+  ]
+}
+
+test "a volume's indexes have to agree on its documents" {
+  marks = [
+    PageMark { number: 1, volume: 1, starts_document: true, page_count: 1 },
+    PageMark { number: 2, volume: 1, starts_document: true, page_count: none },
+    PageMark { number: 3, volume: 1, starts_document: false, page_count: none },
+    PageMark { number: 4, volume: 1, starts_document: false, page_count: none },
+    PageMark { number: 4, volume: 2, starts_document: true, page_count: 1 },
+  ]
+  expect faults_of([record(1, 1, 2), record(1, 3, 4)], marks) == [
+    "A1: the two indexes of V1 disagree on the page count",
+    "A2 - A3 (2 pages): the two indexes of V1 disagree on whether a document begins here",
+  ]
+}
