@@ -13,7 +13,7 @@ fn write_volume(name: Str, pages: [Int]) {
   )
   write_file(
     "box/{name}/DATA/{name}.dat",
-    "BEGBATES,ENDBATES\n" + pages.map(page => "A{page},A{page}\n").join(""),
+    "BEGBATES,ENDBATES,PARENTID\n" + pages.map(page => "A{page},A{page},\n").join(""),
   )
 }
 
@@ -88,6 +88,28 @@ test "the document index is checked against the pages" with scenarios {
       "A1: the page count isn't the size of the range (V1)",
       "V1/DATA/V1.dat, line 3: \"oops\" isn't a stamped number",
     ]
+  })
+}
+
+test "a later volume can complete a family" with scenarios {
+  with_tool(() => {
+    write_volume("V1", [1])
+    write_file("box/V1/DATA/V1.dat", "BEGBATES,ENDBATES,PARENTID\nA1,A1,\nA2,A2,A1\n")
+    expect findings_of(run_with("span,A1,A2,")).last_items(2)
+      == ["Incomplete families", "A1 - A2 (2 pages): missing A2"]
+
+    write_volume("V2", [2])
+    remove_file("box/V2/DATA/V2.dat")
+    expect run_with("span,A1,A2,").exit_code == 0
+  })
+}
+
+test "families that can't be checked don't pass for complete" with scenarios {
+  with_tool(() => {
+    write_volume("V1", [1])
+    write_file("box/V1/DATA/V1.dat", "BEGBATES,ENDBATES\nA1,A1\n")
+    expect findings_of(run_with("span,A1,A1,"))
+      == ["Faults in the indexes", "A1: the document index has no columns for attachments"]
   })
 }
 

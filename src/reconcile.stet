@@ -3,6 +3,7 @@ import ./declarations { Declarations }
 import ./document_index
 import ./documents { Document, PageMark }
 import ./evidence { Evidence, Replacement }
+import ./families
 import ./findings { Findings, Section }
 import ./inventory { Entry }
 import ./ledger { Ledger }
@@ -160,6 +161,7 @@ fn Dossier.check_indexes(
   standing = documents.standing(@records, known.replacements)
   documents.check_records(standing, @series, volumes, edit findings)
   documents.check_breaks(standing, @marks, @series, volumes, edit findings)
+  families.check(standing, account, @series, edit findings)
 
   listed = NumberSet.of(@marks.map(mark => Range.single(mark.number)))
   recorded = NumberSet.of(standing.map(document => document.pages))

@@ -23,7 +23,7 @@ fn totals(account: Account) -> Text {
     status => "{account.ledger.total(status).with_commas().pad_start(size.size)} {status.name}"
   )
   lines.push("{size} in all")
-  block("Declared span {span.map(range => account.series.range_text(range)).join(", ")}", lines)
+  block("Declared span {account.series.ranges_text(span)}", lines)
 }
 
 // The lines quote the sender's names, which mustn't be able to forge a line or drive a terminal.

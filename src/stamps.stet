@@ -54,3 +54,7 @@ pub fn Series.range_text(self, range: Range) -> Text {
   if range.first == range.last { return @stamp_text(range.first) }
   "{@stamp_text(range.first)} - {@stamp_text(range.last)}"
 }
+
+pub fn Series.ranges_text(self, ranges: [Range]) -> Text {
+  ranges.map(range => @range_text(range)).join(", ")
+}
