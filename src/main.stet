@@ -13,6 +13,7 @@ import ./survey
 data Options {
   delivery: cli.File,      // the folder that holds the volumes
   declarations: cli.File,  // a CSV file with the columns Declared, First, Last and Volume
+  ledger: Bool,            // print the status of every number as CSV, in place of the report
 }
 
 Options is cli.Cli { delivery as "DELIVERY", declarations as "DECLARATIONS" }
@@ -39,9 +40,8 @@ fn main() -> u8 {
     }
   }
 
-  io.write_stdout(report.letter(outcome)) catch e {
-    return give_up("the output is incomplete: {e}")
-  }
+  output = if options.ledger { report.ledger(outcome) } else { report.letter(outcome) }
+  io.write_stdout(output) catch e { return give_up("the output is incomplete: {e}") }
 
   if not outcome.is_fully_surveyed { 3 } else if outcome.findings.is_empty() { 0 } else { 1 }
 }

@@ -1,5 +1,6 @@
 // These tests run the real main on a simulated machine.
-import server/scenarios { CommandResult, remove_file, run_command, write_file }
+import csv
+import server/scenarios { CommandResult, main_host, remove_file, run_command, write_file }
 import ./samples { tiff }
 
 fn with_tool(scene: fn()) { scenarios.run(main, autostart: false, scene) }
@@ -132,5 +133,125 @@ test "a check that can't be made exits with 2" with scenarios {
     }
 
     expect run_command("box").exit_code == 2
+  })
+}
+
+test "a page that we can't read isn't blamed on the sender" with scenarios {
+  with_tool(() => {
+    write_volume("V1", [1])
+    main_host().edit_disk(disk => { disk.denied = ["box/V1/IMAGES"] })
+    result = run_with("span,A1,A1,")
+    expect result.exit_code == 3
+    expect findings_of(result) == [
+      "Not surveyed, so the rest of this report may be wrong",
+      "V1/IMAGES: unreadable (access is denied)",
+      "Other disputed pages",
+      "A1: listed with a file that couldn't be read (V1)",
+    ]
+  })
+}
+
+test "the ledger has a row for each run" with scenarios {
+  with_tool(() => {
+    write_volume("V1", [1, 2, 3])
+    write_volume("V2", [3])
+    result =
+      run_with("span,A1,A9,\nreplaced,A3,A3,V2\nwithheld,A4,A5,", "--ledger box declared.csv")
+    expect result.exit_code == 1
+    expect result.stdout.lines() == [
+      "First,Last,Pages,Status,Detail",
+      "A1,A2,2,present,in V1",
+      "A3,A3,1,present,in V2",
+      "A4,A5,2,withheld,declared withheld",
+      "A6,A9,4,missing,\"not delivered, and not declared withheld\"",
+    ]
+  })
+}
+
+type Page = Int where 1 <= it <= 6
+type VolumeNumber = Int where 9 <= it <= 11
+
+type Event =
+  | deliver(VolumeNumber, Page)
+  | replace(VolumeNumber, Page)  // both delivered and declared
+  | promise(VolumeNumber, Page)  // only declared
+  | lose(VolumeNumber, Page)     // indexed, but with no file
+  | withhold(Page)
+
+// Reads the volumes in turn, as a clerk would.
+fn model_status(events: [Event], page: Page) -> Str {
+  var rows = 0, has_any_file = false, has_right_file = false, was_replaced = false
+  for volume in 9..=11 {
+    is_lost = events.has(:lose(volume, page))
+    is_sent = events.has(:deliver(volume, page)) or events.has(:replace(volume, page))
+    has_file = is_sent and not is_lost
+    if events.has(:replace(volume, page)) or events.has(:promise(volume, page)) {
+      (rows, has_right_file, was_replaced) = (0, has_file, true)
+    }
+
+    if is_sent or is_lost { rows += 1 }
+    if has_file { has_any_file = true }
+    if has_file and not was_replaced { has_right_file = true }
+  }
+
+  if events.has(:withhold(page)) {
+    return if has_any_file or was_replaced { "disputed" } else { "withheld" }
+  }
+
+  if rows == 1 and has_right_file { return "present" }
+  if rows > 1 or has_any_file { "disputed" } else { "missing" }
+}
+
+// Writes the volumes, and returns the rows of the declarations.
+fn act_out(events: [Event]) -> Text {
+  var declared = "span,A1,A6,\n", indexed = Map<Int, List<Int>>()
+  for event in events {
+    if event is :deliver(volume, page) | :replace(volume, page) | :lose(volume, page) {
+      indexed.get_or_insert(volume, []).push_unique(page)
+    }
+
+    if event is :replace(volume, page) | :promise(volume, page) {
+      declared.add("replaced,A{page},A{page},V{volume}\n")
+    }
+
+    if event is :withhold(page) { declared.add("withheld,A{page},A{page},\n") }
+  }
+
+  write_file("box/letter.txt", "")
+  for volume, pages in indexed { write_volume("V{volume}", pages) }
+  for event in Set.of(events) {
+    if event is :lose(volume, page) { remove_file("box/V{volume}/IMAGES/A{page}.tif") }
+  }
+
+  declared
+}
+
+// Reads a range such as "A1 - A3" or "A2".
+fn pages_in(range: Str) -> List<Int> {
+  ends = range.split('-').map(end => end.trim().trim_prefix("A").to_int() else panic("not a stamp"))
+  List.filled_by(ends[ends.size - 1] - ends[0] + 1, offset => ends[0] + offset)
+}
+
+test "the ledger and the report agree with a plain model" (events: List<Event>) with scenarios {
+  with_tool(() => {
+    declared = act_out(events)
+    span = pages_in("A1 - A6")
+    ledger = run_with(declared, "box declared.csv --ledger").stdout
+    counted = csv.rows(ledger, ',')[1..].flat_map(cells => {
+      pages_in("{cells[0]} - {cells[1]}").map(page => "{page} {cells[3]}")
+    })
+
+    expect counted == span.map(page => "{page} {model_status(events, page)}")
+
+    letter = run_with(declared).stdout
+    for status in ["present", "withheld", "missing", "disputed"] {
+      expect letter.contains(
+        "  {span.count(page => model_status(events, page) == status)} {status}\n"
+      )
+    }
+
+    gaps = (letter.cut_text("Unexplained gaps\n").1 else "").cut_text("\n\n").0
+    expect gaps.lines().flat_map(line => pages_in(line.cut(':').0.cut('(').0))
+      == span.filter(page => model_status(events, page) == "missing")
   })
 }
