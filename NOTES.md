@@ -18,3 +18,30 @@
    missing or withheld.
 5. The ranges that we send back name exactly the numbers at fault, in as few ranges as possible.
 6. Checking a delivery never changes it.
+
+## Other rules
+- A stamp is a prefix and a number of up to 18 digits. ASCII case and leading zeros don't matter, and
+  a suffix, as in ACME0001.002, makes another series.
+- A page is missing if its file is absent, empty, cut short or no image, or if its path leads outside
+  the delivery or through a symbolic link.
+- A page is disputed if its file is unindexed, unreadable, named for another page, shared with another
+  page (even by a hard link), a PDF, or a TIFF of several pages. The other pages inside such a PDF or
+  TIFF aren't found, so they count as missing.
+- Two listings of a page dispute it, even if a file is absent, unless both lead to the same file.
+  That's reported, but the page is present.
+- If a declared replacement hasn't arrived whole, the original doesn't stand in for it, and the page
+  is disputed. So is a page that's declared both withheld and replaced.
+- A page belongs to the volume that has its file. Loose files at the top are earlier than any volume.
+  Volumes that aren't listed come after those that are, by name, with VOL2 before VOL10.
+- An index path is tried from the index's folder, and then from each one above it. Case is ignored if
+  that leaves one file. A drive letter, a share, a URL or a leading `/` is outside, but a leading `\` isn't.
+- No symbolic link in the delivery is followed, even one that stays inside. Mounts and hard links there
+  count as part of it.
+- Files under a folder named NATIVE, NATIVES or TEXT are never strays or indexes. Files that begin with
+  `._`, and those without the extension of an image, a PDF or an index, are ignored.
+- A later document record supersedes an earlier one if its volume is declared to replace any of that
+  document's pages, and records all of them. A record of only the replaced pages leaves them in their
+  old document.
+- Families whose ranges overlap are reported as one.
+- A bad line in an index is reported and skipped. A bad line in the declarations stops the check.
+- Indexes and declarations may be in UTF-8, UTF-16 with a byte-order mark, or Latin-1.
