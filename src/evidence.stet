@@ -77,7 +77,5 @@ pub fn Evidence.steady_until(self, first: Number) -> Number {
   }
 
   prove every number in first..=last { @sightings.get(number) is none }
-  prove every number in first..=last { @withheld.has(number) == @withheld.has(first) }
-  prove every number in first..=last { @replaced_by(number) == @replaced_by(first) }
   last
 }

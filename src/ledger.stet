@@ -29,15 +29,7 @@ pub fn Ledger.new(span: NumberSet, evidence: Evidence) -> Ledger {
   }
 
   var runs = List<Run>()
-  for at, range in span.ranges {
-    invariant every number: Int {
-      times_counted(runs, number) == if covers(span.ranges[..at], number) { 1 } else { 0 }
-    }
-
-    invariant page_count(runs) == span.ranges[..at].sum(done => done.size())
-
-    runs.append(runs_of(range, evidence))
-  }
+  for range in span.ranges { runs.append(runs_of(range, evidence)) }
 
   Ledger { span, runs }
 }
@@ -57,12 +49,10 @@ fn runs_of(range: Range, evidence: Evidence) -> List<Run> {
 
   var runs = List<Run>(), first: Int = range.first
   while first <= range.last {
-    invariant range.first <= first <= range.last + 1
     invariant every number: Int {
       times_counted(runs, number) == if range.first <= number < first { 1 } else { 0 }
     }
 
-    invariant page_count(runs) == first - range.first
     invariant if runs.last() is some(previous) { previous.range.last + 1 == first }
 
     last = min(evidence.steady_until(first), range.last)

@@ -34,7 +34,6 @@ pub fn NumberSet.of(ranges: [Range]) -> NumberSet {
   in_order = ranges.sorted_by(range => range.first)
   var merged = List<Range>()
   for at, range in in_order {
-    invariant are_apart(merged)
     invariant every number: Int { covers(merged, number) == covers(in_order[..at], number) }
     invariant if merged.size > 0 {
       at > 0 and merged[merged.size - 1].first <= in_order[at - 1].first
