@@ -18,6 +18,9 @@ pub fn Evidence.new(
   take withheld: NumberSet,
   take replacements: List<Replacement>,
 ) -> Evidence {
+  claim result.sightings == old sightings
+  claim result.withheld == old withheld and result.replacements == old replacements
+
   sighted = NumberSet.of(sightings.keys().map(number => Range.single(number)))
   Evidence { sightings, sighted, withheld, replacements }
 }
@@ -45,6 +48,10 @@ pub fn Evidence.replaced_by(self, number: Number) -> Volume? {
 }
 
 pub fn Evidence.verdict(self, number: Number) -> Verdict {
+  // The rule is given this number's own facts, so its claims hold for the ledger too.
+  spec is_withheld = covers(@withheld.ranges, number)
+  claim result == verdicts.judge(@sightings.get(number) else [], is_withheld, @replaced_by(number))
+
   // A page displaces another volume's only if it's later, and is declared to replace it.
   claim if result is :present(volume) and @sightings.get(number) is some(all_seen) {
     every seen in all_seen {

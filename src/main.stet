@@ -18,6 +18,8 @@ data Options {
 
 Options is cli.Cli { delivery as "DELIVERY", declarations as "DECLARATIONS" }
 
+claim never uses files except [check]
+
 fn check(options: Options) -> Outcome {
   // Apart from the declarations, only the survey touches files, and it comes before any index is
   // parsed. So no path in an index is ever opened.
