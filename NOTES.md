@@ -32,7 +32,8 @@
 - If a declared replacement hasn't arrived whole, the original doesn't stand in for it, and the page
   is disputed. So is a page that's declared both withheld and replaced.
 - A page belongs to the volume that has its file. Loose files at the top are earlier than any volume.
-  Volumes that aren't listed come after those that are, by name, with VOL2 before VOL10.
+  Volumes that aren't listed come after those that are, by name, with VOL2 before VOL10 and digits
+  before letters. The declarations may spell a volume's name in any case.
 - An index path is tried from the index's folder, and then from each one above it. Case is ignored if
   that leaves one file. A drive letter, a share, a URL or a leading `/` is outside, but a leading `\` isn't.
 - No symbolic link in the delivery is followed, even one that stays inside. Mounts and hard links there

@@ -5,7 +5,8 @@ import ./inventory { Entry }
 import ./verdicts { Volume }
 
 pub type Volumes {
-  folders: List<Text>,  // those that are on disk
+  folders: List<Text>,    // those that are on disk
+  spellings: List<Text>,  // the folders, and then the declared volumes that have none
   names: List<Text>,
   places: Map<Text, Volume>,
 }
@@ -15,34 +16,41 @@ pub type Volumes {
 pub fn Volumes.new(entries: [Entry], declared: Declarations) -> Volumes {
   folders: List<Text> =
     entries.filter_map(entry => if is_volume(entry) { entry.path } else { none })
-  listed = declared.volumes.map(name => spelled_as_on_disk(folders, name))
-  replacing = declared.replaced.map(replaced => spelled_as_on_disk(folders, replaced.volume))
+  var spellings = copy folders
+  for name in mentioned_in(declared) {
+    if not spellings.any(known => known.equals_no_case_ascii(name)) { spellings.push(name) }
+  }
 
   var in_order = Set<Text>()
   in_order.add("")
-  in_order.extend(listed)
-  in_order.extend((folders + replacing).sorted_by(name => natural_key(name)))
+  in_order.extend(declared.volumes.map(name => spelled_as_in(spellings, name)))
+  in_order.extend(spellings.sorted_by(name => natural_key(name)))
 
   var places = Map<Text, Volume>()
   for place, name in in_order.keys() { places[name] = place }
-  Volumes { folders, names: in_order.keys(), places }
+  Volumes { folders, spellings, names: in_order.keys(), places }
 }
 
 fn is_volume(entry: Entry) -> Bool {
   entry.content is :folder | :unreadable(_) and not entry.path.has('/')
 }
 
-fn spelled_as_on_disk(folders: [Text], name: Text) -> Text {
-  if folders.has(name) { return name }
-  folders.first_where(folder => folder.equals_no_case_ascii(name)) else name
+fn mentioned_in(declared: Declarations) -> List<Text> {
+  declared.volumes + declared.replaced.map(replaced => replaced.volume)
 }
 
-// Sorts VOL2 before VOL10, by comparing a run of digits by its length first.
-fn natural_key(name: Str) -> List<(Int, List<u8>)> {
+fn spelled_as_in(spellings: [Text], name: Text) -> Text {
+  if spellings.has(name) { return name }
+  spellings.first_where(known => known.equals_no_case_ascii(name)) else name
+}
+
+// Sorts VOL2 before VOL10, by comparing a run of digits by its length first. Digits come before
+// letters.
+fn natural_key(name: Str) -> List<(Bool, Int, List<u8>)> {
   name.bytes.chunks_by(byte => byte.is_digit()).map(run => {
-    if not run[0].is_digit() { return (0, run.upper_ascii()) }
+    if not run[0].is_digit() { return (true, 0, run.upper_ascii()) }
     digits = run[run.skip(0, "0")..]
-    (digits.size, copy digits)
+    (false, digits.size, copy digits)
   })
 }
 
@@ -53,7 +61,7 @@ pub fn Volumes.holding(self, path: Str) -> Volume {
 
 // The name has to be from the declarations.
 pub fn Volumes.named(self, name: Text) -> Volume {
-  @places.get(spelled_as_on_disk(@folders, name)) else panic("each declared volume has a place")
+  @places.get(spelled_as_in(@spellings, name)) else panic("each declared volume has a place")
 }
 
 pub fn Volumes.name(self, volume: Volume) -> Str {
@@ -61,8 +69,7 @@ pub fn Volumes.name(self, volume: Volume) -> Str {
 }
 
 pub fn Volumes.check(self, declared: Declarations, edit findings: Findings) {
-  mentioned = declared.volumes + declared.replaced.map(replaced => replaced.volume)
-  expected = Set.of(mentioned.map(name => spelled_as_on_disk(@folders, name)))
+  expected = Set.of(mentioned_in(declared).map(name => spelled_as_in(@spellings, name)))
   for name in expected {
     if not @folders.has(name) {
       findings.note(:delivery, "{name}: declared as a volume, but there's no such folder")
