@@ -1,8 +1,6 @@
 // Tells a whole page image from a damaged one by its structure, without decoding any pixels.
 import ./verdicts { Condition }
 
-pub const extensions: List<Text> = ["tif", "tiff", "jpg", "jpeg", "png", "pdf"]
-
 // Scanners may pad a file after its end marker, so that's looked for this far from the end.
 const tail_size = 4096
 

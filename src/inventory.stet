@@ -23,6 +23,18 @@ pub fn parent(path: Str) -> Str { path[..path.find_last('/') else 0] }
 
 pub fn file_name(path: Str) -> Str { path.cut_last('/').1 else path }
 
+// Returns it in lower case, or "" if there's none.
+pub fn extension(path: Str) -> Text { (file_name(path).cut_last('.').1 else "").lower_ascii() }
+
+const image_extensions: List<Text> = ["tif", "tiff", "jpg", "jpeg", "png", "pdf"]
+
+pub fn has_image_name(path: Str) -> Bool { image_extensions.has(extension(path)) }
+
+// We hold a file even if we can't read it, and then its name is all there is to go by.
+pub fn Entry.is_image(self) -> Bool {
+  @content is :image(..) or (@content is :unreadable(_) and has_image_name(@path))
+}
+
 // Native files and extracted text are named for their pages too, but aren't pages or indexes.
 pub fn is_companion(path: Str) -> Bool {
   parent(path).split('/').any(folder => {

@@ -73,9 +73,7 @@ pub fn trace_pages(
   }
 
   for at, entry in entries {
-    if is_listed[at] or entry.content is not :image(..) or inventory.is_companion(entry.path) {
-      continue
-    }
+    if is_listed[at] or not entry.is_image() or inventory.is_companion(entry.path) { continue }
 
     report_file(entry.path, :strays, "an unindexed image", edit findings)
     if stamp_in_name(entry.path) is some(stamp) {

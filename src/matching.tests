@@ -87,3 +87,9 @@ test "a later index that points back at the old file delivers nothing new" {
       findings: ["A1: listed more than once, with the same file"],
     }
 }
+
+test "an unindexed image leaves a trace even if it can't be read, but an index doesn't" {
+  unreadable = ["V1/A1.TIF", "V1/A2.opt"].map(path => Entry { path, content: :unreadable(:denied) })
+  expect matched(unreadable)
+    == Matched { traces: ["1 V1 unindexed"], findings: ["A1: an unindexed image in V1"] }
+}

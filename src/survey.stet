@@ -61,15 +61,12 @@ fn examine(delivery: io.Folder, item: Listed) -> Content {
 }
 
 fn examine_file(delivery: io.Folder, path: Str) -> Content {
-  name = inventory.file_name(path).lower_ascii()
-  (_, some(extension)) = name.cut_last('.') else return :other_file
-
   // A Mac leaves one of these beside each file that it copies to a foreign disk.
-  if name.starts_with("._") { return :other_file }
+  if inventory.file_name(path).starts_with("._") { return :other_file }
 
-  if images.extensions.has(extension) { return examine_image(delivery.open(path)) }
+  if inventory.has_image_name(path) { return examine_image(delivery.open(path)) }
   if inventory.is_companion(path) { return :other_file }
-  match extension {
+  match inventory.extension(path) {
     "opt" => :page_index(delivery.read(path))
     "dat" => :document_index(delivery.read(path))
     else => :other_file
