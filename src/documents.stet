@@ -21,12 +21,12 @@ fn is_within(range: Range, set: NumberSet) -> Bool { range.parts_outside(set).is
 
 // Returns the records that stand after the declared replacements, in order of their first pages.
 pub fn standing(take documents: List<Document>, replacements: [Replacement]) -> List<Document> {
+  documents.sort_by(document => (document.pages.first, document.volume))
   for replacement in replacements.sorted_by(declared => declared.volume) {
     supersede(edit documents, replacement)
     drop_records_of_loose_pages(edit documents, replacement)
   }
 
-  documents.sort_by(document => (document.pages.first, document.volume))
   documents
 }
 
@@ -42,9 +42,11 @@ fn supersede(edit documents: List<Document>, replacement: Replacement) {
     not is_superseded
   })
 
-  // An index with no family columns leaves the families as they were.
+  // An index with no family columns leaves the families as the latest old record had them.
   for edit document in documents {
-    if document.ties is none { document.ties = old_ties.get(document.pages.first) }
+    if document.volume == replacement.volume and document.ties is none {
+      document.ties = old_ties.get(document.pages.first)
+    }
   }
 }
 
@@ -78,12 +80,8 @@ pub fn check_records(
         last: min(document.pages.last, earlier.pages.last),
       }
 
-      findings.add(
-        :overlaps,
-        series,
-        [shared],
-        "in two document records ({volumes.name(earlier.volume)} and {volume})",
-      )
+      rivals = [earlier.volume, document.volume].sorted().map(rival => volumes.name(rival))
+      findings.add(:overlaps, series, [shared], "in two document records ({rivals.join(" and ")})")
     }
 
     if document.pages.last > earlier.pages.last { furthest = at }

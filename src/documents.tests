@@ -1,4 +1,5 @@
 import ./declarations { Declarations }
+import ./model
 
 fn record(volume: Volume, first: Number, last: Number, ties: Ties? = Ties {}) -> Document {
   Document { pages: Range { first, last }, volume, ties }
@@ -60,4 +61,45 @@ test "a volume's indexes have to agree on its documents" {
     "A1: the two indexes of V1 disagree on the page count",
     "A2 - A3 (2 pages): the two indexes of V1 disagree on whether a document begins here",
   ]
+}
+
+test "an overlap is one range, whichever volume's record begins first" {
+  expect faults_of([record(1, 1, 2), record(2, 2, 3), record(1, 3, 4)])
+    == ["A2 - A3 (2 pages): in two document records (V1 and V2)"]
+}
+
+test "only the replacing volume's record takes over a family" {
+  undeclared = record(3, 2, 2, none)
+  expect standing(
+    [record(1, 2, 2, Ties { parent: 1 }), record(2, 2, 2), undeclared],
+    [replaces(2, 2, 2)],
+  ) == [record(2, 2, 2), undeclared]
+}
+
+test "a replacement keeps the family of the latest record that it supersedes" {
+  records = [
+    record(2, 3, 3, Ties { parent: 2 }),
+    record(1, 3, 3, Ties { parent: 1 }),
+    record(3, 3, 3, none),
+  ]
+  expect standing(records, [replaces(3, 3, 3)]) == [record(3, 3, 3, Ties { parent: 2 })]
+}
+
+type Page = Int where 1 <= it <= 4
+type FewVolumes = Int where 1 <= it <= 3
+
+test "the records that stand agree with a plain model" (
+  drawn: List<(FewVolumes, Page, Page, Page?)>,
+  replaced: List<(FewVolumes, Page)>,
+) {
+  records = drawn.map(((volume, a, b, parent)) => {
+    record(volume, min(a, b), max(a, b), parent.map(number => Ties { parent: number }))
+  })
+
+  replacements = replaced.group_by(((volume, _)) => volume).map((volume, pages) => {
+    Replacement { volume, pages: NumberSet.of(pages.map(((_, page)) => Range.single(page))) }
+  })
+
+  expect standing(records, replacements)
+    == model.standing(records, replaced.map(((volume, page)) => (Int(volume), Int(page))))
 }

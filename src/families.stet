@@ -1,5 +1,7 @@
 // A family is a document and its attachments. An index may give it as a range, as each
 // attachment's parent, as the parent's list of attachments, or in several of those ways.
+import graph { UnionFind }
+import ./document_index { Ties }
 import ./documents { Document }
 import ./findings { Findings }
 import ./ledger { Ledger }
@@ -10,6 +12,7 @@ data Family {
   members: List<Range> = [],     // the documents that the records put in it
   stated: List<Range> = [],      // the range that each of them gives for it, if any
   unrecorded: List<Range> = [],  // first pages of parents and attachments that have no record
+  has_attachments: Bool = false,
 }
 
 pub fn check(documents: [Document], account: Ledger, series: Series, edit findings: Findings) {
@@ -17,10 +20,10 @@ pub fn check(documents: [Document], account: Ledger, series: Series, edit findin
   missing = account.pages(:missing)
   disputed = account.pages(:disputed)
   for _, family in gather(documents) {
+    if not family.has_attachments { continue }
+
     members = NumberSet.of(family.members)
     pages = NumberSet.of(family.members + family.stated + family.unrecorded)
-    if family.is_lone_document(pages) { continue }
-
     unrecorded = NumberSet.of(family.unrecorded)
     outsiders = pages.difference(members).difference(unrecorded)
     var faults = [
@@ -48,34 +51,61 @@ pub fn check(documents: [Document], account: Ledger, series: Series, edit findin
   findings.add(:indexes, series, unchecked, "the document index has no columns for attachments")
 }
 
-fn Family.is_lone_document(self, pages: NumberSet) -> Bool {
-  @members.all(member => pages.ranges == [member]) and @unrecorded.is_empty()
+// Returns the first pages of the parent and the attachments.
+fn relatives(ties: Ties) -> List<Number> {
+  if ties.parent is some(parent) { ties.attachments + [parent] } else { ties.attachments }
 }
 
-// Returns each family by its first number. A document that stands alone is a family of one.
-fn gather(documents: [Document]) -> Map<Number, Family> {
-  by_first_page = Map.of(documents, document => (document.pages.first, document.pages))
-  heads = heads_of_ranges(documents)
-  var families = Map<Number, Family>()
-  for document in documents {
+// Returns each family by the position of a member. A document that stands alone is a family of one.
+fn gather(documents: [Document]) -> Map<Size, Family> {
+  first_pages = Set.of(documents.map(document => document.pages.first))
+  var kin = kinship(documents)
+  var families = Map<Size, Family>(), family_of_relative = Map<Number, Size>()
+  for at, document in documents {
     ties = document.ties else continue
-    start = ties.family?.first else ties.parent else document.pages.first
-    edit family = families.get_or_insert(heads.get(start) else start, Family {})
+    root = kin.find(at)
+    edit family = families.get_or_insert(root, Family {})
     family.members.push(document.pages)
-    if ties.family is some(range) { family.stated.push(range) }
-    if ties.parent is some(parent) { family.add_relative(parent, by_first_page) }
-    for attachment in ties.attachments { family.add_relative(attachment, by_first_page) }
+    if ties.family is some(range) {
+      family.stated.push(range)
+      if range != document.pages { family.has_attachments = true }
+    }
+
+    for relative in relatives(ties) {
+      family.has_attachments = true
+      family_of_relative[relative] = root
+      if not first_pages.has(relative) { family.unrecorded.push(Range.single(relative)) }
+    }
+  }
+
+  // A record with no family columns is still a member if another record names it.
+  for document in documents {
+    if document.ties is none and family_of_relative.get(document.pages.first) is some(root) {
+      edit family = families.get(root) else panic("each root has a family")
+      family.members.push(document.pages)
+    }
   }
 
   families
 }
 
-fn Family.add_relative(edit self, first_page: Number, by_first_page: Map<Number, Range>) {
-  if by_first_page.get(first_page) is some(pages) {
-    @members.push(pages)
-  } else {
-    @unrecorded.push(Range.single(first_page))
+// Joins the positions of the records that mention the same first page: their own, a relative's or
+// their family's.
+fn kinship(documents: [Document]) -> UnionFind {
+  heads = heads_of_ranges(documents)
+  var kin = UnionFind.new(), first_to_mention = Map<Number, Size>()
+  for at, document in documents {
+    ties = document.ties else continue
+    var mentioned = relatives(ties) + [document.pages.first]
+    if ties.family is some(range) {
+      mentioned.push(range.first)
+      mentioned.push(heads.get(range.first) else panic("each range has a head"))
+    }
+
+    for page in mentioned { _ = kin.union(at, first_to_mention.get_or_insert(page, at)) }
   }
+
+  kin
 }
 
 // Ranges that overlap are rival accounts of one family. This maps the start of each range to the

@@ -1,6 +1,7 @@
-import ./document_index
+import ./document_index { Ties }
 import ./evidence { Evidence }
-import ./verdicts { Sighting }
+import ./model
+import ./verdicts { Sighting, Status }
 
 // The span is A1 to A9, and a page is present unless it's listed here.
 fn faults_of(
@@ -8,6 +9,24 @@ fn faults_of(
   missing: [Number] = [],
   withheld: [Number] = [],
   disputed: [Number] = [],
+) -> List<Text> {
+  index = document_index.parse(
+    "BEGBATES,ENDBATES,BEGATTACH,ENDATTACH,PARENTID,ATTACHIDS\n{rows.join("\n")}"
+  )
+  records = index.records.map(record => Document {
+    pages: record.pages.range,
+    volume: 1,
+    ties: record.ties,
+  })
+
+  faults_of_records(records, missing, withheld, disputed)
+}
+
+fn faults_of_records(
+  records: [Document],
+  missing: [Number],
+  withheld: [Number],
+  disputed: [Number],
 ) -> List<Text> {
   var sightings = Map<Number, List<Sighting>>()
   for number in 1..=9 {
@@ -19,15 +38,6 @@ fn faults_of(
 
   known = Evidence.new(sightings, NumberSet.of(withheld.map(number => Range.single(number))), [])
   account = Ledger.new(NumberSet.of([Range { first: 1, last: 9 }]), known)
-  index = document_index.parse(
-    "BEGBATES,ENDBATES,BEGATTACH,ENDATTACH,PARENTID,ATTACHIDS\n{rows.join("\n")}"
-  )
-  records = index.records.map(record => Document {
-    pages: record.pages.range,
-    volume: 1,
-    ties: record.ties,
-  })
-
   var findings = Findings.new([])
   check(records, account, Series { prefix: "A", width: 1 }, edit findings)
   findings.lines(:families)
@@ -82,4 +92,51 @@ test "neighboring families are kept apart" {
   rows = ["A1,A1,A1,A2,,", "A2,A2,A1,A2,,", "A3,A3,A3,A4,,", "A4,A4,A3,A4,,"]
   expect faults_of(rows, missing: [2, 3])
     == ["A1 - A2 (2 pages): missing A2", "A3 - A4 (2 pages): missing A3"]
+}
+
+test "an attachment's own attachments are in the same family" {
+  by_parents = ["A1,A1,,,,", "A2,A2,,,A1,", "A3,A3,,,A2,"]
+  by_lists = ["A1,A1,,,,A2", "A2,A2,,,,A3", "A3,A3,,,,"]
+  rows = each(by_parents, by_lists)
+  expect faults_of(rows, missing: [3]) == ["A1 - A3 (3 pages): missing A3"]
+  expect faults_of(rows, missing: [1, 3]) == ["A1 - A3 (3 pages): missing A1, A3"]
+}
+
+test "two records of a lone document aren't a family" {
+  expect faults_of(["A1,A2,,,,", each("A1,A3,,,,", "A1,A3,A1,A3,,")], disputed: [1, 2]).is_empty()
+}
+
+// A10 is outside the span.
+type Page = Int where 1 <= it <= 10
+type Extra = Int where 0 <= it <= 2
+type Tie = no_columns | blank | parent(Page) | attachments(Page, Page) | range(Page, Extra, Page?)
+type Drawn = List<(Page, Extra, Tie)> where it.size <= 6
+
+fn ties_of(tie: Tie) -> Ties? {
+  match tie {
+    :no_columns => none
+    :blank => Ties {}
+    :parent(page) => Ties { parent: page }
+    :attachments(a, b) => Ties { attachments: [a, b] }
+    :range(first, extra, parent) => Ties { family: Range { first, last: first + extra }, parent }
+  }
+}
+
+test "the incomplete families agree with a plain model" (
+  drawn: Drawn,
+  drawn_statuses: [Status; 9],
+) {
+  records = drawn.map(((first, extra, tie)) => {
+    Document { pages: Range { first, last: first + extra }, volume: 1, ties: ties_of(tie) }
+  })
+
+  statuses = Map.of_pairs(List.filled_by(9, at => (at + 1, drawn_statuses[at])))
+  pages = statuses.keys().map(page => Number(page)).group_by(page => drawn_statuses[page - 1])
+  found = faults_of_records(
+    records,
+    missing: pages.get(:missing) else [],
+    withheld: pages.get(:withheld) else [],
+    disputed: pages.get(:disputed) else [],
+  )
+  expect found.sorted() == model.lines(model.family_faults("A", records, statuses))
 }

@@ -1,0 +1,150 @@
+// Slow, plain versions of the rules in NOTES.md, which go page by page. They use the program's data
+// types but none of its functions, so that one slip can't change both.
+import ./documents { Document }
+import ./numbers { Range }
+import ./verdicts { Status }
+
+pub fn pages_in(range: Range) -> List<Int> {
+  List.filled_by(range.last - range.first + 1, offset => range.first + offset)
+}
+
+fn have_page(documents: [Document], page: Int) -> Bool {
+  documents.any(document => pages_in(document.pages).has(page))
+}
+
+// Files each volume's records in turn, as a clerk would. `replaced` has a volume and a page.
+pub fn standing(records: [Document], replaced: [(Int, Int)]) -> List<Document> {
+  var filed = List<Document>()
+  for volume in Set.of(records.map(document => document.volume)).keys().sorted() {
+    arrived = records.filter(document => document.volume == volume)
+    outdated = filed.filter(earlier => {
+      pages_in(earlier.pages).any(page => replaced.has((volume, page)))
+        and pages_in(earlier.pages).all(page => have_page(arrived, page))
+    })
+
+    kept = filed.filter(earlier => not outdated.has(earlier))
+
+    filed = copy kept
+    for document in arrived {
+      is_loose =
+        pages_in(document.pages).all(page => replaced.has((volume, page)) and have_page(kept, page))
+      if is_loose { continue }
+
+      original = outdated.last_where(
+        earlier => earlier.pages.first == document.pages.first and earlier.ties is not none
+      )
+      filed.push(Document { ..document, ties: document.ties else original?.ties })
+    }
+  }
+
+  filed.sorted_by(document => document.pages.first)
+}
+
+// What's wrong with one page.
+pub data Fault { prefix: Text, page: Int, text: Text }
+
+// A range begins at each page that doesn't follow another, so there can't be fewer.
+fn fewest_ranges(pages: [Int]) -> List<(Int, Int)> {
+  Set.of(pages).keys().sorted().filter(page => not pages.has(page - 1)).map(first => {
+    var last = first
+    while pages.has(last + 1) { last += 1 }
+    (first, last)
+  })
+}
+
+fn range_text(prefix: Str, first: Int, last: Int) -> Text {
+  if first == last { "{prefix}{first}" } else { "{prefix}{first} - {prefix}{last}" }
+}
+
+pub fn ranges_text(prefix: Str, pages: [Int]) -> Text {
+  fewest_ranges(pages).map(((first, last)) => range_text(prefix, first, last)).join(", ")
+}
+
+// Returns the lines that a section of the report should have, sorted as text.
+pub fn lines(faults: [Fault]) -> List<Text> {
+  var found = List<Text>()
+  for (prefix, text), alike in faults.group_by(fault => (copy fault.prefix, copy fault.text)) {
+    for (first, last) in fewest_ranges(alike.map(fault => fault.page)) {
+      count = if first == last { "" } else { " ({last - first + 1} pages)" }
+      found.push("{range_text(prefix, first, last)}{count}: {text}")
+    }
+  }
+
+  found.sorted()
+}
+
+fn stated_pages(document: Document) -> List<Int> {
+  if document.ties?.family is some(range) { pages_in(range) } else { [] }
+}
+
+// Returns the first pages of its parent and its attachments.
+fn relatives(document: Document) -> List<Int> {
+  ties = document.ties else return []
+  var named = ties.attachments.map(number => Int(number))
+  if ties.parent is some(parent) { named.push(parent) }
+  named
+}
+
+fn first_pages_named(document: Document) -> List<Int> {
+  relatives(document) + [Int(document.pages.first)] + stated_pages(document).first_items(1)
+}
+
+fn are_related(a: Document, b: Document) -> Bool {
+  first_pages_named(a).any(page => first_pages_named(b).has(page))
+    or stated_pages(a).any(page => stated_pages(b).has(page))
+}
+
+fn stands_alone(document: Document) -> Bool {
+  relatives(document).is_empty() and (document.ties?.family else document.pages) == document.pages
+}
+
+fn families_of(records: [Document]) -> List<List<Document>> {
+  var groups = List<List<Document>>()
+  for document in records.filter(record => record.ties is not none) {
+    joined = groups.filter(group => group.any(other => are_related(document, other)))
+    groups.retain(group => not joined.has(group))
+    groups.push(joined.flat_map(group => group) + [document])
+  }
+
+  groups.filter(group => not group.all(stands_alone))
+}
+
+// `statuses` has each page of the span.
+pub fn family_faults(prefix: Str, records: [Document], statuses: Map<Int, Status>) -> List<Fault> {
+  families_of(records).flat_map(family => faults_of_family(prefix, family, records, statuses))
+}
+
+fn faults_of_family(
+  prefix: Str,
+  family: [Document],
+  records: [Document],
+  statuses: Map<Int, Status>,
+) -> List<Fault> {
+  named = family.flat_map(relatives)
+  members = family + records.filter(record => named.has(record.pages.first))
+  unrecorded = named.filter(page => not records.any(record => record.pages.first == page))
+  pages = (
+    members.flat_map(member => pages_in(member.pages)) + family.flat_map(stated_pages) + named
+  ).sorted()
+  owed = pages.filter(page => statuses.get(page) != :withheld)
+  extent = pages_in(Range { first: pages[0], last: pages[pages.size - 1] })
+
+  var faults = [
+    ("missing", pages.filter(page => statuses.get(page) == :missing)),
+    ("disputed", pages.filter(page => statuses.get(page) == :disputed)),
+    ("the declared span leaves out", pages.filter(page => not statuses.has(page))),
+    ("no document begins at", owed.filter(page => unrecorded.has(page))),
+    (
+      "no member's record has",
+      owed.filter(page => not have_page(members, page) and not named.has(page)),
+    ),
+  ]
+    .filter(((_, at)) => not at.is_empty())
+    .map(((fault, at)) => "{fault} {ranges_text(prefix, at)}")
+  if family.map(stated_pages).any(stated => not stated.is_empty() and stated != extent) {
+    faults.push("its records disagree on where it begins and ends")
+  }
+
+  if faults.is_empty() { return [] }
+  extent.map(page => Fault { prefix, page, text: faults.join("; ") })
+}
