@@ -1,6 +1,8 @@
 // These tests run the real main on a simulated machine.
 import csv
 import server/scenarios { CommandResult, main_host, remove_file, run_command, write_file }
+import ./deliveries { Delivery, Pages }
+import ./model_report
 import ./samples { tiff }
 
 fn with_tool(scene: fn()) { scenarios.run(main, autostart: false, scene) }
@@ -253,5 +255,54 @@ test "the ledger and the report agree with a plain model" (events: List<Event>) 
     gaps = (letter.cut_text("Unexplained gaps\n").1 else "").cut_text("\n\n").0
     expect gaps.lines().flat_map(line => pages_in(line.cut(':').0.cut('(').0))
       == span.filter(page => model_status(events, page) == "missing")
+  })
+}
+
+// Returns the lines under each heading, sorted as text.
+fn blocks_of(letter: Str) -> Map<Text, List<Text>> {
+  var blocks = Map<Text, List<Text>>()
+  for block in letter.split_text("\n\n") {
+    lines = block.lines().map(line => copy line.trim())
+    expect not blocks.has(lines[0])
+    blocks[lines[0]] = lines[1..].sorted()
+  }
+
+  blocks
+}
+
+fn expect_agreement_with_model(delivery: Delivery) {
+  for (path, bytes) in delivery.contents() { write_file("box/{path}", bytes) }
+  denied = delivery.files.filter((_, state) => state == :denied)
+  main_host().edit_disk(disk => { disk.denied = denied.map((place, _) => "box/{place.path()}") })
+
+  letter = run_with(delivery.declarations())
+  expect blocks_of(letter.stdout) == model_report.letter(delivery)
+  expect letter.exit_code == model_report.exit_code(delivery)
+
+  ledger = run_with(delivery.declarations(), "box declared.csv --ledger").stdout
+  counted = csv.rows(ledger, ',')[1..].flat_map(cells => {
+    pages_in("{cells[0][1..]} - {cells[1][1..]}")
+      .map(page => "{cells[0][..1]}{page} {cells[3]} {cells[4]}")
+  })
+
+  expect counted == model_report.ledger(delivery)
+}
+
+test "every line of the report agrees with a plain model" (
+  events: List<deliveries.Event>,
+  is_order_declared: Bool,
+) with scenarios {
+  with_tool(() => expect_agreement_with_model(Delivery.new(events, is_order_declared)))
+}
+
+test "an overlap is one range, whatever order its rows are in" with scenarios {
+  with_tool(() => {
+    write_volume("V1", [1, 2])
+    write_file("box/V1/DATA/A.opt", "A1,V1,lost.tif,Y,,,1")
+    write_file("box/V1/DATA/Z.opt", "A2,V1,lost.tif,Y,,,1")
+    expect findings_of(run_with("span,A1,A2,")) == [
+      "Overlaps",
+      "A1 - A2 (2 pages): delivered (V1); also listed, but its file isn't there (V1)",
+    ]
   })
 }

@@ -109,7 +109,7 @@ spec fn is_superseded(seen: Sighting, replaced_by: Volume?) -> Bool {
 }
 
 fn judge_withheld(sightings: [Sighting], replaced_by: Volume?) -> Verdict {
-  if sightings.first_where(seen => seen.is_on_disk()) is some(file) {
+  if sightings.filter(seen => seen.is_on_disk()).min_by(seen => seen.volume) is some(file) {
     return :disputed(:withheld_but_on_disk(file.volume))
   }
 

@@ -42,3 +42,8 @@ test "a withheld page is disputed if any file of it is on disk" {
     == :disputed(:withheld_but_on_disk(1))
   expect judge([], true, 2) == :disputed(:withheld_and_replaced(2))
 }
+
+test "the earliest volume with a withheld page is named, so that its neighbors gather into a range" {
+  expect withheld(each([seen(1), seen(2)], [seen(2), seen(1)]))
+    == :disputed(:withheld_but_on_disk(1))
+}

@@ -25,8 +25,10 @@ pub fn explain(verdict: Verdict, volumes: Volumes) -> Text {
       "declared replaced by {volumes.name(volume)}, but no volume has it"
     :disputed(:not_replaced(volume)) =>
       "declared replaced by {volumes.name(volume)}, which has no usable image of it"
-    :disputed(:overlap(rivals)) =>
-      rivals.sorted_by(seen => seen.volume).map(seen => describe(seen, volumes)).join("; also ")
+    :disputed(:overlap(rivals)) => rivals
+      .sorted_by(seen => (seen.volume, Int(seen.condition)))
+      .map(seen => describe(seen, volumes))
+      .join("; also ")
     :disputed(:withheld_but_on_disk(volume)) =>
       "declared withheld, but {volumes.name(volume)} has a file for it"
     :disputed(:withheld_and_replaced(volume)) =>

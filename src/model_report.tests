@@ -1,0 +1,305 @@
+// What a check should say of a generated delivery, worked out page by page from NOTES.md.
+import ./deliveries { Delivery, Page, Row, prefixes }
+import ./documents { Document }
+import ./model { Fault, pages_in }
+import ./numbers { Range }
+import ./verdicts { Status }
+
+// Every page that a generated delivery can mention.
+fn pages_of(prefix: Str) -> List<Page> { List.filled_by(10, number => Page { prefix, number }) }
+
+fn includes(ranges: [(Text, Range)], page: Page) -> Bool {
+  ranges.any(((prefix, range)) => prefix == page.prefix and pages_in(range).has(page.number))
+}
+
+fn span_of(delivery: Delivery, prefix: Str) -> List<Page> {
+  pages_of(prefix).filter(page => includes(delivery.spans, page))
+}
+
+fn slot_of(delivery: Delivery, volume: Text) -> Int {
+  delivery.volumes.find(volume) else panic("there's no such volume")
+}
+
+// Returns a volume's slot and a number for each page that's declared replaced.
+fn replacements(delivery: Delivery, prefix: Str) -> List<(Int, Int)> {
+  delivery.replaced.filter(declared => declared.0 == prefix).flat_map(((_, range, volume)) => {
+    pages_in(range).map(number => (slot_of(delivery, volume), number))
+  })
+}
+
+// What a row or a stray file shows, and the page's status if nothing else bears on it.
+table Sign    | alone: Status | is_file: Bool | text: Str {
+  sound       | :present      | true          | "delivered"
+  unindexed   | :disputed     | true          | "on disk, but in no page index"
+  misnamed    | :disputed     | true          | "listed with a file that's named for another page"
+  shares_file | :disputed     | true          | "listed with the same file as another page"
+  denied      | :disputed     | true          | "listed with a file that couldn't be read"
+  pdf         | :disputed     | true          | "listed with a PDF, or a TIFF of several pages"
+  empty       | :missing      | true          | "listed with an empty file"
+  junk        | :missing      | true          | "listed with a file that isn't a page image"
+  cut_short   | :missing      | true          | "listed with an image that's cut short"
+  absent      | :missing      | false         | "listed, but its file isn't there"
+  outside     | :missing      | false         | "listed with a path that leads outside the delivery"
+}
+
+data Seen { slot: Int, sign: Sign }
+
+fn is_misnamed(delivery: Delivery, row: Row) -> Bool {
+  row.place?.named is some(named)
+    and named != row.page
+    and not span_of(delivery, named.prefix).is_empty()
+}
+
+fn seen_by(delivery: Delivery, row: Row) -> Seen {
+  slot = slot_of(delivery, row.volume)
+  place = row.place else return Seen { slot, sign: :outside }
+  state = delivery.files.get(place) else return Seen { slot, sign: :absent }
+  is_shared = delivery.rows.any(
+    other => other.place == place and other.page != row.page and not is_misnamed(delivery, other)
+  )
+  sign: Sign = match state {
+    :whole if is_misnamed(delivery, row) => :misnamed
+    :whole if is_shared => :shares_file
+    :whole => :sound
+    :cut_short => :cut_short
+    :empty => :empty
+    :junk => :junk
+    :pdf => :pdf
+    :denied => :denied
+  }
+
+  Seen { slot: slot_of(delivery, place.volume), sign }
+}
+
+// Returns them by volume, earliest first.
+fn all_seen(delivery: Delivery, page: Page) -> List<Seen> {
+  rows = delivery.rows.filter(row => row.page == page)
+  var seen = List<Seen>()
+  for at, row in rows {
+    has_file = row.place is some(place) and delivery.files.has(place)
+    if has_file and rows[..at].any(earlier => earlier.place == row.place) { continue }
+    seen.push(seen_by(delivery, row))
+  }
+
+  for place, _ in delivery.files {
+    if place.named == page and not rows.any(row => row.place == place) {
+      seen.push(Seen { slot: slot_of(delivery, place.volume), sign: :unindexed })
+    }
+  }
+
+  seen.sorted_by(one => (one.slot, Int(one.sign)))
+}
+
+data Ruling { status: Status, detail: Text, is_overlap: Bool = false }
+
+fn disputed(detail: Str) -> Ruling { Ruling { status: :disputed, detail } }
+
+fn ruling(delivery: Delivery, page: Page) -> Ruling {
+  names = delivery.volumes
+  seen = all_seen(delivery, page)
+  replacer = replacements(delivery, page.prefix)
+    .filter(pair => pair.1 == page.number)
+    .map(pair => pair.0)
+    .max()
+
+  if includes(delivery.withheld, page) {
+    if seen.first_where(one => one.sign.is_file) is some(file) {
+      return disputed("declared withheld, but {names[file.slot]} has a file for it")
+    }
+
+    slot = replacer else return Ruling { status: :withheld, detail: "declared withheld" }
+    return disputed("declared both withheld and replaced by {names[slot]}")
+  }
+
+  left = seen.filter(one => not (replacer is some(slot) and one.slot < slot))
+  detail = left.map(one => "{one.sign.text} ({names[one.slot]})").join("; also ")
+  if left.size > 1 {
+    return Ruling { status: :disputed, detail, is_overlap: true }
+  }
+
+  if replacer is some(slot) {
+    held = seen.filter(one => one.sign.alone != :missing)
+    promised = "declared replaced by {names[slot]}"
+    if not held.is_empty() and held.all(one => one.slot != slot) {
+      return disputed("{promised}, which has no usable image of it")
+    }
+
+    if left.is_empty() {
+      return Ruling { status: :missing, detail: "{promised}, but no volume has it" }
+    }
+  }
+
+  [only] = left
+    else return Ruling { status: :missing, detail: "not delivered, and not declared withheld" }
+  if only.sign == :sound {
+    return Ruling { status: :present, detail: "in {names[only.slot]}" }
+  }
+
+  Ruling { status: only.sign.alone, detail }
+}
+
+// Returns the stamp, the status and the detail of each page in the span.
+pub fn ledger(delivery: Delivery) -> List<Text> {
+  prefixes.flat_map(prefix => span_of(delivery, prefix)).map(page => {
+    found = ruling(delivery, page)
+    "{page.prefix}{page.number} {found.status.name} {found.detail}"
+  })
+}
+
+data Draft { faults: Map<Text, List<Fault>> = Map(), lines: Map<Text, List<Text>> = Map() }
+
+fn Draft.add(edit self, heading: Str, page: Page, text: Str) {
+  @faults.get_or_insert(heading, []).push(Fault { prefix: page.prefix, page: page.number, text })
+}
+
+// Returns the lines under each heading of the report, sorted as text.
+pub fn letter(delivery: Delivery) -> Map<Text, List<Text>> {
+  var draft = Draft {}
+  draft.add_files(delivery)
+  for prefix in prefixes { draft.add_series(delivery, prefix) }
+  for heading, faults in draft.faults {
+    draft.lines.get_or_insert(heading, []).append(model.lines(faults))
+  }
+
+  if draft.lines.is_empty() { draft.lines[all_clear] = [] }
+
+  for prefix in prefixes {
+    span = span_of(delivery, prefix)
+    if span.is_empty() { continue }
+    statuses = span.map(page => ruling(delivery, page).status)
+    var totals =
+      Status.all.map(status => "{statuses.count(found => found == status)} {status.name}")
+    totals.push("{span.size} in all")
+    draft.lines["Declared span {model.ranges_text(prefix, span.map(page => page.number))}"] = totals
+  }
+
+  Map.of_pairs(draft.lines.map((heading, lines) => (copy heading, lines.sorted())))
+}
+
+pub fn exit_code(delivery: Delivery) -> Int {
+  if delivery.files.values().has(:denied) {
+    3
+  } else if letter(delivery).has(all_clear) {
+    0
+  } else {
+    1
+  }
+}
+
+const all_clear = "Every stamped page is accounted for."
+const strays = "Stray pages"
+const index_faults = "Faults in the indexes"
+
+fn Draft.add_files(edit self, delivery: Delivery) {
+  for place, state in delivery.files {
+    if not delivery.rows.any(row => row.place == place and not is_misnamed(delivery, row)) {
+      @add_file(strays, place, "an unindexed image")
+    }
+
+    if state == :denied {
+      @add_file(
+        "Not surveyed, so the rest of this report may be wrong",
+        place,
+        "unreadable (access is denied)",
+      )
+    }
+  }
+}
+
+fn Draft.add_file(edit self, heading: Str, place: deliveries.Place, what: Str) {
+  if place.named is some(page) {
+    @add(heading, page, "{what} in {place.volume}/IMAGES")
+  } else {
+    @lines.get_or_insert(heading, []).push("{place.path()}: {what}")
+  }
+}
+
+fn Draft.add_series(edit self, delivery: Delivery, prefix: Str) {
+  var statuses = Map<Int, Status>()
+  for page in span_of(delivery, prefix) {
+    found = ruling(delivery, page)
+    statuses[page.number] = found.status
+    if found.status == :missing { @add("Unexplained gaps", page, found.detail) }
+    if found.status == :disputed {
+      @add(if found.is_overlap { "Overlaps" } else { "Other disputed pages" }, page, found.detail)
+    }
+  }
+
+  sent = delivery.records.filter(record => record.0 == prefix).map(record => as_read(record.1))
+  records = model.standing(sent, replacements(delivery, prefix))
+  for fault in model.family_faults(prefix, records, statuses) {
+    @add("Incomplete families", Page { prefix, number: fault.page }, fault.text)
+  }
+
+  for page in pages_of(prefix) {
+    holders = records.filter(record => pages_in(record.pages).has(page.number))
+    @add_strays(delivery, page, is_recorded: not holders.is_empty())
+    @add_index_faults(delivery, page, holders)
+  }
+}
+
+// A document that names itself as a relative has none.
+fn as_read(take document: Document) -> Document {
+  own = document.pages.first
+  if edit document.ties is some(ties) {
+    if ties.parent == own { ties.parent = none }
+    ties.attachments.retain(attachment => attachment != own)
+  }
+
+  document
+}
+
+fn Draft.add_strays(edit self, delivery: Delivery, page: Page, is_recorded: Bool) {
+  is_listed = delivery.rows.any(row => row.page == page)
+  is_withheld = includes(delivery.withheld, page)
+  if is_listed and not is_recorded and not is_withheld {
+    @add(strays, page, "in a page index, but in no document record")
+  }
+
+  if includes(delivery.spans, page) { return }
+  is_replaced = replacements(delivery, page.prefix).any(pair => pair.1 == page.number)
+  for (applies, heading, what) in [
+    (is_listed, strays, "in a page index"),
+    (is_recorded and not is_listed, strays, "in a document record"),
+    (is_withheld, "Faults in the delivery", "declared withheld"),
+    (is_replaced, "Faults in the delivery", "declared replaced"),
+  ] {
+    if applies { @add(heading, page, "{what}, but outside the declared span") }
+  }
+}
+
+// `holders` are the standing records that have the page, in order of their first pages.
+fn Draft.add_index_faults(edit self, delivery: Delivery, page: Page, holders: [Document]) {
+  for at, holder in holders {
+    rival = holders[..at].min_by(earlier => -earlier.pages.last) else continue
+    names = [rival.volume, holder.volume].sorted().map(slot => copy delivery.volumes[slot])
+    @add("Overlaps", page, "in two document records ({names[0]} and {names[1]})")
+  }
+
+  for row in delivery.rows.filter(listed => listed.page == page) {
+    if row.place is some(place) and delivery.files.has(place) {
+      repeats = delivery.rows.count(other => other.page == page and other.place == place)
+      if repeats > 1 {
+        @add("Overlaps", page, "listed more than once, with the same file")
+      }
+    }
+
+    if row.place is none {
+      @add(
+        index_faults,
+        page,
+        "{row.volume}/pages.opt points to /mnt/, outside the delivery (not opened)",
+      )
+    }
+
+    own = holders.filter(holder => delivery.volumes[holder.volume] == row.volume)
+    if not own.is_empty()
+        and row.starts_document != own.any(holder => holder.pages.first == page.number) {
+      @add(
+        index_faults,
+        page,
+        "the two indexes of {row.volume} disagree on whether a document begins here",
+      )
+    }
+  }
+}
