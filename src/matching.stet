@@ -47,10 +47,58 @@ pub fn trace_pages(
   prefixes: Set<Text>,
   edit findings: Findings,
 ) -> List<Trace> {
+  // Every row leaves a trace of its page, and so does every image that's named for a page.
+  claim every listing in listings {
+    any trace in result { is_trace_of_row(trace, listing, entries, volumes) }
+  }
+
+  claim every entry in entries {
+    if page_named_by(entry) is some(stamp) and prefixes.has(stamp.series.prefix) {
+      any trace in result {
+        trace.stamp.is_same_page(stamp) and shows(trace.sighting, entry, volumes)
+      }
+    }
+  }
+
+  // No trace is made up.
+  claim every trace in result {
+    (any listing in listings { is_trace_of_row(trace, listing, entries, volumes) })
+      or (trace.sighting.condition == :unindexed and any entry in entries {
+        page_named_by(entry) == trace.stamp and shows(trace.sighting, entry, volumes)
+      })
+  }
+
   shared = shared_files(entries, listings, prefixes)
   var traces = List<Trace>(), is_listed = List.filled(entries.size, false)
   var pairings = Set<(Text, Int, Size)>()
-  for listing in listings {
+  for done, listing in listings {
+    invariant every earlier in listings[..done] {
+      any trace in traces { is_trace_of_row(trace, earlier, entries, volumes) }
+    }
+
+    invariant every trace in traces {
+      any source in listings { is_trace_of_row(trace, source, entries, volumes) }
+    }
+
+    invariant every (prefix, number, at) in pairings {
+      at < entries.size and any trace in traces {
+        trace.stamp.series.prefix == prefix
+          and trace.stamp.number == number
+          and shows(trace.sighting, entries[at], volumes)
+      }
+    }
+
+    invariant is_listed.size == entries.size
+    invariant every at, entry in entries {
+      if is_listed[at]
+          and page_named_by(entry) is some(named)
+          and prefixes.has(named.series.prefix) {
+        any trace in traces {
+          trace.stamp.is_same_page(named) and shows(trace.sighting, entry, volumes)
+        }
+      }
+    }
+
     stamp = listing.row.stamp
     var volume = volumes.holding(entries[listing.index].path)
     if listing.target is :found(at) {
@@ -73,16 +121,74 @@ pub fn trace_pages(
   }
 
   for at, entry in entries {
-    if is_listed[at] or not entry.is_image() or inventory.is_companion(entry.path) { continue }
+    invariant every listing in listings {
+      any trace in traces { is_trace_of_row(trace, listing, entries, volumes) }
+    }
+
+    invariant every i, file in entries {
+      if (i < at or is_listed[i])
+          and page_named_by(file) is some(named)
+          and prefixes.has(named.series.prefix) {
+        any trace in traces {
+          trace.stamp.is_same_page(named) and shows(trace.sighting, file, volumes)
+        }
+      }
+    }
+
+    invariant every trace in traces {
+      (any listing in listings { is_trace_of_row(trace, listing, entries, volumes) })
+        or (trace.sighting.condition == :unindexed and any file in entries {
+          page_named_by(file) == trace.stamp and shows(trace.sighting, file, volumes)
+        })
+    }
+
+    if is_listed[at] or not is_page_image(entry) { continue }
 
     report_file(entry.path, :strays, "an unindexed image", edit findings)
-    if stamp_in_name(entry.path) is some(stamp) {
+    if page_named_by(entry) is some(stamp) {
       sighting = Sighting { volume: volumes.holding(entry.path), condition: :unindexed }
       traces.push(Trace { stamp, sighting })
     }
   }
 
   traces
+}
+
+// The sighting is in the file's volume, and makes an image out to be no better or worse than it is.
+pub spec fn shows(seen: Sighting, file: Entry, volumes: Volumes) -> Bool {
+  volumes.holds(seen.volume, file.path)
+    and (seen.condition != :sound or file.content is :image(:sound, _))
+    and match file.content {
+      :image(:sound, _) | :unreadable(_) => seen.may_be_the_page()
+      :image(condition, _) => seen.condition == condition or seen.condition == :unindexed
+      else => true
+    }
+}
+
+pub spec fn is_trace_of_row(
+  trace: Trace,
+  listing: Listing,
+  entries: [Entry],
+  volumes: Volumes,
+) -> Bool {
+  seen = trace.sighting
+  trace.stamp.is_same_page(listing.row.stamp)
+    and if listing.target is :found(at) {
+      entries.get(at) is some(file) and shows(seen, file, volumes)
+    } else {
+      seen.condition != :sound
+        and entries.get(listing.index) is some(index)
+        and volumes.holds(seen.volume, index.path)
+    }
+}
+
+// Returns none unless the entry is a page image with a stamp for its name.
+pub fn page_named_by(entry: Entry) -> Stamp? {
+  if is_page_image(entry) { stamp_in_name(entry.path) } else { none }
+}
+
+fn is_page_image(entry: Entry) -> Bool {
+  entry.is_image() and not inventory.is_companion(entry.path)
 }
 
 fn condition_of(

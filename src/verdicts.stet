@@ -46,8 +46,8 @@ pub fn Verdict.status(self) -> Status {
   }
 }
 
-fn Sighting.is_on_disk(self) -> Bool { @condition.holding != :no_file }
-fn Sighting.may_be_the_page(self) -> Bool { @condition.holding is :image | :doubtful_file }
+pub fn Sighting.is_on_disk(self) -> Bool { @condition.holding != :no_file }
+pub fn Sighting.may_be_the_page(self) -> Bool { @condition.holding is :image | :doubtful_file }
 
 // `replaced_by` is the latest volume that's declared to replace the page.
 pub fn judge(sightings: [Sighting], is_withheld: Bool, replaced_by: Volume?) -> Verdict {

@@ -54,8 +54,14 @@ fn natural_key(name: Str) -> List<(Bool, Int, List<u8>)> {
   })
 }
 
+pub spec fn Volumes.holds(self, volume: Volume, path: Str) -> Bool {
+  @places.get(inventory.top_folder(path)) == volume
+}
+
 // The path has to be one of the surveyed files.
 pub fn Volumes.holding(self, path: Str) -> Volume {
+  claim @holds(result, path)
+
   @places.get(inventory.top_folder(path)) else panic("each folder at the top is a volume")
 }
 
