@@ -6,7 +6,7 @@ import ./verdicts { Sighting, Verdict, Volume }
 pub data Replacement { volume: Volume, pages: NumberSet }
 
 pub type Evidence {
-  sightings: Map<Number, List<Sighting>>,
+  pub readonly sightings: Map<Number, List<Sighting>>,
   sighted: NumberSet,  // The same numbers in order, to skip over a gap in one step.
   pub readonly withheld: NumberSet,
   pub readonly replacements: List<Replacement>,
@@ -23,6 +23,14 @@ pub fn Evidence.new(
 
   sighted = NumberSet.of(sightings.keys().map(number => Range.single(number)))
   Evidence { sightings, sighted, withheld, replacements }
+}
+
+pub spec fn Evidence.seen(self, number: Number) -> [Sighting] { @sightings.get(number) else [] }
+
+pub spec fn Evidence.is_replaced(self, volume: Volume, number: Int) -> Bool {
+  any declared in @replacements {
+    declared.volume == volume and covers(declared.pages.ranges, number)
+  }
 }
 
 // Returns the latest volume that's declared to replace the page.

@@ -182,6 +182,10 @@ pub spec fn is_trace_of_row(
     }
 }
 
+pub spec fn sightings_of(traces: [Trace], prefix: Text, number: Int) -> [Sighting] {
+  traces.filter(trace => trace.stamp.is_page(prefix, number)).map(trace => trace.sighting)
+}
+
 // Returns none unless the entry is a page image with a stamp for its name.
 pub fn page_named_by(entry: Entry) -> Stamp? {
   if is_page_image(entry) { stamp_in_name(entry.path) } else { none }

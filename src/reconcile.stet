@@ -7,14 +7,28 @@ import ./families
 import ./findings { Findings, Section }
 import ./inventory { Entry }
 import ./ledger { Ledger }
-import ./matching
-import ./numbers { Number, NumberSet, Range }
-import ./stamps { Series }
+import ./matching { Listing, Trace, sightings_of }
+import ./numbers { Number, NumberSet, Range, covers }
+import ./stamps { Series, have_page }
 import ./verdicts { Sighting, Volume }
 import ./volumes { Volumes }
 import ./wording
 
-pub data Account { series: Series, ledger: Ledger }
+pub data Account { series: Series, ledger: Ledger, evidence: ProofOnly<Evidence> }
+
+// The account has the span, withheld pages and replacements that are declared of its series, and
+// no others.
+spec fn Account.follows(self, declared: Declarations, volumes: Volumes) -> Bool {
+  prefix = @series.prefix
+  every number: Int {
+    covers(@ledger.span.ranges, number) == have_page(declared.spans, prefix, number)
+      and covers(@evidence.withheld.ranges, number) == have_page(declared.withheld, prefix, number)
+      and every volume: Volume {
+        @evidence.is_replaced(volume, number)
+          == volumes.replaces(declared.replaced, volume, prefix, number)
+      }
+  }
+}
 
 pub data Outcome {
   accounts: List<Account>,  // one for each series that has a declared span
@@ -40,7 +54,67 @@ fn Dossiers.of(edit self, series: Series) -> edit Dossier {
   @by_prefix.get_or_insert_by(series.prefix, () => Dossier { series })
 }
 
+// The dossier that `of` would give for this prefix.
+spec fn Dossiers.on(self, prefix: Text) -> Dossier {
+  @by_prefix.get(prefix) else Dossier { series: Series { prefix, width: 0 } }
+}
+
+// Each dossier has all that's declared of its series, and nothing else.
+spec fn Dossiers.follow(self, declared: Declarations, volumes: Volumes) -> Bool {
+  every prefix: Text {
+    @on(prefix).series.prefix == prefix and @on(prefix).follows(declared, volumes)
+  }
+}
+
+spec fn Dossier.follows(self, declared: Declarations, volumes: Volumes) -> Bool {
+  prefix = @series.prefix
+  every number: Int {
+    covers(@span, number) == have_page(declared.spans, prefix, number)
+      and covers(@withheld, number) == have_page(declared.withheld, prefix, number)
+      and every volume: Volume {
+        @is_replaced(volume, number) == volumes.replaces(declared.replaced, volume, prefix, number)
+      }
+  }
+}
+
+spec fn Dossier.is_replaced(self, volume: Volume, number: Int) -> Bool {
+  @replaced.get(volume) is some(ranges) and covers(ranges, number)
+}
+
+spec fn Dossier.seen(self, number: Number) -> [Sighting] { @sightings.get(number) else [] }
+
+spec fn Dossier.declares_same(self, other: Dossier) -> Bool {
+  @series.prefix == other.series.prefix
+    and @span == other.span
+    and @withheld == other.withheld
+    and identical(@replaced, other.replaced)
+}
+
 pub fn reconcile(entries: [Entry], declared: Declarations) -> Outcome uses nothing {
+  // Each series with a span has one account, and no other series has any.
+  claim every prefix: Text {
+    result.accounts.count(account => account.series.prefix == prefix)
+      == Int(declared.spans.any(span => span.series.prefix == prefix))
+  }
+
+  // Each page is judged by what's declared of it, and by all of its own traces.
+  claim every account in result.accounts { account.follows(declared, result.volumes) }
+  claim every account in result.accounts {
+    every run in account.ledger.runs {
+      every number in run.range.first..=run.range.last {
+        account.evidence.verdict(number) == run.verdict
+      }
+    }
+  }
+
+  claim any matching.trace_pages(_, _, _, _, _) returned found {
+    every account in result.accounts {
+      every number: Number {
+        account.evidence.seen(number) == sightings_of(found, account.series.prefix, number)
+      }
+    }
+  }
+
   var findings = Findings.new(declared.spans.map(span => span.series))
   volumes = Volumes.new(entries, declared)
   volumes.check(declared, edit findings)
@@ -48,13 +122,21 @@ pub fn reconcile(entries: [Entry], declared: Declarations) -> Outcome uses nothi
 
   var dossiers = declared_dossiers(declared, volumes)
   prefixes = Set.of(declared.spans.map(span => copy span.series.prefix))
-  dossiers.add_pages(entries, volumes, prefixes, edit findings)
+  listings = matching.read_listings(entries, edit findings)
+  traces = matching.trace_pages(entries, listings, volumes, prefixes, edit findings)
+  dossiers.add_traces(traces)
+  dossiers.add_marks(listings, entries, volumes)
   dossiers.add_documents(entries, volumes, edit findings)
 
-  var accounts = List<Account>()
-  for _, dossier in dossiers.by_prefix {
-    ledger = dossier.settle(volumes, edit findings)
-    if not dossier.span.is_empty() { accounts.push(Account { series: dossier.series, ledger }) }
+  accounts = dossiers.settle(volumes, edit findings)
+  prove every span in declared.spans {
+    covers(dossiers.on(span.series.prefix).span, span.range.first)
+  }
+
+  prove every prefix: Text {
+    if dossiers.on(prefix).span.first() is some(range) {
+      have_page(declared.spans, prefix, range.first)
+    }
   }
 
   is_fully_surveyed = not entries.any(entry => entry.content is :unreadable(_))
@@ -62,10 +144,79 @@ pub fn reconcile(entries: [Entry], declared: Declarations) -> Outcome uses nothi
 }
 
 fn declared_dossiers(declared: Declarations, volumes: Volumes) -> Dossiers {
+  claim result.follow(declared, volumes)
+  claim every prefix: Text { result.on(prefix).sightings.is_empty() }
+
   var dossiers = Dossiers {}
-  for pages in declared.spans { dossiers.of(pages.series).span.push(pages.range) }
-  for pages in declared.withheld { dossiers.of(pages.series).withheld.push(pages.range) }
-  for replaced in declared.replaced {
+  for done, pages in declared.spans {
+    invariant every prefix: Text {
+      dossier = dossiers.on(prefix)
+      dossier.series.prefix == prefix
+        and dossier.sightings.is_empty()
+        and dossier.withheld.is_empty()
+        and dossier.replaced.is_empty()
+    }
+
+    invariant every prefix: Text {
+      every number: Int {
+        covers(dossiers.on(prefix).span, number)
+          == have_page(declared.spans[..done], prefix, number)
+      }
+    }
+
+    dossiers.of(pages.series).span.push(pages.range)
+  }
+
+  for done, pages in declared.withheld {
+    invariant every prefix: Text {
+      dossier = dossiers.on(prefix)
+      dossier.series.prefix == prefix
+        and dossier.sightings.is_empty()
+        and dossier.replaced.is_empty()
+    }
+
+    invariant every prefix: Text {
+      every number: Int {
+        covers(dossiers.on(prefix).span, number) == have_page(declared.spans, prefix, number)
+      }
+    }
+
+    invariant every prefix: Text {
+      every number: Int {
+        covers(dossiers.on(prefix).withheld, number)
+          == have_page(declared.withheld[..done], prefix, number)
+      }
+    }
+
+    dossiers.of(pages.series).withheld.push(pages.range)
+  }
+
+  for done, replaced in declared.replaced {
+    invariant every prefix: Text {
+      dossiers.on(prefix).series.prefix == prefix and dossiers.on(prefix).sightings.is_empty()
+    }
+
+    invariant every prefix: Text {
+      every number: Int {
+        covers(dossiers.on(prefix).span, number) == have_page(declared.spans, prefix, number)
+      }
+    }
+
+    invariant every prefix: Text {
+      every number: Int {
+        covers(dossiers.on(prefix).withheld, number) == have_page(declared.withheld, prefix, number)
+      }
+    }
+
+    invariant every prefix: Text {
+      every number: Int {
+        every volume: Volume {
+          dossiers.on(prefix).is_replaced(volume, number)
+            == volumes.replaces(declared.replaced[..done], volume, prefix, number)
+        }
+      }
+    }
+
     edit dossier = dossiers.of(replaced.pages.series)
     dossier.replaced.get_or_insert(volumes.named(replaced.volume), []).push(replaced.pages.range)
   }
@@ -73,19 +224,41 @@ fn declared_dossiers(declared: Declarations, volumes: Volumes) -> Dossiers {
   dossiers
 }
 
-fn Dossiers.add_pages(
-  edit self,
-  entries: [Entry],
-  volumes: Volumes,
-  prefixes: Set<Text>,
-  edit findings: Findings,
-) {
-  listings = matching.read_listings(entries, edit findings)
-  for trace in matching.trace_pages(entries, listings, volumes, prefixes, edit findings) {
-    @of(trace.stamp.series).sightings.get_or_insert(trace.stamp.number, []).push(trace.sighting)
+fn Dossiers.add_traces(edit self, traces: [Trace]) {
+  claim every prefix: Text { @on(prefix).declares_same((old self).on(prefix)) }
+  claim every prefix: Text {
+    every number: Number {
+      @on(prefix).seen(number)
+        == (old self).on(prefix).seen(number) + sightings_of(traces, prefix, number)
+    }
   }
 
+  for done, trace in traces {
+    invariant every prefix: Text { @on(prefix).declares_same((old self).on(prefix)) }
+    invariant every prefix: Text {
+      every number: Number {
+        @on(prefix).seen(number)
+          == (old self).on(prefix).seen(number) + sightings_of(traces[..done], prefix, number)
+      }
+    }
+
+    @of(trace.stamp.series).sightings.get_or_insert(trace.stamp.number, []).push(trace.sighting)
+  }
+}
+
+spec fn Dossiers.have_same_evidence(self, other: Dossiers) -> Bool {
+  every prefix: Text {
+    @on(prefix).declares_same(other.on(prefix))
+      and identical(@on(prefix).sightings, other.on(prefix).sightings)
+  }
+}
+
+fn Dossiers.add_marks(edit self, listings: [Listing], entries: [Entry], volumes: Volumes) {
+  claim @have_same_evidence(old self)
+
   for listing in listings {
+    invariant @have_same_evidence(old self)
+
     row = listing.row
     @of(row.stamp.series).marks.push(PageMark {
       number: row.stamp.number,
@@ -97,13 +270,19 @@ fn Dossiers.add_pages(
 }
 
 fn Dossiers.add_documents(edit self, entries: [Entry], volumes: Volumes, edit findings: Findings) {
+  claim @have_same_evidence(old self)
+
   for entry in entries {
+    invariant @have_same_evidence(old self)
+
     :document_index(bytes) = entry.content else continue
     index = document_index.parse(bytes)
     matching.report_bad_lines(entry.path, index.bad_lines, edit findings)
 
     volume = volumes.holding(entry.path)
     for record in take index.records {
+      invariant @have_same_evidence(old self)
+
       document = Document {
         pages: record.pages.range,
         volume,
@@ -130,7 +309,55 @@ fn report_unopened(entries: [Entry], edit findings: Findings) {
   }
 }
 
-fn Dossier.settle(self, volumes: Volumes, edit findings: Findings) -> Ledger {
+fn Dossiers.settle(self, volumes: Volumes, edit findings: Findings) -> List<Account> {
+  proved require every prefix: Text { @on(prefix).series.prefix == prefix }
+  claim every prefix: Text {
+    result.count(account => account.series.prefix == prefix) == Int(not @on(prefix).span.is_empty())
+  }
+
+  claim every account in result { @on(account.series.prefix).is_basis_of(account) }
+  claim every account in result {
+    every run in account.ledger.runs {
+      every number in run.range.first..=run.range.last {
+        account.evidence.verdict(number) == run.verdict
+      }
+    }
+  }
+
+  var accounts = List<Account>()
+  for _, dossier in @by_prefix {
+    invariant every prefix: Text {
+      accounts.count(done => done.series.prefix == prefix)
+        == Int(not _rest.has(prefix) and not @on(prefix).span.is_empty())
+    }
+
+    account = dossier.settle(volumes, edit findings)
+    if not dossier.span.is_empty() { accounts.push(account) }
+  }
+
+  accounts
+}
+
+spec fn Dossier.is_basis_of(self, account: Account) -> Bool {
+  account.series == @series
+    and (every number: Number { account.evidence.seen(number) == @seen(number) })
+    and every number: Int {
+      covers(account.ledger.span.ranges, number) == covers(@span, number)
+        and covers(account.evidence.withheld.ranges, number) == covers(@withheld, number)
+        and every volume: Volume {
+          account.evidence.is_replaced(volume, number) == @is_replaced(volume, number)
+        }
+    }
+}
+
+fn Dossier.settle(self, volumes: Volumes, edit findings: Findings) -> Account {
+  claim @is_basis_of(result)
+  claim every run in result.ledger.runs {
+    every number in run.range.first..=run.range.last {
+      result.evidence.verdict(number) == run.verdict
+    }
+  }
+
   span = NumberSet.of(@span)
   replacements =
     @replaced.map((volume, ranges) => Replacement { volume, pages: NumberSet.of(ranges) })
@@ -148,7 +375,7 @@ fn Dossier.settle(self, volumes: Volumes, edit findings: Findings) -> Ledger {
   }
 
   @check_indexes(account, known, volumes, edit findings)
-  account
+  Account { series: @series, ledger: account, evidence: proof_only(known) }
 }
 
 fn Dossier.check_indexes(

@@ -47,6 +47,18 @@ pub fn Stamp.is_same_page(self, other: Stamp) -> Bool {
   @series.prefix == other.series.prefix and @number == other.number
 }
 
+pub spec fn Stamp.is_page(self, prefix: Text, number: Int) -> Bool {
+  @series.prefix == prefix and @number == number
+}
+
+pub spec fn StampRange.has_page(self, prefix: Text, number: Int) -> Bool {
+  @series.prefix == prefix and @range.first <= number <= @range.last
+}
+
+pub spec fn have_page(ranges: [StampRange], prefix: Text, number: Int) -> Bool {
+  any pages in ranges { pages.has_page(prefix, number) }
+}
+
 pub fn Series.stamp_text(self, number: Number) -> Text { "{@prefix}{number.zero_pad(@width)}" }
 
 // Both ends are written in full, so that a range can't be misread.

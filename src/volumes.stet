@@ -1,5 +1,5 @@
 // Each folder directly in the delivery is a volume. This puts them in order, earliest first.
-import ./declarations { Declarations }
+import ./declarations { Declarations, Replaced }
 import ./findings { Findings }
 import ./inventory { Entry }
 import ./verdicts { Volume }
@@ -65,8 +65,27 @@ pub fn Volumes.holding(self, path: Str) -> Volume {
   @places.get(inventory.top_folder(path)) else panic("each folder at the top is a volume")
 }
 
+pub spec fn Volumes.is_named(self, volume: Volume, name: Text) -> Bool {
+  @places.get(spelled_as_in(@spellings, name)) == volume
+}
+
+// One of the rows says that this volume replaces the page.
+pub spec fn Volumes.replaces(
+  self,
+  rows: [Replaced],
+  volume: Volume,
+  prefix: Text,
+  number: Int,
+) -> Bool {
+  any row in rows {
+    @is_named(volume, row.volume) and row.pages.has_page(prefix, number)
+  }
+}
+
 // The name has to be from the declarations.
 pub fn Volumes.named(self, name: Text) -> Volume {
+  claim @is_named(result, name)
+
   @places.get(spelled_as_in(@spellings, name)) else panic("each declared volume has a place")
 }
 
