@@ -5,9 +5,13 @@ import ./verdicts { Condition }
 // Identifies a file, whichever of its hard links it was found by.
 pub data FileId { device: Int, inode: Int }
 
+// The conditions that a file can have by itself, whatever an index says of it.
+pub type ImageCondition = Condition
+  where it is :sound | :several_pages | :empty | :not_an_image | :cut_short
+
 pub type Content =
   | folder
-  | image(Condition, FileId)
+  | image(ImageCondition, FileId)
   | page_index(List<u8>)
   | document_index(List<u8>)
   | other_file

@@ -4,7 +4,7 @@ import ./index_paths { Locator, Target }
 import ./inventory { Entry, FileId }
 import ./page_index { BadLine, Row }
 import ./stamps { Stamp }
-import ./verdicts { Condition, Sighting }
+import ./verdicts { Condition, Sighting, Volume }
 import ./volumes { Volumes }
 
 // A row of a page index, and what its path leads to. `index` is the position of that index's entry.
@@ -182,7 +182,35 @@ pub spec fn is_trace_of_row(
     }
 }
 
+// One of the rows lists a whole image for the page, which is in this volume.
+pub spec fn is_delivered(
+  prefix: Text,
+  number: Int,
+  volume: Volume,
+  listings: [Listing],
+  entries: [Entry],
+  volumes: Volumes,
+) -> Bool {
+  any listing in listings {
+    listing.row.stamp.is_page(prefix, number)
+      and listing.target is :found(at)
+      and entries.get(at) is some(file)
+      and file.content is :image(:sound, _)
+      and volumes.holds(volume, file.path)
+  }
+}
+
 pub spec fn sightings_of(traces: [Trace], prefix: Text, number: Int) -> [Sighting] {
+  claim every trace in traces {
+    if trace.stamp.is_page(prefix, number) { result.has(trace.sighting) }
+  }
+
+  claim every seen in result {
+    any trace in traces {
+      trace.stamp.is_page(prefix, number) and trace.sighting == seen
+    }
+  }
+
   traces.filter(trace => trace.stamp.is_page(prefix, number)).map(trace => trace.sighting)
 }
 

@@ -9,8 +9,8 @@ import ./inventory { Entry }
 import ./ledger { Ledger }
 import ./matching { Listing, Trace, sightings_of }
 import ./numbers { Number, NumberSet, Range, covers }
-import ./stamps { Series, have_page }
-import ./verdicts { Sighting, Volume }
+import ./stamps { Series, Stamp, have_page }
+import ./verdicts { Sighting, Verdict, Volume }
 import ./volumes { Volumes }
 import ./wording
 
@@ -115,6 +115,37 @@ pub fn reconcile(entries: [Entry], declared: Declarations) -> Outcome uses nothi
     }
   }
 
+  // A page is only called present if that volume has a whole image, and a row lists it for the
+  // page.
+  claim any matching.read_listings(_, _) returned rows {
+    every account in result.accounts {
+      every number: Number {
+        if account.evidence.verdict(number) is :present(volume) {
+          matching.is_delivered(
+            account.series.prefix, number, volume, rows, entries, result.volumes,
+          )
+        }
+      }
+    }
+  }
+
+  // Whatever the indexes say, an image that's named for a page is never overlooked.
+  claim every account in result.accounts {
+    every file in entries {
+      if matching.page_named_by(file) is some(stamp)
+          and stamp.series.prefix == account.series.prefix {
+        allows_for(account.evidence.verdict(stamp.number), file, stamp, declared, result.volumes)
+      }
+    }
+  }
+
+  // Nor is an image that a row lists for a page, whatever its name.
+  claim any matching.read_listings(_, _) returned rows {
+    every account in result.accounts {
+      account.allows_for_listed(rows, entries, declared, result.volumes)
+    }
+  }
+
   var findings = Findings.new(declared.spans.map(span => span.series))
   volumes = Volumes.new(entries, declared)
   volumes.check(declared, edit findings)
@@ -128,6 +159,7 @@ pub fn reconcile(entries: [Entry], declared: Declarations) -> Outcome uses nothi
   dossiers.add_marks(listings, entries, volumes)
   dossiers.add_documents(entries, volumes, edit findings)
 
+  prove dossiers.follow(declared, volumes)
   accounts = dossiers.settle(volumes, edit findings)
   prove every span in declared.spans {
     covers(dossiers.on(span.series.prefix).span, span.range.first)
@@ -139,8 +171,86 @@ pub fn reconcile(entries: [Entry], declared: Declarations) -> Outcome uses nothi
     }
   }
 
+  prove every account in accounts { account.follows(declared, volumes) } by {
+    account_follows_dossier(account, dossiers.on(account.series.prefix), declared, volumes)
+  }
+
+  prove every account in accounts {
+    every number: Number {
+      account.evidence.seen(number) == sightings_of(traces, account.series.prefix, number)
+    }
+  }
+
+  prove every account in accounts { prefixes.has(account.series.prefix) }
+  prove every account in accounts {
+    every number: Number {
+      if account.evidence.verdict(number) is :present(volume) {
+        matching.is_delivered(account.series.prefix, number, volume, listings, entries, volumes)
+      }
+    }
+  } by {
+    present_pages_are_delivered(account, traces, listings, entries, volumes)
+  }
+
+  prove every account in accounts {
+    every file in entries {
+      if matching.page_named_by(file) is some(stamp)
+          and stamp.series.prefix == account.series.prefix {
+        allows_for(account.evidence.verdict(stamp.number), file, stamp, declared, volumes)
+      }
+    }
+  } by {
+    traced_files_are_allowed_for(account, traces, declared, volumes)
+  }
+
+  prove every account in accounts {
+    account.allows_for_listed(listings, entries, declared, volumes)
+  } by {
+    traced_files_are_allowed_for(account, traces, declared, volumes)
+  }
+
   is_fully_surveyed = not entries.any(entry => entry.content is :unreadable(_))
   Outcome { accounts, volumes, findings, is_fully_surveyed }
+}
+
+// We don't call a page withheld if we have its file, or ask for it unless that file is useless.
+// Another volume's page only takes its place if it's later, and is declared to replace it.
+spec fn allows_for(
+  verdict: Verdict,
+  file: Entry,
+  page: Stamp,
+  declared: Declarations,
+  volumes: Volumes,
+) -> Bool {
+  match verdict {
+    :withheld => false
+    :missing(_) => file.content is :image(:empty | :not_an_image | :cut_short, _)
+    :present(volume) => any own: Volume {
+      volumes.holds(own, file.path)
+        and (own == volume
+          or (own < volume
+            and volumes.replaces(declared.replaced, volume, page.series.prefix, page.number)))
+    }
+    :disputed(_) => true
+  }
+}
+
+spec fn Account.allows_for_listed(
+  self,
+  listings: [Listing],
+  entries: [Entry],
+  declared: Declarations,
+  volumes: Volumes,
+) -> Bool {
+  every listing in listings {
+    page = listing.row.stamp
+    if page.series.prefix == @series.prefix
+        and listing.target is :found(at)
+        and entries.get(at) is some(file)
+        and file.is_image() {
+      allows_for(@evidence.verdict(page.number), file, page, declared, volumes)
+    }
+  }
 }
 
 fn declared_dossiers(declared: Declarations, volumes: Volumes) -> Dossiers {
@@ -419,4 +529,66 @@ fn Dossier.report_outside(
     pages.difference(span).ranges,
     "{what}, but outside the declared span",
   )
+}
+
+proof fn present_pages_are_delivered(
+  account: Account,
+  traces: [Trace],
+  listings: [Listing],
+  entries: [Entry],
+  volumes: Volumes,
+) {
+  require every number: Number {
+    account.evidence.seen(number) == sightings_of(traces, account.series.prefix, number)
+  }
+
+  require every trace in traces {
+    if trace.sighting.condition == :sound {
+      any listing in listings { matching.is_trace_of_row(trace, listing, entries, volumes) }
+    }
+  }
+
+  claim every number: Number {
+    if account.evidence.verdict(number) is :present(volume) {
+      matching.is_delivered(account.series.prefix, number, volume, listings, entries, volumes)
+    }
+  }
+}
+
+proof fn traced_files_are_allowed_for(
+  account: Account,
+  traces: [Trace],
+  declared: Declarations,
+  volumes: Volumes,
+) {
+  require account.follows(declared, volumes)
+  require every number: Number {
+    account.evidence.seen(number) == sightings_of(traces, account.series.prefix, number)
+  }
+
+  claim every trace in traces {
+    every file: Entry {
+      if trace.stamp.series.prefix == account.series.prefix
+          and file.is_image()
+          and matching.shows(trace.sighting, file, volumes) {
+        allows_for(
+          account.evidence.verdict(trace.stamp.number),
+          file,
+          trace.stamp,
+          declared,
+          volumes,
+        )
+      }
+    }
+  }
+}
+
+proof fn account_follows_dossier(
+  account: Account,
+  dossier: Dossier,
+  declared: Declarations,
+  volumes: Volumes,
+) {
+  require dossier.follows(declared, volumes), dossier.is_basis_of(account)
+  claim account.follows(declared, volumes)
 }
