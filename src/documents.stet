@@ -2,7 +2,7 @@
 import ./document_index { Fault, Ties }
 import ./evidence { Replacement }
 import ./findings { Findings }
-import ./numbers { Number, NumberSet, Range }
+import ./numbers { Number, NumberSet, Range, covers }
 import ./stamps { Series }
 import ./verdicts { Volume }
 import ./volumes { Volumes }
@@ -13,16 +13,75 @@ pub data Document { pages: Range, volume: Volume, ties: Ties?, faults: List<Faul
 // What a row of a page index says about its document.
 pub data PageMark { number: Number, volume: Volume, starts_document: Bool, page_count: Size? }
 
+spec fn Document.has_page(self, number: Int) -> Bool { @pages.first <= number <= @pages.last }
+
+spec fn is_recorded(documents: [Document], number: Int) -> Bool {
+  any document in documents { document.has_page(number) }
+}
+
+spec fn has_record(documents: [Document], pages: Range, volume: Volume) -> Bool {
+  any document in documents { document.pages == pages and document.volume == volume }
+}
+
+// A later volume replaces one of the record's pages, or the record is only of replacement pages.
+spec fn may_drop(replacement: Replacement, pages: Range, volume: Volume) -> Bool {
+  if volume == replacement.volume {
+    every number in pages.first..=pages.last { covers(replacement.pages.ranges, number) }
+  } else {
+    volume < replacement.volume
+      and any number in pages.first..=pages.last { covers(replacement.pages.ranges, number) }
+  }
+}
+
 fn pages_of(documents: [Document], keep: fn(Document) -> Bool) -> NumberSet {
+  claim every number: Int {
+    covers(result.ranges, number)
+      == any document in documents { keep(document) and document.has_page(number) }
+  }
+
   NumberSet.of(documents.filter_map(document => if keep(document) { document.pages } else { none }))
 }
 
-fn is_within(range: Range, set: NumberSet) -> Bool { range.parts_outside(set).is_empty() }
+fn is_within(range: Range, set: NumberSet) -> Bool {
+  claim result == every number in range.first..=range.last { covers(set.ranges, number) }
+
+  outside = range.parts_outside(set)
+  prove if outside.first() is some(part) { covers(outside, part.first) }
+  outside.is_empty()
+}
+
+fn meets(range: Range, set: NumberSet) -> Bool {
+  claim result == any number in range.first..=range.last { covers(set.ranges, number) }
+
+  inside = range.parts_in(set)
+  prove if inside.first() is some(part) { covers(inside, part.first) }
+  not inside.is_empty()
+}
 
 // Returns the records that stand after the declared replacements, in order of their first pages.
 pub fn standing(take documents: List<Document>, replacements: [Replacement]) -> List<Document> {
+  // A record is only dropped for a declared replacement, and no page is left without one.
+  claim every sent in old documents {
+    has_record(result, sent.pages, sent.volume)
+      or any replacement in replacements { may_drop(replacement, sent.pages, sent.volume) }
+  }
+
+  claim every number: Int {
+    is_recorded(result, number) == is_recorded(old documents, number)
+  }
+
   documents.sort_by(document => (document.pages.first, document.volume))
   for replacement in replacements.sorted_by(declared => declared.volume) {
+    invariant every sent in old documents {
+      has_record(documents, sent.pages, sent.volume)
+        or any declared in replacements { may_drop(declared, sent.pages, sent.volume) }
+    }
+
+    invariant every number: Int {
+      is_recorded(documents, number) == is_recorded(old documents, number)
+    }
+
+    prove replacements.has(replacement)
     supersede(edit documents, replacement)
     drop_records_of_loose_pages(edit documents, replacement)
   }
@@ -32,18 +91,55 @@ pub fn standing(take documents: List<Document>, replacements: [Replacement]) -> 
 
 // A volume that replaces any page of a document may record the whole document anew.
 fn supersede(edit documents: List<Document>, replacement: Replacement) {
+  claim every sent in old documents {
+    has_record(documents, sent.pages, sent.volume) or may_drop(replacement, sent.pages, sent.volume)
+  }
+
+  claim every number: Int {
+    is_recorded(documents, number) == is_recorded(old documents, number)
+  }
+
   recorded_anew = pages_of(documents, document => document.volume == replacement.volume)
   var old_ties = Map<Number, Ties>()
   documents.retain(document => {
     is_superseded = document.volume < replacement.volume
       and is_within(document.pages, recorded_anew)
-      and not document.pages.parts_in(replacement.pages).is_empty()
+      and meets(document.pages, replacement.pages)
     if is_superseded and document.ties is some(ties) { old_ties[document.pages.first] = ties }
     not is_superseded
   })
 
+  spec kept = documents
+  prove every sent in old documents {
+    kept.has(sent) or (sent.volume < replacement.volume and is_within(sent.pages, recorded_anew))
+  }
+
+  prove every was in kept { (old documents).has(was) }
+  prove every number: Int {
+    if covers(recorded_anew.ranges, number) { is_recorded(kept, number) }
+  }
+
+  prove every sent in old documents {
+    every number: Int {
+      if sent.has_page(number) { kept.has(sent) or covers(recorded_anew.ranges, number) }
+    }
+  }
+
+  prove every sent in old documents {
+    has_record(kept, sent.pages, sent.volume) or may_drop(replacement, sent.pages, sent.volume)
+  }
+
+  prove every number: Int {
+    is_recorded(kept, number) == is_recorded(old documents, number)
+  }
+
   // An index with no family columns leaves the families as the latest old record had them.
   for edit document in documents {
+    invariant documents.size == kept.size
+    invariant every at, was in kept {
+      documents[at].pages == was.pages and documents[at].volume == was.volume
+    }
+
     if document.volume == replacement.volume and document.ties is none {
       document.ties = old_ties.get(document.pages.first)
     }
@@ -52,6 +148,14 @@ fn supersede(edit documents: List<Document>, replacement: Replacement) {
 
 // A record of just the replacement pages leaves them in the document that they came from.
 fn drop_records_of_loose_pages(edit documents: List<Document>, replacement: Replacement) {
+  claim every sent in old documents {
+    has_record(documents, sent.pages, sent.volume) or may_drop(replacement, sent.pages, sent.volume)
+  }
+
+  claim every number: Int {
+    is_recorded(documents, number) == is_recorded(old documents, number)
+  }
+
   recorded = pages_of(documents, document => document.volume < replacement.volume)
   loose = replacement.pages.intersection(recorded)
   documents.retain(

@@ -20,6 +20,9 @@ Options is cli.Cli { delivery as "DELIVERY", declarations as "DECLARATIONS" }
 
 claim never uses files except [check]
 
+// Checking a delivery never changes it.
+claim never uses files except [files.read]
+
 fn check(options: Options) -> Outcome {
   // Apart from the declarations, only the survey touches files, and it comes before any index is
   // parsed. So no path in an index is ever opened.

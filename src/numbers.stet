@@ -82,8 +82,19 @@ pub fn Range.parts_in(self, set: NumberSet) -> List<Range> { @parts(set, are_mem
 pub fn Range.parts_outside(self, set: NumberSet) -> List<Range> { @parts(set, are_members: false) }
 
 fn Range.parts(self, set: NumberSet, are_members: Bool) -> List<Range> {
+  claim every number: Int {
+    covers(result, number)
+      == (@first <= number <= @last and covers(set.ranges, number) == are_members)
+  }
+
   var parts = List<Range>(), first: Int = @first
   while first <= @last {
+    invariant @first <= first <= @last + 1
+    invariant every number: Int {
+      covers(parts, number)
+        == (@first <= number < first and covers(set.ranges, number) == are_members)
+    }
+
     last = min(set.steady_until(first), @last)
     if set.has(first) == are_members { parts.push(Range { first, last }) }
     first = last + 1
@@ -93,9 +104,17 @@ fn Range.parts(self, set: NumberSet, are_members: Bool) -> List<Range> {
 }
 
 pub fn NumberSet.intersection(self, other: NumberSet) -> NumberSet {
+  claim every number: Int {
+    covers(result.ranges, number) == (covers(@ranges, number) and covers(other.ranges, number))
+  }
+
   NumberSet.of(@ranges.flat_map(range => range.parts_in(other)))
 }
 
 pub fn NumberSet.difference(self, other: NumberSet) -> NumberSet {
+  claim every number: Int {
+    covers(result.ranges, number) == (covers(@ranges, number) and not covers(other.ranges, number))
+  }
+
   NumberSet.of(@ranges.flat_map(range => range.parts_outside(other)))
 }

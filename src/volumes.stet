@@ -10,10 +10,17 @@ pub type Volumes {
   names: List<Text>,
   places: Map<Text, Volume>,
 }
+  // No two volumes have the same place.
+  claim every name, place in @places { @names.get(place) == name }
 
 // Loose files at the top come first, as a volume with no name, so they never replace anything.
 // Then come the declared volumes, and then the others by name.
 pub fn Volumes.new(entries: [Entry], declared: Declarations) -> Volumes {
+  claim result.places.get("") == 0
+  claim if are_distinct_names(declared.volumes) {
+    every at, name in declared.volumes { result.is_named(at + 1, name) }
+  }
+
   folders: List<Text> =
     entries.filter_map(entry => if is_volume(entry) { entry.path } else { none })
   var spellings = copy folders
@@ -21,14 +28,61 @@ pub fn Volumes.new(entries: [Entry], declared: Declarations) -> Volumes {
     if not spellings.any(known => known.equals_no_case_ascii(name)) { spellings.push(name) }
   }
 
-  var in_order = Set<Text>()
-  in_order.add("")
-  in_order.extend(declared.volumes.map(name => spelled_as_in(spellings, name)))
-  in_order.extend(spellings.sorted_by(name => natural_key(name)))
+  var in_order: List<Text> = [""]
+  in_order += declared.volumes.map(name => spelled_as_in(spellings, name))
+  prove if are_distinct_names(declared.volumes) {
+    has_no_repeat(in_order, declared.volumes.size + 1)
+  }
+
+  in_order += spellings.sorted_by(name => natural_key(name))
+  prove if are_distinct_names(declared.volumes) {
+    has_no_repeat(in_order, declared.volumes.size + 1)
+  }
+
+  prove every at, name in declared.volumes { in_order[at + 1] == spelled_as_in(spellings, name) }
+  prove has_no_repeat(in_order, 1) and in_order[0] == ""
+
+  places = places_of(in_order)
+  Volumes { folders, spellings, names: places.keys(), places }
+}
+
+// A name that's repeated keeps its first place.
+fn places_of(names: [Text]) -> Map<Text, Volume> {
+  claim every at, entry in result.entry_list() { entry.value == at }
+  claim every count in 0..=names.size {
+    if has_no_repeat(names, count) {
+      every at in 0..count { result.get(names[at]) == at }
+    }
+  }
 
   var places = Map<Text, Volume>()
-  for place, name in in_order.keys() { places[name] = place }
-  Volumes { folders, spellings, names: in_order.keys(), places }
+  for done, name in names {
+    invariant every at, entry in places.entry_list() { entry.value == at }
+    invariant every placed, _ in places { names[..done].has(placed) }
+    invariant every count in 0..=names.size {
+      if has_no_repeat(names, count) {
+        (done > count or places.size == done)
+          and every at in 0..min(done, count) { places.get(names[at]) == at }
+      }
+    }
+
+    if not places.has(name) { places[name] = places.size }
+  }
+
+  places
+}
+
+spec fn has_no_repeat(names: [Text], count: Int) -> Bool {
+  count <= names.size and every later in 0..count {
+    every earlier in 0..later { names[earlier] != names[later] }
+  }
+}
+
+// The declarations refuse any other list of volumes.
+spec fn are_distinct_names(names: [Text]) -> Bool {
+  every at, name in names {
+    not name.is_empty() and every earlier in 0..at { not names[earlier].equals_no_case_ascii(name) }
+  }
 }
 
 fn is_volume(entry: Entry) -> Bool {
@@ -40,6 +94,8 @@ fn mentioned_in(declared: Declarations) -> List<Text> {
 }
 
 fn spelled_as_in(spellings: [Text], name: Text) -> Text {
+  claim result.equals_no_case_ascii(name)
+
   if spellings.has(name) { return name }
   spellings.first_where(known => known.equals_no_case_ascii(name)) else name
 }
