@@ -13,14 +13,32 @@ pub data Listing { row: Row, index: Size, target: Target }
 pub data Trace { stamp: Stamp, sighting: Sighting }
 
 pub fn read_listings(entries: [Entry], edit findings: Findings) -> List<Listing> {
+  // Each row that can be read from a page index is listed.
+  claim every index, entry in entries {
+    if entry.content is :page_index(bytes) and page_index.parse(bytes) returns parsed {
+      every row in parsed.rows { has_listing(result, row, index) }
+    }
+  }
+
   locator = Locator.new(entries)
   var listings = List<Listing>()
   for index, entry in entries {
+    invariant every at, done in entries[..index] {
+      if done.content is :page_index(text) and page_index.parse(text) returns earlier {
+        every row in earlier.rows { has_listing(listings, row, at) }
+      }
+    }
+
     :page_index(bytes) = entry.content else continue
     parsed = page_index.parse(bytes)
     report_bad_lines(entry.path, parsed.bad_lines, edit findings)
 
-    for row in take parsed.rows {
+    spec rows = parsed.rows
+    spec before = listings
+    for position, row in take parsed.rows {
+      invariant every listing in before { listings.has(listing) }
+      invariant every added in rows[..position] { has_listing(listings, added, index) }
+
       target = locator.locate(entry.path, row.path)
       if target is :outside {
         place = index_paths.written_folder(row.path)
@@ -36,6 +54,10 @@ pub fn read_listings(entries: [Entry], edit findings: Findings) -> List<Listing>
   }
 
   listings
+}
+
+spec fn has_listing(listings: [Listing], row: Row, index: Int) -> Bool {
+  any listing in listings { listing.row == row and listing.index == index }
 }
 
 // Returns a trace for each listing, and for each unlisted image that's named for a page.
