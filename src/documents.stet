@@ -45,17 +45,13 @@ fn pages_of(documents: [Document], keep: fn(Document) -> Bool) -> NumberSet {
 fn is_within(range: Range, set: NumberSet) -> Bool {
   claim result == every number in range.first..=range.last { covers(set.ranges, number) }
 
-  outside = range.parts_outside(set)
-  prove if outside.first() is some(part) { covers(outside, part.first) }
-  outside.is_empty()
+  range.parts_outside(set).is_empty()
 }
 
 fn meets(range: Range, set: NumberSet) -> Bool {
   claim result == any number in range.first..=range.last { covers(set.ranges, number) }
 
-  inside = range.parts_in(set)
-  prove if inside.first() is some(part) { covers(inside, part.first) }
-  not inside.is_empty()
+  not range.parts_in(set).is_empty()
 }
 
 // Returns the records that stand after the declared replacements, in order of their first pages.
@@ -72,16 +68,6 @@ pub fn standing(take documents: List<Document>, replacements: [Replacement]) -> 
 
   documents.sort_by(document => (document.pages.first, document.volume))
   for replacement in replacements.sorted_by(declared => declared.volume) {
-    invariant every sent in old documents {
-      has_record(documents, sent.pages, sent.volume)
-        or any declared in replacements { may_drop(declared, sent.pages, sent.volume) }
-    }
-
-    invariant every number: Int {
-      is_recorded(documents, number) == is_recorded(old documents, number)
-    }
-
-    prove replacements.has(replacement)
     supersede(edit documents, replacement)
     drop_records_of_loose_pages(edit documents, replacement)
   }
@@ -109,14 +95,10 @@ fn supersede(edit documents: List<Document>, replacement: Replacement) {
     not is_superseded
   })
 
+  // The replacing volume's records are all kept, and have each page of those that aren't.
   spec kept = documents
   prove every sent in old documents {
     kept.has(sent) or (sent.volume < replacement.volume and is_within(sent.pages, recorded_anew))
-  }
-
-  prove every was in kept { (old documents).has(was) }
-  prove every number: Int {
-    if covers(recorded_anew.ranges, number) { is_recorded(kept, number) }
   }
 
   prove every sent in old documents {
@@ -125,21 +107,12 @@ fn supersede(edit documents: List<Document>, replacement: Replacement) {
     }
   }
 
-  prove every sent in old documents {
-    has_record(kept, sent.pages, sent.volume) or may_drop(replacement, sent.pages, sent.volume)
-  }
-
   prove every number: Int {
     is_recorded(kept, number) == is_recorded(old documents, number)
   }
 
   // An index with no family columns leaves the families as the latest old record had them.
   for edit document in documents {
-    invariant documents.size == kept.size
-    invariant every at, was in kept {
-      documents[at].pages == was.pages and documents[at].volume == was.volume
-    }
-
     if document.volume == replacement.volume and document.ties is none {
       document.ties = old_ties.get(document.pages.first)
     }

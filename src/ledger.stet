@@ -49,6 +49,7 @@ fn runs_of(range: Range, evidence: Evidence) -> List<Run> {
 
   var runs = List<Run>(), first: Int = range.first
   while first <= range.last {
+    // The numbers before `first` have been counted once each, and the rest not yet.
     invariant every number: Int {
       times_counted(runs, number) == if range.first <= number < first { 1 } else { 0 }
     }

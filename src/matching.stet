@@ -23,12 +23,6 @@ pub fn read_listings(entries: [Entry], edit findings: Findings) -> List<Listing>
   locator = Locator.new(entries)
   var listings = List<Listing>()
   for index, entry in entries {
-    invariant every at, done in entries[..index] {
-      if done.content is :page_index(text) and page_index.parse(text) returns earlier {
-        every row in earlier.rows { has_listing(listings, row, at) }
-      }
-    }
-
     :page_index(bytes) = entry.content else continue
     parsed = page_index.parse(bytes)
     report_bad_lines(entry.path, parsed.bad_lines, edit findings)

@@ -89,12 +89,6 @@ fn Range.parts(self, set: NumberSet, are_members: Bool) -> List<Range> {
 
   var parts = List<Range>(), first: Int = @first
   while first <= @last {
-    invariant @first <= first <= @last + 1
-    invariant every number: Int {
-      covers(parts, number)
-        == (@first <= number < first and covers(set.ranges, number) == are_members)
-    }
-
     last = min(set.steady_until(first), @last)
     if set.has(first) == are_members { parts.push(Range { first, last }) }
     first = last + 1

@@ -171,9 +171,7 @@ pub fn reconcile(entries: [Entry], declared: Declarations) -> Outcome uses nothi
     }
   }
 
-  prove every account in accounts { account.follows(declared, volumes) } by {
-    account_follows_dossier(account, dossiers.on(account.series.prefix), declared, volumes)
-  }
+  prove every account in accounts { account.follows(declared, volumes) }
 
   prove every account in accounts {
     every number: Number {
@@ -391,8 +389,6 @@ fn Dossiers.add_documents(edit self, entries: [Entry], volumes: Volumes, edit fi
 
     volume = volumes.holding(entry.path)
     for record in take index.records {
-      invariant @have_same_evidence(old self)
-
       document = Document {
         pages: record.pages.range,
         volume,
@@ -581,14 +577,4 @@ proof fn traced_files_are_allowed_for(
       }
     }
   }
-}
-
-proof fn account_follows_dossier(
-  account: Account,
-  dossier: Dossier,
-  declared: Declarations,
-  volumes: Volumes,
-) {
-  require dossier.follows(declared, volumes), dossier.is_basis_of(account)
-  claim account.follows(declared, volumes)
 }

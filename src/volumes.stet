@@ -39,7 +39,6 @@ pub fn Volumes.new(entries: [Entry], declared: Declarations) -> Volumes {
     has_no_repeat(in_order, declared.volumes.size + 1)
   }
 
-  prove every at, name in declared.volumes { in_order[at + 1] == spelled_as_in(spellings, name) }
   prove has_no_repeat(in_order, 1) and in_order[0] == ""
 
   places = places_of(in_order)
@@ -57,14 +56,7 @@ fn places_of(names: [Text]) -> Map<Text, Volume> {
 
   var places = Map<Text, Volume>()
   for done, name in names {
-    invariant every at, entry in places.entry_list() { entry.value == at }
     invariant every placed, _ in places { names[..done].has(placed) }
-    invariant every count in 0..=names.size {
-      if has_no_repeat(names, count) {
-        (done > count or places.size == done)
-          and every at in 0..min(done, count) { places.get(names[at]) == at }
-      }
-    }
 
     if not places.has(name) { places[name] = places.size }
   }
