@@ -1,4 +1,6 @@
 // Sets what was found on disk against the indexes and the declarations.
+part dossiers, proofs/reconcile
+
 import ./declarations { Declarations }
 import ./document_index
 import ./documents { Document, PageMark }
@@ -14,6 +16,7 @@ import ./verdicts { Sighting, Verdict, Volume }
 import ./volumes { Volumes }
 import ./wording
 
+// The evidence is what the ledger was drawn up from. Only claims read it.
 pub data Account { series: Series, ledger: Ledger, evidence: ProofOnly<Evidence> }
 
 // The account has the span, withheld pages and replacements that are declared of its series, and
@@ -37,59 +40,6 @@ pub data Outcome {
   is_fully_surveyed: Bool,
 }
 
-// Everything that mentions one series.
-data Dossier {
-  series: Series,
-  span: List<Range> = [],
-  withheld: List<Range> = [],
-  replaced: Map<Volume, List<Range>> = Map(),
-  sightings: Map<Number, List<Sighting>> = Map(),
-  marks: List<PageMark> = [],
-  records: List<Document> = [],
-}
-
-type Dossiers { by_prefix: Map<Text, Dossier> = Map() }
-
-fn Dossiers.of(edit self, series: Series) -> edit Dossier {
-  @by_prefix.get_or_insert_by(series.prefix, () => Dossier { series })
-}
-
-// The dossier that `of` would give for this prefix.
-spec fn Dossiers.on(self, prefix: Text) -> Dossier {
-  @by_prefix.get(prefix) else Dossier { series: Series { prefix, width: 0 } }
-}
-
-// Each dossier has all that's declared of its series, and nothing else.
-spec fn Dossiers.follow(self, declared: Declarations, volumes: Volumes) -> Bool {
-  every prefix: Text {
-    @on(prefix).series.prefix == prefix and @on(prefix).follows(declared, volumes)
-  }
-}
-
-spec fn Dossier.follows(self, declared: Declarations, volumes: Volumes) -> Bool {
-  prefix = @series.prefix
-  every number: Int {
-    covers(@span, number) == have_page(declared.spans, prefix, number)
-      and covers(@withheld, number) == have_page(declared.withheld, prefix, number)
-      and every volume: Volume {
-        @is_replaced(volume, number) == volumes.replaces(declared.replaced, volume, prefix, number)
-      }
-  }
-}
-
-spec fn Dossier.is_replaced(self, volume: Volume, number: Int) -> Bool {
-  @replaced.get(volume) is some(ranges) and covers(ranges, number)
-}
-
-spec fn Dossier.seen(self, number: Number) -> [Sighting] { @sightings.get(number) else [] }
-
-spec fn Dossier.declares_same(self, other: Dossier) -> Bool {
-  @series.prefix == other.series.prefix
-    and @span == other.span
-    and @withheld == other.withheld
-    and identical(@replaced, other.replaced)
-}
-
 pub fn reconcile(entries: [Entry], declared: Declarations) -> Outcome uses nothing {
   // Each series with a span has one account, and no other series has any.
   claim every prefix: Text {
@@ -108,24 +58,13 @@ pub fn reconcile(entries: [Entry], declared: Declarations) -> Outcome uses nothi
   }
 
   claim any matching.trace_pages(_, _, _, _, _) returned found {
-    every account in result.accounts {
-      every number: Number {
-        account.evidence.seen(number) == sightings_of(found, account.series.prefix, number)
-      }
-    }
+    every account in result.accounts { account.has_its_traces(found) }
   }
 
-  // A page is only called present if that volume has a whole image, and a row lists it for the
-  // page.
+  // A page is only called present if that volume has a whole image that a row lists for it.
   claim any matching.read_listings(_, _) returned rows {
     every account in result.accounts {
-      every number: Number {
-        if account.evidence.verdict(number) is :present(volume) {
-          matching.is_delivered(
-            account.series.prefix, number, volume, rows, entries, result.volumes,
-          )
-        }
-      }
+      account.has_its_present_pages(rows, entries, result.volumes)
     }
   }
 
@@ -173,20 +112,10 @@ pub fn reconcile(entries: [Entry], declared: Declarations) -> Outcome uses nothi
 
   prove every account in accounts { account.follows(declared, volumes) }
 
-  prove every account in accounts {
-    every number: Number {
-      account.evidence.seen(number) == sightings_of(traces, account.series.prefix, number)
-    }
-  }
+  prove every account in accounts { account.has_its_traces(traces) }
 
   prove every account in accounts { prefixes.has(account.series.prefix) }
-  prove every account in accounts {
-    every number: Number {
-      if account.evidence.verdict(number) is :present(volume) {
-        matching.is_delivered(account.series.prefix, number, volume, listings, entries, volumes)
-      }
-    }
-  } by {
+  prove every account in accounts { account.has_its_present_pages(listings, entries, volumes) } by {
     present_pages_are_delivered(account, traces, listings, entries, volumes)
   }
 
@@ -209,6 +138,25 @@ pub fn reconcile(entries: [Entry], declared: Declarations) -> Outcome uses nothi
 
   is_fully_surveyed = not entries.any(entry => entry.content is :unreadable(_))
   Outcome { accounts, volumes, findings, is_fully_surveyed }
+}
+
+spec fn Account.has_its_traces(self, traces: [Trace]) -> Bool {
+  every number: Number {
+    @evidence.seen(number) == sightings_of(traces, @series.prefix, number)
+  }
+}
+
+spec fn Account.has_its_present_pages(
+  self,
+  listings: [Listing],
+  entries: [Entry],
+  volumes: Volumes,
+) -> Bool {
+  every number: Number {
+    if @evidence.verdict(number) is :present(volume) {
+      matching.is_delivered(@series.prefix, number, volume, listings, entries, volumes)
+    }
+  }
 }
 
 // We don't call a page withheld if we have its file, or ask for it unless that file is useless.
@@ -247,156 +195,6 @@ spec fn Account.allows_for_listed(
         and entries.get(at) is some(file)
         and file.is_image() {
       allows_for(@evidence.verdict(page.number), file, page, declared, volumes)
-    }
-  }
-}
-
-fn declared_dossiers(declared: Declarations, volumes: Volumes) -> Dossiers {
-  claim result.follow(declared, volumes)
-  claim every prefix: Text { result.on(prefix).sightings.is_empty() }
-
-  var dossiers = Dossiers {}
-  for done, pages in declared.spans {
-    invariant every prefix: Text {
-      dossier = dossiers.on(prefix)
-      dossier.series.prefix == prefix
-        and dossier.sightings.is_empty()
-        and dossier.withheld.is_empty()
-        and dossier.replaced.is_empty()
-    }
-
-    invariant every prefix: Text {
-      every number: Int {
-        covers(dossiers.on(prefix).span, number)
-          == have_page(declared.spans[..done], prefix, number)
-      }
-    }
-
-    dossiers.of(pages.series).span.push(pages.range)
-  }
-
-  for done, pages in declared.withheld {
-    invariant every prefix: Text {
-      dossier = dossiers.on(prefix)
-      dossier.series.prefix == prefix
-        and dossier.sightings.is_empty()
-        and dossier.replaced.is_empty()
-    }
-
-    invariant every prefix: Text {
-      every number: Int {
-        covers(dossiers.on(prefix).span, number) == have_page(declared.spans, prefix, number)
-      }
-    }
-
-    invariant every prefix: Text {
-      every number: Int {
-        covers(dossiers.on(prefix).withheld, number)
-          == have_page(declared.withheld[..done], prefix, number)
-      }
-    }
-
-    dossiers.of(pages.series).withheld.push(pages.range)
-  }
-
-  for done, replaced in declared.replaced {
-    invariant every prefix: Text {
-      dossiers.on(prefix).series.prefix == prefix and dossiers.on(prefix).sightings.is_empty()
-    }
-
-    invariant every prefix: Text {
-      every number: Int {
-        covers(dossiers.on(prefix).span, number) == have_page(declared.spans, prefix, number)
-      }
-    }
-
-    invariant every prefix: Text {
-      every number: Int {
-        covers(dossiers.on(prefix).withheld, number) == have_page(declared.withheld, prefix, number)
-      }
-    }
-
-    invariant every prefix: Text {
-      every number: Int {
-        every volume: Volume {
-          dossiers.on(prefix).is_replaced(volume, number)
-            == volumes.replaces(declared.replaced[..done], volume, prefix, number)
-        }
-      }
-    }
-
-    edit dossier = dossiers.of(replaced.pages.series)
-    dossier.replaced.get_or_insert(volumes.named(replaced.volume), []).push(replaced.pages.range)
-  }
-
-  dossiers
-}
-
-fn Dossiers.add_traces(edit self, traces: [Trace]) {
-  claim every prefix: Text { @on(prefix).declares_same((old self).on(prefix)) }
-  claim every prefix: Text {
-    every number: Number {
-      @on(prefix).seen(number)
-        == (old self).on(prefix).seen(number) + sightings_of(traces, prefix, number)
-    }
-  }
-
-  for done, trace in traces {
-    invariant every prefix: Text { @on(prefix).declares_same((old self).on(prefix)) }
-    invariant every prefix: Text {
-      every number: Number {
-        @on(prefix).seen(number)
-          == (old self).on(prefix).seen(number) + sightings_of(traces[..done], prefix, number)
-      }
-    }
-
-    @of(trace.stamp.series).sightings.get_or_insert(trace.stamp.number, []).push(trace.sighting)
-  }
-}
-
-spec fn Dossiers.have_same_evidence(self, other: Dossiers) -> Bool {
-  every prefix: Text {
-    @on(prefix).declares_same(other.on(prefix))
-      and identical(@on(prefix).sightings, other.on(prefix).sightings)
-  }
-}
-
-fn Dossiers.add_marks(edit self, listings: [Listing], entries: [Entry], volumes: Volumes) {
-  claim @have_same_evidence(old self)
-
-  for listing in listings {
-    invariant @have_same_evidence(old self)
-
-    row = listing.row
-    @of(row.stamp.series).marks.push(PageMark {
-      number: row.stamp.number,
-      volume: volumes.holding(entries[listing.index].path),
-      starts_document: row.starts_document,
-      page_count: row.page_count,
-    })
-  }
-}
-
-fn Dossiers.add_documents(edit self, entries: [Entry], volumes: Volumes, edit findings: Findings) {
-  claim @have_same_evidence(old self)
-
-  for entry in entries {
-    invariant @have_same_evidence(old self)
-
-    :document_index(bytes) = entry.content else continue
-    index = document_index.parse(bytes)
-    matching.report_bad_lines(entry.path, index.bad_lines, edit findings)
-
-    volume = volumes.holding(entry.path)
-    for record in take index.records {
-      document = Document {
-        pages: record.pages.range,
-        volume,
-        ties: record.ties,
-        faults: record.faults,
-      }
-
-      @of(record.pages.series).records.push(document)
     }
   }
 }
@@ -525,56 +323,4 @@ fn Dossier.report_outside(
     pages.difference(span).ranges,
     "{what}, but outside the declared span",
   )
-}
-
-proof fn present_pages_are_delivered(
-  account: Account,
-  traces: [Trace],
-  listings: [Listing],
-  entries: [Entry],
-  volumes: Volumes,
-) {
-  require every number: Number {
-    account.evidence.seen(number) == sightings_of(traces, account.series.prefix, number)
-  }
-
-  require every trace in traces {
-    if trace.sighting.condition == :sound {
-      any listing in listings { matching.is_trace_of_row(trace, listing, entries, volumes) }
-    }
-  }
-
-  claim every number: Number {
-    if account.evidence.verdict(number) is :present(volume) {
-      matching.is_delivered(account.series.prefix, number, volume, listings, entries, volumes)
-    }
-  }
-}
-
-proof fn traced_files_are_allowed_for(
-  account: Account,
-  traces: [Trace],
-  declared: Declarations,
-  volumes: Volumes,
-) {
-  require account.follows(declared, volumes)
-  require every number: Number {
-    account.evidence.seen(number) == sightings_of(traces, account.series.prefix, number)
-  }
-
-  claim every trace in traces {
-    every file: Entry {
-      if trace.stamp.series.prefix == account.series.prefix
-          and file.is_image()
-          and matching.shows(trace.sighting, file, volumes) {
-        allows_for(
-          account.evidence.verdict(trace.stamp.number),
-          file,
-          trace.stamp,
-          declared,
-          volumes,
-        )
-      }
-    }
-  }
 }

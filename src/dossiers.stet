@@ -1,0 +1,205 @@
+// Files the declarations, traces and records by series.
+part of reconcile
+
+// Everything that mentions one series.
+data Dossier {
+  series: Series,
+  span: List<Range> = [],
+  withheld: List<Range> = [],
+  replaced: Map<Volume, List<Range>> = Map(),
+  sightings: Map<Number, List<Sighting>> = Map(),
+  marks: List<PageMark> = [],
+  records: List<Document> = [],
+}
+
+type Dossiers { by_prefix: Map<Text, Dossier> = Map() }
+
+fn Dossiers.of(edit self, series: Series) -> edit Dossier {
+  @by_prefix.get_or_insert_by(series.prefix, () => Dossier { series })
+}
+
+// The dossier that `of` would give for this prefix.
+spec fn Dossiers.on(self, prefix: Text) -> Dossier {
+  @by_prefix.get(prefix) else Dossier { series: Series { prefix, width: 0 } }
+}
+
+// Each dossier has all that's declared of its series, and nothing else.
+spec fn Dossiers.follow(self, declared: Declarations, volumes: Volumes) -> Bool {
+  every prefix: Text {
+    @on(prefix).series.prefix == prefix and @on(prefix).follows(declared, volumes)
+  }
+}
+
+spec fn Dossier.follows(self, declared: Declarations, volumes: Volumes) -> Bool {
+  prefix = @series.prefix
+  every number: Int {
+    covers(@span, number) == have_page(declared.spans, prefix, number)
+      and covers(@withheld, number) == have_page(declared.withheld, prefix, number)
+      and every volume: Volume {
+        @is_replaced(volume, number) == volumes.replaces(declared.replaced, volume, prefix, number)
+      }
+  }
+}
+
+spec fn Dossier.is_replaced(self, volume: Volume, number: Int) -> Bool {
+  @replaced.get(volume) is some(ranges) and covers(ranges, number)
+}
+
+spec fn Dossier.seen(self, number: Number) -> [Sighting] { @sightings.get(number) else [] }
+
+spec fn Dossier.declares_same(self, other: Dossier) -> Bool {
+  @series.prefix == other.series.prefix
+    and @span == other.span
+    and @withheld == other.withheld
+    and identical(@replaced, other.replaced)
+}
+
+fn declared_dossiers(declared: Declarations, volumes: Volumes) -> Dossiers {
+  claim result.follow(declared, volumes)
+  claim every prefix: Text { result.on(prefix).sightings.is_empty() }
+
+  var dossiers = Dossiers {}
+  for done, pages in declared.spans {
+    invariant every prefix: Text {
+      dossier = dossiers.on(prefix)
+      dossier.series.prefix == prefix
+        and dossier.sightings.is_empty()
+        and dossier.withheld.is_empty()
+        and dossier.replaced.is_empty()
+    }
+
+    invariant every prefix: Text {
+      every number: Int {
+        covers(dossiers.on(prefix).span, number)
+          == have_page(declared.spans[..done], prefix, number)
+      }
+    }
+
+    dossiers.of(pages.series).span.push(pages.range)
+  }
+
+  for done, pages in declared.withheld {
+    invariant every prefix: Text {
+      dossier = dossiers.on(prefix)
+      dossier.series.prefix == prefix
+        and dossier.sightings.is_empty()
+        and dossier.replaced.is_empty()
+    }
+
+    invariant every prefix: Text {
+      every number: Int {
+        covers(dossiers.on(prefix).span, number) == have_page(declared.spans, prefix, number)
+      }
+    }
+
+    invariant every prefix: Text {
+      every number: Int {
+        covers(dossiers.on(prefix).withheld, number)
+          == have_page(declared.withheld[..done], prefix, number)
+      }
+    }
+
+    dossiers.of(pages.series).withheld.push(pages.range)
+  }
+
+  for done, replaced in declared.replaced {
+    invariant every prefix: Text {
+      dossiers.on(prefix).series.prefix == prefix and dossiers.on(prefix).sightings.is_empty()
+    }
+
+    invariant every prefix: Text {
+      every number: Int {
+        covers(dossiers.on(prefix).span, number) == have_page(declared.spans, prefix, number)
+      }
+    }
+
+    invariant every prefix: Text {
+      every number: Int {
+        covers(dossiers.on(prefix).withheld, number) == have_page(declared.withheld, prefix, number)
+      }
+    }
+
+    invariant every prefix: Text {
+      every number: Int {
+        every volume: Volume {
+          dossiers.on(prefix).is_replaced(volume, number)
+            == volumes.replaces(declared.replaced[..done], volume, prefix, number)
+        }
+      }
+    }
+
+    edit dossier = dossiers.of(replaced.pages.series)
+    dossier.replaced.get_or_insert(volumes.named(replaced.volume), []).push(replaced.pages.range)
+  }
+
+  dossiers
+}
+
+fn Dossiers.add_traces(edit self, traces: [Trace]) {
+  claim every prefix: Text { @on(prefix).declares_same((old self).on(prefix)) }
+  claim every prefix: Text {
+    every number: Number {
+      @on(prefix).seen(number)
+        == (old self).on(prefix).seen(number) + sightings_of(traces, prefix, number)
+    }
+  }
+
+  for done, trace in traces {
+    invariant every prefix: Text { @on(prefix).declares_same((old self).on(prefix)) }
+    invariant every prefix: Text {
+      every number: Number {
+        @on(prefix).seen(number)
+          == (old self).on(prefix).seen(number) + sightings_of(traces[..done], prefix, number)
+      }
+    }
+
+    @of(trace.stamp.series).sightings.get_or_insert(trace.stamp.number, []).push(trace.sighting)
+  }
+}
+
+spec fn Dossiers.have_same_evidence(self, other: Dossiers) -> Bool {
+  every prefix: Text {
+    @on(prefix).declares_same(other.on(prefix))
+      and identical(@on(prefix).sightings, other.on(prefix).sightings)
+  }
+}
+
+fn Dossiers.add_marks(edit self, listings: [Listing], entries: [Entry], volumes: Volumes) {
+  claim @have_same_evidence(old self)
+
+  for listing in listings {
+    invariant @have_same_evidence(old self)
+
+    row = listing.row
+    @of(row.stamp.series).marks.push(PageMark {
+      number: row.stamp.number,
+      volume: volumes.holding(entries[listing.index].path),
+      starts_document: row.starts_document,
+      page_count: row.page_count,
+    })
+  }
+}
+
+fn Dossiers.add_documents(edit self, entries: [Entry], volumes: Volumes, edit findings: Findings) {
+  claim @have_same_evidence(old self)
+
+  for entry in entries {
+    invariant @have_same_evidence(old self)
+
+    :document_index(bytes) = entry.content else continue
+    index = document_index.parse(bytes)
+    matching.report_bad_lines(entry.path, index.bad_lines, edit findings)
+
+    volume = volumes.holding(entry.path)
+    for record in take index.records {
+      document = Document {
+        pages: record.pages.range,
+        volume,
+        ties: record.ties,
+        faults: record.faults,
+      }
+
+      @of(record.pages.series).records.push(document)
+    }
+  }
+}

@@ -1,0 +1,46 @@
+// Carries what's known of the traces over to the verdicts.
+part of reconcile
+
+proof fn present_pages_are_delivered(
+  account: Account,
+  traces: [Trace],
+  listings: [Listing],
+  entries: [Entry],
+  volumes: Volumes,
+) {
+  require account.has_its_traces(traces)
+
+  require every trace in traces {
+    if trace.sighting.condition == :sound {
+      any listing in listings { matching.is_trace_of_row(trace, listing, entries, volumes) }
+    }
+  }
+
+  claim account.has_its_present_pages(listings, entries, volumes)
+}
+
+proof fn traced_files_are_allowed_for(
+  account: Account,
+  traces: [Trace],
+  declared: Declarations,
+  volumes: Volumes,
+) {
+  require account.follows(declared, volumes)
+  require account.has_its_traces(traces)
+
+  claim every trace in traces {
+    every file: Entry {
+      if trace.stamp.series.prefix == account.series.prefix
+          and file.is_image()
+          and matching.shows(trace.sighting, file, volumes) {
+        allows_for(
+          account.evidence.verdict(trace.stamp.number),
+          file,
+          trace.stamp,
+          declared,
+          volumes,
+        )
+      }
+    }
+  }
+}
