@@ -93,3 +93,16 @@ test "an unindexed image leaves a trace even if it can't be read, but an index d
   expect matched(unreadable)
     == Matched { traces: ["1 V1 unindexed"], findings: ["A1: an unindexed image in V1"] }
 }
+
+test "a link in place of an image isn't a file that we hold" {
+  link = Entry { path: "V1/A1.tif", content: :link }
+  expect matched([index("V1/a.opt", "A1,,A1.tif"), link]).traces == ["1 V1 behind_link"]
+  expect matched([link]).traces.is_empty()
+}
+
+test "a loose image at the top is a stray that's earlier than any volume" {
+  expect matched([image("A1.tif", 1)]) == Matched {
+    traces: ["1 V0 unindexed"],
+    findings: ["A1: an unindexed image in the top folder"],
+  }
+}

@@ -51,3 +51,16 @@ test "what can't be read is recorded, and the survey goes on" {
 test "a delivery that isn't there is a failure" {
   expect take_stock("box") fails io.Error { reason: :missing, .. }
 }
+
+test "each extension of a page image is inspected" {
+  path = "V1/A1.{each("tif", "tiff", "jpg", "JPEG", "png", "pdf")}"
+  Fs.files["box/{path}"] = tiff()
+  expect surveyed().get(path) is some(:image(:sound, _))
+}
+
+test "only a folder with a companion's whole name hides an index" {
+  (folder, is_hidden) =
+    each(("Native", true), ("NATIVES", true), ("text/001", true), ("TEXTILES", false))
+  Fs.files["box/V1/{folder}/A1.opt"] = []
+  expect (surveyed().get("V1/{folder}/A1.opt") is some(:other_file)) == is_hidden
+}
