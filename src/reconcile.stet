@@ -47,6 +47,9 @@ pub fn reconcile(entries: [Entry], declared: Declarations) -> Outcome uses nothi
       == Int(declared.spans.any(span => span.series.prefix == prefix))
   }
 
+  // Below, a later volume is one that's later in this order.
+  claim identical(result.volumes, Volumes.new(entries, declared))
+
   // Each page is judged by what's declared of it, and by all of its own traces.
   claim every account in result.accounts { account.follows(declared, result.volumes) }
   claim every account in result.accounts {
