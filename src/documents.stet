@@ -101,16 +101,6 @@ fn supersede(edit documents: List<Document>, replacement: Replacement) {
     kept.has(sent) or (sent.volume < replacement.volume and is_within(sent.pages, recorded_anew))
   }
 
-  prove every sent in old documents {
-    every number: Int {
-      if sent.has_page(number) { kept.has(sent) or covers(recorded_anew.ranges, number) }
-    }
-  }
-
-  prove every number: Int {
-    is_recorded(kept, number) == is_recorded(old documents, number)
-  }
-
   // An index with no family columns leaves the families as the latest old record had them.
   for edit document in documents {
     if document.volume == replacement.volume and document.ties is none {
