@@ -12,7 +12,7 @@ data Family {
   members: List<Range> = [],     // the documents that the records put in it
   stated: List<Range> = [],      // the range that each of them gives for it, if any
   unrecorded: List<Range> = [],  // first pages of parents and attachments that have no record
-  has_attachments: Bool = false,
+  names_relatives: Bool = false,
 }
 
 pub fn check(documents: [Document], account: Ledger, series: Series, edit findings: Findings) {
@@ -20,7 +20,7 @@ pub fn check(documents: [Document], account: Ledger, series: Series, edit findin
   missing = account.pages(:missing)
   disputed = account.pages(:disputed)
   for _, family in gather(documents) {
-    if not family.has_attachments { continue }
+    if family.is_lone_document() { continue }
 
     members = NumberSet.of(family.members)
     pages = NumberSet.of(family.members + family.stated + family.unrecorded)
@@ -51,6 +51,13 @@ pub fn check(documents: [Document], account: Ledger, series: Series, edit findin
   findings.add(:indexes, series, unchecked, "the document index has no columns for attachments")
 }
 
+// Its records name no relative, and any range that one gives is just the pages of each.
+fn Family.is_lone_document(self) -> Bool {
+  if @names_relatives { return false }
+  range = @stated.first() else return true
+  (@members + @stated).all(other => other == range)
+}
+
 // Returns the first pages of the parent and the attachments.
 fn relatives(ties: Ties) -> List<Number> {
   if ties.parent is some(parent) { ties.attachments + [parent] } else { ties.attachments }
@@ -66,13 +73,9 @@ fn gather(documents: [Document]) -> Map<Size, Family> {
     root = kin.find(at)
     edit family = families.get_or_insert(root, Family {})
     family.members.push(document.pages)
-    if ties.family is some(range) {
-      family.stated.push(range)
-      if range != document.pages { family.has_attachments = true }
-    }
-
+    if ties.family is some(range) { family.stated.push(range) }
     for relative in relatives(ties) {
-      family.has_attachments = true
+      family.names_relatives = true
       family_of_relative[relative] = root
       if not first_pages.has(relative) { family.unrecorded.push(Range.single(relative)) }
     }

@@ -102,8 +102,12 @@ test "an attachment's own attachments are in the same family" {
   expect faults_of(rows, missing: [1, 3]) == ["A1 - A3 (3 pages): missing A1, A3"]
 }
 
-test "two records of a lone document aren't a family" {
-  expect faults_of(["A1,A2,,,,", each("A1,A3,,,,", "A1,A3,A1,A3,,")], disputed: [1, 2]).is_empty()
+test "two records of a lone document are only a family if they give rival ranges for one" {
+  expect faults_of(["A1,A2,,,,", "A1,A3,,,,"], disputed: [1, 2]).is_empty()
+  expect faults_of(["A1,A2,,,,", "A1,A3,A1,A3,,"], disputed: [1, 2])
+    == ["A1 - A3 (3 pages): disputed A1 - A2"]
+  expect faults_of(["A1,A2,A1,A2,,", "A2,A3,A2,A3,,"])
+    == ["A1 - A3 (3 pages): its records disagree on where it begins and ends"]
 }
 
 // A10 is outside the span.

@@ -94,8 +94,9 @@ fn are_related(a: Document, b: Document) -> Bool {
     or stated_pages(a).any(page => stated_pages(b).has(page))
 }
 
-fn stands_alone(document: Document) -> Bool {
-  relatives(document).is_empty() and (document.ties?.family else document.pages) == document.pages
+fn stands_alone(document: Document, group: [Document]) -> Bool {
+  relatives(document).is_empty()
+    and group.all(other => (document.ties?.family else other.pages) == other.pages)
 }
 
 fn families_of(records: [Document]) -> List<List<Document>> {
@@ -106,7 +107,7 @@ fn families_of(records: [Document]) -> List<List<Document>> {
     groups.push(joined.flat_map(group => group) + [document])
   }
 
-  groups.filter(group => not group.all(stands_alone))
+  groups.filter(group => not group.all(document => stands_alone(document, group)))
 }
 
 // `statuses` has each page of the span.
