@@ -44,3 +44,20 @@ test "no damage makes the inspection panic" (damage: List<(u8, u8)>) {
     _ = condition_of(damaged)
   }
 }
+
+test "a picture in a format that can't be checked is left for a person to look at" {
+  start = each(
+    concat(["II+", [0, 8, 0, 0, 0]]),  // BigTIFF
+    concat(["MM", [0], "+", [0, 8, 0, 0]]),
+    concat(["GIF89a"]),
+    concat(["BM", [70, 0, 0, 0, 0, 0]]),
+    concat([[0, 0, 0, 12], "jP  "]),  // JPEG 2000
+  )
+  expect condition_of(concat([start, "pixels"])).holding == :doubtful_file
+}
+
+test "so is a TIFF that doesn't give the sizes of its strips, as old scanners didn't" {
+  var file = tiff()
+  file[22] += 1  // the tag of the second entry
+  expect condition_of(file).holding == :doubtful_file
+}

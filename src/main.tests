@@ -306,3 +306,14 @@ test "an overlap is one range, whatever order its rows are in" with scenarios {
     ]
   })
 }
+
+test "a listed file that wasn't inspected isn't asked for again" with scenarios {
+  with_tool(() => {
+    write_volume("V1", [1])
+    remove_file("box/V1/IMAGES/A1.tif")
+    write_file("box/V1/IMAGES/scan.001", tiff())
+    write_file("box/V1/DATA/V1.opt", "A1,V1,IMAGES/scan.001,Y,,,1")
+    expect findings_of(run_with("span,A1,A1,"))
+      == ["Other disputed pages", "A1: listed with a kind of file that can't be checked (V1)"]
+  })
+}
