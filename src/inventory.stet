@@ -39,6 +39,11 @@ pub fn Entry.is_image(self) -> Bool {
   @content is :image(..) or (@content is :unreadable(_) and has_image_name(@path))
 }
 
+// The survey doesn't open a file with another kind of name, so it can't rule that one out.
+pub spec fn Entry.may_be_image(self) -> Bool {
+  @content is :image(..) | :unreadable(_) | :other_file
+}
+
 // Native files and extracted text are named for their pages too, but aren't pages or indexes.
 pub fn is_companion(path: Str) -> Bool {
   parent(path).split('/').any(folder => {

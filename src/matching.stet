@@ -175,7 +175,7 @@ pub spec fn shows(seen: Sighting, file: Entry, volumes: Volumes) -> Bool {
   volumes.holds(seen.volume, file.path)
     and (seen.condition != :sound or file.content is :image(:sound, _))
     and match file.content {
-      :image(:sound, _) | :unreadable(_) => seen.may_be_the_page()
+      :image(:sound, _) | :unreadable(_) | :other_file => seen.may_be_the_page()
       :image(condition, _) => seen.condition == condition or seen.condition == :unindexed
       else => true
     }

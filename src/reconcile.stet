@@ -81,7 +81,7 @@ pub fn reconcile(entries: [Entry], declared: Declarations) -> Outcome uses nothi
     }
   }
 
-  // Nor is an image that a row lists for a page, whatever its name.
+  // Nor is a file that a row lists for a page, even one that the survey didn't open.
   claim any matching.read_listings(_, _) returned rows {
     every account in result.accounts {
       account.allows_for_listed(rows, entries, declared, result.volumes)
@@ -196,7 +196,7 @@ spec fn Account.allows_for_listed(
     if page.series.prefix == @series.prefix
         and listing.target is :found(at)
         and entries.get(at) is some(file)
-        and file.is_image() {
+        and file.may_be_image() {
       allows_for(@evidence.verdict(page.number), file, page, declared, volumes)
     }
   }

@@ -31,7 +31,7 @@ proof fn traced_files_are_allowed_for(
   claim every trace in traces {
     every file: Entry {
       if trace.stamp.series.prefix == account.series.prefix
-          and file.is_image()
+          and file.may_be_image()
           and matching.shows(trace.sighting, file, volumes) {
         allows_for(
           account.evidence.verdict(trace.stamp.number),
