@@ -27,6 +27,8 @@
 - A page is disputed if its file is unindexed, unreadable, named for another page, shared with another
   page (even by a hard link), a PDF, or a TIFF of several pages. The other pages inside such a PDF or
   TIFF aren't found, so they count as missing.
+- A page is disputed too if its file can't be checked: one without an image's extension, a BigTIFF, a
+  GIF, a BMP, a JPEG 2000, or a TIFF without a proper list of its strips.
 - Two listings of a page dispute it, even if a file is absent, unless both lead to the same file.
   That's reported, but the page is present.
 - If a declared replacement hasn't arrived whole, the original doesn't stand in for it, and the page
@@ -39,7 +41,7 @@
 - No symbolic link in the delivery is followed, even one that stays inside. Mounts and hard links there
   count as part of it.
 - Files under a folder named NATIVE, NATIVES or TEXT are never strays or indexes. Files that begin with
-  `._`, and those without the extension of an image, a PDF or an index, are ignored.
+  `._`, and those without the extension of an image, a PDF or an index, are ignored unless a row lists them.
 - A later document record supersedes an earlier one if its volume is declared to replace any of that
   document's pages, and records all of them. A record of only the replaced pages leaves them in their
   old document. A replacing record with no family columns keeps those of the latest that it supersedes

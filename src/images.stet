@@ -18,6 +18,8 @@ pub fn inspect<E>(size: Int, read: fn(Int, Int) -> List<u8>? fails E) -> Conditi
     [0x89, 'P', 'N', 'G', ..] =>
       inspect_tail(['I', 'E', 'N', 'D', 0xae, 0x42, 0x60, 0x82], 8, size, read)
     ['%', 'P', 'D', 'F', ..] => :several_pages
+    ['I', 'I', 43, 0, ..] | ['M', 'M', 0, 43, ..] => :unchecked  // BigTIFF
+    ['G', 'I', 'F', '8', ..] | ['B', 'M', ..] | [0, 0, 0, 12, 'j', 'P', ..] => :unchecked
     else => :not_an_image
   }
 }
@@ -99,8 +101,11 @@ fn inspect_tiff<E>(
     }
   }
 
-  (some(offsets), some(sizes)) = (found_offsets, found_sizes) else return :not_an_image
-  if offsets.count == 0 or offsets.count != sizes.count { return :not_an_image }
+  if entries_size == 0 or found_offsets?.count == 0 { return :not_an_image }
+
+  // Viewers can often do without a proper list of the strips.
+  (some(offsets), some(sizes)) = (found_offsets, found_sizes) else return :unchecked
+  if offsets.count != sizes.count { return :unchecked }
   for first in 0..offsets.count by strips_per_batch {
     lengths = try sizes.read_batch(order, first, read)
     for i, start in try offsets.read_batch(order, first, read) {

@@ -7,7 +7,7 @@ pub data FileId { device: Int, inode: Int }
 
 // The conditions that a file can have by itself, whatever an index says of it.
 pub type ImageCondition = Condition
-  where it is :sound | :several_pages | :empty | :not_an_image | :cut_short
+  where it is :sound | :several_pages | :unchecked | :empty | :not_an_image | :cut_short
 
 pub type Content =
   | folder

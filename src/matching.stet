@@ -265,7 +265,8 @@ fn condition_of(
     :image(condition, _) => condition
     :link => :behind_link
     :unreadable(_) => :unreadable
-    :folder | :page_index(_) | :document_index(_) | :other_file | :special => :not_an_image
+    :other_file => :unchecked
+    :folder | :page_index(_) | :document_index(_) | :special => :not_an_image
   }
 }
 
