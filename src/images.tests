@@ -61,3 +61,7 @@ test "so is a TIFF that doesn't give the sizes of its strips, as old scanners di
   file[22] += 1  // the tag of the second entry
   expect condition_of(file).holding == :doubtful_file
 }
+
+test "a long padding doesn't make an image look cut short" {
+  expect condition_of(each(whole_images()) + List.filled(5000, u8(0))) == :sound
+}
