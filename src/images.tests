@@ -65,3 +65,23 @@ test "so is a TIFF that doesn't give the sizes of its strips, as old scanners di
 test "a long padding doesn't make an image look cut short" {
   expect condition_of(each(whole_images()) + List.filled(5000, u8(0))) == :sound
 }
+
+type Blocks = Int where 0 <= it <= 3
+type Shortfall = Int where 0 <= it <= 20
+
+// Sizes are drawn just below multiples of 4 KB, so that a marker often falls across two reads.
+data Length { blocks: Blocks, shortfall: Shortfall }
+
+fn Length.of(self, byte: u8) -> List<u8> { List.filled(max(@blocks * 4096 - @shortfall, 0), byte) }
+
+test "a whole image is sound, however long it is and whatever follows it" (
+  pixels: Length,
+  padding: Length,
+  filler: u8,
+  trailer: List<u8>,
+) {
+  long_jpeg = concat([jpeg[..jpeg.size - 2], pixels.of(7), jpeg.last_items(2)])
+  for image in whole_images() + [long_jpeg] {
+    expect condition_of(image + padding.of(filler) + trailer) == :sound
+  }
+}
