@@ -1,8 +1,8 @@
 // Tells a whole page image from a damaged one by its structure, without decoding any pixels.
 import ./verdicts { Condition }
 
-// Scanners may pad a file after its end marker, so that's looked for this far from the end.
-const tail_size = 4096
+// A file is searched this much at a time.
+const block_size = 4096
 
 // `read(at, count)` returns exactly those bytes of the file, or none if it ends first.
 pub fn inspect<E>(size: Int, read: fn(Int, Int) -> List<u8>? fails E) -> Condition {
@@ -24,19 +24,22 @@ pub fn inspect<E>(size: Int, read: fn(Int, Int) -> List<u8>? fails E) -> Conditi
   }
 }
 
+// Scanners and cameras may add anything after the end marker, so this searches back from the end.
 fn inspect_tail<E>(
   end_marker: [u8],
   after: Int,
   size: Int,
   read: fn(Int, Int) -> List<u8>? fails E,
 ) -> Condition {
-  start = max(after, size - tail_size)
-  if start >= size { return :cut_short }
-  if read(start, size - start) is some(tail) and tail.contains(end_marker) {
-    :sound
-  } else {
-    :cut_short
+  var end = size
+  while end - after >= end_marker.size {
+    start = max(after, end - block_size)
+    block = read(start, end - start) else return :cut_short
+    if block.contains(end_marker) { return :sound }
+    end = start + end_marker.size - 1
   }
+
+  :cut_short
 }
 
 // Skips the segments before the picture, since a thumbnail there has an end marker of its own.
