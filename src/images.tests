@@ -85,3 +85,17 @@ test "a whole image is sound, however long it is and whatever follows it" (
     expect condition_of(image + padding.of(filler) + trailer) == :sound
   }
 }
+
+test "a file that has lost its pixels is useless, even if it has an end marker" {
+  var unwritten_tiff = tiff()
+  for at in 38..46 { unwritten_tiff[at] = 0 }  // the offsets of its strips
+
+  file = each(
+    unwritten_tiff,
+    concat([png[..8], [0, 0, 0, 0], png.last_items(8)]),
+    concat([jpeg[..12], jpeg.last_items(2)]),
+    concat([jpeg[..8], [0, 0, 0, 0, 0, 0], jpeg.last_items(2)]),
+    concat([jpeg[..2], [0xff], jpeg[2..13]]),  // A fill byte comes before its thumbnail.
+  )
+  expect condition_of(file).holding == :useless_file
+}
