@@ -1,3 +1,4 @@
+import codec
 import ./samples { tiff }
 
 fn condition_of(file: [u8]) -> Condition {
@@ -9,7 +10,10 @@ const jpeg: List<u8> = [
   0xff, 0xd8, 0xff, 0xe1, 0, 4, 0xff, 0xd9, 0xff, 0xda, 0, 2, 7, 7, 0xff, 0xd9,
 ]
 
-const png: List<u8> = concat([[0x89], "PNG\r\n\u{1a}\npixelsIEND", [0xae, 0x42, 0x60, 0x82]])
+// One white pixel.
+const png: List<u8> = codec.from_base64(
+  "iVBORw0KGgoAAAANSUhEUgAAAAEAAAABCAAAAAA6fptVAAAACklEQVR4nGP4DwABAQEAsTj2FAAAAABJRU5ErkJggg=="
+) else panic("it's base64")
 
 fn whole_images() -> List<List<u8>> { [tiff(), tiff(is_big_endian: true), jpeg, png] }
 
@@ -98,4 +102,56 @@ test "a file that has lost its pixels is useless, even if it has an end marker" 
     concat([jpeg[..2], [0xff], jpeg[2..13]]),  // A fill byte comes before its thumbnail.
   )
   expect condition_of(file).holding == :useless_file
+}
+
+type JpegPart = thumbnail | fill_bytes(Length) | stray_bytes(Length)
+
+test "a JPEG is sound exactly if it has a scan with pixels, and isn't cut" (
+  parts: List<JpegPart>,
+  scan: Length?,
+  lost: Shortfall?,
+) {
+  var file: List<u8> = [0xff, 0xd8, 0xff, 0xe0, 0, 2]
+  for part in parts {
+    match part {
+      :thumbnail => file.extend(concat([[0xff, 0xe1, 0, u8(jpeg.size + 2)], jpeg]))
+      :fill_bytes(length) => file.extend(length.of(0xff))
+      :stray_bytes(length) => file.extend(length.of(0))
+    }
+  }
+
+  pixels = scan.map(length => length.of(7))
+  if pixels is some(bytes) { file.extend(concat([[0xff, 0xda, 0, 3, 1], bytes])) }
+  file.extend([0xff, 0xd9])
+
+  kept = max(file.size - (lost else 0), 0)
+  is_whole = pixels?.is_empty() == false and kept == file.size
+  expect condition_of(file[..kept]).holding == if is_whole { :image } else { :useless_file }
+}
+
+test "a PNG or a TIFF that has lost a stretch of its pixels is useless" {
+  (image, first, end) = each((png, 41, 51), (tiff(), 46, 52))
+  for from in first..end {
+    for to in from + 1..=end {
+      expect condition_of(concat([image[..from], image[to..]])).holding == :useless_file
+    }
+  }
+}
+
+test "a PNG is sound exactly if one of its chunks has pixels" (chunks: List<(Bool, Length)>) {
+  var file = copy png[..33]
+  for (is_pixels, length) in chunks {
+    file.put_be32(u32(length.of(7).size))
+    file.extend(concat([if is_pixels { "IDAT" } else { "tEXt" }, length.of(7), "sum."]))
+  }
+
+  file.extend(png.last_items(12))
+  has_pixels = chunks.any(((is_pixels, length)) => is_pixels and not length.of(7).is_empty())
+  expect condition_of(file).holding == if has_pixels { :image } else { :useless_file }
+}
+
+test "a TIFF isn't sound if any strip has no place or no size" {
+  var file = tiff()
+  file[each(30, 32, 38, 42)] = 0
+  expect condition_of(file) != :sound
 }
