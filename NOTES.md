@@ -22,8 +22,8 @@
 ## Other rules
 - A stamp is a prefix and a number of up to 18 digits. ASCII case and leading zeros don't matter, and
   a suffix, as in ACME0001.002, makes another series.
-- A page is missing if its file is absent, empty, cut short or no image, or if its path leads outside
-  the delivery or through a symbolic link.
+- A page is missing if its file is absent, empty, cut short, without pixels or no image, or if its path
+  leads outside the delivery or through a symbolic link. Anything may follow an image's end.
 - A page is disputed if its file is unindexed, unreadable, named for another page, shared with another
   page (even by a hard link), a PDF, or a TIFF of several pages. The other pages inside such a PDF or
   TIFF aren't found, so they count as missing.

@@ -1,22 +1,21 @@
 // Tells a whole page image from a damaged one by its structure, without decoding any pixels.
 import ./verdicts { Condition }
 
-// A file is searched this much at a time.
+// A JPEG is searched this much at a time. The blocks overlap by a byte, since a marker has two.
 const block_size = 4096
+
+// All of a TIFF's or a PNG's header, and enough to tell any format.
+const header_size = 8
 
 // `read(at, count)` returns exactly those bytes of the file, or none if it ends first.
 pub fn inspect<E>(size: Int, read: fn(Int, Int) -> List<u8>? fails E) -> Condition {
   if size == 0 { return :empty }
-  header = read(0, 8) else return :not_an_image
+  header = read(0, header_size) else return :not_an_image
   match header[..] {
     ['I', 'I', 42, 0, ..] => inspect_tiff(:little, header, size, read) else :cut_short
     ['M', 'M', 0, 42, ..] => inspect_tiff(:big, header, size, read) else :cut_short
-    [0xff, 0xd8, 0xff, ..] => {
-      scan_start = find_jpeg_scan(read) else return :cut_short
-      inspect_tail([0xff, 0xd9], scan_start, size, read)
-    }
-    [0x89, 'P', 'N', 'G', ..] =>
-      inspect_tail(['I', 'E', 'N', 'D', 0xae, 0x42, 0x60, 0x82], 8, size, read)
+    [0xff, 0xd8, 0xff, ..] => inspect_jpeg(size, read) else :cut_short
+    [0x89, 'P', 'N', 'G', ..] => inspect_png(read) else :cut_short
     ['%', 'P', 'D', 'F', ..] => :several_pages
     ['I', 'I', 43, 0, ..] | ['M', 'M', 0, 43, ..] => :unchecked  // BigTIFF
     ['G', 'I', 'F', '8', ..] | ['B', 'M', ..] | [0, 0, 0, 12, 'j', 'P', ..] => :unchecked
@@ -24,32 +23,67 @@ pub fn inspect<E>(size: Int, read: fn(Int, Int) -> List<u8>? fails E) -> Conditi
   }
 }
 
-// Scanners and cameras may add anything after the end marker, so this searches back from the end.
-fn inspect_tail<E>(
-  end_marker: [u8],
-  after: Int,
-  size: Int,
-  read: fn(Int, Int) -> List<u8>? fails E,
-) -> Condition {
-  var end = size
-  while end - after >= end_marker.size {
-    start = max(after, end - block_size)
-    block = read(start, end - start) else return :cut_short
-    if block.contains(end_marker) { return :sound }
-    end = start + end_marker.size - 1
-  }
+// A chunk has a size and a type before its data, and a checksum after.
+const png_chunk_overhead = 12
 
-  :cut_short
+// A PNG is whole if its chunks lead through some pixels to its end. Returns none if they break off.
+fn inspect_png<E>(read: fn(Int, Int) -> List<u8>? fails E) -> Condition? {
+  var at = header_size, has_pixels = false
+  loop {
+    chunk = try read(at, png_chunk_overhead)
+    (data_size, kind) = (ByteOrder.big.number(chunk[..4]), chunk[4..8])
+    if not kind.all(byte => byte.is_letter()) { return none }
+    if kind == "IEND".bytes {
+      return if has_pixels { :sound } else { :not_an_image }
+    }
+
+    if kind == "IDAT".bytes and data_size > 0 { has_pixels = true }
+    at += png_chunk_overhead + data_size
+  }
 }
 
-// Skips the segments before the picture, since a thumbnail there has an end marker of its own.
-fn find_jpeg_scan<E>(read: fn(Int, Int) -> List<u8>? fails E) -> Int? {
+const start_of_scan: u8 = 0xda
+const end_of_image: u8 = 0xd9
+
+// A JPEG is whole if it has a scan, then some pixels, and then its end marker. The segments before
+// the scan are skipped, since a thumbnail there has all of those. Returns none if it breaks off.
+fn inspect_jpeg<E>(size: Int, read: fn(Int, Int) -> List<u8>? fails E) -> Condition? {
   var at = 2
   loop {
-    segment = try read(at, 4)
-    if segment[0] != 0xff or segment[1] is 0xda | 0xff { return at }
-    at += 2 + ByteOrder.big.number(segment[2..])
+    (start, marker) = try next_marker(at, size, read)
+    if marker == end_of_image { return :not_an_image }
+    at = start + 2 + ByteOrder.big.number(try read(start + 2, 2))
+    if marker == start_of_scan { break }
   }
+
+  if has_end_marker(at + 1, size, read) { :sound } else { none }
+}
+
+// Returns its position and its code. Like a viewer, this passes over fill bytes and stray ones.
+fn next_marker<E>(from: Int, size: Int, read: fn(Int, Int) -> List<u8>? fails E) -> (Int, u8)? {
+  for start in from..size by block_size - 1 {
+    block = try read(start, min(block_size, size - start))
+    for at in 1..block.size {
+      if block[at - 1] == 0xff and block[at] is 0xc0..=0xcf | 0xd9..=0xfe {
+        return (start + at - 1, block[at])
+      }
+    }
+  }
+
+  none
+}
+
+// Scanners and cameras may add anything after the end marker, so this searches back from the end.
+fn has_end_marker<E>(from: Int, size: Int, read: fn(Int, Int) -> List<u8>? fails E) -> Bool {
+  var end = size
+  while end - from >= 2 {
+    start = max(from, end - block_size)
+    block = read(start, end - start) else return false
+    if block.contains([0xff, end_of_image]) { return true }
+    end = start + 1
+  }
+
+  false
 }
 
 type ByteOrder = little | big
@@ -112,7 +146,9 @@ fn inspect_tiff<E>(
   for first in 0..offsets.count by strips_per_batch {
     lengths = try sizes.read_batch(order, first, read)
     for i, start in try offsets.read_batch(order, first, read) {
-      if start + lengths[i] > size { return :cut_short }
+      // A strip that was never written has the offset 0.
+      if start < header_size or start + max(lengths[i], 1) > size { return :cut_short }
+      if lengths[i] == 0 { return :unchecked }
     }
   }
 
