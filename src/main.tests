@@ -317,3 +317,19 @@ test "a listed file that wasn't inspected isn't asked for again" with scenarios 
       == ["Other disputed pages", "A1: listed with a kind of file that can't be checked (V1)"]
   })
 }
+
+test "an attachment isn't overlooked if only a replacement page's record names it" with scenarios {
+  with_tool(() => {
+    write_volume("V1", [1, 2])
+    write_volume("V2", [1])
+    write_file("box/V1/DATA/V1.opt", "A1,V1,IMAGES/A1.tif,Y\nA2,V1,IMAGES/A2.tif")
+    write_file("box/V1/DATA/V1.dat", "BEGBATES,ENDBATES,ATTACHIDS\nA1,A2,")
+    write_file("box/V2/DATA/V2.dat", "BEGBATES,ENDBATES,ATTACHIDS\nA1,A1,A3")
+    expect findings_of(run_with("span,A1,A2,\nreplaced,A1,A1,V2")) == [
+      "Overlaps",
+      "A1: in two document records (V1 and V2)",
+      "Incomplete families",
+      "A1 - A3 (3 pages): the declared span leaves out A3; no document begins at A3",
+    ]
+  })
+}
