@@ -88,6 +88,12 @@ test "a replacement keeps the family of the latest record that it supersedes" {
 type Page = Int where 1 <= it <= 4
 type FewVolumes = Int where 1 <= it <= 3
 
+fn replacements_of(replaced: [(FewVolumes, Page)]) -> List<Replacement> {
+  replaced.group_by(((volume, _)) => volume).map((volume, pages) => {
+    Replacement { volume, pages: NumberSet.of(pages.map(((_, page)) => Range.single(page))) }
+  })
+}
+
 test "the records that stand agree with a plain model" (
   drawn: List<(FewVolumes, Page, Page, Page?)>,
   replaced: List<(FewVolumes, Page)>,
@@ -96,10 +102,37 @@ test "the records that stand agree with a plain model" (
     record(volume, min(a, b), max(a, b), parent.map(number => Ties { parent: number }))
   })
 
-  replacements = replaced.group_by(((volume, _)) => volume).map((volume, pages) => {
-    Replacement { volume, pages: NumberSet.of(pages.map(((_, page)) => Range.single(page))) }
+  expect standing(records, replacements_of(replaced))
+    == model.standing(records, replaced.map(((volume, page)) => (Int(volume), Int(page))))
+}
+
+fn puts_in_family(document: Document, page: Page) -> Bool {
+  ties = document.ties else Ties {}
+  document.pages.has(page)
+    or ties.family?.has(page) == true
+    or ties.parent == page
+    or ties.attachments.has(page)
+}
+
+test "what the last volume says of a family is never lost" (
+  drawn: List<(FewVolumes, Page, Page, (Page, Page)?, Page?, List<Page>)>,
+  replaced: List<(FewVolumes, Page)>,
+) {
+  records = drawn.map(((volume, a, b, ends, parent, attachments)) => {
+    record(volume, min(a, b), max(a, b), Ties {
+      family: ends.map(((x, y)) => Range { first: min(x, y), last: max(x, y) }),
+      parent: parent.map(page => Number(page)),
+      attachments: attachments.map(page => Number(page)),
+    })
   })
 
-  expect standing(records, replacements)
-    == model.standing(records, replaced.map(((volume, page)) => (Int(volume), Int(page))))
+  left = standing(records, replacements_of(replaced))
+  for sent in records.filter(document => document.volume == 3) {
+    holders = left.filter(document => document.pages.has(sent.pages.first))
+    for page in 1..=4 {
+      if puts_in_family(sent, page) and not sent.pages.has(page) {
+        expect holders.any(holder => puts_in_family(holder, page))
+      }
+    }
+  }
 }
