@@ -44,8 +44,9 @@
   `._`, and those without the extension of an image, a PDF or an index, are ignored unless a row lists them.
 - A later document record supersedes an earlier one if its volume is declared to replace any of that
   document's pages, and records all of them. A record of only the replaced pages leaves them in their
-  old document. A replacing record with no family columns keeps those of the latest that it supersedes
-  and that began at the same page.
+  old document. But if it puts a page in the family that the old record doesn't, both records stand,
+  as an overlap. A replacing record with no family columns keeps those of the latest that it
+  supersedes and that began at the same page.
 - Families whose stated ranges overlap are reported as one, and so are those that share a document,
   as when an attachment has attachments of its own.
 - An incomplete family is named by its first and last pages, and then by just the pages at fault.

@@ -9,6 +9,11 @@ import ./stamps { StampRange }
 // What a record says of its family. It's all blank for a document that stands alone.
 pub data Ties { family: Range? = none, parent: Number? = none, attachments: List<Number> = [] }
 
+// Returns the first pages of the parent and the attachments.
+pub fn Ties.relatives(self) -> List<Number> {
+  if @parent is some(parent) { @attachments + [parent] } else { @attachments }
+}
+
 pub data Record {
   pages: StampRange,
   ties: Ties?,  // none if the index has no columns for them

@@ -109,7 +109,8 @@ fn supersede(edit documents: List<Document>, replacement: Replacement) {
   }
 }
 
-// A record of just the replacement pages leaves them in the document that they came from.
+// A record of just the replacement pages leaves them in the document that they came from. But if
+// it adds to that document's family it's kept, so that the addition is checked.
 fn drop_records_of_loose_pages(edit documents: List<Document>, replacement: Replacement) {
   claim every sent in old documents {
     has_record(documents, sent.pages, sent.volume) or may_drop(replacement, sent.pages, sent.volume)
@@ -121,9 +122,44 @@ fn drop_records_of_loose_pages(edit documents: List<Document>, replacement: Repl
 
   recorded = pages_of(documents, document => document.volume < replacement.volume)
   loose = replacement.pages.intersection(recorded)
-  documents.retain(
-    document => document.volume != replacement.volume or not is_within(document.pages, loose)
-  )
+  with_new_kin = records_with_new_kin(documents, replacement.volume)
+  documents.retain(document => {
+    document.volume != replacement.volume
+      or not is_within(document.pages, loose)
+      or with_new_kin.has(document)
+  })
+}
+
+// Returns the volume's records that add to the family of the earlier volume's record that they
+// begin in. The documents have to be in order of their first pages, and then of their volumes.
+fn records_with_new_kin(documents: [Document], volume: Volume) -> Set<Document> {
+  var found = Set<Document>(), furthest = 0, reach = -1  // the earlier record that ends last
+  for at, document in documents {
+    if document.volume < volume and document.pages.last > reach {
+      (furthest, reach) = (at, document.pages.last)
+    }
+
+    if document.volume == volume
+        and document.pages.first <= reach
+        and document.adds_to_family_of(documents[furthest]) {
+      found.add(document)
+    }
+  }
+
+  found
+}
+
+fn Document.adds_to_family_of(self, other: Document) -> Bool {
+  kin = @family_pages().difference(NumberSet.of([@pages]))
+  not kin.ranges.is_empty() and not kin.difference(other.family_pages()).ranges.is_empty()
+}
+
+// Returns the pages that this record alone shows to be in its family.
+fn Document.family_pages(self) -> NumberSet {
+  ties = @ties else Ties {}
+  var pages = ties.relatives().map(page => Range.single(page)) + [@pages]
+  if ties.family is some(range) { pages.push(range) }
+  NumberSet.of(pages)
 }
 
 // The documents have to be in order of their first pages.

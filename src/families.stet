@@ -1,7 +1,6 @@
 // A family is a document and its attachments. An index may give it as a range, as each
 // attachment's parent, as the parent's list of attachments, or in several of those ways.
 import graph { UnionFind }
-import ./document_index { Ties }
 import ./documents { Document }
 import ./findings { Findings }
 import ./ledger { Ledger }
@@ -58,11 +57,6 @@ fn Family.is_lone_document(self) -> Bool {
   (@members + @stated).all(other => other == range)
 }
 
-// Returns the first pages of the parent and the attachments.
-fn relatives(ties: Ties) -> List<Number> {
-  if ties.parent is some(parent) { ties.attachments + [parent] } else { ties.attachments }
-}
-
 // Returns each family by the position of a member. A document that stands alone is a family of one.
 fn gather(documents: [Document]) -> Map<Size, Family> {
   first_pages = Set.of(documents.map(document => document.pages.first))
@@ -74,7 +68,7 @@ fn gather(documents: [Document]) -> Map<Size, Family> {
     edit family = families.get_or_insert(root, Family {})
     family.members.push(document.pages)
     if ties.family is some(range) { family.stated.push(range) }
-    for relative in relatives(ties) {
+    for relative in ties.relatives() {
       family.names_relatives = true
       family_of_relative[relative] = root
       if not first_pages.has(relative) { family.unrecorded.push(Range.single(relative)) }
@@ -99,7 +93,7 @@ fn kinship(documents: [Document]) -> UnionFind {
   var kin = UnionFind.new(), first_to_mention = Map<Number, Size>()
   for at, document in documents {
     ties = document.ties else continue
-    var mentioned = relatives(ties) + [document.pages.first]
+    var mentioned = ties.relatives() + [document.pages.first]
     if ties.family is some(range) {
       mentioned.push(range.first)
       mentioned.push(heads.get(range.first) else panic("each range has a head"))

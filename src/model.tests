@@ -26,18 +26,27 @@ pub fn standing(records: [Document], replaced: [(Int, Int)]) -> List<Document> {
 
     filed = copy kept
     for document in arrived {
-      is_loose =
-        pages_in(document.pages).all(page => replaced.has((volume, page)) and have_page(kept, page))
-      if is_loose { continue }
-
       original = outdated.last_where(
         earlier => earlier.pages.first == document.pages.first and earlier.ties is not none
       )
-      filed.push(Document { ..document, ties: document.ties else original?.ties })
+      heir = Document { ..document, ties: document.ties else original?.ties }
+      is_loose =
+        pages_in(document.pages).all(page => replaced.has((volume, page)) and have_page(kept, page))
+      if not is_loose or names_new_kin(heir, kept) { filed.push(heir) }
     }
   }
 
   filed.sorted_by(document => document.pages.first)
+}
+
+// Of the earlier records that have its first page, it's compared with the one that ends last.
+fn names_new_kin(document: Document, earlier: [Document]) -> Bool {
+  holders = earlier.filter(other => have_page([other], document.pages.first))
+  source = holders.min_by(other => (-other.pages.last, other.pages.first))
+    else panic("a loose page has an earlier record")
+  known =
+    pages_in(document.pages) + pages_in(source.pages) + stated_pages(source) + relatives(source)
+  (stated_pages(document) + relatives(document)).any(page => not known.has(page))
 }
 
 // What's wrong with one page.
