@@ -21,3 +21,8 @@ test "a bad line is reported, and the others are kept" {
 }
 
 test "any bytes can be read" (bytes: List<u8>) { _ = parse(bytes) }
+
+test "rows may end in a bare CR, or in a comma too many" {
+  text = each("A1,V1,1.tif,Y,,,2\rA2,V1,2.tif,,,,\r", "A1,V1,1.tif,Y,,,2,\nA2,V1,2.tif,,,,,\n")
+  expect parse(text) == PageIndex { rows: [row("A1", "1.tif", true, 2), row("A2", "2.tif")] }
+}
