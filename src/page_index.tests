@@ -26,3 +26,34 @@ test "rows may end in a bare CR, or in a comma too many" {
   text = each("A1,V1,1.tif,Y,,,2\rA2,V1,2.tif,,,,\r", "A1,V1,1.tif,Y,,,2,\nA2,V1,2.tif,,,,,\n")
   expect parse(text) == PageIndex { rows: [row("A1", "1.tif", true, 2), row("A2", "2.tif")] }
 }
+
+table Ending | text: Str {
+  lf         | "\n"
+  cr_lf      | "\r\n"
+  cr         | "\r"
+}
+
+table Folder | text: Str {
+  plain      | `I\`
+  with_comma | "Smith, J/"
+  like_image | "a.tif,Y/"
+}
+
+type SpareCommas = Int where 0 <= it <= 5
+
+test "every row reads back as it was written" (
+  drawn: List<(List<Folder>, Bool, Size?, SpareCommas, Ending)>,
+) {
+  var text = "", rows = List<Row>()
+  for at, (folders, starts, count, spare, ending) in drawn {
+    path = folders.map(folder => folder.text).join("") + "scan.TIF"
+    text.add("A{at},V1,{path},{if starts { "Y" } else { "" }},,,")
+    if count is some(pages) { text.add("{pages}") }
+    text.add(",".repeat(spare) + ending.text)
+    rows.push(row("A{at}", path, starts, count))
+  }
+
+  index = parse(text + "the end")
+  expect index.rows == rows
+  expect index.bad_lines.map(bad => bad.line) == [rows.size + 1]
+}
