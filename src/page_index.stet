@@ -1,6 +1,7 @@
 // Reads an Opticon file (.opt), which has a row for each page:
 // stamp, volume label, image path, document break, folder break, box break, page count.
 import ./encodings
+import ./inventory
 import ./stamps { Stamp }
 
 pub data Row { stamp: Stamp, path: Text, starts_document: Bool, page_count: Size? }
@@ -17,7 +18,7 @@ const trailing_cells = 4
 
 pub fn parse(bytes: [u8]) -> PageIndex {
   var index = PageIndex {}
-  text = encodings.decode(bytes)
+  text = encodings.decode(bytes).replace("\r\n", "\n").replace("\r", "\n")
   for at, line in text.lines() {
     if line.is_blank() { continue }
     index.rows.push(parse_row(line)) catch e {
@@ -39,8 +40,7 @@ fn parse_row(line: Str) -> Row {
     fail BadRow { reason: "expected a stamp, a volume and a path" }
   }
 
-  // The format has no escapes, so any extra commas belong to the path.
-  path_end = max(3, cells.size - trailing_cells)
+  path_end = end_of_path(cells)
   path = cells[2..path_end].join(",")
   trailing = cells[path_end..]
   Row {
@@ -49,6 +49,13 @@ fn parse_row(line: Str) -> Row {
     starts_document: parse_break(unquoted(trailing.get(0) else "")),
     page_count: parse_count(unquoted(trailing.get(3) else "")),
   }
+}
+
+// The format has no escapes, so extra commas belong to the path, up to the name of its image.
+fn end_of_path(cells: [Str]) -> Int {
+  longest = max(3, cells.size - trailing_cells)
+  name = cells[2..longest].find_last_where(cell => inventory.has_image_name(unquoted(cell)))
+  if name is some(at) { 3 + at } else { longest }
 }
 
 fn unquoted(cell: Str) -> Str { cell.trim().trim_chars("\"") }
