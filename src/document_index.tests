@@ -42,3 +42,9 @@ test "any bytes can be read" (bytes: List<u8>) {
   _ = parse(bytes)
   _ = parse(concat(["BEGBATES\u{14}ENDBATES\n", bytes]))
 }
+
+test "a stray byte in a subject doesn't cost the records of a UTF-8 index" {
+  start = "þBEGBATESþ|þENDBATESþ|þSubjectþ\nþA1þ|þA1þ|þBob".replace("|", "\u{14}")
+  expect parse(concat([start, [0x92], "sþ"]))
+    == DocumentIndex { records: [Record { pages: stamps.parse_range("A1", "A1"), ties: none }] }
+}
