@@ -23,3 +23,7 @@ expect decode("\u{feff}þA") == "þA"
 expect decode([0xfe, 'A']) == "þA"
 expect decode([0xff, 0xfe, 0xfe, 0, 'A', 0]) == "þA"
 expect decode([0xfe, 0xff, 0, 0xfe, 0]) == "þ\u{fffd}"
+
+test "a byte that isn't UTF-8 changes nothing around it" (before: Text, byte: u8, after: Text) {
+  expect decode(concat(["þ", before, [byte], after])) == "þ{before}{Char(byte)}{after}"
+}
