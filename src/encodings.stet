@@ -1,13 +1,24 @@
 // Review tools and spreadsheets write their files in several encodings.
 
-// Reads UTF-16 if there's a byte-order mark for it, or else UTF-8, or failing that Latin-1.
+// Reads UTF-16 if there's a byte-order mark for it, or else UTF-8. A byte that isn't is Latin-1.
 pub fn decode(bytes: [u8]) -> Text {
   match bytes {
     [0xff, 0xfe, ..] => decode_utf16(bytes[2..], pair => pair.le16(0))
     [0xfe, 0xff, ..] => decode_utf16(bytes[2..], pair => pair.be16(0))
     [0xef, 0xbb, 0xbf, ..] => bytes[3..].utf8_lossy()
-    else => if bytes.utf8() is some(text) { text } else { Text.from_latin1(bytes) }
+    else => if bytes.utf8() is some(text) { text } else { decode_mixed(bytes) }
   }
+}
+
+fn decode_mixed(bytes: [u8]) -> Text {
+  var text = "", at = 0
+  while at < bytes.size {
+    (character, size) = bytes.decode_char(at) else (Char(bytes[at]), 1)
+    text.push_char(character)
+    at += size
+  }
+
+  text
 }
 
 const replacement_character: u16 = 0xfffd
