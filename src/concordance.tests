@@ -29,3 +29,7 @@ table Piece | text: Str {
 test "any mix of delimiters is read or refused" (pieces: List<Piece>) {
   _ = rows_of(pieces.map(piece => piece.text).join("")) catch Broken(_) { return }
 }
+
+test "a spreadsheet's blank rows are skipped" {
+  expect rows_of("a,b\n,\n \nc,d") == ["1: a/b", "4: c/d"]
+}
