@@ -33,3 +33,21 @@ test "any mix of delimiters is read or refused" (pieces: List<Piece>) {
 test "a spreadsheet's blank rows are skipped" {
   expect rows_of("a,b\n,\n \nc,d") == ["1: a/b", "4: c/d"]
 }
+
+table Cell | text: Str {
+  empty    | ""
+  space    | " "
+  word     | "a"
+  lines    | "a\nb"
+}
+
+test "the two formats give the same rows" (drawn: List<(Cell, List<Cell>)>) {
+  var with_thorns = "a|b\n", with_commas = "a,b\n"
+  for (first, rest) in drawn {
+    cells: List<Cell> = [first] + rest
+    with_thorns.add(cells.map(cell => "þ{cell.text}þ").join("|") + "\n")
+    with_commas.add(cells.map(cell => "\"{cell.text}\"").join(",") + "\n")
+  }
+
+  expect rows_of(with_commas) == rows_of(with_thorns)
+}
