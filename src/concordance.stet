@@ -11,6 +11,12 @@ const cell_ends = ascii_set("\u{14}\r\n")
 
 // Passes on each row that isn't blank, with the number of the line on which it starts.
 pub fn each_row(text: Str, handle: fn(Int, [Str]) fails Broken) {
+  each_row_or_blank(text, (line, cells) => {
+    if cells.any(cell => not cell.is_blank()) { handle(line, cells) }
+  })
+}
+
+fn each_row_or_blank(text: Str, handle: fn(Int, [Str]) fails Broken) {
   if text.starts_with(quote) or text.cut('\n').0.has(separator) {
     each_concordance_row(text, handle)
     return
@@ -38,7 +44,7 @@ fn each_concordance_row(text: Str, handle: fn(Int, [Str]) fails Broken) {
 
     if text.get(at) == '\r' { at += 1 }
     if text.get(at) == '\n' { at += 1 }
-    if cells.any(cell => not cell.is_blank()) { handle(line, cells) }
+    handle(line, cells)
     line += text[row_start..at].count("\n")
   }
 }
