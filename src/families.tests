@@ -94,6 +94,13 @@ test "neighboring families are kept apart" {
     == ["A1 - A2 (2 pages): missing A2", "A3 - A4 (2 pages): missing A3"]
 }
 
+test "neighboring families are kept apart even if their faults are worded alike" {
+  expect faults_of(["A1,A1,A1,A2,,", "A2,A2,A2,A2,,", "A3,A3,A3,A4,,", "A4,A4,A4,A4,,"]) == [
+    "A1 - A2 (2 pages): its records disagree on where it begins and ends",
+    "A3 - A4 (2 pages): its records disagree on where it begins and ends",
+  ]
+}
+
 test "an attachment's own attachments are in the same family" {
   by_parents = ["A1,A1,,,,", "A2,A2,,,A1,", "A3,A3,,,A2,"]
   by_lists = ["A1,A1,,,,A2", "A2,A2,,,,A3", "A3,A3,,,,"]
