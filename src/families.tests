@@ -149,5 +149,5 @@ test "the incomplete families agree with a plain model" (
     withheld: pages.get(:withheld) else [],
     disputed: pages.get(:disputed) else [],
   )
-  expect found.sorted() == model.lines(model.family_faults("A", records, statuses))
+  expect found.sorted() == model.family_faults("A", records, statuses).sorted()
 }

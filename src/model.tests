@@ -69,13 +69,17 @@ pub fn ranges_text(prefix: Str, pages: [Int]) -> Text {
   fewest_ranges(pages).map(((first, last)) => range_text(prefix, first, last)).join(", ")
 }
 
+fn line(prefix: Str, first: Int, last: Int, text: Str) -> Text {
+  count = if first == last { "" } else { " ({last - first + 1} pages)" }
+  "{range_text(prefix, first, last)}{count}: {text}"
+}
+
 // Returns the lines that a section of the report should have, sorted as text.
 pub fn lines(faults: [Fault]) -> List<Text> {
   var found = List<Text>()
   for (prefix, text), alike in faults.group_by(fault => (copy fault.prefix, copy fault.text)) {
     for (first, last) in fewest_ranges(alike.map(fault => fault.page)) {
-      count = if first == last { "" } else { " ({last - first + 1} pages)" }
-      found.push("{range_text(prefix, first, last)}{count}: {text}")
+      found.push(line(prefix, first, last, text))
     }
   }
 
@@ -119,9 +123,9 @@ fn families_of(records: [Document]) -> List<List<Document>> {
   groups.filter(group => not group.all(document => stands_alone(document, group)))
 }
 
-// `statuses` has each page of the span.
-pub fn family_faults(prefix: Str, records: [Document], statuses: Map<Int, Status>) -> List<Fault> {
-  families_of(records).flat_map(family => faults_of_family(prefix, family, records, statuses))
+// Returns a line for each incomplete family. `statuses` has each page of the span.
+pub fn family_faults(prefix: Str, records: [Document], statuses: Map<Int, Status>) -> List<Text> {
+  families_of(records).filter_map(family => faults_of_family(prefix, family, records, statuses))
 }
 
 fn faults_of_family(
@@ -129,7 +133,7 @@ fn faults_of_family(
   family: [Document],
   records: [Document],
   statuses: Map<Int, Status>,
-) -> List<Fault> {
+) -> Text? {
   named = family.flat_map(relatives)
   members = family + records.filter(record => named.has(record.pages.first))
   unrecorded = named.filter(page => not records.any(record => record.pages.first == page))
@@ -155,6 +159,6 @@ fn faults_of_family(
     faults.push("its records disagree on where it begins and ends")
   }
 
-  if faults.is_empty() { return [] }
-  extent.map(page => Fault { prefix, page, text: faults.join("; ") })
+  if faults.is_empty() { return none }
+  line(prefix, pages[0], pages[pages.size - 1], faults.join("; "))
 }

@@ -228,7 +228,7 @@ fn Draft.add_series(edit self, delivery: Delivery, prefix: Str) {
   sent = delivery.records.filter(record => record.0 == prefix).map(record => as_read(record.1))
   records = model.standing(sent, replacements(delivery, prefix))
   for fault in model.family_faults(prefix, records, statuses) {
-    @add("Incomplete families", Page { prefix, number: fault.page }, fault.text)
+    @lines.get_or_insert("Incomplete families", []).push(fault)
   }
 
   for page in pages_of(prefix) {
