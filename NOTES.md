@@ -50,7 +50,8 @@
 - Families whose stated ranges overlap are reported as one, and so are those that share a document,
   as when an attachment has attachments of its own.
 - An incomplete family is named by its first and last pages, and then by just the pages at fault.
-- Neighboring numbers share a line of the report if their faults are worded alike.
+- Neighboring numbers share a line of the report if their faults are worded alike, but each family has
+  a line of its own.
 - A bad line in an index is reported and skipped. A bad line in the declarations stops the check.
 - Indexes and declarations may be in UTF-8, UTF-16 with a byte-order mark, or Latin-1. In a file with
   no mark, just the bytes that aren't UTF-8 are read as Latin-1.

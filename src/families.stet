@@ -42,7 +42,7 @@ pub fn check(documents: [Document], account: Ledger, series: Series, edit findin
       faults.push("its records disagree on where it begins and ends")
     }
 
-    if not faults.is_empty() { findings.add(:families, series, [extent], faults.join("; ")) }
+    if not faults.is_empty() { findings.add_family(series, extent, faults.join("; ")) }
   }
 
   unchecked =

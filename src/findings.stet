@@ -13,7 +13,8 @@ pub table Section | title: Str {
   delivery        | "Faults in the delivery"
 }
 
-data Fault { section: Section, prefix: Text, text: Text }
+// `whole` is set if the fault is in a range as a whole, so that it's never joined to another.
+data Fault { section: Section, prefix: Text, text: Text, whole: Range? = none }
 
 pub type Findings {
   series: Map<Text, Series> = Map(),
@@ -40,6 +41,11 @@ pub fn Findings.add(edit self, section: Section, series: Series, ranges: [Range]
 
 pub fn Findings.add_page(edit self, section: Section, stamp: Stamp, text: Str) {
   @add(section, stamp.series, [Range.single(stamp.number)], text)
+}
+
+pub fn Findings.add_family(edit self, series: Series, extent: Range, text: Str) {
+  @remember(series)
+  @pages[Fault { section: :families, prefix: series.prefix, text, whole: extent }] = [extent]
 }
 
 // Adds a finding that isn't about numbered pages.
