@@ -51,3 +51,7 @@ test "a path is outside exactly if it ever climbs above the top" (steps: List<St
   climbs_out = any n in 0..=steps.size { 1 + steps[..n].sum(step => step.depth) < 0 }
   expect (resolve("V1", steps.map(step => step.text).join("\\")) is none) == climbs_out
 }
+
+test "a lost file isn't outside, just because its path climbs to its volume" {
+  expect target_of(`..\..\V1\IMAGES\A9.tif`) == :absent
+}
