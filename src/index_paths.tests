@@ -55,3 +55,17 @@ test "a path is outside exactly if it ever climbs above the top" (steps: List<St
 test "a lost file isn't outside, just because its path climbs to its volume" {
   expect target_of(`..\..\V1\IMAGES\A9.tif`) == :absent
 }
+
+type Depth = Int where 0 <= it <= 4
+
+test "a path that finds a volume's file is absent once that's gone" (
+  index_depth: Depth,
+  climbs: Depth,
+  is_volume_named: Bool,
+) {
+  index = "V1/{"DATA/".repeat(index_depth)}V1.opt"
+  written = "{"../".repeat(climbs)}{if is_volume_named { "v1/" } else { "" }}IMAGES/A1.tif"
+  if Locator.new(on_disk).locate(index, written) is :found(_) {
+    expect Locator.new(on_disk[1..]).locate(index, written) == :absent
+  }
+}
