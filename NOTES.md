@@ -38,6 +38,7 @@
   before letters. The declarations may spell a volume's name in any case.
 - An index path is tried from the index's folder, and then from each one above it. Case is ignored if
   that leaves one file. A drive letter, a share, a URL or a leading `/` is outside, but a leading `\` isn't.
+  One that finds no file is outside if it climbs out from its volume's top, and no try lands in a volume.
 - No symbolic link in the delivery is followed, even one that stays inside. Mounts and hard links there
   count as part of it.
 - Files under a folder named NATIVE, NATIVES or TEXT are never strays or indexes. Files that begin with

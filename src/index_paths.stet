@@ -65,13 +65,18 @@ pub fn Locator.new(entries: [Entry]) -> Locator {
 // Senders differ on where a path starts, so this tries the index's folder and each one above it.
 pub fn Locator.locate(self, index_path: Str, written: Str) -> Target {
   var base = inventory.parent(index_path)
+  var is_inside = resolve(inventory.top_folder(index_path), written) is not none
   loop {
-    if resolve(base, written) is some(path) and @look_up(path) is some(target) { return target }
+    if resolve(base, written) is some(path) {
+      if @look_up(path) is some(target) { return target }
+      if @find(inventory.top_folder(path)) is not none { is_inside = true }
+    }
+
     if base.is_empty() { break }
     base = inventory.parent(base)
   }
 
-  if resolve(inventory.top_folder(index_path), written) is none { :outside } else { :absent }
+  if is_inside { :absent } else { :outside }
 }
 
 fn Locator.look_up(self, path: Str) -> Target? {
