@@ -333,3 +333,14 @@ test "an attachment isn't overlooked if only a replacement page's record names i
     ]
   })
 }
+
+test "an index that can't be read is named by its path" with scenarios {
+  with_tool(() => {
+    write_volume("V1", [1])
+    main_host().edit_disk(disk => { disk.denied = ["box/V1/DATA/V1.dat", "box/V1/DATA/V1.opt"] })
+    expect findings_of(run_with("span,A1,A1,"))[1..3] == [
+      "V1/DATA/V1.dat: unreadable (access is denied)",
+      "V1/DATA/V1.opt: unreadable (access is denied)",
+    ]
+  })
+}
