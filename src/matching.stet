@@ -298,10 +298,12 @@ fn stamp_in_name(path: Str) -> Stamp? {
   stamps.parse(stem)
 }
 
-// Files that are named for pages are reported by their stamps, so that they gather into ranges.
+// Images that are named for pages are reported by their stamps, so that they gather into ranges.
 pub fn report_file(path: Str, section: Section, what: Str, edit findings: Findings) {
   folder = inventory.parent(path)
-  if stamp_in_name(path) is some(stamp) {
+  if inventory.has_image_name(path)
+      and not inventory.is_companion(path)
+      and stamp_in_name(path) is some(stamp) {
     findings.add_page(
       section,
       stamp,
