@@ -1,0 +1,35 @@
+#!/usr/bin/env python3
+# Gives $PROGRAM indexes that are very large in one way. Each takes about a second if the work grows
+# with the input, and many minutes if it grows with its square.
+import os
+import subprocess
+from pathlib import Path
+
+N = 100_000
+LAST = "A9999999"
+
+
+def rows(row):
+    return "".join(row(2 * n) + "\n" for n in range(N))
+
+
+def check(name, indexes, declared=""):
+    for path, text in indexes.items():
+        header = "BEGBATES,ENDBATES,ATTACHIDS\n" if path.endswith(".dat") else ""
+        Path(name, path).parent.mkdir(parents=True, exist_ok=True)
+        Path(name, path).write_text(header + text)
+    Path("declared.csv").write_text(f"Declared,First,Last,Volume\nspan,A0,{LAST},\n{declared}")
+    command = [os.environ["PROGRAM"], name, "declared.csv"]
+    result = subprocess.run(command, capture_output=True, encoding="utf-8", timeout=30)
+    assert result.returncode == 1, (name, result.stderr)
+    assert "  10,000,000 missing\n" in result.stdout, name
+
+
+every_other_page = rows(lambda n: f"replaced,A{n},A{n},V2")
+
+check("deep path", {"V1/a.opt": "A1,V1," + "a/" * 30 * N + "A1.tif"})
+check(
+    "records that each cross every replacement",
+    {"V1/a.dat": rows(lambda n: f"A{n},{LAST},"), "V2/a.dat": f"A0,{LAST},"},
+    every_other_page,
+)
