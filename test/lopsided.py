@@ -33,3 +33,19 @@ check(
     {"V1/a.dat": rows(lambda n: f"A{n},{LAST},"), "V2/a.dat": f"A0,{LAST},"},
     every_other_page,
 )
+check(
+    "records that each cross every later record",
+    {"V1/a.dat": rows(lambda n: f"A{n},{LAST},"), "V2/a.dat": rows(lambda n: f"A{n},A{n},")},
+    every_other_page,
+)
+check(
+    "replacement pages of a document with many attachments",
+    {
+        "V1/a.dat": f"A0,A{2 * N}," + ";".join(f"A{4 * N + 2 * n}" for n in range(N)),
+        "V2/a.dat": rows(lambda n: f"A{n},A{n},A{4 * N}"),
+    },
+    every_other_page,
+)
+check("one page", {"V1/a.opt": rows(lambda n: f"A1,V1,{n}.tif")})
+check("many series", {"V1/a.opt": rows(lambda n: f"A{n}.1,V1,{n}.tif")})
+check("chain of attachments", {"V1/a.dat": rows(lambda n: f"A{n},A{n},A{n + 2}")})
