@@ -45,13 +45,13 @@ fn pages_of(documents: [Document], keep: fn(Document) -> Bool) -> NumberSet {
 fn is_within(range: Range, set: NumberSet) -> Bool {
   claim result == every number in range.first..=range.last { covers(set.ranges, number) }
 
-  range.parts_outside(set).is_empty()
+  set.has(range.first) and set.steady_until(range.first) >= range.last
 }
 
 fn meets(range: Range, set: NumberSet) -> Bool {
   claim result == any number in range.first..=range.last { covers(set.ranges, number) }
 
-  not range.parts_in(set).is_empty()
+  set.has(range.first) or set.steady_until(range.first) < range.last
 }
 
 // Returns the records that stand after the declared replacements, in order of their first pages.
@@ -133,25 +133,20 @@ fn drop_records_of_loose_pages(edit documents: List<Document>, replacement: Repl
 // Returns the volume's records that add to the family of the earlier volume's record that they
 // begin in. The documents have to be in order of their first pages, and then of their volumes.
 fn records_with_new_kin(documents: [Document], volume: Volume) -> Set<Document> {
-  var found = Set<Document>(), furthest = 0, reach = -1  // the earlier record that ends last
+  var found = Set<Document>(), families = Map<Int, NumberSet>()
+  var furthest = 0, reach = -1  // the earlier record that ends last, and its last page
   for at, document in documents {
     if document.volume < volume and document.pages.last > reach {
       (furthest, reach) = (at, document.pages.last)
     }
 
-    if document.volume == volume
-        and document.pages.first <= reach
-        and document.adds_to_family_of(documents[furthest]) {
-      found.add(document)
-    }
+    if document.volume != volume or document.pages.first > reach { continue }
+    known = families.get_or_insert_by(furthest, () => documents[furthest].family_pages())
+    kin = document.family_pages().difference(NumberSet.of([document.pages]))
+    if not kin.ranges.all(range => is_within(range, known)) { found.add(document) }
   }
 
   found
-}
-
-fn Document.adds_to_family_of(self, other: Document) -> Bool {
-  kin = @family_pages().difference(NumberSet.of([@pages]))
-  not kin.ranges.is_empty() and not kin.difference(other.family_pages()).ranges.is_empty()
 }
 
 // Returns the pages that this record alone shows to be in its family.

@@ -82,16 +82,17 @@ pub fn Locator.locate(self, index_path: Str, written: Str) -> Target {
 fn Locator.look_up(self, path: Str) -> Target? {
   if @find(path) is some(at) and @entries[at].content is not :folder { return :found(at) }
 
-  var above = inventory.parent(path)
-  while not above.is_empty() {
-    if @find(above) is some(at) {
-      return if @entries[at].content is :link | :unreadable(_) { :blocked(at) } else { none }
+  // This goes down from the top, so that it stops where the path leaves what's on disk.
+  var obstacle: Target? = none
+  for end, byte in path.bytes {
+    if byte != '/' { continue }
+    if not @by_lower_case.has(path[..end].lower_ascii()) { break }
+    if @find(path[..end]) is some(at) {
+      obstacle = if @entries[at].content is :link | :unreadable(_) { :blocked(at) } else { none }
     }
-
-    above = inventory.parent(above)
   }
 
-  none
+  obstacle
 }
 
 // Indexes are made on Windows, where case doesn't matter.

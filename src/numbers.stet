@@ -70,6 +70,7 @@ pub fn NumberSet.has(self, number: Number) -> Bool {
 pub fn NumberSet.steady_until(self, first: Number) -> Number {
   claim result >= first
   claim every number in first..=result { covers(@ranges, number) == covers(@ranges, first) }
+  claim result == max_number or covers(@ranges, result + 1) != covers(@ranges, first)
 
   next = @ranges.get(@position(first)) else return max_number
   if next.first <= first { next.last } else { next.first - 1 }
