@@ -20,6 +20,9 @@ pub fn read_listings(entries: [Entry], edit findings: Findings) -> List<Listing>
     }
   }
 
+  // No row is made up.
+  claim every listing in result { is_from_its_index(listing, entries) }
+
   locator = Locator.new(entries)
   var listings = List<Listing>()
   for index, entry in entries {
@@ -48,6 +51,12 @@ pub fn read_listings(entries: [Entry], edit findings: Findings) -> List<Listing>
   }
 
   listings
+}
+
+spec fn is_from_its_index(listing: Listing, entries: [Entry]) -> Bool {
+  entries.get(listing.index) is some(entry)
+    and entry.content is :page_index(bytes)
+    and page_index.parse(bytes).rows.has(listing.row)
 }
 
 spec fn has_listing(listings: [Listing], row: Row, index: Int) -> Bool {
