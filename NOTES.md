@@ -3,12 +3,21 @@
 ## Open questions
 - SPEC.md names no file formats. The program reads the usual ones, Opticon (.opt) for pages and
   Concordance (.dat) for documents. Does the firm receive others, or files of several pages each?
+  Rule 4 doesn't reach inside a PDF or a TIFF of several pages: its first page is disputed, but the
+  others are called missing or withheld. Nor does it reach an unlisted image in a format such as GIF.
 - SPEC.md doesn't say where the span, the withheld pages and the replacements are declared. They're
   read from a CSV file that the firm fills in from the cover letters and the privilege log.
 - A page that's declared withheld and is also on disk is disputed, since the program can't tell a
   placeholder sheet from a privileged page that was sent by mistake. Should placeholders be declarable?
 - A family that lacks only withheld pages isn't listed as incomplete, since that gap is explained.
   Does the firm want those listed too?
+- A withheld page's native file or text, such as NATIVES/ACME0010.pdf, isn't reported, though it may be
+  privileged and sent by mistake. Should it be? Senders also put placeholder text there.
+- If a replacing index has only some of the family columns, the others count as blank. So an attachment
+  that only the superseded record listed is no longer looked for. Should those ties be kept? That would
+  give false alarms when a replacement regroups its documents.
+- A declared replacement is accepted even if it's a copy of the original, or a hard link to it. Should
+  that be disputed? Senders often resend a document's unchanged pages with the changed ones.
 
 ## Rules that must always hold
 1. Every number in the declared span is counted exactly once: present, withheld, missing or disputed.
@@ -35,14 +44,16 @@
   is disputed. So is a page that's declared both withheld and replaced.
 - A page belongs to the volume that has its file. Loose files at the top are earlier than any volume.
   Volumes that aren't listed come after those that are, by name, with VOL2 before VOL10 and digits
-  before letters. The declarations may spell a volume's name in any case.
-- An index path is tried from the index's folder, and then from each one above it. Case is ignored if
-  that leaves one file. A drive letter, a share, a URL or a leading `/` is outside, but a leading `\` isn't.
-  One that finds no file is outside if it climbs out from its volume's top, and no try lands in a volume.
+  before letters. The declarations may spell a volume's name in any ASCII case.
+- An index path is tried from the index's folder, and then from each one above it. ASCII case is
+  ignored if that leaves one file. A drive letter, a share, a URL or a leading `/` is outside, but a
+  leading `\` isn't. A path that finds no file is outside if it would leave the delivery from its
+  volume's top, and none of the tries lands in a volume.
 - No symbolic link in the delivery is followed, even one that stays inside. Mounts and hard links there
   count as part of it.
 - Files under a folder named NATIVE, NATIVES or TEXT are never strays or indexes. Files that begin with
-  `._`, and those without the extension of an image, a PDF or an index, are ignored unless a row lists them.
+  `._`, and those without the extension of an image, a PDF or an index, are ignored unless a row
+  lists them.
 - A later document record supersedes an earlier one if its volume is declared to replace any of that
   document's pages, and records all of them. A record of only the replaced pages leaves them in their
   old document. But if it puts a page in the family that the old record doesn't, both records stand,
@@ -53,6 +64,9 @@
 - An incomplete family is named by its first and last pages, and then by just the pages at fault.
 - Neighboring numbers share a line of the report if their faults are worded alike, but each family has
   a line of its own.
-- A bad line in an index is reported and skipped. A bad line in the declarations stops the check.
+- A bad line in an index is reported and skipped, but a bad header or broken quoting ends the reading
+  of a document index, and the report says so. A bad line in the declarations stops the check.
+- Blank rows are skipped, and so are any cells after a page index's page count. Lines may end in LF or
+  CR LF, or except in CSV, a bare CR.
 - Indexes and declarations may be in UTF-8, UTF-16 with a byte-order mark, or Latin-1. In a file with
   no mark, just the bytes that aren't UTF-8 are read as Latin-1.
