@@ -81,15 +81,7 @@ pub fn Evidence.steady_until(self, first: Number) -> Number {
   if @sighted.has(first) { return first }
 
   var last = min(@sighted.steady_until(first), @withheld.steady_until(first))
-  for at, declared in @replacements {
-    invariant every done in @replacements[..at] {
-      every number in first..=last {
-        covers(done.pages.ranges, number) == covers(done.pages.ranges, first)
-      }
-    }
-
-    last = min(last, declared.pages.steady_until(first))
-  }
+  for declared in @replacements { last = min(last, declared.pages.steady_until(first)) }
 
   prove every number in first..=last { @sightings.get(number) is none }
   last
