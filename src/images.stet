@@ -25,6 +25,7 @@ pub fn inspect<E>(size: Int, read: fn(Int, Int) -> List<u8>? fails E) -> Conditi
 
 // A chunk has a size and a type before its data, and a checksum after.
 const png_chunk_overhead = 12
+const png_end_checksum: List<u8> = [0xae, 0x42, 0x60, 0x82]
 
 // A PNG is whole if its chunks lead through some pixels to its end. Returns none if they break off.
 fn inspect_png<E>(read: fn(Int, Int) -> List<u8>? fails E) -> Condition? {
@@ -34,6 +35,7 @@ fn inspect_png<E>(read: fn(Int, Int) -> List<u8>? fails E) -> Condition? {
     (data_size, kind) = (ByteOrder.big.number(chunk[..4]), chunk[4..8])
     if not kind.all(byte => byte.is_letter()) { return none }
     if kind == "IEND".bytes {
+      if not chunk.ends_with(png_end_checksum) { return none }
       return if has_pixels { :sound } else { :not_an_image }
     }
 

@@ -155,3 +155,10 @@ test "a TIFF isn't sound if any strip has no place or no size" {
   file[each(30, 32, 38, 42)] = 0
   expect condition_of(file) != :sound
 }
+
+test "a PNG or a JPEG whose end was left as zeros is cut short" {
+  image = each(png, jpeg)
+  for size in 8..image.size {
+    expect condition_of(concat([image[..size], List.filled(image.size, u8(0))])) == :cut_short
+  }
+}
