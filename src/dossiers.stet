@@ -7,7 +7,7 @@ data Dossier {
   span: List<Range> = [],
   withheld: List<Range> = [],
   replaced: Map<Volume, List<Range>> = Map(),
-  sightings: Map<Number, List<Sighting>> = Map(),
+  sighted: List<Sighted> = [],
   marks: List<PageMark> = [],
   records: List<Document> = [],
 }
@@ -45,7 +45,7 @@ spec fn Dossier.is_replaced(self, volume: Volume, number: Int) -> Bool {
   @replaced.get(volume) is some(ranges) and covers(ranges, number)
 }
 
-spec fn Dossier.seen(self, number: Number) -> [Sighting] { @sightings.get(number) else [] }
+spec fn Dossier.seen(self, number: Number) -> [Sighting] { sightings_at(@sighted, number) }
 
 spec fn Dossier.declares_same(self, other: Dossier) -> Bool {
   @series.prefix == other.series.prefix
@@ -56,14 +56,14 @@ spec fn Dossier.declares_same(self, other: Dossier) -> Bool {
 
 fn declared_dossiers(declared: Declarations, volumes: Volumes) -> Dossiers {
   claim result.follow(declared, volumes)
-  claim every prefix: Text { result.on(prefix).sightings.is_empty() }
+  claim every prefix: Text { result.on(prefix).sighted.is_empty() }
 
   var dossiers = Dossiers {}
   for done, pages in declared.spans {
     invariant every prefix: Text {
       dossier = dossiers.on(prefix)
       dossier.series.prefix == prefix
-        and dossier.sightings.is_empty()
+        and dossier.sighted.is_empty()
         and dossier.withheld.is_empty()
         and dossier.replaced.is_empty()
     }
@@ -81,9 +81,7 @@ fn declared_dossiers(declared: Declarations, volumes: Volumes) -> Dossiers {
   for done, pages in declared.withheld {
     invariant every prefix: Text {
       dossier = dossiers.on(prefix)
-      dossier.series.prefix == prefix
-        and dossier.sightings.is_empty()
-        and dossier.replaced.is_empty()
+      dossier.series.prefix == prefix and dossier.sighted.is_empty() and dossier.replaced.is_empty()
     }
 
     invariant every prefix: Text {
@@ -104,7 +102,7 @@ fn declared_dossiers(declared: Declarations, volumes: Volumes) -> Dossiers {
 
   for done, replaced in declared.replaced {
     invariant every prefix: Text {
-      dossiers.on(prefix).series.prefix == prefix and dossiers.on(prefix).sightings.is_empty()
+      dossiers.on(prefix).series.prefix == prefix and dossiers.on(prefix).sighted.is_empty()
     }
 
     invariant every prefix: Text {
@@ -153,14 +151,14 @@ fn Dossiers.add_traces(edit self, traces: [Trace]) {
       }
     }
 
-    @of(trace.stamp.series).sightings.get_or_insert(trace.stamp.number, []).push(trace.sighting)
+    seen = Sighted { pages: trace.pages.range, sighting: trace.sighting }
+    @of(trace.pages.series).sighted.push(seen)
   }
 }
 
 spec fn Dossiers.have_same_evidence(self, other: Dossiers) -> Bool {
   every prefix: Text {
-    @on(prefix).declares_same(other.on(prefix))
-      and identical(@on(prefix).sightings, other.on(prefix).sightings)
+    @on(prefix).declares_same(other.on(prefix)) and @on(prefix).sighted == other.on(prefix).sighted
   }
 }
 

@@ -5,27 +5,61 @@ import ./verdicts { Sighting, Verdict, Volume }
 // The pages that one volume is declared to replace.
 pub data Replacement { volume: Volume, pages: NumberSet }
 
+// Each of the pages has this sighting.
+pub data Sighted { pages: Range, sighting: Sighting }
+
+pub spec fn sightings_at(sighted: [Sighted], number: Int) -> [Sighting] {
+  sighted.filter(seen => seen.pages.first <= number <= seen.pages.last).map(seen => seen.sighting)
+}
+
+// The ends of the sighted ranges cut the numbers into stretches: each end, and each gap between
+// them. A stretch is seen alike throughout, so it costs the same however long it is.
 pub type Evidence {
-  pub readonly sightings: Map<Number, List<Sighting>>,
-  sighted: NumberSet,  // The same numbers in order, to skip over a gap in one step.
+  ends: NumberSet,
+  sightings: Map<Number, List<Sighting>>,  // by the last number of each stretch
   pub readonly withheld: NumberSet,
   pub readonly replacements: List<Replacement>,
 }
-  claim every number, _ in @sightings { covers(@sighted.ranges, number) }
+
+fn end_of_stretch(ends: NumberSet, number: Number) -> Number {
+  if ends.has(number) { number } else { ends.steady_until(number) }
+}
 
 pub fn Evidence.new(
-  take sightings: Map<Number, List<Sighting>>,
+  sighted: [Sighted],
   take withheld: NumberSet,
   take replacements: List<Replacement>,
 ) -> Evidence {
-  claim result.sightings == old sightings
+  claim every number: Number { result.seen(number) == sightings_at(sighted, number) }
   claim result.withheld == old withheld and result.replacements == old replacements
 
-  sighted = NumberSet.of(sightings.keys().map(number => Range.single(number)))
-  Evidence { sightings, sighted, withheld, replacements }
+  ends = ends_of(sighted)
+  var sightings = Map<Number, List<Sighting>>()
+  for seen in sighted {
+    var first: Int = seen.pages.first
+    while first <= seen.pages.last {
+      last = end_of_stretch(ends, first)
+      sightings.get_or_insert(last, []).push(seen.sighting)
+      first = last + 1
+    }
+  }
+
+  Evidence { ends, sightings, withheld, replacements }
 }
 
-pub spec fn Evidence.seen(self, number: Number) -> [Sighting] { @sightings.get(number) else [] }
+fn ends_of(sighted: [Sighted]) -> NumberSet {
+  var ends = List<Range>()
+  for seen in sighted {
+    ends.push(Range.single(seen.pages.first))
+    if seen.pages.size() > 1 { ends.push(Range.single(seen.pages.last)) }
+  }
+
+  NumberSet.of(ends)
+}
+
+pub fn Evidence.seen(self, number: Number) -> [Sighting] {
+  @sightings.get(end_of_stretch(@ends, number)) else []
+}
 
 pub spec fn Evidence.is_replaced(self, volume: Volume, number: Int) -> Bool {
   any declared in @replacements {
@@ -58,11 +92,11 @@ pub fn Evidence.replaced_by(self, number: Number) -> Volume? {
 pub fn Evidence.verdict(self, number: Number) -> Verdict {
   // The rule is given this number's own facts, so its claims hold for the ledger too.
   spec is_withheld = covers(@withheld.ranges, number)
-  claim result == verdicts.judge(@sightings.get(number) else [], is_withheld, @replaced_by(number))
+  claim result == verdicts.judge(@seen(number), is_withheld, @replaced_by(number))
 
   // A page displaces another volume's only if it's later, and is declared to replace it.
-  claim if result is :present(volume) and @sightings.get(number) is some(all_seen) {
-    every seen in all_seen {
+  claim if result is :present(volume) {
+    every seen in @seen(number) {
       seen.volume == volume
         or (seen.volume < volume and any declared in @replacements {
           declared.volume == volume and covers(declared.pages.ranges, number)
@@ -70,7 +104,7 @@ pub fn Evidence.verdict(self, number: Number) -> Verdict {
     }
   }
 
-  verdicts.judge(@sightings.get(number) else [], @withheld.has(number), @replaced_by(number))
+  verdicts.judge(@seen(number), @withheld.has(number), @replaced_by(number))
 }
 
 // Returns the end of a stretch that begins at `first`, and has the same verdict throughout.
@@ -78,11 +112,11 @@ pub fn Evidence.steady_until(self, first: Number) -> Number {
   claim result >= first
   claim every number in first..=result { @verdict(number) == @verdict(first) }
 
-  if @sighted.has(first) { return first }
+  if @ends.has(first) { return first }
 
-  var last = min(@sighted.steady_until(first), @withheld.steady_until(first))
+  var last = min(@ends.steady_until(first), @withheld.steady_until(first))
   for declared in @replacements { last = min(last, declared.pages.steady_until(first)) }
 
-  prove every number in first..=last { @sightings.get(number) is none }
+  prove every number in first..=last { @seen(number) == @seen(first) }
   last
 }

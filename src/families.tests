@@ -1,5 +1,5 @@
 import ./document_index { Ties }
-import ./evidence { Evidence }
+import ./evidence { Evidence, Sighted }
 import ./model
 import ./verdicts { Sighting, Status }
 
@@ -28,15 +28,18 @@ fn faults_of_records(
   withheld: [Number],
   disputed: [Number],
 ) -> List<Text> {
-  var sightings = Map<Number, List<Sighting>>()
+  var sighted = List<Sighted>()
   for number in 1..=9 {
     if missing.has(number) or withheld.has(number) { continue }
-    sightings[number] = [
-      Sighting { volume: 1, condition: if disputed.has(number) { :misnamed } else { :sound } },
-    ]
+    sighting = Sighting {
+      volume: 1,
+      condition: if disputed.has(number) { :misnamed } else { :sound },
+    }
+
+    sighted.push(Sighted { pages: Range.single(number), sighting })
   }
 
-  known = Evidence.new(sightings, NumberSet.of(withheld.map(number => Range.single(number))), [])
+  known = Evidence.new(sighted, NumberSet.of(withheld.map(number => Range.single(number))), [])
   account = Ledger.new(NumberSet.of([Range { first: 1, last: 9 }]), known)
   var findings = Findings.new([])
   check(records, account, Series { prefix: "A", width: 1 }, edit findings)

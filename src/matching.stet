@@ -3,14 +3,14 @@ import ./findings { Findings, Section }
 import ./index_paths { Locator, Target }
 import ./inventory { Entry, FileId }
 import ./page_index { BadLine, Row }
-import ./stamps { Stamp }
+import ./stamps { Stamp, StampRange }
 import ./verdicts { Condition, Sighting, Volume }
 import ./volumes { Volumes }
 
 // A row of a page index, and what its path leads to. `index` is the position of that index's entry.
 pub data Listing { row: Row, index: Size, target: Target }
 
-pub data Trace { stamp: Stamp, sighting: Sighting }
+pub data Trace { pages: StampRange, sighting: Sighting }
 
 pub fn read_listings(entries: [Entry], edit findings: Findings) -> List<Listing> {
   // Each row that can be read from a page index is listed.
@@ -80,7 +80,7 @@ pub fn trace_pages(
   claim every entry in entries {
     if page_named_by(entry) is some(stamp) and prefixes.has(stamp.series.prefix) {
       any trace in result {
-        trace.stamp.is_same_page(stamp) and shows(trace.sighting, entry, volumes)
+        trace.pages.is_just(stamp) and shows(trace.sighting, entry, volumes)
       }
     }
   }
@@ -89,7 +89,9 @@ pub fn trace_pages(
   claim every trace in result {
     (any listing in listings { is_trace_of_row(trace, listing, entries, volumes) })
       or (trace.sighting.condition == :unindexed and any entry in entries {
-        page_named_by(entry) == trace.stamp and shows(trace.sighting, entry, volumes)
+        page_named_by(entry) is some(named)
+          and trace.pages.is_just(named)
+          and shows(trace.sighting, entry, volumes)
       })
   }
 
@@ -107,8 +109,9 @@ pub fn trace_pages(
 
     invariant every (prefix, number, at) in pairings {
       at < entries.size and any trace in traces {
-        trace.stamp.series.prefix == prefix
-          and trace.stamp.number == number
+        trace.pages.series.prefix == prefix
+          and trace.pages.range.first == number
+          and trace.pages.range.last == number
           and shows(trace.sighting, entries[at], volumes)
       }
     }
@@ -119,7 +122,7 @@ pub fn trace_pages(
           and page_named_by(entry) is some(named)
           and prefixes.has(named.series.prefix) {
         any trace in traces {
-          trace.stamp.is_same_page(named) and shows(trace.sighting, entry, volumes)
+          trace.pages.is_just(named) and shows(trace.sighting, entry, volumes)
         }
       }
     }
@@ -142,7 +145,7 @@ pub fn trace_pages(
     }
 
     condition = condition_of(listing, entries, shared, prefixes)
-    traces.push(Trace { stamp, sighting: Sighting { volume, condition } })
+    traces.push(Trace { pages: StampRange.single(stamp), sighting: Sighting { volume, condition } })
   }
 
   for at, entry in entries {
@@ -155,7 +158,7 @@ pub fn trace_pages(
           and page_named_by(file) is some(named)
           and prefixes.has(named.series.prefix) {
         any trace in traces {
-          trace.stamp.is_same_page(named) and shows(trace.sighting, file, volumes)
+          trace.pages.is_just(named) and shows(trace.sighting, file, volumes)
         }
       }
     }
@@ -163,7 +166,9 @@ pub fn trace_pages(
     invariant every trace in traces {
       (any listing in listings { is_trace_of_row(trace, listing, entries, volumes) })
         or (trace.sighting.condition == :unindexed and any file in entries {
-          page_named_by(file) == trace.stamp and shows(trace.sighting, file, volumes)
+          page_named_by(file) is some(named)
+            and trace.pages.is_just(named)
+            and shows(trace.sighting, file, volumes)
         })
     }
 
@@ -172,7 +177,7 @@ pub fn trace_pages(
     report_file(entry.path, :strays, "an unindexed image", edit findings)
     if page_named_by(entry) is some(stamp) {
       sighting = Sighting { volume: volumes.holding(entry.path), condition: :unindexed }
-      traces.push(Trace { stamp, sighting })
+      traces.push(Trace { pages: StampRange.single(stamp), sighting })
     }
   }
 
@@ -197,7 +202,7 @@ pub spec fn is_trace_of_row(
   volumes: Volumes,
 ) -> Bool {
   seen = trace.sighting
-  trace.stamp.is_same_page(listing.row.stamp)
+  trace.pages.is_just(listing.row.stamp)
     and if listing.target is :found(at) {
       entries.get(at) is some(file) and shows(seen, file, volumes)
     } else {
@@ -227,16 +232,16 @@ pub spec fn is_delivered(
 
 pub spec fn sightings_of(traces: [Trace], prefix: Text, number: Int) -> [Sighting] {
   claim every trace in traces {
-    if trace.stamp.is_page(prefix, number) { result.has(trace.sighting) }
+    if trace.pages.has_page(prefix, number) { result.has(trace.sighting) }
   }
 
   claim every seen in result {
     any trace in traces {
-      trace.stamp.is_page(prefix, number) and trace.sighting == seen
+      trace.pages.has_page(prefix, number) and trace.sighting == seen
     }
   }
 
-  traces.filter(trace => trace.stamp.is_page(prefix, number)).map(trace => trace.sighting)
+  traces.filter(trace => trace.pages.has_page(prefix, number)).map(trace => trace.sighting)
 }
 
 // Returns none unless the entry is a page image with a stamp for its name.

@@ -21,7 +21,7 @@ fn matched(files: [Entry]) -> Matched {
   )
   Matched {
     traces: traces.map(
-      seen => "{seen.stamp.number} V{seen.sighting.volume} {seen.sighting.condition.name}"
+      seen => "{seen.pages.range.first} V{seen.sighting.volume} {seen.sighting.condition.name}"
     ),
     findings: Section.all.flat_map(section => findings.lines(section)),
   }

@@ -4,15 +4,15 @@ part dossiers, proofs/reconcile
 import ./declarations { Declarations }
 import ./document_index
 import ./documents { Document, PageMark }
-import ./evidence { Evidence, Replacement }
+import ./evidence { Evidence, Replacement, Sighted, sightings_at }
 import ./families
 import ./findings { Findings, Section }
 import ./inventory { Entry }
 import ./ledger { Ledger }
 import ./matching { Listing, Trace, sightings_of }
 import ./numbers { Number, NumberSet, Range, covers }
-import ./stamps { Series, Stamp, have_page }
-import ./verdicts { Sighting, Verdict, Volume }
+import ./stamps { Series, have_page }
+import ./verdicts { Sighting, Volume }
 import ./volumes { Volumes }
 import ./wording
 
@@ -76,7 +76,7 @@ pub fn reconcile(entries: [Entry], declared: Declarations) -> Outcome uses nothi
     every file in entries {
       if matching.page_named_by(file) is some(stamp)
           and stamp.series.prefix == account.series.prefix {
-        allows_for(account.evidence.verdict(stamp.number), file, stamp, declared, result.volumes)
+        account.allows_for(file, stamp.number, declared, result.volumes)
       }
     }
   }
@@ -126,7 +126,7 @@ pub fn reconcile(entries: [Entry], declared: Declarations) -> Outcome uses nothi
     every file in entries {
       if matching.page_named_by(file) is some(stamp)
           and stamp.series.prefix == account.series.prefix {
-        allows_for(account.evidence.verdict(stamp.number), file, stamp, declared, volumes)
+        account.allows_for(file, stamp.number, declared, volumes)
       }
     }
   } by {
@@ -164,21 +164,20 @@ spec fn Account.has_its_present_pages(
 
 // We don't call a page withheld if we have its file, or ask for it unless that file is useless.
 // Another volume's page only takes its place if it's later, and is declared to replace it.
-spec fn allows_for(
-  verdict: Verdict,
+spec fn Account.allows_for(
+  self,
   file: Entry,
-  page: Stamp,
+  number: Number,
   declared: Declarations,
   volumes: Volumes,
 ) -> Bool {
-  match verdict {
+  match @evidence.verdict(number) {
     :withheld => false
     :missing(_) => file.content is :image(:empty | :not_an_image | :cut_short, _)
     :present(volume) => any own: Volume {
       volumes.holds(own, file.path)
         and (own == volume
-          or (own < volume
-            and volumes.replaces(declared.replaced, volume, page.series.prefix, page.number)))
+          or (own < volume and volumes.replaces(declared.replaced, volume, @series.prefix, number)))
     }
     :disputed(_) => true
   }
@@ -197,7 +196,7 @@ spec fn Account.allows_for_listed(
         and listing.target is :found(at)
         and entries.get(at) is some(file)
         and file.may_be_image() {
-      allows_for(@evidence.verdict(page.number), file, page, declared, volumes)
+      @allows_for(file, page.number, declared, volumes)
     }
   }
 }
@@ -268,7 +267,7 @@ fn Dossier.settle(self, volumes: Volumes, edit findings: Findings) -> Account {
   span = NumberSet.of(@span)
   replacements =
     @replaced.map((volume, ranges) => Replacement { volume, pages: NumberSet.of(ranges) })
-  known = Evidence.new(@sightings, NumberSet.of(@withheld), replacements)
+  known = Evidence.new(@sighted, NumberSet.of(@withheld), replacements)
   account = Ledger.new(span, known)
   for run in account.runs {
     if wording.section_of(run.verdict) is some(section) {

@@ -43,6 +43,10 @@ pub fn parse_range(first_text: Str, last_text: Str) -> StampRange {
   StampRange { series: first.series, range: Range { first: first.number, last: last.number } }
 }
 
+pub fn StampRange.single(stamp: Stamp) -> StampRange {
+  StampRange { series: stamp.series, range: Range.single(stamp.number) }
+}
+
 pub fn Stamp.is_same_page(self, other: Stamp) -> Bool {
   @series.prefix == other.series.prefix and @number == other.number
 }
@@ -53,6 +57,10 @@ pub spec fn Stamp.is_page(self, prefix: Text, number: Int) -> Bool {
 
 pub spec fn StampRange.has_page(self, prefix: Text, number: Int) -> Bool {
   @series.prefix == prefix and @range.first <= number <= @range.last
+}
+
+pub spec fn StampRange.is_just(self, stamp: Stamp) -> Bool {
+  @series.prefix == stamp.series.prefix and @range == Range.single(stamp.number)
 }
 
 pub spec fn have_page(ranges: [StampRange], prefix: Text, number: Int) -> Bool {

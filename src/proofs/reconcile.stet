@@ -30,16 +30,12 @@ proof fn traced_files_are_allowed_for(
 
   claim every trace in traces {
     every file: Entry {
-      if trace.stamp.series.prefix == account.series.prefix
+      if trace.pages.series.prefix == account.series.prefix
           and file.may_be_image()
           and matching.shows(trace.sighting, file, volumes) {
-        allows_for(
-          account.evidence.verdict(trace.stamp.number),
-          file,
-          trace.stamp,
-          declared,
-          volumes,
-        )
+        every number in trace.pages.range.first..=trace.pages.range.last {
+          account.allows_for(file, number, declared, volumes)
+        }
       }
     }
   }
