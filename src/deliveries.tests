@@ -3,7 +3,7 @@ import ./document_index { Ties }
 import ./documents { Document }
 import ./model { pages_in }
 import ./numbers { Range }
-import ./samples { tiff }
+import ./samples { pdf, tiff }
 
 pub data Page { prefix: Text, number: Int }
 
@@ -163,7 +163,7 @@ fn image_bytes(state: State) -> List<u8> {
     :cut_short => copy tiff()[..20]
     :empty => []
     :junk => concat(["404 Not Found"])
-    :pdf => concat(["%PDF-1.7\n%%EOF"])
+    :pdf => pdf()
   }
 }
 

@@ -3,7 +3,7 @@ import csv
 import server/scenarios { CommandResult, main_host, remove_file, run_command, write_file }
 import ./deliveries { Delivery, Pages }
 import ./model_report
-import ./samples { tiff }
+import ./samples { pdf, tiff }
 
 fn with_tool(scene: fn()) { scenarios.run(main, autostart: false, scene) }
 
@@ -23,6 +23,12 @@ fn write_volume(name: Str, pages: [Int]) {
 fn run_with(rows: Str, arguments: Str = "box declared.csv") -> CommandResult {
   write_file("declared.csv", "Declared,First,Last,Volume\n{rows}")
   run_command(arguments)
+}
+
+fn run_for_ledger(rows: Str) -> CommandResult { run_with(rows, "box declared.csv --ledger") }
+
+fn with_findings(stdout: Str) -> CommandResult {
+  CommandResult { exit_code: 1, stdout: "{stdout}\n" }
 }
 
 // Returns the lines that follow the totals.
@@ -238,7 +244,7 @@ test "the ledger and the report agree with a plain model" (events: List<Event>) 
   with_tool(() => {
     declared = act_out(events)
     span = pages_in("A1 - A6")
-    ledger = run_with(declared, "box declared.csv --ledger").stdout
+    ledger = run_for_ledger(declared).stdout
     counted = csv.rows(ledger, ',')[1..].flat_map(cells => {
       pages_in("{cells[0]} - {cells[1]}").map(page => "{page} {cells[3]}")
     })
@@ -279,7 +285,7 @@ fn expect_agreement_with_model(delivery: Delivery) {
   expect blocks_of(letter.stdout) == model_report.letter(delivery)
   expect letter.exit_code == model_report.exit_code(delivery)
 
-  ledger = run_with(delivery.declarations(), "box declared.csv --ledger").stdout
+  ledger = run_for_ledger(delivery.declarations()).stdout
   counted = csv.rows(ledger, ',')[1..].flat_map(cells => {
     pages_in("{cells[0][1..]} - {cells[1][1..]}")
       .map(page => "{cells[0][..1]}{page} {cells[3]} {cells[4]}")
@@ -342,5 +348,89 @@ test "an index that can't be read is named by its path" with scenarios {
       "V1/DATA/V1.dat: unreadable (access is denied)",
       "V1/DATA/V1.opt: unreadable (access is denied)",
     ]
+  })
+}
+
+// V1 records one document, from AB001 to `last`.
+fn write_record(last: Str) {
+  write_file("box/V1/V1.dat", "BEGBATES,ENDBATES,BEGATTACH,ENDATTACH\nAB001,{last},,\n")
+}
+
+test "the pages inside a TIFF of several aren't asked for" with scenarios {
+  with_tool(() => {
+    write_record("AB005")
+    write_file("box/V1/V1.opt", `AB001,V1,IMAGES\AB001.tif,Y,,,5`)
+    write_file("box/V1/IMAGES/AB001.tif", tiff(next_directory: 8))
+    expect run_with("span,AB001,AB006,") == with_findings("""
+      Declared span AB001 - AB006
+        0 present
+        0 withheld
+        1 missing
+        5 disputed
+        6 in all
+
+      Unexplained gaps
+        AB006: not delivered, and not declared withheld
+
+      Other disputed pages
+        AB001 - AB005 (5 pages): listed with a PDF, or a TIFF of several pages (V1)
+      """)
+  })
+}
+
+test "declarations and other volumes bear on the pages inside a PDF" with scenarios {
+  with_tool(() => {
+    write_record("AB005")
+    write_file("box/V1/V1.opt", `AB001,V1,IMAGES\AB001.pdf,Y,,,5`)
+    write_file("box/V1/IMAGES/AB001.pdf", pdf())
+    write_file("box/V2/V2.opt", `AB004,V2,IMAGES\AB004.tif,,,,`)
+    write_file("box/V2/IMAGES/AB004.tif", tiff())
+    declared = "span,AB001,AB005,\nwithheld,AB003,AB003,\nreplaced,AB004,AB004,V2"
+    expect run_for_ledger(declared) == with_findings("""
+      First,Last,Pages,Status,Detail
+      AB001,AB002,2,disputed,"listed with a PDF, or a TIFF of several pages (V1)"
+      AB003,AB003,1,disputed,"declared withheld, but V1 has a file for it"
+      AB004,AB004,1,present,in V2
+      AB005,AB005,1,disputed,"listed with a PDF, or a TIFF of several pages (V1)"
+      """)
+  })
+}
+
+test "an unindexed PDF stands for its whole document, but is one stray" with scenarios {
+  with_tool(() => {
+    write_record("AB003")
+    write_file("box/V1/IMAGES/AB001.pdf", pdf())
+    expect run_for_ledger("span,AB001,AB003,") == with_findings("""
+      First,Last,Pages,Status,Detail
+      AB001,AB003,3,disputed,"on disk, but in no page index (V1)"
+      """)
+    expect findings_of(run_with("span,AB001,AB003,")).last_items(2)
+      == ["Stray pages", "AB001: an unindexed image in V1/IMAGES"]
+  })
+}
+
+test "a PDF that's listed for each of its pages is no overlap" with scenarios {
+  with_tool(() => {
+    write_record("AB003")
+    write_file(
+      "box/V1/V1.opt",
+      """
+        AB001,V1,IMAGES\\AB001.pdf,Y,,,3
+        AB002,V1,IMAGES\\AB001.pdf,,,,
+        AB003,V1,IMAGES\\AB001.pdf,,,,
+        """,
+    )
+    write_file("box/V1/IMAGES/AB001.pdf", pdf())
+    expect run_with("span,AB001,AB003,") == with_findings("""
+      Declared span AB001 - AB003
+        0 present
+        0 withheld
+        0 missing
+        3 disputed
+        3 in all
+
+      Other disputed pages
+        AB001 - AB003 (3 pages): listed with a PDF, or a TIFF of several pages (V1)
+      """)
   })
 }

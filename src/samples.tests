@@ -1,5 +1,7 @@
 // Files for the tests to deliver.
 
+pub fn pdf() -> List<u8> { concat(["%PDF-1.7\n%%EOF"]) }
+
 // A TIFF with two strips, whose pixels come last.
 pub fn tiff(is_big_endian: Bool = false, next_directory: u32 = 0) -> List<u8> {
   header = [(2, 42), (4, 8), (2, 2)]
