@@ -52,10 +52,11 @@ pub type Tie = alone | parent(Start) | attachment(Start) | family(Start, Extra)
 
 pub type Event =
   | send(Slot, Pages, Tie)
-  | replace(Slot, Pages, Packing, Tie)  // both sent and declared
-  | pack(Slot, Pages, Packing)          // with no record
-  | record(Slot, Pages, Tie)            // with no pages
-  | promise(Slot, Pages)                // only declared replaced
+  | send_pdf(Slot, Pages, is_listed: Bool)  // one file, for the first page
+  | replace(Slot, Pages, Packing, Tie)      // both sent and declared
+  | pack(Slot, Pages, Packing)              // with no record
+  | record(Slot, Pages, Tie)                // with no pages
+  | promise(Slot, Pages)                    // only declared replaced
   | withhold(Pages)
   | extend_span(Pages)
 
@@ -76,6 +77,11 @@ fn Delivery.apply(edit self, event: Event) {
     :send(slot, pages, tie) => {
       @pack(slot, pages, :properly)
       @record(slot, pages, tie)
+    }
+    :send_pdf(slot, pages, is_listed) => {
+      packing: Packing = if is_listed { :indexed(:pdf) } else { :unindexed(:pdf) }
+      @pack(slot, Pages { ..pages, extra: 0 }, packing)
+      @record(slot, pages, :alone)
     }
     :replace(slot, pages, packing, tie) => {
       @pack(slot, pages, packing)

@@ -42,7 +42,7 @@ table Sign    | alone: Status | is_file: Bool | text: Str {
   outside     | :missing      | false         | "listed with a path that leads outside the delivery"
 }
 
-data Seen { slot: Int, sign: Sign }
+data Seen { slot: Int, sign: Sign, is_pdf: Bool = false }
 
 fn is_misnamed(delivery: Delivery, row: Row) -> Bool {
   row.place?.named is some(named)
@@ -68,11 +68,10 @@ fn seen_by(delivery: Delivery, row: Row) -> Seen {
     :denied => :denied
   }
 
-  Seen { slot: slot_of(delivery, place.volume), sign }
+  Seen { slot: slot_of(delivery, place.volume), sign, is_pdf: state == :pdf }
 }
 
-// Returns them by volume, earliest first.
-fn all_seen(delivery: Delivery, page: Page) -> List<Seen> {
+fn own_seen(delivery: Delivery, page: Page) -> List<Seen> {
   rows = delivery.rows.filter(row => row.page == page)
   var seen = List<Seen>()
   for at, row in rows {
@@ -81,9 +80,33 @@ fn all_seen(delivery: Delivery, page: Page) -> List<Seen> {
     seen.push(seen_by(delivery, row))
   }
 
-  for place, _ in delivery.files {
+  for place, state in delivery.files {
     if place.named == page and not rows.any(row => row.place == place) {
-      seen.push(Seen { slot: slot_of(delivery, place.volume), sign: :unindexed })
+      seen.push(Seen {
+        slot: slot_of(delivery, place.volume),
+        sign: :unindexed,
+        is_pdf: state == :pdf,
+      })
+    }
+  }
+
+  seen
+}
+
+// Returns them by volume, earliest first.
+fn all_seen(delivery: Delivery, page: Page) -> List<Seen> {
+  own = own_seen(delivery, page)
+  var seen = copy own
+  for first in pages_of(page.prefix)[..page.number] {
+    for file in own_seen(delivery, first).filter(one => one.is_pdf) {
+      is_in_its_document = delivery.records.any(((prefix, record)) => {
+        (prefix, record.volume, record.pages.first) == (page.prefix, file.slot, first.number)
+          and pages_in(record.pages).has(page.number)
+      })
+
+      has_its_own = own.any(one => one.slot == file.slot)
+        or delivery.rows.any(row => row.page == page and row.volume == delivery.volumes[file.slot])
+      if is_in_its_document and not has_its_own { seen.push(file) }
     }
   }
 
