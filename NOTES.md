@@ -24,7 +24,8 @@
 2. A later page supersedes an earlier one only when it's declared a replacement.
 3. An index path that leads outside the delivery is never opened.
 4. No page is called present unless its image is really on disk, and none that we hold is called
-   missing or withheld.
+   missing or withheld. That includes each page that a PDF or a TIFF of several pages stands for, and
+   such a file never makes a page present.
 5. The ranges that we send back name exactly the numbers at fault, in as few ranges as possible.
 6. Checking a delivery never changes it.
 
@@ -34,8 +35,10 @@
 - A page is missing if its file is absent, empty, cut short, without pixels or no image, or if its path
   leads outside the delivery or through a symbolic link. Anything may follow an image's end.
 - A page is disputed if its file is unindexed, unreadable, named for another page, shared with another
-  page (even by a hard link), a PDF, or a TIFF of several pages. The other pages inside such a PDF or
-  TIFF aren't found, so they count as missing.
+  page (even by a hard link), a PDF, or a TIFF of several pages.
+- Such a PDF or TIFF stands for the later pages of its record, as README.md says, even if that record
+  is superseded. If several of its volume's records begin at its stamp, the longest counts. A page that
+  two files stand for is an overlap. A row is a page's own in its index's volume, and in its file's.
 - A page is disputed too if its file can't be checked: one without an image's extension, a BigTIFF, a
   GIF, a BMP, a JPEG 2000, or a TIFF without a proper list of its strips.
 - Two listings of a page dispute it, even if a file is absent, unless both lead to the same file.

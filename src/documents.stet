@@ -10,6 +10,8 @@ import ./volumes { Volumes }
 // `volume` is the one whose index has the record.
 pub data Document { pages: Range, volume: Volume, ties: Ties?, faults: List<Fault> = [] }
 
+pub data Filed { series: Series, document: Document }
+
 // What a row of a page index says about its document.
 pub data PageMark { number: Number, volume: Volume, starts_document: Bool, page_count: Size? }
 

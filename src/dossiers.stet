@@ -178,12 +178,19 @@ fn Dossiers.add_marks(edit self, listings: [Listing], entries: [Entry], volumes:
   }
 }
 
-fn Dossiers.add_documents(edit self, entries: [Entry], volumes: Volumes, edit findings: Findings) {
+fn Dossiers.add_documents(edit self, take records: List<Filed>) {
   claim @have_same_evidence(old self)
 
-  for entry in entries {
+  for record in take records {
     invariant @have_same_evidence(old self)
 
+    @of(record.series).records.push(record.document)
+  }
+}
+
+fn read_records(entries: [Entry], volumes: Volumes, edit findings: Findings) -> List<Filed> {
+  var records = List<Filed>()
+  for entry in entries {
     :document_index(bytes) = entry.content else continue
     index = document_index.parse(bytes)
     matching.report_bad_lines(entry.path, index.bad_lines, edit findings)
@@ -197,7 +204,9 @@ fn Dossiers.add_documents(edit self, entries: [Entry], volumes: Volumes, edit fi
         faults: record.faults,
       }
 
-      @of(record.pages.series).records.push(document)
+      records.push(Filed { series: record.pages.series, document })
     }
   }
+
+  records
 }

@@ -39,6 +39,8 @@ pub fn Entry.is_image(self) -> Bool {
   @content is :image(..) or (@content is :unreadable(_) and has_image_name(@path))
 }
 
+pub fn Entry.has_several_pages(self) -> Bool { @content is :image(:several_pages, _) }
+
 // The survey doesn't open a file with another kind of name, so it can't rule that one out.
 pub spec fn Entry.may_be_image(self) -> Bool {
   @content is :image(..) | :unreadable(_) | :other_file

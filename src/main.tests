@@ -434,3 +434,29 @@ test "a PDF that's listed for each of its pages is no overlap" with scenarios {
       """)
   })
 }
+
+test "a PDF stands for a trillion pages, apart from those that its volume has a row for"
+    with scenarios {
+  with_tool(() => {
+    write_record("AB1000000000000")
+    write_file("box/V1/V1.opt", "AB1,V1,scan.pdf,Y\nAB3,V1,lost.tif\nAB4,V1,V2/AB4.tif")
+    write_file("box/V1/scan.pdf", pdf())
+    write_file("box/V2/AB4.tif", tiff())
+    expect run_for_ledger("span,AB2,AB1000000000000,") == with_findings("""
+      First,Last,Pages,Status,Detail
+      AB2,AB2,1,disputed,"listed with a PDF, or a TIFF of several pages (V1)"
+      AB3,AB3,1,missing,"listed, but its file isn't there (V1)"
+      AB4,AB4,1,present,in V2
+      AB5,AB1000000000000,999999999996,disputed,"listed with a PDF, or a TIFF of several pages (V1)"
+      """)
+  })
+}
+
+test "a PDF stands for one page unless a record of its volume begins there" with scenarios {
+  path = each("box/V1/AB002.pdf", "box/V2/AB001.pdf")
+  with_tool(() => {
+    write_record("AB003")
+    write_file(path, pdf())
+    expect run_with("span,AB001,AB003,").stdout.contains("  2 missing\n  1 disputed\n")
+  })
+}

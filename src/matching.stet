@@ -10,7 +10,7 @@ import ./volumes { Volumes }
 // A row of a page index, and what its path leads to. `index` is the position of that index's entry.
 pub data Listing { row: Row, index: Size, target: Target }
 
-pub data Trace { pages: StampRange, sighting: Sighting }
+pub data Trace { pages: StampRange, sighting: Sighting, has_several_pages: Bool }
 
 pub fn read_listings(entries: [Entry], edit findings: Findings) -> List<Listing> {
   // Each row that can be read from a page index is listed.
@@ -79,9 +79,7 @@ pub fn trace_pages(
 
   claim every entry in entries {
     if page_named_by(entry) is some(stamp) and prefixes.has(stamp.series.prefix) {
-      any trace in result {
-        trace.pages.is_just(stamp) and shows(trace.sighting, entry, volumes)
-      }
+      any trace in result { trace.pages.is_just(stamp) and shows(trace, entry, volumes) }
     }
   }
 
@@ -91,7 +89,7 @@ pub fn trace_pages(
       or (trace.sighting.condition == :unindexed and any entry in entries {
         page_named_by(entry) is some(named)
           and trace.pages.is_just(named)
-          and shows(trace.sighting, entry, volumes)
+          and shows(trace, entry, volumes)
       })
   }
 
@@ -112,7 +110,7 @@ pub fn trace_pages(
         trace.pages.series.prefix == prefix
           and trace.pages.range.first == number
           and trace.pages.range.last == number
-          and shows(trace.sighting, entries[at], volumes)
+          and shows(trace, entries[at], volumes)
       }
     }
 
@@ -121,14 +119,12 @@ pub fn trace_pages(
       if is_listed[at]
           and page_named_by(entry) is some(named)
           and prefixes.has(named.series.prefix) {
-        any trace in traces {
-          trace.pages.is_just(named) and shows(trace.sighting, entry, volumes)
-        }
+        any trace in traces { trace.pages.is_just(named) and shows(trace, entry, volumes) }
       }
     }
 
     stamp = listing.row.stamp
-    var volume = volumes.holding(entries[listing.index].path)
+    var volume = volumes.holding(entries[listing.index].path), has_several_pages = false
     if listing.target is :found(at) {
       pairing = (copy stamp.series.prefix, Int(stamp.number), at)
       if pairings.has(pairing) {
@@ -142,10 +138,11 @@ pub fn trace_pages(
       // A page belongs to the volume that has its file, so pointing back at the old file replaces
       // nothing.
       volume = volumes.holding(entries[at].path)
+      has_several_pages = entries[at].has_several_pages()
     }
 
-    condition = condition_of(listing, entries, shared, prefixes)
-    traces.push(Trace { pages: StampRange.single(stamp), sighting: Sighting { volume, condition } })
+    sighting = Sighting { volume, condition: condition_of(listing, entries, shared, prefixes) }
+    traces.push(Trace { pages: StampRange.single(stamp), sighting, has_several_pages })
   }
 
   for at, entry in entries {
@@ -157,9 +154,7 @@ pub fn trace_pages(
       if (i < at or is_listed[i])
           and page_named_by(file) is some(named)
           and prefixes.has(named.series.prefix) {
-        any trace in traces {
-          trace.pages.is_just(named) and shows(trace.sighting, file, volumes)
-        }
+        any trace in traces { trace.pages.is_just(named) and shows(trace, file, volumes) }
       }
     }
 
@@ -168,7 +163,7 @@ pub fn trace_pages(
         or (trace.sighting.condition == :unindexed and any file in entries {
           page_named_by(file) is some(named)
             and trace.pages.is_just(named)
-            and shows(trace.sighting, file, volumes)
+            and shows(trace, file, volumes)
         })
     }
 
@@ -177,16 +172,19 @@ pub fn trace_pages(
     report_file(entry.path, :strays, "an unindexed image", edit findings)
     if page_named_by(entry) is some(stamp) {
       sighting = Sighting { volume: volumes.holding(entry.path), condition: :unindexed }
-      traces.push(Trace { pages: StampRange.single(stamp), sighting })
+      has_several_pages = entry.has_several_pages()
+      traces.push(Trace { pages: StampRange.single(stamp), sighting, has_several_pages })
     }
   }
 
   traces
 }
 
-// The sighting is in the file's volume, and makes an image out to be no better or worse than it is.
-pub spec fn shows(seen: Sighting, file: Entry, volumes: Volumes) -> Bool {
+// The trace is in the file's volume, and makes an image out to be no better or worse than it is.
+pub spec fn shows(trace: Trace, file: Entry, volumes: Volumes) -> Bool {
+  seen = trace.sighting
   volumes.holds(seen.volume, file.path)
+    and trace.has_several_pages == (file.content is :image(:several_pages, _))
     and (seen.condition != :sound or file.content is :image(:sound, _))
     and match file.content {
       :image(:sound, _) | :unreadable(_) | :other_file => seen.may_be_the_page()
@@ -204,9 +202,10 @@ pub spec fn is_trace_of_row(
   seen = trace.sighting
   trace.pages.is_just(listing.row.stamp)
     and if listing.target is :found(at) {
-      entries.get(at) is some(file) and shows(seen, file, volumes)
+      entries.get(at) is some(file) and shows(trace, file, volumes)
     } else {
       seen.condition != :sound
+        and not trace.has_several_pages
         and entries.get(listing.index) is some(index)
         and volumes.holds(seen.volume, index.path)
     }

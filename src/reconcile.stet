@@ -3,11 +3,12 @@ part dossiers, proofs/reconcile
 
 import ./declarations { Declarations }
 import ./document_index
-import ./documents { Document, PageMark }
+import ./documents { Document, Filed, PageMark }
 import ./evidence { Evidence, Replacement, Sighted, sightings_at }
 import ./families
 import ./findings { Findings, Section }
 import ./inventory { Entry }
+import ./later_pages
 import ./ledger { Ledger }
 import ./matching { Listing, Trace, sightings_of }
 import ./numbers { Number, NumberSet, Range, covers }
@@ -97,9 +98,12 @@ pub fn reconcile(entries: [Entry], declared: Declarations) -> Outcome uses nothi
   prefixes = Set.of(declared.spans.map(span => copy span.series.prefix))
   listings = matching.read_listings(entries, edit findings)
   traces = matching.trace_pages(entries, listings, volumes, prefixes, edit findings)
+  records = read_records(entries, volumes, edit findings)
+  later = later_pages.trace_all(traces, records, listings, entries, volumes)
   dossiers.add_traces(traces)
+  dossiers.add_traces(later)
   dossiers.add_marks(listings, entries, volumes)
-  dossiers.add_documents(entries, volumes, edit findings)
+  dossiers.add_documents(records)
 
   prove dossiers.follow(declared, volumes)
   accounts = dossiers.settle(volumes, edit findings)

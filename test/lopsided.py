@@ -49,3 +49,13 @@ check(
 check("one page", {"V1/a.opt": rows(lambda n: f"A1,V1,{n}.tif")}, disputed=1)
 check("many series", {"V1/a.opt": rows(lambda n: f"A{n}.1,V1,{n}.tif")})
 check("chain of attachments", {"V1/a.dat": rows(lambda n: f"A{n},A{n},A{n + 2}")})
+check(
+    "one long PDF across many short ones",
+    {
+        "V1/a.dat": f"A0,A{10**12},",
+        "V1/A0.pdf": "%PDF-1.7",
+        "V2/a.dat": rows(lambda n: f"A{n},A{n + 1},"),
+        **{f"V2/A{n}.pdf": "%PDF-1.7" for n in range(0, N, 2)},
+    },
+    disputed=10_000_000,
+)

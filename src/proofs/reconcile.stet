@@ -32,7 +32,7 @@ proof fn traced_files_are_allowed_for(
     every file: Entry {
       if trace.pages.series.prefix == account.series.prefix
           and file.may_be_image()
-          and matching.shows(trace.sighting, file, volumes) {
+          and matching.shows(trace, file, volumes) {
         every number in trace.pages.range.first..=trace.pages.range.last {
           account.allows_for(file, number, declared, volumes)
         }
