@@ -460,3 +460,51 @@ test "a PDF stands for one page unless a record of its volume begins there" with
     expect run_with("span,AB001,AB003,").stdout.contains("  2 missing\n  1 disputed\n")
   })
 }
+
+// The volume has the page AB001, whose record has these columns and cells after its range.
+fn write_first_page(volume: Str, headings: [Str], cells: [Str]) {
+  write_file("box/{volume}/{volume}.opt", "AB001,{volume},IMAGES\\AB001.tif,Y,,,1\n")
+  write_file("box/{volume}/IMAGES/AB001.tif", tiff())
+  write_file(
+    "box/{volume}/{volume}.dat",
+    "BEGBATES,ENDBATES,{headings.join(",")}\nAB001,AB001,{cells.join(",")}\n",
+  )
+}
+
+test "a replacement without a column for attachments doesn't hide one" with scenarios {
+  with_tool(() => {
+    write_first_page("V1", ["PARENTID", "ATTACHIDS"], ["", "AB002"])
+    write_first_page("V2", ["PARENTID"], [""])
+    expect run_with("span,AB001,AB001,\nreplaced,AB001,AB001,V2") == with_findings("""
+      Declared span AB001
+        1 present
+        0 withheld
+        0 missing
+        0 disputed
+        1 in all
+
+      Incomplete families
+        AB001 - AB002 (2 pages): the declared span leaves out AB002; no document begins at AB002
+      """)
+  })
+}
+
+test "a replacement's blank column clears its tie" with scenarios {
+  with_tool(() => {
+    write_first_page("V1", ["PARENTID", "ATTACHIDS"], ["", "AB002"])
+    write_first_page("V2", ["ATTACHIDS"], [""])
+    expect run_with("span,AB001,AB001,\nreplaced,AB001,AB001,V2") == CommandResult {
+      stdout: """
+        Declared span AB001
+          1 present
+          0 withheld
+          0 missing
+          0 disputed
+          1 in all
+
+        Every stamped page is accounted for.
+
+        """,
+    }
+  })
+}
