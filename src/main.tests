@@ -508,3 +508,34 @@ test "a replacement's blank column clears its tie" with scenarios {
     }
   })
 }
+
+// Each ties AB001 to a page that was never sent.
+table Tie     | headings: Str         | filled: Str   | blank: Str | unsent: Str {
+  family      | "BEGATTACH,ENDATTACH" | "AB001,AB002" | ","        | "AB002"
+  parent      | "PARENTID"            | "AB004"       | ""         | "AB004"
+  attachments | "ATTACHIDS"           | "AB006"       | ""         | "AB006"
+}
+
+type Column = absent | blank | filled
+
+test "a tie lasts until a replacement has a column for it" (chain: [[Column; 3]; 4])
+    with scenarios {
+  with_tool(() => {
+    var declared = "span,AB001,AB001,\n"
+    for at, columns in chain {
+      ties = Tie.all.filter(tie => columns[Int(tie)] != :absent)
+      write_first_page(
+        "V{at}",
+        ties.map(tie => tie.headings),
+        ties.map(tie => if columns[Int(tie)] == :filled { tie.filled } else { tie.blank }),
+      )
+      if at > 0 { declared.add("replaced,AB001,AB001,V{at}\n") }
+    }
+
+    letter = run_with(declared).stdout
+    for at, tie in Tie.all {
+      latest = chain.map(columns => columns[at]).last_where(column => column != :absent)
+      expect letter.contains(tie.unsent) == (latest == :filled)
+    }
+  })
+}
