@@ -13,9 +13,6 @@
   Does the firm want those listed too?
 - A withheld page's native file or text, such as NATIVES/ACME0010.pdf, isn't reported, though it may be
   privileged and sent by mistake. Should it be? Senders also put placeholder text there.
-- If a replacing index has only some of the family columns, the others count as blank. So an attachment
-  that only the superseded record listed is no longer looked for. Should those ties be kept? That would
-  give false alarms when a replacement regroups its documents.
 - A declared replacement is accepted even if it's a copy of the original, or a hard link to it. Should
   that be disputed? Senders often resend a document's unchanged pages with the changed ones.
 
@@ -28,6 +25,7 @@
    such a file never makes a page present.
 5. The ranges that we send back name exactly the numbers at fault, in as few ranges as possible.
 6. Checking a delivery never changes it.
+7. A replacement never drops a family tie just because its index lacks the column.
 
 ## Other rules
 - A stamp is a prefix and a number of up to 18 digits. ASCII case and leading zeros don't matter, and
@@ -60,8 +58,13 @@
 - A later document record supersedes an earlier one if its volume is declared to replace any of that
   document's pages, and records all of them. A record of only the replaced pages leaves them in their
   old document. But if it puts a page in the family that the old record doesn't, both records stand,
-  as an overlap. A replacing record with no family columns keeps those of the latest that it
-  supersedes and that began at the same page.
+  as an overlap.
+- There are three kinds of tie: the family's range, the parent and the attachments. A replacing record
+  keeps each kind for which its index has no column, from the latest record that it supersedes, that
+  began at the same page, and that had or kept that kind. That carries on through later replacements,
+  and may give false alarms when a sender regroups documents.
+- A column that's there but blank clears its tie. Either end of the family's range counts as a column
+  for it, and half a range is reported as a fault.
 - Families whose stated ranges overlap are reported as one, and so are those that share a document,
   as when an attachment has attachments of its own.
 - An incomplete family is named by its first and last pages, and then by just the pages at fault.

@@ -181,7 +181,7 @@ fn page_line(row: Row) -> Text {
 const document_header = "BEGBATES,ENDBATES,BEGATTACH,ENDATTACH,PARENTID,ATTACHIDS\n"
 
 fn document_line(prefix: Str, document: Document) -> Text {
-  ties = document.ties else panic("each generated index has the family columns")
+  ties = document.ties
   family = ties.family.map(range => range_cells(prefix, range)) else ","
   parent = ties.parent.map(number => "{prefix}{number}") else ""
   attachments = ties.attachments.map(number => "{prefix}{number}").join(";")

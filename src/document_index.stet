@@ -7,18 +7,40 @@ import ./page_index { BadLine }
 import ./stamps { StampRange }
 
 // What a record says of its family. It's all blank for a document that stands alone.
-pub data Ties { family: Range? = none, parent: Number? = none, attachments: List<Number> = [] }
+pub data Ties {
+  family: Range? = none,
+  parent: Number? = none,
+  attachments: List<Number> = [],
+  known: Kinds = Kinds {},  // The others are only blank because no index had a column for them.
+}
+
+pub data Kinds { family: Bool = true, parent: Bool = true, attachments: Bool = true }
+
+pub const unknown_ties = Ties { known: Kinds { family: false, parent: false, attachments: false } }
+
+pub fn Ties.are_unknown(self) -> Bool { @known == unknown_ties.known }
+
+// Takes each kind of tie that isn't known from an earlier record.
+pub fn Ties.inherit(edit self, earlier: Ties) {
+  if not @known.family {
+    (@family, @known.family) = (earlier.family, earlier.known.family)
+  }
+
+  if not @known.parent {
+    (@parent, @known.parent) = (earlier.parent, earlier.known.parent)
+  }
+
+  if not @known.attachments {
+    (@attachments, @known.attachments) = (earlier.attachments, earlier.known.attachments)
+  }
+}
 
 // Returns the first pages of the parent and the attachments.
 pub fn Ties.relatives(self) -> List<Number> {
   if @parent is some(parent) { @attachments + [parent] } else { @attachments }
 }
 
-pub data Record {
-  pages: StampRange,
-  ties: Ties?,  // none if the index has no columns for them
-  faults: List<Fault> = [],
-}
+pub data Record { pages: StampRange, ties: Ties, faults: List<Fault> = [] }
 
 // A record with one of these is still used, without the cell that's at fault.
 pub table Fault | message: Str {
@@ -103,10 +125,11 @@ fn parse_record(header: Header, cells: [Str]) -> Record {
   count = cell(cells, header, :page_count)
   if not count.is_empty() and count.to_int() != pages.range.size() { faults.push(:page_count) }
 
-  has_ties = header.positions.any(
-    (column, _) => column is :family_first | :family_last | :parent | :attachments
-  )
-  if not has_ties { return Record { pages, ties: none, faults } }
+  known = Kinds {
+    family: header.positions.has(:family_first) or header.positions.has(:family_last),
+    parent: header.positions.has(:parent),
+    attachments: header.positions.has(:attachments),
+  }
 
   family = parse_family(
     cell(cells, header, :family_first),
@@ -118,7 +141,7 @@ fn parse_record(header: Header, cells: [Str]) -> Record {
   attachments = cell(cells, header, :attachments)
     .split_in(list_separators)
     .filter_map(text => parse_relative(text, pages, edit faults))
-  Record { pages, ties: Ties { family, parent, attachments }, faults }
+  Record { pages, ties: Ties { family, parent, attachments, known }, faults }
 }
 
 const list_separators = ascii_set(";,")

@@ -19,7 +19,7 @@ test "a record has its range and its ties" {
 
 test "stamps are preferred to a sender's own control numbers" {
   expect index_of("BEGDOC|ENDDOC|BEGBATES|ENDBATES\nC7|C8|A1|A2").records
-    == [Record { pages: stamps.parse_range("A1", "A2"), ties: none }]
+    == [Record { pages: stamps.parse_range("A1", "A2"), ties: unknown_ties }]
 }
 
 test "a bad cell is a fault, and its record is kept" {
@@ -45,6 +45,14 @@ test "any bytes can be read" (bytes: List<u8>) {
 
 test "a stray byte in a subject doesn't cost the records of a UTF-8 index" {
   start = "þBEGBATESþ|þENDBATESþ|þSubjectþ\nþA1þ|þA1þ|þBob".replace("|", "\u{14}")
-  expect parse(concat([start, [0x92], "sþ"]))
-    == DocumentIndex { records: [Record { pages: stamps.parse_range("A1", "A1"), ties: none }] }
+  expect parse(concat([start, [0x92], "sþ"])) == DocumentIndex {
+    records: [Record { pages: stamps.parse_range("A1", "A1"), ties: unknown_ties }],
+  }
+}
+
+test "either end of the family's range is a column for it" {
+  index = index_of("BEGBATES|ENDBATES|{each("BEGATTACH", "ENDATTACH")}\nA1|A1|\nA2|A2|A2")
+  known = Kinds { parent: false, attachments: false }
+  expect index.records.all(record => record.ties == Ties { known })
+  expect index.records[0].faults.is_empty() and index.records[1].faults == [:family]
 }

@@ -1,5 +1,5 @@
 // Checks the document records of one series against each other, and against the page indexes.
-import ./document_index { Fault, Ties }
+import ./document_index { Fault, Ties, unknown_ties }
 import ./evidence { Replacement }
 import ./findings { Findings }
 import ./numbers { Number, NumberSet, Range, covers }
@@ -8,7 +8,7 @@ import ./verdicts { Volume }
 import ./volumes { Volumes }
 
 // `volume` is the one whose index has the record.
-pub data Document { pages: Range, volume: Volume, ties: Ties?, faults: List<Fault> = [] }
+pub data Document { pages: Range, volume: Volume, ties: Ties, faults: List<Fault> = [] }
 
 pub data Filed { series: Series, document: Document }
 
@@ -88,12 +88,12 @@ fn supersede(edit documents: List<Document>, replacement: Replacement) {
   }
 
   recorded_anew = pages_of(documents, document => document.volume == replacement.volume)
-  var old_ties = Map<Number, Ties>()
+  var superseded = List<Document>()
   documents.retain(document => {
     is_superseded = document.volume < replacement.volume
       and is_within(document.pages, recorded_anew)
       and meets(document.pages, replacement.pages)
-    if is_superseded and document.ties is some(ties) { old_ties[document.pages.first] = ties }
+    if is_superseded { superseded.push(document) }
     not is_superseded
   })
 
@@ -103,12 +103,23 @@ fn supersede(edit documents: List<Document>, replacement: Replacement) {
     kept.has(sent) or (sent.volume < replacement.volume and is_within(sent.pages, recorded_anew))
   }
 
-  // An index with no family columns leaves the families as the latest old record had them.
+  old_ties = latest_ties(superseded)
   for edit document in documents {
-    if document.volume == replacement.volume and document.ties is none {
-      document.ties = old_ties.get(document.pages.first)
+    if document.volume == replacement.volume and old_ties.get(document.pages.first) is some(ties) {
+      document.ties.inherit(ties)
     }
   }
+}
+
+// Maps each first page to the latest that was said of each kind of tie. Records that begin at the
+// same page have to be in order of their volumes.
+fn latest_ties(documents: [Document]) -> Map<Number, Ties> {
+  var latest = Map<Number, Ties>()
+  for document in reverse documents {
+    latest.get_or_insert(document.pages.first, unknown_ties).inherit(document.ties)
+  }
+
+  latest
 }
 
 // A record of just the replacement pages leaves them in the document that they came from. But if
@@ -153,9 +164,8 @@ fn records_with_new_kin(documents: [Document], volume: Volume) -> Set<Document> 
 
 // Returns the pages that this record alone shows to be in its family.
 fn Document.family_pages(self) -> NumberSet {
-  ties = @ties else Ties {}
-  var pages = ties.relatives().map(page => Range.single(page)) + [@pages]
-  if ties.family is some(range) { pages.push(range) }
+  var pages = @ties.relatives().map(page => Range.single(page)) + [@pages]
+  if @ties.family is some(range) { pages.push(range) }
   NumberSet.of(pages)
 }
 

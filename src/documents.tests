@@ -1,7 +1,8 @@
 import ./declarations { Declarations }
+import ./document_index { Kinds }
 import ./model
 
-fn record(volume: Volume, first: Number, last: Number, ties: Ties? = Ties {}) -> Document {
+fn record(volume: Volume, first: Number, last: Number, ties: Ties = Ties {}) -> Document {
   Document { pages: Range { first, last }, volume, ties }
 }
 
@@ -37,7 +38,7 @@ test "a replacement page stays in its document" {
 test "a replacement keeps its family, unless its index says otherwise" {
   attached = Ties { parent: 1 }
   original = record(1, 2, 2, attached)
-  expect standing([original, record(2, 2, 2, none)], [replaces(2, 2, 2)])
+  expect standing([original, record(2, 2, 2, unknown_ties)], [replaces(2, 2, 2)])
     == [record(2, 2, 2, attached)]
   expect standing([original, record(2, 2, 2)], [replaces(2, 2, 2)]) == [record(2, 2, 2)]
 }
@@ -69,7 +70,7 @@ test "an overlap is one range, whichever volume's record begins first" {
 }
 
 test "only the replacing volume's record takes over a family" {
-  undeclared = record(3, 2, 2, none)
+  undeclared = record(3, 2, 2, unknown_ties)
   expect standing(
     [record(1, 2, 2, Ties { parent: 1 }), record(2, 2, 2), undeclared],
     [replaces(2, 2, 2)],
@@ -80,9 +81,19 @@ test "a replacement keeps the family of the latest record that it supersedes" {
   records = [
     record(2, 3, 3, Ties { parent: 2 }),
     record(1, 3, 3, Ties { parent: 1 }),
-    record(3, 3, 3, none),
+    record(3, 3, 3, unknown_ties),
   ]
   expect standing(records, [replaces(3, 3, 3)]) == [record(3, 3, 3, Ties { parent: 2 })]
+}
+
+test "a superseded record that lacks a column doesn't hide an earlier one's tie" {
+  only_parent = Ties { known: Kinds { family: false, attachments: false } }
+  records = [
+    record(1, 3, 3, Ties { parent: 1, attachments: [4] }),
+    record(2, 3, 3, only_parent),
+    record(3, 3, 3, each(only_parent, unknown_ties)),
+  ]
+  expect standing(records, [replaces(3, 3, 3)]) == [record(3, 3, 3, Ties { attachments: [4] })]
 }
 
 type Page = Int where 1 <= it <= 4
@@ -94,12 +105,22 @@ fn replacements_of(replaced: [(FewVolumes, Page)]) -> List<Replacement> {
   })
 }
 
+// Each column that the index has names the relative, or is blank if there's none.
+fn ties_to(relative: Page?, known: Kinds) -> Ties {
+  var ties = Ties { known }
+  page = relative else return ties
+  if known.family { ties.family = Range.single(page) }
+  if known.parent { ties.parent = page }
+  if known.attachments { ties.attachments = [page] }
+  ties
+}
+
 test "the records that stand agree with a plain model" (
-  drawn: List<(FewVolumes, Page, Page, Page?)>,
+  drawn: List<(FewVolumes, Page, Page, Kinds, Page?)>,
   replaced: List<(FewVolumes, Page)>,
 ) {
-  records = drawn.map(((volume, a, b, parent)) => {
-    record(volume, min(a, b), max(a, b), parent.map(number => Ties { parent: number }))
+  records = drawn.map(((volume, a, b, known, relative)) => {
+    record(volume, min(a, b), max(a, b), ties_to(relative, known))
   })
 
   expect standing(records, replacements_of(replaced))
@@ -107,7 +128,7 @@ test "the records that stand agree with a plain model" (
 }
 
 fn puts_in_family(document: Document, page: Page) -> Bool {
-  ties = document.ties else Ties {}
+  ties = document.ties
   document.pages.has(page)
     or ties.family?.has(page) == true
     or ties.parent == page

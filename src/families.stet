@@ -45,8 +45,12 @@ pub fn check(documents: [Document], account: Ledger, series: Series, edit findin
     if not faults.is_empty() { findings.add_family(series, extent, faults.join("; ")) }
   }
 
-  unchecked =
-    documents.filter_map(document => if document.ties is none { document.pages } else { none })
+  unchecked = documents.filter_map(document => if document.ties.are_unknown() {
+    document.pages
+  } else {
+    none
+  })
+
   findings.add(:indexes, series, unchecked, "the document index has no columns for attachments")
 }
 
@@ -63,7 +67,9 @@ fn gather(documents: [Document]) -> Map<Size, Family> {
   var kin = kinship(documents)
   var families = Map<Size, Family>(), family_of_relative = Map<Number, Size>()
   for at, document in documents {
-    ties = document.ties else continue
+    ties = document.ties
+    if ties.are_unknown() { continue }
+
     root = kin.find(at)
     edit family = families.get_or_insert(root, Family {})
     family.members.push(document.pages)
@@ -77,7 +83,7 @@ fn gather(documents: [Document]) -> Map<Size, Family> {
 
   // A record with no family columns is still a member if another record names it.
   for document in documents {
-    if document.ties is none and family_of_relative.get(document.pages.first) is some(root) {
+    if document.ties.are_unknown() and family_of_relative.get(document.pages.first) is some(root) {
       edit family = families.get(root) else panic("each root has a family")
       family.members.push(document.pages)
     }
@@ -92,7 +98,9 @@ fn kinship(documents: [Document]) -> UnionFind {
   heads = heads_of_ranges(documents)
   var kin = UnionFind.new(), first_to_mention = Map<Number, Size>()
   for at, document in documents {
-    ties = document.ties else continue
+    ties = document.ties
+    if ties.are_unknown() { continue }
+
     var mentioned = ties.relatives() + [document.pages.first]
     if ties.family is some(range) {
       mentioned.push(range.first)
@@ -108,7 +116,7 @@ fn kinship(documents: [Document]) -> UnionFind {
 // Ranges that overlap are rival accounts of one family. This maps the start of each range to the
 // start of the earliest of its rivals.
 fn heads_of_ranges(documents: [Document]) -> Map<Number, Number> {
-  stated = documents.filter_map(document => document.ties?.family).sorted_by(range => range.first)
+  stated = documents.filter_map(document => document.ties.family).sorted_by(range => range.first)
   var heads = Map<Number, Number>(), head: Number = 0, reach = -1
   for range in stated {
     if range.first > reach { head = range.first }

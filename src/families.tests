@@ -1,4 +1,4 @@
-import ./document_index { Ties }
+import ./document_index { Ties, unknown_ties }
 import ./evidence { Evidence, Sighted }
 import ./model
 import ./verdicts { Sighting, Status }
@@ -126,9 +126,9 @@ type Extra = Int where 0 <= it <= 2
 type Tie = no_columns | blank | parent(Page) | attachments(Page, Page) | range(Page, Extra, Page?)
 type Drawn = List<(Page, Extra, Tie)> where it.size <= 6
 
-fn ties_of(tie: Tie) -> Ties? {
+fn ties_of(tie: Tie) -> Ties {
   match tie {
-    :no_columns => none
+    :no_columns => unknown_ties
     :blank => Ties {}
     :parent(page) => Ties { parent: page }
     :attachments(a, b) => Ties { attachments: [a, b] }

@@ -1,5 +1,6 @@
 // Slow, plain versions of the rules in NOTES.md, which go page by page. They use the program's data
 // types but none of its functions, so that one slip can't change both.
+import ./document_index { Kinds, Ties }
 import ./documents { Document }
 import ./numbers { Range }
 import ./verdicts { Status }
@@ -26,10 +27,8 @@ pub fn standing(records: [Document], replaced: [(Int, Int)]) -> List<Document> {
 
     filed = copy kept
     for document in arrived {
-      original = outdated.last_where(
-        earlier => earlier.pages.first == document.pages.first and earlier.ties is not none
-      )
-      heir = Document { ..document, ties: document.ties else original?.ties }
+      originals = outdated.filter(earlier => earlier.pages.first == document.pages.first)
+      heir = Document { ..document, ties: last_said((originals + [document]).map(one => one.ties)) }
       is_loose =
         pages_in(document.pages).all(page => replaced.has((volume, page)) and have_page(kept, page))
       if not is_loose or names_new_kin(heir, kept) { filed.push(heir) }
@@ -37,6 +36,27 @@ pub fn standing(records: [Document], replaced: [(Int, Int)]) -> List<Document> {
   }
 
   filed.sorted_by(document => document.pages.first)
+}
+
+fn last_said(history: [Ties]) -> Ties {
+  family = history.last_where(ties => ties.known.family)
+  parent = history.last_where(ties => ties.known.parent)
+  attachments = history.last_where(ties => ties.known.attachments)
+  Ties {
+    family: family?.family,
+    parent: parent?.parent,
+    attachments: attachments?.attachments else [],
+    known: Kinds {
+      family: family is not none,
+      parent: parent is not none,
+      attachments: attachments is not none,
+    },
+  }
+}
+
+fn has_family_column(document: Document) -> Bool {
+  known = document.ties.known
+  known.family or known.parent or known.attachments
 }
 
 // Of the earlier records that have its first page, it's compared with the one that ends last.
@@ -87,12 +107,12 @@ pub fn lines(faults: [Fault]) -> List<Text> {
 }
 
 fn stated_pages(document: Document) -> List<Int> {
-  if document.ties?.family is some(range) { pages_in(range) } else { [] }
+  if document.ties.family is some(range) { pages_in(range) } else { [] }
 }
 
 // Returns the first pages of its parent and its attachments.
 fn relatives(document: Document) -> List<Int> {
-  ties = document.ties else return []
+  ties = document.ties
   var named = ties.attachments.map(number => Int(number))
   if ties.parent is some(parent) { named.push(parent) }
   named
@@ -109,12 +129,12 @@ fn are_related(a: Document, b: Document) -> Bool {
 
 fn stands_alone(document: Document, group: [Document]) -> Bool {
   relatives(document).is_empty()
-    and group.all(other => (document.ties?.family else other.pages) == other.pages)
+    and group.all(other => (document.ties.family else other.pages) == other.pages)
 }
 
 fn families_of(records: [Document]) -> List<List<Document>> {
   var groups = List<List<Document>>()
-  for document in records.filter(record => record.ties is not none) {
+  for document in records.filter(has_family_column) {
     joined = groups.filter(group => group.any(other => are_related(document, other)))
     groups.retain(group => not joined.has(group))
     groups.push(joined.flat_map(group => group) + [document])

@@ -264,11 +264,8 @@ fn Draft.add_series(edit self, delivery: Delivery, prefix: Str) {
 // A document that names itself as a relative has none.
 fn as_read(take document: Document) -> Document {
   own = document.pages.first
-  if edit document.ties is some(ties) {
-    if ties.parent == own { ties.parent = none }
-    ties.attachments.retain(attachment => attachment != own)
-  }
-
+  if document.ties.parent == own { document.ties.parent = none }
+  document.ties.attachments.retain(attachment => attachment != own)
   document
 }
 
