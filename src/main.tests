@@ -539,3 +539,25 @@ test "a tie lasts until a replacement has a column for it" (chain: [[Column; 3];
     }
   })
 }
+
+test "a withheld page's native file or text is reported" with scenarios {
+  with_tool(() => {
+    write_first_page("V1", ["BEGATTACH", "ENDATTACH"], ["", ""])
+    write_file("box/V1/TEXT/AB001.txt", "a letter\n")
+    write_file("box/V1/NATIVES/AB002.eml", "Subject: advice\n")
+    write_file("box/V1/TEXT/AB003.txt", "advice\n")
+    write_file("box/V1/TEXT/ab4.txt", "")
+    expect run_with("span,AB001,AB004,\nwithheld,AB002,AB004,") == with_findings("""
+      Declared span AB001 - AB004
+        1 present
+        3 withheld
+        0 missing
+        0 disputed
+        4 in all
+
+      Faults in the delivery
+        AB002: declared withheld, but a file is named for it in V1/NATIVES
+        AB003 - AB004 (2 pages): declared withheld, but a file is named for it in V1/TEXT
+      """)
+  })
+}
