@@ -15,6 +15,24 @@ pub type State = whole | cut_short | empty | junk | pdf | denied
 // A row of a volume's page index. It has no place if its path leads outside the delivery.
 pub data Row { volume: Text, page: Page, place: Place?, starts_document: Bool }
 
+// A native file or text. It's empty, since only its name counts.
+pub data Companion { folder: Text, page: Page, ending: Ending }
+
+pub table CompanionFolder | path: Str {
+  native                  | "Native"
+  natives                 | "NATIVES"
+  text                    | "DATA/text/001"
+}
+
+pub table Ending | suffix: Str {
+  bare           | ""
+  mail           | ".eml"
+  sound          | ".mp3"
+  pdf            | ".PDF"
+  gif            | ".gif"
+  index          | ".dat"
+}
+
 pub data Delivery {
   volumes: List<Text>,  // earliest first
   is_order_declared: Bool,
@@ -22,6 +40,7 @@ pub data Delivery {
   withheld: List<(Text, Range)> = [],
   replaced: List<(Text, Range, Text)> = [],  // with the volume
   files: Map<Place, State> = Map(),
+  companions: List<Companion> = [],
   rows: List<Row> = [],
   records: List<(Text, Document)> = [],
 }
@@ -58,6 +77,7 @@ pub type Event =
   | record(Slot, Pages, Tie)                // with no pages
   | promise(Slot, Pages)                    // only declared replaced
   | withhold(Pages)
+  | add_companions(Slot, Pages, CompanionFolder, Ending)
   | extend_span(Pages)
 
 // The declared order, if there is one, is the opposite of the names'.
@@ -92,6 +112,10 @@ fn Delivery.apply(edit self, event: Event) {
     :record(slot, pages, tie) => @record(slot, pages, tie)
     :promise(slot, pages) => @replaced.push((pages.prefix(), pages.range(), @volumes[slot]))
     :withhold(pages) => @withheld.push((pages.prefix(), pages.range()))
+    :add_companions(slot, pages, folder, ending) => for number in pages_in(pages.range()) {
+      page = Page { prefix: pages.prefix(), number }
+      @companions.push(Companion { folder: "{@volumes[slot]}/{folder.path}", page, ending })
+    }
     :extend_span(pages) => @spans.push((pages.prefix(), pages.range()))
   }
 }
@@ -151,6 +175,10 @@ pub fn Delivery.declarations(self) -> Text {
 // Returns each file's path and bytes.
 pub fn Delivery.contents(self) -> List<(Text, List<u8>)> {
   var contents = @files.map((place, state) => (place.path(), image_bytes(state)))
+  for file in @companions {
+    contents.push(("{file.folder}/{file.page.text()}{file.ending.suffix}", []))
+  }
+
   for slot, volume in @volumes {
     rows = @rows.filter(row => row.volume == volume).map(page_line)
     records = @records

@@ -179,6 +179,7 @@ fn Draft.add(edit self, heading: Str, page: Page, text: Str) {
 pub fn letter(delivery: Delivery) -> Map<Text, List<Text>> {
   var draft = Draft {}
   draft.add_files(delivery)
+  draft.add_companions(delivery)
   for prefix in prefixes { draft.add_series(delivery, prefix) }
   for heading, faults in draft.faults {
     draft.lines.get_or_insert(heading, []).append(model.lines(faults))
@@ -234,6 +235,13 @@ fn Draft.add_file(edit self, heading: Str, place: deliveries.Place, what: Str) {
     @add(heading, page, "{what} in {place.volume}/IMAGES")
   } else {
     @lines.get_or_insert(heading, []).push("{place.path()}: {what}")
+  }
+}
+
+fn Draft.add_companions(edit self, delivery: Delivery) {
+  for file in delivery.companions.filter(file => includes(delivery.withheld, file.page)) {
+    text = "declared withheld, but a file is named for it in {file.folder}"
+    @add("Faults in the delivery", file.page, text)
   }
 }
 
