@@ -11,8 +11,6 @@
   placeholder sheet from a privileged page that was sent by mistake. Should placeholders be declarable?
 - A family that lacks only withheld pages isn't listed as incomplete, since that gap is explained.
   Does the firm want those listed too?
-- A withheld page's native file or text, such as NATIVES/ACME0010.pdf, isn't reported, though it may be
-  privileged and sent by mistake. Should it be? Senders also put placeholder text there.
 - A declared replacement is accepted even if it's a copy of the original, or a hard link to it. Should
   that be disputed? Senders often resend a document's unchanged pages with the changed ones.
 
@@ -26,6 +24,7 @@
 5. The ranges that we send back name exactly the numbers at fault, in as few ranges as possible.
 6. Checking a delivery never changes it.
 7. A replacement never drops a family tie just because its index lacks the column.
+8. A delivery with a native file or text named for a withheld page never exits with 0.
 
 ## Other rules
 - A stamp is a prefix and a number of up to 18 digits. ASCII case and leading zeros don't matter, and
@@ -55,6 +54,8 @@
 - Files under a folder named NATIVE, NATIVES or TEXT are never strays or indexes. Files that begin with
   `._`, and those without the extension of an image, a PDF or an index, are ignored unless a row
   lists them.
+- A withheld page's native file or text is reported even if the page is outside the span, or a row lists
+  the file. A name with no extension counts, even if its stamp has a dot, as in TEXT/ACME.001.002.
 - A later document record supersedes an earlier one if its volume is declared to replace any of that
   document's pages, and records all of them. A record of only the replaced pages leaves them in their
   old document. But if it puts a page in the family that the old record doesn't, both records stand,

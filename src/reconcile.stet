@@ -1,6 +1,7 @@
 // Sets what was found on disk against the indexes and the declarations.
 part dossiers, proofs/reconcile
 
+import ./companions
 import ./declarations { Declarations }
 import ./document_index
 import ./documents { Document, Filed, PageMark }
@@ -143,6 +144,7 @@ pub fn reconcile(entries: [Entry], declared: Declarations) -> Outcome uses nothi
     traced_files_are_allowed_for(account, traces, declared, volumes)
   }
 
+  companions.report_withheld(entries, declared.withheld, edit findings)
   is_fully_surveyed = not entries.any(entry => entry.content is :unreadable(_))
   Outcome { accounts, volumes, findings, is_fully_surveyed }
 }
