@@ -561,3 +561,26 @@ test "a withheld page's native file or text is reported" with scenarios {
       """)
   })
 }
+
+test "an unlisted GIF or BMP is an unindexed image" with scenarios {
+  with_tool(() => {
+    write_first_page("V1", ["BEGATTACH", "ENDATTACH"], ["", ""])
+    write_file("box/V1/IMAGES/AB002.gif", "GIF89a pixels")
+    write_file("box/V1/IMAGES/AB003.BMP", "BM pixels")
+    expect run_with("span,AB001,AB003,\nwithheld,AB003,AB003,") == with_findings("""
+      Declared span AB001 - AB003
+        1 present
+        0 withheld
+        0 missing
+        2 disputed
+        3 in all
+
+      Other disputed pages
+        AB002: on disk, but in no page index (V1)
+        AB003: declared withheld, but V1 has a file for it
+
+      Stray pages
+        AB002 - AB003 (2 pages): an unindexed image in V1/IMAGES
+      """)
+  })
+}
