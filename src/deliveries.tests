@@ -7,8 +7,15 @@ import ./samples { pdf, tiff }
 
 pub data Page { prefix: Text, number: Int }
 
-// An image in a volume's IMAGES folder. One that's named for no page is scan.tif.
-pub data Place { volume: Text, named: Page? }
+// An image in a volume's IMAGES folder. One that's named for no page is called scan.
+pub data Place { volume: Text, named: Page?, format: OtherFormat? = none }
+
+// The formats that can't be checked. Any other image is named as a TIFF.
+pub table OtherFormat | extension: Str {
+  gif                 | "gif"
+  bmp                 | "BMP"
+  jpeg_2000           | "Jp2"
+}
 
 pub type State = whole | cut_short | empty | junk | pdf | denied
 
@@ -66,6 +73,7 @@ pub type Packing =
   | pointing_at(Slot)
   | named_for_next_page(State)
   | in_one_file
+  | in_format(OtherFormat, State, is_listed: Bool)
 
 pub type Tie = alone | parent(Start) | attachment(Start) | family(Start, Extra)
 
@@ -131,16 +139,18 @@ fn Delivery.pack(edit self, slot: Slot, pages: Pages, packing: Packing) {
       :pointing_at(other) => Place { ..own, volume: @volumes[other] }
       :named_for_next_page(_) => Place { volume, named: Page { ..page, number: number + 1 } }
       :in_one_file => Place { volume, named: none }
+      :in_format(format, _, _) => Place { ..own, format }
     }
 
     state: State? = match packing {
       :properly | :in_one_file => :whole
       :indexed(given) | :unindexed(given) | :named_for_next_page(given) => given
+      :in_format(_, given, _) => given
       :without_files | :pointing_outside | :pointing_at(_) => none
     }
 
     if (place, state) is (some(file), some(written)) { @files[file] = written }
-    if packing is not :unindexed(_) {
+    if packing is not :unindexed(_) | :in_format(_, _, false) {
       @rows.push(Row { volume, page, place, starts_document: number == pages.first })
     }
   }
@@ -159,7 +169,9 @@ fn Delivery.record(edit self, slot: Slot, pages: Pages, tie: Tie) {
 
 fn Page.text(self) -> Text { "{@prefix}{@number}" }
 
-pub fn Place.path(self) -> Text { "{@volume}/IMAGES/{@named?.text() else "scan"}.tif" }
+pub fn Place.path(self) -> Text {
+  "{@volume}/IMAGES/{@named?.text() else "scan"}.{@format?.extension else "tif"}"
+}
 
 fn range_cells(prefix: Str, range: Range) -> Text { "{prefix}{range.first},{prefix}{range.last}" }
 

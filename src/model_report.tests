@@ -35,6 +35,7 @@ table Sign    | alone: Status | is_file: Bool | text: Str {
   shares_file | :disputed     | true          | "listed with the same file as another page"
   denied      | :disputed     | true          | "listed with a file that couldn't be read"
   pdf         | :disputed     | true          | "listed with a PDF, or a TIFF of several pages"
+  unchecked   | :disputed     | true          | "listed with a kind of file that can't be checked"
   empty       | :missing      | true          | "listed with an empty file"
   junk        | :missing      | true          | "listed with a file that isn't a page image"
   cut_short   | :missing      | true          | "listed with an image that's cut short"
@@ -54,6 +55,10 @@ fn seen_by(delivery: Delivery, row: Row) -> Seen {
   slot = slot_of(delivery, row.volume)
   place = row.place else return Seen { slot, sign: :outside }
   state = delivery.files.get(place) else return Seen { slot, sign: :absent }
+  if place.format is not none {
+    return Seen { slot: slot_of(delivery, place.volume), sign: :unchecked }
+  }
+
   is_shared = delivery.rows.any(
     other => other.place == place and other.page != row.page and not is_misnamed(delivery, other)
   )
@@ -85,7 +90,7 @@ fn own_seen(delivery: Delivery, page: Page) -> List<Seen> {
       seen.push(Seen {
         slot: slot_of(delivery, place.volume),
         sign: :unindexed,
-        is_pdf: state == :pdf,
+        is_pdf: state == :pdf and place.format is none,
       })
     }
   }
@@ -201,7 +206,7 @@ pub fn letter(delivery: Delivery) -> Map<Text, List<Text>> {
 }
 
 pub fn exit_code(delivery: Delivery) -> Int {
-  if delivery.files.values().has(:denied) {
+  if delivery.files.any((place, state) => state == :denied and place.format is none) {
     3
   } else if letter(delivery).has(all_clear) {
     0
@@ -220,7 +225,7 @@ fn Draft.add_files(edit self, delivery: Delivery) {
       @add_file(strays, place, "an unindexed image")
     }
 
-    if state == :denied {
+    if state == :denied and place.format is none {
       @add_file(
         "Not surveyed, so the rest of this report may be wrong",
         place,
