@@ -38,6 +38,8 @@
   two files stand for is an overlap. A row is a page's own in its index's volume, and in its file's.
 - A page is disputed too if its file can't be checked: one without an image's extension, a BigTIFF, a
   GIF, a BMP, a JPEG 2000, or a TIFF without a proper list of its strips.
+- A file that ends in .gif, .bmp or .jp2, in any case, goes by its name and isn't opened. Like a .tif,
+  it's an unindexed image if no row lists it, or if it's named for a page and listed only for another.
 - Two listings of a page dispute it, even if a file is absent, unless both lead to the same file.
   That's reported, but the page is present.
 - If a declared replacement hasn't arrived whole, the original doesn't stand in for it, and the page

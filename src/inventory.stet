@@ -12,6 +12,7 @@ pub type ImageCondition = Condition
 pub type Content =
   | folder
   | image(ImageCondition, FileId)
+  | unchecked_image  // named as a format that can't be checked, so it wasn't opened
   | page_index(List<u8>)
   | document_index(List<u8>)
   | other_file
@@ -31,19 +32,22 @@ pub fn file_name(path: Str) -> Str { path.cut_last('/').1 else path }
 pub fn extension(path: Str) -> Text { (file_name(path).cut_last('.').1 else "").lower_ascii() }
 
 const image_extensions: List<Text> = ["tif", "tiff", "jpg", "jpeg", "png", "pdf"]
+const unchecked_extensions: List<Text> = ["gif", "bmp", "jp2"]
 
 pub fn has_image_name(path: Str) -> Bool { image_extensions.has(extension(path)) }
+pub fn has_unchecked_image_name(path: Str) -> Bool { unchecked_extensions.has(extension(path)) }
 
 // We hold a file even if we can't read it, and then its name is all there is to go by.
 pub fn Entry.is_image(self) -> Bool {
-  @content is :image(..) or (@content is :unreadable(_) and has_image_name(@path))
+  @content is :image(..) | :unchecked_image
+    or (@content is :unreadable(_) and has_image_name(@path))
 }
 
 pub fn Entry.has_several_pages(self) -> Bool { @content is :image(:several_pages, _) }
 
 // The survey doesn't open a file with another kind of name, so it can't rule that one out.
 pub spec fn Entry.may_be_image(self) -> Bool {
-  @content is :image(..) | :unreadable(_) | :other_file
+  @content is :image(..) | :unchecked_image | :unreadable(_) | :other_file
 }
 
 // Native files and extracted text are named for their pages too, but aren't pages or indexes.

@@ -169,7 +169,7 @@ pub fn trace_pages(
 
     if is_listed[at] or not is_page_image(entry) { continue }
 
-    report_file(entry.path, :strays, "an unindexed image", edit findings)
+    report_file(entry, :strays, "an unindexed image", edit findings)
     if page_named_by(entry) is some(stamp) {
       sighting = Sighting { volume: volumes.holding(entry.path), condition: :unindexed }
       has_several_pages = entry.has_several_pages()
@@ -187,7 +187,7 @@ pub spec fn shows(trace: Trace, file: Entry, volumes: Volumes) -> Bool {
     and trace.has_several_pages == (file.content is :image(:several_pages, _))
     and (seen.condition != :sound or file.content is :image(:sound, _))
     and match file.content {
-      :image(:sound, _) | :unreadable(_) | :other_file => seen.may_be_the_page()
+      :image(:sound, _) | :unreadable(_) | :unchecked_image | :other_file => seen.may_be_the_page()
       :image(condition, _) => seen.condition == condition or seen.condition == :unindexed
       else => true
     }
@@ -278,7 +278,7 @@ fn condition_of(
     :image(condition, _) => condition
     :link => :behind_link
     :unreadable(_) => :unreadable
-    :other_file => :unchecked
+    :unchecked_image | :other_file => :unchecked
     :folder | :page_index(_) | :document_index(_) | :special => :not_an_image
   }
 }
@@ -312,9 +312,10 @@ fn stamp_in_name(path: Str) -> Stamp? {
 }
 
 // Images that are named for pages are reported by their stamps, so that they gather into ranges.
-pub fn report_file(path: Str, section: Section, what: Str, edit findings: Findings) {
+pub fn report_file(entry: Entry, section: Section, what: Str, edit findings: Findings) {
+  path = entry.path
   folder = inventory.parent(path)
-  if inventory.has_image_name(path)
+  if (entry.is_image() or inventory.has_image_name(path))
       and not inventory.is_companion(path)
       and stamp_in_name(path) is some(stamp) {
     findings.add_page(

@@ -114,7 +114,7 @@ test "a file is reported by a stamp only if it's a page image, and otherwise by 
   path = "{folder}/{stem}.{extension}"
 
   var findings = Findings.new([])
-  report_file(path, :delivery, "a link", edit findings)
+  report_file(Entry { path, content: :link }, :delivery, "a link", edit findings)
   is_page = is_for_pages and is_image and is_stamp
   expect findings.lines(:delivery)
     == [if is_page { "A1: a link in {folder}" } else { "{path}: a link" }]

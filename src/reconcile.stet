@@ -211,12 +211,17 @@ fn report_unopened(entries: [Entry], edit findings: Findings) {
   for entry in entries {
     match entry.content {
       :link =>
-        matching.report_file(entry.path, :delivery, "a symbolic link (not followed)", edit findings)
+        matching.report_file(entry, :delivery, "a symbolic link (not followed)", edit findings)
       :special =>
-        matching.report_file(entry.path, :delivery, "a special file (not opened)", edit findings)
+        matching.report_file(entry, :delivery, "a special file (not opened)", edit findings)
       :unreadable(reason) =>
-        matching.report_file(entry.path, :unreadable, "unreadable ({reason})", edit findings)
-      :folder | :image(..) | :page_index(_) | :document_index(_) | :other_file => {}
+        matching.report_file(entry, :unreadable, "unreadable ({reason})", edit findings)
+      :folder
+        | :image(..)
+        | :unchecked_image
+        | :page_index(_)
+        | :document_index(_)
+        | :other_file => {}
     }
   }
 }

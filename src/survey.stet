@@ -65,6 +65,7 @@ fn examine_file(delivery: io.Folder, path: Str) -> Content {
   if inventory.file_name(path).starts_with("._") { return :other_file }
 
   if inventory.has_image_name(path) { return examine_image(delivery.open(path)) }
+  if inventory.has_unchecked_image_name(path) { return :unchecked_image }
   if inventory.is_companion(path) { return :other_file }
   match inventory.extension(path) {
     "opt" => :page_index(delivery.read(path))

@@ -24,7 +24,7 @@ test "images are inspected and indexes are read" {
 }
 
 test "other files are left alone" {
-  path = each("V1/NATIVES/A1.dat", "V1/._A1.tif", "V1/letter.docx", "V1/tif")
+  path = each("V1/NATIVES/A1.dat", "V1/._A1.tif", "V1/._A1.gif", "V1/letter.docx", "V1/tif")
   Fs.files["box/{path}"] = tiff()
   expect surveyed().get(path) is some(:other_file)
 }
