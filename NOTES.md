@@ -1,18 +1,7 @@
 # Notes
 
 ## Open questions
-- SPEC.md names no file formats. The program reads the usual ones, Opticon (.opt) for pages and
-  Concordance (.dat) for documents. Does the firm receive others, or files of several pages each?
-  Rule 4 doesn't reach inside a PDF or a TIFF of several pages: its first page is disputed, but the
-  others are called missing or withheld. Nor does it reach an unlisted image in a format such as GIF.
-- SPEC.md doesn't say where the span, the withheld pages and the replacements are declared. They're
-  read from a CSV file that the firm fills in from the cover letters and the privilege log.
-- A page that's declared withheld and is also on disk is disputed, since the program can't tell a
-  placeholder sheet from a privileged page that was sent by mistake. Should placeholders be declarable?
-- A family that lacks only withheld pages isn't listed as incomplete, since that gap is explained.
-  Does the firm want those listed too?
-- A declared replacement is accepted even if it's a copy of the original, or a hard link to it. Should
-  that be disputed? Senders often resend a document's unchanged pages with the changed ones.
+None.
 
 ## Rules that must always hold
 1. Every number in the declared span is counted exactly once: present, withheld, missing or disputed.
@@ -21,12 +10,18 @@
 4. No page is called present unless its image is really on disk, and none that we hold is called
    missing or withheld. That includes each page that a PDF or a TIFF of several pages stands for, and
    such a file never makes a page present.
-5. The ranges that we send back name exactly the numbers at fault, in as few ranges as possible.
+5. The ranges that we send back name exactly the numbers at fault, in the fewest ranges for each
+   wording of a fault, with a line for each family.
 6. Checking a delivery never changes it.
 7. A replacement never drops a family tie just because its index lacks the column.
 8. A delivery with a native file or text named for a withheld page never exits with 0.
 
 ## Other rules
+- The indexes are Opticon (.opt) for pages and Concordance (.dat) for documents. The declarations are a
+  CSV file that the firm fills in.
+- A placeholder image for a withheld page is disputed.
+- A family that lacks only withheld pages isn't listed as incomplete.
+- A declared replacement may be a copy of the original, or a hard link to it.
 - A stamp is a prefix and a number of up to 18 digits. ASCII case and leading zeros don't matter, and
   a suffix, as in ACME0001.002, makes another series.
 - A page is missing if its file is absent, empty, cut short, without pixels or no image, or if its path
@@ -71,8 +66,6 @@
 - Families whose stated ranges overlap are reported as one, and so are those that share a document,
   as when an attachment has attachments of its own.
 - An incomplete family is named by its first and last pages, and then by just the pages at fault.
-- Neighboring numbers share a line of the report if their faults are worded alike, but each family has
-  a line of its own.
 - A bad line in an index is reported and skipped, but a bad header or broken quoting ends the reading
   of a document index, and the report says so. A bad line in the declarations stops the check.
 - Blank rows are skipped, and so are any cells after a page index's page count. Lines may end in LF or
