@@ -2,11 +2,11 @@
 // anyone reads it.
 import ./findings { Findings }
 import ./inventory { Entry }
-import ./numbers { NumberSet, Range }
+import ./numbers
 import ./stamps { Stamp, StampRange }
 
 pub fn report_withheld(entries: [Entry], withheld: [StampRange], edit findings: Findings) {
-  pages = by_prefix(withheld)
+  pages = numbers.sets_by_key(withheld.map(row => (copy row.series.prefix, row.range)))
   for entry in entries {
     for stamp in pages_named_by(entry) {
       if pages.get(stamp.series.prefix)?.has(stamp.number) != true { continue }
@@ -23,13 +23,4 @@ pub fn pages_named_by(entry: Entry) -> List<Stamp> {
 
   name = inventory.file_name(entry.path)
   [name.cut_last('.').0, name].filter_map(text => stamps.parse(text))
-}
-
-fn by_prefix(declared: [StampRange]) -> Map<Text, NumberSet> {
-  var grouped = Map<Text, List<Range>>()
-  for pages in declared {
-    grouped.get_or_insert(pages.series.prefix, []).push(pages.range)
-  }
-
-  Map.of_pairs(grouped.map((prefix, ranges) => (copy prefix, NumberSet.of(ranges))))
 }

@@ -189,6 +189,13 @@ fn Dossiers.add_documents(edit self, take records: List<Filed>) {
 }
 
 fn read_records(entries: [Entry], volumes: Volumes, edit findings: Findings) -> List<Filed> {
+  // Each record that can be read from a document index is filed under its index's volume.
+  claim every entry in entries {
+    if entry.content is :document_index(bytes) and document_index.parse(bytes) returns parsed {
+      every record in parsed.records { is_filed(result, record.pages, entry, volumes) }
+    }
+  }
+
   var records = List<Filed>()
   for entry in entries {
     :document_index(bytes) = entry.content else continue
@@ -196,7 +203,12 @@ fn read_records(entries: [Entry], volumes: Volumes, edit findings: Findings) -> 
     matching.report_bad_lines(entry.path, index.bad_lines, edit findings)
 
     volume = volumes.holding(entry.path)
-    for record in take index.records {
+    spec to_file = index.records
+    spec before = records
+    for done, record in take index.records {
+      invariant every filed in before { records.has(filed) }
+      invariant every added in to_file[..done] { is_filed(records, added.pages, entry, volumes) }
+
       document = Document {
         pages: record.pages.range,
         volume,
@@ -209,4 +221,12 @@ fn read_records(entries: [Entry], volumes: Volumes, edit findings: Findings) -> 
   }
 
   records
+}
+
+spec fn is_filed(records: [Filed], pages: StampRange, index: Entry, volumes: Volumes) -> Bool {
+  any filed in records {
+    filed.series == pages.series
+      and filed.document.pages == pages.range
+      and volumes.holds(filed.document.volume, index.path)
+  }
 }

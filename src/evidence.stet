@@ -1,5 +1,5 @@
 // All that's known about the numbers of one series: what was seen, and what was declared.
-import ./numbers { Number, NumberSet, Range, covers }
+import ./numbers { Number, NumberSet, Range, covers, max_number }
 import ./verdicts { Sighting, Verdict, Volume }
 
 // The pages that one volume is declared to replace.
@@ -22,6 +22,10 @@ pub type Evidence {
 }
 
 fn end_of_stretch(ends: NumberSet, number: Number) -> Number {
+  claim result >= number
+  claim result == number or every other in number..=result { not covers(ends.ranges, other) }
+  claim covers(ends.ranges, number) or result == max_number or covers(ends.ranges, result + 1)
+
   if ends.has(number) { number } else { ends.steady_until(number) }
 }
 
@@ -33,21 +37,61 @@ pub fn Evidence.new(
   claim every number: Number { result.seen(number) == sightings_at(sighted, number) }
   claim result.withheld == old withheld and result.replacements == old replacements
 
-  ends = ends_of(sighted)
-  var sightings = Map<Number, List<Sighting>>()
-  for seen in sighted {
-    var first: Int = seen.pages.first
-    while first <= seen.pages.last {
-      last = end_of_stretch(ends, first)
-      sightings.get_or_insert(last, []).push(seen.sighting)
-      first = last + 1
-    }
+  var known = Evidence { ends: ends_of(sighted), sightings: Map(), withheld, replacements }
+  spec unseen = known
+  for done, seen in sighted {
+    invariant identical(known, Evidence { ..unseen, sightings: known.sightings })
+    invariant every number: Number { known.seen(number) == sightings_at(sighted[..done], number) }
+
+    known.add(seen)
   }
 
-  Evidence { ends, sightings, withheld, replacements }
+  known
+}
+
+fn Evidence.add(edit self, seen: Sighted) {
+  proved require covers(@ends.ranges, seen.pages.first) and covers(@ends.ranges, seen.pages.last)
+  claim identical(self, Evidence { ..old self, sightings: @sightings })
+  claim @adds_to(old self, seen.sighting, seen.pages.first, seen.pages.last)
+
+  var first: Int = seen.pages.first
+  while first <= seen.pages.last {
+    invariant seen.pages.first <= first <= seen.pages.last + 1
+    invariant covers(@ends.ranges, first) or covers(@ends.ranges, first - 1)
+    invariant @adds_to(old self, seen.sighting, seen.pages.first, first - 1)
+
+    last = end_of_stretch(@ends, first)
+    prove every number: Number {
+      (end_of_stretch(@ends, number) == last) == (first <= number <= last)
+    }
+
+    @sightings.get_or_insert(last, []).push(seen.sighting)
+    first = last + 1
+  }
+}
+
+spec fn Evidence.adds_to(
+  self,
+  before: Evidence,
+  sighting: Sighting,
+  first: Int,
+  last: Int,
+) -> Bool {
+  every number: Number {
+    @seen(number)
+      == if first <= number <= last {
+        before.seen(number) + [sighting]
+      } else {
+        before.seen(number)
+      }
+  }
 }
 
 fn ends_of(sighted: [Sighted]) -> NumberSet {
+  claim every seen in sighted {
+    covers(result.ranges, seen.pages.first) and covers(result.ranges, seen.pages.last)
+  }
+
   var ends = List<Range>()
   for seen in sighted {
     ends.push(Range.single(seen.pages.first))
@@ -117,6 +161,10 @@ pub fn Evidence.steady_until(self, first: Number) -> Number {
   var last = min(@ends.steady_until(first), @withheld.steady_until(first))
   for declared in @replacements { last = min(last, declared.pages.steady_until(first)) }
 
-  prove every number in first..=last { @seen(number) == @seen(first) }
+  prove every number in first..=last {
+    end_of_stretch(@ends, number) == end_of_stretch(@ends, first)
+  }
+
+  prove every number in first..=last { @replaced_by(number) == @replaced_by(first) }
   last
 }

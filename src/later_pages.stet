@@ -3,10 +3,18 @@
 import ./documents { Filed }
 import ./inventory { Entry }
 import ./matching { Listing, Trace }
-import ./numbers { Number, NumberSet, Range }
+import ./numbers { Number, NumberSet, Range, covers }
 import ./stamps { StampRange }
 import ./verdicts { Volume }
 import ./volumes { Volumes }
+
+pub data Sources {
+  found: [Trace],  // the traces of the rows and the images
+  records: [Filed],
+  listings: [Listing],
+  entries: [Entry],
+  volumes: read Volumes,
+}
 
 // One series, in one volume.
 data Shelf { prefix: Text, volume: Volume }
@@ -15,19 +23,68 @@ fn shelf_of(trace: Trace) -> Shelf {
   Shelf { prefix: trace.pages.series.prefix, volume: trace.sighting.volume }
 }
 
-// Returns the traces of those later pages. `found` are those of the rows and the images.
-pub fn trace_all(
-  found: [Trace],
-  records: [Filed],
-  listings: [Listing],
-  entries: [Entry],
-  volumes: Volumes,
-) -> List<Trace> {
-  if not found.any(file => file.has_several_pages) { return [] }
+pub spec fn Sources.stands_for(self, file: Trace, number: Int) -> Bool {
+  file.has_several_pages
+    and file.pages.range.first < number
+    and has_record(@records, shelf_of(file), file.pages.range.first, number)
+    and not has_trace(@found, shelf_of(file), number)
+    and not @has_row(shelf_of(file), number)
+}
 
-  ends = document_ends(records)
-  own = own_pages(found, listings, entries, volumes)
-  found.flat_map(file => traces_after(file, ends, own))
+spec fn has_record(records: [Filed], shelf: Shelf, first: Number, number: Int) -> Bool {
+  any record in records {
+    record.series.prefix == shelf.prefix
+      and record.document.volume == shelf.volume
+      and record.document.pages.first == first
+      and record.document.pages.last >= number
+  }
+}
+
+spec fn has_trace(traces: [Trace], shelf: Shelf, number: Int) -> Bool {
+  any trace in traces {
+    trace.sighting.volume == shelf.volume and trace.pages.has_page(shelf.prefix, number)
+  }
+}
+
+spec fn Sources.has_row(self, shelf: Shelf, number: Int) -> Bool {
+  any listing in @listings {
+    listing.row.stamp.is_page(shelf.prefix, number)
+      and @entries.get(listing.index) is some(index)
+      and @volumes.holds(shelf.volume, index.path)
+  }
+}
+
+// The trace gives the page the file's own sighting, so that it's judged and worded alike.
+pub spec fn extends(trace: Trace, file: Trace, number: Int) -> Bool {
+  trace.sighting == file.sighting and trace.pages.has_page(file.pages.series.prefix, number)
+}
+
+pub fn trace_all(sources: Sources) -> List<Trace> {
+  // Each page that a file stands for has a trace of it, and no other page has.
+  claim every file in sources.found {
+    every number: Int {
+      if sources.stands_for(file, number) {
+        any trace in result { extends(trace, file, number) }
+      }
+    }
+  }
+
+  claim every trace in result {
+    any file in sources.found { sources.is_from(trace, file) }
+  }
+
+  if not sources.found.any(file => file.has_several_pages) { return [] }
+
+  ends = sources.document_ends()
+  own = sources.own_pages()
+  sources.found.flat_map(file => traces_after(file, ends, own))
+}
+
+pub spec fn Sources.is_from(self, trace: Trace, file: Trace) -> Bool {
+  range = trace.pages.range
+  file.has_several_pages
+    and extends(trace, file, range.first)
+    and every number in range.first..=range.last { @stands_for(file, number) }
 }
 
 fn traces_after(
@@ -35,20 +92,53 @@ fn traces_after(
   ends: Map<(Shelf, Number), Number>,
   own: Map<Shelf, NumberSet>,
 ) -> List<Trace> {
+  claim every trace in result {
+    file.has_several_pages and extends(trace, file, trace.pages.range.first)
+  }
+
+  claim every number: Int {
+    (any trace in result { extends(trace, file, number) })
+      == (file.has_several_pages
+        and ends.get((shelf_of(file), file.pages.range.first)) is some(end)
+        and file.pages.range.first < number <= end
+        and own.get(shelf_of(file)) is some(set)
+        and not covers(set.ranges, number))
+  }
+
   if not file.has_several_pages { return [] }
 
   (shelf, first) = (shelf_of(file), file.pages.range.first)
-  last = ends.get((shelf, first)) else return []
+  last = ends.get((shelf, first)) else first
+  if last == first { return [] }
+
   taken = own.get(shelf) else panic("the file's first page is on its shelf")
-  Range { first, last }.parts_outside(taken).map(range => {
+  Range { first: first + 1, last }.parts_outside(taken).map(range => {
     Trace { ..file, pages: StampRange { series: file.pages.series, range } }
   })
 }
 
 // Maps the first page of each record to its last. Of several that begin together, it's the longest.
-fn document_ends(records: [Filed]) -> Map<(Shelf, Number), Number> {
+fn Sources.document_ends(self) -> Map<(Shelf, Number), Number> {
+  claim every shelf: Shelf {
+    every first: Number {
+      every number: Int {
+        (result.get((shelf, first)) is some(end) and end >= number)
+          == has_record(@records, shelf, first, number)
+      }
+    }
+  }
+
   var ends = Map<(Shelf, Number), Number>()
-  for record in records {
+  for done, record in @records {
+    invariant every other: Shelf {
+      every first: Number {
+        every number: Int {
+          (ends.get((other, first)) is some(end) and end >= number)
+            == has_record(@records[..done], other, first, number)
+        }
+      }
+    }
+
     pages = record.document.pages
     shelf = Shelf { prefix: record.series.prefix, volume: record.document.volume }
     edit last = ends.get_or_insert((shelf, pages.first), pages.last)
@@ -60,23 +150,20 @@ fn document_ends(records: [Filed]) -> Map<(Shelf, Number), Number> {
 
 // Returns the pages that have a row or an image of their own. A row may be in another volume than
 // its file, and then it counts in both.
-fn own_pages(
-  found: [Trace],
-  listings: [Listing],
-  entries: [Entry],
-  volumes: Volumes,
-) -> Map<Shelf, NumberSet> {
-  var own = Map<Shelf, List<Range>>()
-  for trace in found {
-    own.get_or_insert(shelf_of(trace), []).push(trace.pages.range)
+fn Sources.own_pages(self) -> Map<Shelf, NumberSet> {
+  claim every shelf: Shelf {
+    every number: Int {
+      (result.get(shelf) is some(set) and covers(set.ranges, number))
+        == (has_trace(@found, shelf, number) or @has_row(shelf, number))
+    }
   }
 
-  for listing in listings {
+  traced = @found.map(trace => (shelf_of(trace), trace.pages.range))
+  listed = @listings.map(listing => {
     stamp = listing.row.stamp
-    volume = volumes.holding(entries[listing.index].path)
-    shelf = Shelf { prefix: stamp.series.prefix, volume }
-    own.get_or_insert(shelf, []).push(Range.single(stamp.number))
-  }
+    volume = @volumes.holding(@entries[listing.index].path)
+    (Shelf { prefix: stamp.series.prefix, volume }, Range.single(stamp.number))
+  })
 
-  Map.of_pairs(own.map((shelf, ranges) => (shelf, NumberSet.of(ranges))))
+  numbers.sets_by_key(traced + listed)
 }

@@ -93,6 +93,11 @@ pub fn trace_pages(
       })
   }
 
+  // A file of several pages never makes a page present, and is never useless.
+  claim every trace in result {
+    if trace.has_several_pages { trace.sighting.condition.holding == :doubtful_file }
+  }
+
   shared = shared_files(entries, listings, prefixes)
   var traces = List<Trace>(), is_listed = List.filled(entries.size, false)
   var pairings = Set<(Text, Int, Size)>()

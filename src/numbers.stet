@@ -113,3 +113,33 @@ pub fn NumberSet.difference(self, other: NumberSet) -> NumberSet {
 
   NumberSet.of(@ranges.flat_map(range => range.parts_outside(other)))
 }
+
+// Gathers the ranges that have the same key into a set.
+pub fn sets_by_key<K: Key + Copy>(keyed: [(K, Range)]) -> Map<K, NumberSet> {
+  claim every key: K {
+    every number: Int {
+      (result.get(key) is some(set) and covers(set.ranges, number))
+        == covers_under(keyed, key, number)
+    }
+  }
+
+  var grouped = Map<K, List<Range>>()
+  for done, (under, range) in keyed {
+    invariant every key: K {
+      every number: Int {
+        (grouped.get(key) is some(ranges) and covers(ranges, number))
+          == covers_under(keyed[..done], key, number)
+      }
+    }
+
+    grouped.get_or_insert(under, []).push(range)
+  }
+
+  var sets = Map<K, NumberSet>()
+  for under, ranges in grouped { sets[under] = NumberSet.of(ranges) }
+  sets
+}
+
+pub spec fn covers_under<K: Key + Copy>(keyed: [(K, Range)], key: K, number: Int) -> Bool {
+  any (under, range) in keyed { under == key and range.first <= number <= range.last }
+}

@@ -9,11 +9,11 @@ import ./evidence { Evidence, Replacement, Sighted, sightings_at }
 import ./families
 import ./findings { Findings, Section }
 import ./inventory { Entry }
-import ./later_pages
+import ./later_pages { Sources }
 import ./ledger { Ledger }
 import ./matching { Listing, Trace, sightings_of }
 import ./numbers { Number, NumberSet, Range, covers }
-import ./stamps { Series, have_page }
+import ./stamps { Series, StampRange, have_page }
 import ./verdicts { Sighting, Volume }
 import ./volumes { Volumes }
 import ./wording
@@ -63,7 +63,9 @@ pub fn reconcile(entries: [Entry], declared: Declarations) -> Outcome uses nothi
   }
 
   claim any matching.trace_pages(_, _, _, _, _) returned found {
-    every account in result.accounts { account.has_its_traces(found) }
+    any later_pages.trace_all(_) returned inside {
+      every account in result.accounts { account.has_its_traces(found + inside) }
+    }
   }
 
   // A page is only called present if that volume has a whole image that a row lists for it.
@@ -90,6 +92,16 @@ pub fn reconcile(entries: [Entry], declared: Declarations) -> Outcome uses nothi
     }
   }
 
+  // A page that a file of several pages stands for is disputed, unless a later volume replaces it.
+  claim any matching.trace_pages(_, _, _, _, _) returned found {
+    any matching.read_listings(_, _) returned rows {
+      any read_records(_, _, _) returned filed {
+        given = Sources { found, records: filed, listings: rows, entries, volumes: result.volumes }
+        every account in result.accounts { account.allows_for_later_pages(given, declared) }
+      }
+    }
+  }
+
   var findings = Findings.new(declared.spans.map(span => span.series))
   volumes = Volumes.new(entries, declared)
   volumes.check(declared, edit findings)
@@ -100,9 +112,11 @@ pub fn reconcile(entries: [Entry], declared: Declarations) -> Outcome uses nothi
   listings = matching.read_listings(entries, edit findings)
   traces = matching.trace_pages(entries, listings, volumes, prefixes, edit findings)
   records = read_records(entries, volumes, edit findings)
-  later = later_pages.trace_all(traces, records, listings, entries, volumes)
-  dossiers.add_traces(traces)
-  dossiers.add_traces(later)
+  sources = Sources { found: traces, records, listings, entries, volumes }
+  spec used = sources
+  later = later_pages.trace_all(sources)
+  all_traces = traces + later
+  dossiers.add_traces(all_traces)
   dossiers.add_marks(listings, entries, volumes)
   dossiers.add_documents(records)
 
@@ -120,11 +134,11 @@ pub fn reconcile(entries: [Entry], declared: Declarations) -> Outcome uses nothi
 
   prove every account in accounts { account.follows(declared, volumes) }
 
-  prove every account in accounts { account.has_its_traces(traces) }
+  prove every account in accounts { account.has_its_traces(all_traces) }
 
   prove every account in accounts { prefixes.has(account.series.prefix) }
   prove every account in accounts { account.has_its_present_pages(listings, entries, volumes) } by {
-    present_pages_are_delivered(account, traces, listings, entries, volumes)
+    present_pages_are_delivered(account, all_traces, listings, entries, volumes)
   }
 
   prove every account in accounts {
@@ -135,13 +149,17 @@ pub fn reconcile(entries: [Entry], declared: Declarations) -> Outcome uses nothi
       }
     }
   } by {
-    traced_files_are_allowed_for(account, traces, declared, volumes)
+    traced_files_are_allowed_for(account, all_traces, declared, volumes)
   }
 
   prove every account in accounts {
     account.allows_for_listed(listings, entries, declared, volumes)
   } by {
-    traced_files_are_allowed_for(account, traces, declared, volumes)
+    traced_files_are_allowed_for(account, all_traces, declared, volumes)
+  }
+
+  prove every account in accounts { account.allows_for_later_pages(used, declared) } by {
+    later_pages_are_allowed_for(account, all_traces, used, declared)
   }
 
   companions.report_withheld(entries, declared.withheld, edit findings)
@@ -203,6 +221,21 @@ spec fn Account.allows_for_listed(
         and entries.get(at) is some(file)
         and file.may_be_image() {
       @allows_for(file, page.number, declared, volumes)
+    }
+  }
+}
+
+spec fn Account.allows_for_later_pages(self, sources: Sources, declared: Declarations) -> Bool {
+  every file in sources.found {
+    every number: Number {
+      if file.pages.series.prefix == @series.prefix and sources.stands_for(file, number) {
+        match @evidence.verdict(number) {
+          :missing(_) | :withheld => false
+          :present(volume) => volume > file.sighting.volume
+            and sources.volumes.replaces(declared.replaced, volume, @series.prefix, number)
+          :disputed(_) => true
+        }
+      }
     }
   }
 }

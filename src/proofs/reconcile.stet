@@ -40,3 +40,23 @@ proof fn traced_files_are_allowed_for(
     }
   }
 }
+
+proof fn later_pages_are_allowed_for(
+  account: Account,
+  traces: [Trace],
+  sources: Sources,
+  declared: Declarations,
+) {
+  require account.follows(declared, sources.volumes)
+  require account.has_its_traces(traces)
+  require every file in sources.found {
+    every number: Int {
+      if sources.stands_for(file, number) {
+        file.sighting.condition.holding == :doubtful_file
+          and any trace in traces { later_pages.extends(trace, file, number) }
+      }
+    }
+  }
+
+  claim account.allows_for_later_pages(sources, declared)
+}
