@@ -3,21 +3,33 @@
 import ./findings { Findings }
 import ./inventory { Entry }
 import ./numbers
-import ./stamps { Stamp, StampRange }
+import ./stamps { Stamp, StampRange, have_page }
+
+pub spec fn is_withheld(entry: Entry, withheld: [StampRange]) -> Bool {
+  any stamp in pages_named_by(entry) { have_page(withheld, stamp.series.prefix, stamp.number) }
+}
 
 pub fn report_withheld(entries: [Entry], withheld: [StampRange], edit findings: Findings) {
+  claim every entry in entries {
+    if is_withheld(entry, withheld) { not findings.is_empty() }
+  }
+
   pages = numbers.sets_by_key(withheld.map(row => (copy row.series.prefix, row.range)))
-  for entry in entries {
-    for stamp in pages_named_by(entry) {
-      if pages.get(stamp.series.prefix)?.has(stamp.number) != true { continue }
-      text = "declared withheld, but a file is named for it in {inventory.parent(entry.path)}"
-      findings.add_page(:delivery, stamp, text)
+  for done, entry in entries {
+    invariant every earlier in entries[..done] {
+      if is_withheld(earlier, withheld) { not findings.is_empty() }
     }
+
+    page = pages_named_by(entry)
+        .first_where(stamp => pages.get(stamp.series.prefix)?.has(stamp.number) == true)
+      else continue
+    text = "declared withheld, but a file is named for it in {inventory.parent(entry.path)}"
+    findings.add_page(:delivery, page, text)
   }
 }
 
 // The whole name is tried too, since a file may have no extension, and a stamp may have a dot.
-pub fn pages_named_by(entry: Entry) -> List<Stamp> {
+fn pages_named_by(entry: Entry) -> List<Stamp> {
   is_file = entry.content is :other_file or entry.is_image()
   if not is_file or not inventory.is_companion(entry.path) { return [] }
 

@@ -37,6 +37,9 @@ fn check(options: Options) -> Outcome {
 }
 
 fn main() -> u8 {
+  // A check with any finding never exits with 0.
+  claim every check(_) returned checked { checked.findings.is_empty() or result != 0 }
+
   options = cli.read<Options>("stamped") catch e { return cli.report(e) }
   outcome = check(options) catch e {
     return match e {

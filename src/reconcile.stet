@@ -102,6 +102,11 @@ pub fn reconcile(entries: [Entry], declared: Declarations) -> Outcome uses nothi
     }
   }
 
+  // A native file or text that's named for a withheld page never passes without a finding.
+  claim every file in entries {
+    if companions.is_withheld(file, declared.withheld) { not result.findings.is_empty() }
+  }
+
   var findings = Findings.new(declared.spans.map(span => span.series))
   volumes = Volumes.new(entries, declared)
   volumes.check(declared, edit findings)
