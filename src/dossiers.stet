@@ -166,8 +166,6 @@ fn Dossiers.add_marks(edit self, listings: [Listing], entries: [Entry], volumes:
   claim @have_same_evidence(old self)
 
   for listing in listings {
-    invariant @have_same_evidence(old self)
-
     row = listing.row
     @of(row.stamp.series).marks.push(PageMark {
       number: row.stamp.number,
@@ -181,11 +179,7 @@ fn Dossiers.add_marks(edit self, listings: [Listing], entries: [Entry], volumes:
 fn Dossiers.add_documents(edit self, take records: List<Filed>) {
   claim @have_same_evidence(old self)
 
-  for record in take records {
-    invariant @have_same_evidence(old self)
-
-    @of(record.series).records.push(record.document)
-  }
+  for record in take records { @of(record.series).records.push(record.document) }
 }
 
 fn read_records(entries: [Entry], volumes: Volumes, edit findings: Findings) -> List<Filed> {

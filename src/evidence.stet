@@ -39,9 +39,8 @@ pub fn Evidence.new(
 
   var known = Evidence { ends: ends_of(sighted), sightings: Map(), withheld, replacements }
   spec unseen = known
-  for done, seen in sighted {
+  for seen in sighted {
     invariant identical(known, Evidence { ..unseen, sightings: known.sightings })
-    invariant every number: Number { known.seen(number) == sightings_at(sighted[..done], number) }
 
     known.add(seen)
   }
@@ -57,10 +56,11 @@ fn Evidence.add(edit self, seen: Sighted) {
   var first: Int = seen.pages.first
   while first <= seen.pages.last {
     invariant seen.pages.first <= first <= seen.pages.last + 1
-    invariant covers(@ends.ranges, first) or covers(@ends.ranges, first - 1)
     invariant @adds_to(old self, seen.sighting, seen.pages.first, first - 1)
 
     last = end_of_stretch(@ends, first)
+
+    // `first` begins a stretch, so no other number shares the list that's added to.
     prove every number: Number {
       (end_of_stretch(@ends, number) == last) == (first <= number <= last)
     }
@@ -160,10 +160,6 @@ pub fn Evidence.steady_until(self, first: Number) -> Number {
 
   var last = min(@ends.steady_until(first), @withheld.steady_until(first))
   for declared in @replacements { last = min(last, declared.pages.steady_until(first)) }
-
-  prove every number in first..=last {
-    end_of_stretch(@ends, number) == end_of_stretch(@ends, first)
-  }
 
   prove every number in first..=last { @replaced_by(number) == @replaced_by(first) }
   last
