@@ -10,6 +10,7 @@ import ./volumes { Volumes }
 // `volume` is the one whose index has the record.
 pub data Document { pages: Range, volume: Volume, ties: Ties, faults: List<Fault> = [] }
 
+// A record with its series, before it's put with the others of that series.
 pub data Filed { series: Series, document: Document }
 
 // What a row of a page index says about its document.

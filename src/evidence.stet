@@ -70,6 +70,7 @@ fn Evidence.add(edit self, seen: Sighted) {
   }
 }
 
+// The numbers from `first` to `last` have gained the sighting, and the others are as before.
 spec fn Evidence.adds_to(
   self,
   before: Evidence,

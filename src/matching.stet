@@ -10,6 +10,7 @@ import ./volumes { Volumes }
 // A row of a page index, and what its path leads to. `index` is the position of that index's entry.
 pub data Listing { row: Row, index: Size, target: Target }
 
+// `has_several_pages` is about the file that was seen.
 pub data Trace { pages: StampRange, sighting: Sighting, has_several_pages: Bool }
 
 pub fn read_listings(entries: [Entry], edit findings: Findings) -> List<Listing> {
