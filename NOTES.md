@@ -1,7 +1,13 @@
 # Notes
 
 ## Open questions
-None.
+- An overlap's line has a phrase for each file that stands for the page, even if they're all alike. So
+  if the records of many PDFs all overlap, the report grows with the square of their number: 3,000 took
+  4 seconds and 1 GB, and ten times as many would run out of memory. May alike phrases be counted instead?
+- Should a file that can't be read or checked, such as a BigTIFF, stand for its record's later pages
+  too? We can't tell that it has several, so it stands for one, and rule 4 doesn't reach any others.
+- Should a withheld page's file be reported if its name has more than the stamp and one extension, as
+  in ACME0010.eml.txt or ACME0010_Confidential.xlsx? It isn't, so rule 8 doesn't reach those.
 
 ## Rules that must always hold
 1. Every number in the declared span is counted exactly once: present, withheld, missing or disputed.
@@ -48,9 +54,9 @@ None.
   volume's top, and none of the tries lands in a volume.
 - No symbolic link in the delivery is followed, even one that stays inside. Mounts and hard links there
   count as part of it.
-- Files under a folder named NATIVE, NATIVES or TEXT are never strays or indexes. Files that begin with
-  `._`, and those without the extension of an image, a PDF or an index, are ignored unless a row
-  lists them.
+- Files under a folder named NATIVE, NATIVES or TEXT are never strays or indexes. Elsewhere, files that
+  begin with `._`, and those without the extension of an image, a PDF or an index, are ignored unless a
+  row lists them.
 - A withheld page's native file or text is reported even if the page is outside the span, or a row lists
   the file. A name with no extension counts, even if its stamp has a dot, as in TEXT/ACME.001.002.
 - A later document record supersedes an earlier one if its volume is declared to replace any of that
