@@ -1,26 +1,27 @@
 # Notes
 
 ## Open questions
-- An overlap's line has a phrase for each file that stands for the page, even if they're all alike. So
-  if the records of many PDFs all overlap, the report grows with the square of their number: 3,000 took
-  4 seconds and 1 GB, and ten times as many would run out of memory. May alike phrases be counted instead?
-- Should a file that can't be read or checked, such as a BigTIFF, stand for its record's later pages
-  too? We can't tell that it has several, so it stands for one, and rule 4 doesn't reach any others.
-- Should a withheld page's file be reported if its name has more than the stamp and one extension, as
-  in ACME0010.eml.txt or ACME0010_Confidential.xlsx? It isn't, so rule 8 doesn't reach those.
+- Should a TIFF whose first page is damaged stand for its document? The ticket names only a later page,
+  so it's still one useless image, and the document's pages are asked for again.
+- Which words should a file get if it's misnamed or shared, and also has the wrong length or can't be
+  counted? It gets those for its length, as a damaged image gets those for its damage.
 
 ## Rules that must always hold
 1. Every number in the declared span is counted exactly once: present, withheld, missing or disputed.
 2. A later page supersedes an earlier one only when it's declared a replacement.
 3. An index path that leads outside the delivery is never opened.
 4. No page is called present unless its image is really on disk, and none that we hold is called
-   missing or withheld. That includes each page that a PDF or a TIFF of several pages stands for, and
-   such a file never makes a page present.
+   missing or withheld. That includes each page that a file stands for.
 5. The ranges that we send back name exactly the numbers at fault, in the fewest ranges for each
    wording of a fault, with a line for each family.
 6. Checking a delivery never changes it.
 7. A replacement never drops a family tie just because its index lacks the column.
 8. A delivery with a native file or text named for a withheld page never exits with 0.
+9. A file of several pages makes a page present only if it's listed, whole, and has exactly as many
+   pages as its document. It never makes more pages present than it has.
+10. A delivery gets the same ledger whether its documents come as whole files of the right length, or
+    as an image for each page.
+11. No file may stall the check or exhaust its memory.
 
 ## Other rules
 - The indexes are Opticon (.opt) for pages and Concordance (.dat) for documents. The declarations are a
@@ -32,11 +33,21 @@
   a suffix, as in ACME0001.002, makes another series.
 - A page is missing if its file is absent, empty, cut short, without pixels or no image, or if its path
   leads outside the delivery or through a symbolic link. Anything may follow an image's end.
-- A page is disputed if its file is unindexed, unreadable, named for another page, shared with another
-  page (even by a hard link), a PDF, or a TIFF of several pages.
-- Such a PDF or TIFF stands for the later pages of its record, as README.md says, even if that record
-  is superseded. If several of its volume's records begin at its stamp, the longest counts. A page that
-  two files stand for is an overlap. A row is a page's own in its index's volume, and in its file's.
+- A page is disputed if its file is unindexed, unreadable, named for another page, or shared with
+  another page (even by a hard link). A file of several pages is shared if two documents list it.
+- A document's length comes from its record even if that's superseded. If several of its volume's
+  records begin at the file's stamp, the longest counts. A row's page count of 0 is taken as blank, and
+  of two rows for one page and file, the first gives the count.
+- A later row of a document is one for a page within that length, whose path leads to the same file.
+  A hard link is another file for this, so the two are shared.
+- A page that two files stand for is an overlap. A row is a page's own in its index's volume, and in its
+  file's. Each page in a file of the right length has an image of its own, even if it's unindexed.
+- A file in a folder that can't be read stands for its document, as any unreadable file does. So does a
+  TIFF of several images whose first has no proper list of its strips.
+- A TIFF's transparency masks aren't pages. One with only thumbnails, or with one that's cut short, can't
+  be counted.
+- A PDF can't be counted if its tree has a page twice, or a wrong count at any level, or if another
+  revision begins after its last end marker.
 - A page is disputed too if its file can't be checked: one without an image's extension, a BigTIFF, a
   GIF, a BMP, a JPEG 2000, or a TIFF without a proper list of its strips.
 - A file that ends in .gif, .bmp or .jp2, in any case, goes by its name and isn't opened. Like a .tif,
@@ -58,7 +69,8 @@
   begin with `._`, and those without the extension of an image, a PDF or an index, are ignored unless a
   row lists them.
 - A withheld page's native file or text is reported even if the page is outside the span, or a row lists
-  the file. A name with no extension counts, even if its stamp has a dot, as in TEXT/ACME.001.002.
+  the file. Its name is the stamp, alone or followed by a dot, space, hyphen or underscore and then
+  anything. If that fits two withheld pages, as ACME.001.002 may, both are reported.
 - A later document record supersedes an earlier one if its volume is declared to replace any of that
   document's pages, and records all of them. A record of only the replaced pages leaves them in their
   old document. But if it puts a page in the family that the old record doesn't, both records stand,
