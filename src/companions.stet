@@ -20,19 +20,27 @@ pub fn report_withheld(entries: [Entry], withheld: [StampRange], edit findings: 
       if is_withheld(earlier, withheld) { not findings.is_empty() }
     }
 
-    page = pages_named_by(entry)
-        .first_where(stamp => pages.get(stamp.series.prefix)?.has(stamp.number) == true)
-      else continue
-    text = "declared withheld, but a file is named for it in {inventory.parent(entry.path)}"
-    findings.add_page(:delivery, page, text)
+    for page in pages_named_by(entry) {
+      if pages.get(page.series.prefix)?.has(page.number) != true { continue }
+      text = "declared withheld, but a file is named for it in {inventory.parent(entry.path)}"
+      findings.add_page(:delivery, page, text)
+    }
   }
 }
 
-// The whole name is tried too, since a file may have no extension, and a stamp may have a dot.
+const separators = ascii_set(". -_")
+
+// A stamp may have separators of its own, so the name is tried up to each one, and whole.
 fn pages_named_by(entry: Entry) -> List<Stamp> {
   is_file = entry.content is :other_file or entry.is_image()
   if not is_file or not inventory.is_companion(entry.path) { return [] }
 
   name = inventory.file_name(entry.path)
-  [name.cut_last('.').0, name].filter_map(text => stamps.parse(text))
+  var pages = List<Stamp>()
+  for end in 1..=name.size {
+    if end < name.size and not separators.has(name[end]) { continue }
+    if stamps.parse(name[..end]) is some(stamp) { pages.push(stamp) }
+  }
+
+  pages
 }

@@ -38,6 +38,8 @@ pub table Ending | suffix: Str {
   pdf            | ".PDF"
   gif            | ".gif"
   index          | ".dat"
+  mail_text      | ".eml.txt"
+  labeled        | "_Confidential 2.xlsx"
 }
 
 pub data Delivery {
