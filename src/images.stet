@@ -1,5 +1,33 @@
-// Tells a whole page image from a damaged one by its structure, without decoding any pixels.
+// Tells a whole page image from a damaged one by its structure, and counts its pages, without
+// decoding any pixels.
+import ./allowance { Allowance }
 import ./verdicts { Condition }
+
+pub type Several = Size where it >= 2
+
+// What a file is by itself, whatever an index says of it.
+pub type Image =
+  | sound                   // whole, and of one page
+  | several_pages(Several)  // whole
+  | uncountable
+  | unchecked_pages  // It can't be checked, and may have several.
+  | unchecked
+  | empty
+  | not_an_image
+  | cut_short
+
+pub table Image.condition(self) -> Condition {
+  :sound                            => :sound
+  :several_pages(_) or :uncountable => :several_pages
+  :unchecked_pages or :unchecked    => :unchecked
+  :empty                            => :empty
+  :not_an_image                     => :not_an_image
+  :cut_short                        => :cut_short
+}
+
+fn with_pages(count: Size) -> Image {
+  if count == 0 { :uncountable } else if count == 1 { :sound } else { :several_pages(count) }
+}
 
 // A JPEG is searched this much at a time. The blocks overlap by a byte, since a marker has two.
 const block_size = 4096
@@ -8,16 +36,16 @@ const block_size = 4096
 const header_size = 8
 
 // `read(at, count)` returns exactly those bytes of the file, or none if it ends first.
-pub fn inspect<E>(size: Int, read: fn(Int, Int) -> List<u8>? fails E) -> Condition {
+pub fn inspect<E>(size: Size, read: fn(Int, Int) -> List<u8>? fails E) -> Image {
   if size == 0 { return :empty }
   header = read(0, header_size) else return :not_an_image
   match header[..] {
-    ['I', 'I', 42, 0, ..] => inspect_tiff(:little, header, size, read) else :cut_short
-    ['M', 'M', 0, 42, ..] => inspect_tiff(:big, header, size, read) else :cut_short
+    ['I', 'I', 42, 0, ..] => inspect_tiff(:little, header, size, read)
+    ['M', 'M', 0, 42, ..] => inspect_tiff(:big, header, size, read)
     [0xff, 0xd8, 0xff, ..] => inspect_jpeg(size, read) else :cut_short
     [0x89, 'P', 'N', 'G', ..] => inspect_png(read) else :cut_short
-    ['%', 'P', 'D', 'F', ..] => :several_pages
-    ['I', 'I', 43, 0, ..] | ['M', 'M', 0, 43, ..] => :unchecked  // BigTIFF
+    ['%', 'P', 'D', 'F', ..] => :uncountable
+    ['I', 'I', 43, 0, ..] | ['M', 'M', 0, 43, ..] => :unchecked_pages  // BigTIFF
     ['G', 'I', 'F', '8', ..] | ['B', 'M', ..] | [0, 0, 0, 12, 'j', 'P', ..] => :unchecked
     else => :not_an_image
   }
@@ -28,7 +56,7 @@ const png_chunk_overhead = 12
 const png_end_checksum: List<u8> = [0xae, 0x42, 0x60, 0x82]
 
 // A PNG is whole if its chunks lead through some pixels to its end. Returns none if they break off.
-fn inspect_png<E>(read: fn(Int, Int) -> List<u8>? fails E) -> Condition? {
+fn inspect_png<E>(read: fn(Int, Int) -> List<u8>? fails E) -> Image? {
   var at = header_size, has_pixels = false
   loop {
     chunk = try read(at, png_chunk_overhead)
@@ -49,7 +77,7 @@ const end_of_image: u8 = 0xd9
 
 // A JPEG is whole if it has a scan, then some pixels, and then its end marker. The segments before
 // the scan are skipped, since a thumbnail there has all of those. Returns none if it breaks off.
-fn inspect_jpeg<E>(size: Int, read: fn(Int, Int) -> List<u8>? fails E) -> Condition? {
+fn inspect_jpeg<E>(size: Int, read: fn(Int, Int) -> List<u8>? fails E) -> Image? {
   var at = 2
   loop {
     (start, marker) = try next_marker(at, size, read)
@@ -115,35 +143,104 @@ const tile_sizes = 325
 // The file says how many strips it has, so they're read in batches to keep memory bounded.
 const strips_per_batch = 4096
 
-// A TIFF is whole if each strip or tile of pixels that it lists is inside the file. Returns none
-// if the file ends before that list does.
+// The tags that say what an image is for, and the values that mark one that isn't a page.
+const subfile_type = 254
+const old_subfile_type = 255
+const thumbnail_or_mask = 0b101
+const old_thumbnail = 2
+
+// What's taken from the allowance to find a directory, and to read a strip's offset and size.
+const directory_cost = 128
+const strip_cost = 8
+
+// Describes one of a TIFF's images. `next` is the offset of the next directory, or 0.
+data Directory {
+  entries: Int,
+  next: Int,
+  is_page: Bool = true,
+  offsets: TiffArray? = none,
+  sizes: TiffArray? = none,
+}
+
+// A TIFF is a chain of directories, with one for each image.
 fn inspect_tiff<E>(
   order: ByteOrder,
   header: [u8],
-  size: Int,
+  size: Size,
   read: fn(Int, Int) -> List<u8>? fails E,
-) -> Condition? {
-  directory = order.number(header[4..])
-  entries_size = order.number(try read(directory, 2)) * tiff_entry_size
-  entries = try read(directory + 2, entries_size + 4)
+) -> Image {
+  var at = order.number(header[4..]), pages = 0
+  var visited = Set<Int>(), allowance = Allowance.new(size)
+  loop {
+    is_first = visited.is_empty()
+    directory = read_directory(order, at, read)
+      else return if is_first { :cut_short } else { :uncountable }
+    pixels = directory.check_pixels(order, size, read) else :cut_short
 
-  var found_offsets: TiffArray? = none, found_sizes: TiffArray? = none
+    // A first page that's at fault is judged as a single image is.
+    if is_first and directory.is_page and pixels != :sound {
+      return if pixels == :unchecked and directory.next != 0 { :unchecked_pages } else { pixels }
+    }
+
+    // A thumbnail is often a JPEG, which has no strips.
+    if pixels != :sound and (directory.is_page or pixels != :unchecked) { return :uncountable }
+    if directory.is_page { pages += 1 }
+    if directory.next == 0 { return with_pages(pages) }
+
+    visited.add(at)
+    at = directory.next
+    if visited.has(at) or not allowance.spend(directory.cost()) { return :uncountable }
+  }
+}
+
+fn Directory.cost(self) -> Size {
+  directory_cost + @entries * tiff_entry_size + (@offsets?.count else 0) * strip_cost
+}
+
+// Returns none if the file ends first.
+fn read_directory<E>(
+  order: ByteOrder,
+  start: Int,
+  read: fn(Int, Int) -> List<u8>? fails E,
+) -> Directory? {
+  count = order.number(try read(start, 2))
+  entries_size = count * tiff_entry_size
+  entries = try read(start + 2, entries_size + 4)
+
+  var directory = Directory { entries: count, next: order.number(entries[entries_size..]) }
   for at in 0..entries_size by tiff_entry_size {
     entry = entries[at..at + tiff_entry_size]
     tag = order.number(entry[..2])
-    if tag == strip_offsets or tag == tile_offsets {
-      found_offsets = array_of(order, entry, directory + 2 + at)
-    }
+    array = array_of(order, entry, start + 2 + at)
+    if tag == strip_offsets or tag == tile_offsets { directory.offsets = array }
+    if tag == strip_sizes or tag == tile_sizes { directory.sizes = array }
+    if (tag == subfile_type or tag == old_subfile_type) and array is some(values) {
+      kind = order.number(entry[8..8 + values.item_size])
+      is_extra = if tag == subfile_type {
+        (kind & thumbnail_or_mask) != 0
+      } else {
+        kind == old_thumbnail
+      }
 
-    if tag == strip_sizes or tag == tile_sizes {
-      found_sizes = array_of(order, entry, directory + 2 + at)
+      if is_extra { directory.is_page = false }
     }
   }
 
-  if entries_size == 0 or found_offsets?.count == 0 { return :not_an_image }
+  directory
+}
+
+// An image is whole if each strip or tile of pixels that it lists is inside the file. Returns none
+// if the file ends before that list does.
+fn Directory.check_pixels<E>(
+  self,
+  order: ByteOrder,
+  size: Size,
+  read: fn(Int, Int) -> List<u8>? fails E,
+) -> Image? {
+  if @entries == 0 or @offsets?.count == 0 { return :not_an_image }
 
   // Viewers can often do without a proper list of the strips.
-  (some(offsets), some(sizes)) = (found_offsets, found_sizes) else return :unchecked
+  (some(offsets), some(sizes)) = (@offsets, @sizes) else return :unchecked
   if offsets.count != sizes.count { return :unchecked }
   for first in 0..offsets.count by strips_per_batch {
     lengths = try sizes.read_batch(order, first, read)
@@ -154,8 +251,7 @@ fn inspect_tiff<E>(
     }
   }
 
-  next_directory = order.number(entries[entries_size..])
-  if next_directory == 0 { :sound } else { :several_pages }
+  :sound
 }
 
 // An entry has a tag, a type, a count, and then the values if they fit, or else their offset.

@@ -1,9 +1,11 @@
 import codec
-import ./samples { tiff }
+import ./samples { Frame, frame_size, long_tiff, tiff, tiff_of }
 
-fn condition_of(file: [u8]) -> Condition {
+fn image_of(file: [u8]) -> Image {
   inspect(file.size, (at, count) => copy try file.slice(at, at + count))
 }
+
+fn condition_of(file: [u8]) -> Condition { image_of(file).condition() }
 
 // Its first segment holds the end marker of a thumbnail.
 const jpeg: List<u8> = [
@@ -36,13 +38,13 @@ test "other files aren't page images" {
   expect condition_of(List.filled(100, u8(0))) == :not_an_image
 }
 
-test "a file that may hold more than one page is left for a person to look at" {
-  expect condition_of(tiff(next_directory: 8)) == :several_pages
-  expect condition_of("%PDF-1.7\n%%EOF") == :several_pages
+test "a file whose pages can't be counted is left for a person to look at" {
+  expect image_of(tiff(next_directory: 8)) == :uncountable
+  expect image_of("%PDF-1.7\n%%EOF") == :uncountable
 }
 
 test "no damage makes the inspection panic" (damage: List<(u8, u8)>) {
-  for image in whole_images() {
+  for image in whole_images() + [tiff_of([:thumbnail, :page, :page])] {
     var damaged = copy image
     for (position, byte) in damage { damaged[Int(position) % damaged.size] = byte }
     _ = condition_of(damaged)
@@ -161,4 +163,41 @@ test "a PNG or a JPEG whose end was left as zeros is cut short" {
   for size in 8..image.size {
     expect condition_of(concat([image[..size], List.filled(image.size, u8(0))])) == :cut_short
   }
+}
+
+test "a TIFF's pages are its images, without thumbnails and masks" (
+  first: Frame,
+  rest: List<Frame>,
+) {
+  frames = [first] + rest
+  found = image_of(tiff_of(frames))
+  match frames.count(frame => frame is :page | :old_page) {
+    0 => expect found == :uncountable
+    1 => expect found == :sound
+    pages => expect found == :several_pages(pages)
+  }
+}
+
+test "a TIFF that's cut after its first page can't be counted" {
+  file = tiff_of([:page, :page, each(:page, :thumbnail)])
+  for size in 8..file.size {
+    expect image_of(file[..size]) == if size < 8 + frame_size { :cut_short } else { :uncountable }
+  }
+}
+
+test "nor can one that leads back to any of its images" {
+  expect image_of(tiff_of([:page, :thumbnail, :page], u32(8 + each(0..3) * frame_size)))
+    == :uncountable
+}
+
+test "only a thumbnail can do without a list of its strips" {
+  (at, expected): (Int, Image) =
+    each((0, :unchecked_pages), (1, :several_pages(2)), (2, :uncountable))
+  var file = tiff_of([:page, :thumbnail, :page])
+  file[8 + at * frame_size + 14] += 1  // the tag of its strips' offsets
+  expect image_of(file) == expected
+}
+
+test "a TIFF of very many pages is counted" {
+  expect image_of(long_tiff(100_000)) == :several_pages(100_000)
 }

@@ -1,17 +1,13 @@
 // What a survey found on disk. Everything after the survey works from this, and opens nothing.
 import system { FsError }
-import ./verdicts { Condition }
+import ./images { Image }
 
 // Identifies a file, whichever of its hard links it was found by.
 pub data FileId { device: Int, inode: Int }
 
-// The conditions that a file can have by itself, whatever an index says of it.
-pub type ImageCondition = Condition
-  where it is :sound | :several_pages | :unchecked | :empty | :not_an_image | :cut_short
-
 pub type Content =
   | folder
-  | image(ImageCondition, FileId)
+  | image(Image, FileId)
   | unchecked_image  // named as a format that can't be checked, so it wasn't opened
   | page_index(List<u8>)
   | document_index(List<u8>)
@@ -43,7 +39,9 @@ pub fn Entry.is_image(self) -> Bool {
     or (@content is :unreadable(_) and has_image_name(@path))
 }
 
-pub fn Entry.has_several_pages(self) -> Bool { @content is :image(:several_pages, _) }
+pub fn Entry.has_several_pages(self) -> Bool {
+  @content is :image(:several_pages(_) | :uncountable, _)
+}
 
 // The survey doesn't open a file with another kind of name, so it can't rule that one out.
 pub spec fn Entry.may_be_image(self) -> Bool {

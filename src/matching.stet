@@ -190,11 +190,11 @@ pub fn trace_pages(
 pub spec fn shows(trace: Trace, file: Entry, volumes: Volumes) -> Bool {
   seen = trace.sighting
   volumes.holds(seen.volume, file.path)
-    and trace.has_several_pages == (file.content is :image(:several_pages, _))
+    and trace.has_several_pages == file.has_several_pages()
     and (seen.condition != :sound or file.content is :image(:sound, _))
     and match file.content {
       :image(:sound, _) | :unreadable(_) | :unchecked_image | :other_file => seen.may_be_the_page()
-      :image(condition, _) => seen.condition == condition or seen.condition == :unindexed
+      :image(image, _) => seen.condition == image.condition() or seen.condition == :unindexed
       else => true
     }
 }
@@ -281,7 +281,7 @@ fn condition_of(
   match entry.content {
     :image(:sound, _) if is_misnamed(entry.path, listing.row.stamp, prefixes) => :misnamed
     :image(:sound, id) if shared.has(id) => :shares_file
-    :image(condition, _) => condition
+    :image(image, _) => image.condition()
     :link => :behind_link
     :unreadable(_) => :unreadable
     :unchecked_image | :other_file => :unchecked

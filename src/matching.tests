@@ -1,9 +1,10 @@
 import ./declarations { Declarations }
+import ./images { Image }
 
 data Matched { traces: List<Text>, findings: List<Text> }
 
-fn image(path: Str, inode: Int, condition: Condition = :sound) -> Entry {
-  Entry { path, content: :image(condition, FileId { device: 1, inode }) }
+fn image(path: Str, inode: Int, found: Image = :sound) -> Entry {
+  Entry { path, content: :image(found, FileId { device: 1, inode }) }
 }
 
 fn index(path: Str, rows: Str) -> Entry { Entry { path, content: :page_index(concat([rows])) } }

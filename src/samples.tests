@@ -19,3 +19,35 @@ pub fn tiff(is_big_endian: Bool = false, next_directory: u32 = 0) -> List<u8> {
 
   concat([file, "pixels"])
 }
+
+// What one of a TIFF's directories describes.
+pub table Frame | tag: u16 | kind: u32 {
+  page          | 254      | 2
+  old_page      | 255      | 3
+  thumbnail     | 254      | 1
+  old_thumbnail | 255      | 2
+  mask          | 254      | 4
+}
+
+pub const frame_size = 44
+
+// Each image has a directory of three entries, and then two bytes of pixels.
+pub fn tiff_of(frames: [Frame], last_points_to: u32 = 0) -> List<u8> {
+  var file = concat(["II*", [0, 8, 0, 0, 0]])
+  for at, frame in frames {
+    end = u32(file.size + frame_size)
+    file.put_le16(3)
+    for (tag, value) in [(frame.tag, frame.kind), (273, end - 2), (279, 2)] {
+      file.put_le16(u16(tag))
+      file.extend([4, 0, 1, 0, 0, 0])
+      file.put_le32(value)
+    }
+
+    file.put_le32(if at + 1 < frames.size { end } else { last_points_to })
+    file.extend("zz")
+  }
+
+  file
+}
+
+pub fn long_tiff(pages: Size) -> List<u8> { tiff_of(List.filled(pages, Frame.page)) }

@@ -76,6 +76,6 @@ fn examine_file(delivery: io.Folder, path: Str) -> Content {
 
 fn examine_image(file: io.File) -> Content {
   stat = file.stat()
-  condition = images.inspect(stat.size, (at, count) => file.read_exact(at, count))
-  :image(condition, FileId { device: stat.device, inode: stat.inode })
+  image = images.inspect(stat.size, (at, count) => file.read_exact(at, count))
+  :image(image, FileId { device: stat.device, inode: stat.inode })
 }
