@@ -1,6 +1,7 @@
 // Tells a whole page image from a damaged one by its structure, and counts its pages, without
 // decoding any pixels.
 import ./allowance { Allowance }
+import ./pdf
 import ./verdicts { Condition }
 
 pub type Several = Size where it >= 2
@@ -44,7 +45,7 @@ pub fn inspect<E>(size: Size, read: fn(Int, Int) -> List<u8>? fails E) -> Image 
     ['M', 'M', 0, 42, ..] => inspect_tiff(:big, header, size, read)
     [0xff, 0xd8, 0xff, ..] => inspect_jpeg(size, read) else :cut_short
     [0x89, 'P', 'N', 'G', ..] => inspect_png(read) else :cut_short
-    ['%', 'P', 'D', 'F', ..] => :uncountable
+    ['%', 'P', 'D', 'F', ..] => pdf.count_pages(size, read).map(with_pages) else :uncountable
     ['I', 'I', 43, 0, ..] | ['M', 'M', 0, 43, ..] => :unchecked_pages  // BigTIFF
     ['G', 'I', 'F', '8', ..] | ['B', 'M', ..] | [0, 0, 0, 12, 'j', 'P', ..] => :unchecked
     else => :not_an_image

@@ -1,4 +1,5 @@
 import codec
+import ./pdf_samples
 import ./samples { Frame, frame_size, long_tiff, tiff, tiff_of }
 
 fn image_of(file: [u8]) -> Image {
@@ -200,4 +201,9 @@ test "only a thumbnail can do without a list of its strips" {
 
 test "a TIFF of very many pages is counted" {
   expect image_of(long_tiff(100_000)) == :several_pages(100_000)
+}
+
+test "a PDF of one page is like any single image, and one of none can't be counted" {
+  expect [0, 1, 2].map(pages => image_of(pdf_samples.pdf(pages)))
+    == [:uncountable, :sound, :several_pages(2)]
 }
