@@ -6,6 +6,9 @@ const for_any_file = 1 << 20
 const for_each_byte = 256
 const at_most = 256 << 20
 
+// No more than this is read or unpacked at once.
+pub const largest_piece = 64 << 20
+
 pub type Allowance { pub readonly left: Size }
 
 pub fn Allowance.new(file_size: Size) -> Allowance {

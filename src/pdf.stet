@@ -2,7 +2,7 @@
 // nothing: wherever the file is damaged, a function here returns none.
 part pdf_objects
 
-import ./allowance { Allowance }
+import ./allowance { Allowance, largest_piece }
 import ./pdf_syntax { ObjectId, Scanner, Value }
 
 // `read(at, count)` returns exactly those bytes of the file, or none if it ends first.

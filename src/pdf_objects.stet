@@ -5,9 +5,8 @@ type Location = free | at(Size)
 
 type Pdf { size: Size, allowance: Allowance, locations: Map<Size, Location> = Map() }
 
-// Most objects fit in the first window. No more than the largest is read at once.
+// Most objects fit in the first window.
 const first_window = 512
-const largest_piece = 64 << 20
 
 // What's taken from the allowance to keep an object's location.
 const location_cost = 64

@@ -103,6 +103,8 @@ pub fn Value.reference(self) -> ObjectId? {
   scanner.object_id("R")
 }
 
+pub fn Value.is_array(self) -> Bool { @text.starts_with("[") }
+
 pub fn Value.is_name(self, name: Str) -> Bool { spells(@text, name) }
 
 // Any byte of a name may be written as # and two hex digits.
