@@ -1,8 +1,9 @@
 // Counts a PDF's pages by walking the page tree of its latest revision. Unlike a viewer, it repairs
 // nothing: wherever the file is damaged, a function here returns none.
-part pdf_objects
+part pdf_objects, pdf_streams
 
 import ./allowance { Allowance, largest_piece }
+import ./pdf_filters
 import ./pdf_syntax { ObjectId, Scanner, Value }
 
 // `read(at, count)` returns exactly those bytes of the file, or none if it ends first.

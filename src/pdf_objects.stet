@@ -1,9 +1,14 @@
 // Finds a PDF's objects by its cross-references, reading only the parts that it needs.
 part of pdf
 
-type Location = free | at(Size)
+type Location = free | at(Size) | packed(stream: Size, index: Size)
 
-type Pdf { size: Size, allowance: Allowance, locations: Map<Size, Location> = Map() }
+type Pdf {
+  size: Size,
+  allowance: Allowance,
+  locations: Map<Size, Location> = Map(),
+  object_streams: Map<Size, ObjectStream> = Map(),  // those that have been unpacked
+}
 
 // Most objects fit in the first window.
 const first_window = 512
@@ -23,13 +28,16 @@ fn Pdf.in_windows<T, E>(edit self, available: Int, attempt: fn(Size) -> T? fails
   }
 }
 
+// The file's bytes from an offset on, which may stop anywhere.
+data Window { start: Size, bytes: [u8] }
+
 fn Pdf.parse_at<T: Owned, E>(
   edit self,
   start: Size,
   read: fn(Int, Int) -> List<u8>? fails E,
-  parse: fn([u8]) -> T?,
+  parse: fn(Window) -> T?,
 ) -> T? {
-  @in_windows(@size - start, count => parse(try read(start, count)))
+  @in_windows(@size - start, count => parse(Window { start, bytes: try read(start, count) }))
 }
 
 // Returns the offset of the latest cross-references, which is given at the end of the file.
@@ -72,10 +80,30 @@ fn Pdf.read_revisions<E>(edit self, read: fn(Int, Int) -> List<u8>? fails E) -> 
 
 // Reads one revision's cross-references, and returns its trailer.
 fn Pdf.read_section<E>(edit self, start: Size, read: fn(Int, Int) -> List<u8>? fails E) -> Value? {
-  table = try @parse_at(start, read, parse_table)
+  table = match try @parse_at(start, read, parse_section) {
+    :table(table) => table
+    :stream(object) => return @read_stream_section(object, read)
+  }
+
   if not @allowance.spend(table.rows.size * location_cost) { return none }
-  for (number, location) in table.rows { @locate(number, location) }
+  for (number, location) in table.rows {
+    if location != :free { @locate(number, location) }
+  }
+
+  // A table for older viewers may call objects free that its own stream has a place for.
+  if table.trailer.get("XRefStm") is some(offset) {
+    _ = try @read_stream_section(try @object_at(try offset.number(), read), read)
+  }
+
+  for (number, _) in table.rows { @locate(number, :free) }
   table.trailer
+}
+
+type Section = table(Table) | stream(Object)
+
+fn parse_section(window: Window) -> Section? {
+  if parse_object(window) is some(object) { return :stream(object) }
+  :table(try parse_table(window.bytes))
 }
 
 // Later revisions are read first, so what's known already stands.
@@ -109,18 +137,40 @@ fn parse_table(bytes: [u8]) -> Table? {
 // A row should have 20 bytes, but some writers leave out a space.
 const shortest_row = 19
 
-data Object { id: ObjectId, value: Value }
+// If the object is a stream, `data_start` is the offset of its bytes in the file.
+data Object { id: ObjectId, value: Value, data_start: Int? = none }
 
-fn parse_object(bytes: [u8]) -> Object? {
-  var scanner = Scanner { rest: bytes }
+fn parse_object(window: Window) -> Object? {
+  var scanner = Scanner { rest: window.bytes }
   object = Object { id: try scanner.object_id("obj"), value: try scanner.value() }
-  if scanner.eat("endobj") { object } else { none }
+  if scanner.eat("endobj") { return object }
+  if not scanner.eat("stream") { return none }
+
+  data = try (scanner.rest.strip_prefix("\r\n") else scanner.rest.strip_prefix("\n"))
+  Object { ..object, data_start: window.start + window.bytes.size - data.size }
+}
+
+fn Pdf.object_at<E>(edit self, start: Size, read: fn(Int, Int) -> List<u8>? fails E) -> Object? {
+  @parse_at(start, read, parse_object)
+}
+
+// Returns none for an object that's in a stream.
+fn Pdf.loose_object<E>(
+  edit self,
+  id: ObjectId,
+  read: fn(Int, Int) -> List<u8>? fails E,
+) -> Object? {
+  :at(start) = try @locations.get(id.number) else return none
+  object = try @object_at(start, read)
+  if object.id == id { object } else { none }
 }
 
 fn Pdf.object<E>(edit self, id: ObjectId, read: fn(Int, Int) -> List<u8>? fails E) -> Value? {
-  :at(start) = try @locations.get(id.number) else return none
-  object = try @parse_at(start, read, parse_object)
-  if object.id == id { object.value } else { none }
+  if @locations.get(id.number) is some(:packed(stream, index)) {
+    return @packed_object(id, stream, index, read)
+  }
+
+  @loose_object(id, read)?.value
 }
 
 fn Pdf.resolve<E>(edit self, value: Value, read: fn(Int, Int) -> List<u8>? fails E) -> Value? {
