@@ -3,7 +3,8 @@ import ./document_index { Ties }
 import ./documents { Document }
 import ./model { pages_in }
 import ./numbers { Range }
-import ./samples { pdf, tiff }
+import ./pdf_samples { pdf }
+import ./samples { big_tiff, broken_pdf, tiff }
 
 pub data Page { prefix: Text, number: Int }
 
@@ -17,10 +18,16 @@ pub table OtherFormat | extension: Str {
   jpeg_2000           | "Jp2"
 }
 
-pub type State = whole | cut_short | empty | junk | pdf | denied
+pub type State = whole | cut_short | empty | junk | one_page_pdf | broken_pdf | big_tiff | denied
 
 // A row of a volume's page index. It has no place if its path leads outside the delivery.
-pub data Row { volume: Text, page: Page, place: Place?, starts_document: Bool }
+pub data Row {
+  volume: Text,
+  page: Page,
+  place: Place?,
+  starts_document: Bool,
+  page_count: Int? = none,
+}
 
 // A native file or text. It's empty, since only its name counts.
 pub data Companion { folder: Text, page: Page, ending: Ending }
@@ -77,15 +84,27 @@ pub type Packing =
   | in_one_file
   | in_format(OtherFormat, State, is_listed: Bool)
 
+// How the page index lists a document that comes as one file.
+pub type Filing =
+  | unlisted
+  | first_page
+  | every_page
+  | from_volume(Slot)
+  | named_for(Start)
+  | as_scan
+
+// What says how long it is.
+pub type Measure = record | record_and_row | row | record_against_row(Extra) | nothing
+
 pub type Tie = alone | parent(Start) | attachment(Start) | family(Start, Extra)
 
 pub type Event =
   | send(Slot, Pages, Tie)
-  | send_pdf(Slot, Pages, is_listed: Bool)  // one file, for the first page
-  | replace(Slot, Pages, Packing, Tie)      // both sent and declared
-  | pack(Slot, Pages, Packing)              // with no record
-  | record(Slot, Pages, Tie)                // with no pages
-  | promise(Slot, Pages)                    // only declared replaced
+  | send_file(Slot, Pages, State, Filing, Measure)
+  | replace(Slot, Pages, Packing, Tie)  // both sent and declared
+  | pack(Slot, Pages, Packing)          // with no record
+  | record(Slot, Pages, Tie)            // with no pages
+  | promise(Slot, Pages)                // only declared replaced
   | withhold(Pages)
   | add_companions(Slot, Pages, CompanionFolder, Ending)
   | extend_span(Pages)
@@ -108,10 +127,9 @@ fn Delivery.apply(edit self, event: Event) {
       @pack(slot, pages, :properly)
       @record(slot, pages, tie)
     }
-    :send_pdf(slot, pages, is_listed) => {
-      packing: Packing = if is_listed { :indexed(:pdf) } else { :unindexed(:pdf) }
-      @pack(slot, Pages { ..pages, extra: 0 }, packing)
-      @record(slot, pages, :alone)
+    :send_file(slot, pages, state, filing, measure) => {
+      @send_file(slot, pages, state, filing, measure)
+      if measure is not :row | :nothing { @record(slot, pages, :alone) }
     }
     :replace(slot, pages, packing, tie) => {
       @pack(slot, pages, packing)
@@ -155,6 +173,39 @@ fn Delivery.pack(edit self, slot: Slot, pages: Pages, packing: Packing) {
     if packing is not :unindexed(_) | :in_format(_, _, false) {
       @rows.push(Row { volume, page, place, starts_document: number == pages.first })
     }
+  }
+}
+
+fn Delivery.send_file(
+  edit self,
+  slot: Slot,
+  pages: Pages,
+  state: State,
+  filing: Filing,
+  measure: Measure,
+) {
+  page = Page { prefix: pages.prefix(), number: pages.first }
+  named: Page? = match filing {
+    :named_for(number) => Page { ..page, number }
+    :as_scan => none
+    else => page
+  }
+
+  page_count: Int? = match measure {
+    :record | :nothing => none
+    :record_and_row | :row => pages.extra + 1
+    :record_against_row(count) => count
+  }
+
+  place = Place { volume: @volumes[slot], named }
+  @files[place] = state
+  if filing == :unlisted { return }
+
+  volume = @volumes[if filing is :from_volume(other) { other } else { slot }]
+  @rows.push(Row { volume, page, place, starts_document: true, page_count })
+  if filing != :every_page { return }
+  for number in pages_in(pages.range())[1..] {
+    @rows.push(Row { volume, page: Page { ..page, number }, place, starts_document: false })
   }
 }
 
@@ -211,13 +262,17 @@ fn image_bytes(state: State) -> List<u8> {
     :cut_short => copy tiff()[..20]
     :empty => []
     :junk => concat(["404 Not Found"])
-    :pdf => pdf()
+    :one_page_pdf => pdf(1)
+    :broken_pdf => broken_pdf()
+    :big_tiff => big_tiff()
   }
 }
 
 fn page_line(row: Row) -> Text {
   path = row.place?.path() else "/mnt/scan.tif"
-  "{row.page.text()},{row.volume},{path},{if row.starts_document { "Y" } else { "" }},,,\n"
+  starts = if row.starts_document { "Y" } else { "" }
+  count = row.page_count.map(pages => "{pages}") else ""
+  "{row.page.text()},{row.volume},{path},{starts},,,{count}\n"
 }
 
 const document_header = "BEGBATES,ENDBATES,BEGATTACH,ENDATTACH,PARENTID,ATTACHIDS\n"

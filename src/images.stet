@@ -18,12 +18,13 @@ pub type Image =
   | cut_short
 
 pub table Image.condition(self) -> Condition {
-  :sound                            => :sound
-  :several_pages(_) or :uncountable => :several_pages
-  :unchecked_pages or :unchecked    => :unchecked
-  :empty                            => :empty
-  :not_an_image                     => :not_an_image
-  :cut_short                        => :cut_short
+  :sound                         => :sound
+  :several_pages(_)              => :several_pages
+  :uncountable                   => :uncountable
+  :unchecked_pages or :unchecked => :unchecked
+  :empty                         => :empty
+  :not_an_image                  => :not_an_image
+  :cut_short                     => :cut_short
 }
 
 fn with_pages(count: Size) -> Image {

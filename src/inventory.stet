@@ -39,8 +39,12 @@ pub fn Entry.is_image(self) -> Bool {
     or (@content is :unreadable(_) and has_image_name(@path))
 }
 
-pub fn Entry.has_several_pages(self) -> Bool {
-  @content is :image(:several_pages(_) | :uncountable, _)
+// Returns none if the file may have any number. One that's no image at all takes up one page.
+pub fn Entry.pages(self) -> Size? {
+  match @content {
+    :image(:several_pages(_) | :uncountable | :unchecked_pages, _) | :unreadable(_) => none
+    else => 1
+  }
 }
 
 // The survey doesn't open a file with another kind of name, so it can't rule that one out.

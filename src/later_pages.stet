@@ -1,43 +1,27 @@
-// A PDF, or a TIFF of several pages, stands also for the later pages of its volume's document
-// record that begins at its stamp. The pages in the file aren't counted.
-import ./documents { Filed }
+// A file whose pages can't be matched with its document's stands for the rest of that document too.
 import ./inventory { Entry }
+import ./lengths { Shelf }
 import ./matching { Listing, Trace }
 import ./numbers { Number, NumberSet, Range, covers }
 import ./stamps { StampRange }
-import ./verdicts { Volume }
 import ./volumes { Volumes }
 
 pub data Sources {
   found: [Trace],  // the traces of the rows and the images
-  records: [Filed],
   listings: [Listing],
   entries: [Entry],
   volumes: read Volumes,
 }
-
-// One series, in one volume.
-data Shelf { prefix: Text, volume: Volume }
 
 fn shelf_of(trace: Trace) -> Shelf {
   Shelf { prefix: trace.pages.series.prefix, volume: trace.sighting.volume }
 }
 
 pub spec fn Sources.stands_for(self, file: Trace, number: Int) -> Bool {
-  file.has_several_pages
-    and file.pages.range.first < number
-    and has_record(@records, shelf_of(file), file.pages.range.first, number)
+  not file.fit.is_exact()
+    and file.pages.range.first < number <= file.fit.document(file.pages.range.first).last
     and not has_trace(@found, shelf_of(file), number)
     and not @has_row(shelf_of(file), number)
-}
-
-spec fn has_record(records: [Filed], shelf: Shelf, first: Number, number: Int) -> Bool {
-  any record in records {
-    record.series.prefix == shelf.prefix
-      and record.document.volume == shelf.volume
-      and record.document.pages.first == first
-      and record.document.pages.last >= number
-  }
 }
 
 spec fn has_trace(traces: [Trace], shelf: Shelf, number: Int) -> Bool {
@@ -48,7 +32,8 @@ spec fn has_trace(traces: [Trace], shelf: Shelf, number: Int) -> Bool {
 
 spec fn Sources.has_row(self, shelf: Shelf, number: Int) -> Bool {
   any listing in @listings {
-    listing.row.stamp.is_page(shelf.prefix, number)
+    not listing.is_later_row
+      and listing.row.stamp.is_page(shelf.prefix, number)
       and @entries.get(listing.index) is some(index)
       and @volumes.holds(shelf.volume, index.path)
   }
@@ -73,79 +58,42 @@ pub fn trace_all(sources: Sources) -> List<Trace> {
     any file in sources.found { sources.is_from(trace, file) }
   }
 
-  if not sources.found.any(file => file.has_several_pages) { return [] }
+  if sources.found.all(file => file.fit.is_exact()) { return [] }
 
-  ends = sources.document_ends()
   own = sources.own_pages()
-  sources.found.flat_map(file => traces_after(file, ends, own))
+  sources.found.flat_map(file => traces_after(file, own))
 }
 
 pub spec fn Sources.is_from(self, trace: Trace, file: Trace) -> Bool {
   range = trace.pages.range
-  file.has_several_pages
+  not file.fit.is_exact()
     and extends(trace, file, range.first)
     and every number in range.first..=range.last { @stands_for(file, number) }
 }
 
-fn traces_after(
-  file: Trace,
-  ends: Map<(Shelf, Number), Number>,
-  own: Map<Shelf, NumberSet>,
-) -> List<Trace> {
+fn traces_after(file: Trace, own: Map<Shelf, NumberSet>) -> List<Trace> {
   claim every trace in result {
-    file.has_several_pages and extends(trace, file, trace.pages.range.first)
+    not file.fit.is_exact() and extends(trace, file, trace.pages.range.first)
   }
 
   claim every number: Int {
     (any trace in result { extends(trace, file, number) })
-      == (file.has_several_pages
-        and ends.get((shelf_of(file), file.pages.range.first)) is some(end)
-        and file.pages.range.first < number <= end
+      == (not file.fit.is_exact()
+        and file.pages.range.first < number <= file.fit.document(file.pages.range.first).last
         and own.get(shelf_of(file)) is some(set)
         and not covers(set.ranges, number))
   }
 
-  if not file.has_several_pages { return [] }
+  if file.fit.is_exact() { return [] }
 
   (shelf, first) = (shelf_of(file), file.pages.range.first)
-  last = ends.get((shelf, first)) else first
+  last = file.fit.document(first).last
   if last == first { return [] }
 
   taken = own.get(shelf) else panic("the file's first page is on its shelf")
   Range { first: first + 1, last }.parts_outside(taken).map(range => {
     Trace { ..file, pages: StampRange { series: file.pages.series, range } }
   })
-}
-
-// Maps the first page of each record to its last. Of several that begin together, it's the longest.
-fn Sources.document_ends(self) -> Map<(Shelf, Number), Number> {
-  claim every shelf: Shelf {
-    every first: Number {
-      every number: Int {
-        (result.get((shelf, first)) is some(end) and end >= number)
-          == has_record(@records, shelf, first, number)
-      }
-    }
-  }
-
-  var ends = Map<(Shelf, Number), Number>()
-  for done, record in @records {
-    invariant every other: Shelf {
-      every first: Number {
-        every number: Int {
-          (ends.get((other, first)) is some(end) and end >= number)
-            == has_record(@records[..done], other, first, number)
-        }
-      }
-    }
-
-    pages = record.document.pages
-    shelf = Shelf { prefix: record.series.prefix, volume: record.document.volume }
-    edit last = ends.get_or_insert((shelf, pages.first), pages.last)
-    last = max(last, pages.last)
-  }
-
-  ends
 }
 
 // Returns the pages that have a row or an image of their own. A row may be in another volume than
@@ -159,7 +107,8 @@ fn Sources.own_pages(self) -> Map<Shelf, NumberSet> {
   }
 
   traced = @found.map(trace => (shelf_of(trace), trace.pages.range))
-  listed = @listings.map(listing => {
+  listed = @listings.filter_map(listing => {
+    if listing.is_later_row { return none }
     stamp = listing.row.stamp
     volume = @volumes.holding(@entries[listing.index].path)
     (Shelf { prefix: stamp.series.prefix, volume }, Range.single(stamp.number))

@@ -3,7 +3,8 @@ import csv
 import server/scenarios { CommandResult, main_host, remove_file, run_command, write_file }
 import ./deliveries { Delivery, Pages }
 import ./model_report
-import ./samples { pdf, tiff }
+import ./pdf_samples { Writer, node, pdf, with_catalog }
+import ./samples { big_tiff, broken_pdf, frame_size, long_tiff, tiff, tiff_of }
 
 fn with_tool(scene: fn()) { scenarios.run(main, autostart: false, scene) }
 
@@ -356,7 +357,7 @@ fn write_record(last: Str) {
   write_file("box/V1/V1.dat", "BEGBATES,ENDBATES,BEGATTACH,ENDATTACH\nAB001,{last},,\n")
 }
 
-test "the pages inside a TIFF of several aren't asked for" with scenarios {
+test "the pages inside a TIFF that can't be counted aren't asked for" with scenarios {
   with_tool(() => {
     write_record("AB005")
     write_file("box/V1/V1.opt", `AB001,V1,IMAGES\AB001.tif,Y,,,5`)
@@ -373,33 +374,33 @@ test "the pages inside a TIFF of several aren't asked for" with scenarios {
         AB006: not delivered, and not declared withheld
 
       Other disputed pages
-        AB001 - AB005 (5 pages): listed with a PDF, or a TIFF of several pages (V1)
+        AB001 - AB005 (5 pages): listed with a file whose pages can't be counted (V1)
       """)
   })
 }
 
-test "declarations and other volumes bear on the pages inside a PDF" with scenarios {
+test "declarations and other volumes bear on the pages inside a broken PDF" with scenarios {
   with_tool(() => {
     write_record("AB005")
     write_file("box/V1/V1.opt", `AB001,V1,IMAGES\AB001.pdf,Y,,,5`)
-    write_file("box/V1/IMAGES/AB001.pdf", pdf())
+    write_file("box/V1/IMAGES/AB001.pdf", broken_pdf())
     write_file("box/V2/V2.opt", `AB004,V2,IMAGES\AB004.tif,,,,`)
     write_file("box/V2/IMAGES/AB004.tif", tiff())
     declared = "span,AB001,AB005,\nwithheld,AB003,AB003,\nreplaced,AB004,AB004,V2"
     expect run_for_ledger(declared) == with_findings("""
       First,Last,Pages,Status,Detail
-      AB001,AB002,2,disputed,"listed with a PDF, or a TIFF of several pages (V1)"
+      AB001,AB002,2,disputed,listed with a file whose pages can't be counted (V1)
       AB003,AB003,1,disputed,"declared withheld, but V1 has a file for it"
       AB004,AB004,1,present,in V2
-      AB005,AB005,1,disputed,"listed with a PDF, or a TIFF of several pages (V1)"
+      AB005,AB005,1,disputed,listed with a file whose pages can't be counted (V1)
       """)
   })
 }
 
-test "an unindexed PDF stands for its whole document, but is one stray" with scenarios {
+test "an unindexed, broken PDF stands for its whole document, but is one stray" with scenarios {
   with_tool(() => {
     write_record("AB003")
-    write_file("box/V1/IMAGES/AB001.pdf", pdf())
+    write_file("box/V1/IMAGES/AB001.pdf", broken_pdf())
     expect run_for_ledger("span,AB001,AB003,") == with_findings("""
       First,Last,Pages,Status,Detail
       AB001,AB003,3,disputed,"on disk, but in no page index (V1)"
@@ -409,7 +410,7 @@ test "an unindexed PDF stands for its whole document, but is one stray" with sce
   })
 }
 
-test "a PDF that's listed for each of its pages is no overlap" with scenarios {
+test "a broken PDF that's listed for each of its pages is no overlap" with scenarios {
   with_tool(() => {
     write_record("AB003")
     write_file(
@@ -420,7 +421,7 @@ test "a PDF that's listed for each of its pages is no overlap" with scenarios {
         AB003,V1,IMAGES\\AB001.pdf,,,,
         """,
     )
-    write_file("box/V1/IMAGES/AB001.pdf", pdf())
+    write_file("box/V1/IMAGES/AB001.pdf", broken_pdf())
     expect run_with("span,AB001,AB003,") == with_findings("""
       Declared span AB001 - AB003
         0 present
@@ -430,34 +431,120 @@ test "a PDF that's listed for each of its pages is no overlap" with scenarios {
         3 in all
 
       Other disputed pages
-        AB001 - AB003 (3 pages): listed with a PDF, or a TIFF of several pages (V1)
+        AB001 - AB003 (3 pages): listed with a file whose pages can't be counted (V1)
       """)
   })
 }
 
-test "a PDF stands for a trillion pages, apart from those that its volume has a row for"
+test "a broken PDF stands for a trillion pages, apart from those that its volume has a row for"
     with scenarios {
   with_tool(() => {
     write_record("AB1000000000000")
     write_file("box/V1/V1.opt", "AB1,V1,scan.pdf,Y\nAB3,V1,lost.tif\nAB4,V1,V2/AB4.tif")
-    write_file("box/V1/scan.pdf", pdf())
+    write_file("box/V1/scan.pdf", broken_pdf())
     write_file("box/V2/AB4.tif", tiff())
     expect run_for_ledger("span,AB2,AB1000000000000,") == with_findings("""
       First,Last,Pages,Status,Detail
-      AB2,AB2,1,disputed,"listed with a PDF, or a TIFF of several pages (V1)"
+      AB2,AB2,1,disputed,listed with a file whose pages can't be counted (V1)
       AB3,AB3,1,missing,"listed, but its file isn't there (V1)"
       AB4,AB4,1,present,in V2
-      AB5,AB1000000000000,999999999996,disputed,"listed with a PDF, or a TIFF of several pages (V1)"
+      AB5,AB1000000000000,999999999996,disputed,listed with a file whose pages can't be counted (V1)
       """)
   })
 }
 
-test "a PDF stands for one page unless a record of its volume begins there" with scenarios {
+test "a broken PDF stands for one page unless a record of its volume begins there" with scenarios {
   path = each("box/V1/AB002.pdf", "box/V2/AB001.pdf")
   with_tool(() => {
     write_record("AB003")
-    write_file(path, pdf())
+    write_file(path, broken_pdf())
     expect run_with("span,AB001,AB003,").stdout.contains("  2 missing\n  1 disputed\n")
+  })
+}
+
+// Gives the volume a file for each document, a row for its first page, and a record of its own
+// family.
+fn write_documents(volume: Str, documents: [(Int, Int, List<u8>)]) {
+  var rows = "", records = "BEGBATES,ENDBATES,BEGATTACH,ENDATTACH\n"
+  for (first, length, bytes) in documents {
+    stamp = "AB{first.zero_pad(3)}"
+    path = "IMAGES/{stamp}.{if bytes.starts_with("%PDF") { "pdf" } else { "tif" }}"
+    write_file("box/{volume}/{path}", bytes)
+    rows.add("{stamp},{volume},{path},Y,,,{length}\n")
+    records.add("{stamp},AB{(first + length - 1).zero_pad(3)},,\n")
+  }
+
+  write_file("box/{volume}/{volume}.opt", rows)
+  write_file("box/{volume}/{volume}.dat", records)
+}
+
+test "a file that can't be counted disputes its document" with scenarios {
+  with_tool(() => {
+    at_odds = with_catalog([node(3, [3, 4]), pdf_samples.page, pdf_samples.page])
+    write_documents("V1", [
+      (1, 3, copy pdf(3)[..240]),
+      (4, 2, tiff_of([:page, :page], last_points_to: 8)),
+      (6, 3, Writer.new(at_odds).bytes),
+      (9, 2, copy long_tiff(2)[..7 + 2 * frame_size]),
+      (11, 1, pdf(1)),
+    ])
+    expect run_with("span,AB001,AB011,") == with_findings("""
+      Declared span AB001 - AB011
+         1 present
+         0 withheld
+         0 missing
+        10 disputed
+        11 in all
+
+      Other disputed pages
+        AB001 - AB010 (10 pages): listed with a file whose pages can't be counted (V1)
+      """)
+  })
+}
+
+test "a BigTIFF stands for its document, and a file's name may go on after its stamp"
+    with scenarios {
+  with_tool(() => {
+    write_documents("V1", [(1, 2, big_tiff())])
+    for path in ["TEXT/AB003.eml.txt", "NATIVES/AB004_Confidential.xlsx", "NATIVES/AB0051.xlsx"] {
+      write_file("box/V1/{path}", "x")
+    }
+
+    expect run_with("span,AB001,AB005,\nwithheld,AB003,AB005,") == with_findings("""
+      Declared span AB001 - AB005
+        0 present
+        3 withheld
+        0 missing
+        2 disputed
+        5 in all
+
+      Other disputed pages
+        AB001 - AB002 (2 pages): listed with a kind of file that can't be checked (V1)
+
+      Faults in the delivery
+        AB003: declared withheld, but a file is named for it in V1/TEXT
+        AB004: declared withheld, but a file is named for it in V1/NATIVES
+      """)
+  })
+}
+
+test "so does a file that can't be read, or whose folder can't" with scenarios {
+  denied = each("box/V1/IMAGES/AB001.pdf", "box/V1/IMAGES")
+  with_tool(() => {
+    write_documents("V1", [(1, 3, pdf(3))])
+    main_host().edit_disk(disk => { disk.denied = [denied] })
+    expect run_for_ledger("span,AB001,AB003,").stdout.lines()[1..]
+      == ["AB001,AB003,3,disputed,listed with a file that couldn't be read (V1)"]
+  })
+}
+
+test "a row's page count may be 0, or run past the last number" with scenarios {
+  (count, disputed) = each((0, 1), (2, 2), (1 << 56, 3))
+  with_tool(() => {
+    write_file("box/V1/V1.opt", "A999999999999999997,V1,scan.pdf,Y,,,{count}")
+    write_file("box/V1/scan.pdf", broken_pdf())
+    letter = run_with("span,A999999999999999997,A999999999999999999,").stdout
+    expect letter.contains("  {disputed} disputed\n")
   })
 }
 

@@ -2,16 +2,24 @@
 import ./findings { Findings, Section }
 import ./index_paths { Locator, Target }
 import ./inventory { Entry, FileId }
+import ./lengths { Fit, Lengths, one_page }
 import ./page_index { BadLine, Row }
 import ./stamps { Stamp, StampRange }
 import ./verdicts { Condition, Sighting, Volume }
 import ./volumes { Volumes }
 
 // A row of a page index, and what its path leads to. `index` is the position of that index's entry.
-pub data Listing { row: Row, index: Size, target: Target }
+// `Lengths.measure` fills in the rest.
+pub data Listing {
+  row: Row,
+  index: Size,
+  target: Target,
+  fit: Fit = one_page,
+  is_later_row: Bool = false,  // It lists its document's file again, which changes nothing.
+}
 
-// `has_several_pages` is about the file that was seen.
-pub data Trace { pages: StampRange, sighting: Sighting, has_several_pages: Bool }
+// `fit` is that of the file that was seen.
+pub data Trace { pages: StampRange, sighting: Sighting, fit: Fit }
 
 pub fn read_listings(entries: [Entry], edit findings: Findings) -> List<Listing> {
   // Each row that can be read from a page index is listed.
@@ -64,18 +72,20 @@ spec fn has_listing(listings: [Listing], row: Row, index: Int) -> Bool {
   any listing in listings { listing.row == row and listing.index == index }
 }
 
-// Returns a trace for each listing, and for each unlisted image that's named for a page.
-// `prefixes` are those of the declared spans.
+// Returns a trace for each listing but the later rows, and for each unlisted image that's named for
+// a page. `prefixes` are those of the declared spans.
 pub fn trace_pages(
   entries: [Entry],
   listings: [Listing],
+  lengths: Lengths,
   volumes: Volumes,
   prefixes: Set<Text>,
   edit findings: Findings,
 ) -> List<Trace> {
   // Every row leaves a trace of its page, and so does every image that's named for a page.
   claim every listing in listings {
-    any trace in result { is_trace_of_row(trace, listing, entries, volumes) }
+    listing.is_later_row
+      or any trace in result { is_trace_of_row(trace, listing, entries, volumes) }
   }
 
   claim every entry in entries {
@@ -94,9 +104,9 @@ pub fn trace_pages(
       })
   }
 
-  // A file of several pages never makes a page present, and is never useless.
+  // A file that doesn't fit its document never makes a page present, and is never useless.
   claim every trace in result {
-    if trace.has_several_pages { trace.sighting.condition.holding == :doubtful_file }
+    if not trace.fit.is_exact() { trace.sighting.condition.holding == :doubtful_file }
   }
 
   shared = shared_files(entries, listings, prefixes)
@@ -130,7 +140,7 @@ pub fn trace_pages(
     }
 
     stamp = listing.row.stamp
-    var volume = volumes.holding(entries[listing.index].path), has_several_pages = false
+    var volume = volumes.holding(entries[listing.index].path)
     if listing.target is :found(at) {
       pairing = (copy stamp.series.prefix, Int(stamp.number), at)
       if pairings.has(pairing) {
@@ -139,16 +149,16 @@ pub fn trace_pages(
       }
 
       pairings.add(pairing)
+      if listing.is_later_row { continue }
       if not is_misnamed(entries[at].path, stamp, prefixes) { is_listed[at] = true }
 
       // A page belongs to the volume that has its file, so pointing back at the old file replaces
       // nothing.
       volume = volumes.holding(entries[at].path)
-      has_several_pages = entries[at].has_several_pages()
     }
 
     sighting = Sighting { volume, condition: condition_of(listing, entries, shared, prefixes) }
-    traces.push(Trace { pages: StampRange.single(stamp), sighting, has_several_pages })
+    traces.push(Trace { pages: StampRange.single(stamp), sighting, fit: listing.fit })
   }
 
   for at, entry in entries {
@@ -178,8 +188,8 @@ pub fn trace_pages(
     report_file(entry, :strays, "an unindexed image", edit findings)
     if page_named_by(entry) is some(stamp) {
       sighting = Sighting { volume: volumes.holding(entry.path), condition: :unindexed }
-      has_several_pages = entry.has_several_pages()
-      traces.push(Trace { pages: StampRange.single(stamp), sighting, has_several_pages })
+      fit = lengths.fit(entry, sighting.volume, stamp, page_count: none)
+      traces.push(Trace { pages: StampRange.single(stamp), sighting, fit })
     }
   }
 
@@ -190,7 +200,7 @@ pub fn trace_pages(
 pub spec fn shows(trace: Trace, file: Entry, volumes: Volumes) -> Bool {
   seen = trace.sighting
   volumes.holds(seen.volume, file.path)
-    and trace.has_several_pages == file.has_several_pages()
+    and trace.fit.pages == file.pages()
     and (seen.condition != :sound or file.content is :image(:sound, _))
     and match file.content {
       :image(:sound, _) | :unreadable(_) | :unchecked_image | :other_file => seen.may_be_the_page()
@@ -211,7 +221,6 @@ pub spec fn is_trace_of_row(
       entries.get(at) is some(file) and shows(trace, file, volumes)
     } else {
       seen.condition != :sound
-        and not trace.has_several_pages
         and entries.get(listing.index) is some(index)
         and volumes.holds(seen.volume, index.path)
     }
@@ -296,7 +305,9 @@ fn shared_files(entries: [Entry], listings: [Listing], prefixes: Set<Text>) -> S
   for position, listing in listings {
     :found(at) = listing.target else continue
     :image(_, id) = entries[at].content else continue
-    if is_misnamed(entries[at].path, listing.row.stamp, prefixes) { continue }
+    if listing.is_later_row or is_misnamed(entries[at].path, listing.row.stamp, prefixes) {
+      continue
+    }
 
     first = first_listing.get_or_insert(id, position)
     if not listings[first].row.stamp.is_same_page(listing.row.stamp) { shared.add(id) }

@@ -16,6 +16,7 @@ fn matched(files: [Entry]) -> Matched {
   traces = trace_pages(
     entries,
     listings,
+    Lengths.new([]),
     Volumes.new(entries, Declarations {}),
     Set.of(["A"]),
     edit findings,

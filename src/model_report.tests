@@ -1,5 +1,5 @@
 // What a check should say of a generated delivery, worked out page by page from NOTES.md.
-import ./deliveries { Delivery, Page, Row, prefixes }
+import ./deliveries { Delivery, Page, Place, Row, prefixes }
 import ./documents { Document }
 import ./model { Fault, pages_in }
 import ./numbers { Range }
@@ -34,7 +34,7 @@ table Sign    | alone: Status | is_file: Bool | text: Str {
   misnamed    | :disputed     | true          | "listed with a file that's named for another page"
   shares_file | :disputed     | true          | "listed with the same file as another page"
   denied      | :disputed     | true          | "listed with a file that couldn't be read"
-  pdf         | :disputed     | true          | "listed with a PDF, or a TIFF of several pages"
+  uncountable | :disputed     | true          | "listed with a file whose pages can't be counted"
   unchecked   | :disputed     | true          | "listed with a kind of file that can't be checked"
   empty       | :missing      | true          | "listed with an empty file"
   junk        | :missing      | true          | "listed with a file that isn't a page image"
@@ -43,7 +43,40 @@ table Sign    | alone: Status | is_file: Bool | text: Str {
   outside     | :missing      | false         | "listed with a path that leads outside the delivery"
 }
 
-data Seen { slot: Int, sign: Sign, is_pdf: Bool = false }
+// `pages` is how many the file has, if that's known, and `length` is its document's.
+data Seen { slot: Int, sign: Sign, pages: Int? = 1, length: Int = 1 }
+
+fn pages_inside(delivery: Delivery, place: Place) -> Int? {
+  if place.format is not none { return 1 }
+  if delivery.files.get(place) is some(:broken_pdf | :big_tiff | :denied) { none } else { 1 }
+}
+
+// Returns the length of the document that the file has, if it begins at this page.
+fn length_from(delivery: Delivery, page: Page, place: Place) -> Int {
+  if pages_inside(delivery, place) == 1 { return 1 }
+  recorded = delivery.records
+    .filter(((prefix, record)) => prefix == page.prefix and record.pages.first == page.number)
+    .filter(((_, record)) => delivery.volumes[record.volume] == place.volume)
+    .map(((_, record)) => pages_in(record.pages).size)
+  row = delivery.rows.first_where(row => row.page == page and row.place == place)
+  recorded.max() else max(row?.page_count else 1, 1)
+}
+
+fn is_later_row(delivery: Delivery, row: Row) -> Bool {
+  place = row.place else return false
+  delivery.rows.any(first => {
+    first.place == place
+      and first.page.prefix == row.page.prefix
+      and first.page.number < row.page.number
+      and row.page.number < first.page.number + length_from(delivery, first.page, place)
+      and not is_later_row(delivery, first)
+  })
+}
+
+// The later rows of a document change nothing, so the model does without them.
+fn without_later_rows(delivery: Delivery) -> Delivery {
+  Delivery { ..delivery, rows: delivery.rows.filter(row => not is_later_row(delivery, row)) }
+}
 
 fn is_misnamed(delivery: Delivery, row: Row) -> Bool {
   row.place?.named is some(named)
@@ -63,17 +96,27 @@ fn seen_by(delivery: Delivery, row: Row) -> Seen {
     other => other.place == place and other.page != row.page and not is_misnamed(delivery, other)
   )
   sign: Sign = match state {
-    :whole if is_misnamed(delivery, row) => :misnamed
-    :whole if is_shared => :shares_file
-    :whole => :sound
+    :whole | :one_page_pdf if is_misnamed(delivery, row) => :misnamed
+    :whole | :one_page_pdf if is_shared => :shares_file
+    :whole | :one_page_pdf => :sound
     :cut_short => :cut_short
     :empty => :empty
     :junk => :junk
-    :pdf => :pdf
+    :broken_pdf => :uncountable
+    :big_tiff => :unchecked
     :denied => :denied
   }
 
-  Seen { slot: slot_of(delivery, place.volume), sign, is_pdf: state == :pdf }
+  seen_in(delivery, place, row.page, sign)
+}
+
+fn seen_in(delivery: Delivery, place: Place, first: Page, sign: Sign) -> Seen {
+  Seen {
+    slot: slot_of(delivery, place.volume),
+    sign,
+    pages: pages_inside(delivery, place),
+    length: length_from(delivery, first, place),
+  }
 }
 
 fn own_seen(delivery: Delivery, page: Page) -> List<Seen> {
@@ -85,13 +128,9 @@ fn own_seen(delivery: Delivery, page: Page) -> List<Seen> {
     seen.push(seen_by(delivery, row))
   }
 
-  for place, state in delivery.files {
+  for place, _ in delivery.files {
     if place.named == page and not rows.any(row => row.place == place) {
-      seen.push(Seen {
-        slot: slot_of(delivery, place.volume),
-        sign: :unindexed,
-        is_pdf: state == :pdf and place.format is none,
-      })
+      seen.push(seen_in(delivery, place, page, :unindexed))
     }
   }
 
@@ -103,12 +142,8 @@ fn all_seen(delivery: Delivery, page: Page) -> List<Seen> {
   own = own_seen(delivery, page)
   var seen = copy own
   for first in pages_of(page.prefix)[..page.number] {
-    for file in own_seen(delivery, first).filter(one => one.is_pdf) {
-      is_in_its_document = delivery.records.any(((prefix, record)) => {
-        (prefix, record.volume, record.pages.first) == (page.prefix, file.slot, first.number)
-          and pages_in(record.pages).has(page.number)
-      })
-
+    for file in own_seen(delivery, first) {
+      is_in_its_document = page.number < first.number + file.length
       has_its_own = own.any(one => one.slot == file.slot)
         or delivery.rows.any(row => row.page == page and row.volume == delivery.volumes[file.slot])
       if is_in_its_document and not has_its_own { seen.push(file) }
@@ -124,7 +159,7 @@ fn disputed(detail: Str) -> Ruling { Ruling { status: :disputed, detail } }
 
 fn ruling(delivery: Delivery, page: Page) -> Ruling {
   names = delivery.volumes
-  seen = all_seen(delivery, page)
+  seen = all_seen(without_later_rows(delivery), page)
   replacer = replacements(delivery, page.prefix)
     .filter(pair => pair.1 == page.number)
     .map(pair => pair.0)
@@ -183,7 +218,7 @@ fn Draft.add(edit self, heading: Str, page: Page, text: Str) {
 // Returns the lines under each heading of the report, sorted as text.
 pub fn letter(delivery: Delivery) -> Map<Text, List<Text>> {
   var draft = Draft {}
-  draft.add_files(delivery)
+  draft.add_files(without_later_rows(delivery))
   draft.add_companions(delivery)
   for prefix in prefixes { draft.add_series(delivery, prefix) }
   for heading, faults in draft.faults {
@@ -235,7 +270,7 @@ fn Draft.add_files(edit self, delivery: Delivery) {
   }
 }
 
-fn Draft.add_file(edit self, heading: Str, place: deliveries.Place, what: Str) {
+fn Draft.add_file(edit self, heading: Str, place: Place, what: Str) {
   if place.named is some(page) {
     @add(heading, page, "{what} in {place.volume}/IMAGES")
   } else {
@@ -333,6 +368,13 @@ fn Draft.add_index_faults(edit self, delivery: Delivery, page: Page, holders: [D
         page,
         "the two indexes of {row.volume} disagree on whether a document begins here",
       )
+    }
+
+    if row.starts_document
+        and row.page_count is some(count)
+        and own.last_where(holder => holder.pages.first == page.number) is some(record)
+        and count != pages_in(record.pages).size {
+      @add(index_faults, page, "the two indexes of {row.volume} disagree on the page count")
     }
   }
 }

@@ -11,6 +11,7 @@ import ./findings { Findings, Section }
 import ./inventory { Entry }
 import ./later_pages { Sources }
 import ./ledger { Ledger }
+import ./lengths { Lengths }
 import ./matching { Listing, Trace, sightings_of }
 import ./numbers { Number, NumberSet, Range, covers }
 import ./stamps { Series, StampRange, have_page }
@@ -62,14 +63,14 @@ pub fn reconcile(entries: [Entry], declared: Declarations) -> Outcome uses nothi
     }
   }
 
-  claim any matching.trace_pages(_, _, _, _, _) returned found {
+  claim any matching.trace_pages(_, _, _, _, _, _) returned found {
     any later_pages.trace_all(_) returned inside {
       every account in result.accounts { account.has_its_traces(found + inside) }
     }
   }
 
   // A page is only called present if that volume has a whole image that a row lists for it.
-  claim any matching.read_listings(_, _) returned rows {
+  claim any Lengths.measure(_, _, _, _) returned rows {
     every account in result.accounts {
       account.has_its_present_pages(rows, entries, result.volumes)
     }
@@ -86,19 +87,17 @@ pub fn reconcile(entries: [Entry], declared: Declarations) -> Outcome uses nothi
   }
 
   // Nor is a file that a row lists for a page, even one that the survey didn't open.
-  claim any matching.read_listings(_, _) returned rows {
+  claim any Lengths.measure(_, _, _, _) returned rows {
     every account in result.accounts {
       account.allows_for_listed(rows, entries, declared, result.volumes)
     }
   }
 
   // A page that a file of several pages stands for is disputed, unless a later volume replaces it.
-  claim any matching.trace_pages(_, _, _, _, _) returned found {
-    any matching.read_listings(_, _) returned rows {
-      any read_records(_, _, _) returned filed {
-        given = Sources { found, records: filed, listings: rows, entries, volumes: result.volumes }
-        every account in result.accounts { account.allows_for_later_pages(given, declared) }
-      }
+  claim any matching.trace_pages(_, _, _, _, _, _) returned found {
+    any Lengths.measure(_, _, _, _) returned rows {
+      given = Sources { found, listings: rows, entries, volumes: result.volumes }
+      every account in result.accounts { account.allows_for_later_pages(given, declared) }
     }
   }
 
@@ -114,10 +113,12 @@ pub fn reconcile(entries: [Entry], declared: Declarations) -> Outcome uses nothi
 
   var dossiers = declared_dossiers(declared, volumes)
   prefixes = Set.of(declared.spans.map(span => copy span.series.prefix))
-  listings = matching.read_listings(entries, edit findings)
-  traces = matching.trace_pages(entries, listings, volumes, prefixes, edit findings)
+  unmeasured = matching.read_listings(entries, edit findings)
   records = read_records(entries, volumes, edit findings)
-  sources = Sources { found: traces, records, listings, entries, volumes }
+  lengths = Lengths.new(records)
+  listings = lengths.measure(unmeasured, entries, volumes)
+  traces = matching.trace_pages(entries, listings, lengths, volumes, prefixes, edit findings)
+  sources = Sources { found: traces, listings, entries, volumes }
   spec used = sources
   later = later_pages.trace_all(sources)
   all_traces = traces + later
@@ -222,6 +223,7 @@ spec fn Account.allows_for_listed(
   every listing in listings {
     page = listing.row.stamp
     if page.series.prefix == @series.prefix
+        and not listing.is_later_row
         and listing.target is :found(at)
         and entries.get(at) is some(file)
         and file.may_be_image() {

@@ -1,6 +1,8 @@
 // Files for the tests to deliver.
 
-pub fn pdf() -> List<u8> { concat(["%PDF-1.7\n%%EOF"]) }
+pub fn broken_pdf() -> List<u8> { concat(["%PDF-1.7\n%%EOF"]) }
+
+pub fn big_tiff() -> List<u8> { concat(["II+", [0, 8, 0, 0, 0, 16, 0, 0, 0, 0, 0, 0, 0]]) }
 
 // A TIFF with two strips, whose pixels come last.
 pub fn tiff(is_big_endian: Bool = false, next_directory: u32 = 0) -> List<u8> {

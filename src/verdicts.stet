@@ -13,6 +13,7 @@ pub table Condition | holding: Holding | message: Str {
   shares_file       | :doubtful_file   | "listed with the same file as another page"
   unreadable        | :doubtful_file   | "listed with a file that couldn't be read"
   several_pages     | :doubtful_file   | "listed with a PDF, or a TIFF of several pages"
+  uncountable       | :doubtful_file   | "listed with a file whose pages can't be counted"
   unchecked         | :doubtful_file   | "listed with a kind of file that can't be checked"
   empty             | :useless_file    | "listed with an empty file"
   not_an_image      | :useless_file    | "listed with a file that isn't a page image"

@@ -13,7 +13,7 @@ test "a page that's seen once is as good as its file" {
   useless = seen(1, each(:empty, :not_an_image, :cut_short, :absent, :outside, :behind_link))
   expect undeclared([useless]) == :missing(:unusable(useless))
 
-  doubtful = seen(1, each(:unindexed, :misnamed, :shares_file, :unreadable, :several_pages))
+  doubtful = seen(1, each(:unindexed, :misnamed, :shares_file, :unreadable, :uncountable))
   expect undeclared([doubtful]) == :disputed(:doubtful(doubtful))
 }
 
