@@ -4,7 +4,7 @@ import ./documents { Document }
 import ./model { pages_in }
 import ./numbers { Range }
 import ./pdf_samples { pdf }
-import ./samples { big_tiff, broken_pdf, tiff }
+import ./samples { big_tiff, broken_pdf, long_tiff, tiff }
 
 pub data Page { prefix: Text, number: Int }
 
@@ -18,7 +18,18 @@ pub table OtherFormat | extension: Str {
   jpeg_2000           | "Jp2"
 }
 
-pub type State = whole | cut_short | empty | junk | one_page_pdf | broken_pdf | big_tiff | denied
+pub type State =
+  | whole
+  | cut_short
+  | empty
+  | junk
+  | pdf(PageCount)
+  | long_tiff(PageCount)
+  | broken_pdf
+  | big_tiff
+  | denied
+
+type PageCount = Int where 1 <= it <= 4
 
 // A row of a volume's page index. It has no place if its path leads outside the delivery.
 pub data Row {
@@ -101,10 +112,11 @@ pub type Tie = alone | parent(Start) | attachment(Start) | family(Start, Extra)
 pub type Event =
   | send(Slot, Pages, Tie)
   | send_file(Slot, Pages, State, Filing, Measure)
-  | replace(Slot, Pages, Packing, Tie)  // both sent and declared
-  | pack(Slot, Pages, Packing)          // with no record
-  | record(Slot, Pages, Tie)            // with no pages
-  | promise(Slot, Pages)                // only declared replaced
+  | send_whole_file(Slot, Pages, Filing, Measure)  // of the right length
+  | replace(Slot, Pages, Packing, Tie)             // both sent and declared
+  | pack(Slot, Pages, Packing)                     // with no record
+  | record(Slot, Pages, Tie)                       // with no pages
+  | promise(Slot, Pages)                           // only declared replaced
   | withhold(Pages)
   | add_companions(Slot, Pages, CompanionFolder, Ending)
   | extend_span(Pages)
@@ -131,6 +143,8 @@ fn Delivery.apply(edit self, event: Event) {
       @send_file(slot, pages, state, filing, measure)
       if measure is not :row | :nothing { @record(slot, pages, :alone) }
     }
+    :send_whole_file(slot, pages, filing, measure) =>
+      @apply(:send_file(slot, pages, :pdf(pages.extra + 1), filing, measure))
     :replace(slot, pages, packing, tie) => {
       @pack(slot, pages, packing)
       @record(slot, pages, tie)
@@ -262,7 +276,8 @@ fn image_bytes(state: State) -> List<u8> {
     :cut_short => copy tiff()[..20]
     :empty => []
     :junk => concat(["404 Not Found"])
-    :one_page_pdf => pdf(1)
+    :pdf(pages) => pdf(pages)
+    :long_tiff(pages) => long_tiff(pages)
     :broken_pdf => broken_pdf()
     :big_tiff => big_tiff()
   }

@@ -13,8 +13,15 @@ pub data Document { pages: Range, volume: Volume, ties: Ties, faults: List<Fault
 // A record with its series, before it's put with the others of that series.
 pub data Filed { series: Series, document: Document }
 
-// What a row of a page index says about its document.
-pub data PageMark { number: Number, volume: Volume, starts_document: Bool, page_count: Size? }
+// What a row of a page index says about its document. If its file is the whole document, it stands
+// also for a row with no break for each later page, as far as `last`.
+pub data PageMark {
+  number: Number,
+  last: Number,
+  volume: Volume,
+  starts_document: Bool,
+  page_count: Size?,
+}
 
 spec fn Document.has_page(self, number: Int) -> Bool { @pages.first <= number <= @pages.last }
 
@@ -216,18 +223,37 @@ pub fn check_breaks(
 
   recorded = Map.of_pairs(ranges.map((volume, pages) => (volume, NumberSet.of(pages))))
 
+  var disagreements = List<(Volume, Number, Text)>()
   for mark in marks {
     if recorded.get(mark.volume)?.has(mark.number) != true { continue }
     if disagreement(mark, sizes.get((mark.volume, mark.number))) is some(subject) {
-      text = "the two indexes of {volumes.name(mark.volume)} disagree on {subject}"
-      findings.add(:indexes, series, [Range.single(mark.number)], text)
+      disagreements.push((mark.volume, mark.number, subject))
     }
+  }
+
+  unbroken = numbers.sets_by_key(marks.filter_map(mark => if mark.last > mark.number {
+    (mark.volume, Range { first: mark.number + 1, last: mark.last })
+  } else {
+    none
+  }))
+
+  for document in documents {
+    if unbroken.get(document.volume)?.has(document.pages.first) == true {
+      disagreements.push((document.volume, document.pages.first, a_beginning))
+    }
+  }
+
+  for (volume, number, subject) in disagreements {
+    text = "the two indexes of {volumes.name(volume)} disagree on {subject}"
+    findings.add(:indexes, series, [Range.single(number)], text)
   }
 }
 
+const a_beginning = "whether a document begins here"
+
 // `size` is that of the document that's recorded as beginning at this page, if there is one.
 fn disagreement(mark: PageMark, size: Int?) -> Text? {
-  if mark.starts_document != (size is not none) { return "whether a document begins here" }
+  if mark.starts_document != (size is not none) { return a_beginning }
   if mark.starts_document and mark.page_count is some(count) and count != size {
     return "the page count"
   }

@@ -52,11 +52,11 @@ test "the pages that records share are reported" {
 
 test "a volume's indexes have to agree on its documents" {
   marks = [
-    PageMark { number: 1, volume: 1, starts_document: true, page_count: 1 },
-    PageMark { number: 2, volume: 1, starts_document: true, page_count: none },
-    PageMark { number: 3, volume: 1, starts_document: false, page_count: none },
-    PageMark { number: 4, volume: 1, starts_document: false, page_count: none },
-    PageMark { number: 4, volume: 2, starts_document: true, page_count: 1 },
+    PageMark { number: 1, last: 1, volume: 1, starts_document: true, page_count: 1 },
+    PageMark { number: 2, last: 2, volume: 1, starts_document: true, page_count: none },
+    PageMark { number: 3, last: 3, volume: 1, starts_document: false, page_count: none },
+    PageMark { number: 4, last: 4, volume: 1, starts_document: false, page_count: none },
+    PageMark { number: 4, last: 4, volume: 2, starts_document: true, page_count: 1 },
   ]
   expect faults_of([record(1, 1, 2), record(1, 3, 4)], marks) == [
     "A1: the two indexes of V1 disagree on the page count",

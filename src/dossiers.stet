@@ -169,6 +169,7 @@ fn Dossiers.add_marks(edit self, listings: [Listing], entries: [Entry], volumes:
     row = listing.row
     @of(row.stamp.series).marks.push(PageMark {
       number: row.stamp.number,
+      last: if listing.is_later_row { row.stamp.number } else { listing.pages().range.last },
       volume: volumes.holding(entries[listing.index].path),
       starts_document: row.starts_document,
       page_count: row.page_count,

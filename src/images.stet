@@ -17,9 +17,9 @@ pub type Image =
   | not_an_image
   | cut_short
 
+// The condition of its pages, if it's the right file for them.
 pub table Image.condition(self) -> Condition {
-  :sound                         => :sound
-  :several_pages(_)              => :several_pages
+  :sound or :several_pages(_)    => :sound
   :uncountable                   => :uncountable
   :unchecked_pages or :unchecked => :unchecked
   :empty                         => :empty

@@ -42,7 +42,8 @@ pub fn Entry.is_image(self) -> Bool {
 // Returns none if the file may have any number. One that's no image at all takes up one page.
 pub fn Entry.pages(self) -> Size? {
   match @content {
-    :image(:several_pages(_) | :uncountable | :unchecked_pages, _) | :unreadable(_) => none
+    :image(:several_pages(count), _) => count
+    :image(:uncountable | :unchecked_pages, _) | :unreadable(_) => none
     else => 1
   }
 }

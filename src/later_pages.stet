@@ -33,7 +33,7 @@ spec fn has_trace(traces: [Trace], shelf: Shelf, number: Int) -> Bool {
 spec fn Sources.has_row(self, shelf: Shelf, number: Int) -> Bool {
   any listing in @listings {
     not listing.is_later_row
-      and listing.row.stamp.is_page(shelf.prefix, number)
+      and listing.pages().has_page(shelf.prefix, number)
       and @entries.get(listing.index) is some(index)
       and @volumes.holds(shelf.volume, index.path)
   }
@@ -109,9 +109,9 @@ fn Sources.own_pages(self) -> Map<Shelf, NumberSet> {
   traced = @found.map(trace => (shelf_of(trace), trace.pages.range))
   listed = @listings.filter_map(listing => {
     if listing.is_later_row { return none }
-    stamp = listing.row.stamp
+    pages = listing.pages()
     volume = @volumes.holding(@entries[listing.index].path)
-    (Shelf { prefix: stamp.series.prefix, volume }, Range.single(stamp.number))
+    (Shelf { prefix: pages.series.prefix, volume }, pages.range)
   })
 
   numbers.sets_by_key(traced + listed)

@@ -3,7 +3,7 @@ import ./documents { Filed }
 import ./inventory { Entry }
 import ./matching { Listing }
 import ./numbers { Number, Range, max_number }
-import ./stamps { Stamp }
+import ./stamps { Stamp, StampRange }
 import ./verdicts { Volume }
 import ./volumes { Volumes }
 
@@ -23,6 +23,13 @@ pub fn Fit.is_exact(self) -> Bool { @pages == @length }
 // A row's page count may run past the last number that there is.
 pub fn Fit.document(self, first: Number) -> Range {
   Range { first, last: min(first + @length - 1, max_number) }
+}
+
+// Returns the pages that have a row or an image by way of this file. If it fits, that's all of its
+// document's, and otherwise just the first.
+pub fn Fit.pages_from(self, first: Stamp) -> StampRange {
+  range = if @is_exact() { @document(first.number) } else { Range.single(first.number) }
+  StampRange { series: first.series, range }
 }
 
 // Maps the first page of each record to its last. Of several that begin together, it's the longest.

@@ -538,6 +538,146 @@ test "so does a file that can't be read, or whose folder can't" with scenarios {
   })
 }
 
+test "files of the right length are present, and complete a family" with scenarios {
+  with_tool(() => {
+    var revised = Writer.new(pdf_samples.flat_tree(3))
+    revised.revise([pdf_samples.Object { number: 2, text: node(2, [3, 4]) }])
+    write_documents("V1", [
+      (1, 1, pdf(1)),
+      (2, 3, pdf(3)),
+      (5, 2, long_tiff(2)),
+      (7, 2, revised.bytes),
+      (9, 3, pdf(3, each(:streams, :compressed))),
+    ])
+    write_file(
+      "box/V1/V1.dat",
+      """
+        BEGBATES,ENDBATES,BEGATTACH,ENDATTACH
+        AB001,AB001,AB001,AB006
+        AB002,AB004,AB001,AB006
+        AB005,AB006,AB001,AB006
+        AB007,AB008,,
+        AB009,AB011,,
+        """,
+    )
+    expect run_with("span,AB001,AB011,") == CommandResult {
+      stdout: """
+        Declared span AB001 - AB011
+          11 present
+           0 withheld
+           0 missing
+           0 disputed
+          11 in all
+
+        Every stamped page is accounted for.
+
+        """,
+    }
+  })
+}
+
+test "the number after a TIFF of the right length is asked for" with scenarios {
+  with_tool(() => {
+    write_documents("V1", [(1, 5, long_tiff(5))])
+    expect run_with("span,AB001,AB006,") == with_findings("""
+      Declared span AB001 - AB006
+        5 present
+        0 withheld
+        1 missing
+        0 disputed
+        6 in all
+
+      Unexplained gaps
+        AB006: not delivered, and not declared withheld
+      """)
+  })
+}
+
+test "a PDF may be listed for each of its pages" with scenarios {
+  with_tool(() => {
+    write_documents("V1", [(1, 3, pdf(3))])
+    rows = [
+      "AB001,V1,IMAGES/AB001.pdf,Y,,,3", "AB002,V1,IMAGES/AB001.pdf", "AB003,V1,IMAGES/AB001.pdf",
+    ]
+    write_file("box/V1/V1.opt", each(rows.join("\n"), rows.reversed().join("\n")))
+    result = run_with("span,AB001,AB003,")
+    expect result.exit_code == 0 and result.stdout.contains("  3 present\n")
+  })
+}
+
+test "a page in a PDF can be withheld or replaced" with scenarios {
+  with_tool(() => {
+    write_documents("V1", [(1, 5, pdf(5))])
+    write_file("box/V2/V2.opt", `AB004,V2,IMAGES\AB004.tif,,,,`)
+    write_file("box/V2/IMAGES/AB004.tif", tiff())
+    declared = "span,AB001,AB005,\nwithheld,AB003,AB003,\nreplaced,AB004,AB004,V2"
+    expect run_for_ledger(declared) == with_findings("""
+      First,Last,Pages,Status,Detail
+      AB001,AB002,2,present,in V1
+      AB003,AB003,1,disputed,"declared withheld, but V1 has a file for it"
+      AB004,AB004,1,present,in V2
+      AB005,AB005,1,present,in V1
+      """)
+  })
+}
+
+test "a PDF with no record is as long as its row says, and can replace pages" with scenarios {
+  with_tool(() => {
+    write_documents("V1", [(1, 4, pdf(4))])
+    write_documents("V2", [(1, 3, pdf(3))])
+    remove_file("box/V2/V2.dat")
+    expect run_for_ledger("span,AB001,AB004,\nreplaced,AB002,AB003,V2") == with_findings("""
+      First,Last,Pages,Status,Detail
+      "AB001","AB001","1","disputed","delivered (V1); also delivered (V2)"
+      AB002,AB003,2,present,in V2
+      AB004,AB004,1,present,in V1
+      """)
+  })
+}
+
+test "a page in a PDF may overlap, and the PDF can't be another document too" with scenarios {
+  with_tool(() => {
+    write_documents("V1", [(1, 3, pdf(3)), (4, 3, pdf(3))])
+    remove_file("box/V1/IMAGES/AB004.pdf")
+    write_file("box/V1/IMAGES/AB002.tif", tiff())
+    write_file(
+      "box/V1/V1.opt",
+      "AB001,V1,IMAGES/AB001.pdf,Y,,,3\nAB002,V1,IMAGES/AB002.tif\nAB004,V1,IMAGES/AB001.pdf,Y,,,3",
+    )
+    expect run_for_ledger("span,AB001,AB006,") == with_findings("""
+      First,Last,Pages,Status,Detail
+      AB001,AB001,1,present,in V1
+      "AB002","AB002","1","disputed","delivered (V1); also delivered (V1)"
+      AB003,AB003,1,present,in V1
+      AB004,AB006,3,disputed,listed with a file that's named for another page (V1)
+      """)
+  })
+}
+
+test "a file that two documents share disputes both" with scenarios {
+  with_tool(() => {
+    write_file("box/V1/scan.pdf", pdf(2))
+    write_file("box/V1/V1.opt", "A1,V1,scan.pdf,Y,,,2\nA2,V1,scan.pdf\nA3,V1,scan.pdf,Y,,,2")
+    expect run_for_ledger("span,A1,A4,").stdout.lines()[1..]
+      == ["A1,A4,4,disputed,listed with the same file as another page (V1)"]
+  })
+}
+
+test "each page in a PDF is checked against the span and the records" with scenarios {
+  with_tool(() => {
+    write_documents("V1", [(1, 4, pdf(4))])
+    write_file("box/V1/V1.dat", "BEGBATES,ENDBATES,PARENTID\nAB002,AB002,")
+    expect findings_of(run_with("span,AB001,AB003,")) == [
+      "Stray pages",
+      "AB001: in a page index, but in no document record",
+      "AB003 - AB004 (2 pages): in a page index, but in no document record",
+      "AB004: in a page index, but outside the declared span",
+      "Faults in the indexes",
+      "AB002: the two indexes of V1 disagree on whether a document begins here",
+    ]
+  })
+}
+
 test "a row's page count may be 0, or run past the last number" with scenarios {
   (count, disputed) = each((0, 1), (2, 2), (1 << 56, 3))
   with_tool(() => {

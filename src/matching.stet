@@ -18,6 +18,8 @@ pub data Listing {
   is_later_row: Bool = false,  // It lists its document's file again, which changes nothing.
 }
 
+pub fn Listing.pages(self) -> StampRange { @fit.pages_from(@row.stamp) }
+
 // `fit` is that of the file that was seen.
 pub data Trace { pages: StampRange, sighting: Sighting, fit: Fit }
 
@@ -158,7 +160,7 @@ pub fn trace_pages(
     }
 
     sighting = Sighting { volume, condition: condition_of(listing, entries, shared, prefixes) }
-    traces.push(Trace { pages: StampRange.single(stamp), sighting, fit: listing.fit })
+    traces.push(Trace { pages: listing.pages(), sighting, fit: listing.fit })
   }
 
   for at, entry in entries {
@@ -189,7 +191,7 @@ pub fn trace_pages(
     if page_named_by(entry) is some(stamp) {
       sighting = Sighting { volume: volumes.holding(entry.path), condition: :unindexed }
       fit = lengths.fit(entry, sighting.volume, stamp, page_count: none)
-      traces.push(Trace { pages: StampRange.single(stamp), sighting, fit })
+      traces.push(Trace { pages: fit.pages_from(stamp), sighting, fit })
     }
   }
 
@@ -288,8 +290,10 @@ fn condition_of(
   }
 
   match entry.content {
-    :image(:sound, _) if is_misnamed(entry.path, listing.row.stamp, prefixes) => :misnamed
-    :image(:sound, id) if shared.has(id) => :shares_file
+    :image(:several_pages(_), _) if not listing.fit.is_exact() => :several_pages
+    :image(:sound | :several_pages(_), _) if is_misnamed(entry.path, listing.row.stamp, prefixes) =>
+      :misnamed
+    :image(:sound | :several_pages(_), id) if shared.has(id) => :shares_file
     :image(image, _) => image.condition()
     :link => :behind_link
     :unreadable(_) => :unreadable
@@ -298,8 +302,9 @@ fn condition_of(
   }
 }
 
-// Returns the files that are listed for more than one page, even by way of hard links. A row
-// whose file is named for another page is the one at fault, so it doesn't count against that page.
+// Returns the files that are listed for more than one document, or a single image for more than one
+// page, even by way of hard links. A row whose file is named for another page is the one at fault,
+// so it doesn't count against that page.
 fn shared_files(entries: [Entry], listings: [Listing], prefixes: Set<Text>) -> Set<FileId> {
   var first_listing = Map<FileId, Size>(), shared = Set<FileId>()
   for position, listing in listings {

@@ -34,6 +34,7 @@ table Sign    | alone: Status | is_file: Bool | text: Str {
   misnamed    | :disputed     | true          | "listed with a file that's named for another page"
   shares_file | :disputed     | true          | "listed with the same file as another page"
   denied      | :disputed     | true          | "listed with a file that couldn't be read"
+  misfit      | :disputed     | true          | "listed with a PDF, or a TIFF of several pages"
   uncountable | :disputed     | true          | "listed with a file whose pages can't be counted"
   unchecked   | :disputed     | true          | "listed with a kind of file that can't be checked"
   empty       | :missing      | true          | "listed with an empty file"
@@ -48,7 +49,11 @@ data Seen { slot: Int, sign: Sign, pages: Int? = 1, length: Int = 1 }
 
 fn pages_inside(delivery: Delivery, place: Place) -> Int? {
   if place.format is not none { return 1 }
-  if delivery.files.get(place) is some(:broken_pdf | :big_tiff | :denied) { none } else { 1 }
+  match delivery.files.get(place) {
+    some(:pdf(pages) | :long_tiff(pages)) => pages
+    some(:broken_pdf | :big_tiff | :denied) => none
+    else => 1
+  }
 }
 
 // Returns the length of the document that the file has, if it begins at this page.
@@ -96,9 +101,10 @@ fn seen_by(delivery: Delivery, row: Row) -> Seen {
     other => other.place == place and other.page != row.page and not is_misnamed(delivery, other)
   )
   sign: Sign = match state {
-    :whole | :one_page_pdf if is_misnamed(delivery, row) => :misnamed
-    :whole | :one_page_pdf if is_shared => :shares_file
-    :whole | :one_page_pdf => :sound
+    :pdf(pages) | :long_tiff(pages) if pages != length_from(delivery, row.page, place) => :misfit
+    :whole | :pdf(_) | :long_tiff(_) if is_misnamed(delivery, row) => :misnamed
+    :whole | :pdf(_) | :long_tiff(_) if is_shared => :shares_file
+    :whole | :pdf(_) | :long_tiff(_) => :sound
     :cut_short => :cut_short
     :empty => :empty
     :junk => :junk
@@ -119,7 +125,8 @@ fn seen_in(delivery: Delivery, place: Place, first: Page, sign: Sign) -> Seen {
   }
 }
 
-fn own_seen(delivery: Delivery, page: Page) -> List<Seen> {
+// What the rows for the page, and the files that are named for it, show.
+fn seen_at(delivery: Delivery, page: Page) -> List<Seen> {
   rows = delivery.rows.filter(row => row.page == page)
   var seen = List<Seen>()
   for at, row in rows {
@@ -137,16 +144,39 @@ fn own_seen(delivery: Delivery, page: Page) -> List<Seen> {
   seen
 }
 
+// Each page of a file of the right length is as if it had its own image.
+fn own_seen(delivery: Delivery, page: Page) -> List<Seen> {
+  seen_at(delivery, page) + pages_of(page.prefix)[..page.number].flat_map(first => {
+    seen_at(delivery, first)
+      .filter(file => file.pages == file.length and page.number < first.number + file.length)
+  })
+}
+
+// And as if it had its own row, if the file is listed.
+fn with_rows_for_each_page(delivery: Delivery) -> List<Row> {
+  var rows = copy delivery.rows
+  for row in without_later_rows(delivery).rows {
+    place = row.place else continue
+    length = length_from(delivery, row.page, place)
+    if pages_inside(delivery, place) != length { continue }
+    for number in row.page.number + 1..row.page.number + length {
+      rows.push(Row { ..row, page: Page { ..row.page, number }, starts_document: false })
+    }
+  }
+
+  rows
+}
+
 // Returns them by volume, earliest first.
 fn all_seen(delivery: Delivery, page: Page) -> List<Seen> {
   own = own_seen(delivery, page)
+  rows = with_rows_for_each_page(delivery).filter(row => row.page == page)
   var seen = copy own
   for first in pages_of(page.prefix)[..page.number] {
-    for file in own_seen(delivery, first) {
-      is_in_its_document = page.number < first.number + file.length
+    for file in seen_at(delivery, first) {
       has_its_own = own.any(one => one.slot == file.slot)
-        or delivery.rows.any(row => row.page == page and row.volume == delivery.volumes[file.slot])
-      if is_in_its_document and not has_its_own { seen.push(file) }
+        or rows.any(row => row.volume == delivery.volumes[file.slot])
+      if page.number < first.number + file.length and not has_its_own { seen.push(file) }
     }
   }
 
@@ -318,7 +348,7 @@ fn as_read(take document: Document) -> Document {
 }
 
 fn Draft.add_strays(edit self, delivery: Delivery, page: Page, is_recorded: Bool) {
-  is_listed = delivery.rows.any(row => row.page == page)
+  is_listed = with_rows_for_each_page(delivery).any(row => row.page == page)
   is_withheld = includes(delivery.withheld, page)
   if is_listed and not is_recorded and not is_withheld {
     @add(strays, page, "in a page index, but in no document record")
@@ -359,7 +389,9 @@ fn Draft.add_index_faults(edit self, delivery: Delivery, page: Page, holders: [D
         "{row.volume}/pages.opt points to /mnt/, outside the delivery (not opened)",
       )
     }
+  }
 
+  for row in with_rows_for_each_page(delivery).filter(listed => listed.page == page) {
     own = holders.filter(holder => delivery.volumes[holder.volume] == row.volume)
     if not own.is_empty()
         and row.starts_document != own.any(holder => holder.pages.first == page.number) {

@@ -347,7 +347,7 @@ fn Dossier.check_indexes(
   documents.check_breaks(standing, @marks, @series, volumes, edit findings)
   families.check(standing, account, @series, edit findings)
 
-  listed = NumberSet.of(@marks.map(mark => Range.single(mark.number)))
+  listed = NumberSet.of(@marks.map(mark => Range { first: mark.number, last: mark.last }))
   recorded = NumberSet.of(standing.map(document => document.pages))
   @report_outside(account.span, listed, :strays, "in a page index", edit findings)
   @report_outside(
