@@ -1,13 +1,16 @@
 // A file whose pages can't be matched with its document's stands for the rest of that document too.
+// If it's longer, it also stands for a number after the document for each extra page.
+import ./documents { Filed }
 import ./inventory { Entry }
 import ./lengths { Shelf }
 import ./matching { Listing, Trace }
-import ./numbers { Number, NumberSet, Range, covers }
+import ./numbers { Number, NumberSet, Range, covers, max_number }
 import ./stamps { StampRange }
 import ./volumes { Volumes }
 
 pub data Sources {
   found: [Trace],  // the traces of the rows and the images
+  records: [Filed],
   listings: [Listing],
   entries: [Entry],
   volumes: read Volumes,
@@ -18,10 +21,26 @@ fn shelf_of(trace: Trace) -> Shelf {
 }
 
 pub spec fn Sources.stands_for(self, file: Trace, number: Int) -> Bool {
+  shelf = shelf_of(file)
+  document = file.fit.document(file.pages.range.first)
   not file.fit.is_exact()
-    and file.pages.range.first < number <= file.fit.document(file.pages.range.first).last
-    and not has_trace(@found, shelf_of(file), number)
-    and not @has_row(shelf_of(file), number)
+    and document.first < number <= min(document.last + file.fit.extra_pages(), max_number)
+    and not @has_its_own(shelf, number)
+    and every extra in document.last + 1..=number {
+      not @has_its_own(shelf, extra) and not is_recorded(@records, shelf, extra)
+    }
+}
+
+spec fn Sources.has_its_own(self, shelf: Shelf, number: Int) -> Bool {
+  has_trace(@found, shelf, number) or @has_row(shelf, number)
+}
+
+spec fn is_recorded(records: [Filed], shelf: Shelf, number: Int) -> Bool {
+  any record in records {
+    record.series.prefix == shelf.prefix
+      and record.document.volume == shelf.volume
+      and record.document.pages.first <= number <= record.document.pages.last
+  }
 }
 
 spec fn has_trace(traces: [Trace], shelf: Shelf, number: Int) -> Bool {
@@ -61,7 +80,11 @@ pub fn trace_all(sources: Sources) -> List<Trace> {
   if sources.found.all(file => file.fit.is_exact()) { return [] }
 
   own = sources.own_pages()
-  sources.found.flat_map(file => traces_after(file, own))
+  recorded = numbers.sets_by_key(sources.records.map(record => {
+    (Shelf { prefix: record.series.prefix, volume: record.document.volume }, record.document.pages)
+  }))
+
+  sources.found.flat_map(file => traces_after(file, own, recorded))
 }
 
 pub spec fn Sources.is_from(self, trace: Trace, file: Trace) -> Bool {
@@ -71,29 +94,32 @@ pub spec fn Sources.is_from(self, trace: Trace, file: Trace) -> Bool {
     and every number in range.first..=range.last { @stands_for(file, number) }
 }
 
-fn traces_after(file: Trace, own: Map<Shelf, NumberSet>) -> List<Trace> {
-  claim every trace in result {
-    not file.fit.is_exact() and extends(trace, file, trace.pages.range.first)
-  }
-
-  claim every number: Int {
-    (any trace in result { extends(trace, file, number) })
-      == (not file.fit.is_exact()
-        and file.pages.range.first < number <= file.fit.document(file.pages.range.first).last
-        and own.get(shelf_of(file)) is some(set)
-        and not covers(set.ranges, number))
-  }
-
+fn traces_after(
+  file: Trace,
+  own: Map<Shelf, NumberSet>,
+  recorded: Map<Shelf, NumberSet>,
+) -> List<Trace> {
   if file.fit.is_exact() { return [] }
 
-  (shelf, first) = (shelf_of(file), file.pages.range.first)
-  last = file.fit.document(first).last
-  if last == first { return [] }
-
+  shelf = shelf_of(file)
+  document = file.fit.document(file.pages.range.first)
   taken = own.get(shelf) else panic("the file's first page is on its shelf")
-  Range { first: first + 1, last }.parts_outside(taken).map(range => {
+
+  var last = min(document.last + file.fit.extra_pages(), max_number)
+  if last > document.last {
+    last = min(last, last_before(taken, document.last + 1))
+    if recorded.get(shelf) is some(set) { last = min(last, last_before(set, document.last + 1)) }
+  }
+
+  if last == document.first { return [] }
+  Range { first: document.first + 1, last }.parts_outside(taken).map(range => {
     Trace { ..file, pages: StampRange { series: file.pages.series, range } }
   })
+}
+
+// Returns the number before the set's next, from `first` on.
+fn last_before(set: NumberSet, first: Number) -> Int {
+  if set.has(first) { first - 1 } else { set.steady_until(first) }
 }
 
 // Returns the pages that have a row or an image of their own. A row may be in another volume than
@@ -101,8 +127,7 @@ fn traces_after(file: Trace, own: Map<Shelf, NumberSet>) -> List<Trace> {
 fn Sources.own_pages(self) -> Map<Shelf, NumberSet> {
   claim every shelf: Shelf {
     every number: Int {
-      (result.get(shelf) is some(set) and covers(set.ranges, number))
-        == (has_trace(@found, shelf, number) or @has_row(shelf, number))
+      (result.get(shelf) is some(set) and covers(set.ranges, number)) == @has_its_own(shelf, number)
     }
   }
 

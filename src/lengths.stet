@@ -4,7 +4,7 @@ import ./inventory { Entry }
 import ./matching { Listing }
 import ./numbers { Number, Range, max_number }
 import ./stamps { Stamp, StampRange }
-import ./verdicts { Volume }
+import ./verdicts { Misfit, Volume }
 import ./volumes { Volumes }
 
 // One series, in one volume.
@@ -19,6 +19,14 @@ pub data Fit { pages: Size?, length: Length }
 pub const one_page = Fit { pages: 1, length: 1 }
 
 pub fn Fit.is_exact(self) -> Bool { @pages == @length }
+
+pub fn Fit.misfit(self) -> Misfit? {
+  if @is_exact() { none } else { Misfit { pages: try @pages, length: @length } }
+}
+
+pub fn Fit.extra_pages(self) -> Size {
+  if @pages is some(pages) and pages > @length { pages - @length } else { 0 }
+}
 
 // A row's page count may run past the last number that there is.
 pub fn Fit.document(self, first: Number) -> Range {

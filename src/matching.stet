@@ -159,7 +159,8 @@ pub fn trace_pages(
       volume = volumes.holding(entries[at].path)
     }
 
-    sighting = Sighting { volume, condition: condition_of(listing, entries, shared, prefixes) }
+    condition = condition_of(listing, entries, shared, prefixes)
+    sighting = Sighting { volume, condition, misfit: listing.fit.misfit() }
     traces.push(Trace { pages: listing.pages(), sighting, fit: listing.fit })
   }
 
@@ -205,7 +206,8 @@ pub spec fn shows(trace: Trace, file: Entry, volumes: Volumes) -> Bool {
     and trace.fit.pages == file.pages()
     and (seen.condition != :sound or file.content is :image(:sound, _))
     and match file.content {
-      :image(:sound, _) | :unreadable(_) | :unchecked_image | :other_file => seen.may_be_the_page()
+      :image(:sound | :several_pages(_), _) | :unreadable(_) | :unchecked_image | :other_file =>
+        seen.may_be_the_page()
       :image(image, _) => seen.condition == image.condition() or seen.condition == :unindexed
       else => true
     }
@@ -290,7 +292,7 @@ fn condition_of(
   }
 
   match entry.content {
-    :image(:several_pages(_), _) if not listing.fit.is_exact() => :several_pages
+    :image(:several_pages(_), _) if not listing.fit.is_exact() => :wrong_length
     :image(:sound | :several_pages(_), _) if is_misnamed(entry.path, listing.row.stamp, prefixes) =>
       :misnamed
     :image(:sound | :several_pages(_), id) if shared.has(id) => :shares_file

@@ -34,7 +34,7 @@ table Sign    | alone: Status | is_file: Bool | text: Str {
   misnamed    | :disputed     | true          | "listed with a file that's named for another page"
   shares_file | :disputed     | true          | "listed with the same file as another page"
   denied      | :disputed     | true          | "listed with a file that couldn't be read"
-  misfit      | :disputed     | true          | "listed with a PDF, or a TIFF of several pages"
+  misfit      | :disputed     | true          | "listed with a file of"
   uncountable | :disputed     | true          | "listed with a file whose pages can't be counted"
   unchecked   | :disputed     | true          | "listed with a kind of file that can't be checked"
   empty       | :missing      | true          | "listed with an empty file"
@@ -46,6 +46,14 @@ table Sign    | alone: Status | is_file: Bool | text: Str {
 
 // `pages` is how many the file has, if that's known, and `length` is its document's.
 data Seen { slot: Int, sign: Sign, pages: Int? = 1, length: Int = 1 }
+
+fn Seen.text(self) -> Text {
+  if @sign == :misfit and @pages is some(pages) {
+    "{@sign.text} {pages} pages, for a document of {@length}"
+  } else {
+    @sign.text
+  }
+}
 
 fn pages_inside(delivery: Delivery, place: Place) -> Int? {
   if place.format is not none { return 1 }
@@ -169,18 +177,37 @@ fn with_rows_for_each_page(delivery: Delivery) -> List<Row> {
 
 // Returns them by volume, earliest first.
 fn all_seen(delivery: Delivery, page: Page) -> List<Seen> {
-  own = own_seen(delivery, page)
-  rows = with_rows_for_each_page(delivery).filter(row => row.page == page)
-  var seen = copy own
+  var seen = own_seen(delivery, page)
   for first in pages_of(page.prefix)[..page.number] {
     for file in seen_at(delivery, first) {
-      has_its_own = own.any(one => one.slot == file.slot)
-        or rows.any(row => row.volume == delivery.volumes[file.slot])
-      if page.number < first.number + file.length and not has_its_own { seen.push(file) }
+      after = first.number + file.length
+      is_reached = if page.number < after {
+        not has_its_own(delivery, file.slot, page)
+      } else {
+        page.number < first.number + (file.pages else 0)
+          and pages_of(page.prefix)[after..=page.number].all(extra => {
+            not has_its_own(delivery, file.slot, extra)
+              and not is_recorded(delivery, file.slot, extra)
+          })
+      }
+
+      if is_reached { seen.push(file) }
     }
   }
 
-  seen.sorted_by(one => (one.slot, Int(one.sign)))
+  seen.sorted_by(one => (one.slot, Int(one.sign), one.text()))
+}
+
+fn has_its_own(delivery: Delivery, slot: Int, page: Page) -> Bool {
+  own_seen(delivery, page).any(one => one.slot == slot)
+    or with_rows_for_each_page(delivery)
+      .any(row => row.page == page and row.volume == delivery.volumes[slot])
+}
+
+fn is_recorded(delivery: Delivery, slot: Int, page: Page) -> Bool {
+  delivery.records.any(((prefix, record)) => {
+    prefix == page.prefix and record.volume == slot and pages_in(record.pages).has(page.number)
+  })
 }
 
 data Ruling { status: Status, detail: Text, is_overlap: Bool = false }
@@ -205,7 +232,7 @@ fn ruling(delivery: Delivery, page: Page) -> Ruling {
   }
 
   left = seen.filter(one => not (replacer is some(slot) and one.slot < slot))
-  detail = left.map(one => "{one.sign.text} ({names[one.slot]})").join("; also ")
+  detail = left.map(one => "{one.text()} ({names[one.slot]})").join("; also ")
   if left.size > 1 {
     return Ruling { status: :disputed, detail, is_overlap: true }
   }

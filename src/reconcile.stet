@@ -96,8 +96,10 @@ pub fn reconcile(entries: [Entry], declared: Declarations) -> Outcome uses nothi
   // A page that a file of several pages stands for is disputed, unless a later volume replaces it.
   claim any matching.trace_pages(_, _, _, _, _, _) returned found {
     any Lengths.measure(_, _, _, _) returned rows {
-      given = Sources { found, listings: rows, entries, volumes: result.volumes }
-      every account in result.accounts { account.allows_for_later_pages(given, declared) }
+      any read_records(_, _, _) returned filed {
+        given = Sources { found, records: filed, listings: rows, entries, volumes: result.volumes }
+        every account in result.accounts { account.allows_for_later_pages(given, declared) }
+      }
     }
   }
 
@@ -118,7 +120,7 @@ pub fn reconcile(entries: [Entry], declared: Declarations) -> Outcome uses nothi
   lengths = Lengths.new(records)
   listings = lengths.measure(unmeasured, entries, volumes)
   traces = matching.trace_pages(entries, listings, lengths, volumes, prefixes, edit findings)
-  sources = Sources { found: traces, listings, entries, volumes }
+  sources = Sources { found: traces, records, listings, entries, volumes }
   spec used = sources
   later = later_pages.trace_all(sources)
   all_traces = traces + later

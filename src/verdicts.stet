@@ -12,7 +12,7 @@ pub table Condition | holding: Holding | message: Str {
   misnamed          | :doubtful_file   | "listed with a file that's named for another page"
   shares_file       | :doubtful_file   | "listed with the same file as another page"
   unreadable        | :doubtful_file   | "listed with a file that couldn't be read"
-  several_pages     | :doubtful_file   | "listed with a PDF, or a TIFF of several pages"
+  wrong_length      | :doubtful_file   | "listed with a file"
   uncountable       | :doubtful_file   | "listed with a file whose pages can't be counted"
   unchecked         | :doubtful_file   | "listed with a kind of file that can't be checked"
   empty             | :useless_file    | "listed with an empty file"
@@ -23,8 +23,12 @@ pub table Condition | holding: Holding | message: Str {
   behind_link       | :no_file         | "listed with a path through a symbolic link"
 }
 
+// The pages of a file of the wrong length, and of its document.
+pub data Misfit { pages: Size, length: Int }
+
 // One trace of a page: a row of a page index, or an unindexed image that's named for it.
-pub data Sighting { volume: Volume, condition: Condition }
+pub data Sighting { volume: Volume, condition: Condition, misfit: Misfit? = none }
+  where misfit is none or condition == :wrong_length
 
 pub type Verdict = present(Volume) | withheld | missing(Gap) | disputed(Dispute)
 

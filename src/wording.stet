@@ -26,7 +26,7 @@ pub fn explain(verdict: Verdict, volumes: Volumes) -> Text {
     :disputed(:not_replaced(volume)) =>
       "declared replaced by {volumes.name(volume)}, which has no usable image of it"
     :disputed(:overlap(rivals)) => rivals
-      .sorted_by(seen => (seen.volume, Int(seen.condition)))
+      .sorted_by(seen => (seen.volume, Int(seen.condition), describe(seen, volumes)))
       .map(seen => describe(seen, volumes))
       .join("; also ")
     :disputed(:withheld_but_on_disk(volume)) =>
@@ -37,5 +37,9 @@ pub fn explain(verdict: Verdict, volumes: Volumes) -> Text {
 }
 
 fn describe(seen: Sighting, volumes: Volumes) -> Text {
-  "{seen.condition.message} ({volumes.name(seen.volume)})"
+  lengths = seen.misfit.map(misfit => {
+    " of {misfit.pages.with_commas()} pages, for a document of {misfit.length.with_commas()}"
+  })
+
+  "{seen.condition.message}{lengths else ""} ({volumes.name(seen.volume)})"
 }
