@@ -37,7 +37,7 @@
   another page (even by a hard link). A file of several pages is shared if two documents list it.
 - A document's length comes from its record even if that's superseded. If several of its volume's
   records begin at the file's stamp, the longest counts. A row's page count of 0 is taken as blank, and
-  of two rows for one page and file, the first gives the count.
+  of two rows for one page and file, the larger count stands.
 - A later row of a document is one for a page within that length, whose path leads to the same file.
   A hard link is another file for this, so the two are shared.
 - A page that two files stand for is an overlap. A row is a page's own in its index's volume, and in its

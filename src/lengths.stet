@@ -106,7 +106,8 @@ pub fn Lengths.measure(
   entries: [Entry],
   volumes: Volumes,
 ) -> List<Listing> {
-  var fits = Map<Pairing, Fit>()
+  fits = @fits_of(listings, entries, volumes)
+  first_rows = first_rows_of(fits)
   for edit listing in listings {
     (stamp, count) = (listing.row.stamp, listing.row.page_count)
     if listing.target is :blocked(at) {
@@ -114,20 +115,34 @@ pub fn Lengths.measure(
     }
 
     if listing.target is :found(at) and entries[at].pages() != 1 {
-      fit = @fit(entries[at], volumes.holding(entries[at].path), stamp, count)
-      listing.fit = fits.get_or_insert((at, stamp.series.prefix, stamp.number), fit)
-    }
-  }
-
-  first_rows = first_rows_of(fits)
-  for edit listing in listings {
-    if listing.target is :found(at) and listing.fit != one_page {
-      stamp = listing.row.stamp
-      listing.is_later_row = not first_rows.has((at, stamp.series.prefix, stamp.number))
+      pairing = (at, copy stamp.series.prefix, stamp.number)
+      listing.fit = fits.get(pairing) else panic("each such row has a fit")
+      listing.is_later_row = not first_rows.has(pairing)
     }
   }
 
   listings
+}
+
+// Leaves out the single images. If a page is listed twice with one file, the longer count stands.
+fn Lengths.fits_of(
+  self,
+  listings: [Listing],
+  entries: [Entry],
+  volumes: Volumes,
+) -> Map<Pairing, Fit> {
+  var fits = Map<Pairing, Fit>()
+  for listing in listings {
+    :found(at) = listing.target else continue
+    if entries[at].pages() == 1 { continue }
+
+    stamp = listing.row.stamp
+    fit = @fit(entries[at], volumes.holding(entries[at].path), stamp, listing.row.page_count)
+    edit longest = fits.get_or_insert((at, stamp.series.prefix, stamp.number), fit)
+    if fit.length > longest.length { longest = fit }
+  }
+
+  fits
 }
 
 // Returns the rows that aren't inside a document that an earlier page's row lists the same file

@@ -765,6 +765,15 @@ test "a file may have more pages than there are numbers left" with scenarios {
   })
 }
 
+test "a file's length doesn't depend on which of two rows comes first" with scenarios {
+  (first, second) = each(("", "2"), ("2", ""))
+  with_tool(() => {
+    write_file("box/V1/V1.opt", "A1,V1,A1.pdf,Y,,,{first}\nA1,V1,A1.pdf,Y,,,{second}")
+    write_file("box/V1/A1.pdf", pdf(2))
+    expect run_with("span,A1,A2,").stdout.contains("  2 present\n")
+  })
+}
+
 test "a row's page count may be 0, or run past the last number" with scenarios {
   (count, disputed) = each((0, 1), (2, 2), (1 << 56, 3))
   with_tool(() => {

@@ -71,8 +71,8 @@ fn length_from(delivery: Delivery, page: Page, place: Place) -> Int {
     .filter(((prefix, record)) => prefix == page.prefix and record.pages.first == page.number)
     .filter(((_, record)) => delivery.volumes[record.volume] == place.volume)
     .map(((_, record)) => pages_in(record.pages).size)
-  row = delivery.rows.first_where(row => row.page == page and row.place == place)
-  recorded.max() else max(row?.page_count else 1, 1)
+  rows = delivery.rows.filter(row => row.page == page and row.place == place)
+  recorded.max() else max(rows.filter_map(row => row.page_count).max() else 1, 1)
 }
 
 fn is_later_row(delivery: Delivery, row: Row) -> Bool {
