@@ -75,7 +75,7 @@ pub data Delivery {
 pub const prefixes: List<Text> = ["A", "B"]
 const by_name: List<Text> = ["V9", "V10", "V11"]
 
-type Slot = Int where 0 <= it <= 2
+pub type Slot = Int where 0 <= it <= 2
 type Start = Int where 1 <= it <= 5
 type Extra = Int where 0 <= it <= 2
 

@@ -1,7 +1,7 @@
 // These tests run the real main on a simulated machine.
 import csv
 import server/scenarios { CommandResult, main_host, remove_file, run_command, write_file }
-import ./deliveries { Delivery, Pages }
+import ./deliveries { Delivery, Pages, Slot }
 import ./model_report
 import ./pdf_samples { Writer, node, pdf, with_catalog }
 import ./samples { big_tiff, broken_pdf, frame_size, long_tiff, tiff, tiff_of }
@@ -277,11 +277,14 @@ fn blocks_of(letter: Str) -> Map<Text, List<Text>> {
   blocks
 }
 
-fn expect_agreement_with_model(delivery: Delivery) {
+fn write_delivery(delivery: Delivery) {
   for (path, bytes) in delivery.contents() { write_file("box/{path}", bytes) }
   denied = delivery.files.filter((_, state) => state == :denied)
   main_host().edit_disk(disk => { disk.denied = denied.map((place, _) => "box/{place.path()}") })
+}
 
+fn expect_agreement_with_model(delivery: Delivery) {
+  write_delivery(delivery)
   letter = run_with(delivery.declarations())
   expect blocks_of(letter.stdout) == model_report.letter(delivery)
   expect letter.exit_code == model_report.exit_code(delivery)
@@ -300,6 +303,63 @@ test "every line of the report agrees with a plain model" (
   is_order_declared: Bool,
 ) with scenarios {
   with_tool(() => expect_agreement_with_model(Delivery.new(events, is_order_declared)))
+}
+
+type Form = images | one_file | one_file_in_each_row
+
+// A whole document. `index` is the volume whose page index lists it, if any does.
+data Sent { slot: Slot, pages: Pages, has_record: Bool, index: Slot?, is_pdf: Bool }
+
+// Writes it in a folder of its own, with just as many pages as its record or its row says.
+fn write_sent(sent: Sent, folder: Str, form: Form, delivery: Delivery) {
+  (prefix, first) = (deliveries.prefixes[Int(sent.pages.is_second_series)], sent.pages.first)
+  recorded = delivery.records
+    .filter(record => record.0 == prefix and record.1.volume == sent.slot)
+    .filter_map(((_, record)) => if record.pages.first == first {
+      record.pages.size()
+    } else {
+      none
+    })
+
+  length = recorded.max() else if sent.index is none { 1 } else { sent.pages.extra + 1 }
+  whole = if sent.is_pdf { pdf(length) } else { long_tiff(length) }
+
+  var rows = ""
+  for number in first..first + (if form == :one_file { 1 } else { length }) {
+    name = "{prefix}{if form == :images { number } else { first }}.tif"
+    path = "{delivery.volumes[sent.slot]}/{folder}/{name}"
+    write_file("box/{path}", if form == :images { tiff() } else { copy whole })
+    rows.add("{prefix}{number},,{path},{if number == first { "Y,,,{length}" } else { "" }}\n")
+  }
+
+  if sent.index is some(slot) {
+    write_file("box/{delivery.volumes[slot]}/{folder}.opt", rows)
+  }
+}
+
+test "a delivery is judged alike, whether its documents are whole files or an image for each page" (
+  events: List<deliveries.Event>,
+  documents: List<Sent>,
+) with scenarios {
+  records = documents
+    .filter(sent => sent.has_record)
+    .map(sent => { deliveries.Event.record(sent.slot, sent.pages, :alone) })
+
+  delivery = Delivery.new(events + records, is_order_declared: false)
+  with_tool(() => {
+    write_delivery(delivery)
+    results = [Form.one_file, :one_file_in_each_row, :images].map(form => {
+      for at, sent in documents { write_sent(sent, "DOC{at}", form, delivery) }
+      (run_for_ledger(delivery.declarations()), blocks_of(run_with(delivery.declarations()).stdout))
+    })
+
+    for (ledger, letter) in results[1..] {
+      expect ledger == results[0].0
+
+      // An unindexed file is one stray, however many pages it has.
+      if documents.all(sent => sent.index is not none) { expect letter == results[0].1 }
+    }
+  })
 }
 
 test "an overlap is one range, whatever order its rows are in" with scenarios {
