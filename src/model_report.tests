@@ -75,20 +75,17 @@ fn length_from(delivery: Delivery, page: Page, place: Place) -> Int {
   recorded.max() else max(rows.filter_map(row => row.page_count).max() else 1, 1)
 }
 
-fn is_later_row(delivery: Delivery, row: Row) -> Bool {
-  place = row.place else return false
-  delivery.rows.any(first => {
-    first.place == place
-      and first.page.prefix == row.page.prefix
-      and first.page.number < row.page.number
-      and row.page.number < first.page.number + length_from(delivery, first.page, place)
-      and not is_later_row(delivery, first)
-  })
-}
-
 // The later rows of a document change nothing, so the model does without them.
 fn without_later_rows(delivery: Delivery) -> Delivery {
-  Delivery { ..delivery, rows: delivery.rows.filter(row => not is_later_row(delivery, row)) }
+  var rest = copy delivery
+  for page in prefixes.flat_map(pages_of) {
+    for place in Set.of(rest.rows.filter(row => row.page == page).filter_map(row => row.place)) {
+      later = pages_of(page.prefix)[page.number + 1..page.number + length_from(rest, page, place)]
+      rest.rows.retain(row => row.place != place or not later.has(row.page))
+    }
+  }
+
+  rest
 }
 
 fn is_misnamed(delivery: Delivery, row: Row) -> Bool {
@@ -152,15 +149,7 @@ fn seen_at(delivery: Delivery, page: Page) -> List<Seen> {
   seen
 }
 
-// Each page of a file of the right length is as if it had its own image.
-fn own_seen(delivery: Delivery, page: Page) -> List<Seen> {
-  seen_at(delivery, page) + pages_of(page.prefix)[..page.number].flat_map(first => {
-    seen_at(delivery, first)
-      .filter(file => file.pages == file.length and page.number < first.number + file.length)
-  })
-}
-
-// And as if it had its own row, if the file is listed.
+// Each page in a listed file of the right length is as if it had its own row.
 fn with_rows_for_each_page(delivery: Delivery) -> List<Row> {
   var rows = copy delivery.rows
   for row in without_later_rows(delivery).rows {
@@ -177,31 +166,43 @@ fn with_rows_for_each_page(delivery: Delivery) -> List<Row> {
 
 // Returns them by volume, earliest first.
 fn all_seen(delivery: Delivery, page: Page) -> List<Seen> {
-  var seen = own_seen(delivery, page)
-  for first in pages_of(page.prefix)[..page.number] {
-    for file in seen_at(delivery, first) {
-      after = first.number + file.length
-      is_reached = if page.number < after {
-        not has_its_own(delivery, file.slot, page)
-      } else {
-        page.number < first.number + (file.pages else 0)
-          and pages_of(page.prefix)[after..=page.number].all(extra => {
-            not has_its_own(delivery, file.slot, extra)
-              and not is_recorded(delivery, file.slot, extra)
-          })
-      }
+  pages = pages_of(page.prefix)
+  files = pages.map(first => seen_at(delivery, first))
 
-      if is_reached { seen.push(file) }
+  // Each page in a file of the right length is as if it had its own image.
+  var own = copy files
+  for first, found in files {
+    for file in found.filter(one => one.pages == one.length) {
+      for number in first + 1..first + file.length { own[number].push(file) }
+    }
+  }
+
+  rows = with_rows_for_each_page(delivery)
+  var seen = copy own[page.number]
+  for slot, volume in delivery.volumes {
+    has_its_own = pages.map(other => {
+      own[other.number].any(one => one.slot == slot)
+        or rows.any(row => row.page == other and row.volume == volume)
+    })
+
+    for first, found in files[..page.number] {
+      for file in found.filter(one => one.slot == slot) {
+        after = first + file.length
+        is_reached = if page.number < after {
+          not has_its_own[page.number]
+        } else {
+          page.number < first + (file.pages else 0)
+            and pages[after..=page.number].all(
+              extra => not has_its_own[extra.number] and not is_recorded(delivery, slot, extra)
+            )
+        }
+
+        if is_reached { seen.push(file) }
+      }
     }
   }
 
   seen.sorted_by(one => (one.slot, Int(one.sign), one.text()))
-}
-
-fn has_its_own(delivery: Delivery, slot: Int, page: Page) -> Bool {
-  own_seen(delivery, page).any(one => one.slot == slot)
-    or with_rows_for_each_page(delivery)
-      .any(row => row.page == page and row.volume == delivery.volumes[slot])
 }
 
 fn is_recorded(delivery: Delivery, slot: Int, page: Page) -> Bool {
