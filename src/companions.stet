@@ -20,7 +20,14 @@ pub fn report_withheld(entries: [Entry], withheld: [StampRange], edit findings: 
       if is_withheld(earlier, withheld) { not findings.is_empty() }
     }
 
-    for page in pages_named_by(entry) {
+    spec was_empty = findings.is_empty()
+    named = pages_named_by(entry)
+    for tried, page in named {
+      invariant was_empty or not findings.is_empty()
+      invariant every stamp in named[..tried] {
+        if have_page(withheld, stamp.series.prefix, stamp.number) { not findings.is_empty() }
+      }
+
       if pages.get(page.series.prefix)?.has(page.number) != true { continue }
       text = "declared withheld, but a file is named for it in {inventory.parent(entry.path)}"
       findings.add_page(:delivery, page, text)

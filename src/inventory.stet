@@ -39,6 +39,8 @@ pub fn Entry.is_image(self) -> Bool {
     or (@content is :unreadable(_) and has_image_name(@path))
 }
 
+pub spec fn Entry.is_whole_image(self) -> Bool { @content is :image(:sound | :several_pages(_), _) }
+
 // Returns none if the file may have any number. One that's no image at all takes up one page.
 pub fn Entry.pages(self) -> Size? {
   match @content {

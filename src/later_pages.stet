@@ -80,10 +80,7 @@ pub fn trace_all(sources: Sources) -> List<Trace> {
   if sources.found.all(file => file.fit.is_exact()) { return [] }
 
   own = sources.own_pages()
-  recorded = numbers.sets_by_key(sources.records.map(record => {
-    (Shelf { prefix: record.series.prefix, volume: record.document.volume }, record.document.pages)
-  }))
-
+  recorded = recorded_pages(sources.records)
   sources.found.flat_map(file => traces_after(file, own, recorded))
 }
 
@@ -94,11 +91,30 @@ pub spec fn Sources.is_from(self, trace: Trace, file: Trace) -> Bool {
     and every number in range.first..=range.last { @stands_for(file, number) }
 }
 
+spec fn is_on(sets: Map<Shelf, NumberSet>, shelf: Shelf, number: Int) -> Bool {
+  sets.get(shelf) is some(set) and covers(set.ranges, number)
+}
+
 fn traces_after(
   file: Trace,
   own: Map<Shelf, NumberSet>,
   recorded: Map<Shelf, NumberSet>,
 ) -> List<Trace> {
+  claim every trace in result {
+    not file.fit.is_exact() and extends(trace, file, trace.pages.range.first)
+  }
+
+  spec whole = file.fit.document(file.pages.range.first)
+  claim every number: Int {
+    (any trace in result { extends(trace, file, number) })
+      == (not file.fit.is_exact()
+        and whole.first < number <= min(whole.last + file.fit.extra_pages(), max_number)
+        and not is_on(own, shelf_of(file), number)
+        and every extra in whole.last + 1..=number {
+          not is_on(own, shelf_of(file), extra) and not is_on(recorded, shelf_of(file), extra)
+        })
+  }
+
   if file.fit.is_exact() { return [] }
 
   shelf = shelf_of(file)
@@ -119,6 +135,10 @@ fn traces_after(
 
 // Returns the number before the set's next, from `first` on.
 fn last_before(set: NumberSet, first: Number) -> Int {
+  claim first - 1 <= result <= max_number
+  claim every number in first..=result { not covers(set.ranges, number) }
+  claim result == max_number or covers(set.ranges, result + 1)
+
   if set.has(first) { first - 1 } else { set.steady_until(first) }
 }
 
@@ -126,9 +146,7 @@ fn last_before(set: NumberSet, first: Number) -> Int {
 // its file, and then it counts in both.
 fn Sources.own_pages(self) -> Map<Shelf, NumberSet> {
   claim every shelf: Shelf {
-    every number: Int {
-      (result.get(shelf) is some(set) and covers(set.ranges, number)) == @has_its_own(shelf, number)
-    }
+    every number: Int { is_on(result, shelf, number) == @has_its_own(shelf, number) }
   }
 
   traced = @found.map(trace => (shelf_of(trace), trace.pages.range))
@@ -140,4 +158,16 @@ fn Sources.own_pages(self) -> Map<Shelf, NumberSet> {
   })
 
   numbers.sets_by_key(traced + listed)
+}
+
+fn recorded_pages(records: [Filed]) -> Map<Shelf, NumberSet> {
+  claim every shelf: Shelf {
+    every number: Int {
+      is_on(result, shelf, number) == is_recorded(records, shelf, number)
+    }
+  }
+
+  numbers.sets_by_key(records.map(record => {
+    (Shelf { prefix: record.series.prefix, volume: record.document.volume }, record.document.pages)
+  }))
 }

@@ -25,11 +25,17 @@ pub fn Fit.misfit(self) -> Misfit? {
 }
 
 pub fn Fit.extra_pages(self) -> Size {
+  claim @length + result == max(@pages else 0, @length)
+
   if @pages is some(pages) and pages > @length { pages - @length } else { 0 }
 }
 
 // A row's page count may run past the last number that there is.
 pub fn Fit.document(self, first: Number) -> Range {
+  claim every number: Number {
+    (result.first <= number <= result.last) == (first <= number < first + @length)
+  }
+
   Range { first, last: min(first + @length - 1, max_number) }
 }
 
@@ -82,8 +88,33 @@ pub fn Lengths.new(records: [Filed]) -> Lengths {
   Lengths { ends }
 }
 
+// It's that of the volume's record, or else the row's page count, or else one.
+pub spec fn Lengths.is_length(
+  self,
+  length: Int,
+  shelf: Shelf,
+  first: Number,
+  count: Size?,
+) -> Bool {
+  if @ends.get((shelf, first)) is some(last) {
+    first + length - 1 == last
+  } else if count is some(pages) and pages > 0 {
+    length == pages
+  } else {
+    length == 1
+  }
+}
+
 // `page_count` is that of the row that lists the file for this stamp.
 pub fn Lengths.fit(self, file: Entry, volume: Volume, stamp: Stamp, page_count: Size?) -> Fit {
+  spec own = Shelf { prefix: stamp.series.prefix, volume }
+  claim result.pages == file.pages()
+  claim if file.pages() == 1 {
+    result.length == 1
+  } else {
+    @is_length(result.length, own, stamp.number, page_count)
+  }
+
   if file.pages() == 1 { return one_page }
 
   shelf = Shelf { prefix: stamp.series.prefix, volume }
@@ -99,46 +130,153 @@ pub fn Lengths.fit(self, file: Entry, volume: Volume, stamp: Stamp, page_count: 
 // A file's position among the entries, and the prefix and number that it's listed for.
 type Pairing = (Size, Text, Number)
 
-// Gives each row the fit of its file, and marks the later rows of each document.
+// Returns the rows with the fits of their files, and with each document's later rows marked.
 pub fn Lengths.measure(
   self,
   take listings: List<Listing>,
   entries: [Entry],
   volumes: Volumes,
 ) -> List<Listing> {
+  // No row is lost, made up or changed.
+  claim result.size == (old listings).size
+  claim every at, listing in result {
+    sent = (old listings)[at]
+    listing.row == sent.row and listing.index == sent.index and listing.target == sent.target
+  }
+
+  claim are_measured(result, entries)
+
+  // A file is set against its document's length, by a row that lists it for that page.
+  claim every listing in result {
+    if pairing_of(listing, entries) is some(pairing) {
+      @has_length(pairing, listing.fit, old listings, entries, volumes)
+    }
+  }
+
+  claim every listing in result {
+    if listing.is_later_row { has_first_row(listing, result) }
+  }
+
   fits = @fits_of(listings, entries, volumes)
   first_rows = first_rows_of(fits)
-  for edit listing in listings {
-    (stamp, count) = (listing.row.stamp, listing.row.page_count)
-    if listing.target is :blocked(at) {
-      listing.fit = @fit(entries[at], volumes.holding(entries[listing.index].path), stamp, count)
+  for done, edit listing in listings {
+    invariant every at in 0..done {
+      if pairing_of(listings[at], entries) is some(known) {
+        fits.get(known) == listings[at].fit
+          and listings[at].is_later_row == not first_rows.has(known)
+      } else {
+        not listings[at].is_later_row
+      }
     }
 
-    if listing.target is :found(at) and entries[at].pages() != 1 {
-      pairing = (at, copy stamp.series.prefix, stamp.number)
-      listing.fit = fits.get(pairing) else panic("each such row has a fit")
+    (listing.fit, listing.is_later_row) = (one_page, false)
+    if listing.target is :blocked(at) {
+      volume = volumes.holding(entries[listing.index].path)
+      listing.fit = @fit(entries[at], volume, listing.row.stamp, listing.row.page_count)
+    }
+
+    if pairing_of(listing, entries) is some(pairing) {
+      listing.fit = fits.get(pairing) else panic("each pairing has a fit")
       listing.is_later_row = not first_rows.has(pairing)
     }
   }
 
+  proof later_rows_have_a_first(listings, entries, fits, first_rows)
   listings
 }
 
-// Leaves out the single images. If a page is listed twice with one file, the longer count stands.
+proof fn later_rows_have_a_first(
+  listings: [Listing],
+  entries: [Entry],
+  fits: Map<Pairing, Fit>,
+  first_rows: Set<Pairing>,
+) {
+  require every row, _ in fits {
+    (any listing in listings { pairing_of(listing, entries) == row })
+      and (first_rows.has(row) or any first in first_rows { is_inside(row, first, fits) })
+  }
+
+  require every listing in listings {
+    if pairing_of(listing, entries) is some(row) {
+      fits.get(row) == listing.fit and listing.is_later_row == not first_rows.has(row)
+    } else {
+      not listing.is_later_row
+    }
+  }
+
+  claim every listing in listings {
+    if listing.is_later_row { has_first_row(listing, listings) }
+  }
+}
+
+// The row is inside a document whose first row lists the same file.
+spec fn has_first_row(later: Listing, listings: [Listing]) -> Bool {
+  any first in listings {
+    not first.is_later_row
+      and first.target == later.target
+      and first.row.stamp.series.prefix == later.row.stamp.series.prefix
+      and 0 < later.row.stamp.number - first.row.stamp.number < first.fit.length
+  }
+}
+
+// Each row has its own file's count, and two rows for one page and one file are measured alike.
+pub spec fn are_measured(listings: [Listing], entries: [Entry]) -> Bool {
+  every listing in listings {
+    listing.has_its_count(entries) and every twin in listings {
+      if listing.target is :found(_)
+          and twin.target == listing.target
+          and twin.row.stamp.is_same_page(listing.row.stamp) {
+        twin.fit == listing.fit and twin.is_later_row == listing.is_later_row
+      }
+    }
+  }
+}
+
+spec fn Lengths.has_length(
+  self,
+  pairing: Pairing,
+  fit: Fit,
+  listings: [Listing],
+  entries: [Entry],
+  volumes: Volumes,
+) -> Bool {
+  entries.get(pairing.0) is some(file) and fit.pages == file.pages() and any listing in listings {
+    pairing_of(listing, entries) == pairing and any volume: Volume {
+      volumes.holds(volume, file.path)
+        and @is_length(
+          fit.length,
+          Shelf { prefix: pairing.1, volume },
+          pairing.2,
+          listing.row.page_count,
+        )
+    }
+  }
+}
+
+// Returns none unless the row leads to a file that may have several pages.
+fn pairing_of(listing: Listing, entries: [Entry]) -> Pairing? {
+  :found(at) = listing.target else return none
+  if (try entries.get(at)).pages() == 1 { return none }
+  (at, listing.row.stamp.series.prefix, listing.row.stamp.number)
+}
+
+// If a page is listed twice with one file, the longer count stands.
 fn Lengths.fits_of(
   self,
   listings: [Listing],
   entries: [Entry],
   volumes: Volumes,
 ) -> Map<Pairing, Fit> {
+  claim every pairing, fit in result { @has_length(pairing, fit, listings, entries, volumes) }
+
   var fits = Map<Pairing, Fit>()
   for listing in listings {
-    :found(at) = listing.target else continue
-    if entries[at].pages() == 1 { continue }
+    invariant every known, fit in fits { @has_length(known, fit, listings, entries, volumes) }
 
-    stamp = listing.row.stamp
-    fit = @fit(entries[at], volumes.holding(entries[at].path), stamp, listing.row.page_count)
-    edit longest = fits.get_or_insert((at, stamp.series.prefix, stamp.number), fit)
+    pairing = pairing_of(listing, entries) else continue
+    file = entries[pairing.0]
+    fit = @fit(file, volumes.holding(file.path), listing.row.stamp, listing.row.page_count)
+    edit longest = fits.get_or_insert(pairing, fit)
     if fit.length > longest.length { longest = fit }
   }
 
@@ -148,8 +286,18 @@ fn Lengths.fits_of(
 // Returns the rows that aren't inside a document that an earlier page's row lists the same file
 // for.
 fn first_rows_of(fits: Map<Pairing, Fit>) -> Set<Pairing> {
+  claim every row, _ in fits {
+    result.has(row) or any first in result { is_inside(row, first, fits) }
+  }
+
   var first_rows = Set<Pairing>(), latest: Pairing? = none
-  for row in fits.keys().sorted() {
+  rows = fits.keys().sorted()
+  for done, row in rows {
+    invariant if latest is some(first) { first_rows.has(first) }
+    invariant every earlier in rows[..done] {
+      first_rows.has(earlier) or any first in first_rows { is_inside(earlier, first, fits) }
+    }
+
     if latest is some(first) and is_inside(row, first, fits) { continue }
     first_rows.add(row)
     latest = row

@@ -2,7 +2,7 @@
 import ./findings { Findings, Section }
 import ./index_paths { Locator, Target }
 import ./inventory { Entry, FileId }
-import ./lengths { Fit, Lengths, one_page }
+import ./lengths { Fit, Lengths, Shelf, are_measured, one_page }
 import ./page_index { BadLine, Row }
 import ./stamps { Stamp, StampRange }
 import ./verdicts { Condition, Sighting, Volume }
@@ -19,6 +19,14 @@ pub data Listing {
 }
 
 pub fn Listing.pages(self) -> StampRange { @fit.pages_from(@row.stamp) }
+
+pub spec fn Listing.has_its_count(self, entries: [Entry]) -> Bool {
+  if @target is :found(at) | :blocked(at) and entries.get(at) is some(file) and file.pages() != 1 {
+    @fit.pages == file.pages() and (@target is :found(_) or not @is_later_row)
+  } else {
+    @fit == one_page and not @is_later_row
+  }
+}
 
 // `fit` is that of the file that was seen.
 pub data Trace { pages: StampRange, sighting: Sighting, fit: Fit }
@@ -84,7 +92,10 @@ pub fn trace_pages(
   prefixes: Set<Text>,
   edit findings: Findings,
 ) -> List<Trace> {
-  // Every row leaves a trace of its page, and so does every image that's named for a page.
+  proved require are_measured(listings, entries)
+
+  // Every row but a later one leaves a trace of its pages, and so does every image that's named for
+  // a page.
   claim every listing in listings {
     listing.is_later_row
       or any trace in result { is_trace_of_row(trace, listing, entries, volumes) }
@@ -92,7 +103,9 @@ pub fn trace_pages(
 
   claim every entry in entries {
     if page_named_by(entry) is some(stamp) and prefixes.has(stamp.series.prefix) {
-      any trace in result { trace.pages.is_just(stamp) and shows(trace, entry, volumes) }
+      any trace in result {
+        trace.pages.begins_at(stamp) and shows(trace, entry, volumes)
+      }
     }
   }
 
@@ -101,7 +114,7 @@ pub fn trace_pages(
     (any listing in listings { is_trace_of_row(trace, listing, entries, volumes) })
       or (trace.sighting.condition == :unindexed and any entry in entries {
         page_named_by(entry) is some(named)
-          and trace.pages.is_just(named)
+          and is_trace_of_stray(trace, named, entry, lengths)
           and shows(trace, entry, volumes)
       })
   }
@@ -111,24 +124,36 @@ pub fn trace_pages(
     if not trace.fit.is_exact() { trace.sighting.condition.holding == :doubtful_file }
   }
 
+  // One file is only ever sound for one document.
+  claim every trace in result {
+    if trace.sighting.condition == :sound {
+      any listing in listings {
+        is_trace_of_row(trace, listing, entries, volumes)
+          and has_file_to_itself(listing, listings, entries, prefixes)
+      }
+    }
+  }
+
   shared = shared_files(entries, listings, prefixes)
   var traces = List<Trace>(), is_listed = List.filled(entries.size, false)
   var pairings = Set<(Text, Int, Size)>()
   for done, listing in listings {
     invariant every earlier in listings[..done] {
-      any trace in traces { is_trace_of_row(trace, earlier, entries, volumes) }
+      earlier.is_later_row
+        or any trace in traces { is_trace_of_row(trace, earlier, entries, volumes) }
     }
 
     invariant every trace in traces {
-      any source in listings { is_trace_of_row(trace, source, entries, volumes) }
+      any source in listings {
+        is_trace_of_row(trace, source, entries, volumes)
+          and (trace.sighting.condition != :sound
+            or has_file_to_itself(source, listings, entries, prefixes))
+      }
     }
 
     invariant every (prefix, number, at) in pairings {
-      at < entries.size and any trace in traces {
-        trace.pages.series.prefix == prefix
-          and trace.pages.range.first == number
-          and trace.pages.range.last == number
-          and shows(trace, entries[at], volumes)
+      any earlier in listings[..done] {
+        earlier.target == :found(at) and earlier.row.stamp.is_page(prefix, number)
       }
     }
 
@@ -137,7 +162,9 @@ pub fn trace_pages(
       if is_listed[at]
           and page_named_by(entry) is some(named)
           and prefixes.has(named.series.prefix) {
-        any trace in traces { trace.pages.is_just(named) and shows(trace, entry, volumes) }
+        any trace in traces {
+          trace.pages.begins_at(named) and shows(trace, entry, volumes)
+        }
       }
     }
 
@@ -166,22 +193,27 @@ pub fn trace_pages(
 
   for at, entry in entries {
     invariant every listing in listings {
-      any trace in traces { is_trace_of_row(trace, listing, entries, volumes) }
+      listing.is_later_row
+        or any trace in traces { is_trace_of_row(trace, listing, entries, volumes) }
     }
 
     invariant every i, file in entries {
       if (i < at or is_listed[i])
           and page_named_by(file) is some(named)
           and prefixes.has(named.series.prefix) {
-        any trace in traces { trace.pages.is_just(named) and shows(trace, file, volumes) }
+        any trace in traces { trace.pages.begins_at(named) and shows(trace, file, volumes) }
       }
     }
 
     invariant every trace in traces {
-      (any listing in listings { is_trace_of_row(trace, listing, entries, volumes) })
+      (any listing in listings {
+        is_trace_of_row(trace, listing, entries, volumes)
+          and (trace.sighting.condition != :sound
+            or has_file_to_itself(listing, listings, entries, prefixes))
+      })
         or (trace.sighting.condition == :unindexed and any file in entries {
           page_named_by(file) is some(named)
-            and trace.pages.is_just(named)
+            and is_trace_of_stray(trace, named, file, lengths)
             and shows(trace, file, volumes)
         })
     }
@@ -204,7 +236,7 @@ pub spec fn shows(trace: Trace, file: Entry, volumes: Volumes) -> Bool {
   seen = trace.sighting
   volumes.holds(seen.volume, file.path)
     and trace.fit.pages == file.pages()
-    and (seen.condition != :sound or file.content is :image(:sound, _))
+    and (seen.condition != :sound or (file.is_whole_image() and trace.fit.is_exact()))
     and match file.content {
       :image(:sound | :several_pages(_), _) | :unreadable(_) | :unchecked_image | :other_file =>
         seen.may_be_the_page()
@@ -220,7 +252,9 @@ pub spec fn is_trace_of_row(
   volumes: Volumes,
 ) -> Bool {
   seen = trace.sighting
-  trace.pages.is_just(listing.row.stamp)
+  not listing.is_later_row
+    and trace.fit == listing.fit
+    and trace.pages.is_same(listing.pages())
     and if listing.target is :found(at) {
       entries.get(at) is some(file) and shows(trace, file, volumes)
     } else {
@@ -230,7 +264,45 @@ pub spec fn is_trace_of_row(
     }
 }
 
-// One of the rows lists a whole image for the page, which is in this volume.
+spec fn is_trace_of_stray(trace: Trace, named: Stamp, file: Entry, lengths: Lengths) -> Bool {
+  shelf = Shelf { prefix: named.series.prefix, volume: trace.sighting.volume }
+  trace.pages == trace.fit.pages_from(named)
+    and if file.pages() == 1 {
+      trace.fit == one_page
+    } else {
+      lengths.is_length(trace.fit.length, shelf, named.number, none)
+    }
+}
+
+// Returns the file that the row has a claim to. A row whose file is named for another page has
+// none, since it's the one at fault.
+fn claimed_file(listing: Listing, entries: [Entry], prefixes: Set<Text>) -> FileId? {
+  :found(at) = listing.target else return none
+  file = try entries.get(at)
+  :image(_, id) = file.content else return none
+  if listing.is_later_row or is_misnamed(file.path, listing.row.stamp, prefixes) {
+    none
+  } else {
+    id
+  }
+}
+
+// The row has a claim to its file, and no row for another page has, even by way of a hard link.
+pub spec fn has_file_to_itself(
+  listing: Listing,
+  listings: [Listing],
+  entries: [Entry],
+  prefixes: Set<Text>,
+) -> Bool {
+  claimed_file(listing, entries, prefixes) is some(id) and every other in listings {
+    if claimed_file(other, entries, prefixes) == id {
+      other.row.stamp.is_same_page(listing.row.stamp)
+    }
+  }
+}
+
+// The page is in a whole file in this volume, which is listed for one document, and has just as
+// many pages.
 pub spec fn is_delivered(
   prefix: Text,
   number: Int,
@@ -238,13 +310,18 @@ pub spec fn is_delivered(
   listings: [Listing],
   entries: [Entry],
   volumes: Volumes,
+  prefixes: Set<Text>,
 ) -> Bool {
   any listing in listings {
-    listing.row.stamp.is_page(prefix, number)
+    first = listing.row.stamp
+    first.series.prefix == prefix
+      and first.number <= number < first.number + listing.fit.length
       and listing.target is :found(at)
       and entries.get(at) is some(file)
-      and file.content is :image(:sound, _)
+      and file.is_whole_image()
+      and file.pages() == listing.fit.length
       and volumes.holds(volume, file.path)
+      and has_file_to_itself(listing, listings, entries, prefixes)
   }
 }
 
@@ -280,7 +357,7 @@ fn condition_of(
   // A row is sound only if the survey found a whole image there, which no other page uses.
   claim if result == :sound {
     listing.target is :found(at)
-      and entries[at].content is :image(:sound, id)
+      and entries[at].content is :image(:sound | :several_pages(_), id)
       and not shared.has(id)
   }
 
@@ -304,18 +381,25 @@ fn condition_of(
   }
 }
 
-// Returns the files that are listed for more than one document, or a single image for more than one
-// page, even by way of hard links. A row whose file is named for another page is the one at fault,
-// so it doesn't count against that page.
+// Returns the files that rows for more than one page have a claim to, even by way of hard links.
 fn shared_files(entries: [Entry], listings: [Listing], prefixes: Set<Text>) -> Set<FileId> {
+  claim every listing in listings {
+    if claimed_file(listing, entries, prefixes) is some(id) and not result.has(id) {
+      has_file_to_itself(listing, listings, entries, prefixes)
+    }
+  }
+
   var first_listing = Map<FileId, Size>(), shared = Set<FileId>()
   for position, listing in listings {
-    :found(at) = listing.target else continue
-    :image(_, id) = entries[at].content else continue
-    if listing.is_later_row or is_misnamed(entries[at].path, listing.row.stamp, prefixes) {
-      continue
+    invariant every earlier in listings[..position] {
+      if claimed_file(earlier, entries, prefixes) is some(file) and not shared.has(file) {
+        first_listing.get(file) is some(at)
+          and listings.get(at) is some(owner)
+          and owner.row.stamp.is_same_page(earlier.row.stamp)
+      }
     }
 
+    id = claimed_file(listing, entries, prefixes) else continue
     first = first_listing.get_or_insert(id, position)
     if not listings[first].row.stamp.is_same_page(listing.row.stamp) { shared.add(id) }
   }

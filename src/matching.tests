@@ -12,15 +12,9 @@ fn index(path: Str, rows: Str) -> Entry { Entry { path, content: :page_index(con
 fn matched(files: [Entry]) -> Matched {
   entries = ["V1", "V2"].map(path => Entry { path, content: :folder }) + files
   var findings = Findings.new([])
-  listings = read_listings(entries, edit findings)
-  traces = trace_pages(
-    entries,
-    listings,
-    Lengths.new([]),
-    Volumes.new(entries, Declarations {}),
-    Set.of(["A"]),
-    edit findings,
-  )
+  (lengths, volumes) = (Lengths.new([]), Volumes.new(entries, Declarations {}))
+  listings = lengths.measure(read_listings(entries, edit findings), entries, volumes)
+  traces = trace_pages(entries, listings, lengths, volumes, Set.of(["A"]), edit findings)
   Matched {
     traces: traces.map(
       seen => "{seen.pages.range.first} V{seen.sighting.volume} {seen.sighting.condition.name}"

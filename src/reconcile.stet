@@ -69,10 +69,13 @@ pub fn reconcile(entries: [Entry], declared: Declarations) -> Outcome uses nothi
     }
   }
 
-  // A page is only called present if that volume has a whole image that a row lists for it.
+  // A page is only called present if it's in a whole file in that volume, which is listed for one
+  // document and has just as many pages.
   claim any Lengths.measure(_, _, _, _) returned rows {
-    every account in result.accounts {
-      account.has_its_present_pages(rows, entries, result.volumes)
+    any matching.trace_pages(_, _, _, _, spanned, _) returned _ {
+      every account in result.accounts {
+        account.has_its_present_pages(rows, entries, result.volumes, spanned)
+      }
     }
   }
 
@@ -86,14 +89,20 @@ pub fn reconcile(entries: [Entry], declared: Declarations) -> Outcome uses nothi
     }
   }
 
-  // Nor is a file that a row lists for a page, even one that the survey didn't open.
+  // Nor is a file that a row lists, even one that the survey didn't open. If it's of the right
+  // length, that goes for each of its pages.
   claim any Lengths.measure(_, _, _, _) returned rows {
     every account in result.accounts {
       account.allows_for_listed(rows, entries, declared, result.volumes)
     }
   }
 
-  // A page that a file of several pages stands for is disputed, unless a later volume replaces it.
+  // No page in a whole file is called missing or withheld, even if the file is unindexed.
+  claim any matching.trace_pages(_, _, _, _, _, _) returned found {
+    every account in result.accounts { account.holds_its_pages(found) }
+  }
+
+  // A later page that any other file stands for is disputed, unless a later volume replaces it.
   claim any matching.trace_pages(_, _, _, _, _, _) returned found {
     any Lengths.measure(_, _, _, _) returned rows {
       any read_records(_, _, _) returned filed {
@@ -145,8 +154,10 @@ pub fn reconcile(entries: [Entry], declared: Declarations) -> Outcome uses nothi
   prove every account in accounts { account.has_its_traces(all_traces) }
 
   prove every account in accounts { prefixes.has(account.series.prefix) }
-  prove every account in accounts { account.has_its_present_pages(listings, entries, volumes) } by {
-    present_pages_are_delivered(account, all_traces, listings, entries, volumes)
+  prove every account in accounts {
+    account.has_its_present_pages(listings, entries, volumes, prefixes)
+  } by {
+    present_pages_are_delivered(account, all_traces, listings, entries, volumes, prefixes)
   }
 
   prove every account in accounts {
@@ -170,6 +181,10 @@ pub fn reconcile(entries: [Entry], declared: Declarations) -> Outcome uses nothi
     later_pages_are_allowed_for(account, all_traces, used, declared)
   }
 
+  prove every account in accounts { account.holds_its_pages(used.found) } by {
+    traced_pages_are_held(account, all_traces)
+  }
+
   companions.report_withheld(entries, declared.withheld, edit findings)
   is_fully_surveyed = not entries.any(entry => entry.content is :unreadable(_))
   Outcome { accounts, volumes, findings, is_fully_surveyed }
@@ -186,10 +201,11 @@ spec fn Account.has_its_present_pages(
   listings: [Listing],
   entries: [Entry],
   volumes: Volumes,
+  prefixes: Set<Text>,
 ) -> Bool {
   every number: Number {
     if @evidence.verdict(number) is :present(volume) {
-      matching.is_delivered(@series.prefix, number, volume, listings, entries, volumes)
+      matching.is_delivered(@series.prefix, number, volume, listings, entries, volumes, prefixes)
     }
   }
 }
@@ -229,7 +245,19 @@ spec fn Account.allows_for_listed(
         and listing.target is :found(at)
         and entries.get(at) is some(file)
         and file.may_be_image() {
-      @allows_for(file, page.number, declared, volumes)
+      every number in page.number..=listing.pages().range.last {
+        @allows_for(file, number, declared, volumes)
+      }
+    }
+  }
+}
+
+spec fn Account.holds_its_pages(self, traces: [Trace]) -> Bool {
+  every trace in traces {
+    every number: Number {
+      if trace.pages.has_page(@series.prefix, number) and trace.sighting.may_be_the_page() {
+        @evidence.verdict(number) is :present(_) | :disputed(_)
+      }
     }
   }
 }

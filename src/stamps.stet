@@ -59,8 +59,12 @@ pub spec fn StampRange.has_page(self, prefix: Text, number: Int) -> Bool {
   @series.prefix == prefix and @range.first <= number <= @range.last
 }
 
-pub spec fn StampRange.is_just(self, stamp: Stamp) -> Bool {
-  @series.prefix == stamp.series.prefix and @range == Range.single(stamp.number)
+pub spec fn StampRange.begins_at(self, stamp: Stamp) -> Bool {
+  stamp.is_page(@series.prefix, @range.first)
+}
+
+pub spec fn StampRange.is_same(self, other: StampRange) -> Bool {
+  @series.prefix == other.series.prefix and @range == other.range
 }
 
 pub spec fn have_page(ranges: [StampRange], prefix: Text, number: Int) -> Bool {

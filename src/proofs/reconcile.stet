@@ -7,16 +7,20 @@ proof fn present_pages_are_delivered(
   listings: [Listing],
   entries: [Entry],
   volumes: Volumes,
+  prefixes: Set<Text>,
 ) {
   require account.has_its_traces(traces)
 
   require every trace in traces {
     if trace.sighting.condition == :sound {
-      any listing in listings { matching.is_trace_of_row(trace, listing, entries, volumes) }
+      any listing in listings {
+        matching.is_trace_of_row(trace, listing, entries, volumes)
+          and matching.has_file_to_itself(listing, listings, entries, prefixes)
+      }
     }
   }
 
-  claim account.has_its_present_pages(listings, entries, volumes)
+  claim account.has_its_present_pages(listings, entries, volumes, prefixes)
 }
 
 proof fn traced_files_are_allowed_for(
@@ -59,4 +63,10 @@ proof fn later_pages_are_allowed_for(
   }
 
   claim account.allows_for_later_pages(sources, declared)
+}
+
+proof fn traced_pages_are_held(account: Account, traces: [Trace]) {
+  require account.has_its_traces(traces)
+
+  claim account.holds_its_pages(traces)
 }
