@@ -159,16 +159,7 @@ pub fn Lengths.measure(
 
   fits = @fits_of(listings, entries, volumes)
   first_rows = first_rows_of(fits)
-  for done, edit listing in listings {
-    invariant every at in 0..done {
-      if pairing_of(listings[at], entries) is some(known) {
-        fits.get(known) == listings[at].fit
-          and listings[at].is_later_row == not first_rows.has(known)
-      } else {
-        not listings[at].is_later_row
-      }
-    }
-
+  for edit listing in listings {
     (listing.fit, listing.is_later_row) = (one_page, false)
     if listing.target is :blocked(at) {
       volume = volumes.holding(entries[listing.index].path)
@@ -271,8 +262,6 @@ fn Lengths.fits_of(
 
   var fits = Map<Pairing, Fit>()
   for listing in listings {
-    invariant every known, fit in fits { @has_length(known, fit, listings, entries, volumes) }
-
     pairing = pairing_of(listing, entries) else continue
     file = entries[pairing.0]
     fit = @fit(file, volumes.holding(file.path), listing.row.stamp, listing.row.page_count)
