@@ -5,6 +5,8 @@
   so it's still one useless image, and the document's pages are asked for again.
 - Which words should a file get if it's misnamed or shared, and also has the wrong length or can't be
   counted? It gets those for its length, as a damaged image gets those for its damage.
+- A PDF can be whole and still too costly to count within the limits in README.md, which rule 11 needs.
+  Its document is then disputed. Are those limits high enough?
 
 ## Rules that must always hold
 1. Every number in the declared span is counted exactly once: present, withheld, missing or disputed.
@@ -32,7 +34,8 @@
 - A stamp is a prefix and a number of up to 18 digits. ASCII case and leading zeros don't matter, and
   a suffix, as in ACME0001.002, makes another series.
 - A page is missing if its file is absent, empty, cut short, without pixels or no image, or if its path
-  leads outside the delivery or through a symbolic link. Anything may follow an image's end.
+  leads outside the delivery or through a symbolic link. Anything may follow an image's end. But a PDF
+  that's cut short is disputed, even if it had one page.
 - A page is disputed if its file is unindexed, unreadable, named for another page, or shared with
   another page (even by a hard link). A file of several pages is shared if two documents list it.
 - A document's length comes from its record even if that's superseded. If several of its volume's
@@ -44,10 +47,11 @@
   file's. Each page in a file of the right length has an image of its own, even if it's unindexed.
 - A file in a folder that can't be read stands for its document, as any unreadable file does. So does a
   TIFF of several images whose first has no proper list of its strips.
+- The lengths of a file and its document are written with commas, as in 1,200.
 - A TIFF's transparency masks aren't pages. One with only thumbnails, or with one that's cut short, can't
   be counted.
 - A PDF can't be counted if its tree has a page twice, or a wrong count at any level, or if another
-  revision begins after its last end marker.
+  revision begins after its last end marker. Text there that starts with a number is taken for one.
 - A page is disputed too if its file can't be checked: one without an image's extension, a BigTIFF, a
   GIF, a BMP, a JPEG 2000, or a TIFF without a proper list of its strips.
 - A file that ends in .gif, .bmp or .jp2, in any case, goes by its name and isn't opened. Like a .tif,
@@ -69,8 +73,7 @@
   begin with `._`, and those without the extension of an image, a PDF or an index, are ignored unless a
   row lists them.
 - A withheld page's native file or text is reported even if the page is outside the span, or a row lists
-  the file. Its name is the stamp, alone or followed by a dot, space, hyphen or underscore and then
-  anything. If that fits two withheld pages, as ACME.001.002 may, both are reported.
+  the file. If its name fits two withheld pages, as ACME.001.002 may, both are reported.
 - A later document record supersedes an earlier one if its volume is declared to replace any of that
   document's pages, and records all of them. A record of only the replaced pages leaves them in their
   old document. But if it puts a page in the family that the old record doesn't, both records stand,
