@@ -49,7 +49,7 @@ pub fn Fit.pages_from(self, first: Stamp) -> StampRange {
 // Maps the first page of each record to its last. Of several that begin together, it's the longest.
 pub type Lengths { ends: Map<(Shelf, Number), Number> }
 
-pub spec fn has_record(records: [Filed], shelf: Shelf, first: Number, number: Int) -> Bool {
+spec fn has_record(records: [Filed], shelf: Shelf, first: Number, number: Int) -> Bool {
   any record in records {
     record.series.prefix == shelf.prefix
       and record.document.volume == shelf.volume
@@ -58,15 +58,19 @@ pub spec fn has_record(records: [Filed], shelf: Shelf, first: Number, number: In
   }
 }
 
-pub fn Lengths.new(records: [Filed]) -> Lengths {
-  claim every shelf: Shelf {
+pub spec fn Lengths.are_from(self, records: [Filed]) -> Bool {
+  every shelf: Shelf {
     every first: Number {
       every number: Int {
-        (result.ends.get((shelf, first)) is some(end) and end >= number)
+        (@ends.get((shelf, first)) is some(end) and end >= number)
           == has_record(records, shelf, first, number)
       }
     }
   }
+}
+
+pub fn Lengths.new(records: [Filed]) -> Lengths {
+  claim result.are_from(records)
 
   var ends = Map<(Shelf, Number), Number>()
   for done, record in records {

@@ -69,6 +69,15 @@ pub fn reconcile(entries: [Entry], declared: Declarations) -> Outcome uses nothi
     }
   }
 
+  // The rows that are measured are those of the page indexes, and the lengths are the records'.
+  claim any matching.read_listings(_, _) returned rows {
+    any read_records(_, _, _) returned filed {
+      every Lengths.measure(known, given, _, _) returned _ {
+        given == rows and known.are_from(filed)
+      }
+    }
+  }
+
   // A page is only called present if it's in a whole file in that volume, which is listed for one
   // document and has just as many pages.
   claim any Lengths.measure(_, _, _, _) returned rows {
