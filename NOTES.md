@@ -1,34 +1,45 @@
 # Notes
 
 ## Open questions
-- Should a TIFF whose first page is damaged stand for its document? The ticket names only a later page,
-  so it's still one useless image, and the document's pages are asked for again.
-- Which words should a file get if it's misnamed or shared, and also has the wrong length or can't be
-  counted? It gets those for its length, as a damaged image gets those for its damage.
-- A PDF can be whole and still too costly to count within the limits in README.md, which rule 11 needs.
-  Its document is then disputed. Are those limits high enough?
+- Should a slip sheet's own text file pass? Senders often give every page one, but we can't tell it from
+  the withheld page's text. Rule 8 stands, so it's reported, and that delivery exits with 1.
+- Should a slip sheet be able to replace a page, as in a clawback? For now the page is disputed if we
+  still hold the original (rule 4), and also if it's declared replaced.
+- Should a second listing of the page spoil a good sheet, if that's a row with no file or another declared
+  sheet? A page wouldn't be present then, so for now it's disputed.
+- If one sheet stands for a long document, may its row's page count be 1? For now that's reported, as
+  the two indexes disagreeing on the page count.
 
 ## Rules that must always hold
 1. Every number in the declared span is counted exactly once: present, withheld, missing or disputed.
 2. A later page supersedes an earlier one only when it's declared a replacement.
 3. An index path that leads outside the delivery is never opened.
 4. No page is called present unless its image is really on disk, and none that we hold is called
-   missing or withheld. That includes each page that a file stands for.
+   missing or withheld. That includes each page that a file stands for. A declared slip sheet isn't the
+   page, but any other file for that page may be.
 5. The ranges that we send back name exactly the numbers at fault, in the fewest ranges for each
    wording of a fault, with a line for each family.
 6. Checking a delivery never changes it.
 7. A replacement never drops a family tie just because its index lacks the column.
-8. A delivery with a native file or text named for a withheld page never exits with 0.
+8. A delivery with a native file or text named for a withheld page never exits with 0. That includes
+   the pages of a slipsheet row.
 9. A file of several pages makes a page present only if it's listed, whole, and has exactly as many
    pages as its document. It never makes more pages present than it has.
 10. A delivery gets the same ledger whether its documents come as whole files of the right length, or
     as an image for each page.
 11. No file may stall the check or exhaust its memory.
+12. A page that a slipsheet row names is never counted as present or missing.
+13. A slipsheet row changes the status of no page outside its range.
 
 ## Other rules
 - The indexes are Opticon (.opt) for pages and Concordance (.dat) for documents. The declarations are a
   CSV file that the firm fills in.
-- A placeholder image for a withheld page is disputed.
+- A placeholder image for a withheld page is disputed, unless it's a declared slip sheet that would pass
+  for a present page. Then the page is withheld.
+- A slip sheet, like a page, belongs to the volume that has its file, whichever index lists it. It may be
+  a page in a file of the right length. If rows name several volumes for a page, any one may have it.
+- A withheld page's dispute names the earliest volume with a file that isn't a sound, declared sheet. With
+  no such file, a replacement is named before a sheet that's listed along with something else.
 - A family that lacks only withheld pages isn't listed as incomplete.
 - A declared replacement may be a copy of the original, or a hard link to it.
 - A stamp is a prefix and a number of up to 18 digits. ASCII case and leading zeros don't matter, and
@@ -47,6 +58,10 @@
   file's. Each page in a file of the right length has an image of its own, even if it's unindexed.
 - A file in a folder that can't be read stands for its document, as any unreadable file does. So does a
   TIFF of several images whose first has no proper list of its strips.
+- A TIFF whose first page is damaged can't be counted if it leads on to another page, or to an image that's
+  been cut off and may have been one. With only thumbnails or masks after it, it's one useless image.
+- A file of the wrong length, or one that can't be counted, gets the words for that even if it's also
+  misnamed or shared.
 - The lengths of a file and its document are written with commas, as in 1,200.
 - A TIFF's transparency masks aren't pages. One with only thumbnails, or with one that's cut short, can't
   be counted.
