@@ -4,7 +4,7 @@ import ./documents { Document }
 import ./model { pages_in }
 import ./numbers { Range }
 import ./pdf_samples { pdf }
-import ./samples { big_tiff, broken_pdf, long_tiff, tiff }
+import ./samples { big_tiff, broken_pdf, long_tiff, tiff, with_first_damaged }
 
 pub data Page { prefix: Text, number: Int }
 
@@ -25,6 +25,7 @@ pub type State =
   | junk
   | pdf(PageCount)
   | long_tiff(PageCount)
+  | damaged_tiff(PageCount)  // in its first page
   | broken_pdf
   | big_tiff
   | denied
@@ -278,6 +279,7 @@ fn image_bytes(state: State) -> List<u8> {
     :junk => concat(["404 Not Found"])
     :pdf(pages) => pdf(pages)
     :long_tiff(pages) => long_tiff(pages)
+    :damaged_tiff(pages) => with_first_damaged(long_tiff(pages))
     :broken_pdf => broken_pdf()
     :big_tiff => big_tiff()
   }

@@ -179,9 +179,13 @@ fn inspect_tiff<E>(
       else return if is_first { :cut_short } else { :uncountable }
     pixels = directory.check_pixels(order, size, read) else :cut_short
 
-    // A first page that's at fault is judged as a single image is.
+    // A first page that's at fault is judged as a single image is, unless there may be more.
     if is_first and directory.is_page and pixels != :sound {
-      return if pixels == :unchecked and directory.next != 0 { :unchecked_pages } else { pixels }
+      if pixels == :unchecked {
+        return if directory.next == 0 { pixels } else { :unchecked_pages }
+      }
+
+      return if may_have_later_page(order, at, size, read) { :uncountable } else { pixels }
     }
 
     // A thumbnail is often a JPEG, which has no strips.
@@ -192,6 +196,25 @@ fn inspect_tiff<E>(
     visited.add(at)
     at = directory.next
     if visited.has(at) or not allowance.spend(directory.cost()) { return :uncountable }
+  }
+}
+
+// Returns false only if the whole chain can be followed, and has no page after its first directory.
+fn may_have_later_page<E>(
+  order: ByteOrder,
+  first: Int,
+  size: Size,
+  read: fn(Int, Int) -> List<u8>? fails E,
+) -> Bool {
+  var at = first, visited = Set<Int>(), allowance = Allowance.new(size)
+  loop {
+    directory = read_directory(order, at, read) else return true
+    if directory.is_page and at != first { return true }
+
+    visited.add(at)
+    at = directory.next
+    if at == 0 or visited.has(at) { return false }
+    if not allowance.spend(directory.cost()) { return true }
   }
 }
 

@@ -1,6 +1,6 @@
 import codec
 import ./pdf_samples
-import ./samples { Frame, frame_size, long_tiff, tiff, tiff_of }
+import ./samples { Frame, frame_size, long_tiff, tiff, tiff_of, with_first_damaged }
 
 fn image_of(file: [u8]) -> Image {
   inspect(file.size, (at, count) => copy try file.slice(at, at + count))
@@ -179,16 +179,33 @@ test "a TIFF's pages are its images, without thumbnails and masks" (
   }
 }
 
-test "a TIFF that's cut after its first page can't be counted" {
+test "a TIFF that's cut after it has pointed to a second page can't be counted" {
   file = tiff_of([:page, :page, each(:page, :thumbnail)])
+  first_pixels = 8 + frame_size - 2
   for size in 8..file.size {
-    expect image_of(file[..size]) == if size < 8 + frame_size { :cut_short } else { :uncountable }
+    expect image_of(file[..size]) == if size < first_pixels { :cut_short } else { :uncountable }
   }
 }
 
 test "nor can one that leads back to any of its images" {
   expect image_of(tiff_of([:page, :thumbnail, :page], u32(8 + each(0..3) * frame_size)))
     == :uncountable
+}
+
+test "a TIFF with a damaged first page can't be counted if it has another, and else is useless" (
+  rest: List<Frame>,
+  has_loop: Bool,
+) {
+  file = with_first_damaged(tiff_of([Frame.page] + rest, if has_loop { 8 } else { 0 }))
+  has_another = rest.any(frame => frame is :page | :old_page)
+  expect image_of(file) == if has_another { :uncountable } else { :cut_short }
+}
+
+test "a first page without pixels is damaged too" {
+  (second, expected): (Frame, Image) = each((:page, :uncountable), (:thumbnail, :not_an_image))
+  var file = tiff_of([:page, second])
+  file[26] = 0  // the count of its strips
+  expect image_of(file) == expected
 }
 
 test "only a thumbnail can do without a list of its strips" {

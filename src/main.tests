@@ -4,7 +4,7 @@ import server/scenarios { CommandResult, main_host, remove_file, run_command, wr
 import ./deliveries { Delivery, Pages, Slot }
 import ./model_report
 import ./pdf_samples { Writer, node, pdf, with_catalog }
-import ./samples { big_tiff, broken_pdf, frame_size, long_tiff, tiff, tiff_of }
+import ./samples { big_tiff, broken_pdf, frame_size, long_tiff, tiff, tiff_of, with_first_damaged }
 
 fn with_tool(scene: fn()) { scenarios.run(main, autostart: false, scene) }
 
@@ -558,6 +558,29 @@ test "a file that can't be counted disputes its document" with scenarios {
 
       Other disputed pages
         AB001 - AB010 (10 pages): listed with a file whose pages can't be counted (V1)
+      """)
+  })
+}
+
+test "a TIFF with a damaged first page stands for its document if it has another" with scenarios {
+  with_tool(() => {
+    write_documents("V1", [
+      (1, 3, with_first_damaged(long_tiff(3))),
+      (4, 1, with_first_damaged(long_tiff(1))),
+    ])
+    expect run_with("span,AB001,AB004,") == with_findings("""
+      Declared span AB001 - AB004
+        0 present
+        0 withheld
+        1 missing
+        3 disputed
+        4 in all
+
+      Unexplained gaps
+        AB004: listed with an image that's cut short (V1)
+
+      Other disputed pages
+        AB001 - AB003 (3 pages): listed with a file whose pages can't be counted (V1)
       """)
   })
 }

@@ -59,6 +59,7 @@ fn pages_inside(delivery: Delivery, place: Place) -> Int? {
   if place.format is not none { return 1 }
   match delivery.files.get(place) {
     some(:pdf(pages) | :long_tiff(pages)) => pages
+    some(:damaged_tiff(pages)) if pages > 1 => none
     some(:broken_pdf | :big_tiff | :denied) => none
     else => 1
   }
@@ -110,10 +111,10 @@ fn seen_by(delivery: Delivery, row: Row) -> Seen {
     :whole | :pdf(_) | :long_tiff(_) if is_misnamed(delivery, row) => :misnamed
     :whole | :pdf(_) | :long_tiff(_) if is_shared => :shares_file
     :whole | :pdf(_) | :long_tiff(_) => :sound
-    :cut_short => :cut_short
+    :cut_short | :damaged_tiff(1) => :cut_short
     :empty => :empty
     :junk => :junk
-    :broken_pdf => :uncountable
+    :broken_pdf | :damaged_tiff(_) => :uncountable
     :big_tiff => :unchecked
     :denied => :denied
   }

@@ -52,4 +52,10 @@ pub fn tiff_of(frames: [Frame], last_points_to: u32 = 0) -> List<u8> {
   file
 }
 
+// The first image's pixels were never written.
+pub fn with_first_damaged(take file: List<u8>) -> List<u8> {
+  file[30] = 0  // their offset, in a file from `tiff_of`
+  file
+}
+
 pub fn long_tiff(pages: Size) -> List<u8> { tiff_of(List.filled(pages, Frame.page)) }

@@ -74,6 +74,14 @@ def tiff(pages, strips=2, last_points_to=0):
     return file
 
 
+# A page without pixels, and then thumbnails whose long directories all overlap.
+def overlapping_thumbnails(count, entries=60_000):
+    file = b"II*\0" + struct.pack("<IHIH", 8, 0, 14, entries)
+    file += struct.pack("<HHIHH", 254, 3, 1, 1, entries) * entries
+    links = [14 + 12 * at for at in range(1, count)] + [0]
+    return file + b"".join(struct.pack("<I8x", link) for link in links)
+
+
 def check(name, contents, pages, expected, size=None):
     Path("box/V1").mkdir(parents=True, exist_ok=True)
     Path("box/V1/A1.pdf").write_bytes(contents)
@@ -112,6 +120,7 @@ for name, contents in [
     ("millions of objects", with_stream_section(b"%PDF" + bytes(1 << 20), *many_rows)),
     ("a long TIFF that loops", tiff(N, last_points_to=16)),
     ("a long list of strips, read for each page", tiff(N, strips=N)),
+    ("a damaged page before endless thumbnails", overlapping_thumbnails(50_000)),
 ]:
     check(name, contents, 2, UNCOUNTABLE)
 
