@@ -6,15 +6,21 @@ import ./stamps { StampRange }
 pub data Declarations {
   spans: List<StampRange> = [],
   withheld: List<StampRange> = [],
-  replaced: List<Replaced> = [],
+  replaced: List<VolumeRange> = [],
+  slip_sheets: List<VolumeRange> = [],
   volumes: List<Text> = [],  // earliest first
 }
 
-pub data Replaced { pages: StampRange, volume: Text }
+// The pages of a slipsheet row are withheld, with or without a withheld row.
+pub fn Declarations.all_withheld(self) -> List<StampRange> {
+  @withheld + @slip_sheets.map(row => row.pages)
+}
+
+pub data VolumeRange { pages: StampRange, volume: Text }
 
 pub data Invalid { line: Size, reason: Text }
 
-type Kind = span | withheld | replaced | volume
+type Kind = span | withheld | replaced | slipsheet | volume
 
 // Any mistake fails the whole file, since a row that was skipped would change the verdicts.
 pub fn parse(bytes: [u8]) -> Declarations {
@@ -48,13 +54,16 @@ fn parse_rows(text: Str) -> Declarations {
 }
 
 fn Declarations.add_row(edit self, row: csv.Reader) {
-  kind = Kind.from_name(cell(row, "declared").lower_ascii())
-    else fail Invalid { line: row.line, reason: "expected span, withheld, replaced or volume" }
+  kind = Kind.from_name(cell(row, "declared").lower_ascii()) else fail Invalid {
+    line: row.line,
+    reason: "expected span, withheld, replaced, slipsheet or volume",
+  }
 
   match kind {
     :span => @spans.push(pages_of(row))
     :withheld => @withheld.push(pages_of(row))
-    :replaced => @replaced.push(Replaced { pages: pages_of(row), volume: volume_of(row) })
+    :replaced => @replaced.push(VolumeRange { pages: pages_of(row), volume: volume_of(row) })
+    :slipsheet => @slip_sheets.push(VolumeRange { pages: pages_of(row), volume: volume_of(row) })
     :volume => {
       name = volume_of(row)
       if @volumes.any(other => other.equals_no_case_ascii(name)) {

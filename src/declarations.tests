@@ -7,9 +7,16 @@ test "each kind of row is read" {
   expect declared == Declarations {
     spans: [stamps.parse_range("A1", "A9"), stamps.parse_range("B1", "B2")],
     withheld: [stamps.parse_range("A3", "A3")],
-    replaced: [Replaced { pages: stamps.parse_range("A4", "A5"), volume: "V1" }],
+    replaced: [VolumeRange { pages: stamps.parse_range("A4", "A5"), volume: "V1" }],
     volumes: ["V2", "V1"],
   }
+}
+
+test "a slipsheet row withholds its pages" {
+  declared = with_header("span,A1,A9,\nSlipSheet,A3,A5,v1\nwithheld,A7,A7,")
+  sheets = stamps.parse_range("A3", "A5")
+  expect declared.slip_sheets == [VolumeRange { pages: sheets, volume: "v1" }]
+  expect declared.all_withheld() == [stamps.parse_range("A7", "A7"), sheets]
 }
 
 test "a spreadsheet may reorder the columns, add its own and use semicolons" {
@@ -26,6 +33,8 @@ test "a mistake is refused with its line" {
     "withheld,,,",
     "withheld,A1-A5,,",
     "replaced,A1,A2,",
+    "slipsheet,A1,A2,",
+    "slipsheet,A1,,V1",
     "volume,,,v1",
     "span,A1",
   )

@@ -34,9 +34,9 @@ spec fn Dossier.follows(self, declared: Declarations, volumes: Volumes) -> Bool 
   prefix = @series.prefix
   every number: Int {
     covers(@span, number) == have_page(declared.spans, prefix, number)
-      and covers(@withheld, number) == have_page(declared.withheld, prefix, number)
+      and covers(@withheld, number) == have_page(declared.all_withheld(), prefix, number)
       and every volume: Volume {
-        @is_replaced(volume, number) == volumes.replaces(declared.replaced, volume, prefix, number)
+        @is_replaced(volume, number) == volumes.has_row(declared.replaced, volume, prefix, number)
       }
   }
 }
@@ -78,7 +78,8 @@ fn declared_dossiers(declared: Declarations, volumes: Volumes) -> Dossiers {
     dossiers.of(pages.series).span.push(pages.range)
   }
 
-  for done, pages in declared.withheld {
+  withheld = declared.all_withheld()
+  for done, pages in withheld {
     invariant every prefix: Text {
       dossier = dossiers.on(prefix)
       dossier.series.prefix == prefix and dossier.sighted.is_empty() and dossier.replaced.is_empty()
@@ -92,8 +93,7 @@ fn declared_dossiers(declared: Declarations, volumes: Volumes) -> Dossiers {
 
     invariant every prefix: Text {
       every number: Int {
-        covers(dossiers.on(prefix).withheld, number)
-          == have_page(declared.withheld[..done], prefix, number)
+        covers(dossiers.on(prefix).withheld, number) == have_page(withheld[..done], prefix, number)
       }
     }
 
@@ -113,7 +113,8 @@ fn declared_dossiers(declared: Declarations, volumes: Volumes) -> Dossiers {
 
     invariant every prefix: Text {
       every number: Int {
-        covers(dossiers.on(prefix).withheld, number) == have_page(declared.withheld, prefix, number)
+        covers(dossiers.on(prefix).withheld, number)
+          == have_page(declared.all_withheld(), prefix, number)
       }
     }
 
@@ -121,7 +122,7 @@ fn declared_dossiers(declared: Declarations, volumes: Volumes) -> Dossiers {
       every number: Int {
         every volume: Volume {
           dossiers.on(prefix).is_replaced(volume, number)
-            == volumes.replaces(declared.replaced[..done], volume, prefix, number)
+            == volumes.has_row(declared.replaced[..done], volume, prefix, number)
         }
       }
     }

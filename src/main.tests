@@ -990,3 +990,63 @@ test "an unlisted GIF or BMP is an unindexed image" with scenarios {
       """)
   })
 }
+
+// Gives the volume an image and a row for each page, and a record for each document. `family` has
+// the two cells for the range of the family that they're all in.
+fn write_images(volume: Str, pages: [Int], documents: [(Int, Int)], family: Str = ",") {
+  var rows = "", records = "BEGBATES,ENDBATES,BEGATTACH,ENDATTACH\n"
+  for page in pages {
+    stamp = "AB{page.zero_pad(3)}"
+    starts = if documents.any(document => document.0 == page) { "Y" } else { "" }
+    write_file("box/{volume}/IMAGES/{stamp}.tif", tiff())
+    rows.add("{stamp},{volume},IMAGES\\{stamp}.tif,{starts},,,\n")
+  }
+
+  for (first, last) in documents {
+    records.add("AB{first.zero_pad(3)},AB{last.zero_pad(3)},{family}\n")
+  }
+
+  write_file("box/{volume}/{volume}.opt", rows)
+  write_file("box/{volume}/{volume}.dat", records)
+}
+
+test "a slipsheet row's pages and volume needn't be there" with scenarios {
+  with_tool(() => {
+    write_images("V1", [1, 2], [(1, 2)])
+    expect run_with("span,AB001,AB003,\nslipsheet,AB003,AB006,V9") == with_findings("""
+      Declared span AB001 - AB003
+        2 present
+        1 withheld
+        0 missing
+        0 disputed
+        3 in all
+
+      Faults in the delivery
+        AB004 - AB006 (3 pages): declared withheld, but outside the declared span
+        V9: declared as a volume, but there's no such folder
+      """)
+  })
+}
+
+test "a slipsheet row needs a volume" with scenarios {
+  with_tool(() => {
+    write_images("V1", [1, 2], [(1, 2)])
+    expect run_with("span,AB001,AB002,\nslipsheet,AB002,AB002,") == CommandResult {
+      exit_code: 2,
+      stderr: "stamped: declarations, line 3: the row needs a volume\n",
+    }
+  })
+}
+
+test "a native file or text is reported for a slipsheet row's page too" with scenarios {
+  with_tool(() => {
+    write_images("V1", [1], [(1, 1)])
+    write_file("box/V1/TEXT/AB002.txt", "Withheld for privilege\n")
+    result = run_with("span,AB001,AB002,\nslipsheet,AB002,AB002,V1")
+    expect result.exit_code == 1
+    expect findings_of(result) == [
+      "Faults in the delivery",
+      "AB002: declared withheld, but a file is named for it in V1/TEXT",
+    ]
+  })
+}

@@ -28,10 +28,11 @@ spec fn Account.follows(self, declared: Declarations, volumes: Volumes) -> Bool 
   prefix = @series.prefix
   every number: Int {
     covers(@ledger.span.ranges, number) == have_page(declared.spans, prefix, number)
-      and covers(@evidence.withheld.ranges, number) == have_page(declared.withheld, prefix, number)
+      and covers(@evidence.withheld.ranges, number)
+        == have_page(declared.all_withheld(), prefix, number)
       and every volume: Volume {
         @evidence.is_replaced(volume, number)
-          == volumes.replaces(declared.replaced, volume, prefix, number)
+          == volumes.has_row(declared.replaced, volume, prefix, number)
       }
   }
 }
@@ -123,7 +124,7 @@ pub fn reconcile(entries: [Entry], declared: Declarations) -> Outcome uses nothi
 
   // A native file or text that's named for a withheld page never passes without a finding.
   claim every file in entries {
-    if companions.is_withheld(file, declared.withheld) { not result.findings.is_empty() }
+    if companions.is_withheld(file, declared.all_withheld()) { not result.findings.is_empty() }
   }
 
   var findings = Findings.new(declared.spans.map(span => span.series))
@@ -194,7 +195,7 @@ pub fn reconcile(entries: [Entry], declared: Declarations) -> Outcome uses nothi
     traced_pages_are_held(account, all_traces)
   }
 
-  companions.report_withheld(entries, declared.withheld, edit findings)
+  companions.report_withheld(entries, declared.all_withheld(), edit findings)
   is_fully_surveyed = not entries.any(entry => entry.content is :unreadable(_))
   Outcome { accounts, volumes, findings, is_fully_surveyed }
 }
@@ -234,7 +235,7 @@ spec fn Account.allows_for(
     :present(volume) => any own: Volume {
       volumes.holds(own, file.path)
         and (own == volume
-          or (own < volume and volumes.replaces(declared.replaced, volume, @series.prefix, number)))
+          or (own < volume and volumes.has_row(declared.replaced, volume, @series.prefix, number)))
     }
     :disputed(_) => true
   }
@@ -278,7 +279,7 @@ spec fn Account.allows_for_later_pages(self, sources: Sources, declared: Declara
         match @evidence.verdict(number) {
           :missing(_) | :withheld => false
           :present(volume) => volume > file.sighting.volume
-            and sources.volumes.replaces(declared.replaced, volume, @series.prefix, number)
+            and sources.volumes.has_row(declared.replaced, volume, @series.prefix, number)
           :disputed(_) => true
         }
       }

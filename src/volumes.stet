@@ -1,5 +1,5 @@
 // Each folder directly in the delivery is a volume. This puts them in order, earliest first.
-import ./declarations { Declarations, Replaced }
+import ./declarations { Declarations, VolumeRange }
 import ./findings { Findings }
 import ./inventory { Entry }
 import ./verdicts { Volume }
@@ -82,7 +82,7 @@ fn is_volume(entry: Entry) -> Bool {
 }
 
 fn mentioned_in(declared: Declarations) -> List<Text> {
-  declared.volumes + declared.replaced.map(replaced => replaced.volume)
+  declared.volumes + (declared.replaced + declared.slip_sheets).map(row => row.volume)
 }
 
 fn spelled_as_in(spellings: [Text], name: Text) -> Text {
@@ -117,10 +117,10 @@ pub spec fn Volumes.is_named(self, volume: Volume, name: Text) -> Bool {
   @places.get(spelled_as_in(@spellings, name)) == volume
 }
 
-// One of the rows says that this volume replaces the page.
-pub spec fn Volumes.replaces(
+// One of the rows names both this volume and the page.
+pub spec fn Volumes.has_row(
   self,
-  rows: [Replaced],
+  rows: [VolumeRange],
   volume: Volume,
   prefix: Text,
   number: Int,

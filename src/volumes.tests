@@ -30,6 +30,13 @@ test "absent and undeclared volumes are reported" {
   ]
 }
 
+test "a slip sheet's volume is checked as a replacement's is" {
+  declared = declare("volume,,,V1\nslipsheet,1,1,v2\nslipsheet,2,2,V3")
+  var findings = Findings.new([])
+  volumes_of("V1 V2", declared).check(declared, edit findings)
+  expect findings.lines(:delivery) == ["V3: declared as a volume, but there's no such folder"]
+}
+
 test "a name that begins with a number comes before one that begins with a letter" {
   expect volumes_of("SUPPLEMENT 010 002 000", declare("")).names
     == ["", "000", "002", "010", "SUPPLEMENT"]
