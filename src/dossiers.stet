@@ -7,6 +7,7 @@ data Dossier {
   span: List<Range> = [],
   withheld: List<Range> = [],
   replaced: Map<Volume, List<Range>> = Map(),
+  slip_sheets: Map<Volume, List<Range>> = Map(),
   sighted: List<Sighted> = [],
   marks: List<PageMark> = [],
   records: List<Document> = [],
@@ -129,6 +130,11 @@ fn declared_dossiers(declared: Declarations, volumes: Volumes) -> Dossiers {
 
     edit dossier = dossiers.of(replaced.pages.series)
     dossier.replaced.get_or_insert(volumes.named(replaced.volume), []).push(replaced.pages.range)
+  }
+
+  for sheets in declared.slip_sheets {
+    edit dossier = dossiers.of(sheets.pages.series)
+    dossier.slip_sheets.get_or_insert(volumes.named(sheets.volume), []).push(sheets.pages.range)
   }
 
   dossiers

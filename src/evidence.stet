@@ -5,6 +5,9 @@ import ./verdicts { Sighting, Verdict, Volume }
 // The pages that one volume is declared to replace.
 pub data Replacement { volume: Volume, pages: NumberSet }
 
+// The pages that one volume is declared to have slip sheets for.
+pub data SlipSheets { volume: Volume, pages: NumberSet }
+
 // Each of the pages has this sighting.
 pub data Sighted { pages: Range, sighting: Sighting }
 
@@ -19,6 +22,7 @@ pub type Evidence {
   sightings: Map<Number, List<Sighting>>,  // by the last number of each stretch
   pub readonly withheld: NumberSet,
   pub readonly replacements: List<Replacement>,
+  pub readonly slip_sheets: List<SlipSheets>,
 }
 
 fn end_of_stretch(ends: NumberSet, number: Number) -> Number {
@@ -33,11 +37,20 @@ pub fn Evidence.new(
   sighted: [Sighted],
   take withheld: NumberSet,
   take replacements: List<Replacement>,
+  take slip_sheets: List<SlipSheets> = [],
 ) -> Evidence {
   claim every number: Number { result.seen(number) == sightings_at(sighted, number) }
   claim result.withheld == old withheld and result.replacements == old replacements
+  claim result.slip_sheets == old slip_sheets
 
-  var known = Evidence { ends: ends_of(sighted), sightings: Map(), withheld, replacements }
+  var known = Evidence {
+    ends: ends_of(sighted),
+    sightings: Map(),
+    withheld,
+    replacements,
+    slip_sheets,
+  }
+
   spec unseen = known
   for seen in sighted {
     invariant identical(known, Evidence { ..unseen, sightings: known.sightings })
@@ -134,10 +147,18 @@ pub fn Evidence.replaced_by(self, number: Number) -> Volume? {
   latest
 }
 
+// Returns the volumes that are declared to have the page's slip sheet.
+pub fn Evidence.sheet_volumes(self, number: Number) -> List<Volume> {
+  // Few pages are withheld, and this spares the rest a search of each volume.
+  if not @withheld.has(number) { return [] }
+  @slip_sheets.filter(declared => declared.pages.has(number)).map(declared => declared.volume)
+}
+
 pub fn Evidence.verdict(self, number: Number) -> Verdict {
   // The rule is given this number's own facts, so its claims hold for the ledger too.
   spec is_withheld = covers(@withheld.ranges, number)
-  claim result == verdicts.judge(@seen(number), is_withheld, @replaced_by(number))
+  claim result
+    == verdicts.judge(@seen(number), is_withheld, @replaced_by(number), @sheet_volumes(number))
 
   // A page displaces another volume's only if it's later, and is declared to replace it.
   claim if result is :present(volume) {
@@ -149,7 +170,7 @@ pub fn Evidence.verdict(self, number: Number) -> Verdict {
     }
   }
 
-  verdicts.judge(@seen(number), @withheld.has(number), @replaced_by(number))
+  verdicts.judge(@seen(number), @withheld.has(number), @replaced_by(number), @sheet_volumes(number))
 }
 
 // Returns the end of a stretch that begins at `first`, and has the same verdict throughout.
@@ -161,6 +182,9 @@ pub fn Evidence.steady_until(self, first: Number) -> Number {
 
   var last = min(@ends.steady_until(first), @withheld.steady_until(first))
   for declared in @replacements { last = min(last, declared.pages.steady_until(first)) }
+  if @withheld.has(first) {
+    for declared in @slip_sheets { last = min(last, declared.pages.steady_until(first)) }
+  }
 
   prove every number in first..=last { @replaced_by(number) == @replaced_by(first) }
   last

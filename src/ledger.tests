@@ -1,4 +1,4 @@
-import ./evidence { Replacement, Sighted }
+import ./evidence { Replacement, Sighted, SlipSheets }
 import ./numbers { Number, max_number }
 import ./verdicts { Condition, Sighting }
 
@@ -14,6 +14,7 @@ test "the runs agree with judging each number alone" (
   seen: List<(Small, Small, FewVolumes, Condition)>,
   withheld: List<(Small, Small)>,
   replaced: List<(FewVolumes, Small, Small)>,
+  sheets: List<(FewVolumes, Small, Small)>,
 ) {
   sighted = seen.map(((a, b, volume, condition)) => Sighted {
     pages: Range { first: min(a, b), last: max(a, b) },
@@ -21,7 +22,8 @@ test "the runs agree with judging each number alone" (
   })
 
   replacements = replaced.map(((volume, a, b)) => Replacement { volume, pages: set_of([(a, b)]) })
-  known = Evidence.new(sighted, set_of(withheld), replacements)
+  slip_sheets = sheets.map(((volume, a, b)) => SlipSheets { volume, pages: set_of([(a, b)]) })
+  known = Evidence.new(sighted, set_of(withheld), replacements, slip_sheets)
   account = Ledger.new(set_of(span), known)
   for number in 0..=16 {
     expect known.seen(number)

@@ -1050,3 +1050,126 @@ test "a native file or text is reported for a slipsheet row's page too" with sce
     ]
   })
 }
+
+test "a declared slip sheet is no finding, and leaves its family complete" with scenarios {
+  with_tool(() => {
+    write_images("V1", [1, 2, 3, 4, 5], [(1, 2), (3, 3), (4, 5)], family: "AB001,AB005")
+    expect run_with("span,AB001,AB005,\nslipsheet,AB003,AB003,V1") == CommandResult {
+      stdout: """
+        Declared span AB001 - AB005
+          4 present
+          1 withheld
+          0 missing
+          0 disputed
+          5 in all
+
+        Every stamped page is accounted for.
+
+        """,
+    }
+  })
+}
+
+test "one slip sheet may stand at the start of a long document" with scenarios {
+  with_tool(() => {
+    write_images("V1", [1, 2, 3, 6, 7, 8, 9], [(1, 2), (3, 5), (6, 9)])
+    declared = """
+      span,AB001,AB009,
+      withheld,AB003,AB005,
+      slipsheet,AB003,AB005,V1
+      SlipSheet,AB007,AB008,v1
+      """
+    expect run_for_ledger(declared) == CommandResult {
+      stdout: """
+        First,Last,Pages,Status,Detail
+        AB001,AB002,2,present,in V1
+        AB003,AB003,1,withheld,slip sheet (V1)
+        AB004,AB005,2,withheld,declared withheld
+        AB006,AB006,1,present,in V1
+        AB007,AB008,2,withheld,slip sheet (V1)
+        AB009,AB009,1,present,in V1
+
+        """,
+    }
+  })
+}
+
+test "a damaged or unindexed slip sheet is disputed" with scenarios {
+  with_tool(() => {
+    write_images("V1", [1, 2, 3], [(1, 1), (2, 2), (3, 3)])
+    write_file(
+      "box/V1/V1.dat",
+      """
+        BEGBATES,ENDBATES,BEGATTACH,ENDATTACH
+        AB001,AB001,AB001,AB003
+        AB002,AB002,AB001,AB003
+        AB003,AB003,AB001,AB003
+        AB004,AB004,,
+        """,
+    )
+    write_file("box/V1/IMAGES/AB003.tif", copy tiff()[..tiff().size - 1])
+    write_file("box/V1/IMAGES/AB004.tif", tiff())
+    expect run_with("span,AB001,AB004,\nslipsheet,AB002,AB004,V1") == with_findings("""
+      Declared span AB001 - AB004
+        1 present
+        1 withheld
+        0 missing
+        2 disputed
+        4 in all
+
+      Other disputed pages
+        AB003 - AB004 (2 pages): declared withheld, but V1 has a file for it
+
+      Stray pages
+        AB004: an unindexed image in V1/IMAGES
+
+      Incomplete families
+        AB001 - AB003 (3 pages): disputed AB003
+      """)
+  })
+}
+
+test "each volume may have slip sheets, but a withheld row declares none" with scenarios {
+  with_tool(() => {
+    write_images("V1", [1, 2], [(1, 1), (2, 2)])
+    write_documents("V2", [(3, 1, pdf(1)), (4, 1, tiff())])
+    declared = """
+      span,AB001,AB004,
+      slipsheet,AB002,AB002,V1
+      slipsheet,AB003,AB003,V2
+      withheld,AB004,AB004,
+      """
+    expect run_for_ledger(declared) == with_findings("""
+      First,Last,Pages,Status,Detail
+      AB001,AB001,1,present,in V1
+      AB002,AB002,1,withheld,slip sheet (V1)
+      AB003,AB003,1,withheld,slip sheet (V2)
+      AB004,AB004,1,disputed,"declared withheld, but V2 has a file for it"
+      """)
+  })
+}
+
+test "a slip sheet may be a page in a file, but only if that's of the right length" with scenarios {
+  with_tool(() => {
+    write_documents("V1", [(1, 5, pdf(5)), (6, 3, pdf(2))])
+    declared = "span,AB001,AB008,\nwithheld,AB002,AB003,\nslipsheet,AB003,AB003,V1"
+    expect run_for_ledger("{declared}\nslipsheet,AB006,AB008,V1") == with_findings("""
+      First,Last,Pages,Status,Detail
+      AB001,AB001,1,present,in V1
+      AB002,AB002,1,disputed,"declared withheld, but V1 has a file for it"
+      AB003,AB003,1,withheld,slip sheet (V1)
+      AB004,AB005,2,present,in V1
+      AB006,AB008,3,disputed,"declared withheld, but V1 has a file for it"
+      """)
+  })
+}
+
+test "an original doesn't become a slip sheet when a later index points at it" with scenarios {
+  with_tool(() => {
+    write_images("V1", [1], [(1, 1)])
+    write_file("box/V2/V2.opt", "AB001,V2,V1/IMAGES/AB001.tif,Y")
+    remove_file("box/V1/V1.opt")
+    expect findings_of(run_with("span,AB001,AB001,\nslipsheet,AB001,AB001,V2"))
+      == ["Other disputed pages", "AB001: declared withheld, but V1 has a file for it"]
+  })
+}

@@ -5,7 +5,7 @@ import ./companions
 import ./declarations { Declarations }
 import ./document_index
 import ./documents { Document, Filed, PageMark }
-import ./evidence { Evidence, Replacement, Sighted, sightings_at }
+import ./evidence { Evidence, Replacement, Sighted, SlipSheets, sightings_at }
 import ./families
 import ./findings { Findings, Section }
 import ./inventory { Entry }
@@ -107,7 +107,8 @@ pub fn reconcile(entries: [Entry], declared: Declarations) -> Outcome uses nothi
     }
   }
 
-  // No page in a whole file is called missing or withheld, even if the file is unindexed.
+  // No page in a whole file is called missing or withheld, even if the file is unindexed, unless
+  // it's a sound slip sheet.
   claim any matching.trace_pages(_, _, _, _, _, _) returned found {
     every account in result.accounts { account.holds_its_pages(found) }
   }
@@ -220,8 +221,9 @@ spec fn Account.has_its_present_pages(
   }
 }
 
-// We don't call a page withheld if we have its file, or ask for it unless that file is useless.
-// Another volume's page only takes its place if it's later, and is declared to replace it.
+// We don't call a page withheld if we have its file, unless that's its declared slip sheet, or ask
+// for it unless that file is useless. Another volume's page only takes its place if it's later, and
+// is declared to replace it.
 spec fn Account.allows_for(
   self,
   file: Entry,
@@ -231,6 +233,9 @@ spec fn Account.allows_for(
 ) -> Bool {
   match @evidence.verdict(number) {
     :withheld => false
+    :slip_sheet(volume) => file.is_whole_image()
+      and volumes.holds(volume, file.path)
+      and volumes.has_row(declared.slip_sheets, volume, @series.prefix, number)
     :missing(_) => file.content is :image(:empty | :not_an_image | :cut_short, _)
     :present(volume) => any own: Volume {
       volumes.holds(own, file.path)
@@ -267,6 +272,8 @@ spec fn Account.holds_its_pages(self, traces: [Trace]) -> Bool {
     every number: Number {
       if trace.pages.has_page(@series.prefix, number) and trace.sighting.may_be_the_page() {
         @evidence.verdict(number) is :present(_) | :disputed(_)
+          or (trace.sighting.condition == :sound
+            and @evidence.verdict(number) == :slip_sheet(trace.sighting.volume))
       }
     }
   }
@@ -277,7 +284,7 @@ spec fn Account.allows_for_later_pages(self, sources: Sources, declared: Declara
     every number: Number {
       if file.pages.series.prefix == @series.prefix and sources.stands_for(file, number) {
         match @evidence.verdict(number) {
-          :missing(_) | :withheld => false
+          :missing(_) | :withheld | :slip_sheet(_) => false
           :present(volume) => volume > file.sighting.volume
             and sources.volumes.has_row(declared.replaced, volume, @series.prefix, number)
           :disputed(_) => true
@@ -358,7 +365,9 @@ fn Dossier.settle(self, volumes: Volumes, edit findings: Findings) -> Account {
   span = NumberSet.of(@span)
   replacements =
     @replaced.map((volume, ranges) => Replacement { volume, pages: NumberSet.of(ranges) })
-  known = Evidence.new(@sighted, NumberSet.of(@withheld), replacements)
+  slip_sheets =
+    @slip_sheets.map((volume, ranges) => SlipSheets { volume, pages: NumberSet.of(ranges) })
+  known = Evidence.new(@sighted, NumberSet.of(@withheld), replacements, slip_sheets)
   account = Ledger.new(span, known)
   for run in account.runs {
     if wording.section_of(run.verdict) is some(section) {

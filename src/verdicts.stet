@@ -30,7 +30,12 @@ pub data Misfit { pages: Size, length: Int }
 pub data Sighting { volume: Volume, condition: Condition, misfit: Misfit? = none }
   where misfit is none or condition == :wrong_length
 
-pub type Verdict = present(Volume) | withheld | missing(Gap) | disputed(Dispute)
+pub type Verdict =
+  | present(Volume)
+  | withheld
+  | slip_sheet(Volume)
+  | missing(Gap)
+  | disputed(Dispute)
 
 pub type Gap = nowhere | unusable(Sighting) | awaited_from(Volume)
 
@@ -46,7 +51,7 @@ pub type Status = present | withheld | missing | disputed
 pub fn Verdict.status(self) -> Status {
   match self {
     :present(_) => :present
-    :withheld => :withheld
+    :withheld | :slip_sheet(_) => :withheld
     :missing(_) => :missing
     :disputed(_) => :disputed
   }
@@ -55,8 +60,14 @@ pub fn Verdict.status(self) -> Status {
 pub fn Sighting.is_on_disk(self) -> Bool { @condition.holding != :no_file }
 pub fn Sighting.may_be_the_page(self) -> Bool { @condition.holding is :image | :doubtful_file }
 
-// `replaced_by` is the latest volume that's declared to replace the page.
-pub fn judge(sightings: [Sighting], is_withheld: Bool, replaced_by: Volume?) -> Verdict {
+// `replaced_by` is the latest volume that's declared to replace the page. `sheet_volumes` are
+// those that are declared to have its slip sheet.
+pub fn judge(
+  sightings: [Sighting],
+  is_withheld: Bool,
+  replaced_by: Volume?,
+  sheet_volumes: [Volume] = [],
+) -> Verdict {
   // A page is present exactly when one sighting stands, it's sound, and no declaration is against
   // it.
   spec left = sightings.filter(seen => not is_superseded(seen, replaced_by))
@@ -88,7 +99,7 @@ pub fn judge(sightings: [Sighting], is_withheld: Bool, replaced_by: Volume?) -> 
   // A number that nothing accounts for is always asked for.
   claim if sightings.is_empty() and not is_withheld { result is :missing(_) }
 
-  if is_withheld { return judge_withheld(sightings, replaced_by) }
+  if is_withheld { return judge_withheld(sightings, replaced_by, sheet_volumes) }
 
   standing = sightings.filter(seen => seen.volume >= (replaced_by else 0))
   if standing.size > 1 { return :disputed(:overlap(standing)) }
@@ -114,10 +125,22 @@ spec fn is_superseded(seen: Sighting, replaced_by: Volume?) -> Bool {
   replaced_by is some(later) and seen.volume < later
 }
 
-fn judge_withheld(sightings: [Sighting], replaced_by: Volume?) -> Verdict {
-  if sightings.filter(seen => seen.is_on_disk()).min_by(seen => seen.volume) is some(file) {
+fn Sighting.is_slip_sheet(self, sheet_volumes: [Volume]) -> Bool {
+  @condition == :sound and sheet_volumes.has(@volume)
+}
+
+fn judge_withheld(sightings: [Sighting], replaced_by: Volume?, sheet_volumes: [Volume]) -> Verdict {
+  // Any other file may be the page itself, so it's named even if a slip sheet came before it.
+  files = sightings.filter(seen => seen.is_on_disk())
+  others = files.filter(seen => not seen.is_slip_sheet(sheet_volumes))
+  if others.min_by(seen => seen.volume) is some(file) {
     return :disputed(:withheld_but_on_disk(file.volume))
   }
 
-  if replaced_by is some(volume) { :disputed(:withheld_and_replaced(volume)) } else { :withheld }
+  if replaced_by is some(volume) { return :disputed(:withheld_and_replaced(volume)) }
+  sheet = files.min_by(seen => seen.volume) else return :withheld
+
+  // Like a present page, a slip sheet has to be the only trace.
+  if sightings.size > 1 { return :disputed(:withheld_but_on_disk(sheet.volume)) }
+  :slip_sheet(sheet.volume)
 }

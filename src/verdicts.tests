@@ -47,3 +47,30 @@ test "the earliest volume with a withheld page is named, so that its neighbors g
   expect withheld(each([seen(1), seen(2)], [seen(2), seen(1)]))
     == :disputed(:withheld_but_on_disk(1))
 }
+
+fn with_sheets(sightings: [Sighting], volumes: [Volume]) -> Verdict {
+  judge(sightings, true, none, volumes)
+}
+
+test "a slip sheet has to be sound, and in a volume that's declared to have it" {
+  expect with_sheets([seen(1)], [1]) == :slip_sheet(1)
+  expect with_sheets([seen(1)], [2, 1]) == :slip_sheet(1)
+  expect with_sheets([seen(1)], [2]) == :disputed(:withheld_but_on_disk(1))
+  expect with_sheets([], [1]) == :withheld
+
+  sheet = seen(1, each(Condition.all.filter(condition => condition != :sound)))
+  expect with_sheets([sheet], [1]) == withheld([sheet])
+}
+
+test "a slip sheet never hides another file, whichever came first" {
+  both = [seen(1), seen(2)]
+  expect with_sheets(both, [1]) == :disputed(:withheld_but_on_disk(2))
+  expect with_sheets(both, [2]) == :disputed(:withheld_but_on_disk(1))
+  expect judge(both, true, 2, [2]) == :disputed(:withheld_but_on_disk(1))
+}
+
+test "a slip sheet is disputed if its page is listed twice, or is declared replaced" {
+  second = each(seen(1), seen(2), seen(1, :absent), seen(2, :absent))
+  expect with_sheets([second, seen(1)], [1, 2]) == :disputed(:withheld_but_on_disk(1))
+  expect judge([seen(1)], true, 2, [1]) == :disputed(:withheld_and_replaced(2))
+}

@@ -8,7 +8,7 @@ pub fn section_of(verdict: Verdict) -> Section? {
   claim (result is not none) == (verdict is :missing(_) | :disputed(_))
 
   match verdict {
-    :present(_) | :withheld => none
+    :present(_) | :withheld | :slip_sheet(_) => none
     :missing(_) => :gaps
     :disputed(:overlap(_)) => :overlaps
     :disputed(_) => :disputes
@@ -19,6 +19,7 @@ pub fn explain(verdict: Verdict, volumes: Volumes) -> Text {
   match verdict {
     :present(volume) => "in {volumes.name(volume)}"
     :withheld => "declared withheld"
+    :slip_sheet(volume) => "slip sheet ({volumes.name(volume)})"
     :missing(:nowhere) => "not delivered, and not declared withheld"
     :missing(:unusable(seen)) | :disputed(:doubtful(seen)) => describe(seen, volumes)
     :missing(:awaited_from(volume)) =>
