@@ -67,6 +67,7 @@ pub data Delivery {
   spans: List<(Text, Range)>,
   withheld: List<(Text, Range)> = [],
   replaced: List<(Text, Range, Text)> = [],  // with the volume
+  slip_sheets: List<(Text, Range, Text)> = [],
   files: Map<Place, State> = Map(),
   companions: List<Companion> = [],
   rows: List<Row> = [],
@@ -119,6 +120,10 @@ pub type Event =
   | record(Slot, Pages, Tie)                       // with no pages
   | promise(Slot, Pages)                           // only declared replaced
   | withhold(Pages)
+  | send_sheets(Slot, Pages, Packing, Tie)  // both sent and declared
+  // in a file of the right length, with the first few declared
+  | send_whole_sheets(Slot, Pages, Extra)
+  | declare_sheets(Slot, Pages)
   | add_companions(Slot, Pages, CompanionFolder, Ending)
   | extend_span(Pages)
 
@@ -155,6 +160,17 @@ fn Delivery.apply(edit self, event: Event) {
     :record(slot, pages, tie) => @record(slot, pages, tie)
     :promise(slot, pages) => @replaced.push((pages.prefix(), pages.range(), @volumes[slot]))
     :withhold(pages) => @withheld.push((pages.prefix(), pages.range()))
+    :send_sheets(slot, pages, packing, tie) => {
+      @pack(slot, pages, packing)
+      @record(slot, pages, tie)
+      @apply(:declare_sheets(slot, pages))
+    }
+    :send_whole_sheets(slot, pages, extra) => {
+      @apply(:send_whole_file(slot, pages, :first_page, :record))
+      @apply(:declare_sheets(slot, Pages { ..pages, extra }))
+    }
+    :declare_sheets(slot, pages) =>
+      @slip_sheets.push((pages.prefix(), pages.range(), @volumes[slot]))
     :add_companions(slot, pages, folder, ending) => for number in pages_in(pages.range()) {
       page = Page { prefix: pages.prefix(), number }
       @companions.push(Companion { folder: "{@volumes[slot]}/{folder.path}", page, ending })
@@ -248,6 +264,9 @@ pub fn Delivery.declarations(self) -> Text {
   var rows = @spans.map(((prefix, range)) => "span,{range_cells(prefix, range)},")
     + @withheld.map(((prefix, range)) => "withheld,{range_cells(prefix, range)},")
     + @replaced.map(((prefix, range, volume)) => "replaced,{range_cells(prefix, range)},{volume}")
+    + @slip_sheets.map(
+      ((prefix, range, volume)) => "slipsheet,{range_cells(prefix, range)},{volume}"
+    )
   if @is_order_declared { rows += @volumes.map(volume => "volume,,,{volume}") }
   rows.join("\n")
 }

@@ -288,14 +288,15 @@ fn expect_agreement_with_model(delivery: Delivery) {
   letter = run_with(delivery.declarations())
   expect blocks_of(letter.stdout) == model_report.letter(delivery)
   expect letter.exit_code == model_report.exit_code(delivery)
+  expect ledger_by_page(delivery.declarations()) == model_report.ledger(delivery)
+}
 
-  ledger = run_for_ledger(delivery.declarations()).stdout
-  counted = csv.rows(ledger, ',')[1..].flat_map(cells => {
+// Returns the stamp, the status and the detail of each page in the span.
+fn ledger_by_page(declared: Str) -> List<Text> {
+  csv.rows(run_for_ledger(declared).stdout, ',')[1..].flat_map(cells => {
     pages_in("{cells[0][1..]} - {cells[1][1..]}")
       .map(page => "{cells[0][..1]}{page} {cells[3]} {cells[4]}")
   })
-
-  expect counted == model_report.ledger(delivery)
 }
 
 test "every line of the report agrees with a plain model" (
@@ -1171,5 +1172,38 @@ test "an original doesn't become a slip sheet when a later index points at it" w
     remove_file("box/V1/V1.opt")
     expect findings_of(run_with("span,AB001,AB001,\nslipsheet,AB001,AB001,V2"))
       == ["Other disputed pages", "AB001: declared withheld, but V1 has a file for it"]
+  })
+}
+
+test "a slipsheet row leaves its pages withheld or disputed, and changes no others" (
+  events: List<deliveries.Event>,
+  is_order_declared: Bool,
+  pages: Pages,
+  slot: Slot?,
+) with scenarios {
+  delivery = Delivery.new(events, is_order_declared)
+  prefix = deliveries.prefixes[Int(pages.is_second_series)]
+  named = List.filled_by(pages.extra + 1, at => "{prefix}{pages.first + at}")
+  range = "{named[0]},{named[pages.extra]}"
+
+  // V1 has no folder, and sorts before those that have.
+  volume = if slot is some(at) { delivery.volumes[at] } else { "V1" }
+  declared = "slipsheet,{range},{volume}\n{delivery.declarations()}"
+  with_tool(() => {
+    write_delivery(delivery)
+    (before, after) = (ledger_by_page(delivery.declarations()), ledger_by_page(declared))
+    expect after.size == before.size
+    for at, line in after {
+      words = line.words().list()
+      if named.has(words[0]) {
+        expect words[1] is "withheld" | "disputed"
+      } else {
+        expect line == before[at]
+      }
+    }
+
+    // A withheld row as well changes nothing.
+    expect run_with("withheld,{range},\n{declared}") == run_with(declared)
+    expect ledger_by_page("withheld,{range},\n{declared}") == after
   })
 }

@@ -27,6 +27,17 @@ fn replacements(delivery: Delivery, prefix: Str) -> List<(Int, Int)> {
   })
 }
 
+// Returns the slot of each volume that's declared to have the page's slip sheet.
+fn sheet_slots(delivery: Delivery, page: Page) -> List<Int> {
+  delivery.slip_sheets
+    .filter(((prefix, range, _)) => prefix == page.prefix and pages_in(range).has(page.number))
+    .map(((_, _, volume)) => slot_of(delivery, volume))
+}
+
+fn is_withheld(delivery: Delivery, page: Page) -> Bool {
+  includes(delivery.withheld, page) or not sheet_slots(delivery, page).is_empty()
+}
+
 // What a row or a stray file shows, and the page's status if nothing else bears on it.
 table Sign    | alone: Status | is_file: Bool | text: Str {
   sound       | :present      | true          | "delivered"
@@ -224,8 +235,15 @@ fn ruling(delivery: Delivery, page: Page) -> Ruling {
     .map(pair => pair.0)
     .max()
 
-  if includes(delivery.withheld, page) {
-    if seen.first_where(one => one.sign.is_file) is some(file) {
+  if is_withheld(delivery, page) {
+    sheets = seen.filter(one => one.sign == :sound and sheet_slots(delivery, page).has(one.slot))
+    if replacer is none and sheets is [sheet] and seen == sheets {
+      return Ruling { status: :withheld, detail: "slip sheet ({names[sheet.slot]})" }
+    }
+
+    var at_fault = seen.filter(one => one.sign.is_file and not sheets.has(one))
+    if replacer is none { at_fault += sheets }
+    if at_fault.first() is some(file) {
       return disputed("declared withheld, but {names[file.slot]} has a file for it")
     }
 
@@ -338,7 +356,7 @@ fn Draft.add_file(edit self, heading: Str, place: Place, what: Str) {
 }
 
 fn Draft.add_companions(edit self, delivery: Delivery) {
-  for file in delivery.companions.filter(file => includes(delivery.withheld, file.page)) {
+  for file in delivery.companions.filter(file => is_withheld(delivery, file.page)) {
     text = "declared withheld, but a file is named for it in {file.folder}"
     @add("Faults in the delivery", file.page, text)
   }
@@ -378,8 +396,7 @@ fn as_read(take document: Document) -> Document {
 
 fn Draft.add_strays(edit self, delivery: Delivery, page: Page, is_recorded: Bool) {
   is_listed = with_rows_for_each_page(delivery).any(row => row.page == page)
-  is_withheld = includes(delivery.withheld, page)
-  if is_listed and not is_recorded and not is_withheld {
+  if is_listed and not is_recorded and not is_withheld(delivery, page) {
     @add(strays, page, "in a page index, but in no document record")
   }
 
@@ -388,7 +405,7 @@ fn Draft.add_strays(edit self, delivery: Delivery, page: Page, is_recorded: Bool
   for (applies, heading, what) in [
     (is_listed, strays, "in a page index"),
     (is_recorded and not is_listed, strays, "in a document record"),
-    (is_withheld, "Faults in the delivery", "declared withheld"),
+    (is_withheld(delivery, page), "Faults in the delivery", "declared withheld"),
     (is_replaced, "Faults in the delivery", "declared replaced"),
   ] {
     if applies { @add(heading, page, "{what}, but outside the declared span") }
