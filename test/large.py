@@ -1,6 +1,7 @@
 #!/usr/bin/env python3
 # Runs $PROGRAM on a delivery of 50,000 pages, or as many as the argument says, with few file
-# descriptors to spare. In each thousand pages, one is lost, one withheld and one replaced.
+# descriptors to spare. In each thousand pages, one is lost, one withheld, one replaced and one a
+# slip sheet.
 import os
 import resource
 import subprocess
@@ -10,7 +11,7 @@ from pathlib import Path
 PAGES = int(sys.argv[1]) if len(sys.argv) > 1 else 50_000
 PAGES_PER_VOLUME = 10_000
 IMAGE = b"\xff\xd8\xff\xda\0\2pixels\xff\xd9"
-LOST, WITHHELD, REPLACED = 3, 500, 700
+LOST, WITHHELD, REPLACED, SLIP_SHEET = 3, 500, 700, 900
 
 
 def stamp(number):
@@ -46,6 +47,10 @@ write_pages("VOL9999", range(REPLACED, PAGES, 1000))
 declared = ["Declared,First,Last,Volume", f"span,{stamp(0)},{stamp(PAGES - 1)},"]
 declared += [f"withheld,{stamp(n)},{stamp(n)}," for n in range(WITHHELD, PAGES, 1000)]
 declared += [f"replaced,{stamp(n)},{stamp(n)},VOL9999" for n in range(REPLACED, PAGES, 1000)]
+declared += [
+    f"slipsheet,{stamp(n)},{stamp(n)},VOL{n // PAGES_PER_VOLUME}"
+    for n in range(SLIP_SHEET, PAGES, 1000)
+]
 Path("declared.csv").write_text("\n".join(declared))
 
 resource.setrlimit(resource.RLIMIT_NOFILE, (1024, 1024))
@@ -56,8 +61,8 @@ assert result.returncode == 1, result.stderr
 lost = range(LOST, PAGES, 1000)
 assert [line.strip() for line in result.stdout.splitlines() if line] == [
     f"Declared span {stamp(0)} - {stamp(PAGES - 1)}",
-    f"{PAGES - 2 * len(lost):,} present",
-    f"{len(lost):,} withheld",
+    f"{PAGES - 3 * len(lost):,} present",
+    f"{2 * len(lost):,} withheld",
     f"{len(lost):,} missing",
     "0 disputed",
     f"{PAGES:,} in all",

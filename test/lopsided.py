@@ -13,7 +13,7 @@ def rows(row):
     return "".join(row(2 * n) + "\n" for n in range(N))
 
 
-def check(name, indexes, declared="", disputed=0):
+def check(name, indexes, declared="", disputed=0, withheld=0):
     for path, text in indexes.items():
         header = "BEGBATES,ENDBATES,ATTACHIDS\n" if path.endswith(".dat") else ""
         Path(name, path).parent.mkdir(parents=True, exist_ok=True)
@@ -22,7 +22,7 @@ def check(name, indexes, declared="", disputed=0):
     command = [os.environ["PROGRAM"], name, "declared.csv"]
     result = subprocess.run(command, capture_output=True, encoding="utf-8", timeout=30)
     assert result.returncode == 1, (name, result.stderr)
-    assert f" {10_000_000 - disputed:,} missing\n" in result.stdout, name
+    assert f" {10_000_000 - disputed - withheld:,} missing\n" in result.stdout, name
 
 
 every_other_page = rows(lambda n: f"replaced,A{n},A{n},V2")
@@ -47,6 +47,12 @@ check(
     every_other_page,
 )
 check("one page", {"V1/a.opt": rows(lambda n: f"A1,V1,{n}.tif")}, disputed=1)
+check(
+    "slip sheets on every other page, in many volumes",
+    {"V1/a.opt": rows(lambda n: f"A{n},V1,{n}.tif")},
+    rows(lambda n: f"slipsheet,A{n},A{n},V{n % 200}"),
+    withheld=N,
+)
 check("many series", {"V1/a.opt": rows(lambda n: f"A{n}.1,V1,{n}.tif")})
 check("chain of attachments", {"V1/a.dat": rows(lambda n: f"A{n},A{n},A{n + 2}")})
 check(
