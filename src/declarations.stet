@@ -1,7 +1,7 @@
 // What the sender has declared about a delivery, as rows of a CSV file.
 import csv
 import ./encodings
-import ./stamps { StampRange }
+import ./stamps { StampRange, have_page }
 
 pub data Declarations {
   spans: List<StampRange> = [],
@@ -13,7 +13,18 @@ pub data Declarations {
 
 // The pages of a slipsheet row are withheld, with or without a withheld row.
 pub fn Declarations.all_withheld(self) -> List<StampRange> {
+  claim every prefix: Text {
+    every number: Int {
+      have_page(result, prefix, number)
+        == (have_page(@withheld, prefix, number) or @has_slipsheet_row(prefix, number))
+    }
+  }
+
   @withheld + @slip_sheets.map(row => row.pages)
+}
+
+pub spec fn Declarations.has_slipsheet_row(self, prefix: Text, number: Int) -> Bool {
+  any row in @slip_sheets { row.pages.has_page(prefix, number) }
 }
 
 pub data VolumeRange { pages: StampRange, volume: Text }

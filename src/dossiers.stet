@@ -38,12 +38,18 @@ spec fn Dossier.follows(self, declared: Declarations, volumes: Volumes) -> Bool 
       and covers(@withheld, number) == have_page(declared.all_withheld(), prefix, number)
       and every volume: Volume {
         @is_replaced(volume, number) == volumes.has_row(declared.replaced, volume, prefix, number)
+          and @has_slip_sheet(volume, number)
+            == volumes.has_row(declared.slip_sheets, volume, prefix, number)
       }
   }
 }
 
 spec fn Dossier.is_replaced(self, volume: Volume, number: Int) -> Bool {
   @replaced.get(volume) is some(ranges) and covers(ranges, number)
+}
+
+spec fn Dossier.has_slip_sheet(self, volume: Volume, number: Int) -> Bool {
+  @slip_sheets.get(volume) is some(ranges) and covers(ranges, number)
 }
 
 spec fn Dossier.seen(self, number: Number) -> [Sighting] { sightings_at(@sighted, number) }
@@ -53,6 +59,7 @@ spec fn Dossier.declares_same(self, other: Dossier) -> Bool {
     and @span == other.span
     and @withheld == other.withheld
     and identical(@replaced, other.replaced)
+    and identical(@slip_sheets, other.slip_sheets)
 }
 
 fn declared_dossiers(declared: Declarations, volumes: Volumes) -> Dossiers {
@@ -67,6 +74,7 @@ fn declared_dossiers(declared: Declarations, volumes: Volumes) -> Dossiers {
         and dossier.sighted.is_empty()
         and dossier.withheld.is_empty()
         and dossier.replaced.is_empty()
+        and dossier.slip_sheets.is_empty()
     }
 
     invariant every prefix: Text {
@@ -83,7 +91,10 @@ fn declared_dossiers(declared: Declarations, volumes: Volumes) -> Dossiers {
   for done, pages in withheld {
     invariant every prefix: Text {
       dossier = dossiers.on(prefix)
-      dossier.series.prefix == prefix and dossier.sighted.is_empty() and dossier.replaced.is_empty()
+      dossier.series.prefix == prefix
+        and dossier.sighted.is_empty()
+        and dossier.replaced.is_empty()
+        and dossier.slip_sheets.is_empty()
     }
 
     invariant every prefix: Text {
@@ -103,7 +114,10 @@ fn declared_dossiers(declared: Declarations, volumes: Volumes) -> Dossiers {
 
   for done, replaced in declared.replaced {
     invariant every prefix: Text {
-      dossiers.on(prefix).series.prefix == prefix and dossiers.on(prefix).sighted.is_empty()
+      dossier = dossiers.on(prefix)
+      dossier.series.prefix == prefix
+        and dossier.sighted.is_empty()
+        and dossier.slip_sheets.is_empty()
     }
 
     invariant every prefix: Text {
@@ -132,7 +146,27 @@ fn declared_dossiers(declared: Declarations, volumes: Volumes) -> Dossiers {
     dossier.replaced.get_or_insert(volumes.named(replaced.volume), []).push(replaced.pages.range)
   }
 
-  for sheets in declared.slip_sheets {
+  spec without_sheets = dossiers
+  for done, sheets in declared.slip_sheets {
+    invariant every prefix: Text {
+      dossier = dossiers.on(prefix)
+      before = without_sheets.on(prefix)
+      dossier.series.prefix == prefix
+        and dossier.sighted.is_empty()
+        and dossier.span == before.span
+        and dossier.withheld == before.withheld
+        and identical(dossier.replaced, before.replaced)
+    }
+
+    invariant every prefix: Text {
+      every number: Int {
+        every volume: Volume {
+          dossiers.on(prefix).has_slip_sheet(volume, number)
+            == volumes.has_row(declared.slip_sheets[..done], volume, prefix, number)
+        }
+      }
+    }
+
     edit dossier = dossiers.of(sheets.pages.series)
     dossier.slip_sheets.get_or_insert(volumes.named(sheets.volume), []).push(sheets.pages.range)
   }

@@ -147,8 +147,18 @@ pub fn Evidence.replaced_by(self, number: Number) -> Volume? {
   latest
 }
 
+pub spec fn Evidence.has_slip_sheet(self, volume: Volume, number: Int) -> Bool {
+  any declared in @slip_sheets {
+    declared.volume == volume and covers(declared.pages.ranges, number)
+  }
+}
+
 // Returns the volumes that are declared to have the page's slip sheet.
 pub fn Evidence.sheet_volumes(self, number: Number) -> List<Volume> {
+  claim every volume: Volume {
+    result.has(volume) == (covers(@withheld.ranges, number) and @has_slip_sheet(volume, number))
+  }
+
   // Few pages are withheld, and this spares the rest a search of each volume.
   if not @withheld.has(number) { return [] }
   @slip_sheets.filter(declared => declared.pages.has(number)).map(declared => declared.volume)
@@ -182,10 +192,39 @@ pub fn Evidence.steady_until(self, first: Number) -> Number {
 
   var last = min(@ends.steady_until(first), @withheld.steady_until(first))
   for declared in @replacements { last = min(last, declared.pages.steady_until(first)) }
-  if @withheld.has(first) {
-    for declared in @slip_sheets { last = min(last, declared.pages.steady_until(first)) }
-  }
+  if @withheld.has(first) { last = @same_sheets_until(Range { first, last }) }
 
   prove every number in first..=last { @replaced_by(number) == @replaced_by(first) }
+  prove every number in first..=last { @seen(number) == @seen(first) }
+  prove every number in first..=last { @sheet_volumes(number) == @sheet_volumes(first) }
+  last
+}
+
+// Returns the end of the range's first stretch that has the same slipsheet rows throughout.
+fn Evidence.same_sheets_until(self, range: Range) -> Number {
+  proved require every number in range.first..=range.last { covers(@withheld.ranges, number) }
+  claim range.first <= result <= range.last
+  claim every number in range.first..=result {
+    @sheet_volumes(number) == @sheet_volumes(range.first)
+  }
+
+  var last = range.last
+  for done, declared in @slip_sheets {
+    invariant range.first <= last <= range.last
+    invariant every earlier in @slip_sheets[..done] {
+      every number in range.first..=last {
+        covers(earlier.pages.ranges, number) == covers(earlier.pages.ranges, range.first)
+      }
+    }
+
+    last = min(last, declared.pages.steady_until(range.first))
+  }
+
+  prove every number in range.first..=last {
+    @sheet_volumes(number) == @sheet_volumes(range.first)
+  } by {
+    filter_same(@slip_sheets, one => one.pages.has(number), one => one.pages.has(range.first))
+  }
+
   last
 }

@@ -22,8 +22,8 @@ import ./wording
 // The evidence is what the ledger was drawn up from. Only claims read it.
 pub data Account { series: Series, ledger: Ledger, evidence: ProofOnly<Evidence> }
 
-// The account has the span, withheld pages and replacements that are declared of its series, and
-// no others.
+// The account has the span, withheld pages, replacements and slip sheets that are declared of its
+// series, and no others.
 spec fn Account.follows(self, declared: Declarations, volumes: Volumes) -> Bool {
   prefix = @series.prefix
   every number: Int {
@@ -32,7 +32,9 @@ spec fn Account.follows(self, declared: Declarations, volumes: Volumes) -> Bool 
         == have_page(declared.all_withheld(), prefix, number)
       and every volume: Volume {
         @evidence.is_replaced(volume, number)
-          == volumes.has_row(declared.replaced, volume, prefix, number)
+            == volumes.has_row(declared.replaced, volume, prefix, number)
+          and @evidence.has_slip_sheet(volume, number)
+            == volumes.has_row(declared.slip_sheets, volume, prefix, number)
       }
   }
 }
@@ -79,8 +81,8 @@ pub fn reconcile(entries: [Entry], declared: Declarations) -> Outcome uses nothi
     }
   }
 
-  // A page is only called present if it's in a whole file in that volume, which is listed for one
-  // document and has just as many pages.
+  // A page or a slip sheet only counts as having come if it's in a whole file in that volume, which
+  // is listed for one document and has just as many pages.
   claim any Lengths.measure(_, _, _, _) returned rows {
     any matching.trace_pages(_, _, _, _, spanned, _) returned _ {
       every account in result.accounts {
@@ -122,6 +124,9 @@ pub fn reconcile(entries: [Entry], declared: Declarations) -> Outcome uses nothi
       }
     }
   }
+
+  // A page that a slipsheet row names is never present or missing, and no other has a slip sheet.
+  claim every account in result.accounts { account.heeds_slipsheet_rows(declared) }
 
   // A native file or text that's named for a withheld page never passes without a finding.
   claim every file in entries {
@@ -201,6 +206,16 @@ pub fn reconcile(entries: [Entry], declared: Declarations) -> Outcome uses nothi
   Outcome { accounts, volumes, findings, is_fully_surveyed }
 }
 
+spec fn Account.heeds_slipsheet_rows(self, declared: Declarations) -> Bool {
+  every number: Number {
+    if declared.has_slipsheet_row(@series.prefix, number) {
+      @evidence.verdict(number).status() is :withheld | :disputed
+    } else {
+      @evidence.verdict(number) is not :slip_sheet(_)
+    }
+  }
+}
+
 spec fn Account.has_its_traces(self, traces: [Trace]) -> Bool {
   every number: Number {
     @evidence.seen(number) == sightings_of(traces, @series.prefix, number)
@@ -215,7 +230,7 @@ spec fn Account.has_its_present_pages(
   prefixes: Set<Text>,
 ) -> Bool {
   every number: Number {
-    if @evidence.verdict(number) is :present(volume) {
+    if @evidence.verdict(number) is :present(volume) | :slip_sheet(volume) {
       matching.is_delivered(@series.prefix, number, volume, listings, entries, volumes, prefixes)
     }
   }
@@ -350,6 +365,7 @@ spec fn Dossier.is_basis_of(self, account: Account) -> Bool {
         and covers(account.evidence.withheld.ranges, number) == covers(@withheld, number)
         and every volume: Volume {
           account.evidence.is_replaced(volume, number) == @is_replaced(volume, number)
+            and account.evidence.has_slip_sheet(volume, number) == @has_slip_sheet(volume, number)
         }
     }
 }

@@ -96,6 +96,19 @@ pub fn judge(
       and replaced_by is none
       and sightings.all(seen => seen.condition.holding == :no_file))
 
+  // A slip sheet counts exactly when it's sound, in a declared volume, and all there is of a page
+  // that's withheld and not replaced. So it never hides another file.
+  claim (result is :slip_sheet(_))
+    == (is_withheld
+      and replaced_by is none
+      and sightings.size == 1
+      and sightings[0].condition == :sound
+      and sheet_volumes.has(sightings[0].volume))
+  claim if result is :slip_sheet(volume) {
+    sightings.has(Sighting { volume, condition: :sound })
+      and every seen in sightings { seen == Sighting { volume, condition: :sound } }
+  }
+
   // A number that nothing accounts for is always asked for.
   claim if sightings.is_empty() and not is_withheld { result is :missing(_) }
 
