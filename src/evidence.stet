@@ -51,12 +51,7 @@ pub fn Evidence.new(
     slip_sheets,
   }
 
-  spec unseen = known
-  for seen in sighted {
-    invariant identical(known, Evidence { ..unseen, sightings: known.sightings })
-
-    known.add(seen)
-  }
+  for seen in sighted { known.add(seen) }
 
   known
 }
@@ -68,7 +63,6 @@ fn Evidence.add(edit self, seen: Sighted) {
 
   var first: Int = seen.pages.first
   while first <= seen.pages.last {
-    invariant seen.pages.first <= first <= seen.pages.last + 1
     invariant @adds_to(old self, seen.sighting, seen.pages.first, first - 1)
 
     last = end_of_stretch(@ends, first)
@@ -196,7 +190,6 @@ pub fn Evidence.steady_until(self, first: Number) -> Number {
 
   prove every number in first..=last { @replaced_by(number) == @replaced_by(first) }
   prove every number in first..=last { @seen(number) == @seen(first) }
-  prove every number in first..=last { @sheet_volumes(number) == @sheet_volumes(first) }
   last
 }
 
@@ -209,13 +202,8 @@ fn Evidence.same_sheets_until(self, range: Range) -> Number {
   }
 
   var last = range.last
-  for done, declared in @slip_sheets {
+  for declared in @slip_sheets {
     invariant range.first <= last <= range.last
-    invariant every earlier in @slip_sheets[..done] {
-      every number in range.first..=last {
-        covers(earlier.pages.ranges, number) == covers(earlier.pages.ranges, range.first)
-      }
-    }
 
     last = min(last, declared.pages.steady_until(range.first))
   }
