@@ -38,8 +38,8 @@
   for a present page. Then the page is withheld.
 - A slip sheet, like a page, belongs to the volume that has its file, whichever index lists it. It may be
   a page in a file of the right length. If rows name several volumes for a page, any one may have it.
-- A withheld page's dispute names the earliest volume with a file that isn't a sound, declared sheet. With
-  no such file, a replacement is named before a sheet that's listed along with something else.
+- A withheld page's dispute names the earliest volume with a file that isn't a sound, declared sheet.
+  Failing that it names the declared replacement, or else the earliest volume with a sheet.
 - A family that lacks only withheld pages isn't listed as incomplete.
 - A declared replacement may be a copy of the original, or a hard link to it.
 - A stamp is a prefix and a number of up to 18 digits. ASCII case and leading zeros don't matter, and
