@@ -102,3 +102,110 @@ tests of a plain `stet test` passed. That copy called a page withheld though a s
 slip sheet. The program itself gets this right, but the case needs a claim or a fixed test.
 
 Nor does a claim say that a missing or disputed page becomes a finding, and so stops the exit with 0.
+
+## 2027-01-08, a second review, of commit 3146c8a
+
+The code is as it was for the review above, so its six bugs are still open. These are others.
+
+**Tried,** on the built program, where that review didn't look:
+- Real writers: 45 TIFFs from libtiff, each cut at every one of its last 1,800 bytes; four PDFs from cairo;
+  and seven manuals of up to 397 pages. Every whole file was counted rightly.
+- Failing opens, reads and listings, injected with strace; files removed, cut, or swapped for a pipe or a
+  link during a check; few file handles; a path of 6,000 bytes; and arguments that are links or pipes.
+  I found no bug there.
+- About 60 deliveries made by hand, mostly of headings, CSV, and bad cells that meet a replacement.
+- 100,000 families, spans or series, and 30,000 volumes. Each took under a second.
+
+**Not tried:** files from Acrobat, Word or a scanner; a linearized PDF from a real writer; a network disk.
+
+### Bugs, worst first
+
+**1. A TIFF that's cut short, and can't be shown, is present.** This is a whole TIFF of one red pixel, in
+base64. Remove its last byte, and deliver it as AB001.tif, with a row and a record.
+
+    SUkqAAwAAAD/AAAACAAAAQMAAQAAAAEAAAABAQMAAQAAAAEAAAACAQMAAwAAAHIAAAADAQMAAQAAAAEA
+    AAAGAQMAAQAAAAIAAAARAQQAAQAAAAgAAAAVAQMAAQAAAAMAAAAXAQQAAQAAAAMAAAAAAAAACAAIAAgA
+
+- Right: missing, "listed with an image that's cut short", and exit 1, as NOTES.md says. libtiff can't open
+  it. The damage isn't in its pixels, so README.md doesn't excuse it.
+- Got: present, "Every stamped page is accounted for", and exit 0.
+- libtiff's own files pass too. One with JPEG compression passes without up to 289 to 311 of its last bytes,
+  and then can't be decoded. So does a color LZW one of a single strip, without up to 22. One with a palette
+  passes without any of its 1,536 bytes of colors. A file of three pages, cut so, makes all three present.
+
+**2. A replacement makes a faulty family cell vanish, and the attachments with it.** V1 has AB001 to AB003
+as one document, which is the whole span. AB009 and AB010 were never sent. Each of these gave "Every stamped
+page is accounted for", and exit 0.
+
+| V1's record | V2 replaces | V2's record |
+|-|-|-|
+| ATTACHIDS is `AB009-AB010` | AB001 to AB003 | the same pages, with no family columns |
+| no family | AB002 | AB002 alone, and ATTACHIDS is `AB009-AB010` |
+| no family | AB002 | AB002 alone, BEGATTACH is blank, and ENDATTACH is AB009 |
+
+- Right: exit 1, with the cell's fault. Without V2, the first gets "the parent or an attachment isn't a stamp
+  of this series". V2 has no column to correct it, so rule 7 applies. For the last, NOTES.md says that half
+  a range is reported. With `AB009;AB010` in the first, or `AB009` in the second, the family is incomplete.
+
+**3. An index with both control numbers and stamps has its families read from the wrong columns.** The
+program knows all eight of these headings. AB001 and AB002 are on disk, and are the whole span.
+
+    BEGDOC,ENDDOC,BEGATTACH,ENDATTACH,PRODBEG,PRODEND,PRODBEGATTACH,PRODENDATTACH
+    CTL7,CTL7,,,AB001,AB001,AB001,AB003
+    CTL8,CTL8,,,AB002,AB002,AB001,AB003
+
+- Right: the family AB001 - AB003 is incomplete, as it is without the first four columns.
+- Got: "Every stamped page is accounted for", and exit 0.
+- With CTL7 and CTL8 in the blank cells, and a whole family of AB001 to AB002, it should exit with 0. But
+  each record gets "the family isn't a range of this series".
+
+**4. The later pages of a listed file with another extension are called missing or withheld.** V1 records
+AB001 to AB003, and lists a whole TIFF of three pages as `AB001,V1,AB001.001,Y,,,3`. AB003 is withheld.
+- Right: all three disputed, as for a BigTIFF or a file that can't be read. By rule 4, no page that we hold
+  is called missing or withheld.
+- Got: AB001 is disputed, AB002 is "not delivered, and not declared withheld", and AB003 is withheld.
+
+**5. A quoted cell of several lines can lose a short CSV file.** V1 has AB001, and this .dat, with real line
+breaks for `\n` and tabs for `\t`. A replacement volume may well have just one record.
+
+    BEGBATES,ENDBATES,ATTACHIDS,TEXT
+    AB001,AB001,,"Hi\nFrom:\tJ\nTo:\tK\nCc:\tL"
+
+- Right: exit 0, as with 50 such records. It's proper CSV.
+- Got: "line 1: the header needs columns such as BEGBATES and ENDBATES, so the rest wasn't read", and AB001
+  is a stray. Three lines of addresses with semicolons do the same.
+- Declarations whose one row has a Note with four such tabbed lines are refused for their header, with exit 2.
+
+**6. A path with a comma is refused if its row leaves off a last cell.** V1 has `Smith, J/AB001.png`, a
+record, and the row `AB001,V1,Smith, J\AB001.png,Y,,`.
+- Right: present, as it is with a seventh cell, or with no comma in the folder's name.
+- Got: "the document break should be Y or blank", though it's Y. AB001 is disputed, and a stray.
+
+**7. Good declarations are refused, with exit 2.**
+- The header `Declared,First,Last,Volume,Note,Note` gets "two columns have the same name". README.md says
+  that other columns are ignored.
+- A row of `,,,` above the header gets "the header needs the columns", and a last line of one space gets
+  "a different number of cells". NOTES.md says that blank rows are skipped.
+
+**8. In a Concordance index whose lines end in a bare CR, every bad line is "line 1".** Give a .dat of four
+columns only three cells on lines 3 and 4.
+- Right: a fault for line 3 and one for line 4, as with CR LF. NOTES.md allows a bare CR.
+- Got: one fault, "line 1: expected 4 cells, but found 3".
+
+### For the owner to decide
+
+I saw each of these happen. **The first four exit with 0.** In 1 to 3, AB003 is withheld, but we hold it.
+
+1. **Should an image's name count if it goes on after the stamp,** as a native file's does? If AB001's row
+   lists AB003_CONF.png, AB001 is present. Unlisted, that file is a stray, but AB003 is still called withheld.
+2. **Should a PDF be reported if an earlier revision has more pages?** The sender drops AB003 from AB001.pdf
+   by an incremental save, so the page is still in the file. README.md doesn't list this as unnoticed.
+3. **Should an archive be reported?** V2.zip lies beside V1, with an image of AB003, and isn't mentioned.
+4. **Should a heading that looks like a family's be reported if it isn't known?** BATESBEGATTACH and
+   BATESENDATTACH name a page that never came. Beside a blank PARENTID column, nothing is said of them.
+5. **Is a family incomplete if it lacks only withheld pages that are outside the span?** It's listed, with
+   "no member's record has" those pages, though NOTES.md says that one that lacks only withheld pages isn't.
+6. **Should `--ledger` say why it exits with 1?** With a withheld page's native file on disk, it prints a
+   clean ledger and no warning.
+7. **Should a PGCOUNT of `1,200` be read as a number?** For 1,200 pages it gets "the page count isn't the
+   size of the range".
