@@ -1207,3 +1207,12 @@ test "a slipsheet row leaves its pages withheld or disputed, and changes no othe
     expect ledger_by_page("withheld,{range},\n{declared}") == after
   })
 }
+
+test "a TIFF that has lost the last byte of its bit depths is missing" with scenarios {
+  with_tool(() => {
+    whole = samples.color_tiff()
+    write_documents("V1", [(1, 1, copy whole), (2, 1, copy whole[..whole.size - 1])])
+    expect findings_of(run_with("span,AB001,AB002,"))
+      == ["Unexplained gaps", "AB002: listed with an image that's cut short (V1)"]
+  })
+}

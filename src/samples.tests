@@ -1,4 +1,5 @@
 // Files for the tests to deliver.
+import codec
 
 pub fn broken_pdf() -> List<u8> { concat(["%PDF-1.7\n%%EOF"]) }
 
@@ -59,3 +60,11 @@ pub fn with_first_damaged(take file: List<u8>) -> List<u8> {
 }
 
 pub fn long_tiff(pages: Size) -> List<u8> { tiff_of(List.filled(pages, Frame.page)) }
+
+// One red pixel. The file ends with its bit depths.
+pub fn color_tiff() -> List<u8> {
+  codec.from_base64(
+    "SUkqAAwAAAD/AAAACAAAAQMAAQAAAAEAAAABAQMAAQAAAAEAAAACAQMAAwAAAHIAAAADAQMAAQAAAAEA"
+      + "AAAGAQMAAQAAAAIAAAARAQQAAQAAAAgAAAAVAQMAAQAAAAMAAAAXAQQAAQAAAAMAAAAAAAAACAAIAAgA"
+  ) else panic("it's base64")
+}
