@@ -224,3 +224,57 @@ test "a PDF of one page is like any single image, and one of none can't be count
   expect [0, 1, 2].map(pages => image_of(pdf_samples.pdf(pages)))
     == [:uncountable, :sound, :several_pages(2)]
 }
+
+// The types of a tag's values, from the TIFF specification and its supplements.
+table ValueType   | code: u16 | size: Size {
+  byte            | 1         | 1
+  ascii           | 2         | 1
+  short           | 3         | 2
+  long            | 4         | 4
+  rational        | 5         | 8
+  signed_byte     | 6         | 1
+  undefined       | 7         | 1
+  signed_short    | 8         | 2
+  signed_long     | 9         | 4
+  signed_rational | 10        | 8
+  float           | 11        | 4
+  double          | 12        | 8
+  directory       | 13        | 4
+  long_8          | 16        | 8
+  signed_long_8   | 17        | 8
+  directory_8     | 18        | 8
+}
+
+type ValueCount = u32 where it <= 6
+
+// Gives one image of a file from `tiff_of` another tag. As libtiff would, this writes its directory
+// anew at the end of the file, and then any values that don't fit there.
+fn with_tag(take file: List<u8>, image: Int, kind: ValueType, count: ValueCount) -> List<u8> {
+  (start, moved) = (8 + image * frame_size, u32(file.size))
+  link = if image == 0 { 4 } else { start - 6 }
+  for at, byte in moved.le_bytes() { file[link + at] = byte }
+
+  entry =
+    concat([u16(347).le_bytes(), kind.code.le_bytes(), count.le_bytes(), (moved + 54).le_bytes()])
+  directory = concat([[4, 0], file[start + 2..start + 38], entry, file[start + 38..start + 42]])
+  size = kind.size * Int(count)
+  concat([file, directory, "v".repeat(if size > 4 { size } else { 0 })])
+}
+
+test "a TIFF that has lost any byte of any image's values makes no page present" (
+  before: List<Frame>,
+  frame: Frame,
+  after: List<Frame>,
+  count: ValueCount,
+) {
+  frames = before + [frame] + after
+  plain = tiff_of(frames)
+  pages = frames.count(one => one is :page | :old_page)
+  for kind in ValueType.all {
+    file = with_tag(plain, before.size, kind, count)
+    expect image_of(file) == image_of(plain)
+    for size in with_tag(plain, before.size, kind, 0).size..file.size {
+      expect image_of(file[..size]) == if pages == 1 { :cut_short } else { :uncountable }
+    }
+  }
+}
