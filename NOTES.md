@@ -30,6 +30,7 @@
 11. No file may stall the check or exhaust its memory.
 12. A page that a slipsheet row names is never counted as present or missing.
 13. A slipsheet row changes the status of no page outside its range.
+14. A TIFF that has lost any of its tags' values makes no page present.
 
 ## Other rules
 - The indexes are Opticon (.opt) for pages and Concordance (.dat) for documents. The declarations are a
@@ -63,8 +64,11 @@
 - A file of the wrong length, or one that can't be counted, gets the words for that even if it's also
   misnamed or shared.
 - The lengths of a file and its document are written with commas, as in 1,200.
-- A TIFF's transparency masks aren't pages. One with only thumbnails, or with one that's cut short, can't
-  be counted.
+- A TIFF is cut short if any value of a tag of one of its images runs past its end, even a thumbnail's.
+  If it has just one page, that's missing, and otherwise it can't be counted. A tag of an unknown type is
+  passed over, and a value that's an offset, as to EXIF data, isn't followed.
+- A TIFF's transparency masks aren't pages. One with only thumbnails, or with one that has lost only its
+  directory or its pixels, can't be counted.
 - A PDF can't be counted if its tree has a page twice, or a wrong count at any level, or if another
   revision begins after its last end marker. Text there that starts with a number is taken for one.
 - A page is disputed too if its file can't be checked: one without an image's extension, a BigTIFF, a

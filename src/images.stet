@@ -160,6 +160,7 @@ data Directory {
   entries: Int,
   next: Int,
   is_page: Bool = true,
+  has_lost_values: Bool = false,  // Those of one of its tags run past the end of the file.
   offsets: TiffArray? = none,
   sizes: TiffArray? = none,
 }
@@ -171,12 +172,17 @@ fn inspect_tiff<E>(
   size: Size,
   read: fn(Int, Int) -> List<u8>? fails E,
 ) -> Image {
-  var at = order.number(header[4..]), pages = 0
+  first = order.number(header[4..])
+  var at = first, pages = 0
   var visited = Set<Int>(), allowance = Allowance.new(size)
   loop {
     is_first = visited.is_empty()
-    directory = read_directory(order, at, read)
+    directory = read_directory(order, at, size, read)
       else return if is_first { :cut_short } else { :uncountable }
+    if directory.has_lost_values {
+      return if has_one_page(order, first, size, read) { :cut_short } else { :uncountable }
+    }
+
     pixels = directory.check_pixels(order, size, read) else :cut_short
 
     // A first page that's at fault is judged as a single image is, unless there may be more.
@@ -185,7 +191,7 @@ fn inspect_tiff<E>(
         return if directory.next == 0 { pixels } else { :unchecked_pages }
       }
 
-      return if may_have_later_page(order, at, size, read) { :uncountable } else { pixels }
+      return if has_one_page(order, first, size, read) { pixels } else { :uncountable }
     }
 
     // A thumbnail is often a JPEG, which has no strips.
@@ -199,22 +205,23 @@ fn inspect_tiff<E>(
   }
 }
 
-// Returns false only if the whole chain can be followed, and has no page after its first directory.
-fn may_have_later_page<E>(
+// Returns true only if the whole chain can be followed, and has just one page.
+fn has_one_page<E>(
   order: ByteOrder,
   first: Int,
   size: Size,
   read: fn(Int, Int) -> List<u8>? fails E,
 ) -> Bool {
-  var at = first, visited = Set<Int>(), allowance = Allowance.new(size)
+  var at = first, pages = 0, visited = Set<Int>(), allowance = Allowance.new(size)
   loop {
-    directory = read_directory(order, at, read) else return true
-    if directory.is_page and at != first { return true }
+    directory = read_directory(order, at, size, read) else return false
+    if directory.is_page { pages += 1 }
+    if pages > 1 { return false }
 
     visited.add(at)
     at = directory.next
-    if at == 0 or visited.has(at) { return false }
-    if not allowance.spend(directory.cost()) { return true }
+    if at == 0 or visited.has(at) { return pages == 1 }
+    if not allowance.spend(directory.cost()) { return false }
   }
 }
 
@@ -226,6 +233,7 @@ fn Directory.cost(self) -> Size {
 fn read_directory<E>(
   order: ByteOrder,
   start: Int,
+  size: Size,
   read: fn(Int, Int) -> List<u8>? fails E,
 ) -> Directory? {
   count = order.number(try read(start, 2))
@@ -235,6 +243,8 @@ fn read_directory<E>(
   var directory = Directory { entries: count, next: order.number(entries[entries_size..]) }
   for at in 0..entries_size by tiff_entry_size {
     entry = entries[at..at + tiff_entry_size]
+    if runs_past(order, entry, size) { directory.has_lost_values = true }
+
     tag = order.number(entry[..2])
     array = array_of(order, entry, start + 2 + at)
     if tag == strip_offsets or tag == tile_offsets { directory.offsets = array }
@@ -279,7 +289,23 @@ fn Directory.check_pixels<E>(
   :sound
 }
 
+// The size of one value, by the code of its type. Like a viewer, we pass over a type that's
+// unknown.
+table value_size(code: Int) -> Size {
+  1 or 2 or 6 or 7         => 1  // bytes and text
+  3 or 8                   => 2  // shorts
+  4 or 9 or 11 or 13       => 4  // longs, floats and offsets
+  5 or 10 or 12 or 16..=18 => 8  // fractions, doubles and BigTIFF's numbers
+  else                     => 0
+}
+
 // An entry has a tag, a type, a count, and then the values if they fit, or else their offset.
+fn runs_past(order: ByteOrder, entry: [u8], end: Size) -> Bool {
+  length = order.number(entry[4..8]) * value_size(order.number(entry[2..4]))
+  length > 4 and order.number(entry[8..]) + length > end
+}
+
+// Returns none unless the entry's values are unsigned shorts or longs.
 fn array_of(order: ByteOrder, entry: [u8], entry_start: Int) -> TiffArray? {
   item_size = match order.number(entry[2..4]) {
     3 => 2
