@@ -1216,3 +1216,23 @@ test "a TIFF that has lost the last byte of its bit depths is missing" with scen
       == ["Unexplained gaps", "AB002: listed with an image that's cut short (V1)"]
   })
 }
+
+test "a family is checked beside the sender's control numbers" with scenarios {
+  with_tool(() => {
+    write_images("V1", [1, 2, 3, 4], [(1, 1), (2, 2), (3, 3), (4, 4)])
+    write_file(
+      "box/V1/V1.dat",
+      """
+        BEGDOC,ENDDOC,BEGATTACH,ENDATTACH,PRODBEG,PRODEND,PRODBEGATTACH,PRODENDATTACH
+        CTL5,CTL5,CTL5,CTL6,AB001,AB001,AB001,AB002
+        CTL6,CTL6,CTL5,CTL6,AB002,AB002,AB001,AB002
+        CTL7,CTL7,,,AB003,AB003,AB003,AB005
+        CTL8,CTL8,,,AB004,AB004,AB003,AB005
+        """,
+    )
+    expect findings_of(run_with("span,AB001,AB004,")) == [
+      "Incomplete families",
+      "AB003 - AB005 (3 pages): the declared span leaves out AB005; no member's record has AB005",
+    ]
+  })
+}
