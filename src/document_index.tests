@@ -56,3 +56,41 @@ test "either end of the family's range is a column for it" {
   expect index.records.all(record => record.ties == Ties { known })
   expect index.records[0].faults.is_empty() and index.records[1].faults == [:family]
 }
+
+table StampHeadings | first: Str     | last: Str      | is_prod: Bool {
+  bates             | "BEGBATES"     | "ENDBATES"     | false
+  document          | "BEGDOC"       | "ENDDOC"       | false
+  prod              | "Prod Beg"     | "Prod End"     | true
+  prod_bates        | "PRODBEGBATES" | "PRODENDBATES" | true
+  half_prod         | "BEGBATES"     | "PRODEND"      | true
+}
+
+test "the family is read from the columns that go with the stamps, in any order" (
+  headings: StampHeadings,
+  places: [u8; 8],
+) {
+  for first in ["BEGATTACH", "BEGINATTACH", "ATTACHBEG", "ATTACHBEGIN"] {
+    for last in ["ENDATTACH", "ATTACHEND"] {
+      columns = [
+        (headings.first, "A3"),
+        (headings.last, "A3"),
+        (if headings == :bates { "PRODBEG" } else { "BEGNO" }, "C7"),
+        (if headings == :bates { "PRODEND" } else { "ENDNO" }, "C7"),
+        ("PRODBEGATTACH", "A1"),
+        ("PRODENDATTACH", "A5"),
+        (first, "A2"),
+        (last, "A4"),
+      ]
+      order = List.filled_by(8, at => at).sorted_by(at => places[at])
+      header = order.map(at => columns[at].0).join("|")
+      row = order.map(at => columns[at].1).join("|")
+      family = if headings.is_prod {
+        Range { first: 1, last: 5 }
+      } else {
+        Range { first: 2, last: 4 }
+      }
+
+      expect index_of("{header}\n{row}").records.map(record => record.ties.family) == [family]
+    }
+  }
+}
