@@ -101,6 +101,8 @@
   keeps each kind for which its index has no column, from the latest record that it supersedes, that
   began at the same page, and that had or kept that kind. That carries on through later replacements,
   and may give false alarms when a sender regroups documents.
+- If either end of a record's stamps comes from a PROD heading, PRODBEGATTACH and PRODENDATTACH each
+  outrank the other headings for their end of the family's range.
 - A column that's there but blank clears its tie. Either end of the family's range counts as a column
   for it, and half a range is reported as a fault.
 - Families whose stated ranges overlap are reported as one, and so are those that share a document,

@@ -91,8 +91,19 @@ fn parse_header(line: Int, cells: [Str]) -> Header {
     if found.first() is some(position) { positions[column] = position }
   }
 
-  if not positions.has(:first) or not positions.has(:last) {
-    fail Broken { line, reason: "the header needs columns such as BEGBATES and ENDBATES" }
+  (some(first), some(last)) = (positions.get(:first), positions.get(:last))
+    else fail Broken { line, reason: "the header needs columns such as BEGBATES and ENDBATES" }
+
+  // Beside PROD headings, the others are likely to have the sender's own control numbers.
+  if headings[first].starts_with("PROD") or headings[last].starts_with("PROD") {
+    for (column, name) in [
+      (Column.family_first, "PRODBEGATTACH"),
+      (:family_last, "PRODENDATTACH"),
+    ] {
+      if headings.find_where(heading => heading == name.bytes) is some(at) {
+        positions[column] = at
+      }
+    }
   }
 
   Header { positions, width: cells.size }
