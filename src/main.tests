@@ -1236,3 +1236,32 @@ test "a family is checked beside the sender's control numbers" with scenarios {
     ]
   })
 }
+
+const bad_family = "the family isn't a range of this series"
+const bad_relative = "the parent or an attachment isn't a stamp of this series"
+
+test "a faulty family cell is reported unless its replacement has the column" with scenarios {
+  with_tool(() => {
+    write_images("V1", [1, 2, 3, 4], [(1, 3), (4, 4)])
+    write_images("V2", [1, 2, 3], [(1, 3)])
+    write_images("V3", [4], [(4, 4)])
+    header = "BEGBATES,ENDBATES,ATTACHIDS"
+    write_file("box/V1/V1.dat", "{header}\nAB001,AB003,AB009-AB010\nAB004,AB004,AB011-AB012")
+    write_file("box/V2/V2.dat", "BEGBATES,ENDBATES\nAB001,AB003")
+    write_file("box/V3/V3.dat", "{header}\nAB004,AB004,")
+    expect findings_of(run_with("span,AB1,AB4,\nreplaced,AB4,AB4,V3\nreplaced,AB1,AB3,V2"))
+      == ["Faults in the indexes", "AB1 - AB3 (3 pages): {bad_relative} (V1)"]
+  })
+}
+
+test "a faulty family cell is reported in a record of just a replacement page" with scenarios {
+  (headings, cells, fault) =
+    each(("BEGATTACH,ENDATTACH", ",AB009", bad_family), ("ATTACHIDS", "AB009-AB010", bad_relative))
+  with_tool(() => {
+    write_images("V1", [1, 2, 3], [(1, 3)])
+    write_images("V2", [2], [(2, 2)])
+    write_file("box/V2/V2.dat", "BEGBATES,ENDBATES,{headings}\nAB002,AB002,{cells}")
+    expect findings_of(run_with("span,AB001,AB003,\nreplaced,AB002,AB002,V2"))
+      == ["Faults in the indexes", "AB002: {fault} (V2)"]
+  })
+}
