@@ -2,6 +2,7 @@
 import csv
 import server/scenarios { CommandResult, main_host, remove_file, run_command, write_file }
 import ./deliveries { Delivery, Pages, Slot }
+import ./model
 import ./model_report
 import ./pdf_samples { Writer, node, pdf, with_catalog }
 import ./samples { big_tiff, broken_pdf, frame_size, long_tiff, tiff, tiff_of, with_first_damaged }
@@ -1263,5 +1264,65 @@ test "a faulty family cell is reported in a record of just a replacement page" w
     write_file("box/V2/V2.dat", "BEGBATES,ENDBATES,{headings}\nAB002,AB002,{cells}")
     expect findings_of(run_with("span,AB001,AB003,\nreplaced,AB002,AB002,V2"))
       == ["Faults in the indexes", "AB002: {fault} (V2)"]
+  })
+}
+
+type FewPages = Int where 1 <= it <= 3
+type Cell = absent | blank | faulty
+
+// A record with a cell for each kind of tie. Its volume may be declared to replace a page.
+data Recorded { volume: Slot, ends: (FewPages, FewPages), cells: [Cell; 3], replaces: FewPages? }
+
+fn Recorded.pages(self) -> List<Int> {
+  pages_in("A{min(@ends.0, @ends.1)} - A{max(@ends.0, @ends.1)}")
+}
+
+// Returns an index of just this record.
+fn Recorded.index(self) -> Text {
+  pages = @pages()
+  var header = "BEGBATES,ENDBATES", row = "A{pages[0]},A{pages[pages.size - 1]}"
+  for at, tie in Tie.all {
+    if @cells[at] == :absent { continue }
+    header.add(",{tie.headings}")
+    row.add(",{tie.blank}{if @cells[at] == :faulty { "A8-A9" } else { "" }}")
+  }
+
+  "{header}\n{row}"
+}
+
+test "a faulty family cell is reported until a record that supersedes it has its column" (
+  records: List<Recorded>,
+) with scenarios {
+  var expected = List<model.Fault>()
+  for record in records {
+    pages = record.pages()
+    successors = records.filter(later => {
+      beside = records.filter(other => other.volume == later.volume)
+      later.volume > record.volume
+        and pages.any(page => later.pages().has(page))
+        and pages.all(page => beside.any(other => other.pages().has(page)))
+        and beside.any(other => other.replaces is some(page) and pages.has(page))
+    })
+
+    for at, tie in Tie.all {
+      if record.cells[at] == :faulty and successors.all(later => later.cells[at] == :absent) {
+        text = "{if tie == :family { bad_family } else { bad_relative }} (V{record.volume})"
+        expected += pages.map(page => model.Fault { prefix: "A", page, text })
+      }
+    }
+  }
+
+  with_tool(() => {
+    write_file("box/letter.txt", "")
+    var declared = "span,A1,A3,\n"
+    for at, record in records {
+      write_file("box/V{record.volume}/{at}.dat", record.index())
+      if record.replaces is some(page) {
+        declared.add("replaced,A{page},A{page},V{record.volume}\n")
+      }
+    }
+
+    found = findings_of(run_with(declared)).filter(line => line.contains("of this series"))
+    expect found.sorted() == model.lines(expected)
   })
 }
