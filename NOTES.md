@@ -31,6 +31,7 @@
 12. A page that a slipsheet row names is never counted as present or missing.
 13. A slipsheet row changes the status of no page outside its range.
 14. A TIFF that has lost any of its tags' values makes no page present.
+15. A replacement never hides a faulty family cell that it doesn't correct.
 
 ## Other rules
 - The indexes are Opticon (.opt) for pages and Concordance (.dat) for documents. The declarations are a
@@ -105,6 +106,9 @@
   outrank the other headings for their end of the family's range.
 - A column that's there but blank clears its tie. Either end of the family's range counts as a column
   for it, and half a range is reported as a fault.
+- A faulty family cell is reported with its own record's pages and volume, even if that record no longer
+  stands. It's corrected once a volume supersedes that very record, and has a column for that kind of tie in
+  any record of those pages. A column for the parent doesn't correct the attachments, nor the reverse.
 - Families whose stated ranges overlap are reported as one, and so are those that share a document,
   as when an attachment has attachments of its own.
 - An incomplete family is named by its first and last pages, and then by just the pages at fault.

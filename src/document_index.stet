@@ -46,7 +46,20 @@ pub data Record { pages: StampRange, ties: Ties, faults: List<Fault> = [] }
 pub table Fault | message: Str {
   page_count    | "the page count isn't the size of the range"
   family        | "the family isn't a range of this series"
-  relative      | "the parent or an attachment isn't a stamp of this series"
+  parent        | bad_relative
+  attachments   | bad_relative
+}
+
+const bad_relative = "the parent or an attachment isn't a stamp of this series"
+
+// Returns true if the fault is in a kind of tie that's among these.
+pub fn Kinds.can_correct(self, fault: Fault) -> Bool {
+  match fault {
+    :page_count => false
+    :family => @family
+    :parent => @parent
+    :attachments => @attachments
+  }
 }
 
 pub data DocumentIndex { records: List<Record> = [], bad_lines: List<BadLine> = [] }
@@ -148,10 +161,10 @@ fn parse_record(header: Header, cells: [Str]) -> Record {
     pages,
     edit faults,
   )
-  parent = parse_relative(cell(cells, header, :parent), pages, edit faults)
+  parent = parse_relative(cell(cells, header, :parent), pages, :parent, edit faults)
   attachments = cell(cells, header, :attachments)
     .split_in(list_separators)
-    .filter_map(text => parse_relative(text, pages, edit faults))
+    .filter_map(text => parse_relative(text, pages, :attachments, edit faults))
   Record { pages, ties: Ties { family, parent, attachments, known }, faults }
 }
 
@@ -167,12 +180,12 @@ fn parse_family(first: Str, last: Str, own: StampRange, edit faults: List<Fault>
 }
 
 // Some tools name a document as its own parent, to say that it has none.
-fn parse_relative(text: Str, own: StampRange, edit faults: List<Fault>) -> Number? {
+fn parse_relative(text: Str, own: StampRange, fault: Fault, edit faults: List<Fault>) -> Number? {
   if text.is_blank() { return none }
   if stamps.parse(text) is some(stamp) and stamp.series.prefix == own.series.prefix {
     return if stamp.number == own.range.first { none } else { stamp.number }
   }
 
-  faults.push_unique(:relative)
+  faults.push_unique(fault)
   none
 }

@@ -24,7 +24,7 @@ test "stamps are preferred to a sender's own control numbers" {
 
 test "a bad cell is a fault, and its record is kept" {
   index = index_of("BEGBATES|ENDBATES|BEGATTACH|ENDATTACH|PARENTID|PAGES\nA1|A2|A1||B1|3")
-  expect index.records.map(record => record.faults) == [[:page_count, :family, :relative]]
+  expect index.records.map(record => record.faults) == [[:page_count, :family, :parent]]
 }
 
 test "a bad row is reported, and the others are kept" {

@@ -98,9 +98,7 @@ fn supersede(edit documents: List<Document>, replacement: Replacement) {
   recorded_anew = pages_of(documents, document => document.volume == replacement.volume)
   var superseded = List<Document>()
   documents.retain(document => {
-    is_superseded = document.volume < replacement.volume
-      and is_within(document.pages, recorded_anew)
-      and meets(document.pages, replacement.pages)
+    is_superseded = document.is_superseded(replacement, recorded_anew)
     if is_superseded { superseded.push(document) }
     not is_superseded
   })
@@ -117,6 +115,13 @@ fn supersede(edit documents: List<Document>, replacement: Replacement) {
       document.ties.inherit(ties)
     }
   }
+}
+
+// `recorded_anew` has the pages of the replacing volume's records.
+fn Document.is_superseded(self, replacement: Replacement, recorded_anew: NumberSet) -> Bool {
+  @volume < replacement.volume
+    and is_within(@pages, recorded_anew)
+    and meets(@pages, replacement.pages)
 }
 
 // Maps each first page to the latest that was said of each kind of tie. Records that begin at the
@@ -177,6 +182,94 @@ fn Document.family_pages(self) -> NumberSet {
   NumberSet.of(pages)
 }
 
+// The volume supersedes the record, and has the faulty cell's column in a record of its pages.
+spec fn corrects(
+  replacement: Replacement,
+  faulty: Document,
+  fault: Fault,
+  sent: [Document],
+) -> Bool {
+  pages = faulty.pages
+  faulty.volume < replacement.volume
+    and (any number in pages.first..=pages.last { covers(replacement.pages.ranges, number) })
+    and (every number in pages.first..=pages.last {
+      any later in sent {
+        later.volume == replacement.volume and later.has_page(number)
+      }
+    })
+    and any number in pages.first..=pages.last {
+      any later in sent {
+        later.volume == replacement.volume
+          and later.ties.known.can_correct(fault)
+          and later.has_page(number)
+      }
+    }
+}
+
+// Returns the records in which this family cell is still at fault, whether or not they stand.
+fn uncorrected(sent: [Document], replacements: [Replacement], fault: Fault) -> List<Document> {
+  // A replacement hides a faulty cell exactly when it corrects it.
+  claim every record in sent {
+    result.has(record)
+      == (record.faults.has(fault)
+        and not any replacement in replacements { corrects(replacement, record, fault, sent) })
+  }
+
+  var faulty = sent.filter(document => document.faults.has(fault))
+  for replacement in replacements { drop_corrected(edit faulty, fault, replacement, sent) }
+
+  faulty
+}
+
+fn drop_corrected(
+  edit faulty: List<Document>,
+  fault: Fault,
+  replacement: Replacement,
+  sent: [Document],
+) {
+  claim every record: Document {
+    faulty.has(record)
+      == ((old faulty).has(record) and not corrects(replacement, record, fault, sent))
+  }
+
+  // Few cells are faulty, and this spares the rest a search of every record.
+  if faulty.is_empty() { return }
+
+  recorded_anew = pages_of(sent, document => document.volume == replacement.volume)
+  with_column = pages_of(sent, document => {
+    document.volume == replacement.volume and document.ties.known.can_correct(fault)
+  })
+
+  faulty.retain(document => {
+    not (document.is_superseded(replacement, recorded_anew) and meets(document.pages, with_column))
+  })
+}
+
+// A wrong page count goes with its record, but a faulty family cell may hide an attachment, so it's
+// reported until it's corrected. `kept` are those of the sent records that stand.
+pub fn check_cells(
+  sent: [Document],
+  kept: [Document],
+  replacements: [Replacement],
+  series: Series,
+  volumes: Volumes,
+  edit findings: Findings,
+) {
+  cells = Fault.all.flat_map(fault => {
+    faulty = if fault == :page_count {
+      kept.filter(document => document.faults.has(fault))
+    } else {
+      uncorrected(sent, replacements, fault)
+    }
+
+    faulty.map(document => (document.pages, document.volume, fault))
+  })
+
+  for (pages, volume, fault) in cells.sorted_by(cell => (cell.0.first, cell.1)) {
+    findings.add(:indexes, series, [pages], "{fault.message} ({volumes.name(volume)})")
+  }
+}
+
 // The documents have to be in order of their first pages.
 pub fn check_records(
   documents: [Document],
@@ -186,11 +279,6 @@ pub fn check_records(
 ) {
   var furthest = 0  // the position of the earlier document that ends last
   for at, document in documents {
-    volume = volumes.name(document.volume)
-    for fault in document.faults {
-      findings.add(:indexes, series, [document.pages], "{fault.message} ({volume})")
-    }
-
     earlier = documents[furthest]
     if at > 0 and document.pages.first <= earlier.pages.last {
       shared = Range {

@@ -408,6 +408,7 @@ fn Dossier.check_indexes(
   edit findings: Findings,
 ) {
   standing = documents.standing(@records, known.replacements)
+  documents.check_cells(@records, standing, known.replacements, @series, volumes, edit findings)
   documents.check_records(standing, @series, volumes, edit findings)
   documents.check_breaks(standing, @marks, @series, volumes, edit findings)
   families.check(standing, account, @series, edit findings)
