@@ -1326,3 +1326,19 @@ test "a faulty family cell is reported until a record that supersedes it has its
     expect found.sorted() == model.lines(expected)
   })
 }
+
+test "a spare comma doesn't hide a withheld page's file" with scenarios {
+  with_tool(() => {
+    write_record("AB002")
+    for path in ["AB001.tif", "Smith, J/AB002.tif", "AB003.001"] {
+      write_file("box/V1/{path}", tiff())
+    }
+
+    write_file(
+      "box/V1/V1.opt",
+      "AB001,V1,AB001.tif,Y,,,2,\nAB002,V1,Smith, J\\AB002.tif,,,,,\nAB003,V1,AB003.001,Y,,,1,",
+    )
+    expect findings_of(run_with("span,AB001,AB003,\nwithheld,AB003,AB003,"))
+      == ["Other disputed pages", "AB003: declared withheld, but V1 has a file for it"]
+  })
+}
