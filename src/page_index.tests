@@ -37,6 +37,8 @@ table Folder | text: Str {
   plain      | `I\`
   with_comma | "Smith, J/"
   like_image | "a.tif,Y/"
+  like_break | "Doe, Y, Jr/"
+  firm       | "Ames, Best, Cole, Dunn, Eng Inc., LLP/"
 }
 
 type SpareCommas = Int where 0 <= it <= 5
@@ -56,4 +58,42 @@ test "every row reads back as it was written" (
   index = parse(text + "the end")
   expect index.rows == rows
   expect index.bad_lines.map(bad => bad.line) == [rows.size + 1]
+}
+
+table Name        | text: Str {
+  image           | "A1.tif"
+  numbered        | "A1.001"
+  letter          | "Re, again.docx"
+  bare            | "A1"
+  bare_with_comma | "Smith, John"
+}
+
+table Spare  | text: Str {
+  blank      | ""
+  like_break | "Y"
+  number     | "7"
+  note       | "see log"
+  like_path  | `I\A2.tif`
+}
+
+test "cells after the page count change nothing, whatever the path and even in a bad row" (
+  folders: List<Folder>,
+  name: Name,
+  is_quoted: Bool,
+  spare: List<Spare>,
+) {
+  path = folders.map(folder => folder.text).join("") + name.text
+  start = if is_quoted { "A1,V1,\"{path}\"" } else { "A1,V1,{path}" }
+  more = spare.map(cell => ",{cell.text}").join("")
+  expect parse("{start},Y,,,2{more}").rows == [row("A1", path, true, 2)]
+  for cells in [",,,", "n,Y,Y,", "Y,Folder 1,Box 2,3", "Y,,,many"] {
+    expect parse("{start},{cells}{more}") == parse("{start},{cells}")
+  }
+
+  // Without an extension, these could as well be more of the path.
+  if name.text.has('.') {
+    for cells in ["maybe,,,", "Y,1/2,3.4,5"] {
+      expect parse("{start},{cells}{more}") == parse("{start},{cells}")
+    }
+  }
 }
