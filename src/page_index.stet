@@ -1,7 +1,6 @@
 // Reads an Opticon file (.opt), which has a row for each page:
 // stamp, volume label, image path, document break, folder break, box break, page count.
 import ./encodings
-import ./inventory
 import ./stamps { Stamp }
 
 pub data Row { stamp: Stamp, path: Text, starts_document: Bool, page_count: Size? }
@@ -51,21 +50,43 @@ fn parse_row(line: Str) -> Row {
   }
 }
 
-// The format has no escapes, so extra commas belong to the path, up to the name of its image.
+// The format has no escapes, so extra cells may be more of the path, or come after the page count.
 fn end_of_path(cells: [Str]) -> Int {
   longest = max(3, cells.size - trailing_cells)
-  name = cells[2..longest].find_last_where(cell => inventory.has_image_name(unquoted(cell)))
-  if name is some(at) { 3 + at } else { longest }
+  for end in 3..longest {
+    if ends_path(cells[end - 1], cells[end..end + trailing_cells]) { return end }
+  }
+
+  longest
+}
+
+// Any one of these signs may turn up within a path, or be lacking from a row, so it takes two.
+fn ends_path(cell: Str, trailing: [Str]) -> Bool {
+  signs = [
+    has_extension(cell),
+    as_break(unquoted(trailing[0])) is not none,
+    not trailing.any(next => has_extension(next) or next.has('/') or next.has('\\')),
+  ]
+  signs.count(sign => sign) >= 2
+}
+
+fn has_extension(cell: Str) -> Bool {
+  extension = unquoted(cell).cut_last('.').1 else return false
+  not extension.is_empty() and extension.bytes.all(byte => byte.is_letter() or byte.is_digit())
 }
 
 fn unquoted(cell: Str) -> Str { cell.trim().trim_chars("\"") }
 
-fn parse_break(cell: Str) -> Bool {
+fn as_break(cell: Str) -> Bool? {
   match cell {
     "Y" | "y" => true
     "" | "N" | "n" => false
-    else => fail BadRow { reason: "the document break should be Y or blank" }
+    else => none
   }
+}
+
+fn parse_break(cell: Str) -> Bool {
+  as_break(cell) else fail BadRow { reason: "the document break should be Y or blank" }
 }
 
 // Returns none for a blank cell.
