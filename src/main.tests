@@ -1342,3 +1342,18 @@ test "a spare comma doesn't hide a withheld page's file" with scenarios {
       == ["Other disputed pages", "AB003: declared withheld, but V1 has a file for it"]
   })
 }
+
+test "a PDF may have a byte-order mark or a blank line before its header" with scenarios {
+  with_tool(() => {
+    write_documents("V1", [
+      (1, 3, concat(["\u{feff}", pdf(3)])),
+      (4, 2, concat(["\r\n", pdf(2, :streams)])),
+      (6, 3, concat(["\r\n", pdf(2)])),
+    ])
+    expect findings_of(run_with("span,AB001,AB008,\nwithheld,AB005,AB005,")) == [
+      "Other disputed pages",
+      "AB005: declared withheld, but V1 has a file for it",
+      "AB006 - AB008 (3 pages): listed with a file of 2 pages, for a document of 3 (V1)",
+    ]
+  })
+}
