@@ -278,3 +278,28 @@ test "a TIFF that has lost any byte of any image's values makes no page present"
     }
   }
 }
+
+type PreambleSize = Int where 1 <= it <= 1019
+
+test "a PDF is judged as if it began at its header, whole or cut" (
+  preamble: PreambleSize,
+  filler: u8,
+  pages: Blocks,
+  layout: pdf_samples.Layout,
+  lost: Shortfall,
+) {
+  whole = pdf_samples.pdf(pages, layout)
+  for size in [whole.size, whole.size - lost, 5 + lost] {
+    expect image_of(concat([List.filled(preamble, filler), whole[..size]]))
+      == image_of(whole[..size])
+  }
+}
+
+test "a PDF's header only counts in the first 1,024 bytes of a file that's no other image" {
+  pdf_file = pdf_samples.pdf(2)
+  expect image_of(concat([" ".repeat(1019), pdf_file])) == :several_pages(2)
+  expect image_of(concat([" ".repeat(1020), pdf_file])) == :not_an_image
+  for image in whole_images() + [samples.big_tiff(), concat(["GIF89a pixels"])] {
+    expect image_of(image + pdf_file) == image_of(image)
+  }
+}
