@@ -70,6 +70,8 @@
   passed over, and a value that's an offset, as to EXIF data, isn't followed.
 - A TIFF's transparency masks aren't pages. One with only thumbnails, or with one that has lost only its
   directory or its pixels, can't be counted.
+- A file that doesn't begin as another image does, and has all of `%PDF-` in its first 1,024 bytes, is
+  judged as if it began there. So it can't be counted if its offsets include the bytes before that.
 - A PDF can't be counted if its tree has a page twice, or a wrong count at any level, or if another
   revision begins after its last end marker. Text there that starts with a number is taken for one.
 - A page is disputed too if its file can't be checked: one without an image's extension, a BigTIFF, a

@@ -34,7 +34,7 @@ fn with_pages(count: Size) -> Image {
 // A JPEG is searched this much at a time. The blocks overlap by a byte, since a marker has two.
 const block_size = 4096
 
-// All of a TIFF's or a PNG's header, and enough to tell any format.
+// All of a TIFF's or a PNG's header, and enough to tell any format but PDF.
 const header_size = 8
 
 // `read(at, count)` returns exactly those bytes of the file, or none if it ends first.
@@ -46,11 +46,23 @@ pub fn inspect<E>(size: Size, read: fn(Int, Int) -> List<u8>? fails E) -> Image 
     ['M', 'M', 0, 42, ..] => inspect_tiff(:big, header, size, read)
     [0xff, 0xd8, 0xff, ..] => inspect_jpeg(size, read) else :cut_short
     [0x89, 'P', 'N', 'G', ..] => inspect_png(read) else :cut_short
-    ['%', 'P', 'D', 'F', ..] => pdf.count_pages(size, read).map(with_pages) else :uncountable
     ['I', 'I', 43, 0, ..] | ['M', 'M', 0, 43, ..] => :unchecked_pages  // BigTIFF
     ['G', 'I', 'F', '8', ..] | ['B', 'M', ..] | [0, 0, 0, 12, 'j', 'P', ..] => :unchecked
-    else => :not_an_image
+    else => inspect_pdf(size, read) else :not_an_image
   }
+}
+
+// Mail and download scripts may put a few bytes before a PDF's header.
+const pdf_header_within = 1024
+
+// A PDF is judged as if the file began at its header. Returns none if it has none.
+fn inspect_pdf<E>(size: Size, read: fn(Int, Int) -> List<u8>? fails E) -> Image? {
+  opening = try read(0, min(pdf_header_within, size))
+  start = opening.find_bytes("%PDF-") else 0
+  if not opening[start..].starts_with("%PDF") or size - start < header_size { return none }
+
+  pages = pdf.count_pages(size - start, (at, count) => read(start + at, count))
+  pages.map(with_pages) else :uncountable
 }
 
 // A chunk has a size and a type before its data, and a checksum after.
