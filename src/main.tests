@@ -1357,3 +1357,18 @@ test "a PDF may have a byte-order mark or a blank line before its header" with s
     ]
   })
 }
+
+test "a slip sheet's row may count 1 if its whole document is withheld" with scenarios {
+  with_tool(() => {
+    write_images("V1", [1, 4], [(1, 3), (4, 6)])
+    write_file("box/V1/V1.opt", "AB001,V1,IMAGES/AB001.tif,Y,,,1\nAB004,V1,IMAGES/AB004.tif,Y,,,1")
+    declared = "span,AB001,AB006,\nslipsheet,AB001,AB003,V1\nslipsheet,AB004,AB004,V1"
+    expect run_with("{declared}\nwithheld,AB005,AB006,").exit_code == 0
+    expect findings_of(run_with("{declared}\nwithheld,AB006,AB006,")) == [
+      "Unexplained gaps",
+      "AB005: not delivered, and not declared withheld",
+      "Faults in the indexes",
+      "AB004: the two indexes of V1 disagree on the page count",
+    ]
+  })
+}
