@@ -1372,3 +1372,18 @@ test "a slip sheet's row may count 1 if its whole document is withheld" with sce
     ]
   })
 }
+
+test "no other row may miscount its document, whichever volumes list and declare the sheet"
+    with scenarios {
+  (index, count) = (each(0, 1), each(1, 2))
+  pages = Pages { is_second_series: false, first: 1, extra: 2 }
+  first = Pages { ..pages, extra: 0 }
+  events: List<deliveries.Event> = [
+    :send_file(0, pages, :whole, :from_volume(index), :record_against_row(count)),
+    each(:declare_sheets(0, first), :declare_sheets(1, first), :withhold(first)),
+    :withhold(Pages { ..pages, first: each(1..=3), extra: 1 }),
+  ]
+  var delivery = Delivery.new(events, is_order_declared: false)
+  if each(false, true) { delivery.files.clear() }
+  with_tool(() => expect_agreement_with_model(delivery))
+}

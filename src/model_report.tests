@@ -451,8 +451,15 @@ fn Draft.add_index_faults(edit self, delivery: Delivery, page: Page, holders: [D
     if row.starts_document
         and row.page_count is some(count)
         and own.last_where(holder => holder.pages.first == page.number) is some(record)
-        and count != pages_in(record.pages).size {
+        and count != pages_in(record.pages).size
+        and not (count == 1 and is_sheet_for_all(delivery, row, record)) {
       @add(index_faults, page, "the two indexes of {row.volume} disagree on the page count")
     }
   }
+}
+
+// The row is a declared slip sheet's, and each page of the record is withheld.
+fn is_sheet_for_all(delivery: Delivery, row: Row, record: Document) -> Bool {
+  sheet_slots(delivery, row.page).has(seen_by(delivery, row).slot)
+    and pages_in(record.pages).all(number => is_withheld(delivery, Page { ..row.page, number }))
 }
