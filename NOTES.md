@@ -1,14 +1,7 @@
 # Notes
 
 ## Open questions
-- Should a slip sheet's own text file pass? Senders often give every page one, but we can't tell it from
-  the withheld page's text. Rule 8 stands, so it's reported, and that delivery exits with 1.
-- Should a slip sheet be able to replace a page, as in a clawback? For now the page is disputed if we
-  still hold the original (rule 4), and also if it's declared replaced.
-- Should a second listing of the page spoil a good sheet, if that's a row with no file or another declared
-  sheet? A page wouldn't be present then, so for now it's disputed.
-- If one sheet stands for a long document, may its row's page count be 1? For now that's reported, as
-  the two indexes disagreeing on the page count.
+None.
 
 ## Rules that must always hold
 1. Every number in the declared span is counted exactly once: present, withheld, missing or disputed.
@@ -40,6 +33,10 @@
   for a present page. Then the page is withheld.
 - A slip sheet, like a page, belongs to the volume that has its file, whichever index lists it. It may be
   a page in a file of the right length. If rows name several volumes for a page, any one may have it.
+- A slip sheet's own text is reported, like any withheld page's. A sheet claws nothing back, and a second
+  listing of its page disputes it, even one with no file.
+- A declared sheet's row may count 1 page if all of its record's pages are declared withheld, by either
+  kind of row. That holds even if the sheet is damaged, or is absent and its row is in the declared volume.
 - A withheld page's dispute names the earliest volume with a file that isn't a sound, declared sheet.
   Failing that it names the declared replacement, or else the earliest volume with a sheet.
 - A family that lacks only withheld pages isn't listed as incomplete.

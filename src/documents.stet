@@ -1,6 +1,6 @@
 // Checks the document records of one series against each other, and against the page indexes.
 import ./document_index { Fault, Ties, unknown_ties }
-import ./evidence { Replacement }
+import ./evidence { Evidence, Replacement }
 import ./findings { Findings }
 import ./numbers { Number, NumberSet, Range, covers }
 import ./stamps { Series }
@@ -19,6 +19,7 @@ pub data PageMark {
   number: Number,
   last: Number,
   volume: Volume,
+  file_volume: Volume,  // the row's own, if it has no file
   starts_document: Bool,
   page_count: Size?,
 }
@@ -298,6 +299,7 @@ pub fn check_records(
 pub fn check_breaks(
   documents: [Document],
   marks: [PageMark],
+  known: Evidence,
   series: Series,
   volumes: Volumes,
   edit findings: Findings,
@@ -314,7 +316,7 @@ pub fn check_breaks(
   var disagreements = List<(Volume, Number, Text)>()
   for mark in marks {
     if recorded.get(mark.volume)?.has(mark.number) != true { continue }
-    if disagreement(mark, sizes.get((mark.volume, mark.number))) is some(subject) {
+    if disagreement(mark, sizes.get((mark.volume, mark.number)), known) is some(subject) {
       disagreements.push((mark.volume, mark.number, subject))
     }
   }
@@ -340,11 +342,16 @@ pub fn check_breaks(
 const a_beginning = "whether a document begins here"
 
 // `size` is that of the document that's recorded as beginning at this page, if there is one.
-fn disagreement(mark: PageMark, size: Int?) -> Text? {
+fn disagreement(mark: PageMark, size: Int?, known: Evidence) -> Text? {
   if mark.starts_document != (size is not none) { return a_beginning }
-  if mark.starts_document and mark.page_count is some(count) and count != size {
-    return "the page count"
-  }
 
-  none
+  (count, length) = (try mark.page_count, try size)
+  if count == length or (count == 1 and mark.is_sheet_for(length, known)) { return none }
+  "the page count"
+}
+
+// One declared slip sheet may stand for a document of this length, if all of that is withheld.
+fn PageMark.is_sheet_for(self, length: Int, known: Evidence) -> Bool {
+  known.sheet_volumes(@number).has(@file_volume)
+    and is_within(Range { first: @number, last: @number + length - 1 }, known.withheld)
 }

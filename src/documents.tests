@@ -15,7 +15,14 @@ fn faults_of(documents: [Document], marks: [PageMark] = []) -> List<Text> {
   named = Volumes.new([], Declarations { volumes: ["V1", "V2"] })
   var findings = Findings.new([])
   check_records(documents, series, named, edit findings)
-  check_breaks(documents, marks, series, named, edit findings)
+  check_breaks(
+    documents,
+    marks,
+    Evidence.new([], NumberSet.of([]), []),
+    series,
+    named,
+    edit findings,
+  )
   findings.lines(:overlaps) + findings.lines(:indexes)
 }
 
@@ -50,13 +57,22 @@ test "the pages that records share are reported" {
   ]
 }
 
+fn row(
+  volume: Volume,
+  number: Number,
+  starts_document: Bool,
+  page_count: Size? = none,
+) -> PageMark {
+  PageMark { number, last: number, volume, file_volume: volume, starts_document, page_count }
+}
+
 test "a volume's indexes have to agree on its documents" {
   marks = [
-    PageMark { number: 1, last: 1, volume: 1, starts_document: true, page_count: 1 },
-    PageMark { number: 2, last: 2, volume: 1, starts_document: true, page_count: none },
-    PageMark { number: 3, last: 3, volume: 1, starts_document: false, page_count: none },
-    PageMark { number: 4, last: 4, volume: 1, starts_document: false, page_count: none },
-    PageMark { number: 4, last: 4, volume: 2, starts_document: true, page_count: 1 },
+    row(1, 1, true, 1),
+    row(1, 2, true),
+    row(1, 3, false),
+    row(1, 4, false),
+    row(2, 4, true, 1),
   ]
   expect faults_of([record(1, 1, 2), record(1, 3, 4)], marks) == [
     "A1: the two indexes of V1 disagree on the page count",

@@ -208,10 +208,16 @@ fn Dossiers.add_marks(edit self, listings: [Listing], entries: [Entry], volumes:
 
   for listing in listings {
     row = listing.row
+    volume = volumes.holding(entries[listing.index].path)
     @of(row.stamp.series).marks.push(PageMark {
       number: row.stamp.number,
       last: if listing.is_later_row { row.stamp.number } else { listing.pages().range.last },
-      volume: volumes.holding(entries[listing.index].path),
+      volume,
+      file_volume: if listing.target is :found(at) {
+        volumes.holding(entries[at].path)
+      } else {
+        volume
+      },
       starts_document: row.starts_document,
       page_count: row.page_count,
     })

@@ -410,7 +410,7 @@ fn Dossier.check_indexes(
   standing = documents.standing(@records, known.replacements)
   documents.check_cells(@records, standing, known.replacements, @series, volumes, edit findings)
   documents.check_records(standing, @series, volumes, edit findings)
-  documents.check_breaks(standing, @marks, @series, volumes, edit findings)
+  documents.check_breaks(standing, @marks, known, @series, volumes, edit findings)
   families.check(standing, account, @series, edit findings)
 
   listed = NumberSet.of(@marks.map(mark => Range { first: mark.number, last: mark.last }))
