@@ -303,3 +303,27 @@ test "a PDF's header only counts in the first 1,024 bytes of a file that's no ot
     expect image_of(image + pdf_file) == image_of(image)
   }
 }
+
+// Inspects the file, and expects that to take about as many reads and bytes as reading it through.
+fn image_in_one_pass(file: [u8]) -> Image {
+  var reads = 0, bytes = 0
+  image = inspect(file.size, (at, count) => {
+    reads += 1
+    bytes += count
+    copy try file.slice(at, at + count)
+  })
+
+  expect reads <= 8 + file.size / 2000
+  expect bytes <= 3 * file.size
+  image
+}
+
+fn repeated(piece: [u8], times: Size) -> List<u8> {
+  List.filled(times, copy piece).flat_map(one => one)
+}
+
+test "a JPEG of empty comments is read in one pass" {
+  comments = repeated([0xff, 0xfe, 0, 2], 10_000)
+  expect image_in_one_pass(concat([jpeg[..2], comments])) == :cut_short
+  expect image_in_one_pass(concat([jpeg[..2], comments, jpeg[2..]])) == :sound
+}
