@@ -327,3 +327,18 @@ test "a JPEG of empty comments is read in one pass" {
   expect image_in_one_pass(concat([jpeg[..2], comments])) == :cut_short
   expect image_in_one_pass(concat([jpeg[..2], comments, jpeg[2..]])) == :sound
 }
+
+test "a JPEG or a PNG is read in one pass, however small its parts are" (
+  parts: List<(Shortfall, Shortfall)>,
+) {
+  var segments = List<u8>(), chunks = List<u8>()
+  for (size, fill) in parts {
+    data = "x".repeat(size)
+    segments.extend(concat([List.filled(fill, u8(0xff)), [0xff, 0xe1, 0, u8(size + 2)], data]))
+    chunks.extend(concat([u32(size).be_bytes(), "IDAT", data, "sum."]))
+  }
+
+  times = 1000 / max(parts.size, 1)
+  expect image_in_one_pass(concat([jpeg[..2], repeated(segments, times), jpeg[2..]])) == :sound
+  expect image_in_one_pass(concat([png[..33], repeated(chunks, times), png[33..]])) == :sound
+}
