@@ -31,7 +31,7 @@ fn with_pages(count: Size) -> Image {
   if count == 0 { :uncountable } else if count == 1 { :sound } else { :several_pages(count) }
 }
 
-// A JPEG is searched this much at a time. The blocks overlap by a byte, since a marker has two.
+// A JPEG or a PNG is read this much at a time, since its parts may be as small as a few bytes.
 const block_size = 4096
 
 // All of a TIFF's or a PNG's header, and enough to tell any format but PDF.
@@ -45,7 +45,7 @@ pub fn inspect<E>(size: Size, read: fn(Int, Int) -> List<u8>? fails E) -> Image 
     ['I', 'I', 42, 0, ..] => inspect_tiff(:little, header, size, read)
     ['M', 'M', 0, 42, ..] => inspect_tiff(:big, header, size, read)
     [0xff, 0xd8, 0xff, ..] => inspect_jpeg(size, read) else :cut_short
-    [0x89, 'P', 'N', 'G', ..] => inspect_png(read) else :cut_short
+    [0x89, 'P', 'N', 'G', ..] => inspect_png(size, read) else :cut_short
     ['I', 'I', 43, 0, ..] | ['M', 'M', 0, 43, ..] => :unchecked_pages  // BigTIFF
     ['G', 'I', 'F', '8', ..] | ['B', 'M', ..] | [0, 0, 0, 12, 'j', 'P', ..] => :unchecked
     else => inspect_pdf(size, read) else :not_an_image
@@ -65,24 +65,39 @@ fn inspect_pdf<E>(size: Size, read: fn(Int, Int) -> List<u8>? fails E) -> Image?
   pages.map(with_pages) else :uncountable
 }
 
+// Returns none unless the file has at least `needed` bytes from `start` on.
+fn block_at<E>(
+  start: Int,
+  needed: Size,
+  size: Size,
+  read: fn(Int, Int) -> List<u8>? fails E,
+) -> List<u8>? {
+  if size - start < needed { none } else { read(start, min(block_size, size - start)) }
+}
+
 // A chunk has a size and a type before its data, and a checksum after.
 const png_chunk_overhead = 12
 const png_end_checksum: List<u8> = [0xae, 0x42, 0x60, 0x82]
 
 // A PNG is whole if its chunks lead through some pixels to its end. Returns none if they break off.
-fn inspect_png<E>(read: fn(Int, Int) -> List<u8>? fails E) -> Image? {
-  var at = header_size, has_pixels = false
+fn inspect_png<E>(size: Size, read: fn(Int, Int) -> List<u8>? fails E) -> Image? {
+  var start = header_size, has_pixels = false
   loop {
-    chunk = try read(at, png_chunk_overhead)
-    (data_size, kind) = (ByteOrder.big.number(chunk[..4]), chunk[4..8])
-    if not kind.all(byte => byte.is_letter()) { return none }
-    if kind == "IEND".bytes {
-      if not chunk.ends_with(png_end_checksum) { return none }
-      return if has_pixels { :sound } else { :not_an_image }
+    block = try block_at(start, png_chunk_overhead, size, read)
+    var at = 0
+    while block.slice(at, at + png_chunk_overhead) is some(chunk) {
+      (data_size, kind) = (ByteOrder.big.number(chunk[..4]), chunk[4..8])
+      if not kind.all(byte => byte.is_letter()) { return none }
+      if kind == "IEND".bytes {
+        if not chunk.ends_with(png_end_checksum) { return none }
+        return if has_pixels { :sound } else { :not_an_image }
+      }
+
+      if kind == "IDAT".bytes and data_size > 0 { has_pixels = true }
+      at += png_chunk_overhead + data_size
     }
 
-    if kind == "IDAT".bytes and data_size > 0 { has_pixels = true }
-    at += png_chunk_overhead + data_size
+    start += at
   }
 }
 
@@ -91,30 +106,31 @@ const end_of_image: u8 = 0xd9
 
 // A JPEG is whole if it has a scan, then some pixels, and then its end marker. The segments before
 // the scan are skipped, since a thumbnail there has all of those. Returns none if it breaks off.
-fn inspect_jpeg<E>(size: Int, read: fn(Int, Int) -> List<u8>? fails E) -> Image? {
-  var at = 2
+fn inspect_jpeg<E>(size: Size, read: fn(Int, Int) -> List<u8>? fails E) -> Image? {
+  var start = 2
   loop {
-    (start, marker) = try next_marker(at, size, read)
-    if marker == end_of_image { return :not_an_image }
-    at = start + 2 + ByteOrder.big.number(try read(start + 2, 2))
-    if marker == start_of_scan { break }
-  }
+    block = try block_at(start, 2, size, read)
 
-  if has_end_marker(at + 1, size, read) { :sound } else { none }
-}
+    // A marker has two bytes. All but the last have two more, for the size of their segment.
+    end = block.size - (if start + block.size == size { 1 } else { 3 })
+    var at = 0
+    while at < end {
+      // Like a viewer, this passes over fill bytes and stray ones.
+      marker = block[at + 1]
+      if block[at] != 0xff or marker is not 0xc0..=0xcf | 0xd9..=0xfe {
+        at += if block[at] == 0xff { 1 } else { block[at..].find_or_end(0xff) }
+        continue
+      }
 
-// Returns its position and its code. Like a viewer, this passes over fill bytes and stray ones.
-fn next_marker<E>(from: Int, size: Int, read: fn(Int, Int) -> List<u8>? fails E) -> (Int, u8)? {
-  for start in from..size by block_size - 1 {
-    block = try read(start, min(block_size, size - start))
-    for at in 1..block.size {
-      if block[at - 1] == 0xff and block[at] is 0xc0..=0xcf | 0xd9..=0xfe {
-        return (start + at - 1, block[at])
+      if marker == end_of_image { return :not_an_image }
+      at += 2 + Int(try block.be16(at + 2))
+      if marker == start_of_scan {
+        return if has_end_marker(start + at + 1, size, read) { :sound } else { none }
       }
     }
-  }
 
-  none
+    start += at
+  }
 }
 
 // Scanners and cameras may add anything after the end marker, so this searches back from the end.
@@ -124,7 +140,7 @@ fn has_end_marker<E>(from: Int, size: Int, read: fn(Int, Int) -> List<u8>? fails
     start = max(from, end - block_size)
     block = read(start, end - start) else return false
     if block.contains([0xff, end_of_image]) { return true }
-    end = start + 1
+    end = start + 1  // The blocks overlap by a byte, since a marker has two.
   }
 
   false
