@@ -233,23 +233,23 @@ fn Dossiers.add_documents(edit self, take records: List<Filed>) {
 fn read_records(entries: [Entry], volumes: Volumes, edit findings: Findings) -> List<Filed> {
   // Each record that can be read from a document index is filed under its index's volume.
   claim every entry in entries {
-    if entry.content is :document_index(bytes) and document_index.parse(bytes) returns parsed {
+    if entry.content is :document_index(parsed) {
       every record in parsed.records { is_filed(result, record.pages, entry, volumes) }
     }
   }
 
   var records = List<Filed>()
   for entry in entries {
-    :document_index(bytes) = entry.content else continue
-    index = document_index.parse(bytes)
+    :document_index(index) = entry.content else continue
     matching.report_bad_lines(entry.path, index.bad_lines, edit findings)
 
     volume = volumes.holding(entry.path)
-    spec to_file = index.records
     spec before = records
-    for done, record in take index.records {
+    for done, record in index.records {
       invariant every filed in before { records.has(filed) }
-      invariant every added in to_file[..done] { is_filed(records, added.pages, entry, volumes) }
+      invariant every added in index.records[..done] {
+        is_filed(records, added.pages, entry, volumes)
+      }
 
       document = Document {
         pages: record.pages.range,

@@ -1,6 +1,8 @@
 // What a survey found on disk. Everything after the survey works from this, and opens nothing.
 import system { FsError }
+import ./document_index { DocumentIndex }
 import ./images { Image }
+import ./page_index { PageIndex }
 
 // Identifies a file, whichever of its hard links it was found by.
 pub data FileId { device: Int, inode: Int }
@@ -9,8 +11,8 @@ pub type Content =
   | folder
   | image(Image, FileId)
   | unchecked_image  // named as a format that can't be checked, so it wasn't opened
-  | page_index(List<u8>)
-  | document_index(List<u8>)
+  | page_index(PageIndex)
+  | document_index(DocumentIndex)
   | other_file
   | link
   | special  // a pipe, a socket or a device

@@ -24,8 +24,8 @@ claim never uses files except [check]
 claim never uses files except [files.read]
 
 fn check(options: Options) -> Outcome {
-  // Apart from the declarations, only the survey touches files, and it comes before any index is
-  // parsed. So no path in an index is ever opened.
+  // Apart from the declarations, only the survey touches files, and it comes before any index's
+  // paths are looked up. So no path in an index is ever opened.
   claim never uses files except [io.read, survey.take_stock]
   claim io.read.calls.size <= 1
   claim before io.read(_, _) { not survey.take_stock called }

@@ -34,7 +34,7 @@ pub data Trace { pages: StampRange, sighting: Sighting, fit: Fit }
 pub fn read_listings(entries: [Entry], edit findings: Findings) -> List<Listing> {
   // Each row that can be read from a page index is listed.
   claim every index, entry in entries {
-    if entry.content is :page_index(bytes) and page_index.parse(bytes) returns parsed {
+    if entry.content is :page_index(parsed) {
       every row in parsed.rows { has_listing(result, row, index) }
     }
   }
@@ -45,15 +45,13 @@ pub fn read_listings(entries: [Entry], edit findings: Findings) -> List<Listing>
   locator = Locator.new(entries)
   var listings = List<Listing>()
   for index, entry in entries {
-    :page_index(bytes) = entry.content else continue
-    parsed = page_index.parse(bytes)
+    :page_index(parsed) = entry.content else continue
     report_bad_lines(entry.path, parsed.bad_lines, edit findings)
 
-    spec rows = parsed.rows
     spec before = listings
-    for position, row in take parsed.rows {
+    for position, row in parsed.rows {
       invariant every listing in before { listings.has(listing) }
-      invariant every added in rows[..position] { has_listing(listings, added, index) }
+      invariant every added in parsed.rows[..position] { has_listing(listings, added, index) }
 
       target = locator.locate(entry.path, row.path)
       if target is :outside {
@@ -74,8 +72,8 @@ pub fn read_listings(entries: [Entry], edit findings: Findings) -> List<Listing>
 
 spec fn is_from_its_index(listing: Listing, entries: [Entry]) -> Bool {
   entries.get(listing.index) is some(entry)
-    and entry.content is :page_index(bytes)
-    and page_index.parse(bytes).rows.has(listing.row)
+    and entry.content is :page_index(parsed)
+    and parsed.rows.has(listing.row)
 }
 
 spec fn has_listing(listings: [Listing], row: Row, index: Int) -> Bool {

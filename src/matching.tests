@@ -7,7 +7,9 @@ fn image(path: Str, inode: Int, found: Image = :sound) -> Entry {
   Entry { path, content: :image(found, FileId { device: 1, inode }) }
 }
 
-fn index(path: Str, rows: Str) -> Entry { Entry { path, content: :page_index(concat([rows])) } }
+fn index(path: Str, rows: Str) -> Entry {
+  Entry { path, content: :page_index(page_index.parse(rows)) }
+}
 
 fn matched(files: [Entry]) -> Matched {
   entries = ["V1", "V2"].map(path => Entry { path, content: :folder }) + files

@@ -3,7 +3,6 @@ part dossiers, proofs/reconcile
 
 import ./companions
 import ./declarations { Declarations }
-import ./document_index
 import ./documents { Document, Filed, PageMark }
 import ./evidence { Evidence, Replacement, Sighted, SlipSheets, sightings_at }
 import ./families

@@ -1,11 +1,13 @@
 // Takes stock of a delivery. It opens only what it finds by listing the delivery's folders, and
-// has finished before any index is parsed, so an index can't steer it.
+// has listed them all before any index is read, so an index can't steer it.
 import cores
 import file_trees
 import io
 import system { FileKind }
+import ./document_index
 import ./images
 import ./inventory { Content, Entry, FileId }
+import ./page_index
 
 // Enough work to be worth handing to another core.
 const files_per_batch = 64
@@ -24,6 +26,9 @@ pub fn take_stock(delivery_path: Path) -> List<Entry> {
     io.File.stat,
     io.File.read_exact,
   ]
+
+  // What's to be opened is settled before any file is looked into.
+  claim before file_trees.walk_in(_, _) { not examine called }
 
   delivery = io.Folder.open_to_read(delivery_path)
   var listed = List<Listed>(), entries = List<Entry>()
@@ -61,6 +66,9 @@ fn examine(delivery: io.Folder, item: Listed) -> Content {
 }
 
 fn examine_file(delivery: io.Folder, path: Str) -> Content {
+  // Whatever an index says, looking into it opens no other file.
+  claim before io.Folder.open(_, opened) { opened == path }
+
   // A Mac leaves one of these beside each file that it copies to a foreign disk.
   if inventory.file_name(path).starts_with("._") { return :other_file }
 
@@ -68,8 +76,8 @@ fn examine_file(delivery: io.Folder, path: Str) -> Content {
   if inventory.has_unchecked_image_name(path) { return :unchecked_image }
   if inventory.is_companion(path) { return :other_file }
   match inventory.extension(path) {
-    "opt" => :page_index(delivery.read(path))
-    "dat" => :document_index(delivery.read(path))
+    "opt" => :page_index(page_index.parse(delivery.read(path)))
+    "dat" => :document_index(document_index.parse(delivery.read(path)))
     else => :other_file
   }
 }
