@@ -64,3 +64,17 @@ test "only a folder with a companion's whole name hides an index" {
   Fs.files["box/V1/{folder}/A1.opt"] = []
   expect (surveyed().get("V1/{folder}/A1.opt") is some(:other_file)) == is_hidden
 }
+
+const megabyte = 1 << 20
+
+// Returns how many bytes each read so far has given.
+fn read_sizes() -> List<Int> {
+  Fs.read.calls.map(call => if call.result is :ok(bytes) { bytes.size } else { 0 })
+    + Disk.read_at.calls.map(call => if call.result is :ok(count) { count } else { 0 })
+}
+
+test "only the first megabyte is read of an index that's all zeros" {
+  Fs.files["box/V1/disk.{each("dat", "opt")}"] = List.filled(3 * megabyte, u8(0))
+  _ = surveyed()
+  expect read_sizes().sum() == megabyte
+}
