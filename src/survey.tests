@@ -78,3 +78,18 @@ test "only the first megabyte is read of an index that's all zeros" {
   _ = surveyed()
   expect read_sizes().sum() == megabyte
 }
+
+test "no index is read all at once, however it begins and whatever follows" {
+  (name, start) = each(
+    ("a.opt", ""),
+    ("a.opt", "A1,V1,A1.tif\n"),
+    ("a.dat", ""),
+    ("a.dat", "BEGBATES,ENDBATES\n"),
+    ("a.dat", "BEGBATES,ENDBATES\n\""),
+    ("a.dat", "þBEGBATESþ\u{14}þENDBATESþ\nþ"),
+  )
+  filler = each("\u{0}".repeat(1024), "x".repeat(1023) + "\n")
+  Fs.files["box/V1/{name}"] = concat([start, filler.repeat(1100)])
+  _ = surveyed()
+  expect read_sizes().max() == megabyte
+}
