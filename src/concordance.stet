@@ -1,9 +1,7 @@
 // Splits a document index into rows of cells. Concordance's format separates cells with the
 // control character DC4, and quotes them with þ. Some senders use plain CSV instead.
 import csv
-
-// Nothing from this line on can be read.
-pub data Broken { line: Int, reason: Text }
+import ./bad_lines { Broken }
 
 const separator: u8 = 0x14
 const quote = "þ"

@@ -1,9 +1,9 @@
 // Reads a document index (.dat), which says where each document begins and ends, and which
 // documents are attached to which.
-import ./concordance { Broken }
+import ./bad_lines { BadLine, Broken }
+import ./concordance
 import ./encodings
 import ./numbers { Number, Range }
-import ./page_index { BadLine }
 import ./stamps { StampRange }
 
 // What a record says of its family. It's all blank for a document that stands alone.

@@ -1,9 +1,10 @@
 // Matches the rows of the page indexes with the files that are really on disk.
+import ./bad_lines { BadLine }
 import ./findings { Findings, Section }
 import ./index_paths { Locator, Target }
 import ./inventory { Entry, FileId }
 import ./lengths { Fit, Lengths, Shelf, are_measured, one_page }
-import ./page_index { BadLine, Row }
+import ./page_index { Row }
 import ./stamps { Stamp, StampRange }
 import ./verdicts { Condition, Sighting, Volume }
 import ./volumes { Volumes }
@@ -46,7 +47,7 @@ pub fn read_listings(entries: [Entry], edit findings: Findings) -> List<Listing>
   var listings = List<Listing>()
   for index, entry in entries {
     :page_index(parsed) = entry.content else continue
-    report_bad_lines(entry.path, parsed.bad_lines, edit findings)
+    report_bad_lines(entry.path, parsed.bad_lines.all, edit findings)
 
     spec before = listings
     for position, row in parsed.rows {

@@ -1,5 +1,6 @@
 import ./declarations { Declarations }
 import ./images { Image }
+import ./samples
 
 data Matched { traces: List<Text>, findings: List<Text> }
 
@@ -8,7 +9,7 @@ fn image(path: Str, inode: Int, found: Image = :sound) -> Entry {
 }
 
 fn index(path: Str, rows: Str) -> Entry {
-  Entry { path, content: :page_index(page_index.parse(rows)) }
+  Entry { path, content: :page_index(samples.page_index_of(rows)) }
 }
 
 fn matched(files: [Entry]) -> Matched {

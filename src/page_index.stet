@@ -1,43 +1,93 @@
 // Reads an Opticon file (.opt), which has a row for each page:
 // stamp, volume label, image path, document break, folder break, box break, page count.
+import ./bad_lines { BadLine, BadLines, Broken, most_text, too_long }
 import ./encodings
 import ./stamps { Stamp }
 
 pub data Row { stamp: Stamp, path: Text, starts_document: Bool, page_count: Size? }
 
-// A line that was at fault. The rest of the index is still used.
-pub data BadLine { line: Int, reason: Text }
-
-pub data PageIndex { rows: List<Row> = [], bad_lines: List<BadLine> = [] }
+pub data PageIndex { rows: List<Row> = [], bad_lines: BadLines = BadLines.new() }
 
 data BadRow { reason: Text }
+data NoGoodRow {}
 
 // The cells after the path. A row may leave them off.
 const trailing_cells = 4
 
-pub fn parse(bytes: [u8]) -> PageIndex {
-  var index = PageIndex {}
-  text = encodings.decode(bytes).replace("\r\n", "\n").replace("\r", "\n")
-  for at, line in text.lines() {
-    if line.is_blank() { continue }
-    index.rows.push(parse_row(line)) catch e {
+const too_few_cells = "expected a stamp, a volume and a path"
+const no_good_row = "there's no good row in the first megabyte, so the rest wasn't read"
+
+// `read(at, count)` returns exactly those bytes of the file.
+pub fn read_from<E>(size: Size, read: fn(Int, Int) -> List<u8> fails E) -> PageIndex {
+  var reader = Reader {}
+  {
+    encodings.each_piece(
+      size,
+      read,
+      (piece, is_last) => reader.add(piece, is_last),
+    ) catch NoGoodRow(_) {
+      return reader.refusal()
+    }
+  } catch Broken(broken) {
+    reader.index.bad_lines.end_with(broken)
+  }
+
+  reader.index
+}
+
+// `text` is as much of the current line as has come.
+type Reader {
+  index: PageIndex = PageIndex {},
+  line: Int = 1,
+  text: Text = "",
+  is_after_cr: Bool = false,
+}
+
+fn Reader.add(edit self, piece: Str, is_last: Bool) {
+  lines = (if @is_after_cr { piece.trim_prefix("\n") } else { piece })
+    .replace("\r\n", "\n")
+    .replace("\r", "\n")
+  @is_after_cr = piece.ends_with("\r")
+
+  var at = 0
+  while at < lines.size {
+    end = at + lines[at..].find_or_end('\n')
+    if @text.size <= most_text { @text.add(lines[at..end]) }
+    if end < lines.size { @end_line() }
+    at = lines.bytes.skip(end, "\n")
+    @line += at - end
+  }
+
+  if is_last { @end_line() } else if @index.rows.is_empty() { fail NoGoodRow {} }
+}
+
+fn Reader.end_line(edit self) {
+  if @text.size > most_text {
+    @index.bad_lines.add(@line, if @text.has(',') { too_long } else { too_few_cells })
+  } else if not @text.is_blank() {
+    @index.rows.push(parse_row(@text)) catch e {
       reason = match e {
         BadRow(row) => row.reason
         stamps.StampError(problem) => problem.message()
       }
 
-      index.bad_lines.push(BadLine { line: at + 1, reason })
+      @index.bad_lines.add(@line, reason)
     }
   }
 
-  index
+  @text.clear()
+}
+
+// A file with no good row in its first piece is likely no index at all, so it gets just one line.
+fn Reader.refusal(self) -> PageIndex {
+  is_one_cell = @line == 1 and not @text.has(',')
+  reason = if is_one_cell { too_few_cells } else { no_good_row }
+  PageIndex { bad_lines: BadLines.new([BadLine { line: 1, reason }]) }
 }
 
 fn parse_row(line: Str) -> Row {
   cells = line.split(',').list()
-  if cells.size < 3 {
-    fail BadRow { reason: "expected a stamp, a volume and a path" }
-  }
+  if cells.size < 3 { fail BadRow { reason: too_few_cells } }
 
   path_end = end_of_path(cells)
   path = cells[2..path_end].join(",")

@@ -1,5 +1,6 @@
 // Files for the tests to deliver.
 import codec
+import ./page_index { PageIndex }
 
 pub fn broken_pdf() -> List<u8> { concat(["%PDF-1.7\n%%EOF"]) }
 
@@ -67,4 +68,8 @@ pub fn color_tiff() -> List<u8> {
     "SUkqAAwAAAD/AAAACAAAAQMAAQAAAAEAAAABAQMAAQAAAAEAAAACAQMAAwAAAHIAAAADAQMAAQAAAAEA"
       + "AAAGAQMAAQAAAAIAAAARAQQAAQAAAAgAAAAVAQMAAQAAAAMAAAAXAQQAAQAAAAMAAAAAAAAACAAIAAgA"
   ) else panic("it's base64")
+}
+
+pub fn page_index_of(file: [u8]) -> PageIndex {
+  page_index.read_from(file.size, (at, count) => copy file[at..at + count])
 }

@@ -76,7 +76,7 @@ fn examine_file(delivery: io.Folder, path: Str) -> Content {
   if inventory.has_unchecked_image_name(path) { return :unchecked_image }
   if inventory.is_companion(path) { return :other_file }
   match inventory.extension(path) {
-    "opt" => :page_index(page_index.parse(delivery.read(path)))
+    "opt" => examine_page_index(delivery.open(path))
     "dat" => :document_index(document_index.parse(delivery.read(path)))
     else => :other_file
   }
@@ -86,4 +86,15 @@ fn examine_image(file: io.File) -> Content {
   stat = file.stat()
   image = images.inspect(stat.size, (at, count) => file.read_exact(at, count))
   :image(image, FileId { device: stat.device, inode: stat.inode })
+}
+
+fn examine_page_index(file: io.File) -> Content {
+  stat = file.stat()
+  :page_index(page_index.read_from(stat.size, (at, count) => read_unchanged(file, stat, at, count)))
+}
+
+// Fails if the file is no longer as `stat` says, so that an index is never a mix of old and new.
+fn read_unchanged(file: io.File, stat: io.Stat, at: Int, count: Int) -> List<u8> {
+  if file.read_exact(at, count) is some(bytes) and file.stat() == stat { return bytes }
+  fail file.error(:changed)
 }

@@ -19,7 +19,7 @@ test "images are inspected and indexes are read" {
     == ["V1", "V1/IMAGES", "V1/IMAGES/A1.TIF", "V1/IMAGES/A2.jpg", "V1/V1.OPT", "V1/V1.dat"]
   expect found.get("V1/IMAGES/A1.TIF") is some(:image(:sound, _))
   expect found.get("V1/IMAGES/A2.jpg") is some(:image(:empty, _))
-  expect found.get("V1/V1.OPT") == Content.page_index(page_index.parse("pages"))
+  expect found.get("V1/V1.OPT") == Content.page_index(samples.page_index_of("pages"))
   expect found.get("V1/V1.dat") == Content.document_index(document_index.parse("documents"))
 }
 

@@ -27,7 +27,7 @@ def check(name, indexes, declared="", disputed=0, withheld=0):
 
 every_other_page = rows(lambda n: f"replaced,A{n},A{n},V2")
 
-check("deep path", {"V1/a.opt": "A1,V1," + "a/" * 30 * N + "A1.tif"})
+check("deep path", {"V1/a.opt": "A0,V1,A0.tif\nA1,V1," + "a/" * 30 * N + "A1.tif"})
 check(
     "records that each cross every replacement",
     {"V1/a.dat": rows(lambda n: f"A{n},{LAST},"), "V2/a.dat": f"A0,{LAST},"},
