@@ -117,3 +117,4 @@ None.
   CR LF, or except in CSV, a bare CR.
 - Indexes and declarations may be in UTF-8, UTF-16 with a byte-order mark, or Latin-1. In a file with
   no mark, just the bytes that aren't UTF-8 are read as Latin-1.
+- An index that changes while it's being read is unreadable.

@@ -1,7 +1,7 @@
 // Reads a document index (.dat), which says where each document begins and ends, and which
 // documents are attached to which.
-import ./bad_lines { BadLine, Broken }
-import ./concordance
+import ./bad_lines { BadLine, Broken, too_long }
+import ./concordance { Reader, Row }
 import ./encodings
 import ./numbers { Number, Range }
 import ./stamps { StampRange }
@@ -77,26 +77,49 @@ table Column   | headings: Str {
 
 data Header { positions: Map<Column, Size>, width: Size }
 
-pub fn parse(bytes: [u8]) -> DocumentIndex {
-  var index = DocumentIndex {}, header: Header? = none
-  concordance.each_row(encodings.decode(bytes), (line, cells) => {
-    if header is some(columns) {
-      index.add_row(columns, line, cells)
-    } else {
-      header = parse_header(line, cells)
+const no_header = "the header needs columns such as BEGBATES and ENDBATES"
+
+// `read(at, count)` returns exactly those bytes of the file. The header has to be in its first
+// megabyte.
+pub fn read_from<E>(size: Size, read: fn(Int, Int) -> List<u8> fails E) -> DocumentIndex {
+  var index = DocumentIndex {}, header: Header? = none, reader: Reader? = none
+  encodings.each_piece(size, read, (piece, is_last) => {
+    var rows = reader.take() else Reader.new(piece, is_last), at = 0
+    while rows.next(piece, edit at, is_last) {
+      if header is some(columns) {
+        index.add_row(columns, rows.row)
+      } else {
+        found = parse_header(rows.row)
+        rows.keep_only(found.wanted())
+        header = found
+      }
     }
-  }) catch broken {
-    index.bad_lines.push(BadLine {
-      line: broken.line,
-      reason: "{broken.reason}, so the rest wasn't read",
-    })
+
+    if is_last { return false }
+    if header is none {
+      fail Broken { line: rows.next_row_line(), reason: no_header }
+    }
+
+    bad_lines.check_room(index.bad_lines, rows.next_row_line())
+    reader = rows
+    true
+  }) catch Broken(broken) {
+    index.bad_lines.push(broken.as_bad_line())
   }
 
   index
 }
 
-fn parse_header(line: Int, cells: [Str]) -> Header {
-  headings = cells.map(cell => cell.upper_ascii().bytes.filter(byte => byte.is_letter()))
+fn Header.wanted(self) -> List<Bool> {
+  positions = @positions.values()
+  List.filled_by(@width, at => positions.has(at))
+}
+
+fn parse_header(row: Row) -> Header {
+  headings = List.filled_by(
+    row.width,
+    at => row.cell(at).upper_ascii().bytes.filter(byte => byte.is_letter()),
+  )
   var positions = Map<Column, Size>()
   for column in Column.all {
     found = column.headings.words()
@@ -105,7 +128,7 @@ fn parse_header(line: Int, cells: [Str]) -> Header {
   }
 
   (some(first), some(last)) = (positions.get(:first), positions.get(:last))
-    else fail Broken { line, reason: "the header needs columns such as BEGBATES and ENDBATES" }
+    else fail Broken { line: row.line, reason: no_header }
 
   // Beside PROD headings, the others are likely to have the sender's own control numbers.
   if headings[first].starts_with("PROD") or headings[last].starts_with("PROD") {
@@ -119,34 +142,35 @@ fn parse_header(line: Int, cells: [Str]) -> Header {
     }
   }
 
-  Header { positions, width: cells.size }
+  Header { positions, width: row.width }
 }
 
-fn DocumentIndex.add_row(edit self, header: Header, line: Int, cells: [Str]) {
-  if cells.size != header.width {
+fn DocumentIndex.add_row(edit self, header: Header, row: Row) {
+  line = row.line
+  if row.width != header.width {
     @bad_lines.push(BadLine {
       line,
-      reason: "expected {header.width} cells, but found {cells.size}",
+      reason: "expected {header.width} cells, but found {row.width}",
     })
-
-    return
-  }
-
-  @records.push(parse_record(header, cells)) catch e {
-    @bad_lines.push(BadLine { line, reason: e.message() })
+  } else if row.is_too_long() {
+    @bad_lines.push(BadLine { line, reason: too_long })
+  } else {
+    @records.push(parse_record(header, row)) catch e {
+      @bad_lines.push(BadLine { line, reason: e.message() })
+    }
   }
 }
 
 // A column that the index doesn't have is blank.
-fn cell(cells: [Str], header: Header, column: Column) -> Str {
-  if header.positions.get(column) is some(at) { cells[at].trim() } else { "" }
+fn cell(row: Row, header: Header, column: Column) -> Str {
+  if header.positions.get(column) is some(at) { row.cell(at).trim() } else { "" }
 }
 
-fn parse_record(header: Header, cells: [Str]) -> Record {
-  pages = stamps.parse_range(cell(cells, header, :first), cell(cells, header, :last))
+fn parse_record(header: Header, row: Row) -> Record {
+  pages = stamps.parse_range(cell(row, header, :first), cell(row, header, :last))
   var faults = List<Fault>()
 
-  count = cell(cells, header, :page_count)
+  count = cell(row, header, :page_count)
   if not count.is_empty() and count.to_int() != pages.range.size() { faults.push(:page_count) }
 
   known = Kinds {
@@ -156,13 +180,13 @@ fn parse_record(header: Header, cells: [Str]) -> Record {
   }
 
   family = parse_family(
-    cell(cells, header, :family_first),
-    cell(cells, header, :family_last),
+    cell(row, header, :family_first),
+    cell(row, header, :family_last),
     pages,
     edit faults,
   )
-  parent = parse_relative(cell(cells, header, :parent), pages, :parent, edit faults)
-  attachments = cell(cells, header, :attachments)
+  parent = parse_relative(cell(row, header, :parent), pages, :parent, edit faults)
+  attachments = cell(row, header, :attachments)
     .split_in(list_separators)
     .filter_map(text => parse_relative(text, pages, :attachments, edit faults))
   Record { pages, ties: Ties { family, parent, attachments, known }, faults }

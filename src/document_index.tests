@@ -1,3 +1,7 @@
+import ./samples
+
+fn parse(file: [u8]) -> DocumentIndex { samples.document_index_of(file) }
+
 fn index_of(text: Str) -> DocumentIndex { parse(text.replace("|", "\u{14}")) }
 
 test "a record has its range and its ties" {
@@ -93,4 +97,18 @@ test "the family is read from the columns that go with the stamps, in any order"
       expect index_of("{header}\n{row}").records.map(record => record.ties.family) == [family]
     }
   }
+}
+
+test "a long index is read whole, even if its first megabyte ends inside a cell" {
+  (separator, quote) = each(("|", "þ"), (",", "\""), (";", "\""))
+  text = "Dear\tSir,\n{"x".repeat(1000)}\t,\n".repeat(1100)
+  rows = "BEGBATES/ENDBATES/TEXT\nA1/A1/{quote}{text}{quote}\nA2/A2/\nA3"
+  index = index_of(rows.replace("/", separator))
+  expect index.records.map(record => record.pages.range.first) == [1, 2]
+  expect index.bad_lines.map(bad => bad.line) == [2204]
+}
+
+test "an index that's blank for its first megabyte is reported" {
+  index = index_of(" ".repeat(1 << 20) + "\nBEGBATES,ENDBATES\nA1,A1")
+  expect index.bad_lines.map(bad => bad.reason) == ["{no_header}, so the rest wasn't read"]
 }

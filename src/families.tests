@@ -1,6 +1,7 @@
 import ./document_index { Ties, unknown_ties }
 import ./evidence { Evidence, Sighted }
 import ./model
+import ./samples
 import ./verdicts { Sighting, Status }
 
 // The span is A1 to A9, and a page is present unless it's listed here.
@@ -10,7 +11,7 @@ fn faults_of(
   withheld: [Number] = [],
   disputed: [Number] = [],
 ) -> List<Text> {
-  index = document_index.parse(
+  index = samples.document_index_of(
     "BEGBATES,ENDBATES,BEGATTACH,ENDATTACH,PARENTID,ATTACHIDS\n{rows.join("\n")}"
   )
   records = index.records.map(record => Document {

@@ -47,7 +47,7 @@ pub fn read_listings(entries: [Entry], edit findings: Findings) -> List<Listing>
   var listings = List<Listing>()
   for index, entry in entries {
     :page_index(parsed) = entry.content else continue
-    report_bad_lines(entry.path, parsed.bad_lines.all, edit findings)
+    report_bad_lines(entry.path, parsed.bad_lines, edit findings)
 
     spec before = listings
     for position, row in parsed.rows {

@@ -1,15 +1,14 @@
 // Reads an Opticon file (.opt), which has a row for each page:
 // stamp, volume label, image path, document break, folder break, box break, page count.
-import ./bad_lines { BadLine, BadLines, Broken, most_text, too_long }
+import ./bad_lines { BadLine, Broken, most_text, too_long }
 import ./encodings
 import ./stamps { Stamp }
 
 pub data Row { stamp: Stamp, path: Text, starts_document: Bool, page_count: Size? }
 
-pub data PageIndex { rows: List<Row> = [], bad_lines: BadLines = BadLines.new() }
+pub data PageIndex { rows: List<Row> = [], bad_lines: List<BadLine> = [] }
 
 data BadRow { reason: Text }
-data NoGoodRow {}
 
 // The cells after the path. A row may leave them off.
 const trailing_cells = 4
@@ -20,16 +19,10 @@ const no_good_row = "there's no good row in the first megabyte, so the rest wasn
 // `read(at, count)` returns exactly those bytes of the file.
 pub fn read_from<E>(size: Size, read: fn(Int, Int) -> List<u8> fails E) -> PageIndex {
   var reader = Reader {}
-  {
-    encodings.each_piece(
-      size,
-      read,
-      (piece, is_last) => reader.add(piece, is_last),
-    ) catch NoGoodRow(_) {
-      return reader.refusal()
-    }
-  } catch Broken(broken) {
-    reader.index.bad_lines.end_with(broken)
+  encodings.each_piece(size, read, (piece, is_last) => {
+    reader.add(piece, is_last)
+  }) catch Broken(broken) {
+    reader.index.bad_lines.push(broken.as_bad_line())
   }
 
   reader.index
@@ -40,38 +33,48 @@ type Reader {
   index: PageIndex = PageIndex {},
   line: Int = 1,
   text: Text = "",
-  is_after_cr: Bool = false,
+  ended_in_cr: Bool = false,  // The last piece did, so an LF may follow.
 }
 
-fn Reader.add(edit self, piece: Str, is_last: Bool) {
-  lines = (if @is_after_cr { piece.trim_prefix("\n") } else { piece })
-    .replace("\r\n", "\n")
-    .replace("\r", "\n")
-  @is_after_cr = piece.ends_with("\r")
+const line_ends = ascii_set("\r\n")
 
+// Returns false if the rest isn't worth reading.
+fn Reader.add(edit self, piece: Str, is_last: Bool) -> Bool {
   var at = 0
-  while at < lines.size {
-    end = at + lines[at..].find_or_end('\n')
-    if @text.size <= most_text { @text.add(lines[at..end]) }
-    if end < lines.size { @end_line() }
-    at = lines.bytes.skip(end, "\n")
-    @line += at - end
+  while at < piece.size {
+    end = at + piece.bytes[at..].find_in_or_end(line_ends)
+    if @text.size <= most_text { @text.add(piece[at..end]) }
+    if end < piece.size { @end_line() }
+
+    var is_after_cr = end == 0 and @ended_in_cr
+    at = piece.bytes.skip(end, line_ends)
+    for byte in piece.bytes[end..at] {
+      if not (is_after_cr and byte == '\n') { @line += 1 }
+      is_after_cr = byte == '\r'
+    }
   }
 
-  if is_last { @end_line() } else if @index.rows.is_empty() { fail NoGoodRow {} }
+  @ended_in_cr = piece.ends_with("\r")
+  if is_last {
+    @end_line()
+  } else if @index.rows.is_empty() {
+    @index.bad_lines = [@refusal()]
+  } else {
+    bad_lines.check_room(@index.bad_lines, @line)
+  }
+
+  not @index.rows.is_empty()
 }
 
 fn Reader.end_line(edit self) {
-  if @text.size > most_text {
-    @index.bad_lines.add(@line, if @text.has(',') { too_long } else { too_few_cells })
-  } else if not @text.is_blank() {
+  if @text.size > most_text or not @text.is_blank() {
     @index.rows.push(parse_row(@text)) catch e {
       reason = match e {
         BadRow(row) => row.reason
         stamps.StampError(problem) => problem.message()
       }
 
-      @index.bad_lines.add(@line, reason)
+      @index.bad_lines.push(BadLine { line: @line, reason })
     }
   }
 
@@ -79,35 +82,49 @@ fn Reader.end_line(edit self) {
 }
 
 // A file with no good row in its first piece is likely no index at all, so it gets just one line.
-fn Reader.refusal(self) -> PageIndex {
+fn Reader.refusal(self) -> BadLine {
   is_one_cell = @line == 1 and not @text.has(',')
-  reason = if is_one_cell { too_few_cells } else { no_good_row }
-  PageIndex { bad_lines: BadLines.new([BadLine { line: 1, reason }]) }
+  BadLine { line: 1, reason: if is_one_cell { too_few_cells } else { no_good_row } }
 }
 
 fn parse_row(line: Str) -> Row {
-  cells = line.split(',').list()
-  if cells.size < 3 { fail BadRow { reason: too_few_cells } }
+  [stamp, volume, _] = first_cells(line, 3) else fail BadRow { reason: too_few_cells }
+  if line.size > most_text { fail BadRow { reason: too_long } }
 
-  path_end = end_of_path(cells)
-  path = cells[2..path_end].join(",")
-  trailing = cells[path_end..]
+  (path, trailing) = cut_path(line[stamp.size + volume.size + 2..])
   Row {
-    stamp: stamps.parse_or_fail(unquoted(cells[0])),
+    stamp: stamps.parse_or_fail(unquoted(stamp)),
     path: unquoted(path),
     starts_document: parse_break(unquoted(trailing.get(0) else "")),
     page_count: parse_count(unquoted(trailing.get(3) else "")),
   }
 }
 
-// The format has no escapes, so extra cells may be more of the path, or come after the page count.
-fn end_of_path(cells: [Str]) -> Int {
-  longest = max(3, cells.size - trailing_cells)
-  for end in 3..longest {
-    if ends_path(cells[end - 1], cells[end..end + trailing_cells]) { return end }
+// A line may have millions of cells, so they're never all listed.
+fn first_cells(text: Str, count: Size) -> List<Str> {
+  var cells = List<Str>()
+  for cell in text.split(',') {
+    if cells.size == count { break }
+    cells.push(cell)
   }
 
-  longest
+  cells
+}
+
+// Returns the path that the text begins with, and the next few cells. The format has no escapes, so
+// extra cells may be more of the path, or come after the page count.
+fn cut_path(text: Str) -> (Str, List<Str>) {
+  var start = 0
+  loop {
+    var cells = first_cells(text[start..], trailing_cells + 2)
+    last = cells.remove(0)
+    end = start + last.size
+    if cells.size <= trailing_cells or ends_path(last, cells[..trailing_cells]) {
+      return (text[..end], cells)
+    }
+
+    start = end + 1
+  }
 }
 
 // Any one of these signs may turn up within a path, or be lacking from a row, so it takes two.

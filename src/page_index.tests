@@ -21,7 +21,7 @@ test "a bad line is reported, and the others are kept" {
   bad = each("A2,V1", "cover,V1,c.tif,,,,", "A2,V1,A2.tif,maybe,,,", "A2,V1,A2.tif,Y,,,-1")
   index = parse("A1,V1,A1.tif\n{bad}\nA3,V1,A3.tif")
   expect index.rows == [row("A1", "A1.tif"), row("A3", "A3.tif")]
-  expect index.bad_lines.all.map(fault => fault.line) == [2]
+  expect index.bad_lines.map(fault => fault.line) == [2]
 }
 
 test "any bytes can be read" (bytes: List<u8>) { _ = parse(bytes) }
@@ -61,7 +61,7 @@ test "every row reads back as it was written" (
 
   index = parse(text + "the end")
   expect index.rows == rows
-  expect index.bad_lines.all.map(bad => bad.line) == [rows.size + 1]
+  expect index.bad_lines.map(bad => bad.line) == [rows.size + 1]
 }
 
 table Name        | text: Str {
@@ -114,8 +114,8 @@ test "an index reads the same, wherever its pieces end" (
 
   (first, at) = ("A1,V1,A1.tif\r", cut % (text.size + 1))
   var reader = Reader {}
-  reader.add(first + text[..at], is_last: false)
-  reader.add(text[at..], is_last: true)
+  expect reader.add(first + text[..at], is_last: false)
+  expect reader.add(text[at..], is_last: true)
   expect reader.index == parse(first + text)
 }
 
@@ -124,5 +124,5 @@ test "a long index is only read on if its first megabyte has a good row" {
   expect parse("{junk}A1,V1,1.tif\n{junk}A2,V1,2.tif").rows
     == [row("A1", "1.tif"), row("A2", "2.tif")]
   expect parse("{junk}{"\n".repeat(1024)}A1,V1,1.tif")
-    == PageIndex { bad_lines: BadLines.new([BadLine { line: 1, reason: no_good_row }]) }
+    == PageIndex { bad_lines: [BadLine { line: 1, reason: no_good_row }] }
 }

@@ -1,5 +1,6 @@
 // Files for the tests to deliver.
 import codec
+import ./document_index { DocumentIndex }
 import ./page_index { PageIndex }
 
 pub fn broken_pdf() -> List<u8> { concat(["%PDF-1.7\n%%EOF"]) }
@@ -72,4 +73,8 @@ pub fn color_tiff() -> List<u8> {
 
 pub fn page_index_of(file: [u8]) -> PageIndex {
   page_index.read_from(file.size, (at, count) => copy file[at..at + count])
+}
+
+pub fn document_index_of(file: [u8]) -> DocumentIndex {
+  document_index.read_from(file.size, (at, count) => copy file[at..at + count])
 }

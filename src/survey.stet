@@ -22,7 +22,6 @@ pub fn take_stock(delivery_path: Path) -> List<Entry> {
     io.Folder.open_to_read,
     file_trees.walk_in,
     io.Folder.open,
-    io.Folder.read,
     io.File.stat,
     io.File.read_exact,
   ]
@@ -77,7 +76,7 @@ fn examine_file(delivery: io.Folder, path: Str) -> Content {
   if inventory.is_companion(path) { return :other_file }
   match inventory.extension(path) {
     "opt" => examine_page_index(delivery.open(path))
-    "dat" => :document_index(document_index.parse(delivery.read(path)))
+    "dat" => examine_document_index(delivery.open(path))
     else => :other_file
   }
 }
@@ -91,6 +90,13 @@ fn examine_image(file: io.File) -> Content {
 fn examine_page_index(file: io.File) -> Content {
   stat = file.stat()
   :page_index(page_index.read_from(stat.size, (at, count) => read_unchanged(file, stat, at, count)))
+}
+
+fn examine_document_index(file: io.File) -> Content {
+  stat = file.stat()
+  :document_index(
+    document_index.read_from(stat.size, (at, count) => read_unchanged(file, stat, at, count))
+  )
 }
 
 // Fails if the file is no longer as `stat` says, so that an index is never a mix of old and new.

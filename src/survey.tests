@@ -20,7 +20,7 @@ test "images are inspected and indexes are read" {
   expect found.get("V1/IMAGES/A1.TIF") is some(:image(:sound, _))
   expect found.get("V1/IMAGES/A2.jpg") is some(:image(:empty, _))
   expect found.get("V1/V1.OPT") == Content.page_index(samples.page_index_of("pages"))
-  expect found.get("V1/V1.dat") == Content.document_index(document_index.parse("documents"))
+  expect found.get("V1/V1.dat") == Content.document_index(samples.document_index_of("documents"))
 }
 
 test "other files are left alone" {
@@ -92,4 +92,11 @@ test "no index is read all at once, however it begins and whatever follows" {
   Fs.files["box/V1/{name}"] = concat([start, filler.repeat(1100)])
   _ = surveyed()
   expect read_sizes().max() == megabyte
+}
+
+test "an index that's cut while it's being read is unreadable" {
+  path = each("V1/a.opt", "V1/a.dat")
+  Fs.files["box/{path}"] = concat(["rows"])
+  Disk.read_at.answer_next(:ok(0))
+  expect surveyed().get(path) == Content.unreadable(:changed)
 }

@@ -50,6 +50,7 @@ check("disk.opt", b"", b"x\n", "there's no good row in the first megabyte" + UNR
 check("a.opt", ROW, b"\0", "line 2: " + NO_PATH)
 check("a.opt", ROW, b"\r\n", ALL_CLEAR)
 check("a.opt", ROW, b",", "line 2: the row is longer than 16 MB")
+check("a.opt", ROW + ROW[:-2] + b"," * (15 << 20), b"\n", "more than once, with the same file")
 check("a.opt", ROW, b"x\n", "too many lines are at fault" + UNREAD)
 
 for index, quote in [(CSV, b'"'), (THORNS, "þ".encode())]:
