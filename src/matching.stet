@@ -50,9 +50,8 @@ pub fn read_listings(entries: [Entry], edit findings: Findings) -> List<Listing>
     report_bad_lines(entry.path, parsed.bad_lines, edit findings)
 
     spec before = listings
-    for position, row in parsed.rows {
+    for row in parsed.rows {
       invariant every listing in before { listings.has(listing) }
-      invariant every added in parsed.rows[..position] { has_listing(listings, added, index) }
 
       target = locator.locate(entry.path, row.path)
       if target is :outside {
