@@ -20,7 +20,7 @@ None.
    pages as its document. It never makes more pages present than it has.
 10. A delivery gets the same ledger whether its documents come as whole files of the right length, or
     as an image for each page.
-11. No file may stall the check or exhaust its memory.
+11. No file may stall the check or exhaust its memory, whatever its name.
 12. A page that a slipsheet row names is never counted as present or missing.
 13. A slipsheet row changes the status of no page outside its range.
 14. A TIFF that has lost any of its tags' values makes no page present.
@@ -112,7 +112,8 @@ None.
   as when an attachment has attachments of its own.
 - An incomplete family is named by its first and last pages, and then by just the pages at fault.
 - A bad line in an index is reported and skipped, but a bad header or broken quoting ends the reading
-  of a document index, and the report says so. A bad line in the declarations stops the check.
+  of a document index, and the report says so. README.md's limits may end it too. A bad line in the
+  declarations stops the check.
 - Blank rows are skipped, and so are any cells after a page index's page count. Lines may end in LF or
   CR LF, or except in CSV, a bare CR.
 - Indexes and declarations may be in UTF-8, UTF-16 with a byte-order mark, or Latin-1. In a file with
