@@ -2,25 +2,16 @@
 import csv
 import server/scenarios { CommandResult, main_host, remove_file, run_command, write_file }
 import ./deliveries { Delivery, Pages, Slot }
+import ./end_to_end/writing {
+  as_file, as_first_image, as_images, single_pages, stamp, write_document_index, write_page_index,
+  write_records, write_volume,
+}
 import ./model
 import ./model_report
 import ./pdf_samples { Writer, node, pdf, with_catalog }
 import ./samples { big_tiff, broken_pdf, frame_size, long_tiff, tiff, tiff_of, with_first_damaged }
 
 fn with_tool(scene: fn()) { scenarios.run(main, autostart: false, scene) }
-
-// Writes a volume in which each page is a document.
-fn write_volume(name: Str, pages: [Int]) {
-  for page in pages { write_file("box/{name}/IMAGES/A{page}.tif", tiff()) }
-  write_file(
-    "box/{name}/DATA/{name}.opt",
-    pages.map(page => "A{page},{name},IMAGES\\A{page}.tif,Y,,,1\r\n").join(""),
-  )
-  write_file(
-    "box/{name}/DATA/{name}.dat",
-    "BEGBATES,ENDBATES,PARENTID\n" + pages.map(page => "A{page},A{page},\n").join(""),
-  )
-}
 
 fn run_with(rows: Str, arguments: Str = "box declared.csv") -> CommandResult {
   write_file("declared.csv", "Declared,First,Last,Volume\n{rows}")
@@ -41,43 +32,45 @@ fn findings_of(result: CommandResult) -> List<Text> {
 
 test "a delivery in which everything is explained" with scenarios {
   with_tool(() => {
-    write_volume("V1", [1, 2, 4])
-    write_volume("V2", [2])
-    expect run_with("span,A1,A4,\nwithheld,A3,A3,\nreplaced,A2,A2,V2") == CommandResult {
-      stdout: """
-        Declared span A1 - A4
-          3 present
-          1 withheld
-          0 missing
-          0 disputed
-          4 in all
+    write_volume("V1", single_pages([1, 2, 4]))
+    write_volume("V2", single_pages([2]))
+    expect run_with("span,AB001,AB004,\nwithheld,AB003,AB003,\nreplaced,AB002,AB002,V2")
+      == CommandResult {
+        stdout: """
+          Declared span AB001 - AB004
+            3 present
+            1 withheld
+            0 missing
+            0 disputed
+            4 in all
 
-        Every stamped page is accounted for.
+          Every stamped page is accounted for.
 
-        """,
-    }
+          """,
+      }
   })
 }
 
 test "gaps, overlaps and strays are listed as ranges" with scenarios {
   with_tool(() => {
-    write_volume("V1", [1, 2, 3, 7, 8, 9, 10])
-    write_volume("V2", [1, 2])
-    remove_file("box/V1/IMAGES/A3.tif")
-    result = run_with("span,A1,A9,\nwithheld,A7,A7,\nreplaced,A8,A8,V2\nwithheld,B1,B2,")
+    write_volume("V1", single_pages([1, 2, 3, 7, 8, 9, 10]))
+    write_volume("V2", single_pages([1, 2]))
+    remove_file("box/V1/IMAGES/AB003.tif")
+    result =
+      run_with("span,AB001,AB009,\nwithheld,AB007,AB007,\nreplaced,AB008,AB008,V2\nwithheld,B1,B2,")
     expect result.exit_code == 1
     expect findings_of(result) == [
       "Unexplained gaps",
-      "A3: listed, but its file isn't there (V1)",
-      "A4 - A6 (3 pages): not delivered, and not declared withheld",
+      "AB003: listed, but its file isn't there (V1)",
+      "AB004 - AB006 (3 pages): not delivered, and not declared withheld",
       "Overlaps",
-      "A1 - A2 (2 pages): delivered (V1); also delivered (V2)",
-      "A1 - A2 (2 pages): in two document records (V1 and V2)",
+      "AB001 - AB002 (2 pages): delivered (V1); also delivered (V2)",
+      "AB001 - AB002 (2 pages): in two document records (V1 and V2)",
       "Other disputed pages",
-      "A7: declared withheld, but V1 has a file for it",
-      "A8: declared replaced by V2, which has no usable image of it",
+      "AB007: declared withheld, but V1 has a file for it",
+      "AB008: declared replaced by V2, which has no usable image of it",
       "Stray pages",
-      "A10: in a page index, but outside the declared span",
+      "AB010: in a page index, but outside the declared span",
       "Faults in the delivery",
       "B1 - B2 (2 pages): declared withheld, but outside the declared span",
     ]
@@ -86,17 +79,17 @@ test "gaps, overlaps and strays are listed as ranges" with scenarios {
 
 test "the document index is checked against the pages" with scenarios {
   with_tool(() => {
-    write_volume("V1", [1, 2, 3])
-    write_file(
-      "box/V1/DATA/V1.dat",
-      "BEGBATES,ENDBATES,PARENTID,PAGES\nA1,A1,,2\nA2,oops,,\nA8,A9,,\n",
+    write_volume("V1", single_pages([1, 2, 3]))
+    write_document_index(
+      "V1",
+      "BEGBATES,ENDBATES,PARENTID,PAGES\nAB001,AB001,,2\nAB002,oops,,\nAB008,AB009,,\n",
     )
-    expect findings_of(run_with("span,A1,A3,")) == [
+    expect findings_of(run_with("span,AB001,AB003,")) == [
       "Stray pages",
-      "A2 - A3 (2 pages): in a page index, but in no document record",
-      "A8 - A9 (2 pages): in a document record, but outside the declared span",
+      "AB002 - AB003 (2 pages): in a page index, but in no document record",
+      "AB008 - AB009 (2 pages): in a document record, but outside the declared span",
       "Faults in the indexes",
-      "A1: the page count isn't the size of the range (V1)",
+      "AB001: the page count isn't the size of the range (V1)",
       "V1/DATA/V1.dat, line 3: \"oops\" isn't a stamped number",
     ]
   })
@@ -104,32 +97,32 @@ test "the document index is checked against the pages" with scenarios {
 
 test "a later volume can complete a family" with scenarios {
   with_tool(() => {
-    write_volume("V1", [1])
-    write_file("box/V1/DATA/V1.dat", "BEGBATES,ENDBATES,PARENTID\nA1,A1,\nA2,A2,A1\n")
-    expect findings_of(run_with("span,A1,A2,")).last_items(2)
-      == ["Incomplete families", "A1 - A2 (2 pages): missing A2"]
+    write_volume("V1", single_pages([1]))
+    write_document_index("V1", "BEGBATES,ENDBATES,PARENTID\nAB001,AB001,\nAB002,AB002,AB001\n")
+    expect findings_of(run_with("span,AB001,AB002,")).last_items(2)
+      == ["Incomplete families", "AB001 - AB002 (2 pages): missing AB002"]
 
-    write_volume("V2", [2])
+    write_volume("V2", single_pages([2]))
     remove_file("box/V2/DATA/V2.dat")
-    expect run_with("span,A1,A2,").exit_code == 0
+    expect run_with("span,AB001,AB002,").exit_code == 0
   })
 }
 
 test "families that can't be checked don't pass for complete" with scenarios {
   with_tool(() => {
-    write_volume("V1", [1])
-    write_file("box/V1/DATA/V1.dat", "BEGBATES,ENDBATES\nA1,A1\n")
-    expect findings_of(run_with("span,A1,A1,"))
-      == ["Faults in the indexes", "A1: the document index has no columns for attachments"]
+    write_volume("V1", single_pages([1]))
+    write_document_index("V1", "BEGBATES,ENDBATES\nAB001,AB001\n")
+    expect findings_of(run_with("span,AB001,AB001,"))
+      == ["Faults in the indexes", "AB001: the document index has no columns for attachments"]
   })
 }
 
 test "spans that overlap count once, and each series has its own totals" with scenarios {
   with_tool(() => {
-    write_volume("V1", [1])
-    lines = run_with("span,A1,A3,\nspan,B1,B2,\nspan,a02,A4,\nspan,A9,A9,").stdout
+    write_volume("V1", single_pages([1]))
+    lines = run_with("span,AB001,AB003,\nspan,B1,B2,\nspan,ab02,AB004,\nspan,AB009,AB009,").stdout
     expect lines.lines().filter(line => line.contains("span") or line.contains("in all"))
-      == ["Declared span A1 - A4, A9", "  5 in all", "Declared span B1 - B2", "  2 in all"]
+      == ["Declared span AB001 - AB004, AB009", "  5 in all", "Declared span B1 - B2", "  2 in all"]
   })
 }
 
@@ -148,32 +141,34 @@ test "a check that can't be made exits with 2" with scenarios {
 
 test "a page that we can't read isn't blamed on the sender" with scenarios {
   with_tool(() => {
-    write_volume("V1", [1])
+    write_volume("V1", single_pages([1]))
     main_host().edit_disk(disk => { disk.denied = ["box/V1/IMAGES"] })
-    result = run_with("span,A1,A1,")
+    result = run_with("span,AB001,AB001,")
     expect result.exit_code == 3
     expect findings_of(result) == [
       "Not surveyed, so the rest of this report may be wrong",
       "V1/IMAGES: unreadable (access is denied)",
       "Other disputed pages",
-      "A1: listed with a file that couldn't be read (V1)",
+      "AB001: listed with a file that couldn't be read (V1)",
     ]
   })
 }
 
 test "the ledger has a row for each run" with scenarios {
   with_tool(() => {
-    write_volume("V1", [1, 2, 3])
-    write_volume("V2", [3])
-    result =
-      run_with("span,A1,A9,\nreplaced,A3,A3,V2\nwithheld,A4,A5,", "--ledger box declared.csv")
+    write_volume("V1", single_pages([1, 2, 3]))
+    write_volume("V2", single_pages([3]))
+    result = run_with(
+      "span,AB001,AB009,\nreplaced,AB003,AB003,V2\nwithheld,AB004,AB005,",
+      "--ledger box declared.csv",
+    )
     expect result.exit_code == 1
     expect result.stdout.lines() == [
       "First,Last,Pages,Status,Detail",
-      "A1,A2,2,present,in V1",
-      "A3,A3,1,present,in V2",
-      "A4,A5,2,withheld,declared withheld",
-      "A6,A9,4,missing,\"not delivered, and not declared withheld\"",
+      "AB001,AB002,2,present,in V1",
+      "AB003,AB003,1,present,in V2",
+      "AB004,AB005,2,withheld,declared withheld",
+      "AB006,AB009,4,missing,\"not delivered, and not declared withheld\"",
     ]
   })
 }
@@ -214,38 +209,39 @@ fn model_status(events: [Event], page: Page) -> Str {
 
 // Writes the volumes, and returns the rows of the declarations.
 fn act_out(events: [Event]) -> Text {
-  var declared = "span,A1,A6,\n", indexed = Map<Int, List<Int>>()
+  var declared = "span,AB001,AB006,\n", indexed = Map<Int, List<Int>>()
   for event in events {
     if event is :deliver(volume, page) | :replace(volume, page) | :lose(volume, page) {
       indexed.get_or_insert(volume, []).push_unique(page)
     }
 
     if event is :replace(volume, page) | :promise(volume, page) {
-      declared.add("replaced,A{page},A{page},V{volume}\n")
+      declared.add("replaced,{stamp(page)},{stamp(page)},V{volume}\n")
     }
 
-    if event is :withhold(page) { declared.add("withheld,A{page},A{page},\n") }
+    if event is :withhold(page) { declared.add("withheld,{stamp(page)},{stamp(page)},\n") }
   }
 
   write_file("box/letter.txt", "")
-  for volume, pages in indexed { write_volume("V{volume}", pages) }
+  for volume, pages in indexed { write_volume("V{volume}", single_pages(pages)) }
   for event in Set.of(events) {
-    if event is :lose(volume, page) { remove_file("box/V{volume}/IMAGES/A{page}.tif") }
+    if event is :lose(volume, page) { remove_file("box/V{volume}/IMAGES/{stamp(page)}.tif") }
   }
 
   declared
 }
 
-// Reads a range such as "A1 - A3" or "A2".
+// Reads a range such as "AB001 - AB003", "AB002" or "1 - 3".
 fn pages_in(range: Str) -> List<Int> {
-  ends = range.split('-').map(end => end.trim().trim_prefix("A").to_int() else panic("not a stamp"))
+  ends =
+    range.split('-').map(end => end.trim().trim_prefix("AB").to_int() else panic("not a stamp"))
   List.filled_by(ends[ends.size - 1] - ends[0] + 1, offset => ends[0] + offset)
 }
 
 test "the ledger and the report agree with a plain model" (events: List<Event>) with scenarios {
   with_tool(() => {
     declared = act_out(events)
-    span = pages_in("A1 - A6")
+    span = pages_in("AB001 - AB006")
     ledger = run_for_ledger(declared).stdout
     counted = csv.rows(ledger, ',')[1..].flat_map(cells => {
       pages_in("{cells[0]} - {cells[1]}").map(page => "{page} {cells[3]}")
@@ -366,62 +362,57 @@ test "a delivery is judged alike, whether its documents are whole files or an im
 
 test "an overlap is one range, whatever order its rows are in" with scenarios {
   with_tool(() => {
-    write_volume("V1", [1, 2])
-    write_file("box/V1/DATA/A.opt", "A1,V1,lost.tif,Y,,,1")
-    write_file("box/V1/DATA/Z.opt", "A2,V1,lost.tif,Y,,,1")
-    expect findings_of(run_with("span,A1,A2,")) == [
+    write_volume("V1", single_pages([1, 2]))
+    write_file("box/V1/DATA/A.opt", "AB001,V1,lost.tif,Y,,,1")
+    write_file("box/V1/DATA/Z.opt", "AB002,V1,lost.tif,Y,,,1")
+    expect findings_of(run_with("span,AB001,AB002,")) == [
       "Overlaps",
-      "A1 - A2 (2 pages): delivered (V1); also listed, but its file isn't there (V1)",
+      "AB001 - AB002 (2 pages): delivered (V1); also listed, but its file isn't there (V1)",
     ]
   })
 }
 
 test "a listed file that wasn't inspected isn't asked for again" with scenarios {
   with_tool(() => {
-    write_volume("V1", [1])
-    remove_file("box/V1/IMAGES/A1.tif")
+    write_volume("V1", single_pages([1]))
+    remove_file("box/V1/IMAGES/AB001.tif")
     write_file("box/V1/IMAGES/scan.001", tiff())
-    write_file("box/V1/DATA/V1.opt", "A1,V1,IMAGES/scan.001,Y,,,1")
-    expect findings_of(run_with("span,A1,A1,"))
-      == ["Other disputed pages", "A1: listed with a kind of file that can't be checked (V1)"]
+    write_page_index("V1", "AB001,V1,IMAGES/scan.001,Y,,,1")
+    expect findings_of(run_with("span,AB001,AB001,"))
+      == ["Other disputed pages", "AB001: listed with a kind of file that can't be checked (V1)"]
   })
 }
 
 test "an attachment isn't overlooked if only a replacement page's record names it" with scenarios {
   with_tool(() => {
-    write_volume("V1", [1, 2])
-    write_volume("V2", [1])
-    write_file("box/V1/DATA/V1.opt", "A1,V1,IMAGES/A1.tif,Y\nA2,V1,IMAGES/A2.tif")
-    write_file("box/V1/DATA/V1.dat", "BEGBATES,ENDBATES,ATTACHIDS\nA1,A2,")
-    write_file("box/V2/DATA/V2.dat", "BEGBATES,ENDBATES,ATTACHIDS\nA1,A1,A3")
-    expect findings_of(run_with("span,A1,A2,\nreplaced,A1,A1,V2")) == [
+    write_volume("V1", single_pages([1, 2]))
+    write_volume("V2", single_pages([1]))
+    write_page_index("V1", "AB001,V1,IMAGES/AB001.tif,Y\nAB002,V1,IMAGES/AB002.tif")
+    write_document_index("V1", "BEGBATES,ENDBATES,ATTACHIDS\nAB001,AB002,")
+    write_document_index("V2", "BEGBATES,ENDBATES,ATTACHIDS\nAB001,AB001,AB003")
+    expect findings_of(run_with("span,AB001,AB002,\nreplaced,AB001,AB001,V2")) == [
       "Overlaps",
-      "A1: in two document records (V1 and V2)",
+      "AB001: in two document records (V1 and V2)",
       "Incomplete families",
-      "A1 - A3 (3 pages): the declared span leaves out A3; no document begins at A3",
+      "AB001 - AB003 (3 pages): the declared span leaves out AB003; no document begins at AB003",
     ]
   })
 }
 
 test "an index that can't be read is named by its path" with scenarios {
   with_tool(() => {
-    write_volume("V1", [1])
+    write_volume("V1", single_pages([1]))
     main_host().edit_disk(disk => { disk.denied = ["box/V1/DATA/V1.dat", "box/V1/DATA/V1.opt"] })
-    expect findings_of(run_with("span,A1,A1,"))[1..3] == [
+    expect findings_of(run_with("span,AB001,AB001,"))[1..3] == [
       "V1/DATA/V1.dat: unreadable (access is denied)",
       "V1/DATA/V1.opt: unreadable (access is denied)",
     ]
   })
 }
 
-// V1 records one document, from AB001 to `last`.
-fn write_record(last: Str) {
-  write_file("box/V1/V1.dat", "BEGBATES,ENDBATES,BEGATTACH,ENDATTACH\nAB001,{last},,\n")
-}
-
 test "the pages inside a TIFF that can't be counted aren't asked for" with scenarios {
   with_tool(() => {
-    write_record("AB005")
+    write_records("V1", ["AB001,AB005,,"])
     write_file("box/V1/V1.opt", `AB001,V1,IMAGES\AB001.tif,Y,,,5`)
     write_file("box/V1/IMAGES/AB001.tif", tiff(next_directory: 8))
     expect run_with("span,AB001,AB006,") == with_findings("""
@@ -443,7 +434,7 @@ test "the pages inside a TIFF that can't be counted aren't asked for" with scena
 
 test "declarations and other volumes bear on the pages inside a broken PDF" with scenarios {
   with_tool(() => {
-    write_record("AB005")
+    write_records("V1", ["AB001,AB005,,"])
     write_file("box/V1/V1.opt", `AB001,V1,IMAGES\AB001.pdf,Y,,,5`)
     write_file("box/V1/IMAGES/AB001.pdf", broken_pdf())
     write_file("box/V2/V2.opt", `AB004,V2,IMAGES\AB004.tif,,,,`)
@@ -461,7 +452,7 @@ test "declarations and other volumes bear on the pages inside a broken PDF" with
 
 test "an unindexed, broken PDF stands for its whole document, but is one stray" with scenarios {
   with_tool(() => {
-    write_record("AB003")
+    write_records("V1", ["AB001,AB003,,"])
     write_file("box/V1/IMAGES/AB001.pdf", broken_pdf())
     expect run_for_ledger("span,AB001,AB003,") == with_findings("""
       First,Last,Pages,Status,Detail
@@ -474,7 +465,7 @@ test "an unindexed, broken PDF stands for its whole document, but is one stray" 
 
 test "a broken PDF that's listed for each of its pages is no overlap" with scenarios {
   with_tool(() => {
-    write_record("AB003")
+    write_records("V1", ["AB001,AB003,,"])
     write_file(
       "box/V1/V1.opt",
       """
@@ -501,7 +492,7 @@ test "a broken PDF that's listed for each of its pages is no overlap" with scena
 test "a broken PDF stands for a trillion pages, apart from those that its volume has a row for"
     with scenarios {
   with_tool(() => {
-    write_record("AB1000000000000")
+    write_records("V1", ["AB001,AB1000000000000,,"])
     write_file("box/V1/V1.opt", "AB1,V1,scan.pdf,Y\nAB3,V1,lost.tif\nAB4,V1,V2/AB4.tif")
     write_file("box/V1/scan.pdf", broken_pdf())
     write_file("box/V2/AB4.tif", tiff())
@@ -518,37 +509,21 @@ test "a broken PDF stands for a trillion pages, apart from those that its volume
 test "a broken PDF stands for one page unless a record of its volume begins there" with scenarios {
   path = each("box/V1/AB002.pdf", "box/V2/AB001.pdf")
   with_tool(() => {
-    write_record("AB003")
+    write_records("V1", ["AB001,AB003,,"])
     write_file(path, broken_pdf())
     expect run_with("span,AB001,AB003,").stdout.contains("  2 missing\n  1 disputed\n")
   })
 }
 
-// Gives the volume a file for each document, a row for its first page, and a record of its own
-// family.
-fn write_documents(volume: Str, documents: [(Int, Int, List<u8>)]) {
-  var rows = "", records = "BEGBATES,ENDBATES,BEGATTACH,ENDATTACH\n"
-  for (first, length, bytes) in documents {
-    stamp = "AB{first.zero_pad(3)}"
-    path = "IMAGES/{stamp}.{if bytes.starts_with("%PDF") { "pdf" } else { "tif" }}"
-    write_file("box/{volume}/{path}", bytes)
-    rows.add("{stamp},{volume},{path},Y,,,{length}\n")
-    records.add("{stamp},AB{(first + length - 1).zero_pad(3)},,\n")
-  }
-
-  write_file("box/{volume}/{volume}.opt", rows)
-  write_file("box/{volume}/{volume}.dat", records)
-}
-
 test "a file that can't be counted disputes its document" with scenarios {
   with_tool(() => {
     at_odds = with_catalog([node(3, [3, 4]), pdf_samples.page, pdf_samples.page])
-    write_documents("V1", [
-      (1, 3, copy pdf(3)[..240]),
-      (4, 2, tiff_of([:page, :page], last_points_to: 8)),
-      (6, 3, Writer.new(at_odds).bytes),
-      (9, 2, copy long_tiff(2)[..7 + 2 * frame_size]),
-      (11, 1, pdf(1)),
+    write_volume("V1", [
+      as_file(1, 3, pdf(3)[..240]),
+      as_file(4, 5, tiff_of([:page, :page], last_points_to: 8)),
+      as_file(6, 8, Writer.new(at_odds).bytes),
+      as_file(9, 10, long_tiff(2)[..7 + 2 * frame_size]),
+      as_file(11, 11, pdf(1)),
     ])
     expect run_with("span,AB001,AB011,") == with_findings("""
       Declared span AB001 - AB011
@@ -566,9 +541,9 @@ test "a file that can't be counted disputes its document" with scenarios {
 
 test "a TIFF with a damaged first page stands for its document if it has another" with scenarios {
   with_tool(() => {
-    write_documents("V1", [
-      (1, 3, with_first_damaged(long_tiff(3))),
-      (4, 1, with_first_damaged(long_tiff(1))),
+    write_volume("V1", [
+      as_file(1, 3, with_first_damaged(long_tiff(3))),
+      as_file(4, 4, with_first_damaged(long_tiff(1))),
     ])
     expect run_with("span,AB001,AB004,") == with_findings("""
       Declared span AB001 - AB004
@@ -590,7 +565,7 @@ test "a TIFF with a damaged first page stands for its document if it has another
 test "a BigTIFF stands for its document, and a file's name may go on after its stamp"
     with scenarios {
   with_tool(() => {
-    write_documents("V1", [(1, 2, big_tiff())])
+    write_volume("V1", [as_file(1, 2, big_tiff())])
     for path in ["TEXT/AB003.eml.txt", "NATIVES/AB004_Confidential.xlsx", "NATIVES/AB0051.xlsx"] {
       write_file("box/V1/{path}", "x")
     }
@@ -616,7 +591,7 @@ test "a BigTIFF stands for its document, and a file's name may go on after its s
 test "so does a file that can't be read, or whose folder can't" with scenarios {
   denied = each("box/V1/IMAGES/AB001.pdf", "box/V1/IMAGES")
   with_tool(() => {
-    write_documents("V1", [(1, 3, pdf(3))])
+    write_volume("V1", [as_file(1, 3, pdf(3))])
     main_host().edit_disk(disk => { disk.denied = [denied] })
     expect run_for_ledger("span,AB001,AB003,").stdout.lines()[1..]
       == ["AB001,AB003,3,disputed,listed with a file that couldn't be read (V1)"]
@@ -627,15 +602,15 @@ test "files of the right length are present, and complete a family" with scenari
   with_tool(() => {
     var revised = Writer.new(pdf_samples.flat_tree(3))
     revised.revise([pdf_samples.Object { number: 2, text: node(2, [3, 4]) }])
-    write_documents("V1", [
-      (1, 1, pdf(1)),
-      (2, 3, pdf(3)),
-      (5, 2, long_tiff(2)),
-      (7, 2, revised.bytes),
-      (9, 3, pdf(3, each(:streams, :compressed))),
+    write_volume("V1", [
+      as_file(1, 1, pdf(1)),
+      as_file(2, 4, pdf(3)),
+      as_file(5, 6, long_tiff(2)),
+      as_file(7, 8, revised.bytes),
+      as_file(9, 11, pdf(3, each(:streams, :compressed))),
     ])
-    write_file(
-      "box/V1/V1.dat",
+    write_document_index(
+      "V1",
       """
         BEGBATES,ENDBATES,BEGATTACH,ENDATTACH
         AB001,AB001,AB001,AB006
@@ -663,7 +638,7 @@ test "files of the right length are present, and complete a family" with scenari
 
 test "the number after a TIFF of the right length is asked for" with scenarios {
   with_tool(() => {
-    write_documents("V1", [(1, 5, long_tiff(5))])
+    write_volume("V1", [as_file(1, 5, long_tiff(5))])
     expect run_with("span,AB001,AB006,") == with_findings("""
       Declared span AB001 - AB006
         5 present
@@ -680,11 +655,11 @@ test "the number after a TIFF of the right length is asked for" with scenarios {
 
 test "a PDF may be listed for each of its pages" with scenarios {
   with_tool(() => {
-    write_documents("V1", [(1, 3, pdf(3))])
+    write_volume("V1", [as_file(1, 3, pdf(3))])
     rows = [
       "AB001,V1,IMAGES/AB001.pdf,Y,,,3", "AB002,V1,IMAGES/AB001.pdf", "AB003,V1,IMAGES/AB001.pdf",
     ]
-    write_file("box/V1/V1.opt", each(rows.join("\n"), rows.reversed().join("\n")))
+    write_page_index("V1", each(rows.join("\n"), rows.reversed().join("\n")))
     result = run_with("span,AB001,AB003,")
     expect result.exit_code == 0 and result.stdout.contains("  3 present\n")
   })
@@ -692,8 +667,8 @@ test "a PDF may be listed for each of its pages" with scenarios {
 
 test "a page in a PDF can be withheld or replaced" with scenarios {
   with_tool(() => {
-    write_documents("V1", [(1, 5, pdf(5))])
-    write_file("box/V2/V2.opt", `AB004,V2,IMAGES\AB004.tif,,,,`)
+    write_volume("V1", [as_file(1, 5, pdf(5))])
+    write_page_index("V2", `AB004,V2,IMAGES\AB004.tif,,,,`)
     write_file("box/V2/IMAGES/AB004.tif", tiff())
     declared = "span,AB001,AB005,\nwithheld,AB003,AB003,\nreplaced,AB004,AB004,V2"
     expect run_for_ledger(declared) == with_findings("""
@@ -708,9 +683,9 @@ test "a page in a PDF can be withheld or replaced" with scenarios {
 
 test "a PDF with no record is as long as its row says, and can replace pages" with scenarios {
   with_tool(() => {
-    write_documents("V1", [(1, 4, pdf(4))])
-    write_documents("V2", [(1, 3, pdf(3))])
-    remove_file("box/V2/V2.dat")
+    write_volume("V1", [as_file(1, 4, pdf(4))])
+    write_volume("V2", [as_file(1, 3, pdf(3))])
+    remove_file("box/V2/DATA/V2.dat")
     expect run_for_ledger("span,AB001,AB004,\nreplaced,AB002,AB003,V2") == with_findings("""
       First,Last,Pages,Status,Detail
       "AB001","AB001","1","disputed","delivered (V1); also delivered (V2)"
@@ -722,11 +697,11 @@ test "a PDF with no record is as long as its row says, and can replace pages" wi
 
 test "a page in a PDF may overlap, and the PDF can't be another document too" with scenarios {
   with_tool(() => {
-    write_documents("V1", [(1, 3, pdf(3)), (4, 3, pdf(3))])
+    write_volume("V1", [as_file(1, 3, pdf(3)), as_file(4, 6, pdf(3))])
     remove_file("box/V1/IMAGES/AB004.pdf")
     write_file("box/V1/IMAGES/AB002.tif", tiff())
-    write_file(
-      "box/V1/V1.opt",
+    write_page_index(
+      "V1",
       "AB001,V1,IMAGES/AB001.pdf,Y,,,3\nAB002,V1,IMAGES/AB002.tif\nAB004,V1,IMAGES/AB001.pdf,Y,,,3",
     )
     expect run_for_ledger("span,AB001,AB006,") == with_findings("""
@@ -750,8 +725,8 @@ test "a file that two documents share disputes both" with scenarios {
 
 test "each page in a PDF is checked against the span and the records" with scenarios {
   with_tool(() => {
-    write_documents("V1", [(1, 4, pdf(4))])
-    write_file("box/V1/V1.dat", "BEGBATES,ENDBATES,PARENTID\nAB002,AB002,")
+    write_volume("V1", [as_file(1, 4, pdf(4))])
+    write_document_index("V1", "BEGBATES,ENDBATES,PARENTID\nAB002,AB002,")
     expect findings_of(run_with("span,AB001,AB003,")) == [
       "Stray pages",
       "AB001: in a page index, but in no document record",
@@ -765,9 +740,9 @@ test "each page in a PDF is checked against the span and the records" with scena
 
 test "a file that's too short disputes its whole document" with scenarios {
   with_tool(() => {
-    write_documents("V1", [(1, 5, pdf(3)), (6, 1, tiff())])
-    write_file(
-      "box/V1/V1.dat",
+    write_volume("V1", [as_file(1, 5, pdf(3)), as_file(6, 6, tiff())])
+    write_document_index(
+      "V1",
       "BEGBATES,ENDBATES,BEGATTACH,ENDATTACH\nAB001,AB005,AB001,AB006\nAB006,AB006,AB001,AB006",
     )
     expect run_with("span,AB001,AB006,") == with_findings("""
@@ -789,7 +764,7 @@ test "a file that's too short disputes its whole document" with scenarios {
 
 test "a file that's too long stands for the next numbers, up to another document" with scenarios {
   with_tool(() => {
-    write_documents("V1", [(1, 2, long_tiff(6)), (5, 1, tiff())])
+    write_volume("V1", [as_file(1, 2, long_tiff(6)), as_file(5, 5, tiff())])
     expect run_for_ledger("span,AB001,AB006,\nwithheld,AB003,AB003,") == with_findings("""
       First,Last,Pages,Status,Detail
       AB001,AB002,2,disputed,"listed with a file of 6 pages, for a document of 2 (V1)"
@@ -809,7 +784,7 @@ test "it stops at a row, a record or an image, but only in its own volume" with 
   )
   (volume, status) = each(("V1", "missing"), ("V2", "disputed"))
   with_tool(() => {
-    write_documents("V1", [(1, 2, pdf(5))])
+    write_volume("V1", [as_file(1, 2, pdf(5))])
     write_file("box/{volume}/{name}", text)
     expect run_with("span,AB005,AB005,").stdout.contains("  1 {status}\n")
   })
@@ -817,7 +792,7 @@ test "it stops at a row, a record or an image, but only in its own volume" with 
 
 test "a file of one page is one page, and an unindexed file is all of its own" with scenarios {
   with_tool(() => {
-    write_documents("V1", [(5, 2, pdf(1))])
+    write_volume("V1", [as_file(5, 6, pdf(1))])
     write_file("box/V1/IMAGES/AB001.pdf", pdf(3))
     expect run_with("span,AB001,AB006,") == with_findings("""
       Declared span AB001 - AB006
@@ -869,20 +844,12 @@ test "a row's page count may be 0, or run past the last number" with scenarios {
   })
 }
 
-// The volume has the page AB001, whose record has these columns and cells after its range.
-fn write_first_page(volume: Str, headings: [Str], cells: [Str]) {
-  write_file("box/{volume}/{volume}.opt", "AB001,{volume},IMAGES\\AB001.tif,Y,,,1\n")
-  write_file("box/{volume}/IMAGES/AB001.tif", tiff())
-  write_file(
-    "box/{volume}/{volume}.dat",
-    "BEGBATES,ENDBATES,{headings.join(",")}\nAB001,AB001,{cells.join(",")}\n",
-  )
-}
-
 test "a replacement without a column for attachments doesn't hide one" with scenarios {
   with_tool(() => {
-    write_first_page("V1", ["PARENTID", "ATTACHIDS"], ["", "AB002"])
-    write_first_page("V2", ["PARENTID"], [""])
+    write_volume("V1", single_pages([1]))
+    write_document_index("V1", "BEGBATES,ENDBATES,PARENTID,ATTACHIDS\nAB001,AB001,,AB002\n")
+    write_volume("V2", single_pages([1]))
+    write_document_index("V2", "BEGBATES,ENDBATES,PARENTID\nAB001,AB001,\n")
     expect run_with("span,AB001,AB001,\nreplaced,AB001,AB001,V2") == with_findings("""
       Declared span AB001
         1 present
@@ -899,8 +866,10 @@ test "a replacement without a column for attachments doesn't hide one" with scen
 
 test "a replacement's blank column clears its tie" with scenarios {
   with_tool(() => {
-    write_first_page("V1", ["PARENTID", "ATTACHIDS"], ["", "AB002"])
-    write_first_page("V2", ["ATTACHIDS"], [""])
+    write_volume("V1", single_pages([1]))
+    write_document_index("V1", "BEGBATES,ENDBATES,PARENTID,ATTACHIDS\nAB001,AB001,,AB002\n")
+    write_volume("V2", single_pages([1]))
+    write_document_index("V2", "BEGBATES,ENDBATES,ATTACHIDS\nAB001,AB001,\n")
     expect run_with("span,AB001,AB001,\nreplaced,AB001,AB001,V2") == CommandResult {
       stdout: """
         Declared span AB001
@@ -932,11 +901,10 @@ test "a tie lasts until a replacement has a column for it" (chain: [[Column; 3];
     var declared = "span,AB001,AB001,\n"
     for at, columns in chain {
       ties = Tie.all.filter(tie => columns[Int(tie)] != :absent)
-      write_first_page(
-        "V{at}",
-        ties.map(tie => tie.headings),
-        ties.map(tie => if columns[Int(tie)] == :filled { tie.filled } else { tie.blank }),
-      )
+      headings = ties.map(tie => tie.headings).join(",")
+      cells = ties.map(tie => if columns[Int(tie)] == :filled { tie.filled } else { tie.blank })
+      write_volume("V{at}", single_pages([1]))
+      write_document_index("V{at}", "BEGBATES,ENDBATES,{headings}\nAB001,AB001,{cells.join(",")}\n")
       if at > 0 { declared.add("replaced,AB001,AB001,V{at}\n") }
     }
 
@@ -950,7 +918,7 @@ test "a tie lasts until a replacement has a column for it" (chain: [[Column; 3];
 
 test "a withheld page's native file or text is reported" with scenarios {
   with_tool(() => {
-    write_first_page("V1", ["BEGATTACH", "ENDATTACH"], ["", ""])
+    write_volume("V1", single_pages([1]))
     write_file("box/V1/TEXT/AB001.txt", "a letter\n")
     write_file("box/V1/NATIVES/AB002.eml", "Subject: advice\n")
     write_file("box/V1/TEXT/AB003.txt", "advice\n")
@@ -972,7 +940,7 @@ test "a withheld page's native file or text is reported" with scenarios {
 
 test "an unlisted GIF or BMP is an unindexed image" with scenarios {
   with_tool(() => {
-    write_first_page("V1", ["BEGATTACH", "ENDATTACH"], ["", ""])
+    write_volume("V1", single_pages([1]))
     write_file("box/V1/IMAGES/AB002.gif", "GIF89a pixels")
     write_file("box/V1/IMAGES/AB003.BMP", "BM pixels")
     expect run_with("span,AB001,AB003,\nwithheld,AB003,AB003,") == with_findings("""
@@ -993,28 +961,9 @@ test "an unlisted GIF or BMP is an unindexed image" with scenarios {
   })
 }
 
-// Gives the volume an image and a row for each page, and a record for each document. `family` has
-// the two cells for the range of the family that they're all in.
-fn write_images(volume: Str, pages: [Int], documents: [(Int, Int)], family: Str = ",") {
-  var rows = "", records = "BEGBATES,ENDBATES,BEGATTACH,ENDATTACH\n"
-  for page in pages {
-    stamp = "AB{page.zero_pad(3)}"
-    starts = if documents.any(document => document.0 == page) { "Y" } else { "" }
-    write_file("box/{volume}/IMAGES/{stamp}.tif", tiff())
-    rows.add("{stamp},{volume},IMAGES\\{stamp}.tif,{starts},,,\n")
-  }
-
-  for (first, last) in documents {
-    records.add("AB{first.zero_pad(3)},AB{last.zero_pad(3)},{family}\n")
-  }
-
-  write_file("box/{volume}/{volume}.opt", rows)
-  write_file("box/{volume}/{volume}.dat", records)
-}
-
 test "a slipsheet row's pages and volume needn't be there" with scenarios {
   with_tool(() => {
-    write_images("V1", [1, 2], [(1, 2)])
+    write_volume("V1", [as_images(1, 2)])
     expect run_with("span,AB001,AB003,\nslipsheet,AB003,AB006,V9") == with_findings("""
       Declared span AB001 - AB003
         2 present
@@ -1032,7 +981,7 @@ test "a slipsheet row's pages and volume needn't be there" with scenarios {
 
 test "a slipsheet row needs a volume" with scenarios {
   with_tool(() => {
-    write_images("V1", [1, 2], [(1, 2)])
+    write_volume("V1", [as_images(1, 2)])
     expect run_with("span,AB001,AB002,\nslipsheet,AB002,AB002,") == CommandResult {
       exit_code: 2,
       stderr: "stamped: declarations, line 3: the row needs a volume\n",
@@ -1042,7 +991,7 @@ test "a slipsheet row needs a volume" with scenarios {
 
 test "a native file or text is reported for a slipsheet row's page too" with scenarios {
   with_tool(() => {
-    write_images("V1", [1], [(1, 1)])
+    write_volume("V1", [as_images(1, 1)])
     write_file("box/V1/TEXT/AB002.txt", "Withheld for privilege\n")
     result = run_with("span,AB001,AB002,\nslipsheet,AB002,AB002,V1")
     expect result.exit_code == 1
@@ -1055,7 +1004,10 @@ test "a native file or text is reported for a slipsheet row's page too" with sce
 
 test "a declared slip sheet is no finding, and leaves its family complete" with scenarios {
   with_tool(() => {
-    write_images("V1", [1, 2, 3, 4, 5], [(1, 2), (3, 3), (4, 5)], family: "AB001,AB005")
+    write_volume("V1", [as_images(1, 2), as_images(3, 3), as_images(4, 5)])
+    write_records("V1", [
+      "AB001,AB002,AB001,AB005", "AB003,AB003,AB001,AB005", "AB004,AB005,AB001,AB005",
+    ])
     expect run_with("span,AB001,AB005,\nslipsheet,AB003,AB003,V1") == CommandResult {
       stdout: """
         Declared span AB001 - AB005
@@ -1074,7 +1026,7 @@ test "a declared slip sheet is no finding, and leaves its family complete" with 
 
 test "one slip sheet may stand at the start of a long document" with scenarios {
   with_tool(() => {
-    write_images("V1", [1, 2, 3, 6, 7, 8, 9], [(1, 2), (3, 5), (6, 9)])
+    write_volume("V1", [as_images(1, 2), as_first_image(3, 5), as_images(6, 9)])
     declared = """
       span,AB001,AB009,
       withheld,AB003,AB005,
@@ -1098,9 +1050,9 @@ test "one slip sheet may stand at the start of a long document" with scenarios {
 
 test "a damaged or unindexed slip sheet is disputed" with scenarios {
   with_tool(() => {
-    write_images("V1", [1, 2, 3], [(1, 1), (2, 2), (3, 3)])
-    write_file(
-      "box/V1/V1.dat",
+    write_volume("V1", [as_images(1, 1), as_images(2, 2), as_images(3, 3)])
+    write_document_index(
+      "V1",
       """
         BEGBATES,ENDBATES,BEGATTACH,ENDATTACH
         AB001,AB001,AB001,AB003
@@ -1133,8 +1085,8 @@ test "a damaged or unindexed slip sheet is disputed" with scenarios {
 
 test "each volume may have slip sheets, but a withheld row declares none" with scenarios {
   with_tool(() => {
-    write_images("V1", [1, 2], [(1, 1), (2, 2)])
-    write_documents("V2", [(3, 1, pdf(1)), (4, 1, tiff())])
+    write_volume("V1", [as_images(1, 1), as_images(2, 2)])
+    write_volume("V2", [as_file(3, 3, pdf(1)), as_file(4, 4, tiff())])
     declared = """
       span,AB001,AB004,
       slipsheet,AB002,AB002,V1
@@ -1153,7 +1105,7 @@ test "each volume may have slip sheets, but a withheld row declares none" with s
 
 test "a slip sheet may be a page in a file, but only if that's of the right length" with scenarios {
   with_tool(() => {
-    write_documents("V1", [(1, 5, pdf(5)), (6, 3, pdf(2))])
+    write_volume("V1", [as_file(1, 5, pdf(5)), as_file(6, 8, pdf(2))])
     declared = "span,AB001,AB008,\nwithheld,AB002,AB003,\nslipsheet,AB003,AB003,V1"
     expect run_for_ledger("{declared}\nslipsheet,AB006,AB008,V1") == with_findings("""
       First,Last,Pages,Status,Detail
@@ -1168,9 +1120,9 @@ test "a slip sheet may be a page in a file, but only if that's of the right leng
 
 test "an original doesn't become a slip sheet when a later index points at it" with scenarios {
   with_tool(() => {
-    write_images("V1", [1], [(1, 1)])
-    write_file("box/V2/V2.opt", "AB001,V2,V1/IMAGES/AB001.tif,Y")
-    remove_file("box/V1/V1.opt")
+    write_volume("V1", [as_images(1, 1)])
+    write_page_index("V2", "AB001,V2,V1/IMAGES/AB001.tif,Y")
+    remove_file("box/V1/DATA/V1.opt")
     expect findings_of(run_with("span,AB001,AB001,\nslipsheet,AB001,AB001,V2"))
       == ["Other disputed pages", "AB001: declared withheld, but V1 has a file for it"]
   })
@@ -1212,7 +1164,7 @@ test "a slipsheet row leaves its pages withheld or disputed, and changes no othe
 test "a TIFF that has lost the last byte of its bit depths is missing" with scenarios {
   with_tool(() => {
     whole = samples.color_tiff()
-    write_documents("V1", [(1, 1, copy whole), (2, 1, copy whole[..whole.size - 1])])
+    write_volume("V1", [as_file(1, 1, whole), as_file(2, 2, whole[..whole.size - 1])])
     expect findings_of(run_with("span,AB001,AB002,"))
       == ["Unexplained gaps", "AB002: listed with an image that's cut short (V1)"]
   })
@@ -1220,9 +1172,9 @@ test "a TIFF that has lost the last byte of its bit depths is missing" with scen
 
 test "a family is checked beside the sender's control numbers" with scenarios {
   with_tool(() => {
-    write_images("V1", [1, 2, 3, 4], [(1, 1), (2, 2), (3, 3), (4, 4)])
-    write_file(
-      "box/V1/V1.dat",
+    write_volume("V1", [as_images(1, 1), as_images(2, 2), as_images(3, 3), as_images(4, 4)])
+    write_document_index(
+      "V1",
       """
         BEGDOC,ENDDOC,BEGATTACH,ENDATTACH,PRODBEG,PRODEND,PRODBEGATTACH,PRODENDATTACH
         CTL5,CTL5,CTL5,CTL6,AB001,AB001,AB001,AB002
@@ -1243,13 +1195,13 @@ const bad_relative = "the parent or an attachment isn't a stamp of this series"
 
 test "a faulty family cell is reported unless its replacement has the column" with scenarios {
   with_tool(() => {
-    write_images("V1", [1, 2, 3, 4], [(1, 3), (4, 4)])
-    write_images("V2", [1, 2, 3], [(1, 3)])
-    write_images("V3", [4], [(4, 4)])
+    write_volume("V1", [as_images(1, 3), as_images(4, 4)])
+    write_volume("V2", [as_images(1, 3)])
+    write_volume("V3", [as_images(4, 4)])
     header = "BEGBATES,ENDBATES,ATTACHIDS"
-    write_file("box/V1/V1.dat", "{header}\nAB001,AB003,AB009-AB010\nAB004,AB004,AB011-AB012")
-    write_file("box/V2/V2.dat", "BEGBATES,ENDBATES\nAB001,AB003")
-    write_file("box/V3/V3.dat", "{header}\nAB004,AB004,")
+    write_document_index("V1", "{header}\nAB001,AB003,AB009-AB010\nAB004,AB004,AB011-AB012")
+    write_document_index("V2", "BEGBATES,ENDBATES\nAB001,AB003")
+    write_document_index("V3", "{header}\nAB004,AB004,")
     expect findings_of(run_with("span,AB1,AB4,\nreplaced,AB4,AB4,V3\nreplaced,AB1,AB3,V2"))
       == ["Faults in the indexes", "AB1 - AB3 (3 pages): {bad_relative} (V1)"]
   })
@@ -1259,9 +1211,9 @@ test "a faulty family cell is reported in a record of just a replacement page" w
   (headings, cells, fault) =
     each(("BEGATTACH,ENDATTACH", ",AB009", bad_family), ("ATTACHIDS", "AB009-AB010", bad_relative))
   with_tool(() => {
-    write_images("V1", [1, 2, 3], [(1, 3)])
-    write_images("V2", [2], [(2, 2)])
-    write_file("box/V2/V2.dat", "BEGBATES,ENDBATES,{headings}\nAB002,AB002,{cells}")
+    write_volume("V1", [as_images(1, 3)])
+    write_volume("V2", [as_images(2, 2)])
+    write_document_index("V2", "BEGBATES,ENDBATES,{headings}\nAB002,AB002,{cells}")
     expect findings_of(run_with("span,AB001,AB003,\nreplaced,AB002,AB002,V2"))
       == ["Faults in the indexes", "AB002: {fault} (V2)"]
   })
@@ -1274,7 +1226,7 @@ type Cell = absent | blank | faulty
 data Recorded { volume: Slot, ends: (FewPages, FewPages), cells: [Cell; 3], replaces: FewPages? }
 
 fn Recorded.pages(self) -> List<Int> {
-  pages_in("A{min(@ends.0, @ends.1)} - A{max(@ends.0, @ends.1)}")
+  pages_in("{min(@ends.0, @ends.1)} - {max(@ends.0, @ends.1)}")
 }
 
 // Returns an index of just this record.
@@ -1329,7 +1281,7 @@ test "a faulty family cell is reported until a record that supersedes it has its
 
 test "a spare comma doesn't hide a withheld page's file" with scenarios {
   with_tool(() => {
-    write_record("AB002")
+    write_records("V1", ["AB001,AB002,,"])
     for path in ["AB001.tif", "Smith, J/AB002.tif", "AB003.001"] {
       write_file("box/V1/{path}", tiff())
     }
@@ -1345,10 +1297,10 @@ test "a spare comma doesn't hide a withheld page's file" with scenarios {
 
 test "a PDF may have a byte-order mark or a blank line before its header" with scenarios {
   with_tool(() => {
-    write_documents("V1", [
-      (1, 3, concat(["\u{feff}", pdf(3)])),
-      (4, 2, concat(["\r\n", pdf(2, :streams)])),
-      (6, 3, concat(["\r\n", pdf(2)])),
+    write_volume("V1", [
+      as_file(1, 3, concat(["\u{feff}", pdf(3)])),
+      as_file(4, 5, concat(["\r\n", pdf(2, :streams)])),
+      as_file(6, 8, concat(["\r\n", pdf(2)])),
     ])
     expect findings_of(run_with("span,AB001,AB008,\nwithheld,AB005,AB005,")) == [
       "Other disputed pages",
@@ -1360,8 +1312,8 @@ test "a PDF may have a byte-order mark or a blank line before its header" with s
 
 test "a slip sheet's row may count 1 if its whole document is withheld" with scenarios {
   with_tool(() => {
-    write_images("V1", [1, 4], [(1, 3), (4, 6)])
-    write_file("box/V1/V1.opt", "AB001,V1,IMAGES/AB001.tif,Y,,,1\nAB004,V1,IMAGES/AB004.tif,Y,,,1")
+    write_volume("V1", [as_first_image(1, 3), as_first_image(4, 6)])
+    write_page_index("V1", "AB001,V1,IMAGES/AB001.tif,Y,,,1\nAB004,V1,IMAGES/AB004.tif,Y,,,1")
     declared = "span,AB001,AB006,\nslipsheet,AB001,AB003,V1\nslipsheet,AB004,AB004,V1"
     expect run_with("{declared}\nwithheld,AB005,AB006,").exit_code == 0
     expect findings_of(run_with("{declared}\nwithheld,AB006,AB006,")) == [
