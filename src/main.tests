@@ -1,34 +1,19 @@
 // These tests run the real main on a simulated machine.
-import csv
 import server/scenarios { CommandResult, main_host, remove_file, run_command, write_file }
 import ./deliveries { Delivery, Pages, Slot }
+import ./end_to_end/against_models { expect_agreement_with_model }
+import ./end_to_end/running {
+  blocks_of, findings_of, ledger_by_page, pages_in, run_for_ledger, run_with, with_findings,
+}
 import ./end_to_end/writing {
-  as_file, as_first_image, as_images, single_pages, stamp, write_document_index, write_page_index,
-  write_records, write_volume,
+  as_file, as_first_image, as_images, single_pages, write_delivery, write_document_index,
+  write_page_index, write_records, write_volume,
 }
 import ./model
-import ./model_report
 import ./pdf_samples { Writer, node, pdf, with_catalog }
 import ./samples { big_tiff, broken_pdf, frame_size, long_tiff, tiff, tiff_of, with_first_damaged }
 
-fn with_tool(scene: fn()) { scenarios.run(main, autostart: false, scene) }
-
-fn run_with(rows: Str, arguments: Str = "box declared.csv") -> CommandResult {
-  write_file("declared.csv", "Declared,First,Last,Volume\n{rows}")
-  run_command(arguments)
-}
-
-fn run_for_ledger(rows: Str) -> CommandResult { run_with(rows, "box declared.csv --ledger") }
-
-fn with_findings(stdout: Str) -> CommandResult {
-  CommandResult { exit_code: 1, stdout: "{stdout}\n" }
-}
-
-// Returns the lines that follow the totals.
-fn findings_of(result: CommandResult) -> List<Text> {
-  rest = result.stdout.cut_text(" in all\n").1 else panic("there are no totals")
-  rest.lines().filter(line => not line.is_empty()).map(line => copy line.trim())
-}
+pub fn with_tool(scene: fn()) { scenarios.run(main, autostart: false, scene) }
 
 test "a delivery in which everything is explained" with scenarios {
   with_tool(() => {
@@ -171,136 +156,6 @@ test "the ledger has a row for each run" with scenarios {
       "AB006,AB009,4,missing,\"not delivered, and not declared withheld\"",
     ]
   })
-}
-
-type Page = Int where 1 <= it <= 6
-type VolumeNumber = Int where 9 <= it <= 11
-
-type Event =
-  | deliver(VolumeNumber, Page)
-  | replace(VolumeNumber, Page)  // both delivered and declared
-  | promise(VolumeNumber, Page)  // only declared
-  | lose(VolumeNumber, Page)     // indexed, but with no file
-  | withhold(Page)
-
-// Reads the volumes in turn, as a clerk would.
-fn model_status(events: [Event], page: Page) -> Str {
-  var rows = 0, has_any_file = false, has_right_file = false, was_replaced = false
-  for volume in 9..=11 {
-    is_lost = events.has(:lose(volume, page))
-    is_sent = events.has(:deliver(volume, page)) or events.has(:replace(volume, page))
-    has_file = is_sent and not is_lost
-    if events.has(:replace(volume, page)) or events.has(:promise(volume, page)) {
-      (rows, has_right_file, was_replaced) = (0, has_file, true)
-    }
-
-    if is_sent or is_lost { rows += 1 }
-    if has_file { has_any_file = true }
-    if has_file and not was_replaced { has_right_file = true }
-  }
-
-  if events.has(:withhold(page)) {
-    return if has_any_file or was_replaced { "disputed" } else { "withheld" }
-  }
-
-  if rows == 1 and has_right_file { return "present" }
-  if rows > 1 or has_any_file { "disputed" } else { "missing" }
-}
-
-// Writes the volumes, and returns the rows of the declarations.
-fn act_out(events: [Event]) -> Text {
-  var declared = "span,AB001,AB006,\n", indexed = Map<Int, List<Int>>()
-  for event in events {
-    if event is :deliver(volume, page) | :replace(volume, page) | :lose(volume, page) {
-      indexed.get_or_insert(volume, []).push_unique(page)
-    }
-
-    if event is :replace(volume, page) | :promise(volume, page) {
-      declared.add("replaced,{stamp(page)},{stamp(page)},V{volume}\n")
-    }
-
-    if event is :withhold(page) { declared.add("withheld,{stamp(page)},{stamp(page)},\n") }
-  }
-
-  write_file("box/letter.txt", "")
-  for volume, pages in indexed { write_volume("V{volume}", single_pages(pages)) }
-  for event in Set.of(events) {
-    if event is :lose(volume, page) { remove_file("box/V{volume}/IMAGES/{stamp(page)}.tif") }
-  }
-
-  declared
-}
-
-// Reads a range such as "AB001 - AB003", "AB002" or "1 - 3".
-fn pages_in(range: Str) -> List<Int> {
-  ends =
-    range.split('-').map(end => end.trim().trim_prefix("AB").to_int() else panic("not a stamp"))
-  List.filled_by(ends[ends.size - 1] - ends[0] + 1, offset => ends[0] + offset)
-}
-
-test "the ledger and the report agree with a plain model" (events: List<Event>) with scenarios {
-  with_tool(() => {
-    declared = act_out(events)
-    span = pages_in("AB001 - AB006")
-    ledger = run_for_ledger(declared).stdout
-    counted = csv.rows(ledger, ',')[1..].flat_map(cells => {
-      pages_in("{cells[0]} - {cells[1]}").map(page => "{page} {cells[3]}")
-    })
-
-    expect counted == span.map(page => "{page} {model_status(events, page)}")
-
-    letter = run_with(declared).stdout
-    for status in ["present", "withheld", "missing", "disputed"] {
-      expect letter.contains(
-        "  {span.count(page => model_status(events, page) == status)} {status}\n"
-      )
-    }
-
-    gaps = (letter.cut_text("Unexplained gaps\n").1 else "").cut_text("\n\n").0
-    expect gaps.lines().flat_map(line => pages_in(line.cut(':').0.cut('(').0))
-      == span.filter(page => model_status(events, page) == "missing")
-  })
-}
-
-// Returns the lines under each heading, sorted as text.
-fn blocks_of(letter: Str) -> Map<Text, List<Text>> {
-  var blocks = Map<Text, List<Text>>()
-  for block in letter.split_text("\n\n") {
-    lines = block.lines().map(line => copy line.trim())
-    expect not blocks.has(lines[0])
-    blocks[lines[0]] = lines[1..].sorted()
-  }
-
-  blocks
-}
-
-fn write_delivery(delivery: Delivery) {
-  for (path, bytes) in delivery.contents() { write_file("box/{path}", bytes) }
-  denied = delivery.files.filter((_, state) => state == :denied)
-  main_host().edit_disk(disk => { disk.denied = denied.map((place, _) => "box/{place.path()}") })
-}
-
-fn expect_agreement_with_model(delivery: Delivery) {
-  write_delivery(delivery)
-  letter = run_with(delivery.declarations())
-  expect blocks_of(letter.stdout) == model_report.letter(delivery)
-  expect letter.exit_code == model_report.exit_code(delivery)
-  expect ledger_by_page(delivery.declarations()) == model_report.ledger(delivery)
-}
-
-// Returns the stamp, the status and the detail of each page in the span.
-fn ledger_by_page(declared: Str) -> List<Text> {
-  csv.rows(run_for_ledger(declared).stdout, ',')[1..].flat_map(cells => {
-    pages_in("{cells[0][1..]} - {cells[1][1..]}")
-      .map(page => "{cells[0][..1]}{page} {cells[3]} {cells[4]}")
-  })
-}
-
-test "every line of the report agrees with a plain model" (
-  events: List<deliveries.Event>,
-  is_order_declared: Bool,
-) with scenarios {
-  with_tool(() => expect_agreement_with_model(Delivery.new(events, is_order_declared)))
 }
 
 type Form = images | one_file | one_file_in_each_row

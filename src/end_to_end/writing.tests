@@ -1,5 +1,6 @@
-// Writes volumes of the series AB into the delivery, which is the folder called box.
-import server/scenarios { write_file }
+// Writes the delivery, which is the folder called box. Volumes made by hand are of the series AB.
+import server/scenarios { main_host, write_file }
+import ../deliveries { Delivery }
 import ../samples { tiff }
 
 // How a document's pages are sent. Only the row of `one_file` has a page count.
@@ -60,4 +61,11 @@ pub fn write_document_index(volume: Str, text: Str) {
 // Each record has the ends of its document, and then those of its family.
 pub fn write_records(volume: Str, records: [Text]) {
   write_document_index(volume, "BEGBATES,ENDBATES,BEGATTACH,ENDATTACH\n{records.join("\n")}\n")
+}
+
+// Writes a generated delivery.
+pub fn write_delivery(delivery: Delivery) {
+  for (path, bytes) in delivery.contents() { write_file("box/{path}", bytes) }
+  denied = delivery.files.filter((_, state) => state == :denied)
+  main_host().edit_disk(disk => { disk.denied = denied.map((place, _) => "box/{place.path()}") })
 }
