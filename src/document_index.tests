@@ -42,7 +42,7 @@ test "a file without the main columns isn't read" {
   expect index.records.is_empty() and index.bad_lines.map(bad => bad.line) == [1]
 }
 
-test "any bytes can be read" (bytes: List<u8>) {
+test "any bytes can be read as a document index" (bytes: List<u8>) {
   _ = parse(bytes)
   _ = parse(concat(["BEGBATES\u{14}ENDBATES\n", bytes]))
 }

@@ -63,7 +63,7 @@ test "a picture in a format that can't be checked is left for a person to look a
   expect condition_of(concat([start, "pixels"])).holding == :doubtful_file
 }
 
-test "so is a TIFF that doesn't give the sizes of its strips, as old scanners didn't" {
+test "an old scanner's TIFF without the sizes of its strips is left for a person to look at" {
   var file = tiff()
   file[22] += 1  // the tag of the second entry
   expect condition_of(file).holding == :doubtful_file
@@ -187,7 +187,7 @@ test "a TIFF that's cut after it has pointed to a second page can't be counted" 
   }
 }
 
-test "nor can one that leads back to any of its images" {
+test "a TIFF that leads back to any of its images can't be counted" {
   expect image_of(tiff_of([:page, :thumbnail, :page], u32(8 + each(0..3) * frame_size)))
     == :uncountable
 }
@@ -201,7 +201,7 @@ test "a TIFF with a damaged first page can't be counted if it has another, and e
   expect image_of(file) == if has_another { :uncountable } else { :cut_short }
 }
 
-test "a first page without pixels is damaged too" {
+test "a TIFF's first page is damaged if it has no pixels" {
   (second, expected): (Frame, Image) = each((:page, :uncountable), (:thumbnail, :not_an_image))
   var file = tiff_of([:page, second])
   file[26] = 0  // the count of its strips

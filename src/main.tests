@@ -6,7 +6,7 @@ import ./end_to_end/writing { single_pages, write_volume }
 
 pub fn with_tool(scene: fn()) { scenarios.run(main, autostart: false, scene) }
 
-test "a delivery in which everything is explained" with scenarios {
+test "a delivery in which everything is explained exits with 0" with scenarios {
   with_tool(() => {
     write_volume("V1", single_pages([1, 2, 4]))
     write_volume("V2", single_pages([2]))

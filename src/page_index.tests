@@ -24,7 +24,7 @@ test "a bad line is reported, and the others are kept" {
   expect index.bad_lines.map(fault => fault.line) == [2]
 }
 
-test "any bytes can be read" (bytes: List<u8>) { _ = parse(bytes) }
+test "any bytes can be read as a page index" (bytes: List<u8>) { _ = parse(bytes) }
 
 test "rows may end in a bare CR, or in a comma too many" {
   text = each("A1,V1,1.tif,Y,,,2\rA2,V1,2.tif,,,,\r", "A1,V1,1.tif,Y,,,2,\nA2,V1,2.tif,,,,,\n")

@@ -97,7 +97,7 @@ test "a tree that's at odds with its count, or has a page twice or a loop, isn't
   expect pages_of(texts, each(Layout.all)) is none
 }
 
-test "nor is a file that's encrypted, or whose revisions loop" {
+test "a PDF that's encrypted, or whose revisions loop, isn't counted" {
   layout = each(Layout.all)
   own_start = Writer.new(flat_tree(2), layout: layout).latest else 0
   trailer = each("/Encrypt 9 0 R", "/Encrypt<</V 1>>", "/Prev {own_start}", "/Prev 99999")

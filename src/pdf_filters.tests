@@ -40,7 +40,7 @@ test "a stream that's damaged, or packed in an unknown way, isn't unpacked" {
   expect unpacked(packed, "/Filter/FlateDecode/DecodeParms<</Predictor {option}>>") is none
 }
 
-test "nor is one that unpacks to more than its file allows" {
+test "a stream that unpacks to more than its file allows isn't unpacked" {
   bomb = deflated(deflated(List.filled(4 << 20, u8(0))))
   expect unpacked(bomb, "/Filter[/FlateDecode/FlateDecode]") is none
 }

@@ -204,7 +204,7 @@ test "a BigTIFF stands for its document, and a file's name may go on after its s
   })
 }
 
-test "so does a file that can't be read, or whose folder can't" with scenarios {
+test "a file stands for its document if it can't be read, or its folder can't" with scenarios {
   denied = each("box/V1/IMAGES/AB001.pdf", "box/V1/IMAGES")
   with_tool(() => {
     write_volume("V1", [as_file(1, 3, pdf(3))])

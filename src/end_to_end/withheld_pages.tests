@@ -215,7 +215,7 @@ test "a slip sheet's row may count 1 if its whole document is withheld" with sce
   })
 }
 
-test "no other row may miscount its document, whichever volumes list and declare the sheet"
+test "only a slip sheet's row may miscount its document, whichever volumes list and declare it"
     with scenarios {
   (index, count) = (each(0, 1), each(1, 2))
   pages = Pages { is_second_series: false, first: 1, extra: 2 }

@@ -45,7 +45,8 @@ test "a file that's too long stands for the next numbers, up to another document
   })
 }
 
-test "it stops at a row, a record or an image, but only in its own volume" with scenarios {
+test "a file that's too long stops at a row, a record or an image, but only in its own volume"
+    with scenarios {
   (name, text) = each(
     ("more.opt", "AB004,,lost.tif"),
     ("more.dat", "BEGBATES,ENDBATES\nAB004,AB004"),
@@ -59,7 +60,8 @@ test "it stops at a row, a record or an image, but only in its own volume" with 
   })
 }
 
-test "a file of one page is one page, and an unindexed file is all of its own" with scenarios {
+test "a file of one page is one page, and an unindexed file stands for each page that it has"
+    with scenarios {
   with_tool(() => {
     write_volume("V1", [as_file(5, 6, pdf(1))])
     write_file("box/V1/IMAGES/AB001.pdf", pdf(3))
