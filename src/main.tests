@@ -1,8 +1,9 @@
 // These tests run the real main on a simulated machine. Here are those of the command's output and
 // exit codes, and end_to_end/ has a file for each group of rules.
-import server/scenarios { CommandResult, remove_file, run_command }
-import ./end_to_end/running { findings_of, run_with }
-import ./end_to_end/writing { single_pages, write_volume }
+import server/scenarios { CommandResult, remove_file, run_command, write_file }
+import ./end_to_end/running { findings_of, run_for_ledger, run_with, with_findings }
+import ./end_to_end/writing { as_images, single_pages, stamp, write_page_index, write_volume }
+import ./samples { tiff }
 
 pub fn with_tool(scene: fn()) { scenarios.run(main, autostart: false, scene) }
 
@@ -91,5 +92,38 @@ test "the ledger has a row for each run" with scenarios {
       "AB004,AB005,2,withheld,declared withheld",
       "AB006,AB009,4,missing,\"not delivered, and not declared withheld\"",
     ]
+  })
+}
+
+test "a volume that's listed later replaces only the pages that it's declared to" with scenarios {
+  with_tool(() => {
+    write_volume("MAIN", [as_images(1, 4)])
+    for page in [2, 4] { write_file("box/FIX/IMAGES/{stamp(page)}.tif", tiff()) }
+    write_page_index(
+      "FIX",
+      """
+        AB002,FIX,IMAGES\\AB002.tif,,,,
+        AB004,FIX,IMAGES\\AB004.tif,,,,
+        """,
+    )
+    declared = "volume,AB001,AB004,MAIN\nvolume,,,fix\nreplaced,AB002,AB003,FIX"
+    expect run_for_ledger(declared) == with_findings("""
+      First,Last,Pages,Status,Detail
+      AB001,AB001,1,present,in MAIN
+      AB002,AB002,1,present,in FIX
+      AB003,AB003,1,disputed,"declared replaced by FIX, which has no usable image of it"
+      "AB004","AB004","1","disputed","delivered (MAIN); also delivered (FIX)"
+      """)
+  })
+}
+
+test "a declared range with two prefixes stops the check" with scenarios {
+  with_tool(() => {
+    write_volume("V1", [as_images(1, 1)])
+    declared = "span,AB001,AB002,\nwithheld,AB002,CD002,"
+    expect run_with(declared) == CommandResult {
+      exit_code: 2,
+      stderr: "stamped: declarations, line 3: the ends of the range have different prefixes\n",
+    }
   })
 }

@@ -262,3 +262,29 @@ test "an unlisted GIF or BMP is an unindexed image" with scenarios {
       """)
   })
 }
+
+test "a damaged file is missing unless it may have several pages, and a PDF needs no hyphen"
+    with scenarios {
+  with_tool(() => {
+    var without_hyphen = pdf(2)
+    without_hyphen["%PDF".size] = ' '
+    write_volume("V1", [
+      as_file(1, 2, with_first_damaged(long_tiff(2))),
+      as_file(3, 3, with_first_damaged(long_tiff(1))),
+      as_file(4, 5, tiff_of([:page, :page], last_points_to: 8)),
+      as_file(6, 6, ""),
+      as_file(7, 7, pdf(1)),
+      as_file(8, 9, without_hyphen),
+    ])
+    write_file("box/V1/IMAGES/AB007.pdf", "<html>404 Not Found</html>")
+    expect run_for_ledger("span,AB001,AB009,") == with_findings("""
+      First,Last,Pages,Status,Detail
+      AB001,AB002,2,disputed,listed with a file whose pages can't be counted (V1)
+      AB003,AB003,1,missing,listed with an image that's cut short (V1)
+      AB004,AB005,2,disputed,listed with a file whose pages can't be counted (V1)
+      AB006,AB006,1,missing,listed with an empty file (V1)
+      AB007,AB007,1,missing,listed with a file that isn't a page image (V1)
+      AB008,AB009,2,present,in V1
+      """)
+  })
+}
