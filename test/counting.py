@@ -2,10 +2,10 @@
 # Gives $PROGRAM very long PDFs and TIFFs, and some that are built to stall it or fill its memory.
 import os
 import struct
-import subprocess
-import time
 import zlib
 from pathlib import Path
+
+from program import run
 
 N = 100_000
 PAGE = b"<</Type/Page/Parent 2 0 R/MediaBox[0 0 612 792]/Resources<<>>>>"
@@ -88,12 +88,10 @@ def check(name, contents, pages, expected, size=None):
     if size:
         os.truncate("box/V1/A1.pdf", size)
     Path("box/V1/V1.opt").write_text(f"A1,V1,A1.pdf,Y,,,{pages}\n")
-    Path("declared.csv").write_text(f"Declared,First,Last,Volume\nspan,A1,A{pages},\n")
-    command = [os.environ["PROGRAM"], "box", "declared.csv", "--ledger"]
-    start = time.time()
-    result = subprocess.run(command, capture_output=True, encoding="utf-8", timeout=30)
-    print(f"{time.time() - start:5.2f} s  {name}")
-    assert result.stdout.splitlines()[1:] == [f"A1,A{pages},{pages},{expected}"], (name, result)
+    result = run(f"span,A1,A{pages},\n", "--ledger", max_seconds=30)
+    print(f"{result.seconds:5.2f} s  {name}")
+    ledger = result.stdout().splitlines()[1:]
+    assert ledger == [f"A1,A{pages},{pages},{expected}"], (name, result, ledger)
 
 
 for name, contents in [

@@ -2,12 +2,12 @@
 # Gives $PROGRAM a delivery that tries every way out, and has inotify watch what's really opened.
 import ctypes
 import os
-import subprocess
 from pathlib import Path
+
+from program import JPEG, run
 
 IN_OPEN = 0x20
 IN_ANY_CHANGE = 0x2 | 0x4 | 0x8 | 0x40 | 0x80 | 0x100 | 0x200
-IMAGE = b"\xff\xd8\xff\xda\0\2pixels\xff\xd9"
 libc = ctypes.CDLL(None)
 
 
@@ -27,7 +27,7 @@ def saw_anything(watcher):
 
 os.makedirs("box/V1")
 os.makedirs("secret")
-Path("secret/page.jpg").write_bytes(IMAGE)
+Path("secret/page.jpg").write_bytes(JPEG)
 Path("secret/index.opt").write_text("A1,V2,page.jpg,Y,,,\n")
 os.symlink("../../secret", "box/V1/folder")
 os.symlink("../../secret/page.jpg", "box/V1/link.jpg")
@@ -37,7 +37,7 @@ os.symlink("../secret", "box/V2")
 os.mkfifo("box/V1/pipe.jpg")
 os.mkfifo("box/V1/pipe.dat")
 for name in [b"good.jpg", b"\x1b[2J\nforged\xff.jpg"]:
-    Path(os.fsdecode(b"box/V1/" + name)).write_bytes(IMAGE)
+    Path(os.fsdecode(b"box/V1/" + name)).write_bytes(JPEG)
 
 paths = [
     "good.jpg",
@@ -52,19 +52,18 @@ paths = [
 ]
 rows = [f"A{number},V1,{path},Y,,,\n" for number, path in enumerate(paths, 1)]
 Path("box/V1/V1.opt").write_text("".join(rows))
-Path("declared.csv").write_text("Declared,First,Last,Volume\nspan,A1,A9,\n")
 
 outside = watch(["secret"], IN_OPEN)
 changes = watch(["box", "box/V1"], IN_ANY_CHANGE)
-command = [os.environ["PROGRAM"], "box", "declared.csv"]
-result = subprocess.run(command, capture_output=True, encoding="utf-8", timeout=60)
+result = run("span,A1,A9,\n")
 assert not saw_anything(outside), "something outside the delivery was opened"
 assert not saw_anything(changes), "the delivery was changed"
 
 Path("secret/page.jpg").read_bytes()
 assert saw_anything(outside), "the watch doesn't work"
 
-assert result.returncode == 1, result
+assert result.exit_code == 1, result
+report = result.stdout()
 for line in [
     "1 present",
     "8 missing",
@@ -75,4 +74,4 @@ for line in [
     "V1/pipe.dat: a special file (not opened)",
     "V2: a symbolic link (not followed)",
 ]:
-    assert f"  {line}\n" in result.stdout, f"no {line!r} in:\n{result.stdout}"
+    assert f"  {line}\n" in report, f"no {line!r} in:\n{report}"

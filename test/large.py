@@ -2,15 +2,14 @@
 # Runs $PROGRAM on a delivery of 50,000 pages, or as many as the argument says, with few file
 # descriptors to spare. In each thousand pages, one is lost, one withheld, one replaced and one a
 # slip sheet.
-import os
 import resource
-import subprocess
 import sys
 from pathlib import Path
 
+from program import JPEG, run
+
 PAGES = int(sys.argv[1]) if len(sys.argv) > 1 else 50_000
 PAGES_PER_VOLUME = 10_000
-IMAGE = b"\xff\xd8\xff\xda\0\2pixels\xff\xd9"
 LOST, WITHHELD, REPLACED, SLIP_SHEET = 3, 500, 700, 900
 
 
@@ -24,7 +23,7 @@ def write_pages(volume, numbers):
         folder = Path(f"box/{volume}/IMAGES/{number // 1000}")
         folder.mkdir(parents=True, exist_ok=True)
         if number % 1000 not in (LOST, WITHHELD):
-            (folder / f"{stamp(number)}.jpg").write_bytes(IMAGE)
+            (folder / f"{stamp(number)}.jpg").write_bytes(JPEG)
         path = rf"IMAGES\{folder.name}\{stamp(number)}.jpg"
         rows.append(f"{stamp(number)},{volume},{path},{'' if number % 2 else 'Y'},,,\r\n")
     Path(f"box/{volume}/{volume}.opt").write_text("".join(rows))
@@ -44,22 +43,20 @@ for first in range(0, PAGES, PAGES_PER_VOLUME):
     write_documents(volume, range(first, first + PAGES_PER_VOLUME))
 write_pages("VOL9999", range(REPLACED, PAGES, 1000))
 
-declared = ["Declared,First,Last,Volume", f"span,{stamp(0)},{stamp(PAGES - 1)},"]
+declared = [f"span,{stamp(0)},{stamp(PAGES - 1)},"]
 declared += [f"withheld,{stamp(n)},{stamp(n)}," for n in range(WITHHELD, PAGES, 1000)]
 declared += [f"replaced,{stamp(n)},{stamp(n)},VOL9999" for n in range(REPLACED, PAGES, 1000)]
 declared += [
     f"slipsheet,{stamp(n)},{stamp(n)},VOL{n // PAGES_PER_VOLUME}"
     for n in range(SLIP_SHEET, PAGES, 1000)
 ]
-Path("declared.csv").write_text("\n".join(declared))
 
 resource.setrlimit(resource.RLIMIT_NOFILE, (1024, 1024))
-command = [os.environ["PROGRAM"], "box", "declared.csv"]
-result = subprocess.run(command, capture_output=True, encoding="utf-8")
-assert result.returncode == 1, result.stderr
+result = run("\n".join(declared), max_seconds=600)
+assert result.exit_code == 1, result
 
 lost = range(LOST, PAGES, 1000)
-assert [line.strip() for line in result.stdout.splitlines() if line] == [
+assert [line.strip() for line in result.stdout().splitlines() if line] == [
     f"Declared span {stamp(0)} - {stamp(PAGES - 1)}",
     f"{PAGES - 3 * len(lost):,} present",
     f"{2 * len(lost):,} withheld",
@@ -70,4 +67,4 @@ assert [line.strip() for line in result.stdout.splitlines() if line] == [
     *(f"{stamp(n)}: listed, but its file isn't there (VOL{n // PAGES_PER_VOLUME})" for n in lost),
     "Incomplete families",
     *(f"{stamp(n - 3)} - {stamp(n)} (4 pages): missing {stamp(n)}" for n in lost),
-], result.stdout[:2000]
+], result.stdout()[:2000]

@@ -1,9 +1,9 @@
 #!/usr/bin/env python3
 # Gives $PROGRAM indexes that are very large in one way. Each takes about a second if the work grows
 # with the input, and many minutes if it grows with its square.
-import os
-import subprocess
 from pathlib import Path
+
+from program import run
 
 N = 100_000
 LAST = "A9999999"
@@ -18,11 +18,9 @@ def check(name, indexes, declared="", disputed=0, withheld=0):
         header = "BEGBATES,ENDBATES,ATTACHIDS\n" if path.endswith(".dat") else ""
         Path(name, path).parent.mkdir(parents=True, exist_ok=True)
         Path(name, path).write_text(header + text)
-    Path("declared.csv").write_text(f"Declared,First,Last,Volume\nspan,A0,{LAST},\n{declared}")
-    command = [os.environ["PROGRAM"], name, "declared.csv"]
-    result = subprocess.run(command, capture_output=True, encoding="utf-8", timeout=30)
-    assert result.returncode == 1, (name, result.stderr)
-    assert f" {10_000_000 - disputed - withheld:,} missing\n" in result.stdout, name
+    result = run(f"span,A0,{LAST},\n{declared}", delivery=name, max_seconds=30)
+    assert result.exit_code == 1, (name, result)
+    assert f" {10_000_000 - disputed - withheld:,} missing\n" in result.stdout(), name
 
 
 every_other_page = rows(lambda n: f"replaced,A{n},A{n},V2")

@@ -2,16 +2,15 @@
 # Adds one file of 100 MB, or as many as the argument says, to a good delivery. Each has to get its
 # report in good time. The time and the memory that it took are printed.
 import os
-import subprocess
 import sys
-import time
 from pathlib import Path
+
+from program import JPEG, run
 
 MEGABYTES = int(sys.argv[1]) if len(sys.argv) > 1 else 100
 ROW = b"A1,V1,A1.jpg,Y,,,1\r\n"
 CSV = b"BEGBATES,ENDBATES,PARENTID,TEXT\r\nA1,A1,,\r\n"
 THORNS = "þBEGBATESþ\x14þENDBATESþ\x14þPARENTIDþ\x14þTEXTþ\r\nA1\x14A1\x14\x14\r\n".encode()
-JPEG = b"\xff\xd8\xff\xda\0\2pixels\xff\xd9"
 GOOD = {"a.opt": ROW, "a.dat": CSV, "A1.jpg": JPEG}
 
 ALL_CLEAR = "Every stamped page is accounted for."
@@ -26,21 +25,17 @@ def check(name, start, filler, expected, end=b""):
     with open(f"box/V1/{name}", "wb") as file:
         file.writelines([start, *[filler * ((1 << 20) // len(filler))] * MEGABYTES, end])
 
-    began = time.time()
-    with open("out", "wb") as out:
-        command = ["timeout", "60", os.environ["PROGRAM"], "box", "declared.csv"]
-        _, status, usage = os.wait4(subprocess.Popen(command, stdout=out).pid, 0)
+    result = run("span,A1,A1,\n")
     case = f"{name}: {start[-12:]} and then {filler[:12]}"
-    print(f"{time.time() - began:5.2f} s {usage.ru_maxrss >> 10:4} MB  {case}")
+    print(f"{result.seconds:5.2f} s {result.megabytes:4} MB  {case}")
     os.remove(f"box/V1/{name}")
 
-    last_line = subprocess.check_output(["tail", "-n1", "out"], encoding="utf-8").strip()
+    last_line = result.last_line()
     assert last_line.endswith(expected), (case, last_line[:200])
-    assert os.waitstatus_to_exitcode(status) == int(expected != ALL_CLEAR), case
+    assert result.exit_code == int(expected != ALL_CLEAR), (case, result)
 
 
 os.makedirs("box/V1")
-Path("declared.csv").write_text("Declared,First,Last,Volume\nspan,A1,A1,\n")
 
 check("disk.dat", b"", b"\0", NO_HEADER)
 check("disk.dat", b"", b",", NO_HEADER)
