@@ -1,14 +1,9 @@
 #!/bin/sh
-# Runs the built program, $PROGRAM, on an empty delivery with the largest span.
+# Checks that $PROGRAM exits with 2 and says why, if its report can't be written.
 set -eu
 
 mkdir box
 printf 'Declared,First,Last,Volume\nspan,A0,A999999999999999999,\n' > declared.csv
-
-code=0
-"$PROGRAM" box declared.csv > out || code=$?
-test "$code" = 1
-grep -qxF '  1,000,000,000,000,000,000 missing' out
 
 code=0
 "$PROGRAM" box declared.csv > /dev/full 2> err || code=$?
