@@ -241,7 +241,7 @@ fn read_records(entries: [Entry], volumes: Volumes, edit findings: Findings) -> 
   var records = List<Filed>()
   for entry in entries {
     :document_index(index) = entry.content else continue
-    matching.report_bad_lines(entry.path, index.bad_lines, edit findings)
+    file_findings.report_bad_lines(entry.path, index.bad_lines, edit findings)
 
     volume = volumes.holding(entry.path)
     spec before = records

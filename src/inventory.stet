@@ -3,6 +3,7 @@ import system { FsError }
 import ./document_index { DocumentIndex }
 import ./images { Image }
 import ./page_index { PageIndex }
+import ./stamps { Stamp }
 
 // Identifies a file, whichever of its hard links it was found by.
 pub data FileId { device: Int, inode: Int }
@@ -28,6 +29,11 @@ pub fn file_name(path: Str) -> Str { path.cut_last('/').1 else path }
 
 // Returns it in lower case, or "" if there's none.
 pub fn extension(path: Str) -> Text { (file_name(path).cut_last('.').1 else "").lower_ascii() }
+
+pub fn stamp_in_name(path: Str) -> Stamp? {
+  (stem, some(_)) = file_name(path).cut_last('.') else return none
+  stamps.parse(stem)
+}
 
 const image_extensions: List<Text> = ["tif", "tiff", "jpg", "jpeg", "png", "pdf"]
 const unchecked_extensions: List<Text> = ["gif", "bmp", "jp2"]

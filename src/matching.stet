@@ -1,6 +1,6 @@
 // Matches the rows of the page indexes with the files that are really on disk.
-import ./bad_lines { BadLine }
-import ./findings { Findings, Section }
+import ./file_findings
+import ./findings { Findings }
 import ./index_paths { Locator, Target }
 import ./inventory { Entry, FileId }
 import ./lengths { Fit, Lengths, Shelf, are_measured, one_page }
@@ -47,7 +47,7 @@ pub fn read_listings(entries: [Entry], edit findings: Findings) -> List<Listing>
   var listings = List<Listing>()
   for index, entry in entries {
     :page_index(parsed) = entry.content else continue
-    report_bad_lines(entry.path, parsed.bad_lines, edit findings)
+    file_findings.report_bad_lines(entry.path, parsed.bad_lines, edit findings)
 
     spec before = listings
     for row in parsed.rows {
@@ -218,7 +218,7 @@ pub fn trace_pages(
 
     if is_listed[at] or not is_page_image(entry) { continue }
 
-    report_file(entry, :strays, "an unindexed image", edit findings)
+    file_findings.report_file(entry, :strays, "an unindexed image", edit findings)
     if page_named_by(entry) is some(stamp) {
       sighting = Sighting { volume: volumes.holding(entry.path), condition: :unindexed }
       fit = lengths.fit(entry, sighting.volume, stamp, page_count: none)
@@ -339,7 +339,7 @@ pub spec fn sightings_of(traces: [Trace], prefix: Text, number: Int) -> [Sightin
 
 // Returns none unless the entry is a page image with a stamp for its name.
 pub fn page_named_by(entry: Entry) -> Stamp? {
-  if is_page_image(entry) { stamp_in_name(entry.path) } else { none }
+  if is_page_image(entry) { inventory.stamp_in_name(entry.path) } else { none }
 }
 
 fn is_page_image(entry: Entry) -> Bool {
@@ -407,35 +407,7 @@ fn shared_files(entries: [Entry], listings: [Listing], prefixes: Set<Text>) -> S
 
 // A file may have any name, such as 0001.tif, unless that's another stamp of a declared series.
 fn is_misnamed(path: Str, stamp: Stamp, prefixes: Set<Text>) -> Bool {
-  stamp_in_name(path) is some(named)
+  inventory.stamp_in_name(path) is some(named)
     and not named.is_same_page(stamp)
     and prefixes.has(named.series.prefix)
-}
-
-fn stamp_in_name(path: Str) -> Stamp? {
-  (stem, some(_)) = inventory.file_name(path).cut_last('.') else return none
-  stamps.parse(stem)
-}
-
-// Images that are named for pages are reported by their stamps, so that they gather into ranges.
-pub fn report_file(entry: Entry, section: Section, what: Str, edit findings: Findings) {
-  path = entry.path
-  folder = inventory.parent(path)
-  if (entry.is_image() or inventory.has_image_name(path))
-      and not inventory.is_companion(path)
-      and stamp_in_name(path) is some(stamp) {
-    findings.add_page(
-      section,
-      stamp,
-      "{what} in {if folder.is_empty() { "the top folder" } else { folder }}",
-    )
-  } else {
-    findings.note(section, "{if path.is_empty() { "." } else { path }}: {what}")
-  }
-}
-
-pub fn report_bad_lines(path: Str, bad_lines: [BadLine], edit findings: Findings) {
-  for bad in bad_lines {
-    findings.note(:indexes, "{path}, line {bad.line}: {bad.reason}")
-  }
 }

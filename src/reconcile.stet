@@ -6,6 +6,7 @@ import ./declarations { Declarations }
 import ./documents { Document, Filed, PageMark }
 import ./evidence { Evidence, Replacement, Sighted, SlipSheets, sightings_at }
 import ./families
+import ./file_findings
 import ./findings { Findings, Section }
 import ./inventory { Entry }
 import ./later_pages { Sources }
@@ -135,7 +136,7 @@ pub fn reconcile(entries: [Entry], declared: Declarations) -> Outcome uses nothi
   var findings = Findings.new(declared.spans.map(span => span.series))
   volumes = Volumes.new(entries, declared)
   volumes.check(declared, edit findings)
-  report_unopened(entries, edit findings)
+  file_findings.report_unopened(entries, edit findings)
 
   var dossiers = declared_dossiers(declared, volumes)
   prefixes = Set.of(declared.spans.map(span => copy span.series.prefix))
@@ -304,25 +305,6 @@ spec fn Account.allows_for_later_pages(self, sources: Sources, declared: Declara
           :disputed(_) => true
         }
       }
-    }
-  }
-}
-
-fn report_unopened(entries: [Entry], edit findings: Findings) {
-  for entry in entries {
-    match entry.content {
-      :link =>
-        matching.report_file(entry, :delivery, "a symbolic link (not followed)", edit findings)
-      :special =>
-        matching.report_file(entry, :delivery, "a special file (not opened)", edit findings)
-      :unreadable(reason) =>
-        matching.report_file(entry, :unreadable, "unreadable ({reason})", edit findings)
-      :folder
-        | :image(..)
-        | :unchecked_image
-        | :page_index(_)
-        | :document_index(_)
-        | :other_file => {}
     }
   }
 }
