@@ -203,15 +203,16 @@ spec fn Dossiers.have_same_evidence(self, other: Dossiers) -> Bool {
   }
 }
 
-fn Dossiers.add_marks(edit self, listings: [Listing], entries: [Entry], volumes: Volumes) {
+fn Dossiers.add_marks(edit self, rows: [Measured], entries: [Entry], volumes: Volumes) {
   claim @have_same_evidence(old self)
 
-  for listing in listings {
+  for measured in rows {
+    listing = measured.listing
     row = listing.row
     volume = volumes.holding(entries[listing.index].path)
     @of(row.stamp.series).marks.push(PageMark {
       number: row.stamp.number,
-      last: if listing.is_later_row { row.stamp.number } else { listing.pages().range.last },
+      last: if measured.is_later_row { row.stamp.number } else { measured.pages().range.last },
       volume,
       file_volume: if listing.target is :found(at) {
         volumes.holding(entries[at].path)

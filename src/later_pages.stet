@@ -2,8 +2,8 @@
 // If it's longer, it also stands for a number after the document for each extra page.
 import ./documents { Filed }
 import ./inventory { Entry }
-import ./lengths { Shelf }
-import ./matching { Listing, Trace }
+import ./lengths { Measured, Shelf }
+import ./matching { Trace }
 import ./numbers { Number, NumberSet, Range, covers, max_number }
 import ./stamps { StampRange }
 import ./volumes { Volumes }
@@ -11,7 +11,7 @@ import ./volumes { Volumes }
 pub data Sources {
   found: [Trace],  // the traces of the rows and the images
   records: [Filed],
-  listings: [Listing],
+  rows: [Measured],
   entries: [Entry],
   volumes: read Volumes,
 }
@@ -50,10 +50,10 @@ spec fn has_trace(traces: [Trace], shelf: Shelf, number: Int) -> Bool {
 }
 
 spec fn Sources.has_row(self, shelf: Shelf, number: Int) -> Bool {
-  any listing in @listings {
-    not listing.is_later_row
-      and listing.pages().has_page(shelf.prefix, number)
-      and @entries.get(listing.index) is some(index)
+  any row in @rows {
+    not row.is_later_row
+      and row.pages().has_page(shelf.prefix, number)
+      and @entries.get(row.listing.index) is some(index)
       and @volumes.holds(shelf.volume, index.path)
   }
 }
@@ -150,10 +150,10 @@ fn Sources.own_pages(self) -> Map<Shelf, NumberSet> {
   }
 
   traced = @found.map(trace => (shelf_of(trace), trace.pages.range))
-  listed = @listings.filter_map(listing => {
-    if listing.is_later_row { return none }
-    pages = listing.pages()
-    volume = @volumes.holding(@entries[listing.index].path)
+  listed = @rows.filter_map(row => {
+    if row.is_later_row { return none }
+    pages = row.pages()
+    volume = @volumes.holding(@entries[row.listing.index].path)
     (Shelf { prefix: pages.series.prefix, volume }, pages.range)
   })
 

@@ -1,7 +1,7 @@
 // Works out how long a file's document is, to set against the pages that the file has.
 import ./documents { Filed }
 import ./inventory { Entry }
-import ./matching { Listing }
+import ./listings { Listing }
 import ./numbers { Number, Range, max_number }
 import ./stamps { Stamp, StampRange }
 import ./verdicts { Misfit, Volume }
@@ -44,6 +44,27 @@ pub fn Fit.document(self, first: Number) -> Range {
 pub fn Fit.pages_from(self, first: Stamp) -> StampRange {
   range = if @is_exact() { @document(first.number) } else { Range.single(first.number) }
   StampRange { series: first.series, range }
+}
+
+// A listing, with its file set against its document.
+pub data Measured {
+  listing: Listing,
+  fit: Fit,
+  is_later_row: Bool,  // It lists its document's file again, which changes nothing.
+}
+
+pub fn Measured.stamp(self) -> read Stamp { @listing.row.stamp }
+
+pub fn Measured.pages(self) -> StampRange { @fit.pages_from(@stamp()) }
+
+pub spec fn Measured.has_its_count(self, entries: [Entry]) -> Bool {
+  if @listing.target is :found(at) | :blocked(at)
+      and entries.get(at) is some(file)
+      and file.pages() != 1 {
+    @fit.pages == file.pages() and (@listing.target is :found(_) or not @is_later_row)
+  } else {
+    @fit == one_page and not @is_later_row
+  }
 }
 
 // Maps the first page of each record to its last. Of several that begin together, it's the longest.
@@ -140,88 +161,87 @@ pub fn Lengths.measure(
   take listings: List<Listing>,
   entries: [Entry],
   volumes: Volumes,
-) -> List<Listing> {
+) -> List<Measured> {
   // No row is lost, made up or changed.
   claim result.size == (old listings).size
-  claim every at, listing in result {
-    sent = (old listings)[at]
-    listing.row == sent.row and listing.index == sent.index and listing.target == sent.target
-  }
+  claim every at, row in result { row.listing == (old listings)[at] }
 
   claim are_measured(result, entries)
 
   // A file is set against its document's length, by a row that lists it for that page.
-  claim every listing in result {
-    if pairing_of(listing, entries) is some(pairing) {
-      @has_length(pairing, listing.fit, old listings, entries, volumes)
+  claim every row in result {
+    if pairing_of(row.listing, entries) is some(pairing) {
+      @has_length(pairing, row.fit, old listings, entries, volumes)
     }
   }
 
-  claim every listing in result {
-    if listing.is_later_row { has_first_row(listing, result) }
+  claim every row in result {
+    if row.is_later_row { has_first_row(row, result) }
   }
 
   fits = @fits_of(listings, entries, volumes)
   first_rows = first_rows_of(fits)
-  for edit listing in listings {
-    (listing.fit, listing.is_later_row) = (one_page, false)
-    if listing.target is :blocked(at) {
+  var rows = List<Measured>()
+  rows.reserve(listings.size)
+  for listing in take listings {
+    (fit, is_later_row) = if pairing_of(listing, entries) is some(pairing) {
+      (fits.get(pairing) else panic("each pairing has a fit"), not first_rows.has(pairing))
+    } else if listing.target is :blocked(at) {
       volume = volumes.holding(entries[listing.index].path)
-      listing.fit = @fit(entries[at], volume, listing.row.stamp, listing.row.page_count)
+      (@fit(entries[at], volume, listing.row.stamp, listing.row.page_count), false)
+    } else {
+      (one_page, false)
     }
 
-    if pairing_of(listing, entries) is some(pairing) {
-      listing.fit = fits.get(pairing) else panic("each pairing has a fit")
-      listing.is_later_row = not first_rows.has(pairing)
-    }
+    rows.push(Measured { listing, fit, is_later_row })
   }
 
-  proof later_rows_have_a_first(listings, entries, fits, first_rows)
-  listings
+  proof later_rows_have_a_first(rows, entries, fits, first_rows)
+  rows
 }
 
 proof fn later_rows_have_a_first(
-  listings: [Listing],
+  rows: [Measured],
   entries: [Entry],
   fits: Map<Pairing, Fit>,
   first_rows: Set<Pairing>,
 ) {
-  require every row, _ in fits {
-    (any listing in listings { pairing_of(listing, entries) == row })
-      and (first_rows.has(row) or any first in first_rows { is_inside(row, first, fits) })
+  require every pairing, _ in fits {
+    (any row in rows { pairing_of(row.listing, entries) == pairing })
+      and (first_rows.has(pairing) or any first in first_rows { is_inside(pairing, first, fits) })
   }
 
-  require every listing in listings {
-    if pairing_of(listing, entries) is some(row) {
-      fits.get(row) == listing.fit and listing.is_later_row == not first_rows.has(row)
+  require every row in rows {
+    if pairing_of(row.listing, entries) is some(pairing) {
+      fits.get(pairing) == row.fit and row.is_later_row == not first_rows.has(pairing)
     } else {
-      not listing.is_later_row
+      not row.is_later_row
     }
   }
 
-  claim every listing in listings {
-    if listing.is_later_row { has_first_row(listing, listings) }
+  claim every row in rows {
+    if row.is_later_row { has_first_row(row, rows) }
   }
 }
 
 // The row is inside a document whose first row lists the same file.
-spec fn has_first_row(later: Listing, listings: [Listing]) -> Bool {
-  any first in listings {
+spec fn has_first_row(later: Measured, rows: [Measured]) -> Bool {
+  any first in rows {
     not first.is_later_row
-      and first.target == later.target
-      and first.row.stamp.series.prefix == later.row.stamp.series.prefix
-      and 0 < later.row.stamp.number - first.row.stamp.number < first.fit.length
+      and first.listing.target == later.listing.target
+      and first.stamp().series.prefix == later.stamp().series.prefix
+      and 0 < later.stamp().number - first.stamp().number < first.fit.length
   }
 }
 
 // Each row has its own file's count, and two rows for one page and one file are measured alike.
-pub spec fn are_measured(listings: [Listing], entries: [Entry]) -> Bool {
-  every listing in listings {
-    listing.has_its_count(entries) and every twin in listings {
-      if listing.target is :found(_)
-          and twin.target == listing.target
-          and twin.row.stamp.is_same_page(listing.row.stamp) {
-        twin.fit == listing.fit and twin.is_later_row == listing.is_later_row
+pub spec fn are_measured(rows: [Measured], entries: [Entry]) -> Bool {
+  every row in rows {
+    row.has_its_count(entries) and every twin in rows {
+      if row.listing.target is :found(_)
+          and twin.listing.target == row.listing.target
+          and twin.stamp().is_same_page(row.stamp()) {
+        twin.fit == row.fit and twin.is_later_row == row.is_later_row
       }
     }
   }

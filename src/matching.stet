@@ -1,102 +1,31 @@
 // Matches the rows of the page indexes with the files that are really on disk.
 import ./file_findings
 import ./findings { Findings }
-import ./index_paths { Locator, Target }
 import ./inventory { Entry, FileId }
-import ./lengths { Fit, Lengths, Shelf, are_measured, one_page }
-import ./page_index { Row }
+import ./lengths { Fit, Lengths, Measured, Shelf, are_measured, one_page }
 import ./stamps { Stamp, StampRange }
 import ./verdicts { Condition, Sighting, Volume }
 import ./volumes { Volumes }
 
-// A row of a page index, and what its path leads to. `index` is the position of that index's entry.
-// `Lengths.measure` fills in the rest.
-pub data Listing {
-  row: Row,
-  index: Size,
-  target: Target,
-  fit: Fit = one_page,
-  is_later_row: Bool = false,  // It lists its document's file again, which changes nothing.
-}
-
-pub fn Listing.pages(self) -> StampRange { @fit.pages_from(@row.stamp) }
-
-pub spec fn Listing.has_its_count(self, entries: [Entry]) -> Bool {
-  if @target is :found(at) | :blocked(at) and entries.get(at) is some(file) and file.pages() != 1 {
-    @fit.pages == file.pages() and (@target is :found(_) or not @is_later_row)
-  } else {
-    @fit == one_page and not @is_later_row
-  }
-}
-
 // `fit` is that of the file that was seen.
 pub data Trace { pages: StampRange, sighting: Sighting, fit: Fit }
-
-pub fn read_listings(entries: [Entry], edit findings: Findings) -> List<Listing> {
-  // Each row that can be read from a page index is listed.
-  claim every index, entry in entries {
-    if entry.content is :page_index(parsed) {
-      every row in parsed.rows { has_listing(result, row, index) }
-    }
-  }
-
-  // No row is made up.
-  claim every listing in result { is_from_its_index(listing, entries) }
-
-  locator = Locator.new(entries)
-  var listings = List<Listing>()
-  for index, entry in entries {
-    :page_index(parsed) = entry.content else continue
-    file_findings.report_bad_lines(entry.path, parsed.bad_lines, edit findings)
-
-    spec before = listings
-    for row in parsed.rows {
-      invariant every listing in before { listings.has(listing) }
-
-      target = locator.locate(entry.path, row.path)
-      if target is :outside {
-        place = index_paths.written_folder(row.path)
-        findings.add_page(
-          :indexes,
-          row.stamp,
-          "{entry.path} points to {place}, outside the delivery (not opened)",
-        )
-      }
-
-      listings.push(Listing { row, index, target })
-    }
-  }
-
-  listings
-}
-
-spec fn is_from_its_index(listing: Listing, entries: [Entry]) -> Bool {
-  entries.get(listing.index) is some(entry)
-    and entry.content is :page_index(parsed)
-    and parsed.rows.has(listing.row)
-}
-
-spec fn has_listing(listings: [Listing], row: Row, index: Int) -> Bool {
-  any listing in listings { listing.row == row and listing.index == index }
-}
 
 // Returns a trace for each listing but the later rows, and for each unlisted image that's named for
 // a page. `prefixes` are those of the declared spans.
 pub fn trace_pages(
   entries: [Entry],
-  listings: [Listing],
+  rows: [Measured],
   lengths: Lengths,
   volumes: Volumes,
   prefixes: Set<Text>,
   edit findings: Findings,
 ) -> List<Trace> {
-  proved require are_measured(listings, entries)
+  proved require are_measured(rows, entries)
 
   // Every row but a later one leaves a trace of its pages, and so does every image that's named for
   // a page.
-  claim every listing in listings {
-    listing.is_later_row
-      or any trace in result { is_trace_of_row(trace, listing, entries, volumes) }
+  claim every row in rows {
+    row.is_later_row or any trace in result { is_trace_of_row(trace, row, entries, volumes) }
   }
 
   claim every entry in entries {
@@ -109,7 +38,7 @@ pub fn trace_pages(
 
   // No trace is made up.
   claim every trace in result {
-    (any listing in listings { is_trace_of_row(trace, listing, entries, volumes) })
+    (any row in rows { is_trace_of_row(trace, row, entries, volumes) })
       or (trace.sighting.condition == :unindexed and any entry in entries {
         page_named_by(entry) is some(named)
           and is_trace_of_stray(trace, named, entry, lengths)
@@ -125,33 +54,33 @@ pub fn trace_pages(
   // One file is only ever sound for one document.
   claim every trace in result {
     if trace.sighting.condition == :sound {
-      any listing in listings {
-        is_trace_of_row(trace, listing, entries, volumes)
-          and has_file_to_itself(listing, listings, entries, prefixes)
+      any row in rows {
+        is_trace_of_row(trace, row, entries, volumes)
+          and has_file_to_itself(row, rows, entries, prefixes)
       }
     }
   }
 
-  shared = shared_files(entries, listings, prefixes)
+  shared = shared_files(entries, rows, prefixes)
   var traces = List<Trace>(), is_listed = List.filled(entries.size, false)
   var pairings = Set<(Text, Int, Size)>()
-  for done, listing in listings {
-    invariant every earlier in listings[..done] {
+  for done, row in rows {
+    invariant every earlier in rows[..done] {
       earlier.is_later_row
         or any trace in traces { is_trace_of_row(trace, earlier, entries, volumes) }
     }
 
     invariant every trace in traces {
-      any source in listings {
+      any source in rows {
         is_trace_of_row(trace, source, entries, volumes)
           and (trace.sighting.condition != :sound
-            or has_file_to_itself(source, listings, entries, prefixes))
+            or has_file_to_itself(source, rows, entries, prefixes))
       }
     }
 
     invariant every (prefix, number, at) in pairings {
-      any earlier in listings[..done] {
-        earlier.target == :found(at) and earlier.row.stamp.is_page(prefix, number)
+      any earlier in rows[..done] {
+        earlier.listing.target == :found(at) and earlier.stamp().is_page(prefix, number)
       }
     }
 
@@ -166,9 +95,9 @@ pub fn trace_pages(
       }
     }
 
-    stamp = listing.row.stamp
-    var volume = volumes.holding(entries[listing.index].path)
-    if listing.target is :found(at) {
+    stamp = row.stamp()
+    var volume = volumes.holding(entries[row.listing.index].path)
+    if row.listing.target is :found(at) {
       pairing = (copy stamp.series.prefix, Int(stamp.number), at)
       if pairings.has(pairing) {
         findings.add_page(:overlaps, stamp, "listed more than once, with the same file")
@@ -176,7 +105,7 @@ pub fn trace_pages(
       }
 
       pairings.add(pairing)
-      if listing.is_later_row { continue }
+      if row.is_later_row { continue }
       if not is_misnamed(entries[at].path, stamp, prefixes) { is_listed[at] = true }
 
       // A page belongs to the volume that has its file, so pointing back at the old file replaces
@@ -184,15 +113,14 @@ pub fn trace_pages(
       volume = volumes.holding(entries[at].path)
     }
 
-    condition = condition_of(listing, entries, shared, prefixes)
-    sighting = Sighting { volume, condition, misfit: listing.fit.misfit() }
-    traces.push(Trace { pages: listing.pages(), sighting, fit: listing.fit })
+    condition = condition_of(row, entries, shared, prefixes)
+    sighting = Sighting { volume, condition, misfit: row.fit.misfit() }
+    traces.push(Trace { pages: row.pages(), sighting, fit: row.fit })
   }
 
   for at, entry in entries {
-    invariant every listing in listings {
-      listing.is_later_row
-        or any trace in traces { is_trace_of_row(trace, listing, entries, volumes) }
+    invariant every row in rows {
+      row.is_later_row or any trace in traces { is_trace_of_row(trace, row, entries, volumes) }
     }
 
     invariant every i, file in entries {
@@ -204,10 +132,10 @@ pub fn trace_pages(
     }
 
     invariant every trace in traces {
-      (any listing in listings {
-        is_trace_of_row(trace, listing, entries, volumes)
+      (any row in rows {
+        is_trace_of_row(trace, row, entries, volumes)
           and (trace.sighting.condition != :sound
-            or has_file_to_itself(listing, listings, entries, prefixes))
+            or has_file_to_itself(row, rows, entries, prefixes))
       })
         or (trace.sighting.condition == :unindexed and any file in entries {
           page_named_by(file) is some(named)
@@ -245,19 +173,19 @@ pub spec fn shows(trace: Trace, file: Entry, volumes: Volumes) -> Bool {
 
 pub spec fn is_trace_of_row(
   trace: Trace,
-  listing: Listing,
+  row: Measured,
   entries: [Entry],
   volumes: Volumes,
 ) -> Bool {
   seen = trace.sighting
-  not listing.is_later_row
-    and trace.fit == listing.fit
-    and trace.pages.is_same(listing.pages())
-    and if listing.target is :found(at) {
+  not row.is_later_row
+    and trace.fit == row.fit
+    and trace.pages.is_same(row.pages())
+    and if row.listing.target is :found(at) {
       entries.get(at) is some(file) and shows(trace, file, volumes)
     } else {
       seen.condition != :sound
-        and entries.get(listing.index) is some(index)
+        and entries.get(row.listing.index) is some(index)
         and volumes.holds(seen.volume, index.path)
     }
 }
@@ -274,28 +202,22 @@ spec fn is_trace_of_stray(trace: Trace, named: Stamp, file: Entry, lengths: Leng
 
 // Returns the file that the row has a claim to. A row whose file is named for another page has
 // none, since it's the one at fault.
-fn claimed_file(listing: Listing, entries: [Entry], prefixes: Set<Text>) -> FileId? {
-  :found(at) = listing.target else return none
+fn claimed_file(row: Measured, entries: [Entry], prefixes: Set<Text>) -> FileId? {
+  :found(at) = row.listing.target else return none
   file = try entries.get(at)
   :image(_, id) = file.content else return none
-  if listing.is_later_row or is_misnamed(file.path, listing.row.stamp, prefixes) {
-    none
-  } else {
-    id
-  }
+  if row.is_later_row or is_misnamed(file.path, row.stamp(), prefixes) { none } else { id }
 }
 
 // The row has a claim to its file, and no row for another page has, even by way of a hard link.
 pub spec fn has_file_to_itself(
-  listing: Listing,
-  listings: [Listing],
+  row: Measured,
+  rows: [Measured],
   entries: [Entry],
   prefixes: Set<Text>,
 ) -> Bool {
-  claimed_file(listing, entries, prefixes) is some(id) and every other in listings {
-    if claimed_file(other, entries, prefixes) == id {
-      other.row.stamp.is_same_page(listing.row.stamp)
-    }
+  claimed_file(row, entries, prefixes) is some(id) and every other in rows {
+    if claimed_file(other, entries, prefixes) == id { other.stamp().is_same_page(row.stamp()) }
   }
 }
 
@@ -305,21 +227,21 @@ pub spec fn is_delivered(
   prefix: Text,
   number: Int,
   volume: Volume,
-  listings: [Listing],
+  rows: [Measured],
   entries: [Entry],
   volumes: Volumes,
   prefixes: Set<Text>,
 ) -> Bool {
-  any listing in listings {
-    first = listing.row.stamp
+  any row in rows {
+    first = row.stamp()
     first.series.prefix == prefix
-      and first.number <= number < first.number + listing.fit.length
-      and listing.target is :found(at)
+      and first.number <= number < first.number + row.fit.length
+      and row.listing.target is :found(at)
       and entries.get(at) is some(file)
       and file.is_whole_image()
-      and file.pages() == listing.fit.length
+      and file.pages() == row.fit.length
       and volumes.holds(volume, file.path)
-      and has_file_to_itself(listing, listings, entries, prefixes)
+      and has_file_to_itself(row, rows, entries, prefixes)
   }
 }
 
@@ -347,19 +269,19 @@ fn is_page_image(entry: Entry) -> Bool {
 }
 
 fn condition_of(
-  listing: Listing,
+  row: Measured,
   entries: [Entry],
   shared: Set<FileId>,
   prefixes: Set<Text>,
 ) -> Condition {
   // A row is sound only if the survey found a whole image there, which no other page uses.
   claim if result == :sound {
-    listing.target is :found(at)
+    row.listing.target is :found(at)
       and entries[at].content is :image(:sound | :several_pages(_), id)
       and not shared.has(id)
   }
 
-  entry = match listing.target {
+  entry = match row.listing.target {
     :absent => return :absent
     :outside => return :outside
     :blocked(at) => return if entries[at].content is :link { :behind_link } else { :unreadable }
@@ -367,8 +289,8 @@ fn condition_of(
   }
 
   match entry.content {
-    :image(:several_pages(_), _) if not listing.fit.is_exact() => :wrong_length
-    :image(:sound | :several_pages(_), _) if is_misnamed(entry.path, listing.row.stamp, prefixes) =>
+    :image(:several_pages(_), _) if not row.fit.is_exact() => :wrong_length
+    :image(:sound | :several_pages(_), _) if is_misnamed(entry.path, row.stamp(), prefixes) =>
       :misnamed
     :image(:sound | :several_pages(_), id) if shared.has(id) => :shares_file
     :image(image, _) => image.condition()
@@ -380,26 +302,26 @@ fn condition_of(
 }
 
 // Returns the files that rows for more than one page have a claim to, even by way of hard links.
-fn shared_files(entries: [Entry], listings: [Listing], prefixes: Set<Text>) -> Set<FileId> {
-  claim every listing in listings {
-    if claimed_file(listing, entries, prefixes) is some(id) and not result.has(id) {
-      has_file_to_itself(listing, listings, entries, prefixes)
+fn shared_files(entries: [Entry], rows: [Measured], prefixes: Set<Text>) -> Set<FileId> {
+  claim every row in rows {
+    if claimed_file(row, entries, prefixes) is some(id) and not result.has(id) {
+      has_file_to_itself(row, rows, entries, prefixes)
     }
   }
 
-  var first_listing = Map<FileId, Size>(), shared = Set<FileId>()
-  for position, listing in listings {
-    invariant every earlier in listings[..position] {
+  var first_row = Map<FileId, Size>(), shared = Set<FileId>()
+  for position, row in rows {
+    invariant every earlier in rows[..position] {
       if claimed_file(earlier, entries, prefixes) is some(file) and not shared.has(file) {
-        first_listing.get(file) is some(at)
-          and listings.get(at) is some(owner)
-          and owner.row.stamp.is_same_page(earlier.row.stamp)
+        first_row.get(file) is some(at)
+          and rows.get(at) is some(owner)
+          and owner.stamp().is_same_page(earlier.stamp())
       }
     }
 
-    id = claimed_file(listing, entries, prefixes) else continue
-    first = first_listing.get_or_insert(id, position)
-    if not listings[first].row.stamp.is_same_page(listing.row.stamp) { shared.add(id) }
+    id = claimed_file(row, entries, prefixes) else continue
+    first = first_row.get_or_insert(id, position)
+    if not rows[first].stamp().is_same_page(row.stamp()) { shared.add(id) }
   }
 
   shared

@@ -1,6 +1,7 @@
 import ./declarations { Declarations }
 import ./findings { Section }
 import ./images { Image }
+import ./listings
 import ./samples
 
 data Matched { traces: List<Text>, findings: List<Text> }
@@ -17,8 +18,8 @@ fn matched(files: [Entry]) -> Matched {
   entries = ["V1", "V2"].map(path => Entry { path, content: :folder }) + files
   var findings = Findings.new([])
   (lengths, volumes) = (Lengths.new([]), Volumes.new(entries, Declarations {}))
-  listings = lengths.measure(read_listings(entries, edit findings), entries, volumes)
-  traces = trace_pages(entries, listings, lengths, volumes, Set.of(["A"]), edit findings)
+  rows = lengths.measure(listings.read_listings(entries, edit findings), entries, volumes)
+  traces = trace_pages(entries, rows, lengths, volumes, Set.of(["A"]), edit findings)
   Matched {
     traces: traces.map(
       seen => "{seen.pages.range.first} V{seen.sighting.volume} {seen.sighting.condition.name}"

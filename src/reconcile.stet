@@ -11,8 +11,9 @@ import ./findings { Findings, Section }
 import ./inventory { Entry }
 import ./later_pages { Sources }
 import ./ledger { Ledger }
-import ./lengths { Lengths }
-import ./matching { Listing, Trace, sightings_of }
+import ./lengths { Lengths, Measured }
+import ./listings
+import ./matching { Trace, sightings_of }
 import ./numbers { Number, NumberSet, Range, covers }
 import ./stamps { Series, StampRange, have_page }
 import ./verdicts { Sighting, Volume }
@@ -73,7 +74,7 @@ pub fn reconcile(entries: [Entry], declared: Declarations) -> Outcome uses nothi
   }
 
   // The rows that are measured are those of the page indexes, and the lengths are the records'.
-  claim any matching.read_listings(_, _) returned rows {
+  claim any listings.read_listings(_, _) returned rows {
     any read_records(_, _, _) returned filed {
       every Lengths.measure(known, given, _, _) returned _ {
         given == rows and known.are_from(filed)
@@ -119,7 +120,7 @@ pub fn reconcile(entries: [Entry], declared: Declarations) -> Outcome uses nothi
   claim any matching.trace_pages(_, _, _, _, _, _) returned found {
     any Lengths.measure(_, _, _, _) returned rows {
       any read_records(_, _, _) returned filed {
-        given = Sources { found, records: filed, listings: rows, entries, volumes: result.volumes }
+        given = Sources { found, records: filed, rows: rows, entries, volumes: result.volumes }
         every account in result.accounts { account.allows_for_later_pages(given, declared) }
       }
     }
@@ -140,17 +141,17 @@ pub fn reconcile(entries: [Entry], declared: Declarations) -> Outcome uses nothi
 
   var dossiers = declared_dossiers(declared, volumes)
   prefixes = Set.of(declared.spans.map(span => copy span.series.prefix))
-  unmeasured = matching.read_listings(entries, edit findings)
+  unmeasured = listings.read_listings(entries, edit findings)
   records = read_records(entries, volumes, edit findings)
   lengths = Lengths.new(records)
-  listings = lengths.measure(unmeasured, entries, volumes)
-  traces = matching.trace_pages(entries, listings, lengths, volumes, prefixes, edit findings)
-  sources = Sources { found: traces, records, listings, entries, volumes }
+  rows = lengths.measure(unmeasured, entries, volumes)
+  traces = matching.trace_pages(entries, rows, lengths, volumes, prefixes, edit findings)
+  sources = Sources { found: traces, records, rows, entries, volumes }
   spec used = sources
   later = later_pages.trace_all(sources)
   all_traces = traces + later
   dossiers.add_traces(all_traces)
-  dossiers.add_marks(listings, entries, volumes)
+  dossiers.add_marks(rows, entries, volumes)
   dossiers.add_documents(records)
 
   prove dossiers.follow(declared, volumes)
@@ -171,9 +172,9 @@ pub fn reconcile(entries: [Entry], declared: Declarations) -> Outcome uses nothi
 
   prove every account in accounts { prefixes.has(account.series.prefix) }
   prove every account in accounts {
-    account.has_its_present_pages(listings, entries, volumes, prefixes)
+    account.has_its_present_pages(rows, entries, volumes, prefixes)
   } by {
-    present_pages_are_delivered(account, all_traces, listings, entries, volumes, prefixes)
+    present_pages_are_delivered(account, all_traces, rows, entries, volumes, prefixes)
   }
 
   prove every account in accounts {
@@ -188,7 +189,7 @@ pub fn reconcile(entries: [Entry], declared: Declarations) -> Outcome uses nothi
   }
 
   prove every account in accounts {
-    account.allows_for_listed(listings, entries, declared, volumes)
+    account.allows_for_listed(rows, entries, declared, volumes)
   } by {
     traced_files_are_allowed_for(account, all_traces, declared, volumes)
   }
@@ -224,14 +225,14 @@ spec fn Account.has_its_traces(self, traces: [Trace]) -> Bool {
 
 spec fn Account.has_its_present_pages(
   self,
-  listings: [Listing],
+  rows: [Measured],
   entries: [Entry],
   volumes: Volumes,
   prefixes: Set<Text>,
 ) -> Bool {
   every number: Number {
     if @evidence.verdict(number) is :present(volume) | :slip_sheet(volume) {
-      matching.is_delivered(@series.prefix, number, volume, listings, entries, volumes, prefixes)
+      matching.is_delivered(@series.prefix, number, volume, rows, entries, volumes, prefixes)
     }
   }
 }
@@ -263,19 +264,19 @@ spec fn Account.allows_for(
 
 spec fn Account.allows_for_listed(
   self,
-  listings: [Listing],
+  rows: [Measured],
   entries: [Entry],
   declared: Declarations,
   volumes: Volumes,
 ) -> Bool {
-  every listing in listings {
-    page = listing.row.stamp
+  every row in rows {
+    page = row.stamp()
     if page.series.prefix == @series.prefix
-        and not listing.is_later_row
-        and listing.target is :found(at)
+        and not row.is_later_row
+        and row.listing.target is :found(at)
         and entries.get(at) is some(file)
         and file.may_be_image() {
-      every number in page.number..=listing.pages().range.last {
+      every number in page.number..=row.pages().range.last {
         @allows_for(file, number, declared, volumes)
       }
     }

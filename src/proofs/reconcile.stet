@@ -4,7 +4,7 @@ part of reconcile
 proof fn present_pages_are_delivered(
   account: Account,
   traces: [Trace],
-  listings: [Listing],
+  rows: [Measured],
   entries: [Entry],
   volumes: Volumes,
   prefixes: Set<Text>,
@@ -13,14 +13,14 @@ proof fn present_pages_are_delivered(
 
   require every trace in traces {
     if trace.sighting.condition == :sound {
-      any listing in listings {
-        matching.is_trace_of_row(trace, listing, entries, volumes)
-          and matching.has_file_to_itself(listing, listings, entries, prefixes)
+      any row in rows {
+        matching.is_trace_of_row(trace, row, entries, volumes)
+          and matching.has_file_to_itself(row, rows, entries, prefixes)
       }
     }
   }
 
-  claim account.has_its_present_pages(listings, entries, volumes, prefixes)
+  claim account.has_its_present_pages(rows, entries, volumes, prefixes)
 }
 
 proof fn traced_files_are_allowed_for(

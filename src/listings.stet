@@ -1,0 +1,57 @@
+// Lists the rows of every page index, each with the file that its path leads to.
+import ./file_findings
+import ./findings { Findings }
+import ./index_paths { Locator, Target }
+import ./inventory { Entry }
+import ./page_index { Row }
+
+// `index` is the position of the page index's entry.
+pub data Listing { row: Row, index: Size, target: Target }
+
+pub fn read_listings(entries: [Entry], edit findings: Findings) -> List<Listing> {
+  // Each row that can be read from a page index is listed.
+  claim every index, entry in entries {
+    if entry.content is :page_index(parsed) {
+      every row in parsed.rows { has_listing(result, row, index) }
+    }
+  }
+
+  // No row is made up.
+  claim every listing in result { is_from_its_index(listing, entries) }
+
+  locator = Locator.new(entries)
+  var listings = List<Listing>()
+  for index, entry in entries {
+    :page_index(parsed) = entry.content else continue
+    file_findings.report_bad_lines(entry.path, parsed.bad_lines, edit findings)
+
+    spec before = listings
+    for row in parsed.rows {
+      invariant every listing in before { listings.has(listing) }
+
+      target = locator.locate(entry.path, row.path)
+      if target is :outside {
+        place = index_paths.written_folder(row.path)
+        findings.add_page(
+          :indexes,
+          row.stamp,
+          "{entry.path} points to {place}, outside the delivery (not opened)",
+        )
+      }
+
+      listings.push(Listing { row, index, target })
+    }
+  }
+
+  listings
+}
+
+spec fn is_from_its_index(listing: Listing, entries: [Entry]) -> Bool {
+  entries.get(listing.index) is some(entry)
+    and entry.content is :page_index(parsed)
+    and parsed.rows.has(listing.row)
+}
+
+spec fn has_listing(listings: [Listing], row: Row, index: Int) -> Bool {
+  any listing in listings { listing.row == row and listing.index == index }
+}
