@@ -209,16 +209,11 @@ fn Dossiers.add_marks(edit self, rows: [Measured], entries: [Entry], volumes: Vo
   for measured in rows {
     listing = measured.listing
     row = listing.row
-    volume = volumes.holding(entries[listing.index].path)
     @of(row.stamp.series).marks.push(PageMark {
       number: row.stamp.number,
       last: if measured.is_later_row { row.stamp.number } else { measured.pages().range.last },
-      volume,
-      file_volume: if listing.target is :found(at) {
-        volumes.holding(entries[at].path)
-      } else {
-        volume
-      },
+      volume: listing.index_volume(entries, volumes),
+      file_volume: listing.page_volume(entries, volumes),
       starts_document: row.starts_document,
       page_count: row.page_count,
     })

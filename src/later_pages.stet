@@ -153,7 +153,7 @@ fn Sources.own_pages(self) -> Map<Shelf, NumberSet> {
   listed = @rows.filter_map(row => {
     if row.is_later_row { return none }
     pages = row.pages()
-    volume = @volumes.holding(@entries[row.listing.index].path)
+    volume = row.listing.index_volume(@entries, @volumes)
     (Shelf { prefix: pages.series.prefix, volume }, pages.range)
   })
 

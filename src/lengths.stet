@@ -1,7 +1,7 @@
 // Works out how long a file's document is, to set against the pages that the file has.
 import ./documents { Filed }
 import ./inventory { Entry }
-import ./listings { Listing }
+import ./listings { Listing, Pairing }
 import ./numbers { Number, Range, max_number }
 import ./stamps { Stamp, StampRange }
 import ./verdicts { Misfit, Volume }
@@ -152,9 +152,6 @@ pub fn Lengths.fit(self, file: Entry, volume: Volume, stamp: Stamp, page_count: 
   Fit { pages: file.pages(), length }
 }
 
-// A file's position among the entries, and the prefix and number that it's listed for.
-type Pairing = (Size, Text, Number)
-
 // Returns the rows with the fits of their files, and with each document's later rows marked.
 pub fn Lengths.measure(
   self,
@@ -170,7 +167,7 @@ pub fn Lengths.measure(
 
   // A file is set against its document's length, by a row that lists it for that page.
   claim every row in result {
-    if pairing_of(row.listing, entries) is some(pairing) {
+    if pairing_to_measure(row.listing, entries) is some(pairing) {
       @has_length(pairing, row.fit, old listings, entries, volumes)
     }
   }
@@ -184,10 +181,10 @@ pub fn Lengths.measure(
   var rows = List<Measured>()
   rows.reserve(listings.size)
   for listing in take listings {
-    (fit, is_later_row) = if pairing_of(listing, entries) is some(pairing) {
+    (fit, is_later_row) = if pairing_to_measure(listing, entries) is some(pairing) {
       (fits.get(pairing) else panic("each pairing has a fit"), not first_rows.has(pairing))
     } else if listing.target is :blocked(at) {
-      volume = volumes.holding(entries[listing.index].path)
+      volume = listing.page_volume(entries, volumes)
       (@fit(entries[at], volume, listing.row.stamp, listing.row.page_count), false)
     } else {
       (one_page, false)
@@ -207,12 +204,12 @@ proof fn later_rows_have_a_first(
   first_rows: Set<Pairing>,
 ) {
   require every pairing, _ in fits {
-    (any row in rows { pairing_of(row.listing, entries) == pairing })
+    (any row in rows { pairing_to_measure(row.listing, entries) == pairing })
       and (first_rows.has(pairing) or any first in first_rows { is_inside(pairing, first, fits) })
   }
 
   require every row in rows {
-    if pairing_of(row.listing, entries) is some(pairing) {
+    if pairing_to_measure(row.listing, entries) is some(pairing) {
       fits.get(pairing) == row.fit and row.is_later_row == not first_rows.has(pairing)
     } else {
       not row.is_later_row
@@ -255,24 +252,26 @@ spec fn Lengths.has_length(
   entries: [Entry],
   volumes: Volumes,
 ) -> Bool {
-  entries.get(pairing.0) is some(file) and fit.pages == file.pages() and any listing in listings {
-    pairing_of(listing, entries) == pairing and any volume: Volume {
-      volumes.holds(volume, file.path)
-        and @is_length(
-          fit.length,
-          Shelf { prefix: pairing.1, volume },
-          pairing.2,
-          listing.row.page_count,
-        )
+  entries.get(pairing.file) is some(file)
+    and fit.pages == file.pages()
+    and any listing in listings {
+      pairing_to_measure(listing, entries) == pairing and any volume: Volume {
+        volumes.holds(volume, file.path)
+          and @is_length(
+            fit.length,
+            Shelf { prefix: pairing.prefix, volume },
+            pairing.number,
+            listing.row.page_count,
+          )
+      }
     }
-  }
 }
 
 // Returns none unless the row leads to a file that may have several pages.
-fn pairing_of(listing: Listing, entries: [Entry]) -> Pairing? {
+fn pairing_to_measure(listing: Listing, entries: [Entry]) -> Pairing? {
   :found(at) = listing.target else return none
   if (try entries.get(at)).pages() == 1 { return none }
-  (at, listing.row.stamp.series.prefix, listing.row.stamp.number)
+  listing.pairing()
 }
 
 // If a page is listed twice with one file, the longer count stands.
@@ -286,9 +285,9 @@ fn Lengths.fits_of(
 
   var fits = Map<Pairing, Fit>()
   for listing in listings {
-    pairing = pairing_of(listing, entries) else continue
-    file = entries[pairing.0]
-    fit = @fit(file, volumes.holding(file.path), listing.row.stamp, listing.row.page_count)
+    pairing = pairing_to_measure(listing, entries) else continue
+    volume = listing.page_volume(entries, volumes)
+    fit = @fit(entries[pairing.file], volume, listing.row.stamp, listing.row.page_count)
     edit longest = fits.get_or_insert(pairing, fit)
     if fit.length > longest.length { longest = fit }
   }
@@ -320,8 +319,8 @@ fn first_rows_of(fits: Map<Pairing, Fit>) -> Set<Pairing> {
 }
 
 fn is_inside(row: Pairing, first: Pairing, fits: Map<Pairing, Fit>) -> Bool {
-  row.0 == first.0
-    and row.1 == first.1
+  row.file == first.file
+    and row.prefix == first.prefix
     and fits.get(first) is some(fit)
-    and first.2 < row.2 < first.2 + fit.length
+    and first.number < row.number < first.number + fit.length
 }

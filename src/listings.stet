@@ -3,10 +3,35 @@ import ./file_findings
 import ./findings { Findings }
 import ./index_paths { Locator, Target }
 import ./inventory { Entry }
+import ./numbers { Number }
 import ./page_index { Row }
+import ./verdicts { Volume }
+import ./volumes { Volumes }
 
 // `index` is the position of the page index's entry.
 pub data Listing { row: Row, index: Size, target: Target }
+
+pub fn Listing.index_volume(self, entries: [Entry], volumes: Volumes) -> Volume {
+  volumes.holding(entries[@index].path)
+}
+
+// A page belongs to the volume that has its file, so pointing back at the old file replaces
+// nothing. If no file was found, it belongs to the volume that lists it.
+pub fn Listing.page_volume(self, entries: [Entry], volumes: Volumes) -> Volume {
+  holder = if @target is :found(file) { file } else { @index }
+  volumes.holding(entries[holder].path)
+}
+
+// A file's position among the entries, and the page that it's listed for.
+pub data Pairing { file: Size, prefix: Text, number: Number }
+
+Pairing is Ordered
+
+// Returns none if no file was found.
+pub fn Listing.pairing(self) -> Pairing? {
+  :found(file) = @target else return none
+  Pairing { file, prefix: @row.stamp.series.prefix, number: @row.stamp.number }
+}
 
 pub fn read_listings(entries: [Entry], edit findings: Findings) -> List<Listing> {
   // Each row that can be read from a page index is listed.

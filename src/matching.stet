@@ -3,6 +3,7 @@ import ./file_findings
 import ./findings { Findings }
 import ./inventory { Entry, FileId }
 import ./lengths { Fit, Lengths, Measured, Shelf, are_measured, one_page }
+import ./listings { Pairing }
 import ./stamps { Stamp, StampRange }
 import ./verdicts { Condition, Sighting, Volume }
 import ./volumes { Volumes }
@@ -63,7 +64,7 @@ pub fn trace_pages(
 
   shared = shared_files(entries, rows, prefixes)
   var traces = List<Trace>(), is_listed = List.filled(entries.size, false)
-  var pairings = Set<(Text, Int, Size)>()
+  var pairings = Set<Pairing>()
   for done, row in rows {
     invariant every earlier in rows[..done] {
       earlier.is_later_row
@@ -78,10 +79,8 @@ pub fn trace_pages(
       }
     }
 
-    invariant every (prefix, number, at) in pairings {
-      any earlier in rows[..done] {
-        earlier.listing.target == :found(at) and earlier.stamp().is_page(prefix, number)
-      }
+    invariant every pairing in pairings {
+      any earlier in rows[..done] { earlier.listing.pairing() == pairing }
     }
 
     invariant is_listed.size == entries.size
@@ -95,24 +94,19 @@ pub fn trace_pages(
       }
     }
 
-    stamp = row.stamp()
-    var volume = volumes.holding(entries[row.listing.index].path)
-    if row.listing.target is :found(at) {
-      pairing = (copy stamp.series.prefix, Int(stamp.number), at)
+    if row.listing.pairing() is some(pairing) {
       if pairings.has(pairing) {
-        findings.add_page(:overlaps, stamp, "listed more than once, with the same file")
+        findings.add_page(:overlaps, row.stamp(), "listed more than once, with the same file")
         continue
       }
 
+      at = pairing.file
       pairings.add(pairing)
       if row.is_later_row { continue }
-      if not is_misnamed(entries[at].path, stamp, prefixes) { is_listed[at] = true }
-
-      // A page belongs to the volume that has its file, so pointing back at the old file replaces
-      // nothing.
-      volume = volumes.holding(entries[at].path)
+      if not is_misnamed(entries[at].path, row.stamp(), prefixes) { is_listed[at] = true }
     }
 
+    volume = row.listing.page_volume(entries, volumes)
     condition = condition_of(row, entries, shared, prefixes)
     sighting = Sighting { volume, condition, misfit: row.fit.misfit() }
     traces.push(Trace { pages: row.pages(), sighting, fit: row.fit })

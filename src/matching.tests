@@ -1,7 +1,6 @@
 import ./declarations { Declarations }
 import ./findings { Section }
 import ./images { Image }
-import ./listings
 import ./samples
 
 data Matched { traces: List<Text>, findings: List<Text> }
