@@ -62,6 +62,50 @@ pub fn trace_pages(
     }
   }
 
+  listed = trace_rows(entries, rows, volumes, prefixes, edit findings)
+  strays = trace_strays(entries, listed.is_listed, lengths, volumes, edit findings)
+  var traces = take listed.traces
+  traces.append(strays)
+  traces
+}
+
+// `is_listed` says of each entry whether a row has a claim to it.
+data RowTraces { traces: List<Trace>, is_listed: List<Bool> }
+
+fn trace_rows(
+  entries: [Entry],
+  rows: [Measured],
+  volumes: Volumes,
+  prefixes: Set<Text>,
+  edit findings: Findings,
+) -> RowTraces {
+  proved require are_measured(rows, entries)
+  claim every row in rows {
+    row.is_later_row or any trace in result.traces { is_trace_of_row(trace, row, entries, volumes) }
+  }
+
+  claim every trace in result.traces {
+    any row in rows {
+      is_trace_of_row(trace, row, entries, volumes)
+        and (trace.sighting.condition != :sound or has_file_to_itself(row, rows, entries, prefixes))
+    }
+  }
+
+  claim every trace in result.traces {
+    if not trace.fit.is_exact() { trace.sighting.condition.holding == :doubtful_file }
+  }
+
+  claim result.is_listed.size == entries.size
+  claim every at, entry in entries {
+    if result.is_listed[at]
+        and page_named_by(entry) is some(named)
+        and prefixes.has(named.series.prefix) {
+      any trace in result.traces {
+        trace.pages.begins_at(named) and shows(trace, entry, volumes)
+      }
+    }
+  }
+
   shared = shared_files(entries, rows, prefixes)
   var traces = List<Trace>(), is_listed = List.filled(entries.size, false)
   var pairings = Set<Pairing>()
@@ -112,32 +156,34 @@ pub fn trace_pages(
     traces.push(Trace { pages: row.pages(), sighting, fit: row.fit })
   }
 
+  RowTraces { traces, is_listed }
+}
+
+// Reports each image that isn't listed, and returns a trace for each that's named for a page.
+fn trace_strays(
+  entries: [Entry],
+  is_listed: [Bool],
+  lengths: Lengths,
+  volumes: Volumes,
+  edit findings: Findings,
+) -> List<Trace> {
+  proved require is_listed.size == entries.size
+  claim every at, file in entries {
+    if not is_listed[at] and page_named_by(file) is some(named) {
+      any trace in result { trace.pages.begins_at(named) and shows(trace, file, volumes) }
+    }
+  }
+
+  claim every trace in result {
+    trace.sighting.condition == :unindexed and any file in entries {
+      page_named_by(file) is some(named)
+        and is_trace_of_stray(trace, named, file, lengths)
+        and shows(trace, file, volumes)
+    }
+  }
+
+  var traces = List<Trace>()
   for at, entry in entries {
-    invariant every row in rows {
-      row.is_later_row or any trace in traces { is_trace_of_row(trace, row, entries, volumes) }
-    }
-
-    invariant every i, file in entries {
-      if (i < at or is_listed[i])
-          and page_named_by(file) is some(named)
-          and prefixes.has(named.series.prefix) {
-        any trace in traces { trace.pages.begins_at(named) and shows(trace, file, volumes) }
-      }
-    }
-
-    invariant every trace in traces {
-      (any row in rows {
-        is_trace_of_row(trace, row, entries, volumes)
-          and (trace.sighting.condition != :sound
-            or has_file_to_itself(row, rows, entries, prefixes))
-      })
-        or (trace.sighting.condition == :unindexed and any file in entries {
-          page_named_by(file) is some(named)
-            and is_trace_of_stray(trace, named, file, lengths)
-            and shows(trace, file, volumes)
-        })
-    }
-
     if is_listed[at] or not is_page_image(entry) { continue }
 
     file_findings.report_file(entry, :strays, "an unindexed image", edit findings)
