@@ -4,7 +4,7 @@
 // A cell may hold a document's whole text, or all the zeros of a failed copy. So unlike csv's
 // readers, this never keeps a whole row: it takes the text in pieces, and keeps the wanted cells.
 import csv
-import ./bad_lines { Broken, most_text }
+import ./bad_lines { Broken, max_row_size }
 
 const dc4: u8 = 0x14
 const thorn = "þ"
@@ -41,7 +41,7 @@ pub fn Row.cell(self, at: Size) -> Str {
 }
 
 // Its wanted cells couldn't all be kept.
-pub fn Row.is_too_long(self) -> Bool { @text.size > most_text }
+pub fn Row.is_too_long(self) -> Bool { @text.size > max_row_size }
 
 type Place = text_start | row_start | cell_start | unquoted | quoted | after_quote | after_cr
 

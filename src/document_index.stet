@@ -95,16 +95,15 @@ pub fn read_from<E>(size: Size, read: fn(Int, Int) -> List<u8> fails E) -> Docum
       }
     }
 
-    if is_last { return false }
+    if is_last { return }
     if header is none {
       fail Broken { line: rows.next_row_line(), reason: no_header }
     }
 
     bad_lines.check_room(index.bad_lines, rows.next_row_line())
     reader = rows
-    true
   }) catch Broken(broken) {
-    index.bad_lines.push(broken.as_bad_line())
+    broken.add_to(edit index.bad_lines)
   }
 
   index

@@ -26,12 +26,12 @@ pub fn decode(bytes: [u8]) -> Text {
 // Each piece has to have room for a whole character.
 type PieceSize = Size where it >= 4
 
-// Decodes a file a megabyte at a time, and passes on each piece with whether it's the last, until
-// `handle` returns false. `read(at, count)` returns exactly those bytes of the file.
+// Decodes a file a megabyte at a time, and passes on each piece with whether it's the last.
+// `read(at, count)` returns exactly those bytes of the file.
 pub fn each_piece<E>(
   size: Size,
   read: fn(Int, Int) -> List<u8> fails E,
-  handle: fn(Str, Bool) -> Bool fails E,
+  handle: fn(Str, Bool) fails E,
   piece_size: PieceSize = 1 << 20,
 ) {
   var at = 0, encoding = Encoding.mixed
@@ -42,7 +42,7 @@ pub fn each_piece<E>(
     is_last = at + bytes.size == size
     whole = if is_last { bytes[..] } else { encoding.trim_partial_char(bytes) }
     text = encoding.decode(if at == 0 { whole[encoding.mark_size..] } else { whole })
-    if not handle(text, is_last) { return }
+    handle(text, is_last)
     at += whole.size
   }
 }
@@ -107,10 +107,7 @@ test "a file has the same text, wherever its pieces end" (parts: List<(Char, Lis
       each_piece(
         file.size,
         (at, count) => copy file[at..at + count],
-        (piece, _) => {
-          text.add(piece)
-          true
-        },
+        (piece, _) => text.add(piece),
         size,
       )
       expect text == decode(file)

@@ -1,6 +1,6 @@
 // Reads an Opticon file (.opt), which has a row for each page:
 // stamp, volume label, image path, document break, folder break, box break, page count.
-import ./bad_lines { BadLine, Broken, most_text, too_long }
+import ./bad_lines { BadLine, Broken, max_row_size, too_long }
 import ./encodings
 import ./stamps { Stamp }
 
@@ -14,7 +14,7 @@ data BadRow { reason: Text }
 const trailing_cells = 4
 
 const too_few_cells = "expected a stamp, a volume and a path"
-const no_good_row = "there's no good row in the first megabyte, so the rest wasn't read"
+const no_good_row = "there's no good row in the first megabyte"
 
 // `read(at, count)` returns exactly those bytes of the file.
 pub fn read_from<E>(size: Size, read: fn(Int, Int) -> List<u8> fails E) -> PageIndex {
@@ -22,7 +22,7 @@ pub fn read_from<E>(size: Size, read: fn(Int, Int) -> List<u8> fails E) -> PageI
   encodings.each_piece(size, read, (piece, is_last) => {
     reader.add(piece, is_last)
   }) catch Broken(broken) {
-    reader.index.bad_lines.push(broken.as_bad_line())
+    broken.add_to(edit reader.index.bad_lines)
   }
 
   reader.index
@@ -38,12 +38,12 @@ type Reader {
 
 const line_ends = ascii_set("\r\n")
 
-// Returns false if the rest isn't worth reading.
-fn Reader.add(edit self, piece: Str, is_last: Bool) -> Bool {
+// Fails if the rest isn't worth reading.
+fn Reader.add(edit self, piece: Str, is_last: Bool) {
   var at = 0
   while at < piece.size {
     end = at + piece.bytes[at..].find_in_or_end(line_ends)
-    if @text.size <= most_text { @text.add(piece[at..end]) }
+    if @text.size <= max_row_size { @text.add(piece[at..end]) }
     if end < piece.size { @end_line() }
 
     var is_after_cr = end == 0 and @ended_in_cr
@@ -58,16 +58,14 @@ fn Reader.add(edit self, piece: Str, is_last: Bool) -> Bool {
   if is_last {
     @end_line()
   } else if @index.rows.is_empty() {
-    @index.bad_lines = [@refusal()]
+    fail @refusal()
   } else {
     bad_lines.check_room(@index.bad_lines, @line)
   }
-
-  not @index.rows.is_empty()
 }
 
 fn Reader.end_line(edit self) {
-  if @text.size > most_text or not @text.is_blank() {
+  if @text.size > max_row_size or not @text.is_blank() {
     @index.rows.push(parse_row(@text)) catch e {
       reason = match e {
         BadRow(row) => row.reason
@@ -81,15 +79,20 @@ fn Reader.end_line(edit self) {
   @text.clear()
 }
 
-// A file with no good row in its first piece is likely no index at all, so it gets just one line.
-fn Reader.refusal(self) -> BadLine {
-  is_one_cell = @line == 1 and not @text.has(',')
-  BadLine { line: 1, reason: if is_one_cell { too_few_cells } else { no_good_row } }
+// Says why a file with no good row in its first piece is read no further.
+fn Reader.refusal(self) -> Broken {
+  // The zeros of a failed copy have no comma and no line end. However many of them there are, they
+  // get the words that a short file of them does.
+  if @line == 1 and not @text.has(',') {
+    return Broken { line: 1, reason: too_few_cells, extent: :only_line }
+  }
+
+  Broken { line: 1, reason: no_good_row, extent: :whole_file }
 }
 
 fn parse_row(line: Str) -> Row {
   [stamp, volume, _] = first_cells(line, 3) else fail BadRow { reason: too_few_cells }
-  if line.size > most_text { fail BadRow { reason: too_long } }
+  if line.size > max_row_size { fail BadRow { reason: too_long } }
 
   (path, trailing) = cut_path(line[stamp.size + volume.size + 2..])
   Row {

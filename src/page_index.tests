@@ -114,8 +114,8 @@ test "an index reads the same, wherever its pieces end" (
 
   (first, at) = ("A1,V1,A1.tif\r", cut % (text.size + 1))
   var reader = Reader {}
-  expect reader.add(first + text[..at], is_last: false)
-  expect reader.add(text[at..], is_last: true)
+  expect reader.add(first + text[..at], is_last: false) succeeds
+  expect reader.add(text[at..], is_last: true) succeeds
   expect reader.index == parse(first + text)
 }
 
@@ -123,6 +123,12 @@ test "a long index is only read on if its first megabyte has a good row" {
   junk = ("x".repeat(1023) + "\n").repeat(1023)
   expect parse("{junk}A1,V1,1.tif\n{junk}A2,V1,2.tif").rows
     == [row("A1", "1.tif"), row("A2", "2.tif")]
-  expect parse("{junk}{"\n".repeat(1024)}A1,V1,1.tif")
-    == PageIndex { bad_lines: [BadLine { line: 1, reason: no_good_row }] }
+  expect parse("{junk}{"\n".repeat(1024)}A1,V1,1.tif") == PageIndex {
+    bad_lines: [BadLine { line: 1, reason: "{no_good_row}, so the rest wasn't read" }],
+  }
+}
+
+test "a page index of zeros gets the same words, however long it is" {
+  expect parse("\u{0}".repeat(each(1, 2 << 20)))
+    == PageIndex { bad_lines: [BadLine { line: 1, reason: too_few_cells }] }
 }
