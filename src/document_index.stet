@@ -75,6 +75,14 @@ table Column   | headings: Str {
   page_count   | "PGCOUNT PAGECOUNT PAGES"
 }
 
+// If the stamps come from a PROD heading, these come before the usual ones, which are then likely
+// to have the sender's own control numbers.
+table Column.headings_beside_prod(self) -> Str {
+  :family_first => "PRODBEGATTACH"
+  :family_last  => "PRODENDATTACH"
+  else          => ""
+}
+
 data Header { positions: Map<Column, Size>, width: Size }
 
 const no_header = "the header needs columns such as BEGBATES and ENDBATES"
@@ -119,29 +127,26 @@ fn parse_header(row: Row) -> Header {
     row.width,
     at => row.cell(at).upper_ascii().bytes.filter(byte => byte.is_letter()),
   )
+  ends = (find_best(headings, Column.first.headings), find_best(headings, Column.last.headings))
+  (some(first), some(last)) = ends else fail Broken { line: row.line, reason: no_header }
+  is_prod = headings[first].starts_with("PROD") or headings[last].starts_with("PROD")
+
   var positions = Map<Column, Size>()
   for column in Column.all {
-    found = column.headings.words()
-      .filter_map(name => headings.find_where(heading => heading == name.bytes))
-    if found.first() is some(position) { positions[column] = position }
-  }
-
-  (some(first), some(last)) = (positions.get(:first), positions.get(:last))
-    else fail Broken { line: row.line, reason: no_header }
-
-  // Beside PROD headings, the others are likely to have the sender's own control numbers.
-  if headings[first].starts_with("PROD") or headings[last].starts_with("PROD") {
-    for (column, name) in [
-      (Column.family_first, "PRODBEGATTACH"),
-      (:family_last, "PRODENDATTACH"),
-    ] {
-      if headings.find_where(heading => heading == name.bytes) is some(at) {
-        positions[column] = at
-      }
-    }
+    preferred = if is_prod { column.headings_beside_prod() } else { "" }
+    if find_best(headings, "{preferred} {column.headings}") is some(at) { positions[column] = at }
   }
 
   Header { positions, width: row.width }
+}
+
+// Returns the position in `headings` of the first of the names that's there.
+fn find_best(headings: [List<u8>], names: Str) -> Size? {
+  for name in names.words() {
+    if headings.find_where(heading => heading == name.bytes) is some(at) { return at }
+  }
+
+  none
 }
 
 fn DocumentIndex.add_row(edit self, header: Header, row: Row) {
