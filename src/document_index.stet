@@ -1,7 +1,7 @@
 // Reads a document index (.dat), which says where each document begins and ends, and which
 // documents are attached to which.
 import ./bad_lines { BadLine, Broken, too_long }
-import ./concordance { Reader, Row }
+import ./document_rows { Reader, Row }
 import ./encodings
 import ./numbers { Number, Range }
 import ./stamps { StampRange }
