@@ -7,6 +7,16 @@ pub fn broken_pdf() -> List<u8> { concat(["%PDF-1.7\n%%EOF"]) }
 
 pub fn big_tiff() -> List<u8> { concat(["II+", [0, 8, 0, 0, 0, 16, 0, 0, 0, 0, 0, 0, 0]]) }
 
+// Its first segment holds the end marker of a thumbnail.
+pub const jpeg: List<u8> = [
+  0xff, 0xd8, 0xff, 0xe1, 0, 4, 0xff, 0xd9, 0xff, 0xda, 0, 2, 7, 7, 0xff, 0xd9,
+]
+
+// One white pixel.
+pub const png: List<u8> = codec.from_base64(
+  "iVBORw0KGgoAAAANSUhEUgAAAAEAAAABCAAAAAA6fptVAAAACklEQVR4nGP4DwABAQEAsTj2FAAAAABJRU5ErkJggg=="
+) else panic("it's base64")
+
 // A TIFF with two strips, whose pixels come last.
 pub fn tiff(is_big_endian: Bool = false, next_directory: u32 = 0) -> List<u8> {
   header = [(2, 42), (4, 8), (2, 2)]

@@ -5,7 +5,7 @@ import file_trees
 import io
 import system { FileKind }
 import ./document_index
-import ./images
+import ./formats
 import ./inventory { Content, Entry, FileId }
 import ./page_index
 
@@ -83,7 +83,7 @@ fn examine_file(delivery: io.Folder, path: Str) -> Content {
 
 fn examine_image(file: io.File) -> Content {
   stat = file.stat()
-  image = images.inspect(stat.size, (at, count) => file.read_exact(at, count))
+  image = formats.inspect(stat.size, (at, count) => file.read_exact(at, count))
   :image(image, FileId { device: stat.device, inode: stat.inode })
 }
 

@@ -1,6 +1,6 @@
-import codec
 import ./pdf_samples
-import ./samples { Frame, frame_size, long_tiff, tiff, tiff_of, with_first_damaged }
+import ./samples { Frame, frame_size, long_tiff, tiff_of, with_first_damaged }
+import ./verdicts { Condition }
 
 fn image_of(file: [u8]) -> Image {
   inspect(file.size, (at, count) => copy try file.slice(at, at + count))
@@ -8,17 +8,9 @@ fn image_of(file: [u8]) -> Image {
 
 fn condition_of(file: [u8]) -> Condition { image_of(file).condition() }
 
-// Its first segment holds the end marker of a thumbnail.
-const jpeg: List<u8> = [
-  0xff, 0xd8, 0xff, 0xe1, 0, 4, 0xff, 0xd9, 0xff, 0xda, 0, 2, 7, 7, 0xff, 0xd9,
-]
-
-// One white pixel.
-const png: List<u8> = codec.from_base64(
-  "iVBORw0KGgoAAAANSUhEUgAAAAEAAAABCAAAAAA6fptVAAAACklEQVR4nGP4DwABAQEAsTj2FAAAAABJRU5ErkJggg=="
-) else panic("it's base64")
-
-fn whole_images() -> List<List<u8>> { [tiff(), tiff(is_big_endian: true), jpeg, png] }
+fn whole_images() -> List<List<u8>> {
+  [samples.tiff(), samples.tiff(is_big_endian: true), samples.jpeg, samples.png]
+}
 
 test "a whole image is sound, even with padding" {
   for image in whole_images() {
@@ -40,7 +32,7 @@ test "other files aren't page images" {
 }
 
 test "a file whose pages can't be counted is left for a person to look at" {
-  expect image_of(tiff(next_directory: 8)) == :uncountable
+  expect image_of(samples.tiff(next_directory: 8)) == :uncountable
   expect image_of("%PDF-1.7\n%%EOF") == :uncountable
 }
 
@@ -64,7 +56,7 @@ test "a picture in a format that can't be checked is left for a person to look a
 }
 
 test "an old scanner's TIFF without the sizes of its strips is left for a person to look at" {
-  var file = tiff()
+  var file = samples.tiff()
   file[22] += 1  // the tag of the second entry
   expect condition_of(file).holding == :doubtful_file
 }
@@ -87,22 +79,24 @@ test "a whole image is sound, however long it is and whatever follows it" (
   filler: u8,
   trailer: List<u8>,
 ) {
-  long_jpeg = concat([jpeg[..jpeg.size - 2], pixels.of(7), jpeg.last_items(2)])
+  long_jpeg =
+    concat([samples.jpeg[..samples.jpeg.size - 2], pixels.of(7), samples.jpeg.last_items(2)])
   for image in whole_images() + [long_jpeg] {
     expect condition_of(image + padding.of(filler) + trailer) == :sound
   }
 }
 
 test "a file that has lost its pixels is useless, even if it has an end marker" {
-  var unwritten_tiff = tiff()
+  var unwritten_tiff = samples.tiff()
   for at in 38..46 { unwritten_tiff[at] = 0 }  // the offsets of its strips
 
   file = each(
     unwritten_tiff,
-    concat([png[..8], [0, 0, 0, 0], png.last_items(8)]),
-    concat([jpeg[..12], jpeg.last_items(2)]),
-    concat([jpeg[..8], [0, 0, 0, 0, 0, 0], jpeg.last_items(2)]),
-    concat([jpeg[..2], [0xff], jpeg[2..13]]),  // A fill byte comes before its thumbnail.
+    concat([samples.png[..8], [0, 0, 0, 0], samples.png.last_items(8)]),
+    concat([samples.jpeg[..12], samples.jpeg.last_items(2)]),
+    concat([samples.jpeg[..8], [0, 0, 0, 0, 0, 0], samples.jpeg.last_items(2)]),
+    // A fill byte comes before its thumbnail.
+    concat([samples.jpeg[..2], [0xff], samples.jpeg[2..13]]),
   )
   expect condition_of(file).holding == :useless_file
 }
@@ -117,7 +111,7 @@ test "a JPEG is sound exactly if it has a scan with pixels, and isn't cut" (
   var file: List<u8> = [0xff, 0xd8, 0xff, 0xe0, 0, 2]
   for part in parts {
     match part {
-      :thumbnail => file.extend(concat([[0xff, 0xe1, 0, u8(jpeg.size + 2)], jpeg]))
+      :thumbnail => file.extend(concat([[0xff, 0xe1, 0, u8(samples.jpeg.size + 2)], samples.jpeg]))
       :fill_bytes(length) => file.extend(length.of(0xff))
       :stray_bytes(length) => file.extend(length.of(0))
     }
@@ -133,7 +127,7 @@ test "a JPEG is sound exactly if it has a scan with pixels, and isn't cut" (
 }
 
 test "a PNG or a TIFF that has lost a stretch of its pixels is useless" {
-  (image, first, end) = each((png, 41, 51), (tiff(), 46, 52))
+  (image, first, end) = each((samples.png, 41, 51), (samples.tiff(), 46, 52))
   for from in first..end {
     for to in from + 1..=end {
       expect condition_of(concat([image[..from], image[to..]])).holding == :useless_file
@@ -142,25 +136,25 @@ test "a PNG or a TIFF that has lost a stretch of its pixels is useless" {
 }
 
 test "a PNG is sound exactly if one of its chunks has pixels" (chunks: List<(Bool, Length)>) {
-  var file = copy png[..33]
+  var file = copy samples.png[..33]
   for (is_pixels, length) in chunks {
     file.put_be32(u32(length.of(7).size))
     file.extend(concat([if is_pixels { "IDAT" } else { "tEXt" }, length.of(7), "sum."]))
   }
 
-  file.extend(png.last_items(12))
+  file.extend(samples.png.last_items(12))
   has_pixels = chunks.any(((is_pixels, length)) => is_pixels and not length.of(7).is_empty())
   expect condition_of(file).holding == if has_pixels { :image } else { :useless_file }
 }
 
 test "a TIFF isn't sound if any strip has no place or no size" {
-  var file = tiff()
+  var file = samples.tiff()
   file[each(30, 32, 38, 42)] = 0
   expect condition_of(file) != :sound
 }
 
 test "a PNG or a JPEG whose end was left as zeros is cut short" {
-  image = each(png, jpeg)
+  image = each(samples.png, samples.jpeg)
   for size in 8..image.size {
     expect condition_of(concat([image[..size], List.filled(image.size, u8(0))])) == :cut_short
   }
@@ -324,8 +318,8 @@ fn repeated(piece: [u8], times: Size) -> List<u8> {
 
 test "a JPEG of empty comments is read in one pass" {
   comments = repeated([0xff, 0xfe, 0, 2], 10_000)
-  expect image_in_one_pass(concat([jpeg[..2], comments])) == :cut_short
-  expect image_in_one_pass(concat([jpeg[..2], comments, jpeg[2..]])) == :sound
+  expect image_in_one_pass(concat([samples.jpeg[..2], comments])) == :cut_short
+  expect image_in_one_pass(concat([samples.jpeg[..2], comments, samples.jpeg[2..]])) == :sound
 }
 
 test "a JPEG or a PNG is read in one pass, however small its parts are" (
@@ -339,6 +333,11 @@ test "a JPEG or a PNG is read in one pass, however small its parts are" (
   }
 
   times = 1000 / max(parts.size, 1)
-  expect image_in_one_pass(concat([jpeg[..2], repeated(segments, times), jpeg[2..]])) == :sound
-  expect image_in_one_pass(concat([png[..33], repeated(chunks, times), png[33..]])) == :sound
+  expect image_in_one_pass(concat([
+    samples.jpeg[..2],
+    repeated(segments, times),
+    samples.jpeg[2..],
+  ])) == :sound
+  expect image_in_one_pass(concat([samples.png[..33], repeated(chunks, times), samples.png[33..]]))
+    == :sound
 }
