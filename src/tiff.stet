@@ -51,64 +51,63 @@ data Directory {
   sizes: TiffArray? = none,
 }
 
-// A TIFF is a chain of directories, with one for each image.
+// What a fault in one image makes of its file.
+type Fault =
+  | decisive(Image)  // whatever else the file has
+  | damage(Image)    // if the file has just one page, since otherwise it can't be counted
+
+// A TIFF is a chain of directories, with one for each image. Past a damaged one, the chain is only
+// followed to learn whether the file has just one page.
 pub fn inspect<E>(
   order: ByteOrder,
   header: [u8],
   size: Size,
   read: fn(Int, Int) -> List<u8>? fails E,
 ) -> Image {
-  first = order.number(header[4..])
-  var at = first, pages = 0
+  var at = order.number(header[4..]), pages = 0, damage: Image? = none
   var visited = Set<Int>(), allowance = Allowance.new(size)
   loop {
     is_first = visited.is_empty()
     directory = read_directory(order, at, size, read)
       else return if is_first { :cut_short } else { :uncountable }
-    if directory.has_lost_values {
-      return if has_one_page(order, first, size, read) { :cut_short } else { :uncountable }
-    }
-
-    pixels = directory.check_pixels(order, size, read) else :cut_short
-
-    // A first page that's at fault is judged as a single image is, unless there may be more.
-    if is_first and directory.is_page and pixels != :sound {
-      if pixels == :unchecked {
-        return if directory.next == 0 { pixels } else { :unchecked_pages }
+    if damage is none and directory.find_fault(is_first, order, size, read) is some(fault) {
+      match fault {
+        :decisive(image) => return image
+        :damage(image) => damage = image
       }
-
-      return if has_one_page(order, first, size, read) { pixels } else { :uncountable }
     }
 
-    // A thumbnail is often a JPEG, which has no strips.
-    if pixels != :sound and (directory.is_page or pixels != :unchecked) { return :uncountable }
     if directory.is_page { pages += 1 }
-    if directory.next == 0 { return with_pages(pages) }
+    if directory.next == 0 and damage is none { return with_pages(pages) }
+    if directory.next == 0 or (damage is not none and pages > 1) { break }
 
     visited.add(at)
     at = directory.next
-    if visited.has(at) or not allowance.spend(directory.cost()) { return :uncountable }
+    if visited.has(at) { break }
+    if not allowance.spend(directory.cost()) { return :uncountable }
   }
+
+  // The file is damaged, or its chain loops.
+  if damage is some(image) and pages == 1 { image } else { :uncountable }
 }
 
-// Returns true only if the whole chain can be followed, and has just one page.
-fn has_one_page<E>(
+fn Directory.find_fault<E>(
+  self,
+  is_first: Bool,
   order: ByteOrder,
-  first: Int,
   size: Size,
   read: fn(Int, Int) -> List<u8>? fails E,
-) -> Bool {
-  var at = first, pages = 0, visited = Set<Int>(), allowance = Allowance.new(size)
-  loop {
-    directory = read_directory(order, at, size, read) else return false
-    if directory.is_page { pages += 1 }
-    if pages > 1 { return false }
+) -> Fault? {
+  if @has_lost_values { return :damage(:cut_short) }
+  pixels = @check_pixels(order, size, read) else :cut_short
 
-    visited.add(at)
-    at = directory.next
-    if at == 0 or visited.has(at) { return pages == 1 }
-    if not allowance.spend(directory.cost()) { return false }
-  }
+  // A thumbnail is often a JPEG, which has no strips.
+  if pixels == :sound or (pixels == :unchecked and not @is_page) { return none }
+
+  // Only a page that comes first is judged as a single image is.
+  if not (is_first and @is_page) { return :decisive(:uncountable) }
+  if pixels != :unchecked { return :damage(pixels) }
+  :decisive(if @next == 0 { :unchecked } else { :unchecked_pages })
 }
 
 fn Directory.cost(self) -> Size {
