@@ -29,10 +29,16 @@ const pdf_header_within = 1024
 
 // A PDF is judged as if the file began at its header. Returns none if it has none.
 fn inspect_pdf<E>(size: Size, read: fn(Int, Int) -> List<u8>? fails E) -> Image? {
-  opening = try read(0, min(pdf_header_within, size))
-  start = opening.find_bytes("%PDF-") else 0
-  if not opening[start..].starts_with("%PDF") or size - start < header_size { return none }
+  start = try find_pdf_header(try read(0, min(pdf_header_within, size)))
+  if size - start < header_size { return none }
 
   pages = pdf.count_pages(size - start, (at, count) => read(start + at, count))
   pages.map(with_pages) else :uncountable
+}
+
+// Any text may mention %PDF, so a header has to have its hyphen to be found further in. If there's
+// no such header, %PDF alone will do at the very start, as in "%PDF 1.4".
+fn find_pdf_header(opening: [u8]) -> Size? {
+  if opening.find_bytes("%PDF-") is some(at) { return at }
+  if opening.starts_with("%PDF") { 0 } else { none }
 }
