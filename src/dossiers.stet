@@ -1,4 +1,4 @@
-// Files the declarations, traces and records by series.
+// Files the declarations, traces and records by series, and settles each series into its account.
 part of reconcile
 
 // Everything that mentions one series.
@@ -224,6 +224,122 @@ fn Dossiers.add_documents(edit self, take records: List<Filed>) {
   claim @have_same_evidence(old self)
 
   for record in take records { @of(record.series).records.push(record.document) }
+}
+
+fn Dossiers.settle(self, volumes: Volumes, edit findings: Findings) -> List<Account> {
+  proved require every prefix: Text { @on(prefix).series.prefix == prefix }
+  claim every prefix: Text {
+    result.count(account => account.series.prefix == prefix) == Int(not @on(prefix).span.is_empty())
+  }
+
+  claim every account in result { @on(account.series.prefix).is_basis_of(account) }
+  claim every account in result {
+    every run in account.ledger.runs {
+      every number in run.range.first..=run.range.last {
+        account.evidence.verdict(number) == run.verdict
+      }
+    }
+  }
+
+  var accounts = List<Account>()
+  for _, dossier in @by_prefix {
+    invariant every prefix: Text {
+      accounts.count(done => done.series.prefix == prefix)
+        == Int(not _rest.has(prefix) and not @on(prefix).span.is_empty())
+    }
+
+    account = dossier.settle(volumes, edit findings)
+    if not dossier.span.is_empty() { accounts.push(account) }
+  }
+
+  accounts
+}
+
+spec fn Dossier.is_basis_of(self, account: Account) -> Bool {
+  account.series == @series
+    and (every number: Number { account.evidence.seen(number) == @seen(number) })
+    and every number: Int {
+      covers(account.ledger.span.ranges, number) == covers(@span, number)
+        and covers(account.evidence.withheld.ranges, number) == covers(@withheld, number)
+        and every volume: Volume {
+          account.evidence.is_replaced(volume, number) == @is_replaced(volume, number)
+            and account.evidence.has_slip_sheet(volume, number) == @has_slip_sheet(volume, number)
+        }
+    }
+}
+
+fn Dossier.settle(self, volumes: Volumes, edit findings: Findings) -> Account {
+  claim @is_basis_of(result)
+  claim every run in result.ledger.runs {
+    every number in run.range.first..=run.range.last {
+      result.evidence.verdict(number) == run.verdict
+    }
+  }
+
+  span = NumberSet.of(@span)
+  replacements =
+    @replaced.map((volume, ranges) => Replacement { volume, pages: NumberSet.of(ranges) })
+  slip_sheets =
+    @slip_sheets.map((volume, ranges) => SlipSheets { volume, pages: NumberSet.of(ranges) })
+  known = Evidence.new(@sighted, NumberSet.of(@withheld), replacements, slip_sheets)
+  ledger = Ledger.new(span, known)
+  for run in ledger.runs {
+    if wording.section_of(run.verdict) is some(section) {
+      findings.add(section, @series, [run.range], wording.explain(run.verdict, volumes))
+    }
+  }
+
+  @report_outside(span, known.withheld, :delivery, "declared withheld", edit findings)
+  for replacement in known.replacements {
+    @report_outside(span, replacement.pages, :delivery, "declared replaced", edit findings)
+  }
+
+  @check_indexes(ledger, known, volumes, edit findings)
+  Account { series: @series, ledger, evidence: proof_only(known) }
+}
+
+fn Dossier.check_indexes(
+  self,
+  ledger: Ledger,
+  known: Evidence,
+  volumes: Volumes,
+  edit findings: Findings,
+) {
+  standing = documents.standing(@records, known.replacements)
+  documents.check_cells(@records, standing, known.replacements, @series, volumes, edit findings)
+  documents.check_records(standing, @series, volumes, edit findings)
+  documents.check_breaks(standing, @marks, known, @series, volumes, edit findings)
+  families.check(standing, ledger, @series, edit findings)
+
+  listed = NumberSet.of(@marks.map(mark => Range { first: mark.number, last: mark.last }))
+  recorded = NumberSet.of(standing.map(document => document.pages))
+  @report_outside(ledger.span, listed, :strays, "in a page index", edit findings)
+  @report_outside(
+    ledger.span,
+    recorded.difference(listed),
+    :strays,
+    "in a document record",
+    edit findings,
+  )
+
+  unrecorded = listed.difference(recorded).difference(known.withheld)
+  findings.add(:strays, @series, unrecorded.ranges, "in a page index, but in no document record")
+}
+
+fn Dossier.report_outside(
+  self,
+  span: NumberSet,
+  pages: NumberSet,
+  section: Section,
+  what: Str,
+  edit findings: Findings,
+) {
+  findings.add(
+    section,
+    @series,
+    pages.difference(span).ranges,
+    "{what}, but outside the declared span",
+  )
 }
 
 fn read_records(entries: [Entry], volumes: Volumes, edit findings: Findings) -> List<Filed> {

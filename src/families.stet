@@ -14,10 +14,10 @@ data Family {
   names_relatives: Bool = false,
 }
 
-pub fn check(documents: [Document], account: Ledger, series: Series, edit findings: Findings) {
-  withheld = account.pages(:withheld)
-  missing = account.pages(:missing)
-  disputed = account.pages(:disputed)
+pub fn check(documents: [Document], ledger: Ledger, series: Series, edit findings: Findings) {
+  withheld = ledger.pages(:withheld)
+  missing = ledger.pages(:missing)
+  disputed = ledger.pages(:disputed)
   for _, family in gather(documents) {
     if family.is_lone_document() { continue }
 
@@ -28,7 +28,7 @@ pub fn check(documents: [Document], account: Ledger, series: Series, edit findin
     var faults = [
       ("missing", pages.intersection(missing)),
       ("disputed", pages.intersection(disputed)),
-      ("the declared span leaves out", pages.difference(account.span)),
+      ("the declared span leaves out", pages.difference(ledger.span)),
       ("no document begins at", unrecorded.difference(withheld)),
       ("no member's record has", outsiders.difference(withheld)),
     ].filter_map(((fault, at)) => if at.ranges.is_empty() {

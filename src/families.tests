@@ -41,9 +41,9 @@ fn faults_of_records(
   }
 
   known = Evidence.new(sighted, NumberSet.of(withheld.map(number => Range.single(number))), [])
-  account = Ledger.new(NumberSet.of([Range { first: 1, last: 9 }]), known)
+  ledger = Ledger.new(NumberSet.of([Range { first: 1, last: 9 }]), known)
   var findings = Findings.new([])
-  check(records, account, Series { prefix: "A", width: 1 }, edit findings)
+  check(records, ledger, Series { prefix: "A", width: 1 }, edit findings)
   findings.lines(:families)
 }
 

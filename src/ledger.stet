@@ -1,4 +1,4 @@
-// The account of a declared span, in which every number has one verdict.
+// A ledger gives every number of a declared span one verdict.
 import ./evidence { Evidence }
 import ./numbers { NumberSet, Range, covers }
 import ./verdicts { Status, Verdict }

@@ -24,12 +24,12 @@ test "the runs agree with judging each number alone" (
   replacements = replaced.map(((volume, a, b)) => Replacement { volume, pages: set_of([(a, b)]) })
   slip_sheets = sheets.map(((volume, a, b)) => SlipSheets { volume, pages: set_of([(a, b)]) })
   known = Evidence.new(sighted, set_of(withheld), replacements, slip_sheets)
-  account = Ledger.new(set_of(span), known)
+  ledger = Ledger.new(set_of(span), known)
   for number in 0..=16 {
     expect known.seen(number)
       == sighted.filter(one => one.pages.has(number)).map(one => one.sighting)
 
-    found = account.runs.filter(run => run.range.has(number)).map(run => run.verdict)
+    found = ledger.runs.filter(run => run.range.has(number)).map(run => run.verdict)
     if set_of(span).has(number) {
       expect found == [known.verdict(number)]
     } else {
@@ -42,8 +42,8 @@ test "the largest span takes only a few runs" {
   sighting = Sighting { volume: 1, condition: :sound }
   sighted = [7, 8].map(number => Sighted { pages: Range.single(number), sighting })
   known = Evidence.new(sighted, NumberSet.of([Range { first: 10, last: max_number }]), [])
-  account = Ledger.new(NumberSet.of([Range { first: 0, last: max_number }]), known)
-  expect account.runs.map(run => run.range.first) == [0, 7, 9, 10]
-  expect Status.all.map(status => account.total(status)) == [2, max_number - 9, 8, 0]
-  expect account.pages(:missing).ranges == [Range { first: 0, last: 6 }, Range.single(9)]
+  ledger = Ledger.new(NumberSet.of([Range { first: 0, last: max_number }]), known)
+  expect ledger.runs.map(run => run.range.first) == [0, 7, 9, 10]
+  expect Status.all.map(status => ledger.total(status)) == [2, max_number - 9, 8, 0]
+  expect ledger.pages(:missing).ranges == [Range { first: 0, last: 6 }, Range.single(9)]
 }
