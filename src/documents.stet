@@ -1,6 +1,6 @@
 // Checks the document records of one series against each other, and against the page indexes.
 import ./document_index { Fault, Ties, unknown_ties }
-import ./evidence { Evidence, Replacement }
+import ./evidence { Evidence, VolumePages }
 import ./findings { Findings }
 import ./numbers { Number, NumberSet, Range, covers }
 import ./stamps { Series }
@@ -35,7 +35,7 @@ spec fn has_record(documents: [Document], pages: Range, volume: Volume) -> Bool 
 }
 
 // A later volume replaces one of the record's pages, or the record is only of replacement pages.
-spec fn may_drop(replacement: Replacement, pages: Range, volume: Volume) -> Bool {
+spec fn may_drop(replacement: VolumePages, pages: Range, volume: Volume) -> Bool {
   if volume == replacement.volume {
     every number in pages.first..=pages.last { covers(replacement.pages.ranges, number) }
   } else {
@@ -66,7 +66,7 @@ fn meets(range: Range, set: NumberSet) -> Bool {
 }
 
 // Returns the records that stand after the declared replacements, in order of their first pages.
-pub fn standing(take documents: List<Document>, replacements: [Replacement]) -> List<Document> {
+pub fn standing(take documents: List<Document>, replacements: [VolumePages]) -> List<Document> {
   // A record is only dropped for a declared replacement, and no page is left without one.
   claim every sent in old documents {
     has_record(result, sent.pages, sent.volume)
@@ -87,7 +87,7 @@ pub fn standing(take documents: List<Document>, replacements: [Replacement]) -> 
 }
 
 // A volume that replaces any page of a document may record the whole document anew.
-fn supersede(edit documents: List<Document>, replacement: Replacement) {
+fn supersede(edit documents: List<Document>, replacement: VolumePages) {
   claim every sent in old documents {
     has_record(documents, sent.pages, sent.volume) or may_drop(replacement, sent.pages, sent.volume)
   }
@@ -119,7 +119,7 @@ fn supersede(edit documents: List<Document>, replacement: Replacement) {
 }
 
 // `recorded_anew` has the pages of the replacing volume's records.
-fn Document.is_superseded(self, replacement: Replacement, recorded_anew: NumberSet) -> Bool {
+fn Document.is_superseded(self, replacement: VolumePages, recorded_anew: NumberSet) -> Bool {
   @volume < replacement.volume
     and is_within(@pages, recorded_anew)
     and meets(@pages, replacement.pages)
@@ -138,7 +138,7 @@ fn latest_ties(documents: [Document]) -> Map<Number, Ties> {
 
 // A record of just the replacement pages leaves them in the document that they came from. But if
 // it adds to that document's family it's kept, so that the addition is checked.
-fn drop_records_of_loose_pages(edit documents: List<Document>, replacement: Replacement) {
+fn drop_records_of_loose_pages(edit documents: List<Document>, replacement: VolumePages) {
   claim every sent in old documents {
     has_record(documents, sent.pages, sent.volume) or may_drop(replacement, sent.pages, sent.volume)
   }
@@ -185,7 +185,7 @@ fn Document.family_pages(self) -> NumberSet {
 
 // The volume supersedes the record, and has the faulty cell's column in a record of its pages.
 spec fn corrects(
-  replacement: Replacement,
+  replacement: VolumePages,
   faulty: Document,
   fault: Fault,
   sent: [Document],
@@ -208,7 +208,7 @@ spec fn corrects(
 }
 
 // Returns the records in which this family cell is still at fault, whether or not they stand.
-fn uncorrected(sent: [Document], replacements: [Replacement], fault: Fault) -> List<Document> {
+fn uncorrected(sent: [Document], replacements: [VolumePages], fault: Fault) -> List<Document> {
   // A replacement hides a faulty cell exactly when it corrects it.
   claim every record in sent {
     result.has(record)
@@ -225,7 +225,7 @@ fn uncorrected(sent: [Document], replacements: [Replacement], fault: Fault) -> L
 fn drop_corrected(
   edit faulty: List<Document>,
   fault: Fault,
-  replacement: Replacement,
+  replacement: VolumePages,
   sent: [Document],
 ) {
   claim every record: Document {
@@ -251,7 +251,7 @@ fn drop_corrected(
 pub fn check_cells(
   sent: [Document],
   kept: [Document],
-  replacements: [Replacement],
+  replacements: [VolumePages],
   series: Series,
   volumes: Volumes,
   edit findings: Findings,

@@ -6,8 +6,8 @@ fn record(volume: Volume, first: Number, last: Number, ties: Ties = Ties {}) -> 
   Document { pages: Range { first, last }, volume, ties }
 }
 
-fn replaces(volume: Volume, first: Number, last: Number) -> Replacement {
-  Replacement { volume, pages: NumberSet.of([Range { first, last }]) }
+fn replaces(volume: Volume, first: Number, last: Number) -> VolumePages {
+  VolumePages { volume, pages: NumberSet.of([Range { first, last }]) }
 }
 
 fn faults_of(documents: [Document], marks: [PageMark] = []) -> List<Text> {
@@ -115,9 +115,9 @@ test "a superseded record that lacks a column doesn't hide an earlier one's tie"
 type Page = Int where 1 <= it <= 4
 type FewVolumes = Int where 1 <= it <= 3
 
-fn replacements_of(replaced: [(FewVolumes, Page)]) -> List<Replacement> {
+fn replacements_of(replaced: [(FewVolumes, Page)]) -> List<VolumePages> {
   replaced.group_by(((volume, _)) => volume).map((volume, pages) => {
-    Replacement { volume, pages: NumberSet.of(pages.map(((_, page)) => Range.single(page))) }
+    VolumePages { volume, pages: NumberSet.of(pages.map(((_, page)) => Range.single(page))) }
   })
 }
 

@@ -1,13 +1,15 @@
 // Files the declarations, traces and records by series, and settles each series into its account.
 part of reconcile
 
+// What a volume is declared to have for a page.
+type Role = replacement | slip_sheet
+
 // Everything that mentions one series.
 data Dossier {
   series: Series,
   span: List<Range> = [],
   withheld: List<Range> = [],
-  replaced: Map<Volume, List<Range>> = Map(),
-  slip_sheets: Map<Volume, List<Range>> = Map(),
+  by_volume: Map<(Role, Volume), List<Range>> = Map(),
   sighted: List<Sighted> = [],
   marks: List<PageMark> = [],
   records: List<Document> = [],
@@ -37,19 +39,16 @@ spec fn Dossier.follows(self, declared: Declarations, volumes: Volumes) -> Bool 
     covers(@span, number) == have_page(declared.spans, prefix, number)
       and covers(@withheld, number) == have_page(declared.all_withheld(), prefix, number)
       and every volume: Volume {
-        @is_replaced(volume, number) == volumes.has_row(declared.replaced, volume, prefix, number)
-          and @has_slip_sheet(volume, number)
+        @has_role(:replacement, volume, number)
+            == volumes.has_row(declared.replaced, volume, prefix, number)
+          and @has_role(:slip_sheet, volume, number)
             == volumes.has_row(declared.slip_sheets, volume, prefix, number)
       }
   }
 }
 
-spec fn Dossier.is_replaced(self, volume: Volume, number: Int) -> Bool {
-  @replaced.get(volume) is some(ranges) and covers(ranges, number)
-}
-
-spec fn Dossier.has_slip_sheet(self, volume: Volume, number: Int) -> Bool {
-  @slip_sheets.get(volume) is some(ranges) and covers(ranges, number)
+spec fn Dossier.has_role(self, role: Role, volume: Volume, number: Int) -> Bool {
+  @by_volume.get((role, volume)) is some(ranges) and covers(ranges, number)
 }
 
 spec fn Dossier.seen(self, number: Number) -> [Sighting] { sightings_at(@sighted, number) }
@@ -58,8 +57,7 @@ spec fn Dossier.declares_same(self, other: Dossier) -> Bool {
   @series.prefix == other.series.prefix
     and @span == other.span
     and @withheld == other.withheld
-    and identical(@replaced, other.replaced)
-    and identical(@slip_sheets, other.slip_sheets)
+    and identical(@by_volume, other.by_volume)
 }
 
 fn declared_dossiers(declared: Declarations, volumes: Volumes) -> Dossiers {
@@ -73,8 +71,7 @@ fn declared_dossiers(declared: Declarations, volumes: Volumes) -> Dossiers {
       dossier.series.prefix == prefix
         and dossier.sighted.is_empty()
         and dossier.withheld.is_empty()
-        and dossier.replaced.is_empty()
-        and dossier.slip_sheets.is_empty()
+        and dossier.by_volume.is_empty()
     }
 
     invariant every prefix: Text {
@@ -93,8 +90,7 @@ fn declared_dossiers(declared: Declarations, volumes: Volumes) -> Dossiers {
       dossier = dossiers.on(prefix)
       dossier.series.prefix == prefix
         and dossier.sighted.is_empty()
-        and dossier.replaced.is_empty()
-        and dossier.slip_sheets.is_empty()
+        and dossier.by_volume.is_empty()
     }
 
     invariant every prefix: Text {
@@ -112,66 +108,46 @@ fn declared_dossiers(declared: Declarations, volumes: Volumes) -> Dossiers {
     dossiers.of(pages.series).withheld.push(pages.range)
   }
 
-  for done, replaced in declared.replaced {
-    invariant every prefix: Text {
-      dossier = dossiers.on(prefix)
-      dossier.series.prefix == prefix
-        and dossier.sighted.is_empty()
-        and dossier.slip_sheets.is_empty()
-    }
-
-    invariant every prefix: Text {
-      every number: Int {
-        covers(dossiers.on(prefix).span, number) == have_page(declared.spans, prefix, number)
-      }
-    }
-
-    invariant every prefix: Text {
-      every number: Int {
-        covers(dossiers.on(prefix).withheld, number)
-          == have_page(declared.all_withheld(), prefix, number)
-      }
-    }
-
-    invariant every prefix: Text {
-      every number: Int {
-        every volume: Volume {
-          dossiers.on(prefix).is_replaced(volume, number)
-            == volumes.has_row(declared.replaced[..done], volume, prefix, number)
-        }
-      }
-    }
-
-    edit dossier = dossiers.of(replaced.pages.series)
-    dossier.replaced.get_or_insert(volumes.named(replaced.volume), []).push(replaced.pages.range)
-  }
-
-  spec without_sheets = dossiers
-  for done, sheets in declared.slip_sheets {
-    invariant every prefix: Text {
-      dossier = dossiers.on(prefix)
-      before = without_sheets.on(prefix)
-      dossier.series.prefix == prefix
-        and dossier.sighted.is_empty()
-        and dossier.span == before.span
-        and dossier.withheld == before.withheld
-        and identical(dossier.replaced, before.replaced)
-    }
-
-    invariant every prefix: Text {
-      every number: Int {
-        every volume: Volume {
-          dossiers.on(prefix).has_slip_sheet(volume, number)
-            == volumes.has_row(declared.slip_sheets[..done], volume, prefix, number)
-        }
-      }
-    }
-
-    edit dossier = dossiers.of(sheets.pages.series)
-    dossier.slip_sheets.get_or_insert(volumes.named(sheets.volume), []).push(sheets.pages.range)
-  }
-
+  dossiers.add_volume_rows(:replacement, declared.replaced, volumes)
+  dossiers.add_volume_rows(:slip_sheet, declared.slip_sheets, volumes)
   dossiers
+}
+
+fn Dossiers.add_volume_rows(edit self, role: Role, rows: [VolumeRange], volumes: Volumes) {
+  claim @have_gained(old self, role, rows, volumes)
+
+  for done, row in rows {
+    invariant @have_gained(old self, role, rows[..done], volumes)
+
+    edit dossier = @of(row.pages.series)
+    dossier.by_volume.get_or_insert((role, volumes.named(row.volume)), []).push(row.pages.range)
+  }
+}
+
+// The rows' volumes have gained this role for their pages, and the other evidence is as before.
+spec fn Dossiers.have_gained(
+  self,
+  before: Dossiers,
+  gained: Role,
+  rows: [VolumeRange],
+  volumes: Volumes,
+) -> Bool {
+  every prefix: Text {
+    (dossier, earlier) = (@on(prefix), before.on(prefix))
+    dossier.series.prefix == earlier.series.prefix
+      and dossier.span == earlier.span
+      and dossier.withheld == earlier.withheld
+      and dossier.sighted == earlier.sighted
+      and every role: Role {
+        every volume: Volume {
+          every number: Int {
+            dossier.has_role(role, volume, number)
+              == (earlier.has_role(role, volume, number)
+                or (role == gained and volumes.has_row(rows, volume, prefix, number)))
+          }
+        }
+      }
+  }
 }
 
 fn Dossiers.add_traces(edit self, traces: [Trace]) {
@@ -262,8 +238,9 @@ spec fn Dossier.is_basis_of(self, account: Account) -> Bool {
       covers(account.ledger.span.ranges, number) == covers(@span, number)
         and covers(account.evidence.withheld.ranges, number) == covers(@withheld, number)
         and every volume: Volume {
-          account.evidence.is_replaced(volume, number) == @is_replaced(volume, number)
-            and account.evidence.has_slip_sheet(volume, number) == @has_slip_sheet(volume, number)
+          account.evidence.is_replaced(volume, number) == @has_role(:replacement, volume, number)
+            and account.evidence.has_slip_sheet(volume, number)
+              == @has_role(:slip_sheet, volume, number)
         }
     }
 }
@@ -277,10 +254,7 @@ fn Dossier.settle(self, volumes: Volumes, edit findings: Findings) -> Account {
   }
 
   span = NumberSet.of(@span)
-  replacements =
-    @replaced.map((volume, ranges) => Replacement { volume, pages: NumberSet.of(ranges) })
-  slip_sheets =
-    @slip_sheets.map((volume, ranges) => SlipSheets { volume, pages: NumberSet.of(ranges) })
+  (replacements, slip_sheets) = (@volume_pages(:replacement), @volume_pages(:slip_sheet))
   known = Evidence.new(@sighted, NumberSet.of(@withheld), replacements, slip_sheets)
   ledger = Ledger.new(span, known)
   for run in ledger.runs {
@@ -296,6 +270,20 @@ fn Dossier.settle(self, volumes: Volumes, edit findings: Findings) -> Account {
 
   @check_indexes(ledger, known, volumes, edit findings)
   Account { series: @series, ledger, evidence: proof_only(known) }
+}
+
+fn Dossier.volume_pages(self, wanted: Role) -> List<VolumePages> {
+  claim every volume: Volume {
+    every number: Int {
+      evidence.names_page(result, volume, number) == @has_role(wanted, volume, number)
+    }
+  }
+
+  @by_volume.filter_map(((role, volume), ranges) => if role == wanted {
+    VolumePages { volume, pages: NumberSet.of(ranges) }
+  } else {
+    none
+  })
 }
 
 fn Dossier.check_indexes(

@@ -2,11 +2,14 @@
 import ./numbers { Number, NumberSet, Range, covers, max_number }
 import ./verdicts { Sighting, Verdict, Volume }
 
-// The pages that one volume is declared to replace.
-pub data Replacement { volume: Volume, pages: NumberSet }
+// The pages that one volume is declared to replace, or to have slip sheets for.
+pub data VolumePages { volume: Volume, pages: NumberSet }
 
-// The pages that one volume is declared to have slip sheets for.
-pub data SlipSheets { volume: Volume, pages: NumberSet }
+pub spec fn names_page(declarations: [VolumePages], volume: Volume, number: Int) -> Bool {
+  any declared in declarations {
+    declared.volume == volume and covers(declared.pages.ranges, number)
+  }
+}
 
 // Each of the pages has this sighting.
 pub data Sighted { pages: Range, sighting: Sighting }
@@ -21,8 +24,8 @@ pub type Evidence {
   ends: NumberSet,
   sightings: Map<Number, List<Sighting>>,  // by the last number of each stretch
   pub readonly withheld: NumberSet,
-  pub readonly replacements: List<Replacement>,
-  pub readonly slip_sheets: List<SlipSheets>,
+  pub readonly replacements: List<VolumePages>,
+  pub readonly slip_sheets: List<VolumePages>,
 }
 
 fn end_of_stretch(ends: NumberSet, number: Number) -> Number {
@@ -36,8 +39,8 @@ fn end_of_stretch(ends: NumberSet, number: Number) -> Number {
 pub fn Evidence.new(
   sighted: [Sighted],
   take withheld: NumberSet,
-  take replacements: List<Replacement>,
-  take slip_sheets: List<SlipSheets> = [],
+  take replacements: List<VolumePages>,
+  take slip_sheets: List<VolumePages> = [],
 ) -> Evidence {
   claim every number: Number { result.seen(number) == sightings_at(sighted, number) }
   claim result.withheld == old withheld and result.replacements == old replacements
@@ -114,9 +117,7 @@ pub fn Evidence.seen(self, number: Number) -> [Sighting] {
 }
 
 pub spec fn Evidence.is_replaced(self, volume: Volume, number: Int) -> Bool {
-  any declared in @replacements {
-    declared.volume == volume and covers(declared.pages.ranges, number)
-  }
+  names_page(@replacements, volume, number)
 }
 
 // Returns the latest volume that's declared to replace the page.
@@ -142,9 +143,7 @@ pub fn Evidence.replaced_by(self, number: Number) -> Volume? {
 }
 
 pub spec fn Evidence.has_slip_sheet(self, volume: Volume, number: Int) -> Bool {
-  any declared in @slip_sheets {
-    declared.volume == volume and covers(declared.pages.ranges, number)
-  }
+  names_page(@slip_sheets, volume, number)
 }
 
 // Returns the volumes that are declared to have the page's slip sheet.

@@ -1,4 +1,4 @@
-import ./evidence { Replacement, Sighted, SlipSheets }
+import ./evidence { Sighted, VolumePages }
 import ./numbers { Number, max_number }
 import ./verdicts { Condition, Sighting }
 
@@ -21,8 +21,8 @@ test "the runs agree with judging each number alone" (
     sighting: Sighting { volume, condition },
   })
 
-  replacements = replaced.map(((volume, a, b)) => Replacement { volume, pages: set_of([(a, b)]) })
-  slip_sheets = sheets.map(((volume, a, b)) => SlipSheets { volume, pages: set_of([(a, b)]) })
+  replacements = replaced.map(((volume, a, b)) => VolumePages { volume, pages: set_of([(a, b)]) })
+  slip_sheets = sheets.map(((volume, a, b)) => VolumePages { volume, pages: set_of([(a, b)]) })
   known = Evidence.new(sighted, set_of(withheld), replacements, slip_sheets)
   ledger = Ledger.new(set_of(span), known)
   for number in 0..=16 {

@@ -2,9 +2,9 @@
 part dossiers, proofs/reconcile
 
 import ./companions
-import ./declarations { Declarations }
+import ./declarations { Declarations, VolumeRange }
 import ./documents { Document, Filed, PageMark }
-import ./evidence { Evidence, Replacement, Sighted, SlipSheets, sightings_at }
+import ./evidence { Evidence, Sighted, VolumePages, sightings_at }
 import ./families
 import ./file_findings
 import ./findings { Findings, Section }
