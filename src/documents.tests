@@ -10,20 +10,12 @@ fn replaces(volume: Volume, first: Number, last: Number) -> VolumePages {
   VolumePages { volume, pages: NumberSet.of([Range { first, last }]) }
 }
 
-fn faults_of(documents: [Document], marks: [PageMark] = []) -> List<Text> {
+fn overlaps_of(documents: [Document]) -> List<Text> {
   series = Series { prefix: "A", width: 1 }
   named = Volumes.new([], Declarations { volumes: ["V1", "V2"] })
   var findings = Findings.new([])
-  check_records(documents, series, named, edit findings)
-  check_breaks(
-    documents,
-    marks,
-    Evidence.new([], NumberSet.of([]), []),
-    series,
-    named,
-    edit findings,
-  )
-  findings.lines(:overlaps) + findings.lines(:indexes)
+  check_overlaps(documents, series, named, edit findings)
+  findings.lines(:overlaps)
 }
 
 test "a later record supersedes an earlier one only with a declared replacement" {
@@ -51,37 +43,14 @@ test "a replacement keeps its family, unless its index says otherwise" {
 }
 
 test "the pages that records share are reported" {
-  expect faults_of([record(1, 1, 9), record(1, 2, 3), record(2, 9, 10), record(2, 11, 11)]) == [
+  expect overlaps_of([record(1, 1, 9), record(1, 2, 3), record(2, 9, 10), record(2, 11, 11)]) == [
     "A2 - A3 (2 pages): in two document records (V1 and V1)",
     "A9: in two document records (V1 and V2)",
   ]
 }
 
-fn row(
-  volume: Volume,
-  number: Number,
-  starts_document: Bool,
-  page_count: Size? = none,
-) -> PageMark {
-  PageMark { number, last: number, volume, file_volume: volume, starts_document, page_count }
-}
-
-test "a volume's indexes have to agree on its documents" {
-  marks = [
-    row(1, 1, true, 1),
-    row(1, 2, true),
-    row(1, 3, false),
-    row(1, 4, false),
-    row(2, 4, true, 1),
-  ]
-  expect faults_of([record(1, 1, 2), record(1, 3, 4)], marks) == [
-    "A1: the two indexes of V1 disagree on the page count",
-    "A2 - A3 (2 pages): the two indexes of V1 disagree on whether a document begins here",
-  ]
-}
-
 test "an overlap is one range, whichever volume's record begins first" {
-  expect faults_of([record(1, 1, 2), record(2, 2, 3), record(1, 3, 4)])
+  expect overlaps_of([record(1, 1, 2), record(2, 2, 3), record(1, 3, 4)])
     == ["A2 - A3 (2 pages): in two document records (V1 and V2)"]
 }
 

@@ -294,9 +294,9 @@ fn Dossier.check_indexes(
   edit findings: Findings,
 ) {
   standing = documents.standing(@records, known.replacements)
-  documents.check_cells(@records, standing, known.replacements, @series, volumes, edit findings)
-  documents.check_records(standing, @series, volumes, edit findings)
-  documents.check_breaks(standing, @marks, known, @series, volumes, edit findings)
+  faulty_cells.check(@records, standing, known.replacements, @series, volumes, edit findings)
+  documents.check_overlaps(standing, @series, volumes, edit findings)
+  index_agreement.check(standing, @marks, known, @series, volumes, edit findings)
   families.check(standing, ledger, @series, edit findings)
 
   listed = NumberSet.of(@marks.map(mark => Range { first: mark.number, last: mark.last }))

@@ -76,6 +76,18 @@ pub fn NumberSet.steady_until(self, first: Number) -> Number {
   if next.first <= first { next.last } else { next.first - 1 }
 }
 
+pub fn Range.is_within(self, set: NumberSet) -> Bool {
+  claim result == every number in @first..=@last { covers(set.ranges, number) }
+
+  set.has(@first) and set.steady_until(@first) >= @last
+}
+
+pub fn Range.meets(self, set: NumberSet) -> Bool {
+  claim result == any number in @first..=@last { covers(set.ranges, number) }
+
+  set.has(@first) or set.steady_until(@first) < @last
+}
+
 // Returns the parts of the range that are in the set, in order.
 pub fn Range.parts_in(self, set: NumberSet) -> List<Range> { @parts(set, are_members: true) }
 

@@ -3,11 +3,13 @@ part dossiers, proofs/reconcile
 
 import ./companions
 import ./declarations { Declarations, VolumeRange }
-import ./documents { Document, Filed, PageMark }
+import ./documents { Document, Filed }
 import ./evidence { Evidence, Sighted, VolumePages, sightings_at }
 import ./families
+import ./faulty_cells
 import ./file_findings
 import ./findings { Findings, Section }
+import ./index_agreement { PageMark }
 import ./inventory { Entry }
 import ./later_pages { Sources }
 import ./ledger { Ledger }
