@@ -43,10 +43,6 @@ pub fn parse_range(first_text: Str, last_text: Str) -> StampRange {
   StampRange { series: first.series, range: Range { first: first.number, last: last.number } }
 }
 
-pub fn StampRange.single(stamp: Stamp) -> StampRange {
-  StampRange { series: stamp.series, range: Range.single(stamp.number) }
-}
-
 pub fn Stamp.is_same_page(self, other: Stamp) -> Bool {
   @series.prefix == other.series.prefix and @number == other.number
 }
