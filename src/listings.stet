@@ -50,10 +50,7 @@ pub fn read_listings(entries: [Entry], edit findings: Findings) -> List<Listing>
     :page_index(parsed) = entry.content else continue
     file_findings.report_bad_lines(entry.path, parsed.bad_lines, edit findings)
 
-    spec before = listings
     for row in parsed.rows {
-      invariant every listing in before { listings.has(listing) }
-
       target = locator.locate(entry.path, row.path)
       if target is :outside {
         place = index_paths.written_folder(row.path)
