@@ -48,7 +48,7 @@ pub fn Fit.pages_from(self, first: Stamp) -> StampRange {
 
 // A listing, with its file set against its document.
 pub data Measured {
-  listing: Listing,
+  listing: read Listing,
   fit: Fit,
   is_later_row: Bool,  // It lists its document's file again, which changes nothing.
 }
@@ -155,20 +155,20 @@ pub fn Lengths.fit(self, file: Entry, volume: Volume, stamp: Stamp, page_count: 
 // Returns the rows with the fits of their files, and with each document's later rows marked.
 pub fn Lengths.measure(
   self,
-  take listings: List<Listing>,
+  listings: [Listing],
   entries: [Entry],
   volumes: Volumes,
 ) -> List<Measured> {
   // No row is lost, made up or changed.
-  claim result.size == (old listings).size
-  claim every at, row in result { row.listing == (old listings)[at] }
+  claim result.size == listings.size
+  claim every at, row in result { row.listing == listings[at] }
 
   claim are_measured(result, entries)
 
   // A file is set against its document's length, by a row that lists it for that page.
   claim every row in result {
     if pairing_to_measure(row.listing, entries) is some(pairing) {
-      @has_length(pairing, row.fit, old listings, entries, volumes)
+      @has_length(pairing, row.fit, listings, entries, volumes)
     }
   }
 
@@ -180,7 +180,7 @@ pub fn Lengths.measure(
   first_rows = first_rows_of(fits)
   var rows = List<Measured>()
   rows.reserve(listings.size)
-  for listing in take listings {
+  for listing in listings {
     (fit, is_later_row) = if pairing_to_measure(listing, entries) is some(pairing) {
       (fits.get(pairing) else panic("each pairing has a fit"), not first_rows.has(pairing))
     } else if listing.target is :blocked(at) {
