@@ -122,7 +122,7 @@ pub fn reconcile(entries: [Entry], declared: Declarations) -> Outcome uses nothi
   claim any matching.trace_pages(_, _, _, _, _, _) returned found {
     any Lengths.measure(_, _, _, _) returned rows {
       any read_records(_, _, _) returned filed {
-        given = Sources { found, records: filed, rows: rows, entries, volumes: result.volumes }
+        given = Sources { found, records: filed, rows, entries, volumes: result.volumes }
         every account in result.accounts { account.allows_for_later_pages(given, declared) }
       }
     }

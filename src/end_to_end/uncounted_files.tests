@@ -1,6 +1,5 @@
 // A file whose pages can't be counted, because it's damaged, unreadable or of another kind.
 import server/scenarios { main_host, remove_file, write_file }
-import ../deliveries { Pages }
 import ../main { with_tool }
 import ../pdf_samples { Writer, node, pdf, with_catalog }
 import ../samples { big_tiff, broken_pdf, frame_size, long_tiff, tiff, tiff_of, with_first_damaged }

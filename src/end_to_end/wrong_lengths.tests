@@ -1,6 +1,5 @@
 // A PDF or a TIFF that has more or fewer pages than its document.
 import server/scenarios { write_file }
-import ../deliveries { Pages }
 import ../main { with_tool }
 import ../pdf_samples { pdf }
 import ../samples { long_tiff, tiff }
