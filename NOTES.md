@@ -24,7 +24,7 @@ describes the shortfall.
 8. A delivery with a native file or text named for a page of a withheld or slipsheet row never exits with 0.
    See the [ways to exit with 0] for the files that aren't taken for those.
 9. A replacement never drops a family tie just because its index lacks the column, and never hides a faulty
-   family cell that it doesn't correct.
+   family cell that it doesn't correct. See the [ways to exit with 0] on a replacement that joins two documents.
 10. The ranges that we send back name exactly the numbers at fault, in the fewest ranges for each
     wording of a fault, with a line for each family.
 11. No file may stall the check or exhaust its memory, whatever its name. See [time and memory] on records
@@ -85,10 +85,10 @@ describes the shortfall.
 - A file of the wrong length, or one that can't be counted, gets the words for that even if it's also
   misnamed or shared. The lengths are written with commas, as in 1,200.
 - A TIFF's transparency masks aren't pages, and one with only thumbnails or masks can't be counted.
-- A damaged TIFF is one missing page if it has just one page, and either that comes first and is damaged, or
-  a value of a tag of any image runs past the file's end. Any other can't be counted. That includes one that
-  leads on to an image that's been cut off, and one with a thumbnail that has lost only its pixels. A tag of an
-  unknown type is passed over.
+- A TIFF that breaks off before its first directory ends is one missing page. So is a TIFF of just one page, if
+  that page comes first and is damaged, or a value of any image's tag runs past the file's end. Any other
+  damaged TIFF can't be counted, such as one that leads on to an image that's been cut off, or has a thumbnail
+  that has lost only its pixels. A tag of an unknown type is passed over.
 - A file that doesn't begin as another image does is judged as if it began at its `%PDF-`. So it can't be
   counted if its offsets include the bytes before that. If all of `%PDF-` isn't in its first 1,024 bytes,
   `%PDF` alone will do at its very start.
